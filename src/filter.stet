@@ -1,0 +1,84 @@
+// Describes a set of events by the traits that they may have. A question is a filter, and so is
+// each thing that the boatman knows.
+import ./history { Age, Cause, Event, Household, Kind, Party, Sex, Stone, Tie, Year }
+
+pub type Side = who | other
+
+pub fn Side.opposite(self) -> Side {
+  if self is :who { :other } else { :who }
+}
+
+// An event has exactly one trait for each facet.
+pub type Facet = cause | year | name(Side) | household(Side) | sex(Side) | age(Side) | tie(Side)
+
+pub type Trait =
+  | cause(Cause)
+  | year(Year)
+  | name(Side, Stone?)
+  | household(Side, Household?)
+  | sex(Side, Sex)
+  | age(Side, Age)
+  | tie(Side, Tie)
+
+pub fn Trait.facet(self) -> Facet {
+  match self {
+    :cause(_) => :cause
+    :year(_) => :year
+    :name(side, _) => :name(side)
+    :household(side, _) => :household(side)
+    :sex(side, _) => :sex(side)
+    :age(side, _) => :age(side)
+    :tie(side, _) => :tie(side)
+  }
+}
+
+pub data Filter { allowed: Set<Trait> }
+
+// Returns the filter that every event of this kind matches.
+pub fn Filter.of_kind(kind: Kind) -> Filter {
+  var allowed = Set<Trait>()
+  for cause in kind.causes() { allowed.add(:cause(cause)) }
+  for side in Side.all {
+    allowed.add(:name(side, none))
+    for stone in 0..history.stone_count { allowed.add(:name(side, stone)) }
+    allowed.add(:household(side, none))
+    for household in 0..history.household_count { allowed.add(:household(side, household)) }
+    for sex in Sex.all { allowed.add(:sex(side, sex)) }
+    for tie in Tie.all { allowed.add(:tie(side, tie)) }
+  }
+
+  for year in history.first_year..=history.flood_year { allowed.add(:year(year)) }
+  for side in Side.all {
+    for age in 0..=history.oldest_age { allowed.add(:age(side, age)) }
+  }
+
+  Filter { allowed }
+}
+
+// Narrows one facet to the given traits.
+pub fn Filter.restricted(self, facet: Facet, traits: [Trait]) -> Filter {
+  Filter { allowed: @allowed.filter(each => each.facet() != facet or traits.has(each)) }
+}
+
+pub fn Filter.only(self, wanted: Trait) -> Filter { @restricted(wanted.facet(), [wanted]) }
+
+fn Filter.allows_party(self, side: Side, party: Party) -> Bool {
+  @allowed.has(:name(side, party.name))
+    and @allowed.has(:household(side, party.household))
+    and @allowed.has(:sex(side, party.sex))
+    and @allowed.has(:age(side, party.age))
+    and @allowed.has(:tie(side, party.tie))
+}
+
+// Whether the event fits with its people on the sides where they stand.
+pub fn Filter.fits(self, event: Event) -> Bool {
+  @allowed.has(:cause(event.cause))
+    and @allowed.has(:year(event.year))
+    and @allows_party(:who, event.who)
+    and @allows_party(:other, event.other)
+}
+
+// Whether the event fits, either way round if it's mutual.
+pub fn Filter.matches(self, event: Event) -> Bool {
+  @fits(event) or (event.cause.kind.is_mutual and @fits(event.mirrored()))
+}

@@ -1,0 +1,21 @@
+import ./samples { ann, between, edwin }
+
+test "a kind's filter matches just the events of that kind" (kind: Kind, event: Event) {
+  expect Filter.of_kind(kind).matches(event) == (event.cause.kind == kind)
+  expect Filter.of_kind(event.cause.kind).matches(event)
+}
+
+test "narrowing one facet leaves the others alone" {
+  in_1900 = Filter.of_kind(:quarrel).only(:year(1900))
+  expect in_1900.matches(between(each(Kind.quarrel.causes()), 1900, ann, edwin))
+  expect not in_1900.matches(between(:over_land, each(1899, 1901), ann, edwin))
+}
+
+test "a quarrel has no sides, but a promise does" {
+  expect Filter.of_kind(:quarrel)
+    .only(:name(:who, 1))
+    .matches(between(:over_land, 1900, ann, edwin))
+  expect not Filter.of_kind(:promise)
+    .only(:name(:who, 1))
+    .matches(between(:vow_debt, 1900, ann, edwin))
+}

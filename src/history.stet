@@ -1,0 +1,102 @@
+// What the bell remembers: a list of events, each with a year, a cause and the people in it.
+
+pub const first_year = 1850
+pub const flood_year = 1956
+pub const household_count = 5
+pub const stone_count = 8
+pub const adult_age = 16
+pub const oldest_age = 99
+
+pub type Year = Int where first_year <= it <= flood_year
+pub type Age = Int where 0 <= it <= oldest_age
+pub type Household = Int where 0 <= it < household_count
+
+// One of the names that the visitor copied from the gravestones.
+pub type Stone = Int where 0 <= it < stone_count
+
+pub type Sex = female | male
+
+// What one person is to another.
+pub type Tie = parent | child | sibling | spouse | grandparent | grandchild | unrelated
+
+// A mutual event reads the same from either side: if she married him, he married her.
+// Two kinds are states. There's a `living` for each year that a person spent in a household, and a
+// `kinship` for each pair of close relatives, dated when they became so.
+pub table Kind | is_mutual: Bool | has_other: Bool | is_once_in_a_life: Bool {
+  birth        | false           | false           | true
+  arrival      | false           | false           | true
+  wedding      | true            | true            | false
+  quarrel      | true            | true            | false
+  promise      | false           | true            | false
+  rescue       | false           | true            | false
+  departure    | false           | false           | false
+  homecoming   | false           | false           | false
+  death        | false           | false           | true
+  reburial     | false           | false           | true
+  stay         | false           | true            | true
+  living       | false           | false           | false
+  kinship      | true            | true            | false
+}
+
+// The circumstance of an event, which also says what kind it is.
+pub table Cause  | kind: Kind {
+  born           | :birth
+  settled        | :arrival
+  married        | :wedding
+  over_money     | :quarrel
+  over_land      | :quarrel
+  over_love      | :quarrel
+  over_drink     | :quarrel
+  over_chapel    | :quarrel
+  over_dam       | :quarrel
+  vow_lamp       | :promise
+  vow_grave      | :promise
+  vow_bell       | :promise
+  vow_secret     | :promise
+  vow_debt       | :promise
+  from_fire      | :rescue
+  from_river     | :rescue
+  from_snow      | :rescue
+  from_quarry    | :rescue
+  from_reservoir | :rescue
+  to_sea         | :departure
+  to_city        | :departure
+  to_canada      | :departure
+  to_war         | :departure
+  moved_out      | :departure
+  came_back      | :homecoming
+  of_age         | :death
+  of_fever       | :death
+  in_childbirth  | :death
+  in_river       | :death
+  in_fire        | :death
+  in_snow        | :death
+  in_quarry      | :death
+  in_war         | :death
+  reburied       | :reburial
+  for_lamp       | :stay
+  for_grave      | :stay
+  for_bell       | :stay
+  for_money      | :stay
+  for_illness    | :stay
+  for_spite      | :stay
+  lived          | :living
+  related        | :kinship
+}
+
+// A person, as they were at the time of an event.
+pub data Party {
+  person: Int,
+  name: Stone?,
+  household: Household?,  // none for a newcomer who hasn't joined one yet
+  sex: Sex,
+  age: Age,
+  tie: Tie,  // what this person is to the other one in the event
+}
+
+// In an event that has only one person, `other` is that person again.
+pub data Event { cause: Cause, year: Year, who: Party, other: Party }
+
+pub fn Event.mirrored(self) -> Event { Event { ..self, who: @other, other: @who } }
+
+pub fn Kind.causes(self) -> List<Cause> { Cause.all.filter(cause => cause.kind == self) }

@@ -1,0 +1,1 @@
+fn main() { Console.print("THE BELL ONLY COUNTS") }
