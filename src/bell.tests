@@ -1,0 +1,37 @@
+import ./history { Kind }
+import ./samples { alone, ann, between, edwin, tom }
+
+const events: List<Event> = [
+  between(:over_land, 1900, ann, tom),
+  between(:over_money, 1900, edwin, ann),
+  between(:over_money, 1902, ann, edwin),
+  alone(:to_sea, 1902, edwin),
+  between(:from_fire, 1903, tom, ann),
+  between(:from_snow, 1904, tom, ann),
+]
+
+fn how_many(unit: Unit, kind: Kind) -> Int {
+  count(events, Question { unit, filter: Filter.of_kind(kind) })
+}
+
+expect how_many(:occasions, :quarrel) == 3
+expect how_many(:people, :quarrel) == 3
+expect how_many(:households, :quarrel) == 2
+expect how_many(:years, :quarrel) == 2
+expect how_many(:occasions, :rescue) == 2
+expect how_many(:others, :rescue) == 1
+expect how_many(each(Unit.all), :wedding) == 0
+
+test "a quarrel inside a household counts once, though both of its people count" {
+  filter = Filter.of_kind(:quarrel).only(:household(:who, 0))
+  expect count(events, Question { unit: :occasions, filter }) == 3
+  expect count(events, Question { unit: :people, filter }) == 2
+}
+
+test "a condition keeps those who did something else, or those who never did" {
+  is_negated = each(false, true)
+  conditions: List<Condition> = [Condition { filter: Filter.of_kind(:departure), is_negated }]
+  question = Question { unit: :people, filter: Filter.of_kind(:quarrel), conditions }
+  expect count(events, question) == if is_negated { 2 } else { 1 }
+  expect count([], question) == 0
+}
