@@ -164,6 +164,12 @@ pub fn Village.live_a_year(edit self) {
   @bury_the_dead()
 }
 
+// In the last years, people only quarrel and pack.
+pub fn Village.live_a_quiet_year(edit self) {
+  @turn_year()
+  @quarrel()
+}
+
 fn Village.hold_weddings(edit self) {
   for groom in @at_risk() {
     if @people[groom].sex is :female or not @is_single(groom, 50) or not @happens(250) { continue }

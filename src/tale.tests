@@ -1,0 +1,41 @@
+test "a seed always gives the same past, and another seed gives another" {
+  expect invent(7) == invent(7)
+  expect invent(7).events != invent(8).events
+}
+
+test "one household stays, for someone on the stones, and everyone else is gone" {
+  events = invent(each(0..20)).events
+  stays = events.filter(e => e.cause.kind is :stay)
+  expect Set.of(stays.map(e => (e.who.household, e.other.person, e.cause))).size == 1
+  expect stays[0].other.name is not none
+  for event in events.filter(e => e.cause is :lived and e.year == flood_year) {
+    expect event.who.household == stays[0].who.household
+  }
+
+  // The promise was made by someone on the stones, who is one of those that stayed.
+  [promise] = events.filter(e => {
+    e.cause.kind is :promise and e.other.person == stays[0].other.person
+  }) else panic("there should be one promise")
+
+  expect promise.who.name is not none
+  expect stays.any(e => e.who.person == promise.who.person)
+}
+
+test "nobody is born, dies or stays twice" {
+  events = invent(each(0..20)).events
+  once = events.filter(e => e.cause.kind.is_once_in_a_life).map(e => (e.cause.kind, e.who.person))
+  expect Set.of(once).size == once.size
+}
+
+test "each stone names one person, of the household that they last lived in" {
+  past = invent(each(0..20))
+  names = past.notebook.names
+  expect Set.of(names.map(name => name.given)).size == 8
+  expect Set.of(names.map(name => name.household)).size == 5
+  for stone, name in names {
+    years = past.events.filter(e => e.cause is :lived and e.who.name == stone)
+    expect Set.of(years.map(e => e.who.person)).size == 1
+    last = years[years.size - 1].who
+    expect last.household == name.household and last.sex == name.sex
+  }
+}
