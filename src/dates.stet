@@ -1,0 +1,72 @@
+// Reads the phrases that name years, such as "in the 1890s" and "after 1900".
+import ./history { Year, first_year, flood_year }
+import ./words { Puzzle, Words }
+
+// Both ends are included. They may lie outside the bell's memory.
+data Span { first: Int, last: Int }
+
+const the_flood = "when water came|when water rose|when village drowned|in last year|at end"
+
+// Returns none if no such phrase comes next.
+pub fn read_years(edit words: Words) -> List<Year>? {
+  var is_first = true
+  spans = words.accept_list((edit item) => {
+    span = read_span(edit item, is_first) else return List<Span>()
+    is_first = false
+    [span]
+  })
+
+  if spans.is_empty() { return none }
+  var years = List<Year>()
+  for year in first_year..=flood_year {
+    if spans.any(span => span.first <= year <= span.last) { years.push(year) }
+  }
+
+  if years.is_empty() { fail Puzzle.beyond_memory }
+  years
+}
+
+// Only the first item in "in 1900, 1905 or 1910" needs its preposition.
+fn read_span(edit words: Words, needs_preposition: Bool) -> Span? {
+  if words.accept(the_flood) { return Span { first: flood_year, last: flood_year } }
+  if words.accept("before|earlier than") { return until((try read_period(edit words)).first - 1) }
+  if words.accept("after|later than") { return since((try read_period(edit words)).last + 1) }
+  if words.accept("by|up to|in or before") { return until((try read_period(edit words)).last) }
+  if words.accept("since|in or after") { return since((try read_period(edit words)).first) }
+  if words.accept("between") { return read_range(edit words, "and|-") }
+  if words.accept("from") { return read_range(edit words, "to|until|through|-") }
+  if not words.accept("in|during") and needs_preposition { return none }
+  period = try read_period(edit words)
+  if words.accept("or earlier") { return until(period.last) }
+  if words.accept("or later") { return since(period.first) }
+  end = words.attempt((edit rest) => if rest.accept("to|-") {
+    read_period(edit rest)
+  } else {
+    none
+  })
+
+  if end is some(last) { range(period, last) } else { period }
+}
+
+fn until(last: Int) -> Span { Span { first: Int.min_value(), last } }
+
+fn since(first: Int) -> Span { Span { first, last: Int.max_value() } }
+
+fn range(start: Span, end: Span) -> Span? {
+  if start.first <= end.last { Span { first: start.first, last: end.last } } else { none }
+}
+
+fn read_range(edit words: Words, joiner: Str) -> Span? {
+  start = try read_period(edit words)
+  if not words.accept(joiner) { return none }
+  range(start, try read_period(edit words))
+}
+
+// Reads a year or a decade. "The 1900s" are ten years, and "the 1800s" a hundred.
+fn read_period(edit words: Words) -> Span? {
+  words.accept("year")
+  if words.accept_number() is some(year) { return Span { first: year, last: year } }
+  first = try words.accept_number("s")
+  if first % 10 != 0 { return none }
+  Span { first, last: first + if first == 1800 { 99 } else { 9 } }
+}

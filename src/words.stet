@@ -1,0 +1,112 @@
+// Splits a question into words, and reads them a phrase at a time.
+
+// Why the bell can't understand a question.
+pub type Puzzle =
+  | not_how_many
+  | lost_at(Text)  // the first word that made no sense where it stood
+  | unfinished
+  | beyond_memory  // It's about years that the bell didn't see.
+  | contradiction  // Nothing could fit it, as with "boys aged 40".
+  | needs_sums     // It asks for an age or a span of time.
+
+pub type Words { words: List<Text>, at: Size = 0, furthest: Size = 0 }
+
+// Case, articles and the closing punctuation mean nothing to the bell. Everything else is kept, so
+// that a word it doesn't know can't be passed over.
+pub fn Words.new(line: Str) -> Words {
+  var text = "{line.lower_ascii().trim().trim_chars(closing_marks)} ".replace("’", "'")
+  for (from, to) in spacings { text = text.replace(from, to) }
+  words = text.words().filter(word => word is not "the" | "a" | "an")
+  Words { words: words.map(word => "{word}") }
+}
+
+const closing_marks = ascii_set("?!.\" ")
+
+const spacings: List<(Text, Text)> = [
+  ("n't ", " not "),
+  ("'s ", " 's "),
+  ("s' ", "s 's "),
+  (",", " , "),
+  ("-", " - "),
+  ("–", " - "),
+]
+
+pub fn Words.is_done(self) -> Bool { @at == @words.size }
+
+fn Words.go_back(edit self, position: Size) {
+  @furthest = max(@furthest, @at)
+  @at = position
+}
+
+// Blames the word that stopped the reading which got furthest.
+pub fn Words.puzzle(self) -> Puzzle {
+  if @words.get(max(@at, @furthest)) is some(word) { :lost_at(word) } else { :unfinished }
+}
+
+// `phrases` lists alternatives, as in "left|went away". Returns the number of words in the longest
+// one that comes next, or 0 if none does.
+pub fn Words.match_size(self, phrases: Str) -> Size {
+  var longest: Size = 0
+  for phrase in phrases.split('|') {
+    wanted = phrase.words().list()
+    coming = @words[@at..].first_items(wanted.size)
+    if coming.size == wanted.size and coming.join(" ") == phrase {
+      longest = max(longest, wanted.size)
+    }
+  }
+
+  longest
+}
+
+pub fn Words.is_next(self, phrases: Str) -> Bool { @match_size(phrases) > 0 }
+
+pub fn Words.accept(edit self, phrases: Str) -> ignorable Bool {
+  size = @match_size(phrases)
+  @at += size
+  size > 0
+}
+
+// Reads the longest phrase that any of the choices has, and returns each choice that has it.
+pub fn Words.accept_among<T: Copy>(edit self, choices: [T], phrases: fn(T) -> Text) -> List<T> {
+  sizes = choices.map(choice => @match_size(phrases(choice)))
+  longest = sizes.max() else return []
+  var found = List<T>()
+  for at, choice in choices {
+    if longest > 0 and sizes[at] == longest { found.push(choice) }
+  }
+
+  @at += longest
+  found
+}
+
+// Reads a number that's written in digits and followed by `suffix`.
+pub fn Words.accept_number(edit self, suffix: Str = "") -> Size? {
+  digits = try (try @words.get(@at)).strip_suffix(suffix)
+  number = try Size.of(try digits.parse_digits(10))
+  @at += 1
+  number
+}
+
+// Returns what `reader` finds. If it finds nothing, the words that it read are put back.
+pub fn Words.attempt<T>(edit self, reader: fn(edit Words) -> T?) -> T? {
+  start = @at
+  found = reader(edit self)
+  if found is none { @go_back(start) }
+  found
+}
+
+// Reads "x", "x or y" or "x, y or z", and joins what `reader` finds for each. It finds nothing
+// where there's no item.
+pub fn Words.accept_list<T>(edit self, reader: fn(edit Words) -> List<T>) -> List<T> {
+  var found = List<T>(), end = @at
+  loop {
+    items = reader(edit self)
+    if items.is_empty() { break }
+    found.append(items)
+    end = @at
+    if not @accept("or|,|, or") { break }
+  }
+
+  @go_back(end)
+  found
+}
