@@ -32,12 +32,23 @@ pub fn Trait.facet(self) -> Facet {
   }
 }
 
+fn Trait.mirrored(self) -> Trait {
+  match self {
+    :cause(_) | :year(_) => self
+    :name(side, name) => :name(side.opposite(), name)
+    :household(side, household) => :household(side.opposite(), household)
+    :sex(side, sex) => :sex(side.opposite(), sex)
+    :age(side, age) => :age(side.opposite(), age)
+    :tie(side, tie) => :tie(side.opposite(), tie)
+  }
+}
+
 pub data Filter { allowed: Set<Trait> }
 
-// Returns the filter that every event of this kind matches.
-pub fn Filter.of_kind(kind: Kind) -> Filter {
+// Returns the filter that every event matches.
+pub fn Filter.everything() -> Filter {
   var allowed = Set<Trait>()
-  for cause in kind.causes() { allowed.add(:cause(cause)) }
+  for cause in Cause.all { allowed.add(:cause(cause)) }
   for side in Side.all {
     allowed.add(:name(side, none))
     for stone in 0..history.stone_count { allowed.add(:name(side, stone)) }
@@ -55,12 +66,29 @@ pub fn Filter.of_kind(kind: Kind) -> Filter {
   Filter { allowed }
 }
 
+pub fn Filter.of_kind(kind: Kind) -> Filter { Filter.everything().with_causes(kind.causes()) }
+
 // Narrows one facet to the given traits.
 pub fn Filter.restricted(self, facet: Facet, traits: [Trait]) -> Filter {
   Filter { allowed: @allowed.filter(each => each.facet() != facet or traits.has(each)) }
 }
 
 pub fn Filter.only(self, wanted: Trait) -> Filter { @restricted(wanted.facet(), [wanted]) }
+
+pub fn Filter.with_causes(self, causes: [Cause]) -> Filter {
+  @restricted(:cause, causes.map(cause => Trait.cause(cause)))
+}
+
+pub fn Filter.intersection(self, other: Filter) -> Filter {
+  Filter { allowed: @allowed.intersection(other.allowed) }
+}
+
+// Swaps the two sides.
+pub fn Filter.mirrored(self) -> Filter {
+  var allowed = Set<Trait>()
+  for each in @allowed { allowed.add(each.mirrored()) }
+  Filter { allowed }
+}
 
 fn Filter.allows_party(self, side: Side, party: Party) -> Bool {
   @allowed.has(:name(side, party.name))

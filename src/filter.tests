@@ -19,3 +19,8 @@ test "a quarrel has no sides, but a promise does" {
     .only(:name(:who, 1))
     .matches(between(:vow_debt, 1900, ann, edwin))
 }
+
+test "a mirrored filter fits the mirrored event" (event: Event, wanted: Trait) {
+  filter = Filter.everything().only(wanted)
+  expect filter.mirrored().fits(event.mirrored()) == filter.fits(event)
+}

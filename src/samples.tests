@@ -1,5 +1,6 @@
 // A few hand-made people and events for the tests to share.
 import ./history { Cause, Event, Party, Year }
+import ./notebook { Name, Notebook }
 
 pub const ann = Party { person: 0, name: 0, household: 0, sex: :female, age: 50, tie: :unrelated }
 pub const edwin = Party { person: 1, name: 1, household: 0, sex: :male, age: 20, tie: :unrelated }
@@ -11,4 +12,19 @@ pub fn alone(cause: Cause, year: Year, who: Party) -> Event {
 
 pub fn between(cause: Cause, year: Year, who: Party, other: Party) -> Event {
   Event { cause, year, who, other }
+}
+
+pub const book = Notebook {
+  village: "Askwater",
+  surnames: ["Thorne", "Garth", "Raine", "Lodge", "Hebden"],
+  names: [
+    Name { given: "Ann", household: 0, sex: :female },
+    Name { given: "Edwin", household: 0, sex: :male },
+    Name { given: "Tom", household: 1, sex: :male },
+    Name { given: "Ida", household: 1, sex: :female },
+    Name { given: "Ruth", household: 2, sex: :female },
+    Name { given: "Seth", household: 2, sex: :male },
+    Name { given: "Nora", household: 3, sex: :female },
+    Name { given: "Luke", household: 4, sex: :male },
+  ],
 }

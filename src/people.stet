@@ -1,0 +1,214 @@
+// Reads the phrases that describe people, such as "Thorne women over 60" and "Ann's sons".
+import ./filter { Filter, Trait }
+import ./history { Age, Household, Sex, Stone, Tie, adult_age, oldest_age }
+import ./notebook { Notebook }
+import ./words { Words }
+
+pub type Stage = any_age | child | adult
+
+pub fn Stage.ages(self) -> List<Age> {
+  match self {
+    :any_age => ages_from(0, oldest_age)
+    :child => ages_from(0, adult_age - 1)
+    :adult => ages_from(adult_age, oldest_age)
+  }
+}
+
+pub table Noun | one: Text | many: Text | also: Text    | sex: Sex? | stage: Stage {
+  people       | "person"  | "people"   | "villagers|villager|souls|persons|residents|members|anyone|anybody|someone|somebody" | none | :any_age
+  females      | "female"  | "females"  | ""            | :female   | :any_age
+  males        | "male"    | "males"    | ""            | :male     | :any_age
+  adults       | "adult"   | "adults"   | "grown - ups" | none      | :adult
+  women        | "woman"   | "women"    | ""            | :female   | :adult
+  men          | "man"     | "men"      | ""            | :male     | :adult
+  children     | "child"   | "children" | "kids"        | none      | :child
+  girls        | "girl"    | "girls"    | ""            | :female   | :child
+  boys         | "boy"     | "boys"     | ""            | :male     | :child
+}
+
+// A tie of none stands for all of the close ones.
+pub table Kin    | one: Text        | many: Text        | tie: Tie?    | sex: Sex? {
+  relatives      | "close relative" | "close relatives" | none         | none
+  parents        | "parent"         | "parents"         | :parent      | none
+  mothers        | "mother"         | "mothers"         | :parent      | :female
+  fathers        | "father"         | "fathers"         | :parent      | :male
+  children       | "child"          | "children"        | :child       | none
+  daughters      | "daughter"       | "daughters"       | :child       | :female
+  sons           | "son"            | "sons"            | :child       | :male
+  siblings       | "sibling"        | "siblings"        | :sibling     | none
+  sisters        | "sister"         | "sisters"         | :sibling     | :female
+  brothers       | "brother"        | "brothers"        | :sibling     | :male
+  spouses        | "spouse"         | "spouses"         | :spouse      | none
+  wives          | "wife"           | "wives"           | :spouse      | :female
+  husbands       | "husband"        | "husbands"        | :spouse      | :male
+  grandparents   | "grandparent"    | "grandparents"    | :grandparent | none
+  grandmothers   | "grandmother"    | "grandmothers"    | :grandparent | :female
+  grandfathers   | "grandfather"    | "grandfathers"    | :grandparent | :male
+  grandchildren  | "grandchild"     | "grandchildren"   | :grandchild  | none
+  granddaughters | "granddaughter"  | "granddaughters"  | :grandchild  | :female
+  grandsons      | "grandson"       | "grandsons"       | :grandchild  | :male
+}
+
+pub fn Kin.ties(self) -> List<Tie> {
+  if @tie is some(tie) { [tie] } else { Tie.all.filter(tie => tie != :unrelated) }
+}
+
+// Every filter here describes its people on the `who` side.
+pub data People {
+  filter: Filter = Filter.everything(),
+  stage: Stage = :any_age,  // kept apart, because "women who were born" weren't adults then
+  kin: Kin? = none,
+  kin_of: Filter? = none,  // whose relatives they are, if the phrase says
+}
+
+// Returns the filter for people who take part in an event, where "a son" is the other one's son.
+// It's none for "Ann's sons", whom one event can't identify.
+pub fn People.in_event(self) -> Filter? {
+  if @kin_of is not none { return none }
+  filter = aged(@filter, @stage.ages())
+  if @kin is some(kin) { tied(filter, kin) } else { filter }
+}
+
+// Returns the filter for the kinships that make these people the relatives that they're called.
+pub fn People.kinship(self) -> Filter? {
+  filter = tied(Filter.of_kind(:kinship), try @kin)
+  if @kin_of is some(others) { filter.intersection(others.mirrored()) } else { filter }
+}
+
+fn tied(filter: Filter, kin: Kin) -> Filter {
+  filter.restricted(:tie(:who), kin.ties().map(tie => Trait.tie(:who, tie)))
+}
+
+pub fn aged(filter: Filter, ages: [Age]) -> Filter {
+  filter.restricted(:age(:who), ages.map(age => Trait.age(:who, age)))
+}
+
+pub fn housed(filter: Filter, households: [Household]) -> Filter {
+  filter.restricted(:household(:who), households.map(each => Trait.household(:who, each)))
+}
+
+fn sexed(filter: Filter, sex: Sex?) -> Filter {
+  if sex is some(wanted) { filter.only(:sex(:who, wanted)) } else { filter }
+}
+
+fn ages_from(youngest: Int, oldest: Int) -> List<Age> {
+  var ages = List<Age>()
+  for age in 0..=oldest_age {
+    if youngest <= age <= oldest { ages.push(age) }
+  }
+
+  ages
+}
+
+pub fn read_people(edit words: Words, book: Notebook) -> People? {
+  words.attempt((edit rest) => {
+    var people = try read_head(edit rest, book)
+    while read_qualifier(edit rest, book) is some(filter) {
+      people.filter = people.filter.intersection(filter)
+    }
+
+    people
+  })
+}
+
+fn read_head(edit words: Words, book: Notebook) -> People? {
+  if read_names(edit words, book) is some(named) { return read_relatives(edit words, named) }
+  if read_households(edit words, book) is some(family) {
+    if read_noun(edit words) is some(people) {
+      return People { ..people, filter: people.filter.intersection(family) }
+    }
+
+    return read_relatives(edit words, family)
+  }
+
+  if words.accept("his|her|their|his own|her own|their own") { return read_kin(edit words) }
+
+  // "Children" are the young, unless they're somebody's children.
+  relatives = words.attempt((edit rest) => {
+    people = try read_kin(edit rest)
+    if not rest.accept("of") { return none }
+    People { ..people, kin_of: try read_proper_name(edit rest, book) }
+  })
+
+  relatives else read_noun(edit words) else read_kin(edit words)
+}
+
+// Reads "'s sons" after a name, if it's there.
+fn read_relatives(edit words: Words, named: Filter) -> People {
+  relatives =
+    words.attempt((edit rest) => if rest.accept("'s") { read_kin(edit rest) } else { none })
+  if relatives is some(people) {
+    People { ..people, kin_of: named }
+  } else {
+    People { filter: named }
+  }
+}
+
+fn read_noun(edit words: Words) -> People? {
+  noun = try words.accept_among(Noun.all, each => "{each.one}|{each.many}|{each.also}").first()
+  People { filter: sexed(Filter.everything(), noun.sex), stage: noun.stage }
+}
+
+pub fn read_kin(edit words: Words) -> People? {
+  kin = if words.accept("relative|relatives|kin") {
+    Kin.relatives
+  } else {
+    try words.accept_among(Kin.all, each => "{each.one}|{each.many}").first()
+  }
+
+  People { filter: sexed(Filter.everything(), kin.sex), kin }
+}
+
+pub fn read_proper_name(edit words: Words, book: Notebook) -> Filter? {
+  read_names(edit words, book) else read_households(edit words, book)
+}
+
+pub fn read_names(edit words: Words, book: Notebook) -> Filter? {
+  all = List.filled_by(history.stone_count, stone => Stone(stone))
+  stones = words.accept_list((edit item) => {
+    item.accept_among(
+      all,
+      stone => "{book.names[stone].given}|{book.full_name(stone)}".lower_ascii(),
+    )
+  })
+
+  if stones.is_empty() { return none }
+  Filter.everything().restricted(:name(:who), stones.map(stone => Trait.name(:who, stone)))
+}
+
+pub fn read_households(edit words: Words, book: Notebook) -> Filter? {
+  all = List.filled_by(history.household_count, household => Household(household))
+  households = words.accept_list((edit item) => {
+    found =
+      item.accept_among(all, each => "{book.surnames[each]}|{book.family(each)}".lower_ascii())
+    if not found.is_empty() { item.accept("household|households|family|families|house") }
+    found
+  })
+
+  if households.is_empty() { none } else { housed(Filter.everything(), households) }
+}
+
+// Reads one phrase that narrows down people: "named Ann", "in the Thorne household" or "under 5".
+pub fn read_qualifier(edit words: Words, book: Notebook) -> Filter? {
+  words.attempt((edit rest) => {
+    if rest.accept("named|called") { return read_proper_name(edit rest, book) }
+    if rest.accept("of|from|in") { return read_households(edit rest, book) }
+    ages = try read_ages(edit rest)
+    rest.accept("years old|years of age")
+    aged(Filter.everything(), ages)
+  })
+}
+
+fn read_ages(edit words: Words) -> List<Age>? {
+  if words.accept("under|under age of|younger than|before age of") {
+    return ages_from(0, (try words.accept_number()) - 1)
+  }
+
+  if words.accept("over|over age of|older than|after age of") {
+    return ages_from((try words.accept_number()) + 1, oldest_age)
+  }
+
+  if not words.accept("aged|at age|at age of") { return none }
+  youngest = try words.accept_number()
+  ages_from(youngest, if words.accept("to|-") { try words.accept_number() } else { youngest })
+}
