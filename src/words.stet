@@ -8,6 +8,7 @@ pub type Puzzle =
   | beyond_memory  // It's about years that the bell didn't see.
   | contradiction  // Nothing could fit it, as with "boys aged 40".
   | needs_sums     // It asks for an age or a span of time.
+  | dated_stay     // It asks who stayed in some year before the last.
 
 pub type Words { words: List<Text>, at: Size = 0, furthest: Size = 0 }
 

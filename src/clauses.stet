@@ -1,0 +1,203 @@
+// Reads a verb and the details that follow it, as in "quarrelled with Tom over land in 1900".
+import ./dates
+import ./filter { Filter, Trait }
+import ./history { Cause, Kind, flood_year }
+import ./notebook { Notebook }
+import ./people { People }
+import ./words { Puzzle, Words }
+
+// The subject is on the filter's `who` side and the object on the other, even in the passive.
+pub data Clause {
+  kind: Kind,
+  filter: Filter,
+  is_passive: Bool = false,  // "was rescued", but not "was born"
+  born_to: Filter? = none,   // the kinship that "born to Ann" asks for
+}
+
+pub fn Clause.new(kind: Kind) -> Clause { Clause { kind, filter: Filter.of_kind(kind) } }
+
+pub fn Clause.narrow(edit self, filter: Filter) { @filter = @filter.intersection(filter) }
+
+// Articles are left out of all of these phrases, as they are from a question's words.
+fn verbs(kind: Kind) -> Text {
+  match kind {
+    :birth => "born"
+    :arrival => "arrive|arrived|settle|settled|come to village|came to village|moved in|move in"
+    :wedding => "marry|married|wed"
+    :quarrel => "quarrel|quarrelled|quarreled|argue|argued|fall out|fell out|fight|fought"
+      + "|have quarrel|had quarrel|have quarrels|had quarrels"
+    :promise => "promise|promised|vow|vowed|swear|swore"
+      + "|make promise|made promise|make promises|made promises|make vow|made vow"
+    :rescue => "rescue|rescued|save|saved|pull|pulled"
+    :departure => "leave|left|depart|departed|go|went|gone|go away|went away|move away|moved away"
+      + "|move out|moved out|run away|ran away|emigrate|emigrated"
+    :homecoming => "return|returned|come back|came back|come home|came home"
+    :death => "die|died|perish|perished|killed|drown|drowned"
+    :reburial => "reburied|dug up|'s grave moved"
+    :stay => "stay|stayed|remain|remained|stay behind|stayed behind|stay on|stayed on"
+      + "|refuse to leave|refused to leave|wait|waited"
+    :living => "live|lived|living|alive"
+    :kinship => ""
+  }
+}
+
+// The words that lead from a verb to its cause.
+table cause_links(kind: Kind) -> Str {
+  :quarrel   => "over|about|because of"
+  :promise   => "to|about"
+  :rescue    => "from|in|out of"
+  :departure => "for|to|because of"
+  :death     => "of|from|in|by|at|because of"
+  :stay      => "to|for|because of|out of"
+  else       => ""
+}
+
+const lamp = "lamp|keep lamp|keep lamp lit|keep lamp burning|light lamp"
+const grave = "grave|tend grave|keep grave|look after grave"
+const bell = "bell|ring bell|toll bell"
+const a_promise = "promise|vow|keep promise|keep vow"
+
+// A phrase that several causes share, such as "accident", means any of them.
+fn cause_phrases(cause: Cause) -> Text {
+  match cause {
+    :born | :settled | :married | :came_back | :reburied | :lived | :related => ""
+    :over_money | :for_money => "money"
+    :over_land => "land"
+    :over_love => "love"
+    :over_drink => "drink|drinking"
+    :over_chapel => "chapel|church|religion"
+    :over_dam | :moved_out => "dam|reservoir|water"
+    :vow_lamp => lamp
+    :vow_grave => grave
+    :vow_bell => bell
+    :vow_secret => "secret|keep secret"
+    :vow_debt => "debt|repay debt|pay debt"
+    :from_fire => "fire"
+    :from_river => "river"
+    :from_snow => "snow"
+    :from_quarry => "quarry"
+    :from_reservoir => "reservoir|rising water|flood"
+    :to_sea => "sea"
+    :to_city => "city"
+    :to_canada => "canada"
+    :to_war | :in_war => "war|wars"
+    :of_age => "age|old age"
+    :of_fever => "fever|illness|sickness|disease"
+    :in_childbirth => "childbirth"
+    :in_river => "river|drowning|accident|accidents"
+    :in_fire => "fire|fires|accident|accidents"
+    :in_snow => "snow|cold|accident|accidents"
+    :in_quarry => "quarry|accident|accidents"
+    :for_lamp => "{lamp}|{a_promise}"
+    :for_grave => "{grave}|{a_promise}"
+    :for_bell => "{bell}|{a_promise}"
+    :for_illness => "illness|sickness"
+    :for_spite => "spite|stubbornness|pride"
+  }
+}
+
+// The words that lead from a verb to its object.
+pub fn Clause.object_links(self) -> Str {
+  if @is_passive { return "by" }
+  match @kind {
+    :wedding => "to|into"
+    :quarrel => "with"
+    :promise => "to|for"
+    :stay => "for|because of"
+    else => ""
+  }
+}
+
+// `after_was` says whether a form of "to be" came before the verb.
+pub fn read_verb(edit words: Words, book: Notebook, after_was: Bool) -> Clause? {
+  // Those who "were left" didn't leave, and those who "killed" didn't die.
+  if words.is_next(if after_was { "left" } else { "killed" }) { return none }
+  is_drowning = words.is_next("drown|drowned")
+  kind = try words.accept_among(Kind.all, each => verbs(each)).first()
+  var clause = Clause { ..Clause(kind), is_passive: after_was and kind is :rescue | :promise }
+  if is_drowning { clause.filter = clause.filter.with_causes([:in_river]) }
+  if kind is :departure { words.accept("village|valley|home") }
+  if kind is :homecoming { words.accept("home|to village") }
+  if kind is :wedding | :promise | :rescue and not clause.is_passive {
+    if read_party(edit words, book) is some(object) { clause.narrow(object.mirrored()) }
+  }
+
+  clause
+}
+
+pub fn read_party(edit words: Words, book: Notebook) -> Filter? {
+  words.attempt((edit rest) => (try people.read_people(edit rest, book)).in_event())
+}
+
+// Reads details for as long as there are any. Each one narrows the clause further.
+pub fn Clause.read_details(edit self, edit words: Words, book: Notebook) {
+  while @read_detail(edit words, book) {}
+}
+
+pub const idle_words = ",|ever|here|there|in village|in valley|in all|in total|altogether|at all"
+
+fn Clause.read_detail(edit self, edit words: Words, book: Notebook) -> Bool {
+  if words.accept(idle_words) or @read_time(edit words) { return true }
+  if @kind is :birth and @born_to is none {
+    @born_to = words.attempt((edit rest) => read_parents(edit rest, book))
+    if @born_to is not none { return true }
+  }
+
+  filter = @read_causes(edit words)
+    else words.attempt((edit rest) => @read_grave(edit rest, book))
+    else words.attempt((edit rest) => @read_object(edit rest, book))
+    else people.read_qualifier(edit words, book)
+    else return false
+
+  @narrow(filter)
+  true
+}
+
+fn Clause.read_time(edit self, edit words: Words) -> Bool {
+  is_to_the_end = words.accept("until water came|till water came|until end|to end|until 1956")
+  if is_to_the_end or words.accept("before water came|before flood") {
+    // All that the bell remembers came before the water, apart from a rescue out of it.
+    @filter = @filter.with_causes(Cause.all.filter(cause => cause != :from_reservoir))
+    if is_to_the_end and @kind is :living { @filter = @filter.only(:year(flood_year)) }
+    return true
+  }
+
+  if words.is_next("and before|and after|but before|but after") { words.accept("and|but") }
+  years = dates.read_years(edit words) else return false
+  if @kind is :stay {
+    if years != [flood_year] { fail Puzzle.dated_stay }
+    return true
+  }
+
+  @filter = @filter.restricted(:year, years.map(year => Trait.year(year)))
+  true
+}
+
+fn Clause.read_causes(self, edit words: Words) -> Filter? {
+  if not words.is_next(cause_links(@kind)) { return none }
+  causes = words.accept_list((edit item) => {
+    item.accept(cause_links(@kind))
+    item.accept_among(@kind.causes(), cause => cause_phrases(cause))
+  })
+
+  if causes.is_empty() { none } else { Filter.everything().with_causes(causes) }
+}
+
+// Reads "to tend Edwin's grave", which has both a cause and an object.
+fn Clause.read_grave(self, edit words: Words, book: Notebook) -> Filter? {
+  if @kind is not :promise | :stay or @is_passive { return none }
+  if not words.accept("to tend|to keep|to look after|for|because of") { return none }
+  buried = try people.read_names(edit words, book)
+  if not words.accept("'s grave") { return none }
+  buried.mirrored().with_causes([:vow_grave, :for_grave])
+}
+
+fn Clause.read_object(self, edit words: Words, book: Notebook) -> Filter? {
+  if not words.accept(@object_links()) { return none }
+  (try read_party(edit words, book)).mirrored()
+}
+
+fn read_parents(edit words: Words, book: Notebook) -> Filter? {
+  if not words.accept("to") { return none }
+  People { kin: :children, kin_of: try people.read_proper_name(edit words, book) }.kinship()
+}
