@@ -108,6 +108,24 @@ pub fn Clause.object_links(self) -> Str {
   }
 }
 
+fn is_verb_next(words: Words) -> Bool { Kind.all.any(kind => words.is_next(verbs(kind))) }
+
+const forms_of_be = "was|were|is|are|been|be|got|get"
+const other_helpers = "did|do|does|has|have|had|ever"
+
+// Reads helping verbs, and returns whether one was a form of "to be". A "have" that's the start of
+// "have a quarrel" is left alone.
+pub fn read_helpers(edit words: Words) -> Bool {
+  var has_be = false
+  loop {
+    if words.accept(forms_of_be) {
+      has_be = true
+    } else if is_verb_next(words) or not words.accept(other_helpers) {
+      return has_be
+    }
+  }
+}
+
 // `after_was` says whether a form of "to be" came before the verb.
 pub fn read_verb(edit words: Words, book: Notebook, after_was: Bool) -> Clause? {
   // Those who "were left" didn't leave, and those who "killed" didn't die.

@@ -110,3 +110,33 @@ pub fn Filter.fits(self, event: Event) -> Bool {
 pub fn Filter.matches(self, event: Event) -> Bool {
   @fits(event) or (event.cause.kind.is_mutual and @fits(event.mirrored()))
 }
+
+pub const facets: List<Facet> = [
+  :cause,
+  :year,
+  :name(:who),
+  :household(:who),
+  :sex(:who),
+  :age(:who),
+  :tie(:who),
+  :name(:other),
+  :household(:other),
+  :sex(:other),
+  :age(:other),
+  :tie(:other),
+]
+
+pub fn Filter.traits(self, facet: Facet) -> List<Trait> {
+  @allowed.keys().filter(each => each.facet() == facet)
+}
+
+pub fn Filter.causes(self) -> List<Cause> { Cause.all.filter(cause => @allowed.has(:cause(cause))) }
+
+pub fn Filter.restricts(self, facet: Facet) -> Bool {
+  @traits(facet).size < Filter.everything().traits(facet).size
+}
+
+// Whether some facet has no trait left, so that no event could match.
+pub fn Filter.is_impossible(self) -> Bool {
+  facets.any(facet => not @allowed.any(each => each.facet() == facet))
+}

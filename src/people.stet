@@ -75,6 +75,28 @@ pub fn People.kinship(self) -> Filter? {
   if @kin_of is some(others) { filter.intersection(others.mirrored()) } else { filter }
 }
 
+// Whether the description fits the same people at every point in their lives.
+pub fn People.is_timeless(self) -> Bool {
+  @stage is :any_age
+    and not @filter.restricts(:age(:who))
+    and not @filter.restricts(:household(:who))
+}
+
+// Returns the people who fit both descriptions, unless both name a tie or both a stage of life.
+pub fn People.also(take self, other: People) -> People? {
+  if @kin is not none and other.kin is not none { return none }
+  if @stage is not :any_age and other.stage is not :any_age and @stage != other.stage {
+    return none
+  }
+
+  People {
+    filter: @filter.intersection(other.filter),
+    stage: if @stage is :any_age { other.stage } else { @stage },
+    kin: @kin else other.kin,
+    kin_of: @kin_of else other.kin_of,
+  }
+}
+
 fn tied(filter: Filter, kin: Kin) -> Filter {
   filter.restricted(:tie(:who), kin.ties().map(tie => Trait.tie(:who, tie)))
 }
@@ -122,6 +144,10 @@ fn read_head(edit words: Words, book: Notebook) -> People? {
   }
 
   if words.accept("his|her|their|his own|her own|their own") { return read_kin(edit words) }
+
+  if words.accept("related to") {
+    return People { kin: :relatives, kin_of: try read_proper_name(edit words, book) }
+  }
 
   // "Children" are the young, unless they're somebody's children.
   relatives = words.attempt((edit rest) => {

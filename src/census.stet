@@ -1,0 +1,165 @@
+// Reads the questions that count people or households, such as "how many Thornes born before 1900
+// never married?"
+import ./bell { Condition, Question, Unit }
+import ./clauses { Clause, read_helpers }
+import ./filter { Filter }
+import ./history { Household }
+import ./notebook { Notebook }
+import ./people { People }
+import ./words { Puzzle, Words }
+
+data Census { unit: Unit, subject: People, done: List<Clause> = [], not_done: List<Clause> = [] }
+
+pub fn read_census(edit words: Words, book: Notebook) -> Question? {
+  words.accept("of|different")
+  if words.attempt((edit rest) => read_had(edit rest, book)) is some(relatives) {
+    return read_when_born(edit words, book, relatives)
+  }
+
+  var census = if words.accept("households|families") {
+    every_household = List.filled_by(history.household_count, each => Household(each))
+    Census {
+      unit: :households,
+      subject: People { filter: people.housed(Filter.everything(), every_household) },
+    }
+  } else {
+    Census { unit: :people, subject: try people.read_people(edit words, book) }
+  }
+
+  actor = words.attempt((edit rest) => {
+    if rest.accept("did|does|do|has|have") { clauses.read_party(edit rest, book) } else { none }
+  })
+
+  if actor is some(filter) { return read_as_object(edit words, book, census, filter) }
+  if words.is_done() or census.read_clauses(edit words, book) { census.question() } else { none }
+}
+
+// Reads "sons did Ann have".
+fn read_had(edit words: Words, book: Notebook) -> People? {
+  relatives = try people.read_kin(edit words)
+  if not words.accept("did|does|do") { return none }
+  kin_of = try people.read_proper_name(edit words, book)
+  if words.accept("have|ever have|bear") { People { ..relatives, kin_of } } else { none }
+}
+
+// To have children in some year is for them to be born in it. That doesn't go for brothers.
+fn read_when_born(edit words: Words, book: Notebook, relatives: People) -> Question {
+  var census = Census { unit: :people, subject: relatives }, birth = Clause(:birth)
+  if relatives.kin?.tie is some(:child) { birth.read_details(edit words, book) }
+  if birth != Clause(:birth) { census.done.push(birth) }
+  words.accept(clauses.idle_words)
+  census.question()
+}
+
+// Reads the end of "how many people did Ann quarrel with?"
+fn read_as_object(edit words: Words, book: Notebook, census: Census, actor: Filter) -> Question? {
+  _ = read_helpers(edit words)
+  var clause = try clauses.read_verb(edit words, book, false)
+  clause.read_details(edit words, book)
+  has_link = words.accept(clause.object_links())
+  if not has_link and clause.kind is not :wedding | :promise | :rescue { return none }
+  clause.read_details(edit words, book)
+  clause.narrow(actor)
+  clause.narrow((census.subject.in_event() else fail Puzzle.tangled).mirrored())
+  if clause.kind.is_mutual {
+    return Question { unit: census.unit, filter: clause.filter.mirrored() }
+  }
+
+  if census.unit is :households { fail Puzzle.tangled }
+  Question { unit: :others, filter: clause.filter }
+}
+
+// Clauses are joined by "and". The only exception is the main verb after "who ...", so that in
+// "married Thornes who died", the dying can't be taken for the wrong people's.
+fn Census.read_clauses(edit self, edit words: Words, book: Notebook) -> Bool {
+  var awaits_main_verb = words.accept("who|that|which") or words.is_next("born|living")
+  loop {
+    if not @read_clause(edit words, book) { return false }
+    if words.is_done() { return true }
+    if not words.accept("and|but") {
+      if not awaits_main_verb { return false }
+      awaits_main_verb = false
+    }
+  }
+}
+
+fn Census.read_clause(edit self, edit words: Words, book: Notebook) -> Bool {
+  has_nobody = @unit is :households and words.accept("had nobody who|had no one who")
+  has_somebody = @unit is :households and words.accept("had somebody who|had someone who")
+  was_before = read_helpers(edit words)
+  is_negated = has_nobody or (not has_somebody and words.accept("not|never"))
+  after_was = read_helpers(edit words) or was_before
+  var clause = clauses.read_verb(edit words, book, after_was)
+    else return not is_negated and @read_state(edit words, book, after_was)
+
+  clause.read_details(edit words, book)
+
+  // A household as a whole leaves only once, when it's moved out.
+  is_whole_household = @unit is :households and not has_nobody and not has_somebody
+  if is_whole_household and clause.filter.causes() == history.Kind.departure.causes() {
+    clause.filter = clause.filter.with_causes([:moved_out])
+  }
+
+  if is_negated { @not_done.push(clause) } else { @done.push(clause) }
+  true
+}
+
+// Reads a clause that has no verb of its own: "were women", "were named Ann", "were there in 1900".
+fn Census.read_state(edit self, edit words: Words, book: Notebook, after_was: Bool) -> Bool {
+  if words.is_done() or (not after_was and not @done.is_empty()) { return false }
+  if after_was and @unit is :people and people.read_people(edit words, book) is some(more) {
+    @subject = @subject.also(more) else fail Puzzle.tangled
+  }
+
+  while people.read_qualifier(edit words, book) is some(filter) {
+    @subject.filter = @subject.filter.intersection(filter)
+  }
+
+  var living = Clause(:living)
+  living.read_details(edit words, book)
+  if living != Clause(:living) { @done.push(living) }
+  true
+}
+
+// The subject describes people as they were in the last thing that they did. The other clauses
+// follow the person, so a Thorne who "never married" didn't marry under another name either.
+fn Census.question(take self) -> Question {
+  var conditions = List<Condition>()
+  for clause in @done + @not_done {
+    if clause.is_passive and @done.size + @not_done.size > 1 { fail Puzzle.tangled }
+  }
+
+  if @not_done.any(clause => clause.is_passive or clause.born_to is not none) {
+    fail Puzzle.tangled
+  }
+
+  var kinships = @done.filter_map(clause => clause.born_to)
+  if @subject.kinship() is some(kinship) { kinships.push(kinship) }
+  if @unit is :households and not kinships.is_empty() { fail Puzzle.tangled }
+  var main = @done.pop() else Clause(:living)
+  if main == Clause(:living) and @subject.is_timeless() and kinships.pop() is some(kinship) {
+    main = Clause { kind: :kinship, filter: kinship }
+  }
+
+  main.narrow(@subject.filter)
+  if main.kind is not :birth {
+    main.filter = people.aged(main.filter, @subject.stage.ages())
+  }
+
+  for filter in kinships + @done.map(clause => clause.filter) {
+    conditions.push(Condition { filter, is_negated: false })
+  }
+
+  for clause in @not_done {
+    conditions.push(Condition { filter: clause.filter, is_negated: true })
+  }
+
+  if main.is_passive {
+    if @unit is :households or not conditions.is_empty() { fail Puzzle.tangled }
+    return Question { unit: :others, filter: main.filter.mirrored() }
+  }
+
+  // Counting those who died is counting deaths, which the boatman can add and subtract.
+  is_each_once = @unit is :people and main.kind.is_once_in_a_life and conditions.is_empty()
+  Question { unit: if is_each_once { :occasions } else { @unit }, filter: main.filter, conditions }
+}

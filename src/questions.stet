@@ -1,0 +1,120 @@
+// Turns a line into a question for the bell. Every word has to be accounted for, since a word
+// that's skipped would make the bell count something other than what was asked.
+import ./bell { Question }
+import ./census
+import ./clauses { Clause, read_helpers, read_party }
+import ./history { Kind }
+import ./notebook { Notebook }
+import ./people
+import ./words { Puzzle, Words }
+
+pub fn parse(line: Str, book: Notebook) -> Question {
+  var words = Words.new(line)
+  if not words.accept("how many") { fail Puzzle.not_how_many }
+  question = read_question(edit words, book) else fail words.puzzle()
+  if not words.is_done() { fail words.puzzle() }
+  if question.filter.is_impossible()
+      or question.conditions.any(each => each.filter.is_impossible()) {
+    fail Puzzle.contradiction
+  }
+
+  question
+}
+
+fn read_question(edit words: Words, book: Notebook) -> Question? {
+  if words.accept("times") { return read_times(edit words, book) }
+  if words.accept("years") { return read_years_lived(edit words, book) }
+  noun = words.attempt((edit rest) => read_event_noun(edit rest, book))
+  if noun is some(clause) { return read_events(edit words, book, clause) }
+  census.read_census(edit words, book)
+}
+
+// "How many times did Ann quarrel with Tom?", or "... did Ann and Tom quarrel?"
+fn read_times(edit words: Words, book: Notebook) -> Question? {
+  was_before = read_helpers(edit words)
+  subject = try read_party(edit words, book)
+  partner = if words.accept("and") { some(try read_party(edit words, book)) } else { none }
+  was_after = read_helpers(edit words)
+  if words.is_next("live|lived|living|alive") { return none }
+  var clause = try clauses.read_verb(edit words, book, was_before or was_after)
+  clause.narrow(subject)
+  if partner is some(other) {
+    if not clause.kind.is_mutual { fail Puzzle.lost_at("and") }
+    clause.narrow(other.mirrored())
+    words.accept("each other|one another|with each other|with one another")
+  }
+
+  clause.read_details(edit words, book)
+  occasions(clause)
+}
+
+fn occasions(clause: Clause) -> Question {
+  if clause.born_to is not none { fail Puzzle.tangled }
+  filter = if clause.is_passive { clause.filter.mirrored() } else { clause.filter }
+  Question { unit: :occasions, filter }
+}
+
+// "How many years did Ann live in the Thorne household?"
+fn read_years_lived(edit words: Words, book: Notebook) -> Question? {
+  if words.is_next("old|ago|before|after|since|passed|between|older|younger") {
+    fail Puzzle.needs_sums
+  }
+
+  _ = read_helpers(edit words)
+  subject = try read_party(edit words, book)
+  if not words.accept("live|lived|alive|spend|live for") { return none }
+  var clause = Clause(:living)
+  clause.narrow(subject)
+  clause.read_details(edit words, book)
+  Question { unit: :years, filter: clause.filter }
+}
+
+table event_nouns(kind: Kind) -> Str {
+  :birth                       => "births"
+  :arrival                     => "arrivals"
+  :wedding                     => "weddings|marriages"
+  :quarrel                     => "quarrels|arguments|fights|feuds"
+  :promise                     => "promises|vows"
+  :rescue                      => "rescues"
+  :departure                   => "departures"
+  :homecoming                  => "homecomings|returns"
+  :death                       => "deaths|drownings"
+  :reburial                    => "reburials|graves were moved|graves moved"
+  :stay or :living or :kinship => ""
+}
+
+// Reads "deaths" or "Thorne deaths".
+fn read_event_noun(edit words: Words, book: Notebook) -> Clause? {
+  family = people.read_households(edit words, book)
+  is_drowning = words.is_next("drownings")
+  var clause = Clause(try words.accept_among(Kind.all, kind => "{event_nouns(kind)}").first())
+  if is_drowning { clause.filter = clause.filter.with_causes([:in_river]) }
+  if family is some(filter) { clause.narrow(filter) }
+  clause
+}
+
+// "How many quarrels were there between Ann and Tom?", or "... did Ann have?"
+fn read_events(edit words: Words, book: Notebook, take clause: Clause) -> Question? {
+  loop {
+    clause.read_details(edit words, book)
+    if words.accept("were|was|happened|occurred|took place|made|have there been") { continue }
+    if words.accept("did|has|have") {
+      clause.narrow(try read_party(edit words, book))
+      if not words.accept("have|had|make|made") { return none }
+    } else if words.accept("by") {
+      clause.narrow(try read_party(edit words, book))
+    } else if clause.kind.is_mutual and words.accept("between") {
+      clause.narrow(try read_party(edit words, book))
+      if not words.accept("and") { return none }
+      clause.narrow((try read_party(edit words, book)).mirrored())
+    } else if words.accept("among|within") {
+      group = try read_party(edit words, book)
+      clause.narrow(group)
+      if clause.kind.has_other { clause.narrow(group.mirrored()) }
+    } else if clause.kind is not :promise | :rescue and words.accept("of|involving|involved") {
+      clause.narrow(try read_party(edit words, book))
+    } else {
+      return occasions(clause)
+    }
+  }
+}

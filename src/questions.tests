@@ -1,0 +1,172 @@
+// Each test asks questions in English about an invented past, and works out the answers by itself,
+// straight from the events.
+import ./bell
+import ./history { Event, Party }
+import ./samples { book }
+import ./tale
+
+// Any past will do with the sample notebook, in which Ann is stone 0, Edwin is stone 1, the Thornes
+// are household 0, and the Garths are household 1.
+type Sample { events: List<Event> }
+
+fn Sample.new() -> Sample { Sample { events: tale.invent(3).events } }
+
+fn Sample.ask(self, line: Str) -> Int { bell.count(@events, parse("How many {line}?", book)) }
+
+fn Sample.times(self, kind: Kind, is_wanted: fn(Event) -> Bool) -> Int {
+  @events.count(event => event.cause.kind == kind and is_wanted(event))
+}
+
+fn Sample.either_way(self, kind: Kind, is_wanted: fn(Party, Party) -> Bool) -> Int {
+  @times(kind, event => is_wanted(event.who, event.other) or is_wanted(event.other, event.who))
+}
+
+test "events are counted by their nouns" {
+  past = Sample()
+  expect past.ask(each("deaths", "deaths were there in all")) == past.times(:death, _ => true)
+  expect past.ask(each("drownings", "deaths in the river"))
+    == past.times(:death, e => e.cause is :in_river)
+  expect past.ask("weddings took place in the 1890s")
+    == past.times(:wedding, e => 1890 <= e.year <= 1899)
+  expect past.ask("graves were moved") == past.times(:reburial, _ => true)
+}
+
+test "events are narrowed by household, year and circumstance" {
+  past = Sample()
+  expect past.ask(
+    each("Thorne births before 1900", "births were there in the Thorne household by 1899")
+  ) == past.times(:birth, e => e.who.household == 0 and e.year < 1900)
+  expect past.ask("quarrels were there between Thornes and Garths")
+    == past.either_way(:quarrel, (a, b) => a.household == 0 and b.household == 1)
+  expect past.ask("quarrels among the Thornes")
+    == past.either_way(:quarrel, (a, b) => a.household == 0 and b.household == 0)
+  expect past.ask("quarrels were over land or money between 1900 and 1920")
+    == past.times(:quarrel, e => e.cause is :over_land | :over_money and 1900 <= e.year <= 1920)
+}
+
+test "what a named person did is counted in times" {
+  past = Sample()
+  stone = each(0..8)
+  name = book.names[stone].given
+  quarrels = past.either_way(:quarrel, (a, _) => a.name == stone)
+  expect past.ask("times did {name} quarrel") == quarrels
+  expect past.ask("quarrels did {name} have") == quarrels
+  expect past.ask("times did the Garths quarrel with {name}")
+    == past.ask("times did {name} and a Garth argue")
+  expect past.ask("times did {name} quarrel with her brother")
+    == past.either_way(:quarrel, (a, b) => a.name == stone and b.tie is :sibling and b.sex is :male)
+  expect past.ask("promises did {name} make") == past.times(:promise, e => e.who.name == stone)
+  expect past.ask("promises were made to {name}")
+    == past.times(:promise, e => e.other.name == stone)
+  expect past.ask("years did {name} live")
+    == Set.of(
+      past.events.filter(e => e.cause is :lived and e.who.name == stone).map(e => e.year)
+    ).size
+}
+
+test "the passive turns a rescue round" {
+  past = Sample()
+  expect past.ask("times did a Thorne rescue a woman")
+    == past.times(:rescue, e => e.who.household == 0 and e.other.sex is :female)
+  expect past.ask("times was a Thorne rescued by a woman")
+    == past.times(:rescue, e => e.other.household == 0 and e.who.sex is :female)
+}
+
+fn Sample.people(self, kind: Kind, is_wanted: fn(Event) -> Bool) -> Set<Int> {
+  var found = Set<Int>()
+  for event in @events.filter(each => each.cause.kind == kind) {
+    turned = Event { ..event, who: event.other, other: event.who }
+    if is_wanted(event) { found.add(event.who.person) }
+    if kind is :wedding | :quarrel | :kinship and is_wanted(turned) {
+      found.add(event.other.person)
+    }
+  }
+
+  found
+}
+
+test "each person is counted once" {
+  past = Sample()
+  expect past.ask(each("people", "people were there", "people ever lived in the village"))
+    == past.times(:birth, _ => true) + past.times(:arrival, _ => true)
+  expect past.ask(each("Thornes were alive in 1900", "people were in the Thorne household in 1900"))
+    == past.people(:living, e => e.who.household == 0 and e.year == 1900).size
+  expect past.ask("women quarrelled over the dam")
+    == past.people(:quarrel, e => e.who.sex is :female and e.cause is :over_dam).size
+  expect past.ask(each("children died of fever", "of the people who died of fever were under 16"))
+    == past.people(:death, e => e.who.age < 16 and e.cause is :of_fever).size
+  expect past.ask(each("women were born", "girls were born"))
+    == past.people(:birth, e => e.who.sex is :female).size
+  expect past.ask(each("Garths married Thornes", "Garths did the Thornes marry"))
+    == past.people(:wedding, e => e.who.household == 1 and e.other.household == 0).size
+  expect past.ask(each("people were rescued by men", "people did men rescue"))
+    == Set.of(
+      past.events
+        .filter(e => e.cause.kind is :rescue and e.who.sex is :male)
+        .map(e => e.other.person)
+    ).size
+}
+
+test "several clauses are all about the same person" {
+  past = Sample()
+  (left, returned) = (past.people(:departure, _ => true), past.people(:homecoming, _ => true))
+  expect past.ask(each("people left and never came back", "people who didn't return had left"))
+    == left.difference(returned).size
+  expect past.ask("Thornes never married")
+    == past
+      .people(:living, e => e.who.household == 0)
+      .difference(past.people(:wedding, _ => true)).size
+  expect past.ask("people born before 1880 died of old age")
+    == past
+      .people(:birth, e => e.year < 1880)
+      .intersection(past.people(:death, e => e.cause is :of_age)).size
+}
+
+test "relatives are counted through their kinships" {
+  past = Sample()
+  stone = each(0..8)
+  name = book.names[stone].given
+  children = past.people(:kinship, e => e.other.name == stone and e.who.tie is :child)
+  expect past.ask("children did {name} have") == children.size
+  expect past.ask("children were born to {name}") == children.size
+  expect past.ask("children did {name} have before 1925")
+    == children.intersection(past.people(:birth, e => e.year < 1925)).size
+  expect past.ask("of {name}'s children died")
+    == children.intersection(past.people(:death, _ => true)).size
+  expect past.ask("brothers did {name} have")
+    == past.people(
+      :kinship,
+      e => e.other.name == stone and e.who.tie is :sibling and e.who.sex is :male,
+    ).size
+}
+
+test "households are counted, and newcomers belong to none" {
+  past = Sample()
+  expect past.ask(each("households were there", "families had somebody who married")) == 5
+  expect past.ask(each("households stayed until the water came", "families did not leave")) == 1
+  expect past.ask("households left") == 4
+}
+
+fn how_many(line: Str) -> Question { parse("How many {line}?", book) }
+
+expect how_many("") fails :unfinished
+expect how_many("times did Ann") fails :unfinished
+expect how_many("people married Thornes who died") fails :lost_at("who")
+expect how_many("people married or left") fails :lost_at("or")
+expect how_many("people were left") fails :lost_at("left")
+expect how_many("people were not Thornes") fails :lost_at("thornes")
+expect how_many("brothers did Ann have in 1900") fails :lost_at("in")
+expect how_many("people who were rescued left") fails :tangled
+expect how_many(each("people died and", "people who", "people were")) fails :unfinished
+expect how_many("boys aged 40 died") fails :contradiction
+expect how_many("dragons") fails :lost_at("dragons")
+expect how_many("times did Bob leave") fails :lost_at("bob")
+expect how_many("times did Ann not leave") fails :lost_at("not")
+expect how_many("times did Ann and Tom leave") fails :lost_at("and")
+expect how_many("deaths in hospital") fails :lost_at("hospital")
+expect how_many("deaths in 1900 except Ann") fails :lost_at("except")
+expect how_many("years was Ann married") fails :lost_at("married")
+expect how_many("years old was Ann") fails :needs_sums
+expect how_many("deaths in 1700") fails :beyond_memory
+expect how_many("deaths before 1900 and after 1910") fails :contradiction
+expect parse(each("why did they stay?", "how much", "many how"), book) fails :not_how_many
