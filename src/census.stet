@@ -108,7 +108,7 @@ fn Census.read_clause(edit self, edit words: Words, book: Notebook) -> Bool {
 fn Census.read_state(edit self, edit words: Words, book: Notebook, after_was: Bool) -> Bool {
   if words.is_done() or (not after_was and not @done.is_empty()) { return false }
   if after_was and @unit is :people and people.read_people(edit words, book) is some(more) {
-    @subject = @subject.also(more) else fail Puzzle.tangled
+    @subject.narrow(more)
   }
 
   while people.read_qualifier(edit words, book) is some(filter) {

@@ -132,6 +132,35 @@ pub fn Filter.traits(self, facet: Facet) -> List<Trait> {
 
 pub fn Filter.causes(self) -> List<Cause> { Cause.all.filter(cause => @allowed.has(:cause(cause))) }
 
+pub fn Filter.years(self) -> List<Year> {
+  @allowed.filter_map(each => if each is :year(year) { year } else { none }).sorted()
+}
+
+// The next five are about the `who` side.
+
+// Returns nothing if people who aren't on the stones are allowed too.
+pub fn Filter.stones(self) -> List<Stone> {
+  if @allowed.has(:name(:who, none)) { return [] }
+  @allowed.filter_map(each => if each is :name(:who, stone) { stone } else { none }).sorted()
+}
+
+// Returns nothing if newcomers are allowed too.
+pub fn Filter.households(self) -> List<Household> {
+  if @allowed.has(:household(:who, none)) { return [] }
+  @allowed.filter_map(each => if each is :household(:who, home) { home } else { none }).sorted()
+}
+
+// Returns none unless just one is allowed.
+pub fn Filter.sex(self) -> Sex? {
+  if Sex.all.filter(sex => @allowed.has(:sex(:who, sex))) is [sex] { sex } else { none }
+}
+
+pub fn Filter.ages(self) -> List<Age> {
+  @allowed.filter_map(each => if each is :age(:who, age) { age } else { none }).sorted()
+}
+
+pub fn Filter.ties(self) -> List<Tie> { Tie.all.filter(tie => @allowed.has(:tie(:who, tie))) }
+
 pub fn Filter.restricts(self, facet: Facet) -> Bool {
   @traits(facet).size < Filter.everything().traits(facet).size
 }

@@ -2,7 +2,7 @@
 import ./filter { Filter, Trait }
 import ./history { Age, Household, Sex, Stone, Tie, adult_age, oldest_age }
 import ./notebook { Notebook }
-import ./words { Words }
+import ./words { Puzzle, Words }
 
 pub type Stage = any_age | child | adult
 
@@ -82,18 +82,15 @@ pub fn People.is_timeless(self) -> Bool {
     and not @filter.restricts(:household(:who))
 }
 
-// Returns the people who fit both descriptions, unless both name a tie or both a stage of life.
-pub fn People.also(take self, other: People) -> People? {
-  if @kin is not none and other.kin is not none { return none }
-  if @stage is not :any_age and other.stage is not :any_age and @stage != other.stage {
-    return none
-  }
-
-  People {
-    filter: @filter.intersection(other.filter),
-    stage: if @stage is :any_age { other.stage } else { @stage },
-    kin: @kin else other.kin,
-    kin_of: @kin_of else other.kin_of,
+// Keeps the people who fit both descriptions. Only one of them may name a tie or a stage of life.
+pub fn People.narrow(edit self, other: People) {
+  has_two_stages = @stage is not :any_age and other.stage is not :any_age
+  if has_two_stages or (@kin is not none and other.kin is not none) { fail Puzzle.tangled }
+  @filter = @filter.intersection(other.filter)
+  if @stage is :any_age { @stage = other.stage }
+  if @kin is none {
+    @kin = other.kin
+    @kin_of = other.kin_of
   }
 }
 
@@ -153,6 +150,7 @@ fn read_head(edit words: Words, book: Notebook) -> People? {
   relatives = words.attempt((edit rest) => {
     people = try read_kin(edit rest)
     if not rest.accept("of") { return none }
+    if rest.accept("somebody|someone|anybody|anyone") { return people }
     People { ..people, kin_of: try read_proper_name(edit rest, book) }
   })
 
