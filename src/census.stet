@@ -134,8 +134,15 @@ fn Census.question(take self) -> Question {
   }
 
   var kinships = @done.filter_map(clause => clause.born_to)
-  if @subject.kinship() is some(kinship) { kinships.push(kinship) }
-  if @unit is :households and not kinships.is_empty() { fail Puzzle.tangled }
+
+  // "Children born to Ann" are hers at any age.
+  if not kinships.is_empty() and @subject.stage is :child { @subject.stage = :any_age }
+
+  // "Sons born to Ann" are only said to be somebody's children once.
+  is_implied =
+    not kinships.is_empty() and @subject.kin?.tie is some(:child) and @subject.kin_of is none
+  if not is_implied and @subject.kinship() is some(kinship) { kinships.push(kinship) }
+  if kinships.size > (if @unit is :households { 0 } else { 1 }) { fail Puzzle.tangled }
   var main = @done.pop() else Clause(:living)
   if main == Clause(:living) and @subject.is_timeless() and kinships.pop() is some(kinship) {
     main = Clause { kind: :kinship, filter: kinship }

@@ -75,6 +75,14 @@ pub fn Filter.restricted(self, facet: Facet, traits: [Trait]) -> Filter {
 
 pub fn Filter.only(self, wanted: Trait) -> Filter { @restricted(wanted.facet(), [wanted]) }
 
+// Lifts any restriction on one facet.
+pub fn Filter.widened(self, facet: Facet) -> Filter {
+  Filter {
+    allowed: Filter.everything().allowed
+      .filter(each => each.facet() == facet or @allowed.has(each)),
+  }
+}
+
 pub fn Filter.with_causes(self, causes: [Cause]) -> Filter {
   @restricted(:cause, causes.map(cause => Trait.cause(cause)))
 }

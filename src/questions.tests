@@ -131,7 +131,7 @@ test "relatives are counted through their kinships" {
   expect past.ask("children were born to {name}") == children.size
   expect past.ask("children did {name} have before 1925")
     == children.intersection(past.people(:birth, e => e.year < 1925)).size
-  expect past.ask("of {name}'s children died")
+  expect past.ask(each("of {name}'s children died", "children born to {name} died"))
     == children.intersection(past.people(:death, _ => true)).size
   expect past.ask("brothers did {name} have")
     == past.people(

@@ -1,0 +1,182 @@
+// States an answer as a sentence. It's made from the question as the bell took it, and not from the
+// visitor's words, so it also shows exactly what was counted.
+import ./bell { Condition, Question }
+import ./filter { Filter }
+import ./history { Kind }
+import ./notebook { Notebook }
+import ./phrases { Number, circumstances, in_words, is_anyone, kind_of, party, spaced }
+
+table verb(kind: Kind) -> Str {
+  :birth      => "born"
+  :arrival    => "came to the village"
+  :wedding    => "married"
+  :quarrel    => "quarrelled"
+  :promise    => "made a promise"
+  :rescue     => "rescued"
+  :departure  => "left"
+  :homecoming => "came back"
+  :death      => "died"
+  :reburial   => "reburied"
+  :stay       => "stayed until the water came"
+  :living     => "lived in the village"
+  :kinship    => "related"
+}
+
+table object_link(kind: Kind) -> Str {
+  :quarrel => "with"
+  :promise => "to"
+  :stay    => ", for"
+  else     => ""
+}
+
+pub fn statement(question: Question, count: Size, book: Notebook) -> Text {
+  filter = question.filter
+  kind = kind_of(filter)
+  sentence = match question.unit {
+    :occasions if kind.is_once_in_a_life => about_people(question, count, book)
+    :occasions => about_occasions(filter, count, book)
+    :people => about_people(question, count, book)
+    :others => about_others(filter, count, book)
+    :households => about_households(question, count, book)
+    :years => about_years(filter, count, book)
+  }
+
+  // Those who left died somewhere, but the bell didn't hear of it.
+  caveat = if kind is :death and count == 0 { ", that the bell knows of" } else { "" }
+  "{phrases.capitalized(sentence)}{caveat}."
+}
+
+// States that there was such an event, without saying how many.
+pub fn occurrence(filter: Filter, book: Notebook) -> Text {
+  subject = party(filter, :singular, book)
+  "{phrases.capitalized(subject)} {predicate(filter, :singular, false, book)}."
+}
+
+// Returns "quarrelled with Tom Garth over land in 1900".
+fn predicate(filter: Filter, number: Number, is_negated: Bool, book: Notebook) -> Text {
+  kind = kind_of(filter)
+  be = if kind is :birth | :reburial | :kinship { number.choose("was", "were") } else { "" }
+  negation = if not is_negated { "" } else if be.is_empty() { "never" } else { "not" }
+  if kind is :kinship {
+    article = number.choose("a", "")
+    return spaced([be, negation, article, phrases.relatives(filter, filter, number, book)])
+  }
+
+  others = filter.mirrored()
+  has_object = kind is :rescue or (kind.has_other and not is_anyone(others))
+  object = if has_object { spaced([object_link(kind), party(others, number, book)]) } else { "" }
+  spaced([be, negation, verb(kind), object, circumstances(filter)])
+}
+
+fn condition_clause(condition: Condition, number: Number, book: Notebook) -> Text {
+  text = predicate(condition.filter, number, condition.is_negated, book)
+  qualifiers = phrases.qualifiers(condition.filter, book)
+  if qualifiers.is_empty() { text } else { "{text}, {qualifiers}," }
+}
+
+fn about_people(question: Question, count: Size, book: Notebook) -> Text {
+  Question { filter, conditions, .. } = question
+  number = Number.of_count(count)
+  is_kinship = kind_of(filter) is :kinship
+
+  // A kinship's tie and sex are said by its predicate: "was a son of".
+  bare = if is_kinship { filter.widened(:tie(:who)).widened(:sex(:who)) } else { filter }
+  is_one_person = phrases.is_only_named(bare) and filter.stones().size == 1
+  if is_one_person and conditions.is_empty() and count <= 1 {
+    return "{phrases.names(filter, book)} {predicate(filter, :singular, count == 0, book)}"
+  }
+
+  if is_kinship and conditions.is_empty() {
+    return "there {number.choose("was", "were")} {in_words(count)} {kin_group(filter, filter, number, book)}"
+  }
+
+  // "Sons of Ann died" reads better than "males who were children of Ann died".
+  starts_with_kinship = conditions.first() is some(first) and kind_of(first.filter) is :kinship
+  subject = if starts_with_kinship {
+    kin_group(filter, conditions[0].filter, number, book)
+  } else {
+    phrases.group(bare, number, book)
+  }
+
+  clauses = conditions[Int(starts_with_kinship)..].map(each => condition_clause(each, number, book))
+  who = if clauses.is_empty() { "" } else { "who {clauses.join(" and ")}" }
+  spaced([in_words(count), subject, who, predicate(filter, number, false, book)])
+}
+
+fn kin_group(filter: Filter, kinship: Filter, number: Number, book: Notebook) -> Text {
+  spaced([phrases.relatives(filter, kinship, number, book), phrases.qualifiers(filter, book)])
+}
+
+fn about_occasions(filter: Filter, count: Size, book: Notebook) -> Text {
+  number = Number.of_count(count)
+  if is_anyone(filter) and is_anyone(filter.mirrored()) {
+    noun = kind_of(filter).name
+    return spaced([
+      "there",
+      number.choose("was", "were"),
+      in_words(count),
+      number.choose(noun, "{noun}s"),
+      circumstances(filter),
+    ])
+  }
+
+  subject = party(filter, number, book)
+  if count > 0 {
+    return "{subject} {predicate(filter, number, false, book)}, {phrases.times(count)}"
+  }
+
+  if is_anyone(filter) { return "nobody {predicate(filter, :singular, false, book)}" }
+  "{subject} {predicate(filter, number, true, book)}"
+}
+
+fn about_others(filter: Filter, count: Size, book: Notebook) -> Text {
+  kind = kind_of(filter)
+  number = Number.of_count(count)
+  counted = "{in_words(count)} {phrases.group(filter.mirrored(), number, book)}"
+  actor = party(filter, :plural, book)
+  if kind is not :rescue {
+    return spaced([actor, verb(kind), object_link(kind), counted, circumstances(filter)])
+  }
+
+  by_whom = if is_anyone(filter) { "" } else { "by {actor}" }
+  spaced([counted, number.choose("was", "were"), "rescued", by_whom, circumstances(filter)])
+}
+
+fn about_households(question: Question, count: Size, book: Notebook) -> Text {
+  clauses = question.conditions.map(each => household_clause(each.filter, each.is_negated, book))
+  that = if clauses.is_empty() { "" } else { "that {clauses.join(" and ")}" }
+  noun = Number.of_count(count).choose("household", "households")
+  spaced([in_words(count), noun, that, household_clause(question.filter, false, book)])
+}
+
+// A household stays or moves out as a whole, but it's only ever somebody in it who marries or dies.
+fn household_clause(filter: Filter, is_negated: Bool, book: Notebook) -> Text {
+  is_whole = kind_of(filter) is :stay | :living or filter.causes() == [:moved_out]
+  deed = predicate(filter, :singular, is_whole and is_negated, book)
+  clause = if is_whole {
+    deed
+  } else {
+    "had {if is_negated { "nobody" } else { "somebody" }} who {deed}"
+  }
+
+  // Every household is allowed unless the question names some.
+  is_any_household = filter.households().size == history.household_count
+  qualifiers = phrases.qualifiers(
+    if is_any_household { filter.widened(:household(:who)) } else { filter },
+    book,
+  )
+  if qualifiers.is_empty() { clause } else { "{clause}, {qualifiers}" }
+}
+
+fn about_years(filter: Filter, count: Size, book: Notebook) -> Text {
+  years = Number.of_count(count).choose("year", "years")
+  subject = party(filter, :plural, book)
+  spaced([
+    subject,
+    "lived in the village in",
+    in_words(count),
+    "calendar",
+    years,
+    circumstances(filter),
+  ])
+}

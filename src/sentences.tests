@@ -1,0 +1,85 @@
+import ./questions
+import ./samples { book }
+
+fn stated(line: Str, count: Size) -> Text {
+  statement(questions.parse("how many {line}", book), count, book)
+}
+
+expect stated("Thornes died of fever in 1918", 3) == "Three Thornes died of fever in 1918."
+expect stated("drownings", 0) == "No people died in the river, that the bell knows of."
+expect stated("times did Edwin go to sea", 1) == "Edwin Thorne left for the sea, once."
+expect stated("times did Edwin come back", 0) == "Edwin Thorne never came back."
+expect stated("times was Ann born in 1900", 0) == "Ann Thorne was not born in 1900."
+expect stated("promises were made to Ann", 0) == "Nobody made a promise to Ann Thorne."
+expect stated("weddings before 1900", 24) == "There were 24 weddings before 1900."
+expect stated("sons did Ann have", 2) == "There were two sons of Ann Thorne."
+expect stated("sons of Ann were named Edwin", 1) == "Edwin Thorne was a son of Ann Thorne."
+expect stated("of Ann's daughters married", 1) == "One daughter of Ann Thorne married."
+expect stated("people did Ann promise", 2) == "Ann Thorne made a promise to two people."
+expect stated("people did Ann save", 1) == "One person was rescued by Ann Thorne."
+expect stated("families left", 4) == "Four households left because of the dam."
+expect stated("families married", 5) == "Five households had somebody who married."
+expect stated("years did Ann live", 60) == "Ann Thorne lived in the village in 60 calendar years."
+expect stated("men left and never returned", 2) == "Two men who never came back left."
+
+expect stated("people stayed for Edwin", 4)
+  == "Four people stayed until the water came, for Edwin Thorne."
+
+const subjects: List<Text> = [
+  "people",
+  "Thorne or Garth women",
+  "boys",
+  "Thornes aged 20 to 30",
+  "people named Ann or Tom",
+  "of Ann's sons",
+  "mothers",
+  "sons",
+  "households",
+]
+
+const deeds: List<Text> = [
+  "",
+  "were born to Ann",
+  "quarrelled with her brother over land or love",
+  "married Garths",
+  "died in an accident",
+  "promised Edwin to keep a lamp lit",
+  "were rescued by a man from the fire",
+  "rescued children",
+  "left",
+  "stayed for Edwin because of a promise",
+  "never married",
+  "married under 20 and did not leave for Canada",
+  "were alive",
+  "were reburied",
+  "were women",
+]
+
+// If the sentence left anything out, or said anything else, it would read back as another question.
+test "a sentence about people reads back as the question that it answers" {
+  (subject, when) = (each(subjects), each("", "before 1900 or in 1956"))
+  var understood = 0
+  for deed in deeds {
+    question = questions.parse("how many {subject} {deed} {when}", book) catch _ { continue }
+    understood += 1
+    sentence = statement(question, 77, book).trim_prefix("There were ")
+    expect questions.parse("how many {sentence.trim_prefix("77")}", book) == question
+  }
+
+  // A few pairs make no sense, such as boys who were women.
+  expect understood >= deeds.size - 4
+}
+
+test "a sentence about occasions reads back as the question that it answers" {
+  subject = each("Ann", "Thorne men", "anyone", "a child")
+  deed = each(
+    "quarrel with his sister",
+    "promise Tom to repay a debt",
+    "get rescued by Ann",
+    "go to war",
+  )
+  question = questions.parse("how many times did {subject} {deed} {each("", "in the 1890s")}", book)
+  sentence = statement(question, 77, book)
+  again = sentence.strip_prefix("There were 77") else "times {sentence.trim_suffix(", 77 times.")}"
+  expect questions.parse("how many {again}", book) == question
+}
