@@ -125,10 +125,8 @@ fn Census.read_state(edit self, edit words: Words, book: Notebook, after_was: Bo
 // follow the person, so a Thorne who "never married" didn't marry under another name either.
 fn Census.question(take self) -> Question {
   var conditions = List<Condition>()
-  for clause in @done + @not_done {
-    if clause.is_passive and @done.size + @not_done.size > 1 { fail Puzzle.tangled }
-  }
-
+  is_compound = @done.size + @not_done.size > 1
+  if is_compound and @done.any(clause => clause.is_passive) { fail Puzzle.tangled }
   if @not_done.any(clause => clause.is_passive or clause.born_to is not none) {
     fail Puzzle.tangled
   }

@@ -1,0 +1,48 @@
+// One visit to the reservoir. It takes the visitor's lines, and returns paragraphs to print.
+import ./bell { Question }
+import ./questions
+import ./scenery
+import ./sentences
+import ./tale { Past }
+import ./words { Puzzle }
+
+pub type Game { past: Past }
+  // The past never changes.
+  claim every method { identical(@past, old @past) }
+
+pub type Response = tolls(Question, Size) | clank(Puzzle)
+
+pub fn Game.new(take past: Past) -> Game { Game { past } }
+
+pub fn Game.opening(self) -> List<Text> { scenery.opening(@past.notebook) }
+
+// Returns none if the visitor has gone.
+pub fn Game.respond(edit self, line: Str) -> List<Text>? {
+  book = @past.notebook
+  match line.trim().lower_ascii()[..] {
+    "" => List<Text>()
+    "quit" | "exit" => none
+    "help" | "?" => scenery.help(book)
+    "names" => scenery.names(book)
+    else => @ask(line)
+  }
+}
+
+fn Game.ask(edit self, line: Str) -> List<Text> {
+  match ring(@past, line) {
+    :clank(puzzle) => scenery.clank(puzzle)
+    :tolls(question, count) => [
+      scenery.tolls(count),
+      scenery.spoken(sentences.statement(question, count, @past.notebook)),
+    ]
+  }
+}
+
+fn ring(past: Past, line: Str) -> Response {
+  // The bell tolls for just the lines that it understands, and what it tolls is their count.
+  claim (result is :tolls(_, _)) == (questions.parse returned _)
+  claim if result is :tolls(question, count) { count == bell.count(past.events, question) }
+
+  question = questions.parse(line, past.notebook) catch puzzle { return :clank(puzzle) }
+  :tolls(question, bell.count(past.events, question))
+}

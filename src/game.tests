@@ -1,0 +1,68 @@
+import random
+import ./samples
+
+fn reply(edit game: Game, line: Str) -> Text { (game.respond(line) else panic("gone")).join("\n") }
+
+test "every example in the help is understood" {
+  var game = Game(tale.invent(each(0..4)))
+  examples =
+    reply(edit game, "help").lines().filter(line => line.contains("How many")).map(line => "{line}")
+  expect examples.size == 6
+  for line in examples { expect reply(edit game, line).contains("The count is") }
+}
+
+test "a word that the bell doesn't know is never passed over" {
+  var game = Game(tale.invent(1))
+  words =
+    "how many women who were born after 1900 left for the city and never came back".words().list()
+  expect ring(game.past, words.join(" ")) is :tolls(_, _)
+  for at in 0..=words.size {
+    answer = reply(edit game, "{words[..at].join(" ")} gladly {words[at..].join(" ")}")
+    expect answer.contains("has not understood") and not answer.contains("count is")
+  }
+}
+
+test "control characters aren't echoed" {
+  expect scenery.clank(:lost_at("\u{1b}[2J"))[1].contains("'?[2J'")
+}
+
+const jumble = """
+  people|households|times|years|children|sons|women|relatives|deaths|quarrels|promises|rescues|of|'s|her
+  did|were|who|and|or|not|never|had somebody who|have|with|to|for|by|between|among|named|related to|,
+  born|married|quarrelled|promised|rescued|left|came back|died|reburied|stayed|lived|there
+  in 1900|after 1920|over 30|under 5|over land|of fever|for Canada|to ring the bell|until the water came
+  """
+
+test "any jumble of known words gets a count or a clank" {
+  set_time_limit(120s)
+  var game = Game(tale.invent(2)), rng = random.new(1), understood = 0
+  book = game.past.notebook
+  names: List<Text> = [book.names[0].given, book.names[4].given, book.family(0), book.family(1)]
+  pieces = jumble.replace("\n", "|").split('|').map(piece => "{piece}") + names + names
+
+  // A line grows for as long as it could still become a question.
+  for _ in 0..250 {
+    var line = "how many"
+    for _ in 0..40 {
+      longer = "{line} {pieces[rng.below(pieces.size)]}"
+      match ring(game.past, longer) {
+        :clank(:unfinished) => line = longer
+        :clank(_) => {}
+        :tolls(_, count) => {
+          expect reply(edit game, longer).contains("The count is {count}.")
+          understood += 1
+          line = longer
+        }
+      }
+    }
+  }
+
+  expect understood > 500
+}
+
+test "any text gets a reply" (line: Text) {
+  _ = questions.parse("how many {line}", samples.book) catch puzzle {
+    expect scenery.clank(puzzle).size == 2
+    return
+  }
+}
