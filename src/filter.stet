@@ -88,13 +88,25 @@ pub fn Filter.with_causes(self, causes: [Cause]) -> Filter {
 }
 
 pub fn Filter.intersection(self, other: Filter) -> Filter {
+  claim every event: Event { result.fits(event) == (@fits(event) and other.fits(event)) }
+
   Filter { allowed: @allowed.intersection(other.allowed) }
 }
 
 // Swaps the two sides.
 pub fn Filter.mirrored(self) -> Filter {
+  claim every event: Event { result.fits(event) == @fits(event.mirrored()) }
+
   var allowed = Set<Trait>()
-  for each in @allowed { allowed.add(each.mirrored()) }
+  traits = @allowed.keys()
+  for at, each in traits {
+    invariant every some_trait: Trait {
+      allowed.has(some_trait) == traits[..at].has(some_trait.mirrored())
+    }
+
+    allowed.add(each.mirrored())
+  }
+
   Filter { allowed }
 }
 
@@ -112,6 +124,40 @@ pub fn Filter.fits(self, event: Event) -> Bool {
     and @allowed.has(:year(event.year))
     and @allows_party(:who, event.who)
     and @allows_party(:other, event.other)
+}
+
+spec fn trait_of(event: Event, facet: Facet) -> Trait {
+  match facet {
+    :cause => :cause(event.cause)
+    :year => :year(event.year)
+    :name(side) => :name(side, party_of(event, side).name)
+    :household(side) => :household(side, party_of(event, side).household)
+    :sex(side) => :sex(side, party_of(event, side).sex)
+    :age(side) => :age(side, party_of(event, side).age)
+    :tie(side) => :tie(side, party_of(event, side).tie)
+  }
+}
+
+spec fn party_of(event: Event, side: Side) -> Party {
+  if side is :who { event.who } else { event.other }
+}
+
+// Says `fits` in terms of facets, which is how two filters are compared.
+proof fn fits_each_facet(filter: Filter, event: Event) {
+  claim filter.fits(event) == every facet: Facet { filter.allowed.has(trait_of(event, facet)) }
+  claim every facet: Facet { trait_of(event, facet).facet() == facet }
+
+  prove if every facet: Facet { filter.allowed.has(trait_of(event, facet)) } {
+    filter.allowed.has(trait_of(event, :cause))
+      and filter.allowed.has(trait_of(event, :year))
+      and every side: Side {
+        filter.allowed.has(trait_of(event, :name(side)))
+          and filter.allowed.has(trait_of(event, :household(side)))
+          and filter.allowed.has(trait_of(event, :sex(side)))
+          and filter.allowed.has(trait_of(event, :age(side)))
+          and filter.allowed.has(trait_of(event, :tie(side)))
+      }
+  }
 }
 
 // Whether the event fits, either way round if it's mutual.
@@ -175,5 +221,78 @@ pub fn Filter.restricts(self, facet: Facet) -> Bool {
 
 // Whether some facet has no trait left, so that no event could match.
 pub fn Filter.is_impossible(self) -> Bool {
+  claim if result {
+    every event: Event { not @fits(event) }
+  }
+
   facets.any(facet => not @allowed.any(each => each.facet() == facet))
+}
+
+pub fn Filter.is_within(self, other: Filter) -> Bool {
+  claim if result {
+    every event: Event {
+      if @fits(event) { other.fits(event) }
+    }
+  }
+
+  other.allowed.has_all(@allowed)
+}
+
+// Whether every event that it allows is mutual.
+pub fn Filter.is_mutual(self) -> Bool {
+  claim if result {
+    every event: Event {
+      if @fits(event) { event.cause.kind.is_mutual }
+    }
+  }
+
+  Cause.all.all(cause => cause.kind.is_mutual or not @allowed.has(:cause(cause)))
+}
+
+// Whether no event that it allows is mutual.
+pub fn Filter.is_one_sided(self) -> Bool {
+  claim if result {
+    every event: Event {
+      if @fits(event) { not event.cause.kind.is_mutual }
+    }
+  }
+
+  Cause.all.all(cause => not cause.kind.is_mutual or not @allowed.has(:cause(cause)))
+}
+
+// Returns the part of this filter that `other` rejects because of one facet.
+pub fn Filter.outside(self, other: Filter, facet: Facet) -> Filter {
+  claim every event: Event {
+    result.fits(event) == (@fits(event) and not other.allowed.has(trait_of(event, facet)))
+  }
+
+  claim every event: Event {
+    if result.fits(event) { @fits(event) and not other.fits(event) }
+  }
+
+  part = Filter {
+    allowed: @allowed.filter(each => each.facet() != facet or not other.allowed.has(each)),
+  }
+
+  prove every event: Event {
+    part.fits(event) == (@fits(event) and not other.allowed.has(trait_of(event, facet)))
+  } by {
+    fits_each_facet(self, event)
+    fits_each_facet(part, event)
+  }
+
+  part
+}
+
+// Returns what's left of this filter when `other` is taken away, if that can be said as a filter,
+// which is when just one facet sticks out. "The 1890s" without "before 1895" is "1895 to 1899".
+pub fn Filter.without(self, other: Filter) -> Filter? {
+  claim if result is some(rest) {
+    every event: Event { rest.fits(event) == (@fits(event) and not other.fits(event)) }
+  }
+
+  sticking_out = try @allowed.keys().first_where(each => not other.allowed.has(each))
+  facet = sticking_out.facet()
+  if not @allowed.all(each => each.facet() == facet or other.allowed.has(each)) { return none }
+  @outside(other, facet)
 }

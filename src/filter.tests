@@ -24,3 +24,15 @@ test "a mirrored filter fits the mirrored event" (event: Event, wanted: Trait) {
   filter = Filter.everything().only(wanted)
   expect filter.mirrored().fits(event.mirrored()) == filter.fits(event)
 }
+
+fn deaths(years: [Year]) -> Filter {
+  Filter.of_kind(:death).restricted(:year, years.map(year => Trait.year(year)))
+}
+
+test "one filter is taken from another only if a single facet sticks out" {
+  expect deaths([1900, 1901, 1902]).without(deaths([1899, 1901])) == deaths([1900, 1902])
+  expect deaths([1900, 1901]).without(deaths([1901]).only(:sex(:who, :male))) is none
+  expect deaths([1900]).is_within(deaths([1900, 1901]))
+  expect not deaths([1900, 1901]).is_within(deaths([1900]))
+  expect deaths([]).is_impossible() and not deaths([1900]).is_impossible()
+}
