@@ -1,0 +1,231 @@
+// What the answers so far have established, as bounds on how many events match various filters.
+//
+// This module never sees the history. Its claims speak of one, `events`, but the code can't read
+// it, so they hold for every history that would have given the same answers.
+import ./bell { Question }
+import ./filter { Filter, facets }
+import ./history { Event }
+
+// At least `count` events match. A remainder was found by taking one count from another.
+data Floor { filter: Filter, count: Size, is_remainder: Bool = false }
+
+// At most `count` events match.
+data Ceiling { filter: Filter, count: Size }
+
+pub spec fn tally(events: [Event], filter: Filter) -> Int {
+  events.count(event => filter.matches(event))
+}
+
+pub spec fn happened(events: [Event], filter: Filter) -> Bool {
+  any event in events { filter.matches(event) }
+}
+
+type Bound = floor(Floor) | ceiling(Ceiling)
+
+spec fn holds(bound: Bound, events: [Event]) -> Bool {
+  match bound {
+    :floor(floor) => tally(events, floor.filter) >= floor.count > 0
+    :ceiling(ceiling) => tally(events, ceiling.filter) <= ceiling.count
+  }
+}
+
+pub type Knowledge { pub readonly events: ProofOnly<List<Event>>, bounds: List<Bound> = [] }
+  // Everything that's known is true.
+  claim every bound in @bounds { holds(bound, @events) }
+
+pub fn Knowledge.new(events: ProofOnly<List<Event>>) -> Knowledge {
+  claim result.events == events
+
+  Knowledge { events }
+}
+
+// Whether `count` is what the bell would say, as far as the reasoning here relies on it.
+pub spec fn is_answer(events: [Event], question: Question, count: Int) -> Bool {
+  (if question.unit is :occasions { count == tally(events, question.filter) })
+    and (if count > 0 { happened(events, question.filter) })
+    and (if count == 0 and question.conditions.is_empty() { not happened(events, question.filter) })
+}
+
+pub fn Knowledge.learn(edit self, question: Question, count: Size) {
+  proved require is_answer(@events, question, count)
+  claim @events == old @events
+
+  // A count of people or households says only whether there was any such event.
+  filter = question.filter
+  is_exact = question.unit is :occasions
+  if is_exact or (count == 0 and question.conditions.is_empty()) {
+    @add(:ceiling(Ceiling { filter, count }))
+  }
+
+  if count > 0 {
+    @add(:floor(Floor { filter, count: if is_exact { count } else { 1 } }))
+  }
+}
+
+// Adds a bound and all that follows from it, and keeps only the bounds that no other implies.
+fn Knowledge.add(edit self, take first: Bound) {
+  proved require holds(first, @events)
+  claim @events == old @events
+
+  var pending: List<Bound> = [first]
+  while pending.pop() is some(fresh) {
+    invariant every bound in pending { holds(bound, @events) }
+    invariant every bound in @bounds { holds(bound, @events) }
+
+    if @bounds.any(known => implies(known, fresh)) { continue }
+    @bounds.retain(known => not implies(fresh, known))
+    pending.append(consequences(fresh, @bounds, @events))
+    @bounds.push(fresh)
+  }
+}
+
+// This only saves work, so the claims don't depend on it.
+fn implies(strong: Bound, weak: Bound) -> Bool {
+  match (strong, weak) {
+    (:floor(a), :floor(b)) => a.count >= b.count and a.filter.is_within(b.filter)
+    (:ceiling(a), :ceiling(b)) => a.count <= b.count and b.filter.is_within(a.filter)
+    else => false
+  }
+}
+
+fn consequences(fresh: Bound, known: [Bound], events: ProofOnly<List<Event>>) -> List<Bound> {
+  proved require holds(fresh, events) and every bound in known { holds(bound, events) }
+  claim every bound in result { holds(bound, events) }
+
+  var found = List<Bound>()
+  if mirror(fresh, events) is some(mirrored) { found.push(mirrored) }
+  for other in known {
+    invariant every bound in found { holds(bound, events) }
+
+    match (fresh, other) {
+      (:floor(floor), :ceiling(ceiling)) | (:ceiling(ceiling), :floor(floor)) => {
+        found.append(exhaust(floor, ceiling, events))
+        if subtract(floor, ceiling, events) is some(rest) { found.push(rest) }
+      }
+      else => {}
+    }
+  }
+
+  found
+}
+
+// If Ann quarrelled with Tom twice, then Tom quarrelled with Ann twice.
+fn mirror(bound: Bound, events: ProofOnly<List<Event>>) -> Bound? {
+  proved require holds(bound, events)
+  claim if result is some(mirrored) { holds(mirrored, events) }
+
+  filter = match bound {
+    :floor(floor) => floor.filter
+    :ceiling(ceiling) => ceiling.filter
+  }
+
+  if not filter.is_mutual() { return none }
+  mirrored = filter.mirrored()
+  prove every event: Event { mirrored.matches(event) == filter.matches(event) }
+  proof count_same(events, event => mirrored.matches(event), event => filter.matches(event))
+  match bound {
+    :floor(floor) => :floor(Floor { ..floor, filter: mirrored })
+    :ceiling(ceiling) => :ceiling(Ceiling { ..ceiling, filter: mirrored })
+  }
+}
+
+// If three left before 1915 and two before 1914, then one left in 1914. Taking away a zero can go
+// on and on, but a remainder isn't used for a second sum, since there would be too many of them.
+fn subtract(floor: Floor, ceiling: Ceiling, events: ProofOnly<List<Event>>) -> Bound? {
+  proved require holds(:floor(floor), events) and holds(:ceiling(ceiling), events)
+  claim if result is some(rest) { holds(rest, events) }
+
+  is_sum = ceiling.count > 0
+  if ceiling.count >= floor.count or (is_sum and floor.is_remainder) { return none }
+  filter = try floor.filter.without(ceiling.filter)
+  prove every event: Event {
+    if floor.filter.matches(event) { filter.matches(event) or ceiling.filter.matches(event) }
+  }
+
+  proof tally_of_parts(events, floor.filter, filter, ceiling.filter)
+  :floor(Floor {
+    filter,
+    count: floor.count - ceiling.count,
+    is_remainder: is_sum or floor.is_remainder,
+  })
+}
+
+// If Edwin left once, and once for the sea, then he never left for anywhere else.
+fn exhaust(part: Floor, whole: Ceiling, events: ProofOnly<List<Event>>) -> List<Bound> {
+  proved require holds(:floor(part), events) and holds(:ceiling(whole), events)
+  claim every bound in result { holds(bound, events) }
+
+  var found = List<Bound>()
+  if part.count < whole.count or not part.filter.is_within(whole.filter) { return found }
+  for facet in facets {
+    invariant every bound in found { holds(bound, events) }
+
+    rest = whole.filter.outside(part.filter, facet)
+    if rest.is_impossible() { continue }
+
+    // A quarrel may be in the part one way round, and in the rest the other way.
+    if not rest.is_one_sided() and not rest.intersection(part.filter.mirrored()).is_impossible() {
+      continue
+    }
+
+    prove every event: Event { not (rest.matches(event) and part.filter.matches(event)) }
+    prove every event: Event {
+      if rest.matches(event) or part.filter.matches(event) { whole.filter.matches(event) }
+    }
+
+    proof tally_of_separate_parts(events, whole.filter, part.filter, rest)
+    found.push(:ceiling(Ceiling { filter: rest, count: 0 }))
+  }
+
+  found
+}
+
+proof fn tally_of_parts(events: [Event], whole: Filter, a: Filter, b: Filter) {
+  require every event: Event {
+    if whole.matches(event) { a.matches(event) or b.matches(event) }
+  }
+
+  claim tally(events, whole) <= tally(events, a) + tally(events, b)
+}
+
+proof fn tally_of_separate_parts(events: [Event], whole: Filter, a: Filter, b: Filter) {
+  require every event: Event { not (a.matches(event) and b.matches(event)) }
+  require every event: Event {
+    if a.matches(event) or b.matches(event) { whole.matches(event) }
+  }
+
+  claim tally(events, a) + tally(events, b) <= tally(events, whole)
+}
+
+// Whether it's established that such an event happened.
+pub fn Knowledge.confirms(self, filter: Filter) -> Bool {
+  claim if result { happened(@events, filter) }
+
+  @bounds.any(bound => bound is :floor(floor) and floor.filter.is_within(filter))
+}
+
+// Whether it's established that no such event happened.
+pub fn Knowledge.rules_out(self, filter: Filter) -> Bool {
+  claim if result { not happened(@events, filter) }
+
+  var rest = copy filter
+  for bound in @bounds {
+    invariant every event in @events {
+      if filter.matches(event) { rest.matches(event) }
+    }
+
+    :ceiling(gap) = bound else continue
+    if gap.count > 0 { continue }
+    if rest.is_within(gap.filter) { return true }
+    if rest.without(gap.filter) is some(smaller) { rest = smaller }
+  }
+
+  false
+}
+
+// Returns the sharpest descriptions of events that are known to have happened.
+pub fn Knowledge.sightings(self) -> List<Filter> {
+  claim every filter in result { happened(@events, filter) }
+
+  @bounds.filter_map(bound => if bound is :floor(floor) { floor.filter } else { none })
+}
