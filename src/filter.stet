@@ -11,6 +11,22 @@ pub fn Side.opposite(self) -> Side {
 // An event has exactly one trait for each facet.
 pub type Facet = cause | year | name(Side) | household(Side) | sex(Side) | age(Side) | tie(Side)
 
+// Causes come first because filters most often differ there, and a comparison can then stop.
+pub const facets: List<Facet> = [
+  :cause,
+  :name(:who),
+  :name(:other),
+  :household(:who),
+  :household(:other),
+  :sex(:who),
+  :sex(:other),
+  :tie(:who),
+  :tie(:other),
+  :year,
+  :age(:who),
+  :age(:other),
+]
+
 pub type Trait =
   | cause(Cause)
   | year(Year)
@@ -47,23 +63,62 @@ pub data Filter { allowed: Set<Trait> }
 
 // Returns the filter that every event matches.
 pub fn Filter.everything() -> Filter {
+  claim every each: Trait { result.allowed.has(each) }
+
   var allowed = Set<Trait>()
-  for cause in Cause.all { allowed.add(:cause(cause)) }
-  for side in Side.all {
-    allowed.add(:name(side, none))
-    for stone in 0..history.stone_count { allowed.add(:name(side, stone)) }
-    allowed.add(:household(side, none))
-    for household in 0..history.household_count { allowed.add(:household(side, household)) }
-    for sex in Sex.all { allowed.add(:sex(side, sex)) }
-    for tie in Tie.all { allowed.add(:tie(side, tie)) }
+  for at, facet in facets {
+    invariant every each: Trait {
+      if facets[..at].has(each.facet()) { allowed.has(each) }
+    }
+
+    allowed.add_all(traits_of(facet))
   }
 
-  for year in history.first_year..=history.flood_year { allowed.add(:year(year)) }
-  for side in Side.all {
-    for age in 0..=history.oldest_age { allowed.add(:age(side, age)) }
-  }
-
+  prove every facet: Facet { facets.has(facet) }
   Filter { allowed }
+}
+
+fn traits_of(facet: Facet) -> Set<Trait> {
+  claim every each: Trait {
+    if each.facet() == facet { result.has(each) }
+  }
+
+  var traits = Set<Trait>()
+  match facet {
+    :cause => for at, cause in Cause.all {
+      invariant every each: Trait {
+        if each is :cause(done) and Int(done) < at { traits.has(each) }
+      }
+
+      traits.add(:cause(cause))
+    }
+    :year => for year in history.first_year..history.flood_year + 1 {
+      invariant every each: Trait {
+        if each is :year(done) and done < year { traits.has(each) }
+      }
+
+      traits.add(:year(year))
+    }
+    :name(side) => {
+      traits.add(:name(side, none))
+      for stone in 0..history.stone_count { traits.add(:name(side, stone)) }
+    }
+    :household(side) => {
+      traits.add(:household(side, none))
+      for household in 0..history.household_count { traits.add(:household(side, household)) }
+    }
+    :sex(side) => for sex in Sex.all { traits.add(:sex(side, sex)) }
+    :tie(side) => for tie in Tie.all { traits.add(:tie(side, tie)) }
+    :age(side) => for age in 0..history.oldest_age + 1 {
+      invariant every each: Trait {
+        if each is :age(its_side, done) and its_side == side and done < age { traits.has(each) }
+      }
+
+      traits.add(:age(side, age))
+    }
+  }
+
+  traits
 }
 
 pub fn Filter.of_kind(kind: Kind) -> Filter { Filter.everything().with_causes(kind.causes()) }
@@ -165,25 +220,6 @@ pub fn Filter.matches(self, event: Event) -> Bool {
   @fits(event) or (event.cause.kind.is_mutual and @fits(event.mirrored()))
 }
 
-pub const facets: List<Facet> = [
-  :cause,
-  :year,
-  :name(:who),
-  :household(:who),
-  :sex(:who),
-  :age(:who),
-  :tie(:who),
-  :name(:other),
-  :household(:other),
-  :sex(:other),
-  :age(:other),
-  :tie(:other),
-]
-
-pub fn Filter.traits(self, facet: Facet) -> List<Trait> {
-  @allowed.keys().filter(each => each.facet() == facet)
-}
-
 pub fn Filter.causes(self) -> List<Cause> { Cause.all.filter(cause => @allowed.has(:cause(cause))) }
 
 pub fn Filter.years(self) -> List<Year> {
@@ -216,7 +252,7 @@ pub fn Filter.ages(self) -> List<Age> {
 pub fn Filter.ties(self) -> List<Tie> { Tie.all.filter(tie => @allowed.has(:tie(:who, tie))) }
 
 pub fn Filter.restricts(self, facet: Facet) -> Bool {
-  @traits(facet).size < Filter.everything().traits(facet).size
+  @allowed.count(each => each.facet() == facet) < traits_of(facet).size
 }
 
 // Whether some facet has no trait left, so that no event could match.

@@ -1,18 +1,24 @@
 // One visit to the reservoir. It takes the visitor's lines, and returns paragraphs to print.
 import ./bell { Question }
+import ./boatman { Boatman }
 import ./questions
 import ./scenery
-import ./sentences
 import ./tale { Past }
 import ./words { Puzzle }
 
-pub type Game { past: Past }
+pub type Game { past: Past, boatman: Boatman }
+  // What the boatman's claims call true is true of this past.
+  claim @boatman.knowledge.events == @past.events
+
   // The past never changes.
   claim every method { identical(@past, old @past) }
 
 pub type Response = tolls(Question, Size) | clank(Puzzle)
 
-pub fn Game.new(take past: Past) -> Game { Game { past } }
+pub fn Game.new(take past: Past) -> Game {
+  boatman = Boatman(past.notebook, proof_only(past.events))
+  Game { past, boatman }
+}
 
 pub fn Game.opening(self) -> List<Text> { scenery.opening(@past.notebook) }
 
@@ -31,10 +37,10 @@ pub fn Game.respond(edit self, line: Str) -> List<Text>? {
 fn Game.ask(edit self, line: Str) -> List<Text> {
   match ring(@past, line) {
     :clank(puzzle) => scenery.clank(puzzle)
-    :tolls(question, count) => [
-      scenery.tolls(count),
-      scenery.spoken(sentences.statement(question, count, @past.notebook)),
-    ]
+    :tolls(question, count) => {
+      speech = @boatman.hear(question, count)
+      [scenery.tolls(count)] + speech.map(paragraph => scenery.spoken(paragraph))
+    }
   }
 }
 

@@ -46,28 +46,33 @@ pub spec fn is_answer(events: [Event], question: Question, count: Int) -> Bool {
     and (if count == 0 and question.conditions.is_empty() { not happened(events, question.filter) })
 }
 
-pub fn Knowledge.learn(edit self, question: Question, count: Size) {
+// Returns descriptions of the events that have just become known, or better known.
+pub fn Knowledge.learn(edit self, question: Question, count: Size) -> ignorable List<Filter> {
   proved require is_answer(@events, question, count)
   claim @events == old @events
 
   // A count of people or households says only whether there was any such event.
   filter = question.filter
   is_exact = question.unit is :occasions
-  if is_exact or (count == 0 and question.conditions.is_empty()) {
-    @add(:ceiling(Ceiling { filter, count }))
+  var heard = List<Bound>()
+  if count > 0 {
+    heard.push(:floor(Floor { filter, count: if is_exact { count } else { 1 } }))
   }
 
-  if count > 0 {
-    @add(:floor(Floor { filter, count: if is_exact { count } else { 1 } }))
+  if is_exact or (count == 0 and question.conditions.is_empty()) {
+    heard.push(:ceiling(Ceiling { filter, count }))
   }
+
+  @add(heard)
 }
 
-// Adds a bound and all that follows from it, and keeps only the bounds that no other implies.
-fn Knowledge.add(edit self, take first: Bound) {
-  proved require holds(first, @events)
+// Adds these bounds and all that follows from them, and keeps only the bounds that no other
+// implies.
+fn Knowledge.add(edit self, take pending: List<Bound>) -> List<Filter> {
+  proved require every bound in pending { holds(bound, @events) }
   claim @events == old @events
 
-  var pending: List<Bound> = [first]
+  var sightings = List<Filter>()
   while pending.pop() is some(fresh) {
     invariant every bound in pending { holds(bound, @events) }
     invariant every bound in @bounds { holds(bound, @events) }
@@ -75,8 +80,11 @@ fn Knowledge.add(edit self, take first: Bound) {
     if @bounds.any(known => implies(known, fresh)) { continue }
     @bounds.retain(known => not implies(fresh, known))
     pending.append(consequences(fresh, @bounds, @events))
+    if fresh is :floor(floor) { sightings.push(floor.filter) }
     @bounds.push(fresh)
   }
+
+  sightings
 }
 
 // This only saves work, so the claims don't depend on it.
@@ -221,11 +229,4 @@ pub fn Knowledge.rules_out(self, filter: Filter) -> Bool {
   }
 
   false
-}
-
-// Returns the sharpest descriptions of events that are known to have happened.
-pub fn Knowledge.sightings(self) -> List<Filter> {
-  claim every filter in result { happened(@events, filter) }
-
-  @bounds.filter_map(bound => if bound is :floor(floor) { floor.filter } else { none })
 }

@@ -1,0 +1,29 @@
+import ./questions
+import ./samples { book }
+
+fn new_boatman() -> Boatman { Boatman(book, proof_only([])) }
+
+fn Boatman.says(edit self, line: Str, count: Size) -> Text {
+  @hear(questions.parse("how many {line}", @book), count).join("\n")
+}
+
+test "he closes in on a year as the answers do, and no faster" {
+  var boatman = new_boatman()
+  expect not boatman.says("times did Tom leave", 1).contains("Put that")
+  expect boatman.says("times did Tom leave before 1930", 0).ends_with("Tom Garth left after 1929.")
+  expect boatman.says("times did Tom leave before 1932", 1)
+    .ends_with("Tom Garth left between 1930 and 1931.")
+  expect boatman.says("times did Tom go to Canada", 1)
+    .ends_with("Tom Garth left for Canada between 1930 and 1931.")
+  expect boatman.says("times did Tom leave in 1930", 0)
+    .ends_with("Tom Garth left for Canada in 1931.")
+  expect boatman.says("times did Tom leave in 1930", 0) == "Tom Garth never left in 1930."
+}
+
+test "he doesn't pass off an answer's mirror image as a deduction, or muse twice" {
+  var boatman = new_boatman()
+  answer = "Ann Thorne quarrelled with Tom Garth over land, twice."
+  first = boatman.says("times did Ann quarrel with Tom over land", 2)
+  expect first.starts_with("{answer} And look at it now.")
+  expect boatman.says("times did Ann quarrel with Tom over land", 2) == answer
+}
