@@ -6,39 +6,58 @@ import ./history { Event }
 import ./knowledge { Knowledge, is_answer }
 import ./musings
 import ./notebook { Notebook }
+import ./scenery { spoken }
 import ./sentences
+import ./story { Piece, Story }
+import ./telling
 
 pub type Boatman {
   book: Notebook,
   pub readonly knowledge: Knowledge,
+  story: Story,
   mentioned: List<Fact> = [],
   musings_used: Set<Text> = Set(),
 }
+  // Every piece of the story is so, in any history that would have given the same answers.
+  claim every piece in @story.pieces { piece.is_right(@knowledge.events) }
 
 pub fn Boatman.new(take book: Notebook, events: ProofOnly<List<Event>>) -> Boatman {
   claim result.knowledge.events == events
 
-  Boatman { book, knowledge: Knowledge(events) }
+  Boatman { book, knowledge: Knowledge(events), story: Story.new() }
 }
 
-// Returns what he says, a paragraph at a time.
+// Returns paragraphs to print.
 pub fn Boatman.hear(edit self, question: Question, count: Size) -> List<Text> {
   proved require is_answer(@knowledge.events, question, count)
   claim @knowledge.events == old @knowledge.events
 
   sightings = @knowledge.learn(question, count)
-  var remarks: List<Text> = [sentences.statement(question, count, @book)]
+  pieces = @story.advance(@knowledge, @book)
   if count > 0 { @mention(question.filter) }
-  deduction = @deduce(sightings)
-  if deduction is some(fact) {
-    @mention(fact.filter())
-    remarks.push("Put that with what we've heard, and we know this much.")
-    remarks.push(sentences.occurrence(fact.filter(), @book))
-  } else if count > 0 and musings.about(question.filter) is some(musing) {
-    if @musings_used.add(musing) { remarks.push(musing) }
+  var remarks: List<Text> = [sentences.statement(question, count, @book)]
+  for piece in pieces.filter(each => each.is_true) { @mention(piece.fact.filter()) }
+  if pieces.is_empty() and @afterthought(question.filter, count, sightings) is some(more) {
+    remarks.push(more)
   }
 
-  [remarks.join(" ")]
+  [spoken(remarks.join(" "))] + pieces.flat_map(piece => @told(piece))
+}
+
+fn Boatman.told(self, piece: Piece) -> List<Text> {
+  ["  ~ {telling.heading(piece.chapter)} ~", spoken(telling.tell(piece, @book))]
+}
+
+fn Boatman.afterthought(edit self, asked: Filter, count: Size, sightings: [Filter]) -> Text? {
+  claim @knowledge.events == old @knowledge.events
+
+  if @deduce(sightings) is some(fact) {
+    @mention(fact.filter())
+    return "Put that with the rest, and we know this much: {sentences.occurrence(fact.filter(), @book)}"
+  }
+
+  musing = try musings.about(asked)
+  if count > 0 and @musings_used.add(musing) { musing } else { none }
 }
 
 fn Boatman.mention(edit self, filter: Filter) {

@@ -4,7 +4,7 @@ import ./samples { book }
 fn new_boatman() -> Boatman { Boatman(book, proof_only([])) }
 
 fn Boatman.says(edit self, line: Str, count: Size) -> Text {
-  @hear(questions.parse("how many {line}", @book), count).join("\n")
+  @hear(questions.parse("how many {line}", @book), count).join("\n").replace("\"", "")
 }
 
 test "he closes in on a year as the answers do, and no faster" {

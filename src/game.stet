@@ -37,10 +37,7 @@ pub fn Game.respond(edit self, line: Str) -> List<Text>? {
 fn Game.ask(edit self, line: Str) -> List<Text> {
   match ring(@past, line) {
     :clank(puzzle) => scenery.clank(puzzle)
-    :tolls(question, count) => {
-      speech = @boatman.hear(question, count)
-      [scenery.tolls(count)] + speech.map(paragraph => scenery.spoken(paragraph))
-    }
+    :tolls(question, count) => [scenery.tolls(count)] + @boatman.hear(question, count)
   }
 }
 

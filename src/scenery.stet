@@ -96,8 +96,10 @@ pub fn clank(puzzle: Puzzle) -> List<Text> {
     :beyond_memory =>
       "It was hung in {first_year} and drowned in {flood_year}. It knows no other years."
     :contradiction => "It can't see how anyone could fit all of that."
-    :needs_sums => "It won't do ages or spans. Close in on them: before this year, after that one, over 40, under 50."
-    :dated_stay => "To the bell, staying means staying until the water came. For other years, ask how many lived here."
+    :needs_sums => "It won't do ages or spans. Close in on them: before this year, after that "
+      + "one, over 40, under 50."
+    :dated_stay => "To the bell, staying means staying until the water came. For other years, ask "
+      + "how many lived here."
     :tangled => "That's too many things at once for it. Ask them one at a time."
   }
 
