@@ -1,9 +1,11 @@
 // The boatman hears the questions and the tolling, and nothing else. He's never given the history.
 import ./bell { Question }
+import ./chronicle { Chronicle }
 import ./facts { Fact }
 import ./filter { Filter }
 import ./history { Event }
 import ./knowledge { Knowledge, is_answer }
+import ./leads
 import ./musings
 import ./notebook { Notebook }
 import ./scenery { spoken }
@@ -15,6 +17,7 @@ pub type Boatman {
   book: Notebook,
   pub readonly knowledge: Knowledge,
   story: Story,
+  chronicle: Chronicle = Chronicle(),
   mentioned: List<Fact> = [],
   musings_used: Set<Text> = Set(),
 }
@@ -36,12 +39,36 @@ pub fn Boatman.hear(edit self, question: Question, count: Size) -> List<Text> {
   pieces = @story.advance(@knowledge, @book)
   if count > 0 { @mention(question.filter) }
   var remarks: List<Text> = [sentences.statement(question, count, @book)]
+  @chronicle.add(question, count, remarks[0])
   for piece in pieces.filter(each => each.is_true) { @mention(piece.fact.filter()) }
   if pieces.is_empty() and @afterthought(question.filter, count, sightings) is some(more) {
     remarks.push(more)
   }
 
-  [spoken(remarks.join(" "))] + pieces.flat_map(piece => @told(piece))
+  paragraphs = [spoken(remarks.join(" "))] + pieces.flat_map(piece => @told(piece))
+  if pieces.is_empty() { paragraphs } else { paragraphs + [@wonder()] }
+}
+
+// Goes over all that's been established: the village first, and then those who stayed.
+pub fn Boatman.retell(self) -> List<Text> {
+  var paragraphs: List<Text> = ["  ~ {@book.village} ~"]
+  paragraphs += @chronicle.paragraphs().map(paragraph => spoken(paragraph))
+  paragraphs += @story.pieces.sorted_by(piece => Int(piece.chapter)).flat_map(piece => @told(piece))
+  paragraphs + [@wonder()]
+}
+
+// Says what he'd like to know next.
+pub fn Boatman.wonder(self) -> Text {
+  chapter = @story.next_chapter(@book) else return scenery.the_end
+  spoken(leads.wondering(chapter, @story, @book))
+}
+
+pub fn Boatman.hint(self) -> List<Text> {
+  chapter = @story.next_chapter(@book) else return [scenery.the_end]
+  options = @story.options(chapter, @book) else panic("the next chapter is open")
+  question = leads.suggestion(chapter, options, @knowledge, @book)
+    else panic("a tale has an answer for each chapter")
+  [spoken("{leads.wondering(chapter, @story, @book)} I'd try this:"), "  {question}"]
 }
 
 fn Boatman.told(self, piece: Piece) -> List<Text> {
@@ -52,8 +79,11 @@ fn Boatman.afterthought(edit self, asked: Filter, count: Size, sightings: [Filte
   claim @knowledge.events == old @knowledge.events
 
   if @deduce(sightings) is some(fact) {
-    @mention(fact.filter())
-    return "Put that with the rest, and we know this much: {sentences.occurrence(fact.filter(), @book)}"
+    filter = fact.filter()
+    sentence = sentences.occurrence(filter, @book)
+    @mention(filter)
+    @chronicle.add(Question { unit: :occasions, filter }, 1, sentence)
+    return "Put that with the rest, and we know this much: {sentence}"
   }
 
   musing = try musings.about(asked)

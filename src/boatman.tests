@@ -27,3 +27,18 @@ test "he doesn't pass off an answer's mirror image as a deduction, or muse twice
   expect first.starts_with("{answer} And look at it now.")
   expect boatman.says("times did Ann quarrel with Tom over land", 2) == answer
 }
+
+test "he has a hint even when every tie has been ruled out piecemeal" {
+  var boatman = new_boatman()
+  _ = boatman.says("Thornes stayed for Tom", 3)
+  _ = boatman.says("times did Tom drown in 1930", 1)
+  _ = boatman.says("times did Ann promise Tom to ring the bell", 1)
+  kin = "mothers fathers daughters sons sisters brothers wives husbands grandmothers grandfathers "
+    + "granddaughters grandsons"
+  for word in kin.words() {
+    _ = boatman.says("{word} of Ann were named Tom", 0)
+    _ = boatman.says("{word} of Tom were named Ann", 0)
+  }
+
+  expect boatman.hint()[1] == "  How many close relatives of Ann were named Tom?"
+}

@@ -20,7 +20,12 @@ pub fn Game.new(take past: Past) -> Game {
   Game { past, boatman }
 }
 
-pub fn Game.opening(self) -> List<Text> { scenery.opening(@past.notebook) }
+// The boatman asks the first question himself, to show how it's done.
+pub fn Game.opening(edit self) -> List<Text> {
+  calling = "He leans over the side and calls down: {scenery.spoken(scenery.first_question)}"
+  answer = @ask(scenery.first_question)
+  scenery.opening(@past.notebook) + [calling] + answer + [@boatman.wonder(), scenery.commands]
+}
 
 // Returns none if the visitor has gone.
 pub fn Game.respond(edit self, line: Str) -> List<Text>? {
@@ -29,6 +34,8 @@ pub fn Game.respond(edit self, line: Str) -> List<Text>? {
     "" => List<Text>()
     "quit" | "exit" => none
     "help" | "?" => scenery.help(book)
+    "hint" => @boatman.hint()
+    "story" => @boatman.retell()
     "names" => scenery.names(book)
     else => @ask(line)
   }

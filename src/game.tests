@@ -66,3 +66,34 @@ test "any text gets a reply" (line: Text) {
     return
   }
 }
+
+// Asks whatever the boatman suggests, until he has nothing left to suggest.
+fn follow_the_hints(edit game: Game) -> Text {
+  var transcript = "", asked = Set<Text>()
+  while game.respond("hint") is some([_, question]) {
+    expect asked.add(question) and asked.size <= 50
+    answer = reply(edit game, question)
+    expect answer.contains("The count is")
+    transcript.add("{answer}\n")
+  }
+
+  transcript
+}
+
+test "every village's story can be told to its end" {
+  set_time_limit(120s)
+  var endings = Set<Text>()
+  for number in 0..40 {
+    var game = Game(tale.invent(number))
+    _ = game.opening()
+    transcript = follow_the_hints(edit game)
+    expect transcript.contains("~ Why they stayed ~") and transcript.contains(scenery.the_end)
+    expect reply(edit game, "story").count("  ~ ") == transcript.count("  ~ ") + 1
+    expect game.past == tale.invent(number)
+    ending = transcript.cut_text("~ The water ~").1 else panic("there's no ending")
+    endings.add("{ending.trim().lines()[0].last_bytes(20)}")
+  }
+
+  // There are three plots, and each can end in two ways.
+  expect endings.size == 6
+}

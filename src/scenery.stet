@@ -13,10 +13,16 @@ pub fn opening(book: Notebook) -> List<Text> {
   welcome = "They never got the bell out. It remembers everything that happened here, but all it "
     + "can do is count. Ask it how many, and it'll toll. I'm not from the valley myself, so I'll "
     + "know no more than it tells us."
-  ["THE BELL ONLY COUNTS", arrival, spoken(welcome)] + names(book) + [commands]
+  ["THE BELL ONLY COUNTS", arrival, spoken(welcome)] + names(book)
 }
 
-const commands = "Ask a question that begins \"how many\", or type help, names or quit."
+pub const commands =
+  "Ask a question that begins \"how many\", or type help, hint, story, names " + "or quit."
+
+pub const first_question = "How many households stayed until the water came?"
+
+pub const the_end = "The boatman takes up his oars, but he doesn't pull on them. You know why "
+  + "they stayed. Ask on if you like, or type story to hear it through, or quit."
 
 pub fn names(book: Notebook) -> List<Text> {
   var rows = List<Text>()

@@ -1,0 +1,44 @@
+// The boatman's memory of what has happened in the village.
+import ./bell { Question }
+import ./filter { Filter }
+
+data Entry { question: Question, count: Size, sentence: Text }
+
+pub type Chronicle { entries: List<Entry> = [] }
+
+pub fn Chronicle.new() -> Chronicle { Chronicle {} }
+
+// Only what happened is kept. A sharper entry about the same events replaces a vaguer one.
+pub fn Chronicle.add(edit self, take question: Question, count: Size, take sentence: Text) {
+  entry = Entry { question, count, sentence }
+  if count == 0 or @entries.any(kept => kept.sharpens(entry)) { return }
+  @entries.retain(kept => not entry.sharpens(kept))
+  @entries.push(entry)
+}
+
+fn Entry.sharpens(self, other: Entry) -> Bool {
+  @count == other.count
+    and @question.unit == other.question.unit
+    and @question.conditions == other.question.conditions
+    and @question.filter.is_within(other.question.filter)
+}
+
+// Returns a paragraph for each decade, and then one for whatever spans several.
+pub fn Chronicle.paragraphs(self) -> List<Text> {
+  in_order = @entries
+    .map(entry => (period(entry.question.filter), entry.sentence))
+    .sorted_by(((years, _)) => (decade(years) else Int.max_value(), years))
+  in_order.chunks_by(((years, _)) => decade(years)).map(chunk => {
+    heading = if decade(chunk[0].0) is some(start) { "The {start}s" } else { "Over the years" }
+    "{heading}. {chunk.map(each => each.1).join(" ")}"
+  })
+}
+
+fn period(filter: Filter) -> (Int, Int) {
+  years = filter.years()
+  (years[0], years[years.size - 1])
+}
+
+fn decade(years: (Int, Int)) -> Int? {
+  if years.0 / 10 == years.1 / 10 { years.0 / 10 * 10 } else { none }
+}

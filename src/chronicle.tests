@@ -1,0 +1,27 @@
+import ./questions
+import ./samples { book }
+import ./sentences
+
+test "it runs in order of time, without zeros, repeats or answers that have been sharpened" {
+  answers: List<(Str, Size)> = [
+    ("weddings", 40),
+    ("times did Tom leave", 1),
+    ("deaths in 1918", 6),
+    ("times did Tom leave in 1912", 1),
+    ("births in 1918", 0),
+    ("deaths in 1918", 6),
+    ("quarrels in the 1880s", 9),
+  ]
+
+  var chronicle = Chronicle()
+  for (line, count) in answers {
+    question = questions.parse("how many {line}", book)
+    chronicle.add(question, count, sentences.statement(question, count, book))
+  }
+
+  expect chronicle.paragraphs().join("\n") == """
+    The 1880s. There were nine quarrels between 1880 and 1889.
+    The 1910s. Tom Garth left in 1912, once. Six people died in 1918.
+    Over the years. There were 40 weddings.
+    """
+}

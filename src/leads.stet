@@ -1,0 +1,111 @@
+// What the boatman wonders next, and the question that he'd ask about it. Both come from what's
+// known already, so he can only guess, as the visitor does.
+import ./facts { Fact }
+import ./history { Kind, Stone }
+import ./knowledge { Knowledge }
+import ./notebook { Notebook }
+import ./people { Kin }
+import ./phrases
+import ./story { Chapter, Options, Story }
+
+pub fn wondering(chapter: Chapter, story: Story, book: Notebook) -> Text {
+  (lost, keeper) = (given(story.lost(), book), given(story.keeper(), book))
+  match chapter {
+    :family => "Which family was it that stayed, I wonder?"
+    :for_whom =>
+      "People don't sit in a doomed house for nothing. Did they stay for someone on " + "your list?"
+    :fate => "What became of {lost}? Left, or died? And where to, or how?"
+    :year => "When was that? You could close in on it, with before and after."
+    :keeper => "Did anyone ever make {lost} a promise?"
+    :vow => "What was it that {keeper} promised to do?"
+    :bond => "What was {lost} to {keeper}? Child, brother or sister, husband or wife, or no "
+      + "relative at all?"
+    :quarrel => "Were {keeper} and {lost} at peace that year? And if they quarrelled, what over?"
+    :rescue => "Why ring a bell for anyone? Did {lost} ever rescue {keeper}, that year?"
+    :reason => "I think you could say it now. Put it all in one question: who stayed, for whom, "
+      + "and to do what."
+    :ending => match story.fact(:reason)?.cause {
+      some(:for_lamp) =>
+        "There's one thing more, if you can bear to ask. Did {lost} ever come " + "back?"
+      some(:for_grave) =>
+        "There's one thing more, if you can bear to ask. Was {lost} ever " + "reburied?"
+      else => "There's one thing more. Did any of {lost}'s household rescue {keeper} from the "
+        + "rising water?"
+    }
+  }
+}
+
+// Returns "" for someone who hasn't come into the story yet.
+fn given(stone: Stone?, book: Notebook) -> Text {
+  if stone is some(known) { book.names[known].given } else { "" }
+}
+
+// Returns a question whose answer isn't known, and would bring the chapter closer to being settled.
+pub fn suggestion(
+  chapter: Chapter,
+  options: Options,
+  knowledge: Knowledge,
+  book: Notebook,
+) -> Text? {
+  open = (options.answers + options.denials).filter(fact => fact.verdict(knowledge) is none)
+  first = try open.first()
+  wanted = match chapter {
+    :year => earlier_half(open, knowledge)
+
+    // Ask whether there's anything of the kind before trying each sort.
+    :fate | :bond => {
+      any_sort = Fact { ..first, cause: none, tie: none }
+      if any_sort.verdict(knowledge) is none { any_sort } else { first }
+    }
+    else => first
+  }
+
+  asking(wanted, book)
+}
+
+fn earlier_half(open_years: [Fact], knowledge: Knowledge) -> Fact {
+  first = open_years[0]
+  last_in_doubt = open_years.find_where(year => {
+    Fact { ..first, earliest: history.first_year, latest: year.latest }.verdict(knowledge) == true
+  }) else open_years.size - 1
+
+  Fact { ..first, latest: open_years[last_in_doubt / 2].latest }
+}
+
+table verb(kind: Kind) -> Str {
+  :departure  => "leave"
+  :death      => "die"
+  :promise    => "promise"
+  :quarrel    => "quarrel with"
+  :rescue     => "rescue"
+  :homecoming => "come back"
+  :reburial   => "get reburied"
+  else        => ""
+}
+
+fn asking(fact: Fact, book: Notebook) -> Text {
+  (who, other) = (given(fact.who, book), given(fact.other, book))
+  family = fact.household.map(household => book.family(household))
+  why_and_when = phrases.circumstances(fact.filter())
+  rest: List<Text> = match fact.kind {
+    :stay => [
+      family else "people",
+      "stayed",
+      if other.is_empty() { "" } else { "for {other}" },
+      why_and_when,
+    ]
+    :kinship => {
+      kin = Kin.all.first_where(each => each.tie == fact.tie) else panic("each tie has a word")
+      [kin.many, "of", other, "were named", who]
+    }
+    else => [
+      "times did",
+      family.map(name => "the {name}") else who,
+      verb(fact.kind),
+      other,
+      why_and_when,
+    ]
+  }
+
+  "How many {phrases.spaced(rest)}?"
+}
