@@ -138,7 +138,8 @@ fn mirror(bound: Bound, events: ProofOnly<List<Event>>) -> Bound? {
 }
 
 // If three left before 1915 and two before 1914, then one left in 1914. Taking away a zero can go
-// on and on, but a remainder isn't used for a second sum, since there would be too many of them.
+// on and on. But almost any two other counts have a remainder, so one is kept only if it's sharp,
+// and isn't used for a second sum.
 fn subtract(floor: Floor, ceiling: Ceiling, events: ProofOnly<List<Event>>) -> Bound? {
   proved require holds(:floor(floor), events) and holds(:ceiling(ceiling), events)
   claim if result is some(rest) { holds(rest, events) }
@@ -146,6 +147,7 @@ fn subtract(floor: Floor, ceiling: Ceiling, events: ProofOnly<List<Event>>) -> B
   is_sum = ceiling.count > 0
   if ceiling.count >= floor.count or (is_sum and floor.is_remainder) { return none }
   filter = try floor.filter.without(ceiling.filter)
+  if is_sum and not is_sharp(filter) { return none }
   prove every event: Event {
     if floor.filter.matches(event) { filter.matches(event) or ceiling.filter.matches(event) }
   }
@@ -156,6 +158,11 @@ fn subtract(floor: Floor, ceiling: Ceiling, events: ProofOnly<List<Event>>) -> B
     count: floor.count - ceiling.count,
     is_remainder: is_sum or floor.is_remainder,
   })
+}
+
+// Whether it comes down to one year or one person.
+fn is_sharp(filter: Filter) -> Bool {
+  filter.years().size == 1 or filter.stones().size == 1 or filter.mirrored().stones().size == 1
 }
 
 // If Edwin left once, and once for the sea, then he never left for anywhere else.

@@ -46,6 +46,20 @@ test "one count is taken from another, unless they count people who may be in bo
     .rules_out(asking("departures in 1920").filter)
 }
 
+test "one person's counts are taken from each other over any years" {
+  knowledge = after([("times did Ann quarrel", 3), ("times did Ann quarrel before 1930", 2)])
+  expect knowledge.knows("times did Ann quarrel after 1929")
+  expect not knowledge.knows("times did Ann quarrel after 1930")
+}
+
+// Each of the 1,225 pairs of these answers has a remainder.
+test "going through the years one by one doesn't pile up remainders" {
+  var knowledge = after([])
+  for past in 1..=50 { knowledge.learn(asking("deaths before {1850 + past}"), past) }
+  expect knowledge.knows("deaths in 1875")
+  expect knowledge.bounds.size <= 3 * 50
+}
+
 test "a quarrel is known from both sides, but a promise isn't" {
   knowledge = after([("times did Ann quarrel with Tom", 1), ("times did Ann promise Tom", 1)])
   expect knowledge.knows("times did Tom quarrel with Ann")
