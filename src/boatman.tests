@@ -17,12 +17,12 @@ test "he closes in on a year as the answers do, and no faster" {
     .ends_with("Tom Garth left for Canada between 1930 and 1931.")
   expect boatman.says("times did Tom leave in 1930", 0)
     .ends_with("Tom Garth left for Canada in 1931.")
-  expect boatman.says("times did Tom leave in 1930", 0) == "Tom Garth never left in 1930."
+  expect boatman.says("times did Tom leave in 1930", 0) == "Tom Garth did not leave in 1930."
 }
 
 test "he doesn't pass off an answer's mirror image as a deduction, or muse twice" {
   var boatman = new_boatman()
-  answer = "Ann Thorne quarrelled with Tom Garth over land, twice."
+  answer = "Ann Thorne quarrelled with Tom Garth over land twice."
   first = boatman.says("times did Ann quarrel with Tom over land", 2)
   expect first.starts_with("{answer} And look at it now.")
   expect boatman.says("times did Ann quarrel with Tom over land", 2) == answer

@@ -6,6 +6,7 @@ import ./knowledge { Knowledge }
 import ./notebook { Notebook }
 import ./people { Kin }
 import ./phrases
+import ./sentences { bare_verb, object_link }
 import ./story { Chapter, Options, Story }
 
 pub fn wondering(chapter: Chapter, story: Story, book: Notebook) -> Text {
@@ -13,7 +14,8 @@ pub fn wondering(chapter: Chapter, story: Story, book: Notebook) -> Text {
   match chapter {
     :family => "Which family was it that stayed, I wonder?"
     :for_whom =>
-      "People don't sit in a doomed house for nothing. Did they stay for someone on " + "your list?"
+      "People don't sit in a doomed house for nothing. Did they stay for someone on your list? "
+        + "You can try several at once, with 'or'."
     :fate => "What became of {lost}? Left, or died? And where to, or how?"
     :year => "When was that? You could close in on it, with before and after."
     :keeper => "Did anyone ever make {lost} a promise?"
@@ -25,12 +27,10 @@ pub fn wondering(chapter: Chapter, story: Story, book: Notebook) -> Text {
     :reason => "I think you could say it now. Put it all in one question: who stayed, for whom, "
       + "and to do what."
     :ending => match story.fact(:reason)?.cause {
-      some(:for_lamp) =>
-        "There's one thing more, if you can bear to ask. Did {lost} ever come " + "back?"
-      some(:for_grave) =>
-        "There's one thing more, if you can bear to ask. Was {lost} ever " + "reburied?"
-      else => "There's one thing more. Did any of {lost}'s household rescue {keeper} from the "
-        + "rising water?"
+      some(:for_lamp) => "One thing more, if you can bear it. Did {lost} ever come back?"
+      some(:for_grave) => "One thing more, if you can bear it. Was {lost} ever reburied?"
+      else =>
+        "One thing more. Did any of {lost}'s household rescue {keeper} from the " + "rising water?"
     }
   }
 }
@@ -72,28 +72,15 @@ fn earlier_half(open_years: [Fact], knowledge: Knowledge) -> Fact {
   Fact { ..first, latest: open_years[last_in_doubt / 2].latest }
 }
 
-table verb(kind: Kind) -> Str {
-  :departure  => "leave"
-  :death      => "die"
-  :promise    => "promise"
-  :quarrel    => "quarrel with"
-  :rescue     => "rescue"
-  :homecoming => "come back"
-  :reburial   => "get reburied"
-  else        => ""
-}
-
 fn asking(fact: Fact, book: Notebook) -> Text {
   (who, other) = (given(fact.who, book), given(fact.other, book))
   family = fact.household.map(household => book.family(household))
   why_and_when = phrases.circumstances(fact.filter())
+  object = if other.is_empty() { "" } else { phrases.spaced([object_link(fact.kind), other]) }
   rest: List<Text> = match fact.kind {
-    :stay => [
-      family else "people",
-      "stayed",
-      if other.is_empty() { "" } else { "for {other}" },
-      why_and_when,
-    ]
+    :stay => [family else "people", "stayed", why_and_when, object]
+    :death => ["people named", who, "died", why_and_when]
+    :reburial => ["people named", who, "were reburied"]
     :kinship => {
       kin = Kin.all.first_where(each => each.tie == fact.tie) else panic("each tie has a word")
       [kin.many, "of", other, "were named", who]
@@ -101,8 +88,8 @@ fn asking(fact: Fact, book: Notebook) -> Text {
     else => [
       "times did",
       family.map(name => "the {name}") else who,
-      verb(fact.kind),
-      other,
+      bare_verb(fact.kind),
+      object,
       why_and_when,
     ]
   }

@@ -15,7 +15,7 @@ fn visit(input: Str, arguments: Str = "--village 1") -> Text {
 test "a count, a zero and a puzzle each sound different" with scenarios {
   output = visit("how many households left\nhow many people died in 1956\nhow many dragons\n")
   expect output.contains("""
-    Dong. Dong. Dong. Dong. The bell tolls four times. The count is 4.
+    Dong. Dong. Dong. Dong. The count is 4.
 
     "Four households left because of the dam.
     """)

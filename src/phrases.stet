@@ -35,9 +35,7 @@ pub fn capitalized(text: Str) -> Text {
 }
 
 // Joins the parts that aren't empty.
-pub fn spaced(parts: [Text]) -> Text {
-  parts.filter(part => not part.is_empty()).join(" ").replace(" ,", ",")
-}
+pub fn spaced(parts: [Text]) -> Text { parts.filter(part => not part.is_empty()).join(" ") }
 
 pub fn either(choices: [Text]) -> Text {
   last = choices.last() else return ""
@@ -85,12 +83,15 @@ pub table cause_phrase(cause: Cause) -> Str {
 pub fn kind_of(filter: Filter) -> Kind { filter.causes()[0].kind }
 
 // Says why and when, as in "of fever before 1900".
-pub fn circumstances(filter: Filter) -> Text {
+pub fn circumstances(filter: Filter) -> Text { spaced([why(filter), when(filter)]) }
+
+pub fn why(filter: Filter) -> Text {
   causes = filter.causes()
-  is_any_cause = causes == kind_of(filter).causes()
-  why = if is_any_cause { "" } else { either(causes.map(cause => "{cause_phrase(cause)}")) }
-  spaced([why, years_phrase(filter.years())])
+  if causes == kind_of(filter).causes() { return "" }
+  either(causes.map(cause => "{cause_phrase(cause)}"))
 }
+
+pub fn when(filter: Filter) -> Text { years_phrase(filter.years()) }
 
 fn years_phrase(years: [Year]) -> Text {
   var runs = List<(Int, Int)>()
@@ -170,7 +171,7 @@ pub fn relatives(filter: Filter, kinship: Filter, number: Number, book: Notebook
   "{kin_noun(filter, kinship, number)} of {whose}"
 }
 
-fn kin_noun(filter: Filter, kinship: Filter, number: Number) -> Text {
+pub fn kin_noun(filter: Filter, kinship: Filter, number: Number) -> Text {
   kins = Kin.all.filter(kin => kin.ties() == kinship.ties())
   if kins.first_where(kin => kin.sex == filter.sex()) is some(kin) {
     return number.choose(kin.one, kin.many)

@@ -1,7 +1,6 @@
 // The text that doesn't depend on the history: the opening, the help, and the sounds of the bell.
 import ./history { first_year, flood_year }
 import ./notebook { Notebook }
-import ./phrases
 import ./words { Puzzle }
 
 pub fn spoken(speech: Str) -> Text { "\"{speech}\"" }
@@ -16,8 +15,7 @@ pub fn opening(book: Notebook) -> List<Text> {
   ["THE BELL ONLY COUNTS", arrival, spoken(welcome)] + names(book)
 }
 
-pub const commands =
-  "Ask a question that begins \"how many\", or type help, hint, story, names " + "or quit."
+pub const commands = "Ask \"how many...\", or type help, hint, story, names or quit."
 
 pub const first_question = "How many households stayed until the water came?"
 
@@ -77,7 +75,7 @@ pub fn help(book: Notebook) -> List<Text> {
   ]
 }
 
-const most_strokes_shown = 12
+const most_strokes_shown = 10
 
 pub fn tolls(count: Size) -> Text {
   if count == 0 {
@@ -87,10 +85,10 @@ pub fn tolls(count: Size) -> Text {
   strokes = if count <= most_strokes_shown {
     "Dong. ".repeat(count)
   } else {
-    "Dong. Dong. Dong... "
+    "Dong. Dong. Dong. Dong... and on, and on. "
   }
 
-  "{strokes}The bell tolls {phrases.times(count)}. The count is {count}."
+  "{strokes}The count is {count}."
 }
 
 pub fn clank(puzzle: Puzzle) -> List<Text> {

@@ -4,7 +4,7 @@ import ./bell { Condition, Question }
 import ./filter { Filter }
 import ./history { Kind }
 import ./notebook { Notebook }
-import ./phrases { Number, circumstances, in_words, is_anyone, kind_of, party, spaced }
+import ./phrases { Number, circumstances, in_words, is_anyone, kind_of, party, spaced, when, why }
 
 table verb(kind: Kind) -> Str {
   :birth      => "born"
@@ -22,10 +22,25 @@ table verb(kind: Kind) -> Str {
   :kinship    => "related"
 }
 
-table object_link(kind: Kind) -> Str {
+// The form that follows "did". The other kinds are said with "was".
+pub table bare_verb(kind: Kind) -> Str {
+  :arrival    => "come to the village"
+  :wedding    => "marry"
+  :quarrel    => "quarrel"
+  :promise    => "make a promise"
+  :rescue     => "rescue"
+  :departure  => "leave"
+  :homecoming => "come back"
+  :death      => "die"
+  :stay       => "stay until the water came"
+  :living     => "live in the village"
+  else        => ""
+}
+
+pub table object_link(kind: Kind) -> Str {
   :quarrel => "with"
   :promise => "to"
-  :stay    => ", for"
+  :stay    => "for"
   else     => ""
 }
 
@@ -54,18 +69,33 @@ pub fn occurrence(filter: Filter, book: Notebook) -> Text {
 
 // Returns "quarrelled with Tom Garth over land in 1900".
 fn predicate(filter: Filter, number: Number, is_negated: Bool, book: Notebook) -> Text {
+  spaced([deed(filter, number, is_negated, book), when(filter)])
+}
+
+// Returns all of a predicate but its years.
+fn deed(filter: Filter, number: Number, is_negated: Bool, book: Notebook) -> Text {
   kind = kind_of(filter)
-  be = if kind is :birth | :reburial | :kinship { number.choose("was", "were") } else { "" }
-  negation = if not is_negated { "" } else if be.is_empty() { "never" } else { "not" }
+  be = spaced([number.choose("was", "were"), if is_negated { "not" } else { "" }])
   if kind is :kinship {
-    article = number.choose("a", "")
-    return spaced([be, negation, article, phrases.relatives(filter, filter, number, book)])
+    return spaced([be, number.choose("a", ""), phrases.relatives(filter, filter, number, book)])
+  }
+
+  action = if kind is :birth | :reburial {
+    "{be} {verb(kind)}"
+  } else if not is_negated {
+    "{verb(kind)}"
+  } else if kind.is_once_in_a_life or filter.restricts(:year) {
+    "did not {bare_verb(kind)}"
+  } else {
+    "never {verb(kind)}"
   }
 
   others = filter.mirrored()
   has_object = kind is :rescue or (kind.has_other and not is_anyone(others))
   object = if has_object { spaced([object_link(kind), party(others, number, book)]) } else { "" }
-  spaced([be, negation, verb(kind), object, circumstances(filter)])
+  if kind is not :stay { return spaced([action, object, why(filter)]) }
+  reason = spaced([why(filter), object])
+  if reason.is_empty() { action } else { "{action}, {reason}" }
 }
 
 fn condition_clause(condition: Condition, number: Number, book: Notebook) -> Text {
@@ -86,9 +116,7 @@ fn about_people(question: Question, count: Size, book: Notebook) -> Text {
     return "{phrases.names(filter, book)} {predicate(filter, :singular, count == 0, book)}"
   }
 
-  if is_kinship and conditions.is_empty() {
-    return "there {number.choose("was", "were")} {in_words(count)} {kin_group(filter, filter, number, book)}"
-  }
+  if is_kinship and conditions.is_empty() { return about_kin(filter, count, book) }
 
   // "Sons of Ann died" reads better than "males who were children of Ann died".
   starts_with_kinship = conditions.first() is some(first) and kind_of(first.filter) is :kinship
@@ -100,7 +128,21 @@ fn about_people(question: Question, count: Size, book: Notebook) -> Text {
 
   clauses = conditions[Int(starts_with_kinship)..].map(each => condition_clause(each, number, book))
   who = if clauses.is_empty() { "" } else { "who {clauses.join(" and ")}" }
+  if count == 0 and subject == "people" and who.is_empty() {
+    return "nobody {predicate(filter, :singular, false, book)}"
+  }
+
   spaced([in_words(count), subject, who, predicate(filter, number, false, book)])
+}
+
+fn about_kin(filter: Filter, count: Size, book: Notebook) -> Text {
+  (number, others) = (Number.of_count(count), filter.mirrored())
+  if phrases.is_only_named(others) and others.stones().size == 1 {
+    kin = spaced([phrases.kin_noun(filter, filter, number), phrases.qualifiers(filter, book)])
+    return "{phrases.names(others, book)} had {in_words(count)} {kin}"
+  }
+
+  "there {number.choose("was", "were")} {in_words(count)} {kin_group(filter, filter, number, book)}"
 }
 
 fn kin_group(filter: Filter, kinship: Filter, number: Number, book: Notebook) -> Text {
@@ -122,7 +164,7 @@ fn about_occasions(filter: Filter, count: Size, book: Notebook) -> Text {
 
   subject = party(filter, number, book)
   if count > 0 {
-    return "{subject} {predicate(filter, number, false, book)}, {phrases.times(count)}"
+    return spaced([subject, deed(filter, number, false, book), phrases.times(count), when(filter)])
   }
 
   if is_anyone(filter) { return "nobody {predicate(filter, :singular, false, book)}" }
@@ -152,11 +194,11 @@ fn about_households(question: Question, count: Size, book: Notebook) -> Text {
 // A household stays or moves out as a whole, but it's only ever somebody in it who marries or dies.
 fn household_clause(filter: Filter, is_negated: Bool, book: Notebook) -> Text {
   is_whole = kind_of(filter) is :stay | :living or filter.causes() == [:moved_out]
-  deed = predicate(filter, :singular, is_whole and is_negated, book)
+  did = predicate(filter, :singular, is_whole and is_negated, book)
   clause = if is_whole {
-    deed
+    did
   } else {
-    "had {if is_negated { "nobody" } else { "somebody" }} who {deed}"
+    "had {if is_negated { "nobody" } else { "somebody" }} who {did}"
   }
 
   // Every household is allowed unless the question names some.

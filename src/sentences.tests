@@ -6,13 +6,19 @@ fn stated(line: Str, count: Size) -> Text {
 }
 
 expect stated("Thornes died of fever in 1918", 3) == "Three Thornes died of fever in 1918."
-expect stated("drownings", 0) == "No people died in the river, that the bell knows of."
-expect stated("times did Edwin go to sea", 1) == "Edwin Thorne left for the sea, once."
+expect stated("drownings", 0) == "Nobody died in the river, that the bell knows of."
+expect stated("times did Edwin go to sea", 1) == "Edwin Thorne left for the sea once."
 expect stated("times did Edwin come back", 0) == "Edwin Thorne never came back."
+expect stated("times did Edwin leave in 1930", 0) == "Edwin Thorne did not leave in 1930."
+
+expect stated("times did Tom quarrel after 1930", 3)
+  == "Tom Garth quarrelled three times after 1930."
+
 expect stated("times was Ann born in 1900", 0) == "Ann Thorne was not born in 1900."
 expect stated("promises were made to Ann", 0) == "Nobody made a promise to Ann Thorne."
 expect stated("weddings before 1900", 24) == "There were 24 weddings before 1900."
-expect stated("sons did Ann have", 2) == "There were two sons of Ann Thorne."
+expect stated("sons did Ann have", 2) == "Ann Thorne had two sons."
+expect stated("sons did the Garths have", 2) == "There were two sons of Garths."
 expect stated("sons of Ann were named Edwin", 1) == "Edwin Thorne was a son of Ann Thorne."
 expect stated("of Ann's daughters married", 1) == "One daughter of Ann Thorne married."
 expect stated("people did Ann promise", 2) == "Ann Thorne made a promise to two people."
@@ -22,8 +28,8 @@ expect stated("families married", 5) == "Five households had somebody who marrie
 expect stated("years did Ann live", 60) == "Ann Thorne lived in the village in 60 calendar years."
 expect stated("men left and never returned", 2) == "Two men who never came back left."
 
-expect stated("people stayed for Edwin", 4)
-  == "Four people stayed until the water came, for Edwin Thorne."
+expect stated("people stayed for Edwin to ring the bell", 4)
+  == "Four people stayed until the water came, to ring the bell for Edwin Thorne."
 
 const subjects: List<Text> = [
   "people",
@@ -63,7 +69,13 @@ test "a sentence about people reads back as the question that it answers" {
     question = questions.parse("how many {subject} {deed} {when}", book) catch _ { continue }
     understood += 1
     sentence = statement(question, 77, book).trim_prefix("There were ")
-    expect questions.parse("how many {sentence.trim_prefix("77")}", book) == question
+    again = if sentence.strip_prefix("Ann Thorne had 77") is some(kin) {
+      "{kin.trim_suffix(".")} did Ann have"
+    } else {
+      "{sentence.trim_prefix("77")}"
+    }
+
+    expect questions.parse("how many {again}", book) == question
   }
 
   // A few pairs make no sense, such as boys who were women.
@@ -80,6 +92,6 @@ test "a sentence about occasions reads back as the question that it answers" {
   )
   question = questions.parse("how many times did {subject} {deed} {each("", "in the 1890s")}", book)
   sentence = statement(question, 77, book)
-  again = sentence.strip_prefix("There were 77") else "times {sentence.trim_suffix(", 77 times.")}"
+  again = sentence.strip_prefix("There were 77") else "times {sentence.replace(" 77 times", "")}"
   expect questions.parse("how many {again}", book) == question
 }

@@ -52,7 +52,7 @@ pub fn tell(piece: Piece, book: Notebook) -> Text {
     :quarrel => "{plainly} The same year, mind. The bell doesn't say that one thing led to the "
       + "other, but I know what I'd have lain awake thinking."
     :rescue => "{plainly} That very year. I don't know how you'd begin to pay for such a thing."
-    :reason => "There it is. {family(fact, book)} stayed until the water came "
+    :reason => "There it is. The {family(fact, book)} stayed until the water came, "
       + "{phrases.circumstances(fact.filter())} for {given(fact.other, book)}, the very thing "
       + "that had been promised."
     :ending => tell_ending(piece, book)
