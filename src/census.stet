@@ -16,14 +16,14 @@ pub fn read_census(edit words: Words, book: Notebook) -> Question? {
     return read_when_born(edit words, book, relatives)
   }
 
-  var census = if words.accept("households|families") {
+  var census = if words.accept("households|families|houses") {
     every_household = List.filled_by(history.household_count, each => Household(each))
     Census {
       unit: :households,
       subject: People { filter: people.housed(Filter.everything(), every_household) },
     }
   } else {
-    Census { unit: :people, subject: try people.read_people(edit words, book) }
+    Census { unit: :people, subject: try read_subject(edit words, book) }
   }
 
   actor = words.attempt((edit rest) => {
@@ -32,6 +32,18 @@ pub fn read_census(edit words: Words, book: Notebook) -> Question? {
 
   if actor is some(filter) { return read_as_object(edit words, book, census, filter) }
   if words.is_done() or census.read_clauses(edit words, book) { census.question() } else { none }
+}
+
+// "Thornes and Garths" are all counted, so here "and" means what "or" does elsewhere.
+fn read_subject(edit words: Words, book: Notebook) -> People? {
+  both = words.attempt((edit rest) => {
+    first = try people.read_households(edit rest, book)
+    if not rest.accept("and|, and") { return none }
+    second = try people.read_households(edit rest, book)
+    People { filter: people.housed(Filter.everything(), first.households() + second.households()) }
+  })
+
+  both else people.read_people(edit words, book)
 }
 
 // Reads "sons did Ann have".

@@ -103,7 +103,7 @@ pub fn Clause.object_links(self) -> Str {
     :wedding => "to|into"
     :quarrel => "with"
     :promise => "to|for"
-    :stay => "for|because of"
+    :stay => "for|because of|waiting for|to wait for|for sake of"
     else => ""
   }
 }
@@ -111,7 +111,7 @@ pub fn Clause.object_links(self) -> Str {
 fn is_verb_next(words: Words) -> Bool { Kind.all.any(kind => words.is_next(verbs(kind))) }
 
 const forms_of_be = "was|were|is|are|been|be|got|get"
-const other_helpers = "did|do|does|has|have|had|ever"
+const other_helpers = "did|do|does|has|have|had|ever|still"
 
 // Reads helping verbs, and returns whether one was a form of "to be". A "have" that's the start of
 // "have a quarrel" is left alone.
@@ -137,7 +137,10 @@ pub fn read_verb(edit words: Words, book: Notebook, after_was: Bool) -> Clause? 
   if kind is :departure { words.accept("village|valley|home") }
   if kind is :homecoming { words.accept("home|to village") }
   if kind is :wedding | :promise | :rescue and not clause.is_passive {
-    if read_party(edit words, book) is some(object) { clause.narrow(object.mirrored()) }
+    if read_party(edit words, book) is some(object) {
+      clause.narrow(object.mirrored())
+      if kind is :rescue { words.accept("'s life") }
+    }
   }
 
   clause
@@ -180,6 +183,11 @@ fn Clause.read_time(edit self, edit words: Words) -> Bool {
     return true
   }
 
+  if @kind is :death and words.accept("in flood") {
+    @filter = @filter.only(:year(flood_year))
+    return true
+  }
+
   if words.is_next("and before|and after|but before|but after") { words.accept("and|but") }
   years = dates.read_years(edit words) else return false
   if @kind is :stay {
@@ -212,7 +220,9 @@ fn Clause.read_grave(self, edit words: Words, book: Notebook) -> Filter? {
 
 fn Clause.read_object(self, edit words: Words, book: Notebook) -> Filter? {
   if not words.accept(@object_links()) { return none }
-  (try read_party(edit words, book)).mirrored()
+  object = try read_party(edit words, book)
+  if @kind is :stay { words.accept("'s sake") }
+  object.mirrored()
 }
 
 fn read_parents(edit words: Words, book: Notebook) -> Filter? {

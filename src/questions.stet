@@ -9,7 +9,7 @@ import ./people
 import ./words { Puzzle, Words }
 
 pub fn parse(line: Str, book: Notebook) -> Question {
-  var words = Words.new(line)
+  var words = Words.new(line.lower_ascii().replace(book.village.lower_ascii(), "village"))
   if not words.accept("how many") { fail Puzzle.not_how_many }
   question = read_question(edit words, book) else fail words.puzzle()
   if not words.is_done() { fail words.puzzle() }
@@ -18,6 +18,8 @@ pub fn parse(line: Str, book: Notebook) -> Question {
     fail Puzzle.contradiction
   }
 
+  // "Still there" has no one meaning without a year.
+  if words.has("still") and not question.filter.restricts(:year) { fail Puzzle.lost_at("still") }
   question
 }
 
@@ -70,7 +72,7 @@ fn read_years_lived(edit words: Words, book: Notebook) -> Question? {
 }
 
 table event_nouns(kind: Kind) -> Str {
-  :birth                       => "births"
+  :birth                       => "births|babies were born|babies born"
   :arrival                     => "arrivals"
   :wedding                     => "weddings|marriages"
   :quarrel                     => "quarrels|arguments|fights|feuds"

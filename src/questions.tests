@@ -149,6 +149,23 @@ test "households are counted, and newcomers belong to none" {
 
 fn how_many(line: Str) -> Question { parse("How many {line}?", book) }
 
+test "everyday turns of phrase ask what the plain ones do" {
+  pairs: List<(Str, Str)> = [
+    ("people left Askwater", "people left"),
+    ("Thornes, Raines and Garths stayed", "Thornes or Raines or Garths stayed"),
+    ("Thornes were still there in 1956", "Thornes lived here in 1956"),
+    ("people stayed for Edwin's sake", "people stayed for Edwin"),
+    ("people stayed waiting for Edwin", "people stayed for Edwin"),
+    ("times did Tom save Ann's life", "times did Tom rescue Ann"),
+    ("people died in the flood", "deaths in 1956"),
+    ("babies were born in 1900", "births in 1900"),
+    ("houses were there", "households were there"),
+  ]
+
+  for (everyday, plain) in pairs { expect how_many(everyday) == how_many(plain) }
+}
+
+expect how_many("Thornes were still there") fails :lost_at("still")
 expect how_many("") fails :unfinished
 expect how_many("times did Ann") fails :unfinished
 expect how_many("people married Thornes who died") fails :lost_at("who")

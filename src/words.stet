@@ -35,6 +35,8 @@ const spacings: List<(Text, Text)> = [
 
 pub fn Words.is_done(self) -> Bool { @at == @words.size }
 
+pub fn Words.has(self, word: Str) -> Bool { @words.any(each => each == word) }
+
 fn Words.go_back(edit self, position: Size) {
   @furthest = max(@furthest, @at)
   @at = position
