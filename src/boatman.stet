@@ -52,7 +52,12 @@ pub fn Boatman.hear(edit self, question: Question, count: Size) -> List<Text> {
 // Goes over all that's been established: the village first, and then those who stayed.
 pub fn Boatman.retell(self) -> List<Text> {
   var paragraphs: List<Text> = ["  ~ {@book.village} ~"]
-  paragraphs += @chronicle.paragraphs().map(paragraph => spoken(paragraph))
+  var told = @story.pieces.filter(piece => piece.is_true).map(piece => piece.fact.filter())
+  if (@story.fact(:fate), @story.fact(:year)) is (some(fate), some(year)) {
+    told.push(fate.in_year(year.earliest).filter())
+  }
+
+  paragraphs += @chronicle.paragraphs(told).map(paragraph => spoken(paragraph))
   paragraphs += @story.pieces.sorted_by(piece => Int(piece.chapter)).flat_map(piece => @told(piece))
   paragraphs + [@wonder()]
 }

@@ -42,3 +42,14 @@ test "he has a hint even when every tie has been ruled out piecemeal" {
 
   expect boatman.hint()[1] == "  How many close relatives of Ann were named Tom?"
 }
+
+test "going over the story, he leaves out the steps that led to a piece of it" {
+  var boatman = new_boatman()
+  _ = boatman.says("people stayed for Tom", 3)
+  _ = boatman.says("times did Tom drown between 1930 and 1932", 1)
+  _ = boatman.says("times did Tom die in 1931", 1)
+  _ = boatman.says("weddings in 1931", 1)
+  story = boatman.retell().join("\n")
+  expect story.contains("Tom Garth died in 1931.") and not story.contains("1932")
+  expect story.contains("There was one wedding in 1931.") and story.contains("Three people stayed")
+}

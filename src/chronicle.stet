@@ -23,9 +23,11 @@ fn Entry.sharpens(self, other: Entry) -> Bool {
     and @question.filter.is_within(other.question.filter)
 }
 
-// Returns a paragraph for each decade, and then one for whatever spans several.
-pub fn Chronicle.paragraphs(self) -> List<Text> {
+// Returns a paragraph for each decade, and then one for whatever spans several. It leaves out the
+// lone events that are `told` elsewhere.
+pub fn Chronicle.paragraphs(self, told: [Filter]) -> List<Text> {
   in_order = @entries
+    .filter(entry => entry.count > 1 or not told.any(each => each.is_within(entry.question.filter)))
     .map(entry => (period(entry.question.filter), entry.sentence))
     .sorted_by(((years, _)) => (decade(years) else Int.max_value(), years))
   in_order.chunks_by(((years, _)) => decade(years)).map(chunk => {

@@ -19,7 +19,7 @@ test "it runs in order of time, without zeros, repeats or answers that have been
     chronicle.add(question, count, sentences.statement(question, count, book))
   }
 
-  expect chronicle.paragraphs().join("\n") == """
+  expect chronicle.paragraphs([]).join("\n") == """
     The 1880s. There were nine quarrels between 1880 and 1889.
     The 1910s. Tom Garth left once in 1912. Six people died in 1918.
     Over the years. There were 40 weddings.
