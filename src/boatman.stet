@@ -20,6 +20,7 @@ pub type Boatman {
   chronicle: Chronicle = Chronicle(),
   mentioned: List<Fact> = [],
   musings_used: Set<Text> = Set(),
+  deductions_made: Size = 0,
 }
   // Every piece of the story is so, in any history that would have given the same answers.
   claim every piece in @story.pieces { piece.is_right(@knowledge.events) }
@@ -38,15 +39,18 @@ pub fn Boatman.hear(edit self, question: Question, count: Size) -> List<Text> {
   sightings = @knowledge.learn(question, count)
   pieces = @story.advance(@knowledge, @book)
   if count > 0 { @mention(question.filter) }
-  var remarks: List<Text> = [sentences.statement(question, count, @book)]
-  @chronicle.add(question, count, remarks[0])
+  statement = sentences.statement(question, count, @book)
+  @chronicle.add(question, count, statement)
   for piece in pieces.filter(each => each.is_true) { @mention(piece.fact.filter()) }
-  if pieces.is_empty() and @afterthought(question.filter, count, sightings) is some(more) {
-    remarks.push(more)
+  if pieces.is_empty() {
+    more = @afterthought(question.filter, count, sightings) else return [spoken(statement)]
+    return [spoken("{statement} {more}")]
   }
 
-  paragraphs = [spoken(remarks.join(" "))] + pieces.flat_map(piece => @told(piece))
-  if pieces.is_empty() { paragraphs } else { paragraphs + [@wonder()] }
+  // He doesn't state the answer if the story is about to.
+  story = pieces.flat_map(piece => @told(piece)) + [@wonder()]
+  is_echo = count == 1 and pieces.any(piece => piece.fact.filter() == question.filter)
+  if is_echo { story } else { [spoken(statement)] + story }
 }
 
 // Goes over all that's been established: the village first, and then those who stayed.
@@ -80,6 +84,13 @@ fn Boatman.told(self, piece: Piece) -> List<Text> {
   ["  ~ {telling.heading(piece.chapter)} ~", spoken(telling.tell(piece, @book))]
 }
 
+const lead_ins: List<Text> = [
+  "Put that with the rest, and we know this much:",
+  "That narrows it.",
+  "So now we have it closer.",
+  "Let me think.",
+]
+
 fn Boatman.afterthought(edit self, asked: Filter, count: Size, sightings: [Filter]) -> Text? {
   claim @knowledge.events == old @knowledge.events
 
@@ -88,7 +99,9 @@ fn Boatman.afterthought(edit self, asked: Filter, count: Size, sightings: [Filte
     sentence = sentences.occurrence(filter, @book)
     @mention(filter)
     @chronicle.add(Question { unit: :occasions, filter }, 1, sentence)
-    return "Put that with the rest, and we know this much: {sentence}"
+    lead_in = lead_ins[@deductions_made % lead_ins.size]
+    @deductions_made += 1
+    return "{lead_in} {sentence}"
   }
 
   musing = try musings.about(asked)

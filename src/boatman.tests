@@ -53,3 +53,9 @@ test "going over the story, he leaves out the steps that led to a piece of it" {
   expect story.contains("Tom Garth died in 1931.") and not story.contains("1932")
   expect story.contains("There was one wedding in 1931.") and story.contains("Three people stayed")
 }
+
+test "he doesn't say a thing twice when it's a piece of the story" {
+  var boatman = new_boatman()
+  expect boatman.says("people stayed for Tom", 3).starts_with("Three people stayed")
+  expect boatman.says("times did Tom drown", 1).count("Tom Garth died in the river.") == 1
+}

@@ -168,7 +168,8 @@ fn about_occasions(filter: Filter, count: Size, book: Notebook) -> Text {
   }
 
   if is_anyone(filter) { return "nobody {predicate(filter, :singular, false, book)}" }
-  "{subject} {predicate(filter, number, true, book)}"
+  if phrases.is_only_named(filter) { return "{subject} {predicate(filter, number, true, book)}" }
+  "no {phrases.group(filter, :singular, book)} {predicate(filter, :singular, false, book)}"
 }
 
 fn about_others(filter: Filter, count: Size, book: Notebook) -> Text {

@@ -16,6 +16,7 @@ expect stated("times did Tom quarrel after 1930", 3)
 
 expect stated("times was Ann born in 1900", 0) == "Ann Thorne was not born in 1900."
 expect stated("promises were made to Ann", 0) == "Nobody made a promise to Ann Thorne."
+expect stated("times did the Garths save Ann", 0) == "No Garth rescued Ann Thorne."
 expect stated("weddings before 1900", 24) == "There were 24 weddings before 1900."
 expect stated("sons did Ann have", 2) == "Ann Thorne had two sons."
 expect stated("sons did the Garths have", 2) == "There were two sons of Garths."

@@ -47,12 +47,12 @@ pub fn tell(piece: Piece, book: Notebook) -> Text {
       + "the water, and still somebody stayed for {given(fact.who, book)}."
     :keeper => "{plainly} So now there are two people in this story."
     :vow =>
-      "{given(fact.who, book)}'s promise was {phrases.circumstances(fact.filter())}. {on_vow(fact)}"
+      "{given(fact.who, book)} promised {phrases.circumstances(fact.filter())}. {on_vow(fact)}"
     :bond => tell_bond(piece, book)
     :quarrel => "{plainly} The same year, mind. The bell doesn't say that one thing led to the "
       + "other, but I know what I'd have lain awake thinking."
     :rescue => "{plainly} That very year. I don't know how you'd begin to pay for such a thing."
-    :reason => "There it is. The {family(fact, book)} stayed until the water came, "
+    :reason => "There it is. There were {family(fact, book)} who stayed until the water came, "
       + "{phrases.circumstances(fact.filter())} for {given(fact.other, book)}, the very thing "
       + "that had been promised."
     :ending => tell_ending(piece, book)
