@@ -39,3 +39,8 @@ test "each stone names one person, of the household that they last lived in" {
     expect last.household == name.household and last.sex == name.sex
   }
 }
+
+// Each of these villages has someone who is 94 in 1950.
+test "nobody outlives the oldest age that the bell knows" {
+  expect invent(each(100, 158, 980)).events.any(e => e.cause is :of_age and e.year == 1951)
+}

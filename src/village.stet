@@ -164,10 +164,13 @@ pub fn Village.live_a_year(edit self) {
   @bury_the_dead()
 }
 
-// In the last years, people only quarrel and pack.
+// In the last years, people only quarrel and pack, and none but the very oldest die.
 pub fn Village.live_a_quiet_year(edit self) {
   @turn_year()
   @quarrel()
+  for id in @at_risk() {
+    if @age(id) >= longest_life { @die(id, :of_age) }
+  }
 }
 
 fn Village.hold_weddings(edit self) {
