@@ -1,5 +1,7 @@
 import random
+import ./history { Cause, Party }
 import ./samples
+import ./phrases
 
 fn reply(edit game: Game, line: Str) -> Text { (game.respond(line) else panic("gone")).join("\n") }
 
@@ -96,4 +98,36 @@ test "every village's story can be told to its end" {
 
   // There are three plots, and each can end in two ways.
   expect endings.size == 6
+}
+
+fn given(past: Past, party: Party) -> Text {
+  past.notebook.names[party.name else panic("they have no stone")].given
+}
+
+fn befell(past: Past, cause: Cause, party: Party) -> Bool {
+  past.events.any(e => e.cause == cause and e.other.person == party.person)
+}
+
+// The proofs stop at the facts. This reads the words, and checks them against the events.
+test "the story that's told is the one that happened" {
+  past = tale.invent(each(0..16))
+  var game = Game(copy past)
+  _ = game.opening()
+  story = follow_the_hints(edit game)
+
+  stay = past.events.first_where(e => e.cause.kind is :stay) else panic("nobody stayed")
+  promise = past.events.first_where(
+    e => e.cause.kind is :promise and e.other.person == stay.other.person
+  ) else panic("nobody promised")
+  (lost, keeper) = (given(past, promise.other), given(past, promise.who))
+  family = past.notebook.family(stay.who.household else panic("they have no household"))
+  expect story.contains("There were {family} who stayed") and story.contains("for {lost}'s sake")
+  expect story.contains("in {promise.year}. That's {1956 - promise.year} years before")
+  expect story.contains("{keeper} promised {phrases.cause_phrase(stay.cause)}.")
+  expect story.contains("no close kin") == (promise.other.tie is :unrelated)
+  expect story.contains("{lost} was {keeper}'s") == (promise.other.tie is not :unrelated)
+  expect story.contains("Don't mind me") == befell(past, :came_back, promise.other)
+  expect story.contains("grave was moved")
+    == (stay.cause is :for_grave and befell(past, :reburied, promise.other))
+  expect story.contains("A life for a life") == befell(past, :from_reservoir, promise.who)
 }
