@@ -44,3 +44,10 @@ test "each stone names one person, of the household that they last lived in" {
 test "nobody outlives the oldest age that the bell knows" {
   expect invent(each(100, 158, 980)).events.any(e => e.cause is :of_age and e.year == 1951)
 }
+
+// In each of these, a child is born 100 years or more after a relative who left. In village 5000,
+// that's in an attempt which is then thrown away.
+test "those who left don't go on ageing for ever" {
+  expect invent(each(16304, 16702)).events.any(e => e.cause is :related and e.other.age == 95)
+  expect invent(5000).events.all(e => e.other.age <= 95)
+}

@@ -34,10 +34,16 @@ pub fn Village.new(take rng: random.Rng) -> Village {
   village
 }
 
-// The bell counts everyone a year older at each New Year, for as long as they live.
+// The bell counts everyone a year older at each New Year, for as long as they live. It doesn't hear
+// of the deaths of those who left, and takes them to have had the longest life.
 pub fn Village.age(self, id: Int) -> Int {
   person = @people[id]
-  until = if person.whereabouts is :dead(year) { year } else { @year }
+  until = match person.whereabouts {
+    :here | :at_war => @year
+    :gone => min(@year, person.born + longest_life)
+    :dead(year) => year
+  }
+
   until - person.born
 }
 
