@@ -1,0 +1,22 @@
+#!/bin/sh
+# Many villages, a long visit and long lines.
+set -eu
+
+for village in $(seq 0 999) 4294967296; do
+  "$PROGRAM" --village "$village" < /dev/null > /dev/null
+done
+
+answers() { "$PROGRAM" --village 1 | sed '1,/^Ask "how many/d' | grep -c "$1"; }
+
+# Overlapping spans of years give the boatman the most to put together.
+spans='BEGIN {
+  for (i = 0; i < 300; i++) {
+    first = 1850 + i * 37 % 101
+    print "how many deaths between", first, "and", first + i * 53 % (1957 - first)
+  }
+}'
+[ "$(awk "$spans" | answers 'The count is')" = 300 ]
+
+years='BEGIN { printf "how many deaths in 1900"; for (i = 0; i < 100000; i++) printf " or 1901" }'
+[ "$(awk "$years" | answers 'The count is')" = 1 ]
+[ "$(head -c 5000000 /dev/zero | tr '\0' x | answers 'has not understood')" = 1 ]
