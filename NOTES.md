@@ -14,3 +14,23 @@
    an answer of zero.
 4. The boatman never tells more than the answers have established.
 5. Every village has one family that stayed, and I can find out why from the names that I was given.
+
+## Other rules that a player would notice
+- A child is under 16, and men and women are 16 or over. But "Ann's children" are hers at any age.
+- Everyone turns a year older at New Year, and is described as they were at the time of the event.
+- A wife joins her husband's household. Her wedding is counted under the one that she came from.
+- A stone lists a person under the last household that they lived in. Nobody else has a name.
+- The bell doesn't know of the deaths of those who left, unless they died in a war.
+- "Close relatives" are parents, children, siblings, spouses, grandparents and grandchildren.
+- "How many people" counts each person once, and "how many times" counts each occasion. A quarrel
+  or a wedding is one occasion, whichever side it's asked from.
+- "Between" includes both of its years. "Before", "after", "over" and "under" leave theirs out.
+- The years that someone lived are the calendar years in which they were in the village.
+- A household "left" when it was moved out for the dam.
+- Staying means staying until the water came, in 1956. The bell refuses it with any other year.
+- The bell also refuses a question that nothing could fit ("boys aged 40"), one that's wholly about
+  years outside 1850 to 1956, and one that asks for an age or a span. None of these is a zero.
+- Each question stands alone: the bell doesn't know who "them" are.
+- The boatman may miss a deduction that a player could make. Asking it outright always settles it.
+- His hints come from the answers so far, so the question that he suggests may get a zero.
+- Some pieces of the story wait for earlier ones, and are told as soon as those are.
