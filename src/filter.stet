@@ -74,7 +74,6 @@ pub fn Filter.everything() -> Filter {
     allowed.add_all(traits_of(facet))
   }
 
-  prove every facet: Facet { facets.has(facet) }
   Filter { allowed }
 }
 

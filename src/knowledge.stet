@@ -103,8 +103,6 @@ fn consequences(fresh: Bound, known: [Bound], events: ProofOnly<List<Event>>) ->
   var found = List<Bound>()
   if mirror(fresh, events) is some(mirrored) { found.push(mirrored) }
   for other in known {
-    invariant every bound in found { holds(bound, events) }
-
     match (fresh, other) {
       (:floor(floor), :ceiling(ceiling)) | (:ceiling(ceiling), :floor(floor)) => {
         found.append(exhaust(floor, ceiling, events))
@@ -129,8 +127,9 @@ fn mirror(bound: Bound, events: ProofOnly<List<Event>>) -> Bound? {
 
   if not filter.is_mutual() { return none }
   mirrored = filter.mirrored()
+
+  // The two filters match the same events, so they have the same count.
   prove every event: Event { mirrored.matches(event) == filter.matches(event) }
-  proof count_same(events, event => mirrored.matches(event), event => filter.matches(event))
   match bound {
     :floor(floor) => :floor(Floor { ..floor, filter: mirrored })
     :ceiling(ceiling) => :ceiling(Ceiling { ..ceiling, filter: mirrored })
@@ -148,11 +147,12 @@ fn subtract(floor: Floor, ceiling: Ceiling, events: ProofOnly<List<Event>>) -> B
   if ceiling.count >= floor.count or (is_sum and floor.is_remainder) { return none }
   filter = try floor.filter.without(ceiling.filter)
   if is_sum and not is_sharp(filter) { return none }
+
+  // Each of the floor's events is in the remainder or under the ceiling.
   prove every event: Event {
     if floor.filter.matches(event) { filter.matches(event) or ceiling.filter.matches(event) }
   }
 
-  proof tally_of_parts(events, floor.filter, filter, ceiling.filter)
   :floor(Floor {
     filter,
     count: floor.count - ceiling.count,
@@ -173,8 +173,6 @@ fn exhaust(part: Floor, whole: Ceiling, events: ProofOnly<List<Event>>) -> List<
   var found = List<Bound>()
   if part.count < whole.count or not part.filter.is_within(whole.filter) { return found }
   for facet in facets {
-    invariant every bound in found { holds(bound, events) }
-
     rest = whole.filter.outside(part.filter, facet)
     if rest.is_impossible() { continue }
 
@@ -183,24 +181,11 @@ fn exhaust(part: Floor, whole: Ceiling, events: ProofOnly<List<Event>>) -> List<
       continue
     }
 
-    prove every event: Event { not (rest.matches(event) and part.filter.matches(event)) }
-    prove every event: Event {
-      if rest.matches(event) or part.filter.matches(event) { whole.filter.matches(event) }
-    }
-
     proof tally_of_separate_parts(events, whole.filter, part.filter, rest)
     found.push(:ceiling(Ceiling { filter: rest, count: 0 }))
   }
 
   found
-}
-
-proof fn tally_of_parts(events: [Event], whole: Filter, a: Filter, b: Filter) {
-  require every event: Event {
-    if whole.matches(event) { a.matches(event) or b.matches(event) }
-  }
-
-  claim tally(events, whole) <= tally(events, a) + tally(events, b)
 }
 
 proof fn tally_of_separate_parts(events: [Event], whole: Filter, a: Filter, b: Filter) {

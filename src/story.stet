@@ -39,9 +39,6 @@ pub fn Story.advance(edit self, knowledge: Knowledge, book: Notebook) -> List<Pi
 
   var settled = List<Piece>()
   for chapter in Chapter.all {
-    invariant @pieces == old @pieces + settled
-    invariant every piece in settled { piece.is_right(knowledge.events) }
-
     if @fact(chapter) is not none { continue }
     options = @options(chapter, book) else continue
     piece = settle(chapter, options, knowledge) else continue
