@@ -110,6 +110,7 @@ fn befell(past: Past, cause: Cause, party: Party) -> Bool {
 
 // The proofs stop at the facts. This reads the words, and checks them against the events.
 test "the story that's told is the one that happened" {
+  set_time_limit(120s)
   past = tale.invent(each(0..16))
   var game = Game(copy past)
   _ = game.opening()

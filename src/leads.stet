@@ -29,8 +29,7 @@ pub fn wondering(chapter: Chapter, story: Story, book: Notebook) -> Text {
     :ending => match story.fact(:reason)?.cause {
       some(:for_lamp) => "One thing more, if you can bear it. Did {lost} ever come back?"
       some(:for_grave) => "One thing more, if you can bear it. Was {lost} ever reburied?"
-      else =>
-        "One thing more. Did any of {lost}'s household rescue {keeper} from the " + "rising water?"
+      else => "One thing more. Did any of {lost}'s household rescue {keeper} from the rising water?"
     }
   }
 }
