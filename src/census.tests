@@ -1,5 +1,8 @@
+import random
 import ./bell
+import ./model { Deed, Model, Subject }
 import ./questions
+import ./samples
 import ./sentences
 import ./tale { Past }
 
@@ -35,4 +38,69 @@ test "adding to a question doesn't change whom it's about" {
   expect past.says("people over 60 born before 1900 died")
     == "31 people over 60 who were born before 1900 died."
   expect past.says("women left and never came back") == "28 women who never came back left."
+}
+
+// The Thornes are household 0 in the sample notebook, and the Raines are household 2.
+fn sample_past(village: Int) -> Past { Past { ..tale.invent(village), notebook: samples.book } }
+
+const subjects: List<Subject> = [
+  Subject { words: "children", stage: (0, 15) },
+  Subject { words: "women", sex: :female, stage: (16, 99) },
+  Subject { words: "Raines", household: 2 },
+  Subject { words: "Thorne girls", household: 0, sex: :female, stage: (0, 15) },
+  Subject { words: "Raines over 30", household: 2, figures: (31, 99) },
+  Subject { words: "men under 25", sex: :male, stage: (16, 99), figures: (0, 24) },
+]
+
+const deeds: List<Deed> = [
+  Deed { words: "born before 1900", kind: :birth, years: (1850, 1899) },
+  Deed { words: "lived here", kind: :living },
+  Deed { words: "lived here in 1900", kind: :living, years: (1900, 1900) },
+  Deed { words: "married", kind: :wedding },
+  Deed { words: "quarrelled", kind: :quarrel },
+  Deed { words: "left", kind: :departure },
+  Deed { words: "died under 70", kind: :death, ages: (0, 69) },
+]
+
+test "those who did a second thing, and those who never did, add up and agree with the model" {
+  set_time_limit(120s)
+  (past, subject) = (sample_past(3), each(subjects))
+  model = Model(past.events)
+  for first in deeds {
+    start = "{subject.words} {first.words}"
+    all = past.ask(start)
+    expect all == model.count(subject, [first], [])
+    for second in deeds {
+      did = past.ask("{start} and {second.words}")
+      did_not = past.ask("{start} and never {second.words}")
+      age_passes_over_birth = first.kind is :birth and subject.figures != (0, 99)
+      if not age_passes_over_birth { expect did + did_not == all }
+      expect did == model.count(subject, [first, second], [])
+      expect did_not == model.count(subject, [first], [second])
+    }
+  }
+}
+
+test "any string of deeds agrees with the model, however they're joined" {
+  set_time_limit(120s)
+  village = each(0..6)
+  past = sample_past(village)
+  model = Model(past.events)
+  var rng = random.new(village)
+  for _ in 0..60 {
+    subject = subjects[rng.below(subjects.size)]
+    picked = rng.sample(deeds, rng.between(2, 4))
+    negated = rng.below(picked.size + 1)
+    has_who = rng.below(2) == 0
+    var line = copy subject.words, done = List<Deed>(), not_done = List<Deed>()
+    for at, deed in picked {
+      is_main_verb = has_who and at == picked.size - 1
+      if at == 0 and has_who { line += " who" }
+      if at > 0 and not is_main_verb { line += [" and", " but"][rng.below(2)] }
+      line += if at == negated { " never {deed.words}" } else { " {deed.words}" }
+      if at == negated { not_done.push(deed) } else { done.push(deed) }
+    }
+
+    expect (line, past.ask(line)) == (line, model.count(subject, done, not_done))
+  }
 }

@@ -1,0 +1,64 @@
+// A slow model of the rules in README.md's "How questions are read". It works straight from the
+// events, and shares no code with the reader or the bell.
+import ./history { Event, Kind, Party, Sex, Tie }
+
+// The words that describe people, and what they mean. Ranges include both ends.
+pub data Subject {
+  words: Text,
+  sex: Sex? = none,
+  household: Int? = none,
+  stage: (Int, Int) = (0, 99),
+  figures: (Int, Int) = (0, 99),
+}
+
+pub data Deed {
+  words: Text,
+  kind: Kind,
+  years: (Int, Int) = (1850, 1956),
+  ages: (Int, Int) = (0, 99),
+}
+
+// Each person's events, with that person on the `who` side.
+pub type Model { lives: Map<Int, List<Event>> }
+
+pub fn Model.new(events: [Event]) -> Model {
+  var lives = Map<Int, List<Event>>()
+  for event in events {
+    lives.get_or_insert(event.who.person, []).push(event)
+    if event.cause.kind is :wedding | :quarrel | :kinship {
+      turned = Event { ..event, who: event.other, other: event.who }
+      lives.get_or_insert(event.other.person, []).push(turned)
+    }
+  }
+
+  Model { lives }
+}
+
+pub fn Model.count(self, subject: Subject, done: [Deed], not_done: [Deed]) -> Int {
+  age_at = done.find_where(deed => deed.kind is not :birth) else 0
+  @lives.count((_, life) => {
+    for at, deed in done {
+      did_it = life.any(event => {
+        deed.describes(event)
+          and (at != 0 or subject.fits(event))
+          and (at != age_at or is_in(event.who.age, subject.figures))
+      })
+
+      if not did_it { return false }
+    }
+
+    not not_done.any(deed => life.any(event => deed.describes(event)))
+  })
+}
+
+fn is_in(number: Int, range: (Int, Int)) -> Bool { range.0 <= number <= range.1 }
+
+fn Deed.describes(self, event: Event) -> Bool {
+  event.cause.kind == @kind and is_in(event.year, @years) and is_in(event.who.age, @ages)
+}
+
+fn Subject.fits(self, event: Event) -> Bool {
+  (@sex is none or @sex == event.who.sex)
+    and (@household is none or @household == event.who.household)
+    and (event.cause is :born or is_in(event.who.age, @stage))
+}
