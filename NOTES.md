@@ -1,11 +1,8 @@
 # Notes
 
 ## Open questions about the spec
-- The bell "answers any question beginning 'how many'", yet some it "can't understand". We take
-  that to mean any question about what it remembers, in the words that `help` shows and their
-  common variants. It refuses the rest rather than guess.
-- The spec doesn't ask for saved games, so there are none. A village's number brings back the same
-  village, but not the answers.
+- Is a description with a year of its own, as in "people who left were children in 1900", also
+  judged at the first thing that they did? We judge it in its own year, since that's what was asked.
 
 ## Rules that must always hold
 1. Every count is exactly right for the question that was asked.
@@ -14,10 +11,18 @@
    an answer of zero.
 4. The boatman never tells more than the answers have established.
 5. Every village has one family that stayed, and I can find out why from the names that I was given.
+6. For people who did something, the counts with "and left" and with "and never left" add up to the
+   count with neither, and likewise for any other deed. The only exception is an age that passes
+   over a birth.
 
 ## Other rules that a player would notice
+- The bell refuses a question that it has no words for, rather than guess.
 - A child is under 16, and men and women are 16 or over. But "Ann's children" are hers at any age.
 - Everyone turns a year older at New Year, and is described as they were at the time of the event.
+- An age or a household that follows a later deed ("married and died over 60") is judged at that
+  deed, and the boatman says it there.
+- An age stays at the birth if they're said to have done nothing after it, so "people over 60 were
+  born before 1900 and never left" is 0.
 - A wife joins her husband's household. Her wedding is counted under the one that she came from.
 - A stone lists a person under the last household that they lived in. Nobody else has a name.
 - The bell doesn't know of the deaths of those who left, unless they died in a war.

@@ -29,6 +29,18 @@ Type a question that begins "how many". In village 1:
 `help` shows the words that the bell knows, and `names` the gravestones. `hint` suggests a question,
 `story` goes over all that's established, and `quit` rows you ashore. Nothing is saved.
 
+## How questions are read
+
+English could be read in other ways, so the bell keeps to these rules.
+
+**People are described at the first thing that they did.** Their household, their age, and whether
+they're children or adults are judged at the first thing that the question says they did, passing
+over anything that they never did. The rest follows those same people, at any age and in any
+household, whether it's joined by "and", "but", "who" or "born". So "children lived here in 1900 and
+left" counts the children of 1900, however old they were when they left. At a birth, "children",
+"girls" and "men" say nothing of age, and an age in figures goes with the next thing: "children born
+before 1900 died of fever" counts deaths at any age, so add "under 16" for the young.
+
 ## What's proved
 
 - The count is exact for the question as the bell read it. No event, person, household or year that

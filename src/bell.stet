@@ -9,7 +9,20 @@ pub type Unit = occasions | people | others | households | years
 pub type Member = person(Int) | household(Household?) | year(Year)
 
 // Something else that a member has to have done, or never done, as in "who married and never left".
-pub data Condition { filter: Filter, is_negated: Bool }
+pub data Condition {
+  filter: Filter,
+  is_negated: Bool = false,
+  subject: Filter? = none,  // what they were at the time, as in "children who lived here in 1900"
+}
+
+pub fn Condition.wanted(self) -> Filter {
+  claim every event: Event {
+    result.fits(event)
+      == (@filter.fits(event) and (if @subject is some(subject) { subject.fits(event) }))
+  }
+
+  if @subject is some(subject) { @filter.intersection(subject) } else { @filter }
+}
 
 pub data Question { unit: Unit, filter: Filter, conditions: List<Condition> = [] }
   where unit != :occasions or conditions.is_empty()
@@ -36,7 +49,7 @@ spec fn appears(member: Member, events: [Event], filter: Filter, unit: Unit) -> 
 spec fn is_asked_for(member: Member, events: [Event], question: Question) -> Bool {
   appears(member, events, question.filter, question.unit)
     and every condition in question.conditions {
-      appears(member, events, condition.filter, question.unit) != condition.is_negated
+      appears(member, events, condition.wanted(), question.unit) != condition.is_negated
     }
 }
 
@@ -68,11 +81,11 @@ fn asked_for(events: [Event], question: Question) -> Set<Member> {
       found.has(member)
         == (appears(member, events, question.filter, question.unit)
           and every done in question.conditions[..at] {
-            appears(member, events, done.filter, question.unit) != done.is_negated
+            appears(member, events, done.wanted(), question.unit) != done.is_negated
           })
     }
 
-    meeting = members(events, condition.filter, question.unit)
+    meeting = members(events, condition.wanted(), question.unit)
     found = found.filter(member => meeting.has(member) != condition.is_negated)
   }
 

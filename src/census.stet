@@ -119,24 +119,49 @@ fn Census.read_clause(edit self, edit words: Words, book: Notebook) -> Bool {
 // Reads a clause that has no verb of its own: "were women", "were named Ann", "were there in 1900".
 fn Census.read_state(edit self, edit words: Words, book: Notebook, after_was: Bool) -> Bool {
   if words.is_done() or (not after_was and not @done.is_empty()) { return false }
-  if after_was and @unit is :people and people.read_people(edit words, book) is some(more) {
-    @subject.narrow(more)
+  var more = People {}
+  if after_was and @unit is :people and people.read_people(edit words, book) is some(found) {
+    more = found
   }
 
   while people.read_qualifier(edit words, book) is some(filter) {
-    @subject.filter = @subject.filter.intersection(filter)
+    more.filter = more.filter.intersection(filter)
   }
 
   var living = Clause(:living)
   living.read_details(edit words, book)
-  if living != Clause(:living) { @done.push(living) }
+  if living != Clause(:living) {
+    // "Who left were children in 1900" says for itself when they were children.
+    if not @done.is_empty() {
+      living.narrow(more.at_the_time())
+      more = People { ..more, filter: people.lifelong(more.filter), stage: :any_age }
+    }
+
+    @done.push(living)
+  }
+
+  @subject.narrow(more)
   true
 }
 
-// The subject describes people as they were in the last thing that they did. The other clauses
-// follow the person, so a Thorne who "never married" didn't marry under another name either.
+// Returns a condition for each thing that they did. The subject describes people as they were in
+// the first, except that an age passes over a birth. The others follow the same people, at any age
+// and in any household.
+fn Census.deeds(self) -> List<Condition> {
+  var deeds = @done.map(clause => Condition { filter: clause.filter })
+  if @unit is :households { return deeds }
+  subject = @subject.at_the_time()
+  if @done.find_where(clause => clause.kind is not :birth) is some(next) and next > 0 {
+    deeds[0].subject = subject.widened(:age(:who))
+    deeds[next].subject = people.aged(Filter.everything(), subject.ages())
+  } else {
+    deeds[0].subject = subject
+  }
+
+  deeds
+}
+
 fn Census.question(take self) -> Question {
-  var conditions = List<Condition>()
   is_compound = @done.size + @not_done.size > 1
   if is_compound and @done.any(clause => clause.is_passive) { fail Puzzle.tangled }
   if @not_done.any(clause => clause.is_passive or clause.born_to is not none) {
@@ -145,28 +170,29 @@ fn Census.question(take self) -> Question {
 
   var kinships = @done.filter_map(clause => clause.born_to)
 
-  // "Children born to Ann" are hers at any age.
-  if not kinships.is_empty() and @subject.stage is :child { @subject.stage = :any_age }
-
   // "Sons born to Ann" are only said to be somebody's children once.
   is_implied =
     not kinships.is_empty() and @subject.kin?.tie is some(:child) and @subject.kin_of is none
   if not is_implied and @subject.kinship() is some(kinship) { kinships.push(kinship) }
   if kinships.size > (if @unit is :households { 0 } else { 1 }) { fail Puzzle.tangled }
-  var main = @done.pop() else Clause(:living)
+  if @done.is_empty() { @done.push(Clause(:living)) }
+
+  // At a birth, only figures say anything of age, and they may stand on either side of "born".
+  if @done[0].kind is :birth {
+    @subject.stage = :any_age
+    @subject.filter = people.aged(@subject.filter, @done[0].filter.ages())
+    @done[0].filter = @done[0].filter.widened(:age(:who))
+  }
+
+  // The last deed is the one that the boatman ends his sentence with, and learns about.
+  var deeds = @deeds(), main = @done.remove(@done.size - 1)
   if main == Clause(:living) and @subject.is_timeless() and kinships.pop() is some(kinship) {
     main = Clause { kind: :kinship, filter: kinship }
   }
 
-  main.narrow(@subject.filter)
-  if main.kind is not :birth {
-    main.filter = people.aged(main.filter, @subject.stage.ages())
-  }
-
-  for filter in kinships + @done.map(clause => clause.filter) {
-    conditions.push(Condition { filter, is_negated: false })
-  }
-
+  if deeds.remove(deeds.size - 1).subject is some(subject) { main.narrow(subject) }
+  main.narrow(if @unit is :people { people.lifelong(@subject.filter) } else { @subject.filter })
+  var conditions = kinships.map(filter => Condition { filter }) + deeds
   for clause in @not_done {
     conditions.push(Condition { filter: clause.filter, is_negated: true })
   }

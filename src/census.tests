@@ -40,6 +40,26 @@ test "adding to a question doesn't change whom it's about" {
   expect past.says("women left and never came back") == "28 women who never came back left."
 }
 
+test "an age in figures passes over a birth, wherever it stands" {
+  past = tale.invent(1)
+  expect past.ask(
+    each("people born before 1900 over 60 died", "people born before 1900 died over 60")
+  ) == 31
+  expect past.ask("children born before 1900 died") == past.ask("people born before 1900 died")
+  expect past.says("children under 16 born before 1900 died of fever")
+    == "20 people under 16 who were born before 1900 died of fever."
+}
+
+test "a description that comes later is judged at the first deed, unless it has its own year" {
+  line = each(
+    "people who lived here in 1900 and left were children",
+    "people were children in 1900 and left",
+    "people who left were children in 1900",
+  )
+
+  expect tale.invent(1).ask(line) == 11
+}
+
 // The Thornes are household 0 in the sample notebook, and the Raines are household 2.
 fn sample_past(village: Int) -> Past { Past { ..tale.invent(village), notebook: samples.book } }
 

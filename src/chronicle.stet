@@ -1,5 +1,5 @@
 // The boatman's memory of what has happened in the village.
-import ./bell { Question }
+import ./bell { Condition, Question }
 import ./filter { Filter }
 
 data Entry { question: Question, count: Size, sentence: Text }
@@ -19,8 +19,25 @@ pub fn Chronicle.add(edit self, take question: Question, count: Size, take sente
 fn Entry.sharpens(self, other: Entry) -> Bool {
   @count == other.count
     and @question.unit == other.question.unit
-    and @question.conditions == other.question.conditions
+    and are_as_sharp(@question.conditions, other.question.conditions)
     and @question.filter.is_within(other.question.filter)
+}
+
+// Whether they're the same conditions, about people who are described at least as closely.
+fn are_as_sharp(conditions: [Condition], others: [Condition]) -> Bool {
+  if conditions.size != others.size { return false }
+  for at, condition in conditions {
+    other = others[at]
+    if condition.filter != other.filter or condition.is_negated != other.is_negated { return false }
+    if not is_within(condition.subject, other.subject) { return false }
+  }
+
+  true
+}
+
+fn is_within(narrow: Filter?, wide: Filter?) -> Bool {
+  outer = wide else return true
+  narrow is some(inner) and inner.is_within(outer)
 }
 
 // Returns a paragraph for each decade, and then one for whatever spans several. It leaves out the

@@ -25,3 +25,15 @@ test "it runs in order of time, without zeros, repeats or answers that have been
     Over the years. There were 40 weddings.
     """
 }
+
+fn kept(lines: [Str]) -> List<Text> {
+  var chronicle = Chronicle()
+  for line in lines {
+    chronicle.add(questions.parse("how many {line}", book), 3, line)
+  }
+
+  chronicle.entries.map(entry => entry.sentence)
+}
+
+expect kept(["people married and left", "Thornes married and left", "Thornes left and died"])
+  == ["Thornes married and left", "Thornes left and died"]

@@ -65,9 +65,11 @@ pub data People {
 // It's none for "Ann's sons", whom one event can't identify.
 pub fn People.in_event(self) -> Filter? {
   if @kin_of is not none { return none }
-  filter = aged(@filter, @stage.ages())
-  if @kin is some(kin) { tied(filter, kin) } else { filter }
+  if @kin is some(kin) { tied(@at_the_time(), kin) } else { @at_the_time() }
 }
+
+// Returns all of the description but its family word.
+pub fn People.at_the_time(self) -> Filter { aged(@filter, @stage.ages()) }
 
 // Returns the filter for the kinships that make these people the relatives that they're called.
 pub fn People.kinship(self) -> Filter? {
@@ -93,6 +95,9 @@ pub fn People.narrow(edit self, other: People) {
     @kin_of = other.kin_of
   }
 }
+
+// Leaves out what changes in the course of a life.
+pub fn lifelong(filter: Filter) -> Filter { filter.widened(:household(:who)).widened(:age(:who)) }
 
 fn tied(filter: Filter, kin: Kin) -> Filter {
   filter.restricted(:tie(:who), kin.ties().map(tie => Trait.tie(:who, tie)))

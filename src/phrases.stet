@@ -145,13 +145,15 @@ pub fn party(filter: Filter, number: Number, book: Notebook) -> Text {
   }
 }
 
-// Returns the words that can follow a number, as in "(three) Thorne women over 60".
-pub fn group(filter: Filter, number: Number, book: Notebook) -> Text {
+// Returns the words that can follow a number, as in "(three) Thorne women over 60". With
+// `in_figures`, the young are "people under 16" and not "children".
+pub fn group(filter: Filter, number: Number, book: Notebook, in_figures: Bool = false) -> Text {
   if filter.restricts(:tie(:who)) {
     return spaced([kin_noun(filter, filter, number), qualifiers(filter, book)])
   }
 
-  stage = Stage.all.first_where(each => each.ages() == filter.ages()) else Stage.any_age
+  stage = Stage.all.first_where(each => not in_figures and each.ages() == filter.ages())
+    else Stage.any_age
   noun = Noun.all.first_where(each => each.sex == filter.sex() and each.stage == stage)
     else panic("there's a noun for each sex and stage")
   surnames = filter.households().map(household => book.surnames[household])

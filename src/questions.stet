@@ -14,7 +14,7 @@ pub fn parse(line: Str, book: Notebook) -> Question {
   question = read_question(edit words, book) else fail words.puzzle()
   if not words.is_done() { fail words.puzzle() }
   if question.filter.is_impossible()
-      or question.conditions.any(each => each.filter.is_impossible()) {
+      or question.conditions.any(each => each.wanted().is_impossible()) {
     fail Puzzle.contradiction
   }
 

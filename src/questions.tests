@@ -175,7 +175,7 @@ expect how_many("people were not Thornes") fails :lost_at("thornes")
 expect how_many("brothers did Ann have in 1900") fails :lost_at("in")
 expect how_many("people who were rescued left") fails :tangled
 expect how_many(each("people died and", "people who", "people were")) fails :unfinished
-expect how_many("boys aged 40 died") fails :contradiction
+expect how_many(each("boys aged 40 died", "boys married aged 40 and died")) fails :contradiction
 expect how_many("dragons") fails :lost_at("dragons")
 expect how_many("times did Bob leave") fails :lost_at("bob")
 expect how_many("times did Ann not leave") fails :lost_at("not")

@@ -4,6 +4,7 @@ import ./bell { Condition, Question }
 import ./filter { Filter }
 import ./history { Kind }
 import ./notebook { Notebook }
+import ./people
 import ./phrases { Number, circumstances, in_words, is_anyone, kind_of, party, spaced, when, why }
 
 table verb(kind: Kind) -> Str {
@@ -119,11 +120,13 @@ fn about_people(question: Question, count: Size, book: Notebook) -> Text {
   if is_kinship and conditions.is_empty() { return about_kin(filter, count, book) }
 
   // "Sons of Ann died" reads better than "males who were children of Ann died".
+  (before, after) = descriptions(bare, conditions)
   starts_with_kinship = conditions.first() is some(first) and kind_of(first.filter) is :kinship
   subject = if starts_with_kinship {
-    kin_group(filter, conditions[0].filter, number, book)
+    kin_group(before, conditions[0].filter, number, book)
   } else {
-    phrases.group(bare, number, book)
+    // "Children who were born" would say nothing of their age.
+    phrases.group(before, number, book, in_figures: earlier_deeds(conditions) is [:birth, ..])
   }
 
   clauses = conditions[Int(starts_with_kinship)..].map(each => condition_clause(each, number, book))
@@ -132,7 +135,33 @@ fn about_people(question: Question, count: Size, book: Notebook) -> Text {
     return "nobody {predicate(filter, :singular, false, book)}"
   }
 
-  spaced([in_words(count), subject, who, predicate(filter, number, false, book)])
+  sentence = spaced([in_words(count), subject, who, predicate(filter, number, false, book)])
+  qualifiers = phrases.qualifiers(after, book)
+  if qualifiers.is_empty() { sentence } else { "{sentence}, {qualifiers}" }
+}
+
+fn earlier_deeds(conditions: [Condition]) -> List<Kind> {
+  conditions
+    .filter_map(each => if each.is_negated { none } else { kind_of(each.filter) })
+    .filter(kind => kind is not :kinship)
+}
+
+// Returns what's said of the people before all of their deeds, and what's said after the last one.
+// "Children who lived here in 1900 left" isn't "people who lived here in 1900 left, under 16".
+fn descriptions(last: Filter, conditions: [Condition]) -> (Filter, Filter) {
+  earlier = earlier_deeds(conditions)
+  if earlier.is_empty() { return (last, Filter.everything()) }
+  var before = people.lifelong(last), after = last.widened(:name(:who))
+  if earlier.all(kind => kind is :birth) {
+    before = people.aged(before, last.ages())
+    after = after.widened(:age(:who))
+  }
+
+  for condition in conditions {
+    if condition.subject is some(subject) { before = before.intersection(subject) }
+  }
+
+  (before, after)
 }
 
 fn about_kin(filter: Filter, count: Size, book: Notebook) -> Text {

@@ -32,6 +32,14 @@ expect stated("men left and never returned", 2) == "Two men who never came back 
 expect stated("people stayed for Edwin to ring the bell", 4)
   == "Four people stayed until the water came, to ring the bell for Edwin Thorne."
 
+expect stated("women married under 20 and left", 5) == "Five women who married, under 20, left."
+
+expect stated("people who lived here in 1900 left under 16", 0)
+  == "No people who lived in the village in 1900 left, under 16."
+
+expect stated("Thornes over 60 born before 1900 died in the Garth household", 2)
+  == "Two Thornes over 60 who were born before 1900 died, in the Garth household."
+
 const subjects: List<Text> = [
   "people",
   "Thorne or Garth women",
@@ -57,6 +65,10 @@ const deeds: List<Text> = [
   "stayed for Edwin because of a promise",
   "never married",
   "married under 20 and did not leave for Canada",
+  "lived here in 1900 and left",
+  "married and died in the Raine household over 60",
+  "born after 1860 died under 25",
+  "born after 1860 married and died over 60",
   "were alive",
   "were reburied",
   "were women",
