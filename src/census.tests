@@ -60,6 +60,26 @@ test "a description that comes later is judged at the first deed, unless it has 
   expect tale.invent(1).ask(line) == 11
 }
 
+test "nobody is a mother or a wife before she became one" {
+  past = tale.invent(1)
+  expect past.ask("women lived here in 1900") == 30
+  expect past.says("mothers lived here in 1900")
+    == "19 mothers of somebody lived in the village in 1900."
+  expect past.says("mothers lived here in 1850")
+    == "No mothers of somebody lived in the village in 1850."
+  expect past.says("wives lived here in 1900")
+    == "26 wives of somebody lived in the village in 1900."
+  expect past.says("wives under 10 lived here in 1900")
+    == "No wives of somebody under 10 lived in the village in 1900."
+  expect past.says("mothers were born before 1900")
+    == "26 mothers of somebody were born before 1900."
+  expect past.says("of Tom's parents lived here in 1900")
+    == "Two parents of Tom Calvert lived in the village in 1900."
+}
+
+// In each of these villages, somebody stayed to tend their husband's or wife's grave.
+expect tale.invent(each(23, 32)).ask("people stayed for their spouse") == 1
+
 // The Thornes are household 0 in the sample notebook, and the Raines are household 2.
 fn sample_past(village: Int) -> Past { Past { ..tale.invent(village), notebook: samples.book } }
 
