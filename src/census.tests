@@ -80,7 +80,7 @@ test "nobody is a mother or a wife before she became one" {
 // In each of these villages, somebody stayed to tend their husband's or wife's grave.
 expect tale.invent(each(23, 32)).ask("people stayed for their spouse") == 1
 
-// The Thornes are household 0 in the sample notebook, and the Raines are household 2.
+// The Thornes are household 0 in the sample notebook, the Raines are 2, and Tom is stone 2.
 fn sample_past(village: Int) -> Past { Past { ..tale.invent(village), notebook: samples.book } }
 
 const subjects: List<Subject> = [
@@ -90,6 +90,12 @@ const subjects: List<Subject> = [
   Subject { words: "Thorne girls", household: 0, sex: :female, stage: (0, 15) },
   Subject { words: "Raines over 30", household: 2, figures: (31, 99) },
   Subject { words: "men under 25", sex: :male, stage: (16, 99), figures: (0, 24) },
+  Subject { words: "mothers", sex: :female, tie: :parent },
+  Subject { words: "grandparents", tie: :grandparent },
+  Subject { words: "sisters under 3", sex: :female, figures: (0, 2), tie: :sibling },
+  Subject { words: "wives of Raines", sex: :female, tie: :spouse, of_household: 2 },
+  Subject { words: "parents in the Thorne household", household: 0, tie: :parent },
+  Subject { words: "of Tom's parents", tie: :parent, of_stone: 2 },
 ]
 
 const deeds: List<Deed> = [

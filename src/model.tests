@@ -9,6 +9,9 @@ pub data Subject {
   household: Int? = none,
   stage: (Int, Int) = (0, 99),
   figures: (Int, Int) = (0, 99),
+  tie: Tie? = none,
+  of_household: Int? = none,
+  of_stone: Int? = none,
 }
 
 pub data Deed {
@@ -40,7 +43,7 @@ pub fn Model.count(self, subject: Subject, done: [Deed], not_done: [Deed]) -> In
     for at, deed in done {
       did_it = life.any(event => {
         deed.describes(event)
-          and (at != 0 or subject.fits(event))
+          and (at != 0 or (subject.fits(event) and subject.is_kin_at(event, life)))
           and (at != age_at or is_in(event.who.age, subject.figures))
       })
 
@@ -61,4 +64,15 @@ fn Subject.fits(self, event: Event) -> Bool {
   (@sex is none or @sex == event.who.sex)
     and (@household is none or @household == event.who.household)
     and (event.cause is :born or is_in(event.who.age, @stage))
+}
+
+fn Subject.is_kin_at(self, event: Event, life: [Event]) -> Bool {
+  tie = @tie else return true
+  life.any(kinship => {
+    kinship.cause is :related
+      and kinship.who.tie == tie
+      and (@of_household is none or @of_household == kinship.other.household)
+      and (@of_stone is none or @of_stone == kinship.other.name)
+      and (kinship.year <= event.year or @of_stone is not none or event.cause is :born)
+  })
 }

@@ -27,6 +27,20 @@ test "nobody is born, dies or stays twice" {
   expect Set.of(once).size == once.size
 }
 
+test "two people are kin in just the events since they became so" {
+  var ties = Map<(Int, Int), Tie>()
+  for event in invent(each(20..40)).events {
+    (who, other) = (event.who, event.other)
+    if event.cause is :married | :related {
+      ties[(who.person, other.person)] = who.tie
+      ties[(other.person, who.person)] = other.tie
+    }
+
+    expect who.tie == (ties.get((who.person, other.person)) else Tie.unrelated)
+    expect other.tie == (ties.get((other.person, who.person)) else Tie.unrelated)
+  }
+}
+
 test "each stone names one person, of the household that they last lived in" {
   past = invent(each(0..20))
   names = past.notebook.names
