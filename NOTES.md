@@ -23,6 +23,8 @@
   deed, and the boatman says it there.
 - An age stays at the birth if they're said to have done nothing after it, so "people over 60 were
   born before 1900 and never left" is 0.
+- A family word is judged at the first deed too. So "grandmothers lived here" leaves out those who
+  became so only after they'd died or left, while "grandmothers were there" counts them all.
 - A wife joins her husband's household. Her wedding is counted under the one that she came from.
 - A stone lists a person under the last household that they lived in. Nobody else has a name.
 - The bell doesn't know of the deaths of those who left, unless they died in a war.

@@ -41,6 +41,12 @@ left" counts the children of 1900, however old they were when they left. At a bi
 "girls" and "men" say nothing of age, and an age in figures goes with the next thing: "children born
 before 1900 died of fever" counts deaths at any age, so add "under 16" for the young.
 
+**A family word fits from the year that made it true.** Mother, wife, sister, grandparent and the
+rest fit a person from the year of the birth or wedding that first made them so, and ever after, so
+a widow is still a wife. That includes "wives of Calverts". But a named person's relatives ("Tom's
+parents") are so in any year, and "mothers were born before 1900" counts those who went on to be
+mothers.
+
 ## What's proved
 
 - The count is exact for the question as the bell read it. No event, person, household or year that

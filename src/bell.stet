@@ -13,6 +13,8 @@ pub data Condition {
   filter: Filter,
   is_negated: Bool = false,
   subject: Filter? = none,  // what they were at the time, as in "children who lived here in 1900"
+  // It has to be so by a year in which they did this, as with "mothers left".
+  as_of: Filter? = none,
 }
 
 pub fn Condition.wanted(self) -> Filter {
@@ -36,20 +38,44 @@ fn member_of(event: Event, unit: Unit) -> Member {
   }
 }
 
-// Whether some event that the filter matches has this member in it.
+// Whether the filter matches the event with this member in it.
+spec fn is_in(member: Member, event: Event, filter: Filter, unit: Unit) -> Bool {
+  (filter.fits(event) and member_of(event, unit) == member)
+    or (event.cause.kind.is_mutual
+      and filter.fits(event.mirrored())
+      and member_of(event.mirrored(), unit) == member)
+}
+
 spec fn appears(member: Member, events: [Event], filter: Filter, unit: Unit) -> Bool {
-  any event in events {
-    (filter.fits(event) and member_of(event, unit) == member)
-      or (event.cause.kind.is_mutual
-        and filter.fits(event.mirrored())
-        and member_of(event.mirrored(), unit) == member)
+  any event in events { is_in(member, event, filter, unit) }
+}
+
+spec fn appears_by(
+  member: Member,
+  year: Year,
+  events: [Event],
+  filter: Filter,
+  unit: Unit,
+) -> Bool {
+  any event in events { event.year <= year and is_in(member, event, filter, unit) }
+}
+
+// Whether the member did what the condition speaks of, leaving aside any "never".
+spec fn has_done(member: Member, events: [Event], condition: Condition, unit: Unit) -> Bool {
+  if condition.as_of is some(deed) {
+    any event in events {
+      is_in(member, event, deed, unit)
+        and appears_by(member, event.year, events, condition.wanted(), unit)
+    }
+  } else {
+    appears(member, events, condition.wanted(), unit)
   }
 }
 
 spec fn is_asked_for(member: Member, events: [Event], question: Question) -> Bool {
   appears(member, events, question.filter, question.unit)
     and every condition in question.conditions {
-      appears(member, events, condition.wanted(), question.unit) != condition.is_negated
+      has_done(member, events, condition, question.unit) != condition.is_negated
     }
 }
 
@@ -71,6 +97,69 @@ fn members(events: [Event], filter: Filter, unit: Unit) -> Set<Member> {
   found
 }
 
+fn is_by(years: Map<Member, Year>, member: Member, year: Year) -> Bool {
+  years.get(member) is some(first) and first <= year
+}
+
+// Returns the year in which each member first appears.
+fn first_years(events: [Event], filter: Filter, unit: Unit) -> Map<Member, Year> {
+  claim every member: Member {
+    every year: Year {
+      is_by(result, member, year) == appears_by(member, year, events, filter, unit)
+    }
+  }
+
+  var years = Map<Member, Year>()
+  for at, event in events {
+    invariant every member: Member {
+      every year: Year {
+        is_by(years, member, year) == appears_by(member, year, events[..at], filter, unit)
+      }
+    }
+
+    if filter.fits(event) {
+      keep_earliest(edit years, member_of(event, unit), event.year)
+    }
+
+    if event.cause.kind.is_mutual and filter.fits(event.mirrored()) {
+      keep_earliest(edit years, member_of(event.mirrored(), unit), event.year)
+    }
+  }
+
+  years
+}
+
+fn keep_earliest(edit years: Map<Member, Year>, member: Member, year: Year) {
+  if not is_by(years, member, year) { years[member] = year }
+}
+
+fn doers(events: [Event], condition: Condition, unit: Unit) -> Set<Member> {
+  claim every member: Member {
+    result.has(member) == has_done(member, events, condition, unit)
+  }
+
+  deed = condition.as_of else return members(events, condition.wanted(), unit)
+  years = first_years(events, condition.wanted(), unit)
+  var found = Set<Member>()
+  for at, event in events {
+    invariant every member: Member {
+      found.has(member) == any done in events[..at] {
+        is_in(member, done, deed, unit) and is_by(years, member, done.year)
+      }
+    }
+
+    (one, other) = (member_of(event, unit), member_of(event.mirrored(), unit))
+    if deed.fits(event) and is_by(years, one, event.year) { found.add(one) }
+    if event.cause.kind.is_mutual
+        and deed.fits(event.mirrored())
+        and is_by(years, other, event.year) {
+      found.add(other)
+    }
+  }
+
+  found
+}
+
 fn asked_for(events: [Event], question: Question) -> Set<Member> {
   // Nobody is missed, and nobody is counted who wasn't asked for. A set holds each of them once.
   claim every member: Member { result.has(member) == is_asked_for(member, events, question) }
@@ -81,11 +170,11 @@ fn asked_for(events: [Event], question: Question) -> Set<Member> {
       found.has(member)
         == (appears(member, events, question.filter, question.unit)
           and every done in question.conditions[..at] {
-            appears(member, events, done.wanted(), question.unit) != done.is_negated
+            has_done(member, events, done, question.unit) != done.is_negated
           })
     }
 
-    meeting = members(events, condition.wanted(), question.unit)
+    meeting = doers(events, condition, question.unit)
     found = found.filter(member => meeting.has(member) != condition.is_negated)
   }
 

@@ -8,7 +8,13 @@ import ./notebook { Notebook }
 import ./people { People }
 import ./words { Puzzle, Words }
 
-data Census { unit: Unit, subject: People, done: List<Clause> = [], not_done: List<Clause> = [] }
+data Census {
+  unit: Unit,
+  subject: People,
+  done: List<Clause> = [],
+  not_done: List<Clause> = [],
+  kin_at: Size = 0,  // the deed at which the subject's family word is judged
+}
 
 pub fn read_census(edit words: Words, book: Notebook) -> Question? {
   words.accept("of|different")
@@ -134,6 +140,7 @@ fn Census.read_state(edit self, edit words: Words, book: Notebook, after_was: Bo
     // "Who left were children in 1900" says for itself when they were children.
     if not @done.is_empty() {
       living.narrow(more.at_the_time())
+      if more.kin is not none { @kin_at = @done.size }
       more = People { ..more, filter: people.lifelong(more.filter), stage: :any_age }
     }
 
@@ -161,6 +168,20 @@ fn Census.deeds(self) -> List<Condition> {
   deeds
 }
 
+// Whether it matters in what year the subject's family word became true of them.
+fn Census.is_kinship_dated(self) -> Bool {
+  kin = @subject.kin else return false
+  if @subject.kin_of is some(others) and not others.stones().is_empty() { return false }
+  deed = @done.get(@kin_at) else return not @subject.is_timeless()
+
+  // Every mother lived here as one, but a sister or a grandchild can be born after one has gone.
+  if deed == Clause(:living) and @subject.is_timeless() {
+    return kin.ties().any(tie => tie is :sibling | :grandparent)
+  }
+
+  deed.kind is not :birth
+}
+
 fn Census.question(take self) -> Question {
   is_compound = @done.size + @not_done.size > 1
   if is_compound and @done.any(clause => clause.is_passive) { fail Puzzle.tangled }
@@ -175,6 +196,7 @@ fn Census.question(take self) -> Question {
     not kinships.is_empty() and @subject.kin?.tie is some(:child) and @subject.kin_of is none
   if not is_implied and @subject.kinship() is some(kinship) { kinships.push(kinship) }
   if kinships.size > (if @unit is :households { 0 } else { 1 }) { fail Puzzle.tangled }
+  is_dated = not is_implied and @is_kinship_dated()
   if @done.is_empty() { @done.push(Clause(:living)) }
 
   // At a birth, only figures say anything of age, and they may stand on either side of "born".
@@ -186,13 +208,18 @@ fn Census.question(take self) -> Question {
 
   // The last deed is the one that the boatman ends his sentence with, and learns about.
   var deeds = @deeds(), main = @done.remove(@done.size - 1)
-  if main == Clause(:living) and @subject.is_timeless() and kinships.pop() is some(kinship) {
+  as_of = if is_dated { some(deeds[@kin_at].wanted()) } else { none }
+  is_timeless = main == Clause(:living) and @subject.is_timeless() and not is_dated
+  if is_timeless and kinships.pop() is some(kinship) {
     main = Clause { kind: :kinship, filter: kinship }
   }
 
   if deeds.remove(deeds.size - 1).subject is some(subject) { main.narrow(subject) }
   main.narrow(if @unit is :people { people.lifelong(@subject.filter) } else { @subject.filter })
-  var conditions = kinships.map(filter => Condition { filter }) + deeds
+
+  // The boatman calls people by a kinship that comes first.
+  related = kinships.map(filter => Condition { filter, as_of })
+  var conditions = if is_dated and @kin_at > 0 { deeds + related } else { related + deeds }
   for clause in @not_done {
     conditions.push(Condition { filter: clause.filter, is_negated: true })
   }

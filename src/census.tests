@@ -77,6 +77,23 @@ test "nobody is a mother or a wife before she became one" {
     == "Two parents of Tom Calvert lived in the village in 1900."
 }
 
+test "a family word is judged at the first deed, unless it has its own year" {
+  past = tale.invent(1)
+  expect past.ask("people who lived here in 1900 were mothers") == 19
+  expect past.ask("people born before 1880 were mothers in 1900")
+    == past.ask("mothers lived here in 1900 and were born before 1880")
+  expect past.says("people who left were mothers in 1850")
+    == "No females who left and were mothers of somebody in 1850 lived in the village in 1850."
+}
+
+test "with no deed, a family word fits all that it ever did, at the age that's given" {
+  past = tale.invent(1)
+  expect past.says(each("mothers were there", "mothers lived here"))
+    == "There were 57 mothers of somebody."
+  expect past.ask("grandmothers were there") == 41
+  expect past.ask("wives under 10 were there") == 0
+}
+
 // In each of these villages, somebody stayed to tend their husband's or wife's grave.
 expect tale.invent(each(23, 32)).ask("people stayed for their spouse") == 1
 

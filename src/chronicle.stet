@@ -30,6 +30,7 @@ fn are_as_sharp(conditions: [Condition], others: [Condition]) -> Bool {
     other = others[at]
     if condition.filter != other.filter or condition.is_negated != other.is_negated { return false }
     if not is_within(condition.subject, other.subject) { return false }
+    if not is_within(condition.as_of, other.as_of) { return false }
   }
 
   true

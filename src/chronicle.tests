@@ -37,3 +37,5 @@ fn kept(lines: [Str]) -> List<Text> {
 
 expect kept(["people married and left", "Thornes married and left", "Thornes left and died"])
   == ["Thornes married and left", "Thornes left and died"]
+
+expect kept(["mothers died", "mothers died of fever", "mothers died"]) == ["mothers died of fever"]

@@ -100,6 +100,11 @@ fn deed(filter: Filter, number: Number, is_negated: Bool, book: Notebook) -> Tex
 }
 
 fn condition_clause(condition: Condition, number: Number, book: Notebook) -> Text {
+  if condition.as_of is some(time) {
+    kin = phrases.relatives(time, condition.filter, number, book)
+    return spaced([number.choose("was a", "were"), kin, when(time)])
+  }
+
   text = predicate(condition.filter, number, condition.is_negated, book)
   qualifiers = phrases.qualifiers(condition.filter, book)
   if qualifiers.is_empty() { text } else { "{text}, {qualifiers}," }

@@ -13,7 +13,7 @@ pub data Person {
   born: Int,
   household: Household?,
   parents: List<Int> = [],
-  spouse: Int? = none,
+  spouse: Int? = none,  // The dead keep theirs, since a widow is still a wife.
   whereabouts: Whereabouts = :here,
   is_spared: Bool = false,  // Chance doesn't kill this person, marry them off or send them away.
 }
@@ -61,7 +61,7 @@ pub fn Village.members(self, household: Household?) -> List<Int> {
 pub fn Village.tie(self, first: Int, second: Int) -> Tie {
   (one, two) = (@people[first], @people[second])
   if first == second { return :unrelated }
-  if one.spouse == second { return :spouse }
+  if one.spouse == second or two.spouse == first { return :spouse }
   if two.parents.has(first) { return :parent }
   if one.parents.has(second) { return :child }
   if one.parents.any(parent => two.parents.has(parent)) { return :sibling }
@@ -125,7 +125,7 @@ fn Village.bear(edit self, mother: Int, father: Int) {
 pub fn Village.die(edit self, id: Int, cause: Cause) {
   @record(cause, id, id)
   @people[id].whereabouts = :dead(@year)
-  if @people[id].spouse.take() is some(widowed) { @people[widowed].spouse = none }
+  if @people[id].spouse is some(widowed) { @people[widowed].spouse = none }
 }
 
 pub fn Village.depart(edit self, id: Int, cause: Cause) {
