@@ -24,6 +24,38 @@ test "a word that the bell doesn't know is never passed over" {
   }
 }
 
+const cannot_tell_whose = """
+  A dull clank comes up from below. The bell has not understood.
+  "It can't tell whose. Ask how many of those people did it instead."
+  """
+
+test "the bell clanks where it can't tell whose relatives did a thing" {
+  var game = Game(tale.invent(1))
+  expect reply(edit game, "How many mothers died in childbirth?")
+    .contains("Five mothers of somebody died in childbirth.")
+  lines = [
+    "How many times did a mother die in childbirth?",
+    "How many deaths of mothers were there?",
+    "How many times did husbands leave?",
+    "How many times did mothers quarrel?",
+  ]
+
+  for line in lines { expect reply(edit game, line) == cannot_tell_whose }
+  expect reply(edit game, "How many times did a son quarrel with his father?")
+    .contains("Sons quarrelled with fathers twice.")
+  expect reply(edit game, "How many times did Tom quarrel with a brother?")
+    .contains("Tom Calvert never quarrelled with brothers.")
+  expect reply(edit game, "How many times did a mother quarrel with Bob?").contains("at 'bob'")
+}
+
+test "the boatman doesn't deny that men were born, or that mothers were rescued" {
+  var game = Game(tale.invent(1))
+  expect not reply(edit game, "How many births of men?").contains("The count is 0.")
+  expect reply(edit game, "How many people over 15 were born?").contains("No people over 15 were")
+  expect reply(edit game, "How many people rescued mothers?")
+    .contains("Nobody rescued a mother, counting only their own kin.")
+}
+
 test "control characters aren't echoed" {
   expect scenery.clank(:lost_at("\u{1b}[2J"))[1].contains("'?[2J'")
 }
