@@ -1,6 +1,7 @@
 import random
 import ./history { Cause, Party }
 import ./samples
+import ./people { Kin, Noun }
 import ./phrases
 
 fn reply(edit game: Game, line: Str) -> Text { (game.respond(line) else panic("gone")).join("\n") }
@@ -54,6 +55,57 @@ test "the boatman doesn't deny that men were born, or that mothers were rescued"
   expect reply(edit game, "How many people over 15 were born?").contains("No people over 15 were")
   expect reply(edit game, "How many people rescued mothers?")
     .contains("Nobody rescued a mother, counting only their own kin.")
+}
+
+// Each is a deed, and the ways to ask about it that count something other than those who did it.
+const rewordings: List<(Text, Text)> = [
+  ("were born", "times were WHO born|births of WHO|births among WHO"),
+  ("arrived", "times did WHO arrive|arrivals of WHO"),
+  ("lived here", "years did WHO live"),
+  ("married", "times did WHO marry|weddings of WHO|people did WHO marry"),
+  ("quarrelled", "times did WHO quarrel|times did people and WHO quarrel|quarrels did WHO have"),
+  ("quarrelled", "quarrels between WHO and people|quarrels between people and WHO"),
+  ("quarrelled", "quarrels involving WHO|households did WHO quarrel with"),
+  ("promised", "times did WHO promise|promises were made by WHO|people were promised by WHO"),
+  ("rescued", "rescues by WHO|people did WHO rescue|times was anyone rescued by WHO"),
+  ("left", "times did WHO leave|departures of WHO"),
+  ("came back", "times did WHO come back|homecomings of WHO"),
+  ("died", "times did WHO die|deaths of WHO|deaths among WHO"),
+  ("were rescued", "times were WHO rescued"),
+  ("were reburied", "times were WHO reburied|reburials of WHO"),
+  ("stayed", "times did WHO stay|people did WHO stay for"),
+]
+
+fn is_zero(past: Past, line: Str) -> Bool {
+  :tolls(_, count) = ring(past, "how many {line}") else panic("the bell didn't understand")
+  count == 0
+}
+
+test "however a thing is asked, it gets a zero only if nobody did it" {
+  set_time_limit(120s)
+  (deed, forms) = each(rewordings)
+  var game = Game(tale.invent(1))
+  for form in forms.split('|') {
+    for noun in Noun.all {
+      line = form.replace("WHO", noun.many)
+      expect (line, is_zero(game.past, line)) == (line, is_zero(game.past, "{noun.many} {deed}"))
+    }
+
+    for kin in Kin.all {
+      line = form.replace("WHO", if kin is :children { "children of somebody" } else { kin.many })
+      expect reply(edit game, "how many {line}") == cannot_tell_whose
+    }
+  }
+}
+
+test "a zero about only people's own relatives says so" {
+  var game = Game(tale.invent(1))
+  form = each("men married their WHO", "promises to their WHO", "people rescued their WHO and left")
+  for kin in Kin.all {
+    answer = reply(edit game, "how many {form.replace("WHO", kin.many)}")
+    expect answer.contains("The count is")
+    expect answer.contains("The count is 0.") == answer.contains("only their own kin")
+  }
 }
 
 test "control characters aren't echoed" {

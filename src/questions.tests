@@ -64,6 +64,17 @@ test "what a named person did is counted in times" {
     ).size
 }
 
+test "two family words mean each other's, and one opposite a name means that person's" {
+  past = Sample()
+  expect past.ask(each("quarrels between husbands and wives", "quarrels among spouses"))
+    == past.either_way(:quarrel, (a, _) => a.tie is :spouse)
+  for stone, name in book.names {
+    quarrels = past.either_way(:quarrel, (a, b) => a.tie is not :unrelated and b.name == stone)
+    expect past.ask("times did a relative quarrel with {name.given}") == quarrels
+    expect past.ask("times did {name.given} and a relative quarrel") == quarrels
+  }
+}
+
 test "the passive turns a rescue round" {
   past = Sample()
   expect past.ask("times did a Thorne rescue a woman")
