@@ -3,6 +3,8 @@
 ## Open questions about the spec
 - Is a description with a year of its own, as in "people who left were children in 1900", also
   judged at the first thing that they did? We judge it in its own year, since that's what was asked.
+- Who "did the thing" in "times was a mother rescued" and "quarrels between men and their wives"? We
+  take it to be the family word in both, so the bell clanks. "Did men quarrel with their wives" counts.
 
 ## Rules that must always hold
 1. Every count is exactly right for the question that was asked.
@@ -14,6 +16,7 @@
 6. For people who did something, the counts with "and left" and with "and never left" add up to the
    count with neither, and likewise for any other deed. The only exception is an age that passes
    over a birth.
+7. The boatman never says that nobody did a thing that somebody did.
 
 ## Other rules that a player would notice
 - The bell refuses a question that it has no words for, rather than guess.
@@ -25,6 +28,8 @@
   born before 1900 and never left" is 0.
 - A family word is judged at the first deed too. So "grandmothers lived here" leaves out those who
   became so only after they'd died or left, while "grandmothers were there" counts them all.
+- A family word for the one that a thing was done to ("people rescued mothers") means the doer's own.
+  The boatman says so after a zero, unless the doer has a name or is a family word too.
 - A wife joins her husband's household. Her wedding is counted under the one that she came from.
 - A stone lists a person under the last household that they lived in. Nobody else has a name.
 - The bell doesn't know of the deaths of those who left, unless they died in a war.

@@ -47,6 +47,12 @@ a widow is still a wife. That includes "wives of Calverts". But a named person's
 parents") are so in any year, and "mothers were born before 1900" counts those who went on to be
 mothers.
 
+**The bell clanks where it can't tell whose.** That's where a family word says who did the thing,
+but those people aren't what's counted, as in "times did mothers quarrel" or "deaths of mothers".
+Ask "how many mothers quarrelled" instead. The exception is where the other side is a family word or
+a named person: "did a son quarrel with his father" means each other's, and "did Tom quarrel with a
+brother" means his own.
+
 ## What's proved
 
 - The count is exact for the question as the bell read it. No event, person, household or year that
@@ -59,7 +65,9 @@ mothers.
 ## What's only tested
 
 - Reading English: that a question is read as it was meant, and that no word is passed over. The
-  boatman restates each answer from what the bell read, so you can see what was counted.
+  boatman restates each answer from what the bell read, so you can see what was counted. That includes
+  the three rules above. The first two are compared with a slow model, and so is the rule that "and
+  left" and "and never left" add up.
 - All of the wording: that the printed count, and the boatman's sentences, say what the facts do.
   Only reading them checks that his asides tell nothing about the village.
 - That an invented history makes sense, and has one family that stayed. This includes that nobody

@@ -79,6 +79,7 @@ fn read_as_object(edit words: Words, book: Notebook, census: Census, actor: Filt
   clause.read_details(edit words, book)
   clause.narrow(actor)
   clause.narrow((census.subject.in_event() else fail Puzzle.tangled).mirrored())
+  clause.refuse_lone_kin(:who, words)
   if clause.kind.is_mutual {
     return Question { unit: census.unit, filter: clause.filter.mirrored() }
   }
@@ -111,6 +112,7 @@ fn Census.read_clause(edit self, edit words: Words, book: Notebook) -> Bool {
     else return not is_negated and @read_state(edit words, book, after_was)
 
   clause.read_details(edit words, book)
+  if clause.is_passive { clause.refuse_lone_kin(:other, words) }
 
   // A household as a whole leaves only once, when it's moved out.
   is_whole_household = @unit is :households and not has_nobody and not has_somebody

@@ -1,6 +1,6 @@
 // Reads a verb and the details that follow it, as in "quarrelled with Tom over land in 1900".
 import ./dates
-import ./filter { Filter, Trait }
+import ./filter { Filter, Side, Trait }
 import ./history { Cause, Kind, flood_year }
 import ./notebook { Notebook }
 import ./people { People }
@@ -17,6 +17,18 @@ pub data Clause {
 pub fn Clause.new(kind: Kind) -> Clause { Clause { kind, filter: Filter.of_kind(kind) } }
 
 pub fn Clause.narrow(edit self, filter: Filter) { @filter = @filter.intersection(filter) }
+
+// At a birth, "men" and "women" don't have to be grown up yet.
+pub fn Clause.narrow_to(edit self, take doers: People) {
+  if @kind is :birth and doers.stage is :adult { doers.stage = :any_age }
+  @narrow(doers.in_event() else panic("one event can identify the doers"))
+}
+
+// An event knows only what its two people are to each other, so "times did mothers quarrel" would
+// count just their quarrels with their own children. A word that wasn't read is blamed first.
+pub fn Clause.refuse_lone_kin(self, side: Side, words: Words) {
+  if words.is_done() and people.has_lone_kin(@filter, side) { fail Puzzle.whose }
+}
 
 // Articles are left out of all of these phrases, as they are from a question's words.
 fn verbs(kind: Kind) -> Text {
@@ -147,7 +159,15 @@ pub fn read_verb(edit words: Words, book: Notebook, after_was: Bool) -> Clause? 
 }
 
 pub fn read_party(edit words: Words, book: Notebook) -> Filter? {
-  words.attempt((edit rest) => (try people.read_people(edit rest, book)).in_event())
+  (try read_doers(edit words, book)).in_event()
+}
+
+// Reads people whom one event can identify.
+pub fn read_doers(edit words: Words, book: Notebook) -> People? {
+  words.attempt((edit rest) => {
+    doers = try people.read_people(edit rest, book)
+    if doers.kin_of is none { doers } else { none }
+  })
 }
 
 // Reads details for as long as there are any. Each one narrows the clause further.

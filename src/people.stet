@@ -1,5 +1,5 @@
 // Reads the phrases that describe people, such as "Thorne women over 60" and "Ann's sons".
-import ./filter { Filter, Trait }
+import ./filter { Filter, Side, Trait }
 import ./history { Age, Household, Sex, Stone, Tie, adult_age, oldest_age }
 import ./notebook { Notebook }
 import ./words { Puzzle, Words }
@@ -98,6 +98,13 @@ pub fn People.narrow(edit self, other: People) {
 
 // Leaves out what changes in the course of a life.
 pub fn lifelong(filter: Filter) -> Filter { filter.widened(:household(:who)).widened(:age(:who)) }
+
+// Whether one side has a family word, and the other has neither a family word nor a name.
+pub fn has_lone_kin(filter: Filter, side: Side) -> Bool {
+  filter.restricts(:tie(side))
+    and not filter.restricts(:tie(side.opposite()))
+    and not filter.restricts(:name(side.opposite()))
+}
 
 fn tied(filter: Filter, kin: Kin) -> Filter {
   filter.restricted(:tie(:who), kin.ties().map(tie => Trait.tie(:who, tie)))

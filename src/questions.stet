@@ -2,7 +2,7 @@
 // that's skipped would make the bell count something other than what was asked.
 import ./bell { Question }
 import ./census
-import ./clauses { Clause, read_helpers, read_party }
+import ./clauses { Clause, read_doers, read_helpers, read_party }
 import ./history { Kind }
 import ./notebook { Notebook }
 import ./people
@@ -34,12 +34,12 @@ fn read_question(edit words: Words, book: Notebook) -> Question? {
 // "How many times did Ann quarrel with Tom?", or "... did Ann and Tom quarrel?"
 fn read_times(edit words: Words, book: Notebook) -> Question? {
   was_before = read_helpers(edit words)
-  subject = try read_party(edit words, book)
+  subject = try read_doers(edit words, book)
   partner = if words.accept("and") { some(try read_party(edit words, book)) } else { none }
   was_after = read_helpers(edit words)
   if words.is_next("live|lived|living|alive") { return none }
   var clause = try clauses.read_verb(edit words, book, was_before or was_after)
-  clause.narrow(subject)
+  clause.narrow_to(subject)
   if partner is some(other) {
     if not clause.kind.is_mutual { fail Puzzle.lost_at("and") }
     clause.narrow(other.mirrored())
@@ -47,11 +47,14 @@ fn read_times(edit words: Words, book: Notebook) -> Question? {
   }
 
   clause.read_details(edit words, book)
-  occasions(clause)
+  occasions(clause, partner is not none, words)
 }
 
-fn occasions(clause: Clause) -> Question {
+// With a partner, the people on both sides are said to have done it.
+fn occasions(clause: Clause, has_partner: Bool, words: Words) -> Question {
   if clause.born_to is not none { fail Puzzle.tangled }
+  clause.refuse_lone_kin(:who, words)
+  if has_partner or clause.is_passive { clause.refuse_lone_kin(:other, words) }
   filter = if clause.is_passive { clause.filter.mirrored() } else { clause.filter }
   Question { unit: :occasions, filter }
 }
@@ -63,11 +66,12 @@ fn read_years_lived(edit words: Words, book: Notebook) -> Question? {
   }
 
   _ = read_helpers(edit words)
-  subject = try read_party(edit words, book)
+  subject = try read_doers(edit words, book)
   if not words.accept("live|lived|alive|spend|live for") { return none }
   var clause = Clause(:living)
-  clause.narrow(subject)
+  clause.narrow_to(subject)
   clause.read_details(edit words, book)
+  clause.refuse_lone_kin(:who, words)
   Question { unit: :years, filter: clause.filter }
 }
 
@@ -97,26 +101,28 @@ fn read_event_noun(edit words: Words, book: Notebook) -> Clause? {
 
 // "How many quarrels were there between Ann and Tom?", or "... did Ann have?"
 fn read_events(edit words: Words, book: Notebook, take clause: Clause) -> Question? {
+  var has_partner = false
   loop {
     clause.read_details(edit words, book)
     if words.accept("were|was|happened|occurred|took place|made|have there been") { continue }
     if words.accept("did|has|have") {
-      clause.narrow(try read_party(edit words, book))
+      clause.narrow_to(try read_doers(edit words, book))
       if not words.accept("have|had|make|made") { return none }
     } else if words.accept("by") {
-      clause.narrow(try read_party(edit words, book))
+      clause.narrow_to(try read_doers(edit words, book))
     } else if clause.kind.is_mutual and words.accept("between") {
-      clause.narrow(try read_party(edit words, book))
+      clause.narrow_to(try read_doers(edit words, book))
       if not words.accept("and") { return none }
       clause.narrow((try read_party(edit words, book)).mirrored())
+      has_partner = true
     } else if words.accept("among|within") {
-      group = try read_party(edit words, book)
-      clause.narrow(group)
-      if clause.kind.has_other { clause.narrow(group.mirrored()) }
+      group = try read_doers(edit words, book)
+      clause.narrow_to(group)
+      if clause.kind.has_other { clause.narrow((try group.in_event()).mirrored()) }
     } else if clause.kind is not :promise | :rescue and words.accept("of|involving|involved") {
-      clause.narrow(try read_party(edit words, book))
+      clause.narrow_to(try read_doers(edit words, book))
     } else {
-      return occasions(clause)
+      return occasions(clause, has_partner, words)
     }
   }
 }

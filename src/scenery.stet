@@ -104,6 +104,7 @@ pub fn clank(puzzle: Puzzle) -> List<Text> {
       + "one, over 40, under 50."
     :dated_stay => "To the bell, staying means staying until the water came. For other years, ask "
       + "how many lived here."
+    :whose => "It can't tell whose. Ask how many of those people did it instead."
     :tangled => "That's too many things at once for it. Ask them one at a time."
   }
 

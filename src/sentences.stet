@@ -1,7 +1,7 @@
 // States an answer as a sentence. It's made from the question as the bell took it, and not from the
 // visitor's words, so it also shows exactly what was counted.
 import ./bell { Condition, Question }
-import ./filter { Filter }
+import ./filter { Filter, Side }
 import ./history { Kind }
 import ./notebook { Notebook }
 import ./people
@@ -59,7 +59,22 @@ pub fn statement(question: Question, count: Size, book: Notebook) -> Text {
 
   // Those who left died somewhere, but the bell didn't hear of it.
   caveat = if kind is :death and count == 0 { ", that the bell knows of" } else { "" }
-  "{phrases.capitalized(sentence)}{caveat}."
+  scope = if count == 0 and is_about_own_kin(question) {
+    ", counting only their own kin"
+  } else {
+    ""
+  }
+
+  "{phrases.capitalized(sentence)}{caveat}{scope}."
+}
+
+// "Nobody rescued a mother" would deny too much, when the bell looked only for people's own.
+fn is_about_own_kin(question: Question) -> Bool {
+  has_own_kin(question.filter) or question.conditions.any(each => has_own_kin(each.filter))
+}
+
+fn has_own_kin(filter: Filter) -> Bool {
+  kind_of(filter) is not :kinship and Side.all.any(side => people.has_lone_kin(filter, side))
 }
 
 // States that there was such an event, without saying how many.
@@ -130,8 +145,10 @@ fn about_people(question: Question, count: Size, book: Notebook) -> Text {
   subject = if starts_with_kinship {
     kin_group(before, conditions[0].filter, number, book)
   } else {
-    // "Children who were born" would say nothing of their age.
-    phrases.group(before, number, book, in_figures: earlier_deeds(conditions) is [:birth, ..])
+    // Neither "children who were born" nor "adults were born" would say anything of their age.
+    is_born_old = kind_of(filter) is :birth and not filter.ages().has(0)
+    in_figures = is_born_old or earlier_deeds(conditions) is [:birth, ..]
+    phrases.group(before, number, book, in_figures)
   }
 
   clauses = conditions[Int(starts_with_kinship)..].map(each => condition_clause(each, number, book))

@@ -9,6 +9,7 @@ pub type Puzzle =
   | contradiction  // Nothing could fit it, as with "boys aged 40".
   | needs_sums     // It asks for an age or a span of time.
   | dated_stay     // It asks who stayed in some year before the last.
+  | whose          // A family word says who did it, but nothing says whose family.
   | tangled        // Each part makes sense, but the bell can't count them together.
 
 pub type Words { words: List<Text>, at: Size = 0, furthest: Size = 0 }
