@@ -26,6 +26,7 @@
   deed, and the boatman says it there.
 - An age stays at the birth if they're said to have done nothing after it, so "people over 60 were
   born before 1900 and never left" is 0.
+- "Were there" with no years isn't a thing that people did, but "lived here" is.
 - A family word is judged at the first deed too. So "grandmothers lived here" leaves out those who
   became so only after they'd died or left, while "grandmothers were there" counts them all.
 - A family word for the one that a thing was done to ("people rescued mothers") means the doer's own.

@@ -137,8 +137,8 @@ fn Census.read_state(edit self, edit words: Words, book: Notebook, after_was: Bo
   }
 
   var living = Clause(:living)
-  living.read_details(edit words, book)
-  if living != Clause(:living) {
+  while words.accept(clauses.idle_words) {}
+  if living.read_details(edit words, book) {
     // "Who left were children in 1900" says for itself when they were children.
     if not @done.is_empty() {
       living.narrow(more.at_the_time())

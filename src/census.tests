@@ -60,6 +60,12 @@ test "a description that comes later is judged at the first deed, unless it has 
   expect tale.invent(1).ask(line) == 11
 }
 
+test "being here is the first deed even when its years are all that there were" {
+  past = tale.invent(1)
+  start = "children were here {each("since 1850", "since 1851", "before the water came")}"
+  expect past.ask("{start} and left") + past.ask("{start} and never left") == past.ask(start)
+}
+
 test "nobody is a mother or a wife before she became one" {
   past = tale.invent(1)
   expect past.ask("women lived here in 1900") == 30

@@ -171,8 +171,11 @@ pub fn read_doers(edit words: Words, book: Notebook) -> People? {
 }
 
 // Reads details for as long as there are any. Each one narrows the clause further.
-pub fn Clause.read_details(edit self, edit words: Words, book: Notebook) {
-  while @read_detail(edit words, book) {}
+// Returns whether there were any.
+pub fn Clause.read_details(edit self, edit words: Words, book: Notebook) -> ignorable Bool {
+  var has_details = false
+  while @read_detail(edit words, book) { has_details = true }
+  has_details
 }
 
 pub const idle_words = ",|ever|here|there|in village|in valley|in all|in total|altogether|at all"
