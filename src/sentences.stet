@@ -145,10 +145,10 @@ fn about_people(question: Question, count: Size, book: Notebook) -> Text {
   subject = if starts_with_kinship {
     kin_group(before, conditions[0].filter, number, book)
   } else {
-    // Neither "children who were born" nor "adults were born" would say anything of their age.
+    // At a birth, "no girls" or "no adults" would deny it of people at any age.
     is_born_old = kind_of(filter) is :birth and not filter.ages().has(0)
-    in_figures = is_born_old or earlier_deeds(conditions) is [:birth, ..]
-    phrases.group(before, number, book, in_figures)
+    is_from_birth = is_born_old or earlier_deeds(conditions) is [:birth, ..]
+    phrases.group(before, number, book, in_figures: count == 0 and is_from_birth)
   }
 
   clauses = conditions[Int(starts_with_kinship)..].map(each => condition_clause(each, number, book))
