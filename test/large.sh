@@ -20,3 +20,6 @@ spans='BEGIN {
 years='BEGIN { printf "how many deaths in 1900"; for (i = 0; i < 100000; i++) printf " or 1901" }'
 [ "$(awk "$years" | answers 'The count is')" = 1 ]
 [ "$(head -c 5000000 /dev/zero | tr '\0' x | answers 'has not understood')" = 1 ]
+
+deeds='BEGIN { printf "how many mothers lived here in 1900"; for (i = 0; i < 2000; i++) printf " and wed" }'
+[ "$(awk "$deeds" | answers 'The count is 19\.')" = 1 ]
