@@ -1,10 +1,14 @@
 # Notes
 
 ## Open questions about the spec
+- Should the boatman keep his word order even for "people lived here in 1900 and left under 16"? It
+  would make him say "No children who lived in the village in 1900 left", which breaks rules 4 and
+  7. So he says a later deed's own age or household after it: "... left, under 16".
 - Is a description with a year of its own, as in "people who left were children in 1900", also
   judged at the first thing that they did? We judge it in its own year, since that's what was asked.
 - Who "did the thing" in "times was a mother rescued" and "quarrels between men and their wives"? We
-  take it to be the family word in both, so the bell clanks. "Did men quarrel with their wives" counts.
+  take it to be the family word in both, so the bell clanks. "Times did men quarrel with their
+  wives" gets a count.
 
 ## Rules that must always hold
 1. Every count is exactly right for the question that was asked.
@@ -22,15 +26,14 @@
 - The bell refuses a question that it has no words for, rather than guess.
 - A child is under 16, and men and women are 16 or over. But "Ann's children" are hers at any age.
 - Everyone turns a year older at New Year, and is described as they were at the time of the event.
-- An age or a household that follows a later deed ("married and died over 60") is judged at that
-  deed, and the boatman says it there.
+- An age or a household that follows a later deed ("married and died over 60") is judged there.
 - An age stays at the birth if they're said to have done nothing after it, so "people over 60 were
   born before 1900 and never left" is 0.
 - "Were there" with no years isn't a thing that people did, but "lived here" is.
 - A family word is judged at the first deed too. So "grandmothers lived here" leaves out those who
   became so only after they'd died or left, while "grandmothers were there" counts them all.
-- A family word for the one that a thing was done to ("people rescued mothers") means the doer's own.
-  The boatman says so after a zero, unless the doer has a name or is a family word too.
+- A family word for the one that a thing was done to ("people rescued mothers") means the doer's
+  own. Where a zero could be taken for anyone's, the boatman adds "counting only their own kin".
 - A wife joins her husband's household. Her wedding is counted under the one that she came from.
 - A stone lists a person under the last household that they lived in. Nobody else has a name.
 - The bell doesn't know of the deaths of those who left, unless they died in a war.
