@@ -9,11 +9,13 @@ pub type Unit = occasions | people | others | households | years
 pub type Member = person(Int) | household(Household?) | year(Year)
 
 // Something else that a member has to have done, or never done, as in "who married and never left".
+// - `subject` is what they were at the time: the "children" of "children who married and left".
+// - `as_of` is a deed that it can't be later than. In "mothers left", the condition is having a
+//   child, by a year in which they left.
 pub data Condition {
   filter: Filter,
   is_negated: Bool = false,
-  subject: Filter? = none,  // what they were at the time, as in "children who lived here in 1900"
-  // It has to be so by a year in which they did this, as with "mothers left".
+  subject: Filter? = none,
   as_of: Filter? = none,
 }
 
