@@ -6,7 +6,7 @@ import ./scenery
 import ./tale { Past }
 import ./words { Puzzle }
 
-pub type Game { past: Past, boatman: Boatman }
+pub type Game { pub readonly past: Past, boatman: Boatman }
   // What the boatman's claims call true is true of this past.
   claim @boatman.knowledge.events == @past.events
 
@@ -16,6 +16,8 @@ pub type Game { past: Past, boatman: Boatman }
 pub type Response = tolls(Question, Size) | clank(Puzzle)
 
 pub fn Game.new(take past: Past) -> Game {
+  claim identical(result.past, past)
+
   boatman = Boatman(past.notebook, proof_only(past.events))
   Game { past, boatman }
 }
@@ -27,8 +29,33 @@ pub fn Game.opening(edit self) -> List<Text> {
   scenery.opening(@past.notebook) + [calling] + answer + [@boatman.wonder(), scenery.commands]
 }
 
+// The question that the bell takes a line for, if it understands it.
+spec fn reading(past: Past, line: Str) -> Question? {
+  if questions.parse(line, past.notebook) returns question { question } else { none }
+}
+
+// Whether this is the right sound for a line: the count of the question that was read from it, or
+// else a clank.
+pub spec fn is_sound_for(sound: Text, past: Past, line: Str) -> Bool {
+  if reading(past, line) is some(question) {
+    scenery.shows_count(sound, bell.count(past.events, question))
+  } else {
+    sound == scenery.clanking
+  }
+}
+
+pub fn is_command(line: Str) -> Bool {
+  line.trim().lower_ascii()[..] is "" | "quit" | "exit" | "help" | "?" | "hint" | "story" | "names"
+}
+
 // Returns none if the visitor has gone.
 pub fn Game.respond(edit self, line: Str) -> List<Text>? {
+  claim if not is_command(line) {
+    result is some([sound, ..])
+      and is_sound_for(sound, @past, line)
+      and sound.size <= scenery.page_width
+  }
+
   book = @past.notebook
   match line.trim().lower_ascii()[..] {
     "" => List<Text>()
@@ -42,6 +69,17 @@ pub fn Game.respond(edit self, line: Str) -> List<Text>? {
 }
 
 fn Game.ask(edit self, line: Str) -> List<Text> {
+  claim result is [sound, ..]
+    and is_sound_for(sound, @past, line)
+    and sound.size <= scenery.page_width
+
+  // The boatman hears that same question and count, and nothing after a clank.
+  claim before Boatman.hear(_, question, count) {
+    reading(old @past, line) is some(asked)
+      and identical(question, asked)
+      and count == bell.count(old @past.events, asked)
+  }
+
   match ring(@past, line) {
     :clank(puzzle) => scenery.clank(puzzle)
     :tolls(question, count) => [scenery.tolls(count)] + @boatman.hear(question, count)
@@ -51,6 +89,11 @@ fn Game.ask(edit self, line: Str) -> List<Text> {
 fn ring(past: Past, line: Str) -> Response {
   // The bell tolls for just the lines that it understands, and what it tolls is their count.
   claim (result is :tolls(_, _)) == (questions.parse returned _)
+  claim match result {
+    :tolls(question, _) => reading(past, line) is some(asked) and identical(question, asked)
+    :clank(_) => reading(past, line) is none
+  }
+
   claim if result is :tolls(question, count) { count == bell.count(past.events, question) }
 
   question = questions.parse(line, past.notebook) catch puzzle { return :clank(puzzle) }

@@ -3,6 +3,8 @@ import ./history { first_year, flood_year }
 import ./notebook { Notebook }
 import ./words { Puzzle }
 
+pub const page_width = 78
+
 pub fn spoken(speech: Str) -> Text { "\"{speech}\"" }
 
 pub fn opening(book: Notebook) -> List<Text> {
@@ -77,7 +79,19 @@ pub fn help(book: Notebook) -> List<Text> {
 
 const most_strokes_shown = 10
 
+pub const clanking = "A dull clank comes up from below. The bell has not understood."
+
+pub spec fn shows_count(sound: Text, count: Int) -> Bool {
+  sound.ends_with("The count is {count}.")
+}
+
+// A clank can't be taken for a zero, or for any other count.
+pub proof fn a_clank_shows_no_count(count: Size) { claim not shows_count(clanking, count) }
+
 pub fn tolls(count: Size) -> Text {
+  claim shows_count(result, count)
+  claim result.size <= page_width
+
   if count == 0 {
     return "The bell hums, low and clear, and does not toll. The count is 0."
   }
@@ -92,6 +106,8 @@ pub fn tolls(count: Size) -> Text {
 }
 
 pub fn clank(puzzle: Puzzle) -> List<Text> {
+  claim result is [sound, _] and sound == clanking
+
   advice = match puzzle {
     :not_how_many => "It only counts. Begin with 'how many'."
     :lost_at(word) =>
@@ -108,7 +124,7 @@ pub fn clank(puzzle: Puzzle) -> List<Text> {
     :tangled => "That's too many things at once for it. Ask them one at a time."
   }
 
-  ["A dull clank comes up from below. The bell has not understood.", spoken(advice)]
+  [clanking, spoken(advice)]
 }
 
 fn printable(word: Str) -> Text {
