@@ -106,7 +106,11 @@ test "with no deed, a family word fits all that it ever did, at the age that's g
 expect tale.invent(each(23, 32)).ask("people stayed for their spouse") == 1
 
 // The Thornes are household 0 in the sample notebook, the Raines are 2, and Tom is stone 2.
-fn sample_past(village: Int) -> Past { Past { ..tale.invent(village), notebook: samples.book } }
+fn sample_past(village: Int) -> Past {
+  var past = tale.invent(village)
+  past.notebook = samples.book
+  past
+}
 
 const subjects: List<Subject> = [
   Subject { words: "children", stage: (0, 15) },

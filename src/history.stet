@@ -100,3 +100,20 @@ pub data Event { cause: Cause, year: Year, who: Party, other: Party }
 pub fn Event.mirrored(self) -> Event { Event { ..self, who: @other, other: @who } }
 
 pub fn Kind.causes(self) -> List<Cause> { Cause.all.filter(cause => cause.kind == self) }
+
+pub spec fn has_had(events: [Event], kind: Kind, person: Int) -> Bool {
+  any event in events { event.cause.kind == kind and event.who.person == person }
+}
+
+// Nobody is born, arrives, dies, is reburied or stays twice.
+pub spec fn has_no_repeats(events: [Event]) -> Bool {
+  every later in 0..events.size {
+    every earlier in 0..later { not is_repeat(events[earlier], events[later]) }
+  }
+}
+
+spec fn is_repeat(one: Event, two: Event) -> Bool {
+  one.cause.kind.is_once_in_a_life
+    and one.cause.kind == two.cause.kind
+    and one.who.person == two.who.person
+}

@@ -1,9 +1,9 @@
 // Fixes a whole history before the game begins: a village's ordinary life, with one tale hidden in
 // it that explains why a household stayed.
 import random
-import ./history { Cause, Event, Household, Stone, Tie, flood_year }
+import ./history { Cause, Event, Household, Party, Stone, Tie, flood_year, has_had, has_no_repeats }
 import ./notebook { Name, Notebook }
-import ./village { Village }
+import ./village { Village, is_alive, is_before_the_dam, is_ordinary }
 
 const last_ordinary_year = 1950
 
@@ -25,7 +25,8 @@ table Disaster | rescue: Cause | death: Cause {
 
 data Cast { keeper: Int, lost: Int }
 
-pub data Past { events: List<Event>, notebook: Notebook }
+pub type Past { pub readonly events: List<Event>, pub notebook: Notebook }
+  claim has_no_repeats(@events)
 
 // The same seed always gives the same past.
 pub fn invent(seed: Int) -> Past {
@@ -42,21 +43,53 @@ pub fn invent(seed: Int) -> Past {
 fn try_to_invent(take rng: random.Rng, plot: Plot) -> Past? {
   var village = Village.new(rng)
   fateful_year = village.rng.between(1920, 1947)
-  while village.year < fateful_year { village.live_a_year() }
+  while village.year < fateful_year {
+    invariant is_before_the_dam(village.events)
+
+    village.live_a_year()
+  }
+
   candidates = possible_casts(village, plot)
   cast = try village.rng.choice(candidates)
   play_out(edit village, plot, cast)
-  while village.year < last_ordinary_year { village.live_a_year() }
+  while village.year < last_ordinary_year {
+    invariant is_before_the_dam(village.events) and is_played_out(village, plot, cast)
+
+    village.live_a_year()
+  }
+
   for household in 0..history.household_count {
     if village.members(household).size < 3 { return none }
   }
 
-  empty_the_valley(edit village, cast)
+  empty_the_valley(edit village, proof_only(plot), cast)
   let_the_water_in(edit village, plot, cast)
   copy_the_stones(village, cast)
 }
 
+spec fn is_ready(village: Village, plot: Plot, cast: Cast) -> Bool {
+  cast.keeper != cast.lost
+    and village.people.get(cast.keeper) is some(keeper)
+    and village.people.get(cast.lost) is some(lost)
+    and keeper.whereabouts is :here
+    and lost.whereabouts is :here
+    and (plot is :bell or keeper.household == lost.household)
+}
+
+// What the ending relies on: one who comes back isn't dead, and a grave that's moved last of all
+// wasn't moved with another household's.
+spec fn is_played_out(village: Village, plot: Plot, cast: Cast) -> Bool {
+  village.people.get(cast.keeper) is some(keeper)
+    and village.people.get(cast.lost) is some(lost)
+    and keeper.whereabouts is :here
+    and keeper.is_spared
+    and (if plot is :lamp { lost.whereabouts is :gone } else { lost.whereabouts is :dead(_) })
+    and (plot is :bell or keeper.household == lost.household)
+}
+
 fn possible_casts(village: Village, plot: Plot) -> List<Cast> {
+  claim every cast in result { is_ready(village, plot, cast) }
+
   // The tale is the only time that the lost one leaves, is promised anything, or quarrels that
   // year.
   var is_entangled = Set<Int>()
@@ -71,7 +104,11 @@ fn possible_casts(village: Village, plot: Plot) -> List<Cast> {
 
   var casts = List<Cast>()
   for keeper in village.adults().filter(id => 22 <= village.age(id) <= 55) {
+    invariant every cast in casts { is_ready(village, plot, cast) }
+
     for lost in village.adults().filter(id => village.age(id) <= 45 and not is_entangled.has(id)) {
+      invariant every cast in casts { is_ready(village, plot, cast) }
+
       tie = village.tie(lost, keeper)
       share_a_home = village.people[lost].household == village.people[keeper].household
       suits = match plot {
@@ -87,8 +124,11 @@ fn possible_casts(village: Village, plot: Plot) -> List<Cast> {
 }
 
 fn play_out(edit village: Village, plot: Plot, cast: Cast) {
+  proved require is_before_the_dam(village.events) and is_ready(village, plot, cast)
+  claim is_before_the_dam(village.events) and is_played_out(village, plot, cast)
+
   Cast { keeper, lost } = cast
-  village.people[keeper].is_spared = true
+  village.spare(keeper)
   village.record(village.pick(village.grievances()), keeper, lost)
   village.record(plot.vow, keeper, lost)
   match plot {
@@ -102,8 +142,36 @@ fn play_out(edit village: Village, plot: Plot, cast: Cast) {
   }
 }
 
+// Whether the event is no stay, nor a reburial that's still to come when this person's turn comes
+// in this year.
+spec fn is_due(
+  event: Event,
+  village: Village,
+  staying: Household?,
+  moving_years: [Int],
+  turn: Int,
+) -> Bool {
+  event.cause.kind is not :stay
+    and (event.cause.kind is not :reburial
+      or (village.people.get(event.who.person) is some(person)
+        and person.whereabouts is :dead(_)
+        and person.household != staying
+        and person.household is some(household)
+        and moving_years.get(household) is some(year)
+        and (year < village.year or (year == village.year and event.who.person < turn))))
+}
+
+spec fn awaits_the_water(village: Village, plot: Plot, cast: Cast) -> Bool {
+  is_played_out(village, plot, cast)
+    and (every event in village.events { event.cause.kind is not :stay })
+    and (plot is :bell or not has_had(village.events, :reburial, cast.lost))
+}
+
 // The other households go one by one, and take most of their dead with them.
-fn empty_the_valley(edit village: Village, cast: Cast) {
+fn empty_the_valley(edit village: Village, plot: ProofOnly<Plot>, cast: Cast) {
+  proved require is_before_the_dam(village.events) and is_played_out(village, plot, cast)
+  claim awaits_the_water(village, plot, cast)
+
   staying = village.people[cast.keeper].household
   moving_years = List.filled_by(history.household_count, _ => {
     village.rng.between(last_ordinary_year + 1, flood_year - 1)
@@ -111,8 +179,18 @@ fn empty_the_valley(edit village: Village, cast: Cast) {
 
   buried_at_war = village.events.filter(e => e.cause is :in_war).map(e => e.who.person)
   while village.year < flood_year - 1 {
+    invariant is_played_out(village, plot, cast)
+      and village.people[cast.keeper].household == staying
+    invariant every event in village.events {
+      is_due(event, village, staying, moving_years, village.people.size)
+    }
+
     village.live_a_quiet_year()
     for id in 0..village.people.size {
+      invariant is_played_out(village, plot, cast)
+        and village.people[cast.keeper].household == staying
+      invariant every event in village.events { is_due(event, village, staying, moving_years, id) }
+
       household = village.people[id].household else continue
       if household == staying or moving_years[household] != village.year { continue }
       is_buried_here = village.people[id].whereabouts is :dead(_) and not buried_at_war.has(id)
@@ -124,9 +202,18 @@ fn empty_the_valley(edit village: Village, cast: Cast) {
 
 // About half of the tales have a kind ending.
 fn let_the_water_in(edit village: Village, plot: Plot, cast: Cast) {
+  proved require awaits_the_water(village, plot, cast)
+
   Cast { keeper, lost } = cast
   village.turn_year()
-  for id in village.residents() { village.record(plot.purpose, id, lost) }
+  stayers = village.residents()
+  for at, id in stayers {
+    invariant every next in at..stayers.size { not has_had(village.events, :stay, stayers[next]) }
+    invariant plot is :bell or not has_had(village.events, :reburial, lost)
+
+    village.record(plot.purpose, id, lost)
+  }
+
   if not village.happens(550) { return }
   match plot {
     :lamp => village.come_back(lost)
@@ -185,12 +272,19 @@ fn copy_the_stones(take village: Village, cast: Cast) -> Past? {
   // In alphabetical order, a name's place in the list gives nothing away.
   named.sort_by(((_, name)) => (name.household, name.given[..]))
   ids = named.map(((id, _)) => id)
-  for edit event in village.events {
-    event.who.name = ids.find(event.who.person)
-    event.other.name = ids.find(event.other.person)
-  }
+  events = with_names(village.events, ids)
 
   place = village.pick(notebook.village_names)
   names = named.map(((_, name)) => name)
-  Past { events: village.events, notebook: Notebook { village: place, surnames, names } }
+  Past { events, notebook: Notebook { village: place, surnames, names } }
+}
+
+fn with_names(events: [Event], stones: [Int]) -> List<Event> {
+  claim if has_no_repeats(events) { has_no_repeats(result) }
+
+  events.map(event => Event {
+    ..event,
+    who: Party { ..event.who, name: stones.find(event.who.person) },
+    other: Party { ..event.other, name: stones.find(event.other.person) },
+  })
 }
