@@ -1,6 +1,6 @@
 // The bell: it counts, and does nothing else.
 import ./filter { Filter }
-import ./history { Event, Household, Year }
+import ./history { Event, Household, Kind, Year, has_no_repeats }
 
 // What a question counts. `others` are the people on the far side of an event, such as the rescued.
 pub type Unit = occasions | people | others | households | years
@@ -202,4 +202,44 @@ pub fn count(events: [Event], question: Question) -> Size {
 
   if question.unit is :occasions { return events.count(event => question.filter.matches(event)) }
   asked_for(events, question).size
+}
+
+// Counting those who died is counting deaths, which the boatman can add and subtract.
+pub fn Question.by_occasions_if_same(take self) -> Question {
+  // This never changes the count, in any past that can be invented.
+  claim every events: List<Event> {
+    if has_no_repeats(events) { count(events, result) == count(events, self) }
+  }
+
+  if @unit is not :people or not @conditions.is_empty() { return self }
+  kind = Kind.all.first_where(each => each.is_once_in_a_life and @filter.is_of_kind(each))
+    else return self
+  prove every events: List<Event> {
+    if has_no_repeats(events) {
+      events.count(event => @filter.matches(event)) == asked_for(events, self).size
+    }
+  } by {
+    one_event_each(events, @filter, kind, asked_for(events, self))
+  }
+
+  Question { unit: :occasions, filter: @filter }
+}
+
+proof fn one_event_each(events: [Event], filter: Filter, kind: Kind, people: Set<Member>) {
+  require has_no_repeats(events), kind.is_once_in_a_life
+  require every event: Event {
+    if filter.fits(event) { event.cause.kind == kind }
+  }
+
+  require every member: Member {
+    people.has(member) == appears(member, events, filter, :people)
+  }
+
+  claim events.count(event => filter.matches(event)) == people.size
+
+  matching = events.filter(event => filter.matches(event))
+  prove every event in matching { filter.fits(event) and event.cause.kind == kind }
+  prove matching.all_distinct(event => member_of(event, :people))
+  pigeonhole(matching, event => member_of(event, :people), people.keys())
+  pigeonhole(people.keys(), member => member, matching.map(event => member_of(event, :people)))
 }

@@ -35,3 +35,9 @@ test "a condition keeps those who did something else, or those who never did" {
   expect count(events, question) == if is_negated { 2 } else { 1 }
   expect count([], question) == 0
 }
+
+test "people are counted by their events only for what happens once in a life" {
+  kind = each(Kind.all)
+  question = Question { unit: :people, filter: Filter.of_kind(kind) }.by_occasions_if_same()
+  expect (question.unit is :occasions) == (kind is :birth | :arrival | :death | :reburial | :stay)
+}

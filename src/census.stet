@@ -231,7 +231,5 @@ fn Census.question(take self) -> Question {
     return Question { unit: :others, filter: main.filter.mirrored() }
   }
 
-  // Counting those who died is counting deaths, which the boatman can add and subtract.
-  is_each_once = @unit is :people and main.kind.is_once_in_a_life and conditions.is_empty()
-  Question { unit: if is_each_once { :occasions } else { @unit }, filter: main.filter, conditions }
+  Question { unit: @unit, filter: main.filter, conditions }.by_occasions_if_same()
 }

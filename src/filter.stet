@@ -295,6 +295,17 @@ pub fn Filter.is_one_sided(self) -> Bool {
   Cause.all.all(cause => not cause.kind.is_mutual or not @allowed.has(:cause(cause)))
 }
 
+// Whether every event that it allows is of this kind.
+pub fn Filter.is_of_kind(self, kind: Kind) -> Bool {
+  claim if result {
+    every event: Event {
+      if @fits(event) { event.cause.kind == kind }
+    }
+  }
+
+  Cause.all.all(cause => cause.kind == kind or not @allowed.has(:cause(cause)))
+}
+
 // Returns the part of this filter that `other` rejects because of one facet.
 pub fn Filter.outside(self, other: Filter, facet: Facet) -> Filter {
   claim every event: Event {
