@@ -1,10 +1,11 @@
 import random
 import ./bell
-import ./model { Deed, Model, Subject }
+import ./model { Deed, Model, Subject, anyone }
 import ./questions
-import ./samples
+import ./samples { one_of_each_plot, sample_past }
 import ./sentences
 import ./tale { Past }
+import ./vocabulary { any_deed, any_time, parties, pick, verbs }
 
 fn Past.ask(self, line: Str) -> Size {
   bell.count(@events, questions.parse("How many {line}?", @notebook))
@@ -106,12 +107,6 @@ test "with no deed, a family word fits all that it ever did, at the age that's g
 expect tale.invent(each(23, 32)).ask("people stayed for their spouse") == 1
 
 // The Thornes are household 0 in the sample notebook, the Raines are 2, and Tom is stone 2.
-fn sample_past(village: Int) -> Past {
-  var past = tale.invent(village)
-  past.notebook = samples.book
-  past
-}
-
 const subjects: List<Subject> = [
   Subject { words: "children", stage: (0, 15) },
   Subject { words: "women", sex: :female, stage: (16, 99) },
@@ -178,4 +173,40 @@ test "any string of deeds agrees with the model, however they're joined" {
 
     expect (line, past.ask(line)) == (line, model.count(subject, done, not_done))
   }
+}
+
+test "every cause, with everyone on the other side, agrees with the model" {
+  set_time_limit(120s)
+  past = sample_past(each(one_of_each_plot))
+  model = Model(past.events)
+  for verb in verbs {
+    for reason in verb.reasons() {
+      for other in verb.others() {
+        deed = verb.deed(other, reason, any_time)
+        line = "people {deed.words}"
+        expect (line, past.ask(line)) == (line, model.count(anyone, [deed], []))
+      }
+    }
+  }
+}
+
+test "a cause and an other side stay with their own deed, among several" {
+  set_time_limit(120s)
+  village = each(one_of_each_plot)
+  past = sample_past(village)
+  model = Model(past.events)
+  var rng = random.new(village), tolled = 0
+  for _ in 0..450 {
+    subject = pick(edit rng, subjects + parties)
+    done = List.filled_by(rng.between(1, 2), _ => any_deed(edit rng))
+    not_done = List.filled_by(rng.below(2), _ => any_deed(edit rng))
+    clauses = done.map(deed => deed.words) + not_done.map(deed => "never {deed.words}")
+    line = "{subject.words} {clauses.join(" and ")}"
+    count = past.ask(line)
+    expect (line, count) == (line, model.count(subject, done, not_done))
+    if count > 0 { tolled += 1 }
+  }
+
+  // Agreeing on zeros alone would show little.
+  expect tolled >= 100
 }

@@ -1,10 +1,11 @@
 // A slow model of the rules in README.md's "How questions are read". It works straight from the
 // events, and shares no code with the reader or the bell.
-import ./history { Event, Kind, Party, Sex, Tie }
+import ./history { Cause, Event, Kind, Party, Sex, Tie }
 
 // The words that describe people, and what they mean. Ranges include both ends.
 pub data Subject {
   words: Text,
+  stones: List<Int> = [],
   sex: Sex? = none,
   household: Int? = none,
   stage: (Int, Int) = (0, 99),
@@ -14,11 +15,16 @@ pub data Subject {
   of_stone: Int? = none,
 }
 
+pub const anyone = Subject { words: "people" }
+
+// With no `causes`, any will do. A family word in `other` means the doer's own relative.
 pub data Deed {
   words: Text,
   kind: Kind,
   years: (Int, Int) = (1850, 1956),
   ages: (Int, Int) = (0, 99),
+  causes: List<Cause> = [],
+  other: Subject = anyone,
 }
 
 // Each person's events, with that person on the `who` side.
@@ -43,7 +49,7 @@ pub fn Model.count(self, subject: Subject, done: [Deed], not_done: [Deed]) -> In
     for at, deed in done {
       did_it = life.any(event => {
         deed.describes(event)
-          and (at != 0 or (subject.fits(event) and subject.is_kin_at(event, life)))
+          and (at != 0 or (subject.fits(event.who, event.cause) and subject.is_kin_at(event, life)))
           and (at != age_at or is_in(event.who.age, subject.figures))
       })
 
@@ -57,13 +63,23 @@ pub fn Model.count(self, subject: Subject, done: [Deed], not_done: [Deed]) -> In
 fn is_in(number: Int, range: (Int, Int)) -> Bool { range.0 <= number <= range.1 }
 
 fn Deed.describes(self, event: Event) -> Bool {
-  event.cause.kind == @kind and is_in(event.year, @years) and is_in(event.who.age, @ages)
+  event.cause.kind == @kind
+    and is_in(event.year, @years)
+    and is_in(event.who.age, @ages)
+    and (@causes.is_empty() or @causes.has(event.cause))
+    and @other.describes(event.other, event.cause)
 }
 
-fn Subject.fits(self, event: Event) -> Bool {
-  (@sex is none or @sex == event.who.sex)
-    and (@household is none or @household == event.who.household)
-    and (event.cause is :born or is_in(event.who.age, @stage))
+// Judges all of the description by one event.
+fn Subject.describes(self, party: Party, cause: Cause) -> Bool {
+  @fits(party, cause) and is_in(party.age, @figures) and (@tie is none or @tie == party.tie)
+}
+
+fn Subject.fits(self, party: Party, cause: Cause) -> Bool {
+  (@stones.is_empty() or @stones.any(stone => party.name == stone))
+    and (@sex is none or @sex == party.sex)
+    and (@household is none or @household == party.household)
+    and (cause is :born or is_in(party.age, @stage))
 }
 
 fn Subject.is_kin_at(self, event: Event, life: [Event]) -> Bool {
