@@ -27,22 +27,62 @@ pub data Deed {
   other: Subject = anyone,
 }
 
-// Each person's events, with that person on the `who` side.
-pub type Model { lives: Map<Int, List<Event>> }
+// `lives` has each person's events, with that person on the `who` side.
+pub type Model { events: List<Event>, lives: Map<Int, List<Event>> }
 
 pub fn Model.new(events: [Event]) -> Model {
   var lives = Map<Int, List<Event>>()
-  for event in events {
+  for event in events.flat_map(each => by_each_doer(each)) {
     lives.get_or_insert(event.who.person, []).push(event)
-    if event.cause.kind is :wedding | :quarrel | :kinship {
-      turned = Event { ..event, who: event.other, other: event.who }
-      lives.get_or_insert(event.other.person, []).push(turned)
-    }
   }
 
-  Model { lives }
+  Model { events, lives }
 }
 
+fn by_each_doer(event: Event) -> List<Event> {
+  if event.cause.kind is not :wedding | :quarrel | :kinship { return [event] }
+  [event, Event { ..event, who: event.other, other: event.who }]
+}
+
+// Returns a list for each occasion, which has the event as each of its doers saw it.
+fn Model.occasions(self, doers: Subject, deed: Deed) -> List<List<Event>> {
+  @events
+    .filter(event => event.cause.kind == deed.kind)
+    .map(
+      event => by_each_doer(event)
+        .filter(seen => deed.describes(seen) and doers.describes(seen.who, seen.cause))
+    )
+    .filter(views => not views.is_empty())
+}
+
+fn Model.doings(self, doers: Subject, deed: Deed) -> List<Event> {
+  @occasions(doers, deed).flat_map(views => views)
+}
+
+pub fn Model.times(self, doers: Subject, deed: Deed) -> Int { @occasions(doers, deed).size }
+
+pub fn Model.years(self, doers: Subject, deed: Deed) -> Int {
+  Set.of(@doings(doers, deed).map(event => event.year)).size
+}
+
+// Counts the people that it was done to.
+pub fn Model.others(self, doers: Subject, deed: Deed) -> Int {
+  Set.of(@doings(doers, deed).map(event => event.other.person)).size
+}
+
+pub fn Model.other_households(self, doers: Subject, deed: Deed) -> Int {
+  Set.of(@doings(doers, deed).filter_map(event => event.other.household)).size
+}
+
+// A household did whatever anybody did while they were in it.
+pub fn Model.households(self, done: [Deed], not_done: [Deed]) -> Int {
+  [0, 1, 2, 3, 4].count(household => {
+    members = Subject { ..anyone, household }
+    done.all(deed => @times(members, deed) > 0) and not_done.all(deed => @times(members, deed) == 0)
+  })
+}
+
+// Counts people.
 pub fn Model.count(self, subject: Subject, done: [Deed], not_done: [Deed]) -> Int {
   age_at = done.find_where(deed => deed.kind is not :birth) else 0
   @lives.count((_, life) => {

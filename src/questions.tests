@@ -1,15 +1,18 @@
 // Each test asks questions in English about an invented past, and works out the answers by itself,
 // straight from the events.
+import random
 import ./bell
 import ./history { Event, Party }
-import ./samples { book }
+import ./model { Deed, Model, anyone }
+import ./samples { book, one_of_each_plot }
 import ./tale
+import ./vocabulary { any_deed, parties, pick, verbs }
 
 // Any past will do with the sample notebook, in which Ann is stone 0, Edwin is stone 1, the Thornes
 // are household 0, and the Garths are household 1.
 type Sample { events: List<Event> }
 
-fn Sample.new() -> Sample { Sample { events: tale.invent(3).events } }
+fn Sample.new(village: Int = 3) -> Sample { Sample { events: tale.invent(village).events } }
 
 fn Sample.ask(self, line: Str) -> Int { bell.count(@events, parse("How many {line}?", book)) }
 
@@ -158,6 +161,126 @@ test "households are counted, and newcomers belong to none" {
   expect past.ask("households left") == 4
 }
 
+// Ways to ask one thing, and the model's answer to it.
+data Trial { lines: List<Text>, count: Int }
+
+fn check_against_the_model(village: Int, draw: fn(Model, edit random.Rng) -> Trial) {
+  past = Sample(village)
+  model = Model(past.events)
+  var rng = random.new(village), tolled = 0
+  for _ in 0..200 {
+    Trial { lines, count } = draw(model, edit rng)
+    for line in lines { expect (line, past.ask(line)) == (line, count) }
+    if count > 0 { tolled += 1 }
+  }
+
+  // Agreeing on zeros alone would show little.
+  expect tolled >= 40
+}
+
+test "counts of times agree with the model, by a verb or by a noun" {
+  set_time_limit(120s)
+  check_against_the_model(each(one_of_each_plot), (model, edit rng) => {
+    doers = pick(edit rng, parties)
+    verb = pick(edit rng, verbs.filter(each => each.kind is not :living))
+    deed = verb.any_deed(edit rng)
+    var lines: List<Text> = ["times did {doers.words} {verb.bare} {verb.details(deed)}"]
+    if verb.noun is some(noun) and (deed.other == anyone or verb.link != "") {
+      lines.push("{noun} {verb.details(deed)} did {doers.words} have")
+    }
+
+    Trial { lines, count: model.times(doers, deed) }
+  })
+}
+
+test "counts of times agree with the model, whichever side comes first" {
+  set_time_limit(120s)
+  check_against_the_model(each(one_of_each_plot), (model, edit rng) => {
+    (doers, other) = (pick(edit rng, parties), pick(edit rng, parties))
+    verb =
+      pick(edit rng, verbs.filter(each => each.kind is :wedding | :quarrel | :promise | :rescue))
+    deed = verb.any_deed_to(anyone, edit rng)
+    (one, two, details) = (doers.words, other.words, verb.details(deed))
+    lines: List<Text> = match verb.kind {
+      :promise => [
+        "times were {two} promised by {one} {details}",
+        "promises were made to {two} by {one} {details}",
+      ]
+      :rescue => ["times were {two} rescued by {one} {details}"]
+      else => [
+        "times did {two} and {one} {verb.bare} {details}",
+        "{verb.kind.name}s were there between {one} and {two} {details}",
+      ]
+    }
+
+    Trial { lines, count: model.times(doers, Deed { ..deed, other }) }
+  })
+}
+
+test "counts of those that a thing was done to agree with the model" {
+  set_time_limit(120s)
+  check_against_the_model(each(one_of_each_plot), (model, edit rng) => {
+    (doers, other) = (pick(edit rng, parties), pick(edit rng, parties))
+    verb = pick(edit rng, verbs.filter(each => each.link is not none))
+    deed = verb.any_deed_to(anyone, edit rng)
+    details = verb.details(deed)
+    var lines: List<Text> = [
+      "{other.words} did {doers.words} {verb.bare} {verb.link else ""} {details}",
+    ]
+    if verb.kind is :rescue | :promise {
+      lines.push("{other.words} were {verb.kind.name}d by {doers.words} {details}")
+    }
+
+    Trial { lines, count: model.others(doers, Deed { ..deed, other }) }
+  })
+}
+
+test "counts of households agree with the model" {
+  set_time_limit(120s)
+  check_against_the_model(each(one_of_each_plot), (model, edit rng) => {
+    deeds = List.filled_by(rng.between(1, 3), _ => any_deed(edit rng))
+    split = rng.below(deeds.size + 1)
+    (done, not_done) = (deeds[..split], deeds[split..])
+    clauses = done.map(deed => "had somebody who {deed.words}")
+      + not_done.map(deed => "had nobody who {deed.words}")
+    Trial { lines: ["households {clauses.join(" and ")}"], count: model.households(done, not_done) }
+  })
+}
+
+test "a household as a whole does what anybody in it does, but leaves only when it's moved out" {
+  set_time_limit(120s)
+  check_against_the_model(each(one_of_each_plot), (model, edit rng) => {
+    var deed = any_deed(edit rng)
+    if deed.kind is :departure and deed.causes.is_empty() { deed.causes = [:moved_out] }
+    if rng.below(2) == 0 {
+      Trial { lines: ["families {deed.words}"], count: model.households([deed], []) }
+    } else {
+      Trial { lines: ["families never {deed.words}"], count: model.households([], [deed]) }
+    }
+  })
+}
+
+test "counts of the households on the other side agree with the model" {
+  set_time_limit(120s)
+  check_against_the_model(each(one_of_each_plot), (model, edit rng) => {
+    doers = pick(edit rng, parties)
+    verb = pick(edit rng, verbs.filter(each => each.kind is :wedding | :quarrel))
+    deed = verb.any_deed_to(anyone, edit rng)
+    line = "households did {doers.words} {verb.bare} {verb.link else ""} {verb.details(deed)}"
+    Trial { lines: [line], count: model.other_households(doers, deed) }
+  })
+}
+
+test "counts of years agree with the model" {
+  set_time_limit(120s)
+  live = verbs.first_where(verb => verb.kind is :living) else panic("there's no verb for living")
+  check_against_the_model(each(one_of_each_plot), (model, edit rng) => {
+    (doers, deed) = (pick(edit rng, parties), live.any_deed(edit rng))
+    line = "years did {doers.words} live here {live.details(deed)}"
+    Trial { lines: [line], count: model.years(doers, deed) }
+  })
+}
+
 fn how_many(line: Str) -> Question { parse("How many {line}?", book) }
 
 test "everyday turns of phrase ask what the plain ones do" {
@@ -188,6 +311,7 @@ expect how_many("people who were rescued left") fails :tangled
 expect how_many(each("people died and", "people who", "people were")) fails :unfinished
 expect how_many(each("boys aged 40 died", "boys married aged 40 and died")) fails :contradiction
 expect how_many("dragons") fails :lost_at("dragons")
+expect how_many("times did Ann live here") fails :lost_at("live")
 expect how_many("times did Bob leave") fails :lost_at("bob")
 expect how_many("times did Ann not leave") fails :lost_at("not")
 expect how_many("times did Ann and Tom leave") fails :lost_at("and")

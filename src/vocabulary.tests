@@ -4,21 +4,32 @@ import ./history { Cause, Event, Kind }
 import ./model { Deed, Subject, anyone }
 
 // `link` leads to the other side, if there is one.
-pub data Verb { kind: Kind, past: Text, link: Text? = none }
+pub data Verb { kind: Kind, past: Text, bare: Text, noun: Text? = none, link: Text? = none }
 
 pub const verbs: List<Verb> = [
-  Verb { kind: :birth, past: "were born" },
-  Verb { kind: :arrival, past: "came to the village" },
-  Verb { kind: :wedding, past: "married", link: "" },
-  Verb { kind: :quarrel, past: "quarrelled", link: "with" },
-  Verb { kind: :promise, past: "made a promise", link: "to" },
-  Verb { kind: :rescue, past: "rescued", link: "" },
-  Verb { kind: :departure, past: "left" },
-  Verb { kind: :homecoming, past: "came back" },
-  Verb { kind: :death, past: "died" },
-  Verb { kind: :reburial, past: "were reburied" },
-  Verb { kind: :stay, past: "stayed", link: "for" },
-  Verb { kind: :living, past: "lived here" },
+  Verb { kind: :birth, past: "were born", bare: "get born", noun: "births" },
+  Verb {
+    kind: :arrival,
+    past: "came to the village",
+    bare: "come to the village",
+    noun: "arrivals",
+  },
+  Verb { kind: :wedding, past: "married", bare: "marry", noun: "weddings", link: "" },
+  Verb { kind: :quarrel, past: "quarrelled", bare: "quarrel", noun: "quarrels", link: "with" },
+  Verb {
+    kind: :promise,
+    past: "made a promise",
+    bare: "make a promise",
+    noun: "promises",
+    link: "to",
+  },
+  Verb { kind: :rescue, past: "rescued", bare: "rescue", noun: "rescues", link: "" },
+  Verb { kind: :departure, past: "left", bare: "leave", noun: "departures" },
+  Verb { kind: :homecoming, past: "came back", bare: "come back", noun: "homecomings" },
+  Verb { kind: :death, past: "died", bare: "die", noun: "deaths" },
+  Verb { kind: :reburial, past: "were reburied", bare: "get reburied", noun: "reburials" },
+  Verb { kind: :stay, past: "stayed", bare: "stay", link: "for" },
+  Verb { kind: :living, past: "lived here", bare: "live here" },
 ]
 
 pub data Reason { words: Text, causes: List<Cause> }
@@ -114,9 +125,16 @@ pub fn Verb.deed(self, other: Subject, reason: Reason, period: Period) -> Deed {
   Deed { words, kind: @kind, years: period.years, causes: reason.causes, other }
 }
 
+// Returns the words of one of this verb's deeds that follow the verb.
+pub fn Verb.details(self, deed: Deed) -> Text { deed.words.trim_prefix(@past) }
+
 // Leaves out each detail about half of the time, so that most deeds were done by somebody.
 pub fn Verb.any_deed(self, edit rng: random.Rng) -> Deed {
   other = pick_or(edit rng, @others(), anyone)
+  @any_deed_to(other, edit rng)
+}
+
+pub fn Verb.any_deed_to(self, other: Subject, edit rng: random.Rng) -> Deed {
   reason = pick_or(edit rng, @reasons(), any_reason)
   @deed(other, reason, if @kind is :stay { any_time } else { pick_or(edit rng, periods, any_time) })
 }
