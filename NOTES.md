@@ -34,6 +34,8 @@
   became so only after they'd died or left, while "grandmothers were there" counts them all.
 - A family word for the one that a thing was done to ("people rescued mothers") means the doer's
   own. Where a zero could be taken for anyone's, the boatman adds "counting only their own kin".
+- The boatman calls the doer's own children "sons or daughters", so that they aren't taken for the
+  young.
 - A wife joins her husband's household. Her wedding is counted under the one that she came from.
 - A stone lists a person under the last household that they lived in. Nobody else has a name.
 - The bell doesn't know of the deaths of those who left, unless they died in a war.

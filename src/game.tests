@@ -57,6 +57,14 @@ test "the boatman doesn't deny that men were born, or that mothers were rescued"
     .contains("Nobody rescued a mother, counting only their own kin.")
 }
 
+test "the boatman doesn't take grown sons and daughters for children" {
+  var game = Game(tale.invent(1))
+  expect reply(edit game, "How many people quarrelled with children?")
+    .contains("Nobody quarrelled with a child.")
+  expect reply(edit game, "How many people quarrelled with their children?")
+    .contains("people quarrelled with sons or daughters.")
+}
+
 // Each is a deed, and the ways to ask about it that count something other than those who did it.
 const rewordings: List<(Text, Text)> = [
   ("were born", "times were WHO born|births of WHO|births among WHO"),

@@ -149,7 +149,15 @@ pub fn party(filter: Filter, number: Number, book: Notebook) -> Text {
 // `in_figures`, the young are "people under 16" and not "children".
 pub fn group(filter: Filter, number: Number, book: Notebook, in_figures: Bool = false) -> Text {
   if filter.restricts(:tie(:who)) {
-    return spaced([kin_noun(filter, filter, number), qualifiers(filter, book)])
+    // With no "of" after it, "children" would mean the young.
+    is_offspring = filter.ties() == [:child] and filter.sex() is none
+    kin = if is_offspring {
+      number.choose("son or daughter", "sons or daughters")
+    } else {
+      kin_noun(filter, filter, number)
+    }
+
+    return spaced([kin, qualifiers(filter, book)])
   }
 
   stage = Stage.all.first_where(each => not in_figures and each.ages() == filter.ages())

@@ -1,5 +1,8 @@
+import random
+import ./model
 import ./questions
 import ./samples { book }
+import ./vocabulary { any_deed, any_reason, any_time, parties, pick, verbs }
 
 fn stated(line: Str, count: Size) -> Text {
   statement(questions.parse("how many {line}", book), count, book)
@@ -107,4 +110,179 @@ test "a sentence about occasions reads back as the question that it answers" {
   sentence = statement(question, 77, book)
   again = sentence.strip_prefix("There were 77") else "times {sentence.replace(" 77 times", "")}"
   expect questions.parse("how many {again}", book) == question
+}
+
+// The boatman's words for a count, as in "two people" and "twice".
+data Spelling { count: Size, number: Text, times: Text }
+
+const spellings: List<Spelling> = [
+  Spelling { count: 0, number: "no", times: "never" },
+  Spelling { count: 1, number: "one", times: "once" },
+  Spelling { count: 2, number: "two", times: "twice" },
+  Spelling { count: 77, number: "77", times: "77 times" },
+]
+
+// Returns the questions to which the sentence gives this count. It only moves the sentence's words
+// around, and knows nothing of what was asked.
+fn questions_behind(sentence: Str, spelling: Spelling) -> List<Text> {
+  text = " {sentence.lower_ascii().trim_suffix(".")} "
+    .replace(", that the bell knows of", "")
+    .replace(", counting only their own kin", "")
+    .replace("sons or daughters", "their children")
+    .replace("son or daughter", "their child")
+  if text.strip_prefix(" nobody") is some(rest) {
+    return questions_behind("no people{rest}", spelling)
+  }
+
+  if text.cut_text(" {spelling.number} ") is (before, some(after)) {
+    // If no people did a thing, it was done no times.
+    in_times: List<Text> = if spelling.count == 0 and before == "" { ["times {after}"] } else { [] }
+    return questions_around_a_number(before, after) + in_times
+  }
+
+  // Only a named person's deed is said with no number: "Tom left", or "Tom did not leave".
+  if spelling.count == 0 {
+    (who, some(did)) = text.replace(" not ", " never ").cut_text(" never ") else return []
+    return ["{who} {did}", "times {who} {did}"]
+  }
+
+  if text.cut_text(" {spelling.times} ") is (did, some(years)) { return ["times {did} {years}"] }
+  if spelling.count == 1 { [text] } else { [] }
+}
+
+fn questions_around_a_number(before: Str, after: Str) -> List<Text> {
+  words = after.words().list()
+  (noun, rest) = (words[0], words[1..].join(" "))
+  if before is "" | " there was" | " there were" { return ["{noun} {rest}", "{noun}s {rest}"] }
+  if noun == "calendar" {
+    return ["years {before.trim_suffix(" in")} {words[2..].join(" ")}"]
+  }
+
+  // In "Ann made a promise to two men in 1900", the words for what's counted could end anywhere.
+  List.filled_by(words.size, at => {
+    (counted, details) = (words[..at + 1].join(" "), words[at + 1..].join(" "))
+    if before.strip_suffix(" had") is some(who) {
+      "{counted} of {who} {details}"
+    } else {
+      "{counted} did {before} {details}"
+    }
+  })
+}
+
+// Everyone is born at the same age, so "births of children" and "births" are one question.
+fn without_age_at_birth(take question: Question) -> Question {
+  if kind_of(question.filter) is :birth and question.filter.ages().has(0) {
+    question.filter = question.filter.widened(:age(:who))
+  }
+
+  question
+}
+
+fn means_the_same(heard: Question, asked: Question) -> Bool {
+  if kind_of(asked.filter) is not :kinship or asked.conditions.is_empty() {
+    return without_age_at_birth(heard) == without_age_at_birth(asked)
+  }
+
+  // "Males who left were sons of Ann" has its parts in another order than "Ann's sons left".
+  samples.one_of_each_plot
+    .map(village => samples.sample_past(village).events)
+    .all(events => bell.count(events, heard) == bell.count(events, asked))
+}
+
+fn check_reads_back(line: Str) {
+  question = questions.parse("how many {line}", book)
+  var misstated = List<Text>()
+  for spelling in spellings {
+    sentence = statement(question, spelling.count, book)
+    reads_back = questions_behind(sentence, spelling).any(again => {
+      heard = questions.parse("how many {again}", book) catch _ { return false }
+      means_the_same(heard, question)
+    })
+
+    if not reads_back { misstated.push("{line}: {sentence}") }
+  }
+
+  expect misstated == []
+}
+
+test "the reading back notices a wrong count, a wrong unit and a detail that's left out" {
+  sentence = each(
+    "Tom Garth left once in 1900.",
+    "Tom Garth left twice.",
+    "Two people named Tom Garth left in 1900.",
+  )
+  asked = questions.parse("how many times did Tom leave in 1900", book)
+  expect not questions_behind(sentence, spellings[2]).any(again => {
+    (questions.parse("how many {again}", book) catch _ { return false }) == asked
+  })
+}
+
+test "a sentence about one deed says just what was counted, in any unit and for any count" {
+  set_time_limit(120s)
+  verb = each(verbs)
+  var rng = random.new(Int(verb.kind))
+  for doers in parties {
+    deed = verb.any_deed(edit rng)
+    unit = if verb.kind is :living { "years" } else { "times" }
+    check_reads_back("{doers.words} {deed.words}")
+    check_reads_back("{doers.words} never {deed.words}")
+    check_reads_back("{unit} did {doers.words} {verb.bare} {verb.details(deed)}")
+    check_reads_back("households {deed.words}")
+    link = verb.link else continue
+    details = verb.details(verb.any_deed_to(model.anyone, edit rng))
+    check_reads_back(
+      "{pick(edit rng, parties).words} did {doers.words} {verb.bare} {link} {details}"
+    )
+  }
+}
+
+test "a sentence gives the cause and the other side that were counted" {
+  set_time_limit(120s)
+  verb = each(verbs)
+  for reason in verb.reasons() {
+    check_reads_back("people {verb.deed(model.anyone, reason, any_time).words}")
+  }
+
+  for other in verb.others() {
+    check_reads_back("people {verb.deed(other, any_reason, any_time).words}")
+  }
+}
+
+test "a sentence about several deeds says just what was counted" {
+  set_time_limit(120s)
+  at = each(0..subjects.size)
+  subject = subjects[at]
+  starts: List<Text> = if subject == "households" {
+    ["", "never", "had somebody who", "had nobody who"]
+  } else {
+    ["", "", "never"]
+  }
+
+  var rng = random.new(at)
+  for _ in 0..30 {
+    clauses =
+      List.filled_by(rng.between(2, 3), _ => "{pick(edit rng, starts)} {any_deed(edit rng).words}")
+    check_reads_back("{subject} {clauses.join(" and ")}")
+  }
+}
+
+const family_questions = """
+  KIN of somebody
+  KIN of Garths
+  KIN did Ann have
+  KIN of Ann were named Tom
+  KIN of somebody lived here
+  KIN of somebody left in 1900
+  KIN of Ann married and never left
+  people quarrelled with their KIN
+  people rescued their KIN and left
+  times did Ann promise her KIN
+  times did their KIN rescue Ann
+  times did a relative quarrel with their KIN
+  """
+
+test "a sentence about relatives says just what was counted" {
+  set_time_limit(120s)
+  kin = each(people.Kin.all)
+  for form in family_questions.lines() { check_reads_back(form.replace("KIN", kin.many)) }
 }
