@@ -150,6 +150,9 @@ pub fn Filter.intersection(self, other: Filter) -> Filter {
 // Swaps the two sides.
 pub fn Filter.mirrored(self) -> Filter {
   claim every event: Event { result.fits(event) == @fits(event.mirrored()) }
+  claim every party: Party {
+    result.allows_party(:who, party) == @allows_party(:other, party)
+  }
 
   var allowed = Set<Trait>()
   traits = @allowed.keys()
@@ -164,7 +167,7 @@ pub fn Filter.mirrored(self) -> Filter {
   Filter { allowed }
 }
 
-fn Filter.allows_party(self, side: Side, party: Party) -> Bool {
+pub fn Filter.allows_party(self, side: Side, party: Party) -> Bool {
   @allowed.has(:name(side, party.name))
     and @allowed.has(:household(side, party.household))
     and @allowed.has(:sex(side, party.sex))
@@ -219,9 +222,15 @@ pub fn Filter.matches(self, event: Event) -> Bool {
   @fits(event) or (event.cause.kind.is_mutual and @fits(event.mirrored()))
 }
 
-pub fn Filter.causes(self) -> List<Cause> { Cause.all.filter(cause => @allowed.has(:cause(cause))) }
+pub fn Filter.causes(self) -> List<Cause> {
+  claim every cause: Cause { result.has(cause) == @allowed.has(:cause(cause)) }
+
+  Cause.all.filter(cause => @allowed.has(:cause(cause)))
+}
 
 pub fn Filter.years(self) -> List<Year> {
+  claim every year: Year { result.has(year) == @allowed.has(:year(year)) }
+
   @allowed.filter_map(each => if each is :year(year) { year } else { none }).sorted()
 }
 
@@ -229,29 +238,55 @@ pub fn Filter.years(self) -> List<Year> {
 
 // Returns nothing if people who aren't on the stones are allowed too.
 pub fn Filter.stones(self) -> List<Stone> {
+  claim every stone: Stone {
+    result.has(stone) == (@allowed.has(:name(:who, stone)) and not @allowed.has(:name(:who, none)))
+  }
+
   if @allowed.has(:name(:who, none)) { return [] }
   @allowed.filter_map(each => if each is :name(:who, stone) { stone } else { none }).sorted()
 }
 
 // Returns nothing if newcomers are allowed too.
 pub fn Filter.households(self) -> List<Household> {
+  claim every home: Household {
+    result.has(home)
+      == (@allowed.has(:household(:who, home)) and not @allowed.has(:household(:who, none)))
+  }
+
   if @allowed.has(:household(:who, none)) { return [] }
   @allowed.filter_map(each => if each is :household(:who, home) { home } else { none }).sorted()
 }
 
 // Returns none unless just one is allowed.
 pub fn Filter.sex(self) -> Sex? {
+  claim if result is some(only) {
+    every sex: Sex { @allowed.has(:sex(:who, sex)) == (sex == only) }
+  }
+
   if Sex.all.filter(sex => @allowed.has(:sex(:who, sex))) is [sex] { sex } else { none }
 }
 
 pub fn Filter.ages(self) -> List<Age> {
+  claim every age: Age { result.has(age) == @allowed.has(:age(:who, age)) }
+  claim result.is_sorted()
+
   @allowed.filter_map(each => if each is :age(:who, age) { age } else { none }).sorted()
 }
 
-pub fn Filter.ties(self) -> List<Tie> { Tie.all.filter(tie => @allowed.has(:tie(:who, tie))) }
+pub fn Filter.ties(self) -> List<Tie> {
+  claim every tie: Tie { result.has(tie) == @allowed.has(:tie(:who, tie)) }
+
+  Tie.all.filter(tie => @allowed.has(:tie(:who, tie)))
+}
 
 pub fn Filter.restricts(self, facet: Facet) -> Bool {
-  @allowed.count(each => each.facet() == facet) < traits_of(facet).size
+  claim if not result {
+    every each: Trait {
+      if each.facet() == facet { @allowed.has(each) }
+    }
+  }
+
+  not @allowed.has_all(traits_of(facet))
 }
 
 // Whether some facet has no trait left, so that no event could match.

@@ -1,6 +1,9 @@
 // Puts the parts of a filter into words. Nothing that a filter restricts is left unsaid.
 import ./filter { Facet, Filter }
-import ./history { Cause, Household, Kind, Stone, Tie, Year, first_year, flood_year, oldest_age }
+import ./gist
+import ./history {
+  Cause, Household, Kind, Party, Stone, Tie, Year, first_year, flood_year, oldest_age,
+}
 import ./notebook { Notebook }
 import ./people { Kin, Noun, Stage }
 
@@ -94,16 +97,7 @@ pub fn why(filter: Filter) -> Text {
 pub fn when(filter: Filter) -> Text { years_phrase(filter.years()) }
 
 fn years_phrase(years: [Year]) -> Text {
-  var runs = List<(Int, Int)>()
-  for year in years {
-    if edit runs.last() is some(run) and run.1 == year - 1 {
-      run.1 = year
-    } else {
-      runs.push((year, year))
-    }
-  }
-
-  either(runs.map(((first, last)) => {
+  either(gist.runs(years).map(((first, last)) => {
     if first == last { return "in {first}" }
     if first == first_year {
       return if last == flood_year { "" } else { "before {last + 1}" }
@@ -125,7 +119,14 @@ fn is_described(filter: Filter) -> Bool {
   [Facet.household(:who), :sex(:who), :age(:who), :tie(:who)].any(facet => filter.restricts(facet))
 }
 
-pub fn is_anyone(filter: Filter) -> Bool { filter.stones().is_empty() and not is_described(filter) }
+pub fn is_anyone(filter: Filter) -> Bool {
+  // "Nobody" and "people" leave nobody out.
+  claim if result {
+    every each: Party { filter.allows_party(:who, each) }
+  }
+
+  not filter.restricts(:name(:who)) and not is_described(filter)
+}
 
 pub fn is_only_named(filter: Filter) -> Bool {
   not filter.stones().is_empty() and not is_described(filter)
@@ -203,10 +204,8 @@ fn named(filter: Filter, book: Notebook) -> Text {
   if filter.stones().is_empty() { "" } else { "named {names(filter, book)}" }
 }
 
-// A question's ages never have gaps.
 fn ages(filter: Filter) -> Text {
-  all = filter.ages()
-  (youngest, oldest) = (all[0], all[all.size - 1])
+  (youngest, oldest) = gist.age_range(filter)
   if youngest == oldest { return "aged {youngest}" }
   if youngest == 0 {
     return if oldest == oldest_age { "" } else { "under {oldest + 1}" }

@@ -3,12 +3,16 @@
 import ./bell { Question }
 import ./census
 import ./clauses { Clause, read_doers, read_helpers, read_party }
+import ./gist
 import ./history { Kind }
 import ./notebook { Notebook }
 import ./people
 import ./words { Puzzle, Words }
 
 pub fn parse(line: Str, book: Notebook) -> Question {
+  // The bell takes no question that holds more than the boatman has words for.
+  claim if succeeds { gist.loses_nothing(result) }
+
   var words = Words.new(line.lower_ascii().replace(book.village.lower_ascii(), "village"))
   if not words.accept("how many") { fail Puzzle.not_how_many }
   question = read_question(edit words, book) else fail words.puzzle()
@@ -17,6 +21,8 @@ pub fn parse(line: Str, book: Notebook) -> Question {
       or question.conditions.any(each => each.wanted().is_impossible()) {
     fail Puzzle.contradiction
   }
+
+  if not gist.can_state(question) { fail Puzzle.tangled }
 
   // "Still there" has no one meaning without a year.
   if words.has("still") and not question.filter.restricts(:year) { fail Puzzle.lost_at("still") }
