@@ -4,7 +4,7 @@ import ./chronicle { Chronicle }
 import ./facts { Fact }
 import ./filter { Filter }
 import ./history { Event }
-import ./knowledge { Knowledge, is_answer }
+import ./knowledge { Knowledge, happened, is_answer }
 import ./leads
 import ./musings
 import ./notebook { Notebook }
@@ -31,10 +31,17 @@ pub fn Boatman.new(take book: Notebook, events: ProofOnly<List<Event>>) -> Boatm
   Boatman { book, knowledge: Knowledge(events), story: Story.new() }
 }
 
+spec fn begins_with(speech: Text, sentence: Text) -> Bool { speech.starts_with("\"" + sentence) }
+
 // Returns paragraphs to print.
 pub fn Boatman.hear(edit self, question: Question, count: Size) -> List<Text> {
   proved require is_answer(@knowledge.events, question, count)
   claim @knowledge.events == old @knowledge.events
+
+  // He begins by stating this question's count, unless that's one and a piece of the story says it.
+  claim result is [first, ..]
+    and (begins_with(first, sentences.statement(question, count, @book))
+      or (count == 1 and any piece in @story.pieces { piece.fact.filter() == question.filter }))
 
   sightings = @knowledge.learn(question, count)
   pieces = @story.advance(@knowledge, @book)
@@ -81,6 +88,8 @@ pub fn Boatman.hint(self) -> List<Text> {
 }
 
 fn Boatman.told(self, piece: Piece) -> List<Text> {
+  proved require piece.is_right(@knowledge.events)
+
   ["  ~ {telling.heading(piece.chapter)} ~", spoken(telling.tell(piece, @book))]
 }
 
@@ -93,6 +102,9 @@ const lead_ins: List<Text> = [
 
 fn Boatman.afterthought(edit self, asked: Filter, count: Size, sightings: [Filter]) -> Text? {
   claim @knowledge.events == old @knowledge.events
+
+  // What he puts into words as a deduction did happen.
+  claim before sentences.occurrence(filter, _) { happened(old @knowledge.events, filter) }
 
   if @deduce(sightings) is some(fact) {
     filter = fact.filter()
