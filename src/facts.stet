@@ -59,6 +59,9 @@ pub fn Fact.filter(self) -> Filter {
 // Returns whether the fact is true, or none if the answers leave that open.
 pub fn Fact.verdict(self, knowledge: Knowledge) -> Bool? {
   claim if result is some(verdict) { verdict == @is_true(knowledge.events) }
+  claim if knowledge.has_settled(@filter(), true) or knowledge.has_settled(@filter(), false) {
+    result is not none
+  }
 
   filter = @filter()
   if knowledge.confirms(filter) { true } else if knowledge.rules_out(filter) { false } else { none }

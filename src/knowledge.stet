@@ -46,10 +46,38 @@ pub spec fn is_answer(events: [Event], question: Question, count: Int) -> Bool {
     and (if count == 0 and question.conditions.is_empty() { not happened(events, question.filter) })
 }
 
+// Whether this bound alone shows that such an event happened, or that none did.
+spec fn settles(bound: Bound, filter: Filter, did_happen: Bool) -> Bool {
+  match bound {
+    :floor(floor) => did_happen and floor.filter.is_within(filter)
+    :ceiling(ceiling) => not did_happen and ceiling.count == 0 and filter.is_within(ceiling.filter)
+  }
+}
+
+spec fn is_settled(bounds: [Bound], filter: Filter, did_happen: Bool) -> Bool {
+  any bound in bounds { settles(bound, filter, did_happen) }
+}
+
+pub spec fn Knowledge.has_settled(self, filter: Filter, did_happen: Bool) -> Bool {
+  is_settled(@bounds, filter, did_happen)
+}
+
+spec fn keeps_settled(before: [Bound], after: [Bound]) -> Bool {
+  every filter: Filter {
+    every did_happen: Bool {
+      if is_settled(before, filter, did_happen) { is_settled(after, filter, did_happen) }
+    }
+  }
+}
+
 // Returns descriptions of the events that have just become known, or better known.
 pub fn Knowledge.learn(edit self, question: Question, count: Size) -> ignorable List<Filter> {
   proved require is_answer(@events, question, count)
   claim @events == old @events
+
+  // Asking a thing outright settles it, and no later answer unsettles it.
+  claim if count > 0 or question.conditions.is_empty() { @has_settled(question.filter, count > 0) }
+  claim keeps_settled(old @bounds, @bounds)
 
   // A count of people or households says only whether there was any such event.
   filter = question.filter
@@ -71,11 +99,13 @@ pub fn Knowledge.learn(edit self, question: Question, count: Size) -> ignorable 
 fn Knowledge.add(edit self, take pending: List<Bound>) -> List<Filter> {
   proved require every bound in pending { holds(bound, @events) }
   claim @events == old @events
+  claim keeps_settled(old @bounds + old pending, @bounds)
 
   var sightings = List<Filter>()
   while pending.pop() is some(fresh) {
     invariant every bound in pending { holds(bound, @events) }
     invariant every bound in @bounds { holds(bound, @events) }
+    invariant keeps_settled(old @bounds + old pending, @bounds + pending)
 
     if @bounds.any(known => implies(known, fresh)) { continue }
     @bounds.retain(known => not implies(fresh, known))
@@ -87,8 +117,14 @@ fn Knowledge.add(edit self, take pending: List<Bound>) -> List<Filter> {
   sightings
 }
 
-// This only saves work, so the claims don't depend on it.
+// This only saves work, so the truth of what's known doesn't depend on it.
 fn implies(strong: Bound, weak: Bound) -> Bool {
+  claim every filter: Filter {
+    every did_happen: Bool {
+      if result and settles(weak, filter, did_happen) { settles(strong, filter, did_happen) }
+    }
+  }
+
   match (strong, weak) {
     (:floor(a), :floor(b)) => a.count >= b.count and a.filter.is_within(b.filter)
     (:ceiling(a), :ceiling(b)) => a.count <= b.count and b.filter.is_within(a.filter)
@@ -200,6 +236,7 @@ proof fn tally_of_separate_parts(events: [Event], whole: Filter, a: Filter, b: F
 // Whether it's established that such an event happened.
 pub fn Knowledge.confirms(self, filter: Filter) -> Bool {
   claim if result { happened(@events, filter) }
+  claim if @has_settled(filter, true) { result }
 
   @bounds.any(bound => bound is :floor(floor) and floor.filter.is_within(filter))
 }
@@ -207,9 +244,11 @@ pub fn Knowledge.confirms(self, filter: Filter) -> Bool {
 // Whether it's established that no such event happened.
 pub fn Knowledge.rules_out(self, filter: Filter) -> Bool {
   claim if result { not happened(@events, filter) }
+  claim if @has_settled(filter, false) { result }
 
   var rest = copy filter
-  for bound in @bounds {
+  for at, bound in @bounds {
+    invariant rest.is_within(filter) and not is_settled(@bounds[..at], filter, false)
     invariant every event in @events {
       if filter.matches(event) { rest.matches(event) }
     }

@@ -52,6 +52,12 @@ pub fn Story.advance(edit self, knowledge: Knowledge, book: Notebook) -> List<Pi
 fn settle(chapter: Chapter, options: Options, knowledge: Knowledge) -> Piece? {
   claim if result is some(piece) { piece.is_right(knowledge.events) }
 
+  // He holds nothing back once it's established.
+  claim if result is none {
+    (every fact in options.answers { fact.verdict(knowledge) != true })
+      and (every fact in options.denials { fact.verdict(knowledge) != false })
+  }
+
   for fact in options.answers {
     if fact.verdict(knowledge) == true { return Piece { chapter, fact, is_true: true } }
   }
