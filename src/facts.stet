@@ -18,7 +18,7 @@ pub data Fact {
 
 pub fn Fact.in_year(self, year: Year) -> Fact { Fact { ..self, earliest: year, latest: year } }
 
-spec fn Fact.describes(self, event: Event) -> Bool {
+fn Fact.describes(self, event: Event) -> Bool {
   event.cause.kind == @kind
     and (@cause is none or @cause == event.cause)
     and @earliest <= event.year <= @latest
@@ -33,6 +33,15 @@ pub spec fn Fact.is_true(self, events: [Event]) -> Bool {
   any event in events {
     @describes(event) or (@kind.is_mutual and @describes(event.mirrored()))
   }
+}
+
+pub fn Fact.is_found_in(self, events: [Event]) -> Bool {
+  claim result == @is_true(events)
+
+  events.any(event => {
+    event.cause.kind == @kind
+      and (@describes(event) or (@kind.is_mutual and @describes(event.mirrored())))
+  })
 }
 
 fn Fact.allows(self, each: Trait) -> Bool {

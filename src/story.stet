@@ -32,6 +32,8 @@ pub type Story { pub readonly pieces: List<Piece> }
 
 pub fn Story.new() -> Story { Story { pieces: [] } }
 
+pub fn Story.followed_by(self, piece: Piece) -> Story { Story { pieces: @pieces + [piece] } }
+
 // Settles every chapter that it can, and returns the new pieces.
 pub fn Story.advance(edit self, knowledge: Knowledge, book: Notebook) -> List<Piece> {
   claim @pieces == old @pieces + result

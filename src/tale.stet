@@ -3,6 +3,7 @@
 import random
 import ./history { Cause, Event, Household, Party, Stone, Tie, flood_year, has_had, has_no_repeats }
 import ./notebook { Name, Notebook }
+import ./rehearsal { can_be_solved }
 import ./village { Village, is_alive, is_before_the_dam, is_ordinary }
 
 const last_ordinary_year = 1950
@@ -30,12 +31,20 @@ pub type Past { pub readonly events: List<Event>, pub notebook: Notebook }
 
 // The same seed always gives the same past.
 pub fn invent(seed: Int) -> Past {
+  // This is checked of each past, and not proved of the way that it's made.
+  claim can_be_solved(result.events, result.notebook)
+
   plot = Plot.all[random.new(seed).below(Plot.all.size)]
 
-  // Now and then a household dies out, or nobody suits the plot. Then we start over.
+  // Now and then a household dies out, or nobody suits the plot. Then we start over, as we would
+  // if the story had no end.
   var attempt = 0
   loop {
-    if try_to_invent(random.stream(seed, attempt), plot) is some(past) { return past }
+    if try_to_invent(random.stream(seed, attempt), plot) is some(past)
+        and can_be_solved(past.events, past.notebook) {
+      return past
+    }
+
     attempt += 1
   }
 }

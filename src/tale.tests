@@ -3,6 +3,15 @@ test "a seed always gives the same past, and another seed gives another" {
   expect invent(7).events != invent(8).events
 }
 
+// A tale that's spoiled would otherwise go unnoticed, since `invent` just starts over.
+test "no tale has to be thrown away because it can't be solved" {
+  set_time_limit(120s)
+  plot = each(Plot.all)
+  pasts = List.filled_by(50, seed => seed).filter_map(seed => try_to_invent(random.new(seed), plot))
+  expect pasts.size >= 25
+  expect pasts.count(past => not can_be_solved(past.events, past.notebook)) == 0
+}
+
 test "one household stays, for someone on the stones, and everyone else is gone" {
   events = invent(each(0..20)).events
   stays = events.filter(e => e.cause.kind is :stay)
