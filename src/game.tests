@@ -1,5 +1,5 @@
 import random
-import ./history { Cause, Party }
+import ./history { Cause, Event, Party }
 import ./samples
 import ./people { Kin, Noun }
 import ./phrases
@@ -200,6 +200,14 @@ fn befell(past: Past, cause: Cause, party: Party) -> Bool {
   past.events.any(e => e.cause == cause and e.other.person == party.person)
 }
 
+fn stay_and_promise(past: Past) -> (Event, Event) {
+  stay = past.events.first_where(e => e.cause.kind is :stay) else panic("nobody stayed")
+  promise = past.events.first_where(
+    e => e.cause.kind is :promise and e.other.person == stay.other.person
+  ) else panic("nobody promised")
+  (stay, promise)
+}
+
 // The proofs stop at the facts. This reads the words, and checks them against the events.
 test "the story that's told is the one that happened" {
   set_time_limit(120s)
@@ -208,10 +216,7 @@ test "the story that's told is the one that happened" {
   _ = game.opening()
   story = follow_the_hints(edit game)
 
-  stay = past.events.first_where(e => e.cause.kind is :stay) else panic("nobody stayed")
-  promise = past.events.first_where(
-    e => e.cause.kind is :promise and e.other.person == stay.other.person
-  ) else panic("nobody promised")
+  (stay, promise) = stay_and_promise(past)
   (lost, keeper) = (given(past, promise.other), given(past, promise.who))
   family = past.notebook.family(stay.who.household else panic("they have no household"))
   expect story.contains("There were {family} who stayed") and story.contains("for {lost}'s sake")
@@ -223,4 +228,67 @@ test "the story that's told is the one that happened" {
   expect story.contains("grave was moved")
     == (stay.cause is :for_grave and befell(past, :reburied, promise.other))
   expect story.contains("A life for a life") == befell(past, :from_reservoir, promise.who)
+}
+
+// These bear on the tale, but mostly say less or more than a chapter needs.
+const detours = """
+  people stayed for LOST or ANYONE
+  people stayed for ANYONE
+  women stayed for LOST because of a promise
+  FAMILY or FAMILY stayed
+  times did LOST leave before YEAR
+  people named LOST left after YEAR
+  times did LOST or ANYONE go to Canada
+  times did LOST die in YEAR or YEAR
+  people named LOST died in an accident
+  deaths before YEAR
+  promises were made to LOST
+  times did KEEPER promise a man
+  times did KEEPER promise LOST in YEAR
+  times did KEEPER or ANYONE promise LOST to ring the bell or tend a grave
+  parents of LOST were named KEEPER
+  sisters of LOST were named KEEPER
+  spouses of LOST were named KEEPER or ANYONE
+  relatives did KEEPER have
+  times did LOST quarrel with KEEPER
+  times did LOST quarrel with KEEPER over land, love or money in YEAR
+  people did KEEPER quarrel with after YEAR
+  times was KEEPER rescued
+  times did FAMILY rescue KEEPER from the rising water
+  people came back in 1956
+  people named LOST died and were reburied
+  """
+
+// Fills in the words in capitals. The years are close to that of the promise.
+fn detour(past: Past, promise: Event, edit rng: random.Rng) -> Text {
+  forms = detours.lines()
+  words = forms[rng.below(forms.size)].words().map(word => match word {
+    "LOST" => given(past, promise.other)
+    "KEEPER" => given(past, promise.who)
+    "ANYONE" => "{past.notebook.names[rng.below(8)].given}"
+    "FAMILY" => past.notebook.family(rng.below(5))
+    "YEAR" => "{promise.year + rng.between(-2, 2)}"
+    else => "{word}"
+  })
+
+  "how many {words.join(" ")}"
+}
+
+test "the story can be told to its end, whatever was asked along the way" {
+  set_time_limit(120s)
+  village = each(40..64)
+  var game = Game(tale.invent(village)), rng = random.new(village)
+  (_, promise) = stay_and_promise(game.past)
+  _ = game.opening()
+  for _ in 0..40 {
+    expect reply(edit game, detour(game.past, promise, edit rng)).contains("The count is")
+    if game.respond("hint") is some([_, question]) and rng.below(3) == 0 {
+      _ = reply(edit game, question)
+    }
+  }
+
+  _ = follow_the_hints(edit game)
+  story = reply(edit game, "story")
+  expect story.contains("~ Why they stayed ~") and story.ends_with(scenery.the_end)
+  expect story.contains("in {promise.year}. That's {1956 - promise.year} years before")
 }

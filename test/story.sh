@@ -1,7 +1,8 @@
 #!/bin/sh
 # Plays to the end by asking what the boatman suggests. Each line is sent only after the reply to
-# the last, so this also checks that no reply is held back.
+# the last, so this also checks that no reply is held back. Any arguments are the villages to play.
 set -eu
+[ $# -gt 0 ] || set -- 1 2 3
 
 folder=$(mktemp -d)
 trap 'rm -r "$folder"' EXIT
@@ -18,9 +19,10 @@ follow_the_hints() {
   done
 }
 
-for village in 1 2 3; do
+for village in "$@"; do
   timeout 60 "$PROGRAM" --village $village < "$folder/questions" \
     | follow_the_hints 3> "$folder/questions" > "$folder/transcript"
-  grep -q '~ Why they stayed ~' "$folder/transcript"
-  grep -q 'rows you ashore' "$folder/transcript"
+  for wanted in '~ Why they stayed ~' 'rows you ashore'; do
+    grep -q "$wanted" "$folder/transcript" || { echo "village $village lacks: $wanted"; exit 1; }
+  done
 done
