@@ -204,6 +204,38 @@ pub fn count(events: [Event], question: Question) -> Size {
   asked_for(events, question).size
 }
 
+// Those who also did a thing, and those who never did, add up to them all.
+pub proof fn did_and_never_did_add_up(
+  events: [Event],
+  all: Question,
+  did: Question,
+  did_not: Question,
+  deed: Filter,
+) {
+  require all.unit is not :occasions
+  require is_narrowed(all, did, Condition { filter: deed })
+  require is_narrowed(all, did_not, Condition { filter: deed, is_negated: true })
+  claim count(events, did) + count(events, did_not) == count(events, all)
+
+  (one, two, both) = (asked_for(events, did), asked_for(events, did_not), asked_for(events, all))
+  prove every member: Member {
+    one.has(member) == (both.has(member) and appears(member, events, deed, all.unit))
+  }
+
+  prove every member: Member {
+    two.has(member) == (both.has(member) and not appears(member, events, deed, all.unit))
+  }
+
+  pigeonhole(one.keys() + two.keys(), member => member, both.keys())
+  pigeonhole(both.keys(), member => member, one.keys() + two.keys())
+}
+
+spec fn is_narrowed(wide: Question, narrow: Question, condition: Condition) -> Bool {
+  narrow.unit == wide.unit
+    and identical(narrow.filter, wide.filter)
+    and identical(narrow.conditions, wide.conditions + [condition])
+}
+
 // Counting those who died is counting deaths, which the boatman can add and subtract.
 pub fn Question.by_occasions_if_same(take self) -> Question {
   // This never changes the count, in any past that can be invented.

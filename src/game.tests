@@ -3,6 +3,7 @@ import ./history { Cause, Event, Party }
 import ./samples
 import ./people { Kin, Noun }
 import ./phrases
+import ./sentences
 
 fn reply(edit game: Game, line: Str) -> Text { (game.respond(line) else panic("gone")).join("\n") }
 
@@ -130,6 +131,7 @@ const jumble = """
 test "any jumble of known words gets a count or a clank" {
   set_time_limit(120s)
   var game = Game(tale.invent(2)), rng = random.new(1), understood = 0
+  var counts = Map<Text, Size>()
   book = game.past.notebook
   names: List<Text> = [book.names[0].given, book.names[4].given, book.family(0), book.family(1)]
   pieces = jumble.replace("\n", "|").split('|').map(piece => "{piece}") + names + names
@@ -142,8 +144,13 @@ test "any jumble of known words gets a count or a clank" {
       match ring(game.past, longer) {
         :clank(:unfinished) => line = longer
         :clank(_) => {}
-        :tolls(_, count) => {
+        :tolls(question, count) => {
           expect reply(edit game, longer).contains("The count is {count}.")
+
+          // If he had the same words for two questions with different counts, he'd have left
+          // something out.
+          wording = sentences.statement(question, 77, book)
+          expect (wording, count) == (wording, counts.get_or_insert(wording, count))
           understood += 1
           line = longer
         }
