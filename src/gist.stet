@@ -18,9 +18,8 @@ pub fn runs(years: [Year]) -> List<Run> {
   claim every year: Year { is_in_a_run(year, result) == years.has(year) }
 
   var found = List<Run>()
-  for at, year in years {
+  for year in years {
     invariant every run in found { run.0 <= run.1 }
-    invariant every each: Year { is_in_a_run(each, found) == years[..at].has(each) }
 
     if edit found.last() is some(run) and run.1 == year - 1 {
       run.1 = year
@@ -68,10 +67,6 @@ fn has_no_gap_in_ages(filter: Filter) -> Bool {
 
   (youngest, oldest) = age_range(filter)
   for age in youngest..oldest + 1 {
-    invariant every done: Age {
-      if youngest <= done < age { filter.allowed.has(:age(:who, done)) }
-    }
-
     if not filter.allowed.has(:age(:who, age)) { return false }
   }
 
@@ -81,13 +76,6 @@ fn has_no_gap_in_ages(filter: Filter) -> Bool {
 proof fn who_is_said_exactly(filter: Filter, party: Party) {
   require can_say_who(filter)
   claim filter.allows_party(:who, party) == is_said_of(party, filter)
-
-  if is_said_of(party, filter) {
-    prove filter.allowed.has(:name(:who, party.name))
-    prove filter.allowed.has(:household(:who, party.household))
-    prove filter.allowed.has(:sex(:who, party.sex))
-    prove filter.allowed.has(:age(:who, party.age))
-  }
 }
 
 fn has_family_word(ties: [Tie]) -> Bool { Kin.all.any(kin => kin.ties() == ties) }

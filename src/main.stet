@@ -24,7 +24,6 @@ fn print(paragraphs: [Text]) {
 
   for at, paragraph in paragraphs {
     invariant if at == 0 { Console.print.calls.is_empty() }
-    invariant if at > 0 and paragraphs[0].size <= page_width { is_first_line(paragraphs[0]) }
 
     if paragraph.size <= page_width or paragraph.starts_with(" ") {
       Console.print(paragraph)

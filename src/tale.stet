@@ -52,21 +52,11 @@ pub fn invent(seed: Int) -> Past {
 fn try_to_invent(take rng: random.Rng, plot: Plot) -> Past? {
   var village = Village.new(rng)
   fateful_year = village.rng.between(1920, 1947)
-  while village.year < fateful_year {
-    invariant is_before_the_dam(village.events)
-
-    village.live_a_year()
-  }
-
+  while village.year < fateful_year { village.live_a_year() }
   candidates = possible_casts(village, plot)
   cast = try village.rng.choice(candidates)
   play_out(edit village, plot, cast)
-  while village.year < last_ordinary_year {
-    invariant is_before_the_dam(village.events) and is_played_out(village, plot, cast)
-
-    village.live_a_year()
-  }
-
+  while village.year < last_ordinary_year { village.live_a_year() }
   for household in 0..history.household_count {
     if village.members(household).size < 3 { return none }
   }
@@ -151,8 +141,8 @@ fn play_out(edit village: Village, plot: Plot, cast: Cast) {
   }
 }
 
-// Whether the event is no stay, nor a reburial that's still to come when this person's turn comes
-// in this year.
+// Whether the event can have happened before the person whose id is `turn` is dealt with this year.
+// Nobody has stayed yet, and a grave is moved only in its household's year.
 spec fn is_due(
   event: Event,
   village: Village,
@@ -196,8 +186,6 @@ fn empty_the_valley(edit village: Village, plot: ProofOnly<Plot>, cast: Cast) {
 
     village.live_a_quiet_year()
     for id in 0..village.people.size {
-      invariant is_played_out(village, plot, cast)
-        and village.people[cast.keeper].household == staying
       invariant every event in village.events { is_due(event, village, staying, moving_years, id) }
 
       household = village.people[id].household else continue
@@ -218,7 +206,6 @@ fn let_the_water_in(edit village: Village, plot: Plot, cast: Cast) {
   stayers = village.residents()
   for at, id in stayers {
     invariant every next in at..stayers.size { not has_had(village.events, :stay, stayers[next]) }
-    invariant plot is :bell or not has_had(village.events, :reburial, lost)
 
     village.record(plot.purpose, id, lost)
   }

@@ -29,7 +29,7 @@ pub type Village {
 }
   claim has_no_repeats(@events)
 
-  // So a newborn has no past, and the living haven't died.
+  // A newcomer has no events yet, and the living have no death.
   claim every event in @events { is_accounted_for(event, @people) }
 
 spec fn is_accounted_for(event: Event, people: [Person]) -> Bool {
@@ -83,8 +83,6 @@ pub fn Village.new(take rng: random.Rng) -> Village {
     invariant is_before_the_dam(village.events)
 
     for _ in 0..2 {
-      invariant is_before_the_dam(village.events)
-
       husband = village.arrive(:male, household)
       village.marry(husband, village.arrive(:female, none))
     }
@@ -272,11 +270,7 @@ pub fn Village.turn_year(edit self) {
   claim @year == old @year + 1
 
   @year += 1
-  for id in @residents() {
-    invariant is_ordinary(old self, self)
-
-    @record(:lived, id, id)
-  }
+  for id in @residents() { @record(:lived, id, id) }
 }
 
 pub fn Village.live_a_year(edit self) {
@@ -299,10 +293,8 @@ pub fn Village.live_a_quiet_year(edit self) {
 
   @turn_year()
   @quarrel()
-  ids = @at_risk()
-  for at, id in ids {
+  for id in @at_risk() {
     invariant is_ordinary(old self, self)
-    invariant every next in at..ids.size { is_in_play(@people, ids[next]) }
 
     if @age(id) >= longest_life { @die(id, :of_age) }
   }
@@ -312,8 +304,6 @@ fn Village.hold_weddings(edit self) {
   claim is_ordinary(old self, self)
 
   for groom in @at_risk() {
-    invariant is_ordinary(old self, self)
-
     if @people[groom].sex is :female or not @is_single(groom, 50) or not @happens(250) { continue }
     brides = @at_risk().filter(id => {
       @people[id].sex is :female
@@ -331,11 +321,7 @@ fn Village.hold_weddings(edit self) {
 fn Village.bear_children(edit self) {
   claim is_ordinary(old self, self)
 
-  mothers = @at_risk()
-  for at, mother in mothers {
-    invariant is_ordinary(old self, self)
-    invariant every next in at..mothers.size { is_in_play(@people, mothers[next]) }
-
+  for mother in @at_risk() {
     father = @people[mother].spouse else continue
     if @people[mother].sex is :male or @age(mother) > 42 { continue }
     if @people[father].whereabouts is not :here { continue }
@@ -364,8 +350,6 @@ fn Village.quarrel(edit self) {
   claim is_ordinary(old self, self)
 
   for _ in 0..@rng.below(if @year >= dam_proposed { 7 } else { 4 }) {
-    invariant is_ordinary(old self, self)
-
     (first, second) = @pick_pair() else continue
     is_about_dam = @year >= dam_proposed and @happens(400)
     cause = if is_about_dam { Cause.over_dam } else { @pick(@grievances()) }
@@ -393,8 +377,6 @@ fn Village.fight_wars(edit self) {
 
   is_wartime = wars.any(((first, last)) => first <= @year <= last)
   for id in 0..@people.size {
-    invariant is_ordinary(old self, self)
-
     if @people[id].whereabouts is not :at_war { continue }
     if not is_wartime { @come_back(id) } else if @happens(110) { @die(id, :in_war) }
   }
@@ -402,7 +384,6 @@ fn Village.fight_wars(edit self) {
   if not is_wartime { return }
   ids = @at_risk()
   for at, id in ids {
-    invariant is_ordinary(old self, self)
     invariant every next in at..ids.size { is_in_play(@people, ids[next]) }
 
     if @people[id].sex is :male and 18 <= @age(id) <= 36 and @happens(200) { @depart(id, :to_war) }
@@ -412,11 +393,7 @@ fn Village.fight_wars(edit self) {
 fn Village.emigrate(edit self) {
   claim is_ordinary(old self, self)
 
-  ids = @at_risk()
-  for at, id in ids {
-    invariant is_ordinary(old self, self)
-    invariant every next in at..ids.size { is_in_play(@people, ids[next]) }
-
+  for id in @at_risk() {
     is_crowded = @members(@people[id].household).size > 14
     if @is_single(id, 32) and @happens(if is_crowded { 70 } else { 10 }) {
       @depart(id, @pick(@destinations(id)))
@@ -430,7 +407,6 @@ fn Village.bury_the_dead(edit self) {
   is_fever_year = @year == 1918 or @happens(45)
   ids = @at_risk()
   for at, id in ids {
-    invariant is_ordinary(old self, self)
     invariant every next in at..ids.size { is_in_play(@people, ids[next]) }
 
     age = @age(id)
