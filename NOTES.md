@@ -1,6 +1,13 @@
 # Notes
 
 ## Open questions about the spec
+- Should the boatman say whose, when a family word stands opposite a name? In village 1, "brothers
+  did Tom quarrel with" gets "No brothers quarrelled with Tom Calvert", meaning his own, although
+  "Four brothers of somebody" did. It comes close to breaking rule 7, but we keep it, since "did Tom
+  quarrel with a brother" was to stay unchanged.
+- Should he give an age in figures after a birth? "25 children who were born before 1900 died" means
+  that they died under 16, but those words, asked as a question, count deaths at any age. We keep
+  "children" and "adults" there, except in a zero.
 - Should the boatman keep his word order even for "people lived here in 1900 and left under 16"? It
   would make him say "No children who lived in the village in 1900 left", which breaks rules 4 and
   7. So he says a later deed's own age or household after it: "... left, under 16".
@@ -38,7 +45,8 @@
   young.
 - A wife joins her husband's household. Her wedding is counted under the one that she came from.
 - A stone lists a person under the last household that they lived in. Nobody else has a name.
-- The bell doesn't know of the deaths of those who left, unless they died in a war.
+- The bell doesn't know of the deaths of those who left, unless they died in a war. The boatman adds
+  "that the bell knows of" to a zero only where dying is the last thing that they did.
 - "Close relatives" are parents, children, siblings, spouses, grandparents and grandchildren.
 - "How many people" counts each person once, and "how many times" counts each occasion. A quarrel
   or a wedding is one occasion, whichever side it's asked from.

@@ -55,23 +55,48 @@ brother" means his own.
 
 ## What's proved
 
-- The count is exact for the question as the bell read it. No event, person, household or year that
-  fits it is missed or counted twice.
+The proofs start from the question as the bell read it. They don't rule out a crash or a hang.
+
+- The first line of the reply to a question ends "The count is N.", where N is the count of what was
+  read from that very line, in the village that the visit began with. If the bell couldn't read the
+  line, it's the clank, which has no count.
+- That count is exact. No event, person, household or year that fits is missed or counted twice.
+  Those who also did a thing and those who never did add up to them all.
 - No question or command changes the history.
-- The bell gives a count if it could read the question, and otherwise never does.
-- Each fact behind a piece of the story, or behind one of the boatman's deductions, is true of every
-  history that would have given the same answers. His code is never given the history.
+- In every village, nobody is born, arrives, dies, is reburied or stays twice. So where the bell
+  counts such people by their events, the number is the same.
+- The boatman hears just the question and the count that were tolled, and nothing after a clank. He
+  begins with his sentence for those two, unless the count is 1 and a piece of the story is about
+  just the same events.
+- The lists that he words a deed from (causes, years, names, households, sex, a range of ages and
+  kinds of relative) describe just the events that the bell looked for. This rests on the first
+  check below, and turning the lists into English is only tested.
+- Each fact behind a piece of the story, or behind one of his deductions, is true of every history
+  that would have given the same answers. He's never given the history.
+- Once the bell has counted just the events that a fact is about, he knows whether it's so, and no
+  later answer makes him unsure.
+
+## What's checked as the program runs
+
+- Each question is checked to hold nothing that those lists would lose, such as ages with a gap.
+  The bell would clank at one that did.
+- Each village is checked before the visit: just one household stayed, and each chapter up to the
+  ending has a true answer that can be asked for with the names on the stones. One that failed would
+  be invented again. It's proved that neither check is skipped.
+- Ages and years are checked to be in range.
 
 ## What's only tested
 
-- Reading English: that a question is read as it was meant, and that no word is passed over. The
-  boatman restates each answer from what the bell read, so you can see what was counted. That includes
-  the three rules above. The first two are compared with a slow model, and so is the rule that "and
-  left" and "and never left" add up.
-- All of the wording: that the printed count, and the boatman's sentences, say what the facts do.
-  Only reading them checks that his asides tell nothing about the village.
-- That an invented history makes sense, and has one family that stayed. This includes that nobody
-  is born, dies or stays twice, which the bell relies on when it counts such people by their events.
-- That the story can be told to its end. The tests follow the hints through 40 villages.
-
-That ages and years are in range is checked as the program runs.
+- Reading English: that a question is understood, that it's read as it was meant, and that no word
+  is passed over. That includes the three rules above, and that "and left" and "and never left" are
+  read so that they add up. A slow model checks the first two rules, every cause, the other side of
+  a deed, and counts of people, times, households and years. Other turns of phrase have examples.
+- That the boatman's sentence says just what was counted. Sentences for each kind of count, with 0,
+  1, 2 and 77, are turned back into questions, which have to be the ones that were asked. That uses
+  the bell's own reader, and leaves out the two wordings that NOTES.md asks about first.
+- That each line gets a reply, that the rest of a reply is printed, and that the story's words say
+  what its facts do. Only reading them checks that his asides tell nothing about the village.
+- That an invented history makes sense in other ways, such as who is whose relative.
+- That the hints lead to the end. Each shape of hint is read back as its fact, and every name is
+  tried. The tests follow the hints through 40 villages, and 24 more after other questions.
+  `slow/villages.sh`, which is run by hand, opens all 100,000 random villages and finishes 2,000.
