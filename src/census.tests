@@ -210,3 +210,8 @@ test "a cause and an other side stay with their own deed, among several" {
   // Agreeing on zeros alone would show little.
   expect tolled >= 100
 }
+
+test "two ages at two births don't end the visit" {
+  expect tale.invent(1).says("people over 60 born before 1900 were born under 5")
+    == "No people over 60 who were born before 1900 were born, under 5."
+}
