@@ -286,3 +286,22 @@ test "a sentence about relatives says just what was counted" {
   kin = each(people.Kin.all)
   for form in family_questions.lines() { check_reads_back(form.replace("KIN", kin.many)) }
 }
+
+test "whatever ages and households its deeds have, a question is refused or stated" {
+  set_time_limit(120s)
+  (first, second) = (each("were born", "married"), each("were born", "lived here", "died"))
+  qualifiers: List<Text> = ["", "over 60", "under 30", "in the Garth household"]
+  var understood = 0
+  for before in qualifiers {
+    for between in qualifiers {
+      for after in qualifiers {
+        line = "people {before} {first} {between} and {second} {after}"
+        _ = questions.parse("how many {line}", book) catch :contradiction { continue }
+        check_reads_back(line)
+        understood += 1
+      }
+    }
+  }
+
+  expect understood >= 40
+}
