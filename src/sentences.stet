@@ -174,7 +174,7 @@ fn descriptions(last: Filter, conditions: [Condition]) -> (Filter, Filter) {
   earlier = earlier_deeds(conditions)
   if earlier.is_empty() { return (last, Filter.everything()) }
   var before = people.lifelong(last), after = last.widened(:name(:who))
-  if earlier.all(kind => kind is :birth) {
+  if earlier.all(kind => kind is :birth) and kind_of(last) is not :birth {
     before = people.aged(before, last.ages())
     after = after.widened(:age(:who))
   }
