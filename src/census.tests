@@ -215,3 +215,9 @@ test "two ages at two births don't end the visit" {
   expect tale.invent(1).says("people over 60 born before 1900 were born under 5")
     == "No people over 60 who were born before 1900 were born, under 5."
 }
+
+test "a comma that narrows a question doesn't widen it" {
+  past = tale.invent(1)
+  expect past.ask("people died after 1900, before 1910") == 13
+  expect past.ask("people stayed because of a promise, to keep a lamp lit") == 0
+}
