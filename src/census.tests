@@ -5,7 +5,7 @@ import ./questions
 import ./samples { one_of_each_plot, sample_past }
 import ./sentences
 import ./tale { Past }
-import ./vocabulary { any_deed, any_time, parties, pick, verbs }
+import ./vocabulary { any_deed, any_time, parties, periods, pick, verbs }
 
 fn Past.ask(self, line: Str) -> Size {
   bell.count(@events, questions.parse("How many {line}?", @notebook))
@@ -220,4 +220,29 @@ test "a comma that narrows a question doesn't widen it" {
   past = tale.invent(1)
   expect past.ask("people died after 1900, before 1910") == 13
   expect past.ask("people stayed because of a promise, to keep a lamp lit") == 0
+}
+
+test "of two periods with a comma between, the second narrows the first if they overlap" {
+  past = sample_past(3)
+  model = Model(past.events)
+  (one, two) = (each(periods), each(periods))
+  both = (max(one.years.0, two.years.0), min(one.years.1, two.years.1))
+  spans: List<(Int, Int)> = if both.0 <= both.1 { [both] } else { [one.years, two.years] }
+  expect past.ask("deaths {one.words}, {two.words}")
+    == spans.sum(years => model.times(anyone, Deed { words: "died", kind: :death, years }))
+}
+
+test "of two causes with a comma between, the second narrows the first if they overlap" {
+  verb = each(verbs)
+  reasons = verb.reasons()
+    .filter(reason => not reason.causes.is_empty() and not reason.words.contains(" or "))
+  for one in reasons {
+    for two in reasons {
+      line = "how many people {verb.past} {one.words}, {two.words}"
+      both = one.causes.filter(cause => two.causes.has(cause))
+      wanted = if both.is_empty() { one.causes + two.causes } else { both }
+      expect (line, Set.of(questions.parse(line, samples.book).filter.causes()))
+        == (line, Set.of(wanted))
+    }
+  }
 }

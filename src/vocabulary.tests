@@ -82,7 +82,7 @@ pub data Period { words: Text, years: (Int, Int) }
 
 pub const any_time = Period { words: "", years: (1850, 1956) }
 
-const periods: List<Period> = [
+pub const periods: List<Period> = [
   Period { words: "before 1900", years: (1850, 1899) },
   Period { words: "after 1918", years: (1919, 1956) },
   Period { words: "between 1880 and 1953", years: (1880, 1953) },
