@@ -5,21 +5,27 @@ import ./words { Puzzle, Words }
 // Both ends are included. They may lie outside the bell's memory.
 data Span { first: Int, last: Int }
 
+// Returns those that the bell remembers, or if there are none, the nearest to them.
+fn Span.years(self) -> List<Int> {
+  (first, last) = (first_year.clamp(@first, @last), flood_year.clamp(@first, @last))
+  List.filled_by(last - first + 1, offset => first + offset)
+}
+
 const the_flood = "when water came|when water rose|when village drowned|in last year|at end"
 
 // Returns none if no such phrase comes next.
 pub fn read_years(edit words: Words) -> List<Year>? {
   var is_first = true
-  spans = words.accept_list((edit item) => {
-    span = read_span(edit item, is_first) else return List<Span>()
+  named = words.accept_list((edit item) => {
+    span = read_span(edit item, is_first) else return List<Int>()
     is_first = false
-    [span]
+    span.years()
   })
 
-  if spans.is_empty() { return none }
+  if named.is_empty() { return none }
   var years = List<Year>()
   for year in first_year..=flood_year {
-    if spans.any(span => span.first <= year <= span.last) { years.push(year) }
+    if named.has(year) { years.push(year) }
   }
 
   if years.is_empty() { fail Puzzle.beyond_memory }

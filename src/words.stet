@@ -101,15 +101,18 @@ pub fn Words.attempt<T>(edit self, reader: fn(edit Words) -> T?) -> T? {
 }
 
 // Reads "x", "x or y" or "x, y or z", and joins what `reader` finds for each. It finds nothing
-// where there's no item.
-pub fn Words.accept_list<T>(edit self, reader: fn(edit Words) -> List<T>) -> List<T> {
-  var found = List<T>(), end = @at
+// where there's no item. In "after 1900, before 1910" the two overlap and no "or" joins them, so
+// the second is no alternative, and is left to be read as a detail of its own.
+pub fn Words.accept_list<T: Equal>(edit self, reader: fn(edit Words) -> List<T>) -> List<T> {
+  var found = List<T>(), end = @at, is_after_or = false
   loop {
     items = reader(edit self)
     if items.is_empty() { break }
+    if not is_after_or and not @is_next("or|, or") and items.any(item => found.has(item)) { break }
     found.append(items)
     end = @at
-    if not @accept("or|,|, or") { break }
+    is_after_or = @accept("or|, or")
+    if not is_after_or and not @accept(",") { break }
   }
 
   @go_back(end)
