@@ -322,3 +322,8 @@ expect how_many("years old was Ann") fails :needs_sums
 expect how_many("deaths in 1700") fails :beyond_memory
 expect how_many("deaths before 1900 and after 1910") fails :contradiction
 expect parse(each("why did they stay?", "how much", "many how"), book) fails :not_how_many
+
+test "a short number isn't taken for a year" {
+  expect how_many("people married after 30") fails :lost_at("30")
+  expect how_many("people died in the 1920s or 30s") fails :lost_at("30s")
+}
