@@ -51,6 +51,7 @@
 - "How many people" counts each person once, and "how many times" counts each occasion. A quarrel
   or a wedding is one occasion, whichever side it's asked from.
 - "Between" includes both of its years. "Before", "after", "over" and "under" leave theirs out.
+- A year or a decade is written in full. The bell refuses "after 30" and "the 1920s or 30s".
 - With only a comma between two periods or two causes, the second narrows the first if they overlap
   ("after 1900, before 1910"). If they don't, the comma means "or".
 - The years that someone lived are the calendar years in which they were in the village.

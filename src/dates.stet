@@ -68,11 +68,12 @@ fn read_range(edit words: Words, joiner: Str) -> Span? {
   range(start, try read_period(edit words))
 }
 
-// Reads a year or a decade. "The 1900s" are ten years, and "the 1800s" a hundred.
+// Reads a year or a decade. "The 1900s" are ten years, and "the 1800s" a hundred. It has to be
+// written in full, since "after 30" may be an age.
 fn read_period(edit words: Words) -> Span? {
   words.accept("year")
-  if words.accept_number() is some(year) { return Span { first: year, last: year } }
-  first = try words.accept_number("s")
+  if words.accept_number(fewest_digits: 4) is some(year) { return Span { first: year, last: year } }
+  first = try words.accept_number("s", fewest_digits: 4)
   if first % 10 != 0 { return none }
   Span { first, last: first + if first == 1800 { 99 } else { 9 } }
 }

@@ -14,8 +14,8 @@ expect years_of("in 1900, 1905 or 1910") == (1900, 1910, 3)
 expect years_of("in 1900 or after 1954") == (1900, 1956, 3)
 expect years_of("when the water came") == (1956, 1956, 1)
 expect years_of(each("1900", "in the river", "in 1895s", "between 1910 and 1900")) is none
-expect years_of(each("in 1900-10", "in 99999999999999999999", "before")) is none
-expect years_of(each("in 1849", "before 1850", "after 1956", "in 14")) fails :beyond_memory
+expect years_of(each("in 14", "in 1900-10", "in 99999999999999999999", "before")) is none
+expect years_of(each("in 1849", "before 1850", "after 1956")) fails :beyond_memory
 
 const places_for_a_year = """
   in N|during N|before N|earlier than N|after N|later than N|by N|up to N|since N|in the year N

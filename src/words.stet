@@ -85,8 +85,9 @@ pub fn Words.accept_among<T: Copy>(edit self, choices: [T], phrases: fn(T) -> Te
 }
 
 // Reads a number that's written in digits and followed by `suffix`.
-pub fn Words.accept_number(edit self, suffix: Str = "") -> Size? {
+pub fn Words.accept_number(edit self, suffix: Str = "", fewest_digits: Size = 1) -> Size? {
   digits = try (try @words.get(@at)).strip_suffix(suffix)
+  if digits.size < fewest_digits { return none }
   number = try Size.of(try digits.parse_digits(10))
   @at += 1
   number
