@@ -246,3 +246,10 @@ test "of two causes with a comma between, the second narrows the first if they o
     }
   }
 }
+
+test "a household's somebody is one person" {
+  past = tale.invent(1)
+  expect past.ask("households had somebody who left and never came back") fails :tangled
+  expect past.ask("households had somebody who was over 90") == 2
+  expect past.ask("households had somebody who was over 90 and had somebody who married") == 2
+}
