@@ -247,6 +247,34 @@ test "counts of households agree with the model" {
   })
 }
 
+test "a deed that could be the household's or its somebody's is refused" {
+  (having, joiner) = (each("had somebody who", "had nobody who"), each("and", "but never"))
+  for first in verbs {
+    for second in verbs {
+      expect how_many("households {having} {first.past} {joiner} {second.past}") fails :tangled
+    }
+  }
+}
+
+const states: List<Deed> = [
+  Deed { words: "was over 85", kind: :living, ages: (86, 99) },
+  Deed { words: "was under 3 in 1900", kind: :living, ages: (0, 2), years: (1900, 1900) },
+  Deed { words: "was here in 1954", kind: :living, years: (1954, 1954) },
+]
+
+test "what one of a household was says nothing of who did its other deeds" {
+  set_time_limit(120s)
+  check_against_the_model(each(one_of_each_plot), (model, edit rng) => {
+    (state, deed) = (pick(edit rng, states), any_deed(edit rng))
+    lines: List<Text> = [
+      "households had somebody who {state.words} and had somebody who {deed.words}",
+      "households that had somebody who {deed.words} had somebody who {state.words}",
+    ]
+
+    Trial { lines, count: model.households([state, deed], []) }
+  })
+}
+
 test "a household as a whole does what anybody in it does, but leaves only when it's moved out" {
   set_time_limit(120s)
   check_against_the_model(each(one_of_each_plot), (model, edit rng) => {
