@@ -88,14 +88,25 @@ fn read_as_object(edit words: Words, book: Notebook, census: Census, actor: Filt
   Question { unit: :others, filter: clause.filter }
 }
 
+const had_somebody = "had somebody who|had someone who"
+const had_nobody = "had nobody who|had no one who"
+
 // Clauses are joined by "and". The only exception is the main verb after "who ...", so that in
 // "married Thornes who died", the dying can't be taken for the wrong people's.
 fn Census.read_clauses(edit self, edit words: Words, book: Notebook) -> Bool {
   var awaits_main_verb = words.accept("who|that|which") or words.is_next("born|living")
   loop {
+    is_about_a_member = words.is_next("{had_somebody}|{had_nobody}")
     if not @read_clause(edit words, book) { return false }
     if words.is_done() { return true }
-    if not words.accept("and|but") {
+    if @unit is :households and words.accept("and that|but that") { continue }
+    if words.accept("and|but") {
+      // "Had somebody who left and came back" is about one person, but the bell can only look for
+      // each deed in the household as a whole.
+      if is_about_a_member and not words.is_next("{had_somebody}|{had_nobody}") {
+        fail Puzzle.tangled
+      }
+    } else {
       if not awaits_main_verb { return false }
       awaits_main_verb = false
     }
@@ -103,19 +114,26 @@ fn Census.read_clauses(edit self, edit words: Words, book: Notebook) -> Bool {
 }
 
 fn Census.read_clause(edit self, edit words: Words, book: Notebook) -> Bool {
-  has_nobody = @unit is :households and words.accept("had nobody who|had no one who")
-  has_somebody = @unit is :households and words.accept("had somebody who|had someone who")
+  has_nobody = @unit is :households and words.accept(had_nobody)
+  has_somebody = @unit is :households and words.accept(had_somebody)
+  is_about_a_member = has_nobody or has_somebody
   was_before = read_helpers(edit words)
   is_negated = has_nobody or (not has_somebody and words.accept("not|never"))
   after_was = read_helpers(edit words) or was_before
-  var clause = clauses.read_verb(edit words, book, after_was)
-    else return not is_negated and @read_state(edit words, book, after_was)
+  verb = clauses.read_verb(edit words, book, after_was)
+  has_verb = verb is not none
+  if not has_verb and not is_about_a_member {
+    return not is_negated and @read_state(edit words, book, after_was)
+  }
 
-  clause.read_details(edit words, book)
+  // "Had somebody who was over 90" is "had somebody who lived here, over 90".
+  var clause = verb else Clause(:living)
+  has_details = clause.read_details(edit words, book)
+  if not has_verb and not (after_was and has_details) { return false }
   if clause.is_passive { clause.refuse_lone_kin(:other, words) }
 
   // A household as a whole leaves only once, when it's moved out.
-  is_whole_household = @unit is :households and not has_nobody and not has_somebody
+  is_whole_household = @unit is :households and not is_about_a_member
   if is_whole_household and clause.filter.causes() == history.Kind.departure.causes() {
     clause.filter = clause.filter.with_causes([:moved_out])
   }

@@ -238,14 +238,15 @@ fn about_others(filter: Filter, count: Size, book: Notebook) -> Text {
 
 fn about_households(question: Question, count: Size, book: Notebook) -> Text {
   clauses = question.conditions.map(each => household_clause(each.filter, each.is_negated, book))
-  that = if clauses.is_empty() { "" } else { "that {clauses.join(" and ")}" }
+  that = if clauses.is_empty() { "" } else { "that {clauses.join(" and that ")}" }
   noun = Number.of_count(count).choose("household", "households")
   spaced([in_words(count), noun, that, household_clause(question.filter, false, book)])
 }
 
 // A household stays or moves out as a whole, but it's only ever somebody in it who marries or dies.
 fn household_clause(filter: Filter, is_negated: Bool, book: Notebook) -> Text {
-  is_whole = kind_of(filter) is :stay | :living or filter.causes() == [:moved_out]
+  is_whole = (kind_of(filter) is :stay | :living or filter.causes() == [:moved_out])
+    and is_anyone(filter.widened(:household(:who)))
   did = predicate(filter, :singular, is_whole and is_negated, book)
   clause = if is_whole {
     did

@@ -258,11 +258,12 @@ test "a sentence about several deeds says just what was counted" {
     ["", "", "never"]
   }
 
+  joiner = if subject == "households" { " and that " } else { " and " }
   var rng = random.new(at)
   for _ in 0..30 {
     clauses =
       List.filled_by(rng.between(2, 3), _ => "{pick(edit rng, starts)} {any_deed(edit rng).words}")
-    check_reads_back("{subject} {clauses.join(" and ")}")
+    check_reads_back("{subject} {clauses.join(joiner)}")
   }
 }
 
