@@ -253,3 +253,12 @@ test "a household's somebody is one person" {
   expect past.ask("households had somebody who was over 90") == 2
   expect past.ask("households had somebody who was over 90 and had somebody who married") == 2
 }
+
+test "an age or a household isn't given to the wrong person" {
+  past = tale.invent(1)
+  expect past.says("rescues of Calverts") == "Nobody rescued a Calvert."
+  expect past.ask("women married Garths before the age of 21") == 7
+  expect past.ask("people did Tom quarrel with from the Garth household") == 1
+  expect past.ask("children did Ann have after the age of 25") fails _
+  expect past.ask("births did Ann have") fails _
+}
