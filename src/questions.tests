@@ -3,7 +3,7 @@
 import random
 import ./bell
 import ./history { Event, Party }
-import ./model { Deed, Model, anyone }
+import ./model { Deed, Model, Subject, anyone }
 import ./samples { book, one_of_each_plot }
 import ./tale
 import ./vocabulary { any_deed, parties, pick, verbs }
@@ -233,6 +233,71 @@ test "counts of those that a thing was done to agree with the model" {
 
     Trial { lines, count: model.others(doers, Deed { ..deed, other }) }
   })
+}
+
+// Each is a way to say how old the doer was, and the ages that it means.
+const doers_ages: List<(Text, (Int, Int))> = [
+  ("before the age of 40", (0, 39)),
+  ("after the age of 24", (25, 99)),
+  ("at the age of 20", (20, 20)),
+]
+
+test "the age at which a thing was done is the doer's, wherever it stands" {
+  set_time_limit(120s)
+  check_against_the_model(each(one_of_each_plot), (model, edit rng) => {
+    doers = pick(edit rng, parties.filter(each => each.figures == (0, 99) and each.stage.1 == 99))
+    (age, figures) = pick(edit rng, doers_ages)
+    verb = pick(edit rng, verbs.filter(each => each.link is not none))
+    deed = verb.deed(pick(edit rng, parties), vocabulary.any_reason, vocabulary.any_time)
+    object = verb.details(deed)
+    var lines: List<Text> = ["times did {doers.words} {verb.bare} {object} {age}"]
+    if verb.link != "" {
+      lines.push("times did {doers.words} {verb.bare} {age} {object}")
+      if verb.noun is some(noun) { lines.push("{noun} did {doers.words} have {object} {age}") }
+    }
+
+    Trial { lines, count: model.times(Subject { ..doers, figures }, deed) }
+  })
+}
+
+test "words that trail a question about the other side describe that side, but for the doer's age" {
+  verb = each(verbs.filter(each => each.link is not none))
+  deed = "{verb.bare} {verb.link else ""}"
+  for words in [
+    "from the Garth household",
+    "in the Garth house",
+    "named Ann",
+    "over 40",
+    "aged 20",
+  ] {
+    expect how_many("people did Tom {deed} {words}") == how_many("people {words} did Tom {deed}")
+  }
+
+  for (age, _) in doers_ages {
+    expect how_many("people did Tom {deed} {age}") == how_many("people did Tom {age} {deed}")
+  }
+}
+
+test "where no doer is given, an age is that of the one who is" {
+  (age, _) = each(doers_ages)
+  expect how_many("promises were made to Tom {age}") == how_many("times was Tom promised {age}")
+}
+
+test "a rescue of or from a household is one of its people's" {
+  start = each("rescues", "rescues were there", "rescues from a fire")
+  household = each("of Garths", "of the Garth family", "from the Garth house")
+  filter = how_many("{start} {household}").filter
+  expect filter.households() == [] and filter.mirrored().households() == [1]
+}
+
+test "a parent's age is never taken for the baby's, nor is a parent" {
+  start = each("children did Ann have", "sons did the Garths have", "children were born to Ann")
+  for (age, _) in doers_ages { expect how_many("{start} {age}") fails _ }
+  for age in ["over 30", "under 30"] { expect how_many("sons did Ann have {age}") fails _ }
+  for parent in ["Ann", "women", "Garths over 30"] {
+    expect how_many("births did {parent} have") fails :tangled
+    expect how_many("births by {parent}") fails :tangled
+  }
 }
 
 test "counts of households agree with the model" {
