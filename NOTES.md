@@ -34,6 +34,12 @@
 - A child is under 16, and men and women are 16 or over. But "Ann's children" are hers at any age.
 - Everyone turns a year older at New Year, and is described as they were at the time of the event.
 - An age or a household that follows a later deed ("married and died over 60") is judged there.
+- "At", "before" or "after the age of" gives the subject's age, wherever it stands. "Over", "under"
+  and "aged" go with the people before them, so "married Garths under 21" is about the Garths.
+- In "people did Tom quarrel with over 40" or "... from the Garth household", the last words
+  describe the people who are counted. In "rescues of Garths", the Garths were rescued.
+- The bell refuses a parent's age at a birth ("children did Ann have after the age of 25"), and
+  "births did Ann have". "Children did Ann have in 1900" counts those born in that year.
 - An age stays at the birth if they're said to have done nothing after it, so "people over 60 were
   born before 1900 and never left" is 0.
 - "Were there" with no years isn't a thing that people did, but "lived here" is.

@@ -64,6 +64,7 @@ fn read_had(edit words: Words, book: Notebook) -> People? {
 fn read_when_born(edit words: Words, book: Notebook, relatives: People) -> Question {
   var census = Census { unit: :people, subject: relatives }, birth = Clause(:birth)
   if relatives.kin?.tie is some(:child) { birth.read_details(edit words, book) }
+  if birth.filter.restricts(:age(:who)) { fail Puzzle.parents_age }
   if birth != Clause(:birth) { census.done.push(birth) }
   words.accept(clauses.idle_words)
   census.question()
@@ -73,9 +74,12 @@ fn read_when_born(edit words: Words, book: Notebook, relatives: People) -> Quest
 fn read_as_object(edit words: Words, book: Notebook, census: Census, actor: Filter) -> Question? {
   _ = read_helpers(edit words)
   var clause = try clauses.read_verb(edit words, book, false)
+
+  // What's counted would have stood after the link, or straight after a verb that needs none.
+  clause.counts_object = clause.kind is :wedding | :promise | :rescue
   clause.read_details(edit words, book)
-  has_link = words.accept(clause.object_links())
-  if not has_link and clause.kind is not :wedding | :promise | :rescue { return none }
+  if words.accept(clause.object_links()) { clause.counts_object = true }
+  if not clause.counts_object { return none }
   clause.read_details(edit words, book)
   clause.narrow(actor)
   clause.narrow((census.subject.in_event() else fail Puzzle.tangled).mirrored())

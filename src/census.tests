@@ -259,6 +259,6 @@ test "an age or a household isn't given to the wrong person" {
   expect past.says("rescues of Calverts") == "Nobody rescued a Calvert."
   expect past.ask("women married Garths before the age of 21") == 7
   expect past.ask("people did Tom quarrel with from the Garth household") == 1
-  expect past.ask("children did Ann have after the age of 25") fails _
-  expect past.ask("births did Ann have") fails _
+  expect past.ask("children did Ann have after the age of 25") fails :parents_age
+  expect past.ask("births did Ann have") fails :tangled
 }

@@ -10,8 +10,10 @@ import ./words { Puzzle, Words }
 pub data Clause {
   kind: Kind,
   filter: Filter,
-  is_passive: Bool = false,  // "was rescued", but not "was born"
-  born_to: Filter? = none,   // the kinship that "born to Ann" asks for
+  is_passive: Bool = false,     // "was rescued", but not "was born"
+  born_to: Filter? = none,      // the kinship that "born to Ann" asks for
+  has_doer: Bool = true,        // false for "promises to Ann"
+  counts_object: Bool = false,  // "people did Ann rescue"
 }
 
 pub fn Clause.new(kind: Kind) -> Clause { Clause { kind, filter: Filter.of_kind(kind) } }
@@ -22,6 +24,7 @@ pub fn Clause.narrow(edit self, filter: Filter) { @filter = @filter.intersection
 pub fn Clause.narrow_to(edit self, take doers: People) {
   if @kind is :birth and doers.stage is :adult { doers.stage = :any_age }
   @narrow(doers.in_event() else panic("one event can identify the doers"))
+  @has_doer = true
 }
 
 // An event knows only what its two people are to each other, so "times did mothers quarrel" would
@@ -149,7 +152,7 @@ pub fn read_verb(edit words: Words, book: Notebook, after_was: Bool) -> Clause? 
   if kind is :departure { words.accept("village|valley|home") }
   if kind is :homecoming { words.accept("home|to village") }
   if kind is :wedding | :promise | :rescue and not clause.is_passive {
-    if read_party(edit words, book) is some(object) {
+    if read_party(edit words, book, follows_doer: true) is some(object) {
       clause.narrow(object.mirrored())
       if kind is :rescue { words.accept("'s life") }
     }
@@ -158,14 +161,14 @@ pub fn read_verb(edit words: Words, book: Notebook, after_was: Bool) -> Clause? 
   clause
 }
 
-pub fn read_party(edit words: Words, book: Notebook) -> Filter? {
-  (try read_doers(edit words, book)).in_event()
+pub fn read_party(edit words: Words, book: Notebook, follows_doer: Bool = false) -> Filter? {
+  (try read_doers(edit words, book, follows_doer)).in_event()
 }
 
 // Reads people whom one event can identify.
-pub fn read_doers(edit words: Words, book: Notebook) -> People? {
+pub fn read_doers(edit words: Words, book: Notebook, follows_doer: Bool = false) -> People? {
   words.attempt((edit rest) => {
-    doers = try people.read_people(edit rest, book)
+    doers = try people.read_people(edit rest, book, follows_doer)
     if doers.kin_of is none { doers } else { none }
   })
 }
@@ -190,7 +193,7 @@ fn Clause.read_detail(edit self, edit words: Words, book: Notebook) -> Bool {
   filter = @read_causes(edit words)
     else words.attempt((edit rest) => @read_grave(edit rest, book))
     else words.attempt((edit rest) => @read_object(edit rest, book))
-    else people.read_qualifier(edit words, book)
+    else @read_qualifier(edit words, book)
     else return false
 
   @narrow(filter)
@@ -243,9 +246,18 @@ fn Clause.read_grave(self, edit words: Words, book: Notebook) -> Filter? {
 
 fn Clause.read_object(self, edit words: Words, book: Notebook) -> Filter? {
   if not words.accept(@object_links()) { return none }
-  object = try read_party(edit words, book)
+  object = try read_party(edit words, book, follows_doer: @has_doer)
   if @kind is :stay { words.accept("'s sake") }
   object.mirrored()
+}
+
+// Reads a name, a household or an age that stands apart from its people, and puts it on their side.
+fn Clause.read_qualifier(self, edit words: Words, book: Notebook) -> Filter? {
+  is_doers_age = words.is_next(people.doers_age)
+  is_of_rescued = @kind is :rescue and not @is_passive and words.is_next("of|from")
+  filter = try people.read_qualifier(edit words, book)
+  if is_doers_age and @kind is :birth { fail Puzzle.parents_age }
+  if is_of_rescued or (@counts_object and not is_doers_age) { filter.mirrored() } else { filter }
 }
 
 fn read_parents(edit words: Words, book: Notebook) -> Filter? {

@@ -131,10 +131,14 @@ fn ages_from(youngest: Int, oldest: Int) -> List<Age> {
   ages
 }
 
-pub fn read_people(edit words: Words, book: Notebook) -> People? {
+// These say when a thing was done, so they give the doer's age even where they follow the object.
+pub const doers_age = "at age|before age of|after age of"
+
+pub fn read_people(edit words: Words, book: Notebook, follows_doer: Bool = false) -> People? {
   words.attempt((edit rest) => {
     var people = try read_head(edit rest, book)
-    while read_qualifier(edit rest, book) is some(filter) {
+    while not (follows_doer and rest.is_next(doers_age))
+        and read_qualifier(edit rest, book) is some(filter) {
       people.filter = people.filter.intersection(filter)
     }
 
@@ -246,5 +250,7 @@ fn read_ages(edit words: Words) -> List<Age>? {
 
   if not words.accept("aged|at age|at age of") { return none }
   youngest = try words.accept_number()
-  ages_from(youngest, if words.accept("to|-") { try words.accept_number() } else { youngest })
+  oldest =
+    words.attempt((edit rest) => if rest.accept("to|-") { rest.accept_number() } else { none })
+  ages_from(youngest, oldest else youngest)
 }

@@ -6,7 +6,8 @@ import ./clauses { Clause, read_doers, read_helpers, read_party }
 import ./gist
 import ./history { Kind }
 import ./notebook { Notebook }
-import ./people
+import ./people { People }
+import ./phrases { is_anyone }
 import ./words { Puzzle, Words }
 
 pub fn parse(line: Str, book: Notebook) -> Question {
@@ -101,7 +102,7 @@ fn read_event_noun(edit words: Words, book: Notebook) -> Clause? {
   is_drowning = words.is_next("drownings")
   var clause = Clause(try words.accept_among(Kind.all, kind => "{event_nouns(kind)}").first())
   if is_drowning { clause.filter = clause.filter.with_causes([:in_river]) }
-  if family is some(filter) { clause.narrow(filter) }
+  if family is some(filter) { clause.narrow(filter) } else { clause.has_doer = false }
   clause
 }
 
@@ -112,10 +113,10 @@ fn read_events(edit words: Words, book: Notebook, take clause: Clause) -> Questi
     clause.read_details(edit words, book)
     if words.accept("were|was|happened|occurred|took place|made|have there been") { continue }
     if words.accept("did|has|have") {
-      clause.narrow_to(try read_doers(edit words, book))
+      clause.narrow_to(try read_makers(edit words, book, clause.kind))
       if not words.accept("have|had|make|made") { return none }
     } else if words.accept("by") {
-      clause.narrow_to(try read_doers(edit words, book))
+      clause.narrow_to(try read_makers(edit words, book, clause.kind))
     } else if clause.kind.is_mutual and words.accept("between") {
       clause.narrow_to(try read_doers(edit words, book))
       if not words.accept("and") { return none }
@@ -131,4 +132,15 @@ fn read_events(edit words: Words, book: Notebook, take clause: Clause) -> Questi
       return occasions(clause, has_partner, words)
     }
   }
+}
+
+// Reads who had the events, or whom they were by. A birth knows only the baby, so it can tell which
+// household had it, but not which parent.
+fn read_makers(edit words: Words, book: Notebook, kind: Kind) -> People? {
+  makers = try read_doers(edit words, book)
+  are_households = is_anyone(makers.at_the_time().widened(:household(:who)))
+
+  // A family word gets a clank of its own, at the end.
+  if kind is :birth and not are_households and makers.kin is none { fail Puzzle.tangled }
+  makers
 }

@@ -185,7 +185,9 @@ test "counts of times agree with the model, by a verb or by a noun" {
     verb = pick(edit rng, verbs.filter(each => each.kind is not :living))
     deed = verb.any_deed(edit rng)
     var lines: List<Text> = ["times did {doers.words} {verb.bare} {verb.details(deed)}"]
-    if verb.noun is some(noun) and (deed.other == anyone or verb.link != "") {
+    if verb.kind is :birth {
+      lines.push("births {verb.details(deed)} among {doers.words}")
+    } else if verb.noun is some(noun) and (deed.other == anyone or verb.link != "") {
       lines.push("{noun} {verb.details(deed)} did {doers.words} have")
     }
 
@@ -292,8 +294,11 @@ test "a rescue of or from a household is one of its people's" {
 
 test "a parent's age is never taken for the baby's, nor is a parent" {
   start = each("children did Ann have", "sons did the Garths have", "children were born to Ann")
-  for (age, _) in doers_ages { expect how_many("{start} {age}") fails _ }
-  for age in ["over 30", "under 30"] { expect how_many("sons did Ann have {age}") fails _ }
+  for (age, _) in doers_ages { expect how_many("{start} {age}") fails :parents_age }
+  for age in ["over 30", "under 30"] {
+    expect how_many("sons did Ann have {age}") fails :parents_age
+  }
+
   for parent in ["Ann", "women", "Garths over 30"] {
     expect how_many("births did {parent} have") fails :tangled
     expect how_many("births by {parent}") fails :tangled
@@ -386,6 +391,7 @@ test "everyday turns of phrase ask what the plain ones do" {
     ("times did Tom save Ann's life", "times did Tom rescue Ann"),
     ("people died in the flood", "deaths in 1956"),
     ("babies were born in 1900", "births in 1900"),
+    ("births did the Garths have", "Garths were born"),
     ("houses were there", "households were there"),
   ]
 

@@ -118,6 +118,7 @@ pub fn clank(puzzle: Puzzle) -> List<Text> {
     :contradiction => "It can't see how anyone could fit all of that."
     :needs_sums => "It won't do ages or spans. Close in on them: before this year, after that "
       + "one, over 40, under 50."
+    :parents_age => "It won't go by a parent's age at a birth. Ask by the year instead."
     :dated_stay => "To the bell, staying means staying until the water came. For other years, ask "
       + "how many lived here."
     :whose => "It can't tell whose. Ask how many of those people did it instead."

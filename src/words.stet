@@ -8,6 +8,7 @@ pub type Puzzle =
   | beyond_memory  // It's about years that the bell didn't see.
   | contradiction  // Nothing could fit it, as with "boys aged 40".
   | needs_sums     // It asks for an age or a span of time.
+  | parents_age    // It asks how old a parent was at a birth.
   | dated_stay     // It asks who stayed in some year before the last.
   | whose          // A family word says who did it, but nothing says whose family.
   | tangled        // Each part makes sense, but the bell can't count them together.
