@@ -50,6 +50,14 @@ test "the bell clanks where it can't tell whose relatives did a thing" {
   expect reply(edit game, "How many times did a mother quarrel with Bob?").contains("at 'bob'")
 }
 
+test "the bell doesn't deny that a mother quarrelled with her husband" {
+  var game = Game(tale.invent(1))
+  expect reply(edit game, "How many mothers quarrelled with their husbands?")
+    .contains("count is 8.")
+  expect reply(edit game, "How many times did a mother quarrel with her husband?")
+    == cannot_tell_whose
+}
+
 test "the boatman doesn't deny that men were born, or that mothers were rescued" {
   var game = Game(tale.invent(1))
   expect not reply(edit game, "How many births of men?").contains("The count is 0.")
