@@ -58,6 +58,28 @@ test "the bell doesn't deny that a mother quarrelled with her husband" {
     == cannot_tell_whose
 }
 
+fn is_called(party: Party, kin: Kin) -> Bool {
+  kin.ties().has(party.tie) and (kin.sex is none or kin.sex == party.sex)
+}
+
+test "two family words get a count just if some two people were that to each other" {
+  set_time_limit(120s)
+  past = tale.invent(1)
+  kinships = past.events.filter(e => e.cause is :related)
+  either_way = kinships + kinships.map(e => e.mirrored())
+  form =
+    each("times did ONE rescue TWO", "quarrels between ONE and TWO", "TWO did ONE quarrel with")
+  for one in Kin.all {
+    for two in Kin.all {
+      line = form.replace("ONE", "their {one.many}").replace("TWO", "their {two.many}")
+      is_a_pair = either_way.any(e => is_called(e.who, one) and is_called(e.other, two))
+      response = ring(past, "how many {line}")
+      expect (line, response is :tolls(_, _)) == (line, is_a_pair)
+      expect is_a_pair or response is :clank(:whose)
+    }
+  }
+}
+
 test "the boatman doesn't deny that men were born, or that mothers were rescued" {
   var game = Game(tale.invent(1))
   expect not reply(edit game, "How many births of men?").contains("The count is 0.")
