@@ -51,7 +51,8 @@ mothers.
 but those people aren't what's counted, as in "times did mothers quarrel" or "deaths of mothers".
 Ask "how many mothers quarrelled" instead. The exception is where the other side is a family word or
 a named person: "did a son quarrel with his father" means each other's, and "did Tom quarrel with a
-brother" means his own.
+brother" means his own. Two family words that can't be each other's, as in "did a mother quarrel
+with her husband", get the clank too.
 
 ## What's proved
 

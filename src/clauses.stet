@@ -28,9 +28,11 @@ pub fn Clause.narrow_to(edit self, take doers: People) {
 }
 
 // An event knows only what its two people are to each other, so "times did mothers quarrel" would
-// count just their quarrels with their own children. A word that wasn't read is blamed first.
+// count just their quarrels with their own children, and "a mother quarrel with her husband" none
+// at all. A word that wasn't read is blamed first.
 pub fn Clause.refuse_lone_kin(self, side: Side, words: Words) {
-  if words.is_done() and people.has_lone_kin(@filter, side) { fail Puzzle.whose }
+  if not words.is_done() { return }
+  if people.has_lone_kin(@filter, side) or people.has_unmatched_kin(@filter) { fail Puzzle.whose }
 }
 
 // Articles are left out of all of these phrases, as they are from a question's words.

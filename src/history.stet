@@ -19,6 +19,17 @@ pub type Sex = female | male
 // What one person is to another.
 pub type Tie = parent | child | sibling | spouse | grandparent | grandchild | unrelated
 
+// What the other person is in return.
+pub fn Tie.opposite(self) -> Tie {
+  match self {
+    :parent => :child
+    :child => :parent
+    :grandparent => :grandchild
+    :grandchild => :grandparent
+    :sibling | :spouse | :unrelated => self
+  }
+}
+
 // A mutual event reads the same from either side: if she married him, he married her.
 // Two kinds are states. There's a `living` for each year that a person spent in a household, and a
 // `kinship` for each pair of close relatives, dated when they became so.

@@ -106,6 +106,15 @@ pub fn has_lone_kin(filter: Filter, side: Side) -> Bool {
     and not filter.restricts(:name(side.opposite()))
 }
 
+// Whether both sides have a family word, and no two people could be those to each other.
+pub fn has_unmatched_kin(filter: Filter) -> Bool {
+  if not Side.all.all(side => filter.restricts(:tie(side))) { return false }
+  others = filter.mirrored()
+  is_one_sex = filter.sex() is not none and filter.sex() == others.sex()
+  not filter.ties()
+    .any(tie => others.ties().has(tie.opposite()) and not (tie is :spouse and is_one_sex))
+}
+
 fn tied(filter: Filter, kin: Kin) -> Filter {
   filter.restricted(:tie(:who), kin.ties().map(tie => Trait.tie(:who, tie)))
 }
