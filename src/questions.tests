@@ -426,3 +426,7 @@ test "a short number isn't taken for a year" {
   expect how_many("people married after 30") fails :lost_at("30")
   expect how_many("people died in the 1920s or 30s") fails :lost_at("30s")
 }
+
+test "the bell doesn't take his sons for everybody's" {
+  expect how_many("of his sons died") fails _
+}
