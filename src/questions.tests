@@ -430,3 +430,20 @@ test "a short number isn't taken for a year" {
 test "the bell doesn't take his sons for everybody's" {
   expect how_many("of his sons died") fails _
 }
+
+test "his, her or their relatives are counted only if the question says whose" {
+  pronoun = each("his", "her", "their", "their own")
+  forms = [
+    "of WHO died",
+    "WHO were there",
+    "WHO never left",
+    "WHO quarrelled with Tom",
+    "people who left were WHO",
+    "people were WHO in 1900",
+  ]
+  for kin in people.Kin.all {
+    who = "{pronoun} {kin.many}"
+    for form in forms { expect how_many(form.replace("WHO", who)) fails _ }
+    expect how_many("of {who} did Tom quarrel with").filter.ties() == kin.ties()
+  }
+}
