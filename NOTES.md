@@ -67,7 +67,7 @@
 - Staying means staying until the water came, in 1956. The bell refuses it with any other year.
 - The bell also refuses a question that nothing could fit ("boys aged 40"), one that's wholly about
   years outside 1850 to 1956, and one that asks for an age or a span. None of these is a zero.
-- Each question stands alone: the bell doesn't know who "them" are.
+- Each question stands alone: the bell doesn't know who "them" are, or whose "his sons" are.
 - The boatman may miss a deduction that a player could make. Asking it outright always settles it.
 - His hints come from the answers so far, so the question that he suggests may get a zero.
 - Some pieces of the story wait for earlier ones, and are told as soon as those are.

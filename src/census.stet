@@ -207,6 +207,7 @@ fn Census.is_kinship_dated(self) -> Bool {
 }
 
 fn Census.question(take self) -> Question {
+  if @subject.has_pronoun { fail Puzzle.pronoun }
   is_compound = @done.size + @not_done.size > 1
   if is_compound and @done.any(clause => clause.is_passive) { fail Puzzle.tangled }
   if @not_done.any(clause => clause.is_passive or clause.born_to is not none) {

@@ -58,7 +58,8 @@ pub data People {
   filter: Filter = Filter.everything(),
   stage: Stage = :any_age,  // kept apart, because "women who were born" weren't adults then
   kin: Kin? = none,
-  kin_of: Filter? = none,  // whose relatives they are, if the phrase says
+  kin_of: Filter? = none,     // whose relatives they are, if the phrase says
+  has_pronoun: Bool = false,  // "his sons", who need somebody on the other side of an event
 }
 
 // Returns the filter for people who take part in an event, where "a son" is the other one's son.
@@ -93,6 +94,7 @@ pub fn People.narrow(edit self, other: People) {
   if @kin is none {
     @kin = other.kin
     @kin_of = other.kin_of
+    @has_pronoun = other.has_pronoun
   }
 }
 
@@ -165,7 +167,9 @@ fn read_head(edit words: Words, book: Notebook) -> People? {
     return read_relatives(edit words, family)
   }
 
-  if words.accept("his|her|their|his own|her own|their own") { return read_kin(edit words) }
+  if words.accept("his|her|their|his own|her own|their own") {
+    return People { ..try read_kin(edit words), has_pronoun: true }
+  }
 
   if words.accept("related to") {
     return People { kin: :relatives, kin_of: try read_proper_name(edit words, book) }

@@ -428,7 +428,7 @@ test "a short number isn't taken for a year" {
 }
 
 test "the bell doesn't take his sons for everybody's" {
-  expect how_many("of his sons died") fails _
+  expect how_many("of his sons died") fails :pronoun
 }
 
 test "his, her or their relatives are counted only if the question says whose" {
@@ -443,7 +443,7 @@ test "his, her or their relatives are counted only if the question says whose" {
   ]
   for kin in people.Kin.all {
     who = "{pronoun} {kin.many}"
-    for form in forms { expect how_many(form.replace("WHO", who)) fails _ }
+    for form in forms { expect how_many(form.replace("WHO", who)) fails :pronoun }
     expect how_many("of {who} did Tom quarrel with").filter.ties() == kin.ties()
   }
 }

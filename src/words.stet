@@ -11,6 +11,7 @@ pub type Puzzle =
   | parents_age    // It asks how old a parent was at a birth.
   | dated_stay     // It asks who stayed in some year before the last.
   | whose          // A family word says who did it, but nothing says whose family.
+  | pronoun        // "His", "her" or "their" looks back to an earlier question.
   | tangled        // Each part makes sense, but the bell can't count them together.
 
 pub type Words { words: List<Text>, at: Size = 0, furthest: Size = 0 }
