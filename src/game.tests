@@ -88,6 +88,19 @@ test "the boatman doesn't deny that men were born, or that mothers were rescued"
     .contains("Nobody rescued a mother, counting only their own kin.")
 }
 
+test "the boatman's zero doesn't deny what the bell counts in other words" {
+  var game = Game(tale.invent(1))
+  expect reply(edit game, "How many brothers quarrelled with Tom?").contains("count is 4.")
+  expect reply(edit game, "How many brothers did Tom quarrel with?")
+    .contains("No brothers quarrelled with Tom Calvert, counting only their own kin.")
+  expect reply(edit game, "How many mothers did people quarrel with?")
+    .contains("Eight mothers quarrelled, counting only their own kin.")
+  expect reply(edit game, "How many times did a child quarrel with a parent?")
+    .contains("No person under 16 quarrelled with a parent")
+  expect reply(edit game, "How many people died and left for Canada?")
+    .contains("No people who died left for Canada, that the bell knows of.")
+}
+
 test "the boatman doesn't take grown sons and daughters for children" {
   var game = Game(tale.invent(1))
   expect reply(edit game, "How many people quarrelled with children?")
