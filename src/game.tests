@@ -160,6 +160,36 @@ test "a zero about only people's own relatives says so" {
   }
 }
 
+// Each pair is a question about people's own relatives, and the wider one that its answer sounds
+// like.
+const sound_alikes: List<(Text, Text)> = [
+  ("KIN did Tom quarrel with", "KIN quarrelled with Tom"),
+  ("times did KIN quarrel with Tom or Ann", "KIN quarrelled with Tom or Ann"),
+  ("times did KIN rescue relatives", "KIN rescued people"),
+  ("times did KIN marry relatives", "KIN married"),
+  ("KIN did Garths quarrel with", "KIN quarrelled with Garths"),
+  ("KIN did people marry", "KIN married"),
+]
+
+test "the boatman never flatly denies what somebody's relatives did" {
+  set_time_limit(120s)
+  var game = Game(tale.invent(1))
+  (narrow, wide) = each(sound_alikes)
+  for kin in Kin.all.filter(each => each is not :children) {
+    answer = reply(edit game, "how many {narrow.replace("KIN", kin.many)}")
+    if answer.contains("The count is 0.") and not answer.contains("only their own kin") {
+      expect (answer, is_zero(game.past, wide.replace("KIN", kin.many))) == (answer, true)
+    }
+  }
+}
+
+test "a zero about the dead allows for deaths elsewhere, whichever deed comes last" {
+  other = each("left", "married", "never came back", "were born in 1900", "were mothers")
+  line = each("how many people died and {other}", "how many people {other} and died")
+  expect sentences.statement(questions.parse(line, samples.book), 0, samples.book)
+    .contains("that the bell knows of")
+}
+
 test "control characters aren't echoed" {
   expect scenery.clank(:lost_at("\u{1b}[2J"))[1].contains("'?[2J'")
 }
