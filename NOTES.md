@@ -1,13 +1,9 @@
 # Notes
 
 ## Open questions about the spec
-- Should the boatman say whose, when a family word stands opposite a name? In village 1, "brothers
-  did Tom quarrel with" gets "No brothers quarrelled with Tom Calvert", meaning his own, although
-  "Four brothers of somebody" did. It comes close to breaking rule 7, but we keep it, since "did Tom
-  quarrel with a brother" was to stay unchanged.
-- Should he give an age in figures after a birth? "25 children who were born before 1900 died" means
-  that they died under 16, but those words, asked as a question, count deaths at any age. We keep
-  "children" and "adults" there, except in a zero.
+- Should the boatman give an age in figures after a birth? "25 children who were born before 1900
+  died" means that they died under 16, but those words, asked as a question, count deaths at any
+  age. We keep "children" and "adults" there, except in a zero.
 - Should the boatman keep his word order even for "people lived here in 1900 and left under 16"? It
   would make him say "No children who lived in the village in 1900 left", which breaks rules 4 and
   7. So he says a later deed's own age or household after it: "... left, under 16".
@@ -46,13 +42,14 @@
 - A family word is judged at the first deed too. So "grandmothers lived here" leaves out those who
   became so only after they'd died or left, while "grandmothers were there" counts them all.
 - A family word for the one that a thing was done to ("people rescued mothers") means the doer's
-  own. Where a zero could be taken for anyone's, the boatman adds "counting only their own kin".
+  own. Where a zero, or a count of such relatives, could be taken for anyone's, the boatman adds
+  "counting only their own kin". He leaves it out after a name: "Tom never quarrelled with ...".
 - The boatman calls the doer's own children "sons or daughters", so that they aren't taken for the
-  young.
+  young. Opposite their parents, he calls the young "people under 16".
 - A wife joins her husband's household. Her wedding is counted under the one that she came from.
 - A stone lists a person under the last household that they lived in. Nobody else has a name.
 - The bell doesn't know of the deaths of those who left, unless they died in a war. The boatman adds
-  "that the bell knows of" to a zero only where dying is the last thing that they did.
+  "that the bell knows of" to any zero about those who died.
 - "Close relatives" are parents, children, siblings, spouses, grandparents and grandchildren.
 - "How many people" counts each person once, and "how many times" counts each occasion. A quarrel
   or a wedding is one occasion, whichever side it's asked from.

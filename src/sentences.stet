@@ -58,23 +58,31 @@ pub fn statement(question: Question, count: Size, book: Notebook) -> Text {
   }
 
   // Those who left died somewhere, but the bell didn't hear of it.
-  caveat = if kind is :death and count == 0 { ", that the bell knows of" } else { "" }
-  scope = if count == 0 and is_about_own_kin(question) {
-    ", counting only their own kin"
-  } else {
-    ""
-  }
-
+  is_about_the_dead = kind is :death or earlier_deeds(question.conditions).has(:death)
+  caveat = if is_about_the_dead and count == 0 { ", that the bell knows of" } else { "" }
+  needs_scope = counts_lone_kin(question) or (count == 0 and is_about_own_kin(question))
+  scope = if needs_scope { ", counting only their own kin" } else { "" }
   "{phrases.capitalized(sentence)}{caveat}{scope}."
+}
+
+// "Eight mothers quarrelled" would be too few, when the bell counted those whose own children they
+// quarrelled with.
+fn counts_lone_kin(question: Question) -> Bool {
+  kind_of(question.filter) is not :kinship
+    and people.has_lone_kin(question.filter, if question.unit is :others { :other } else { :who })
 }
 
 // "Nobody rescued a mother" would deny too much, when the bell looked only for people's own.
 fn is_about_own_kin(question: Question) -> Bool {
+  if question.unit is :others { return has_own_kin(question.filter.mirrored()) }
   has_own_kin(question.filter) or question.conditions.any(each => has_own_kin(each.filter))
 }
 
+// A name that comes first says whose, as in "Tom never quarrelled with brothers".
 fn has_own_kin(filter: Filter) -> Bool {
-  kind_of(filter) is not :kinship and Side.all.any(side => people.has_lone_kin(filter, side))
+  kind_of(filter) is not :kinship
+    and (filter.restricts(:tie(:who))
+      or (filter.restricts(:tie(:other)) and not filter.restricts(:name(:who))))
 }
 
 // States that there was such an event, without saying how many.
