@@ -262,3 +262,10 @@ test "an age or a household isn't given to the wrong person" {
   expect past.ask("children did Ann have after the age of 25") fails :parents_age
   expect past.ask("births did Ann have") fails :tangled
 }
+
+test "how things stood in a year isn't taken for what happened in it" {
+  past = tale.invent(1)
+  expect past.ask("households had left when the water came") == 4
+  expect past.ask("households were gone when the water came") fails :lost_at("gone")
+  expect past.ask("people were still married in 1900") fails :lost_at("still")
+}
