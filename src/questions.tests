@@ -447,3 +447,21 @@ test "his, her or their relatives are counted only if the question says whose" {
     expect how_many("of {who} did Tom quarrel with").filter.ties() == kin.ties()
   }
 }
+
+test "a helping verb that speaks of how things stood is never passed over" {
+  verb = each(verbs.filter(each => each.kind is not :living))
+  done = verb.past.replace("were", "been")
+  for subject in ["people", "households", "people who married", "times Garths"] {
+    for time in ["when the water came", "when the village drowned", "at the end"] {
+      expect how_many("{subject} had {done} {time}")
+        == how_many("{subject} {verb.past} before the water came")
+    }
+
+    expect how_many("{subject} were still {verb.past.trim_prefix("were ")} in 1956") fails :lost_at(
+      _
+    )
+  }
+}
+
+expect how_many("people had been living here when the water came")
+  == how_many("people were still alive in 1956")
