@@ -1,7 +1,7 @@
 // Reads the questions that count people or households, such as "how many Thornes born before 1900
 // never married?"
 import ./bell { Condition, Question, Unit }
-import ./clauses { Clause, read_helpers }
+import ./clauses { Clause, Helpers }
 import ./filter { Filter }
 import ./history { Household }
 import ./notebook { Notebook }
@@ -72,8 +72,10 @@ fn read_when_born(edit words: Words, book: Notebook, relatives: People) -> Quest
 
 // Reads the end of "how many people did Ann quarrel with?"
 fn read_as_object(edit words: Words, book: Notebook, census: Census, actor: Filter) -> Question? {
-  _ = read_helpers(edit words)
-  var clause = try clauses.read_verb(edit words, book, false)
+  var helpers = Helpers {}
+  helpers.read(edit words)
+  var clause = try clauses.read_verb(edit words, book, helpers)
+  if clause.is_passive { fail Puzzle.tangled }
 
   // What's counted would have stood after the link, or straight after a verb that needs none.
   clause.counts_object = clause.kind is :wedding | :promise | :rescue
@@ -121,19 +123,20 @@ fn Census.read_clause(edit self, edit words: Words, book: Notebook) -> Bool {
   has_nobody = @unit is :households and words.accept(had_nobody)
   has_somebody = @unit is :households and words.accept(had_somebody)
   is_about_a_member = has_nobody or has_somebody
-  was_before = read_helpers(edit words)
+  var helpers = Helpers {}
+  helpers.read(edit words)
   is_negated = has_nobody or (not has_somebody and words.accept("not|never"))
-  after_was = read_helpers(edit words) or was_before
-  verb = clauses.read_verb(edit words, book, after_was)
+  helpers.read(edit words)
+  verb = clauses.read_verb(edit words, book, helpers)
   has_verb = verb is not none
   if not has_verb and not is_about_a_member {
-    return not is_negated and @read_state(edit words, book, after_was)
+    return not is_negated and @read_state(edit words, book, helpers.has_be)
   }
 
   // "Had somebody who was over 90" is "had somebody who lived here, over 90".
   var clause = verb else Clause(:living)
   has_details = clause.read_details(edit words, book)
-  if not has_verb and not (after_was and has_details) { return false }
+  if not has_verb and not (helpers.has_be and has_details) { return false }
   if clause.is_passive { clause.refuse_lone_kin(:other, words) }
 
   // A household as a whole leaves only once, when it's moved out.

@@ -10,10 +10,11 @@ import ./words { Puzzle, Words }
 pub data Clause {
   kind: Kind,
   filter: Filter,
-  is_passive: Bool = false,     // "was rescued", but not "was born"
-  born_to: Filter? = none,      // the kinship that "born to Ann" asks for
-  has_doer: Bool = true,        // false for "promises to Ann"
-  counts_object: Bool = false,  // "people did Ann rescue"
+  is_passive: Bool = false,       // "was rescued", but not "was born"
+  is_already_done: Bool = false,  // "had left"
+  born_to: Filter? = none,        // the kinship that "born to Ann" asks for
+  has_doer: Bool = true,          // false for "promises to Ann"
+  counts_object: Bool = false,    // "people did Ann rescue"
 }
 
 pub fn Clause.new(kind: Kind) -> Clause { Clause { kind, filter: Filter.of_kind(kind) } }
@@ -127,29 +128,39 @@ pub fn Clause.object_links(self) -> Str {
 
 fn is_verb_next(words: Words) -> Bool { Kind.all.any(kind => words.is_next(verbs(kind))) }
 
-const forms_of_be = "was|were|is|are|been|be|got|get"
-const other_helpers = "did|do|does|has|have|had|ever|still"
+// Which of the helping verbs that matter came before a verb.
+pub data Helpers { has_be: Bool = false, has_had: Bool = false, has_still: Bool = false }
 
-// Reads helping verbs, and returns whether one was a form of "to be". A "have" that's the start of
-// "have a quarrel" is left alone.
-pub fn read_helpers(edit words: Words) -> Bool {
-  var has_be = false
-  loop {
-    if words.accept(forms_of_be) {
-      has_be = true
-    } else if is_verb_next(words) or not words.accept(other_helpers) {
-      return has_be
+// A "have" that's the start of "have a quarrel" is left alone.
+pub fn Helpers.read(edit self, edit words: Words) {
+  while not is_verb_next(words) {
+    if words.accept("was|were|is|are|been|be|got|get") {
+      @has_be = true
+    } else if words.accept("had") {
+      @has_had = true
+    } else if words.accept("still") {
+      @has_still = true
+    } else if not words.accept("did|do|does|has|have|ever") {
+      return
     }
   }
 }
 
-// `after_was` says whether a form of "to be" came before the verb.
-pub fn read_verb(edit words: Words, book: Notebook, after_was: Bool) -> Clause? {
-  // Those who "were left" didn't leave, and those who "killed" didn't die.
-  if words.is_next(if after_was { "left" } else { "killed" }) { return none }
+pub fn read_verb(edit words: Words, book: Notebook, helpers: Helpers) -> Clause? {
+  // Those who "were left" didn't leave, those who "were gone" may have left long before, and those
+  // who "killed" didn't die.
+  if words.is_next(if helpers.has_be { "left|gone" } else { "killed" }) { return none }
   is_drowning = words.is_next("drown|drowned")
   kind = try words.accept_among(Kind.all, each => verbs(each)).first()
-  var clause = Clause { ..Clause(kind), is_passive: after_was and kind is :rescue | :promise }
+
+  // "Were still married in 1900" isn't about that year's weddings.
+  if helpers.has_be and helpers.has_still and kind is not :living { fail Puzzle.lost_at("still") }
+  var clause = Clause {
+    ..Clause(kind),
+    is_passive: helpers.has_be and kind is :rescue | :promise,
+    is_already_done: helpers.has_had and kind is not :living,
+  }
+
   if is_drowning { clause.filter = clause.filter.with_causes([:in_river]) }
   if kind is :departure { words.accept("village|valley|home") }
   if kind is :homecoming { words.accept("home|to village") }
@@ -204,7 +215,9 @@ fn Clause.read_detail(edit self, edit words: Words, book: Notebook) -> Bool {
 
 fn Clause.read_time(edit self, edit words: Words) -> Bool {
   is_to_the_end = words.accept("until water came|till water came|until end|to end|until 1956")
-  if is_to_the_end or words.accept("before water came|before flood") {
+  if is_to_the_end
+      or words.accept("before water came|before flood")
+      or (@is_already_done and words.accept(dates.the_flood)) {
     // All that the bell remembers came before the water, apart from a rescue out of it.
     @filter = @filter.with_causes(Cause.all.filter(cause => cause != :from_reservoir))
     if is_to_the_end and @kind is :living { @filter = @filter.only(:year(flood_year)) }

@@ -14,7 +14,7 @@ const events: List<(Text, Event)> = [
 // Returns the letters of the events that the phrase matches, if all of it is read.
 fn matched(phrase: Str) -> Text? {
   var words = Words.new(phrase)
-  var clause = try read_verb(edit words, book, false)
+  var clause = try read_verb(edit words, book, Helpers {})
   clause.read_details(edit words, book)
   if not words.is_done() { return none }
   events.filter(((_, event)) => clause.filter.matches(event)).map(each => each.0).join("")

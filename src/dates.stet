@@ -11,7 +11,7 @@ fn Span.years(self) -> List<Int> {
   List.filled_by(last - first + 1, offset => first + offset)
 }
 
-const the_flood = "when water came|when water rose|when village drowned|in last year|at end"
+pub const the_flood = "when water came|when water rose|when village drowned|at end"
 
 // Returns none if no such phrase comes next.
 pub fn read_years(edit words: Words) -> List<Year>? {
@@ -34,7 +34,10 @@ pub fn read_years(edit words: Words) -> List<Year>? {
 
 // Only the first item in "in 1900, 1905 or 1910" needs its preposition.
 fn read_span(edit words: Words, needs_preposition: Bool) -> Span? {
-  if words.accept(the_flood) { return Span { first: flood_year, last: flood_year } }
+  if words.accept("{the_flood}|in last year") {
+    return Span { first: flood_year, last: flood_year }
+  }
+
   if words.accept("before|earlier than") { return until((try read_period(edit words)).first - 1) }
   if words.accept("after|later than") { return since((try read_period(edit words)).last + 1) }
   if words.accept("by|up to|in or before") { return until((try read_period(edit words)).last) }

@@ -2,7 +2,7 @@
 // that's skipped would make the bell count something other than what was asked.
 import ./bell { Question }
 import ./census
-import ./clauses { Clause, read_doers, read_helpers, read_party }
+import ./clauses { Clause, Helpers, read_doers, read_party }
 import ./gist
 import ./history { Kind }
 import ./notebook { Notebook }
@@ -40,12 +40,13 @@ fn read_question(edit words: Words, book: Notebook) -> Question? {
 
 // "How many times did Ann quarrel with Tom?", or "... did Ann and Tom quarrel?"
 fn read_times(edit words: Words, book: Notebook) -> Question? {
-  was_before = read_helpers(edit words)
+  var helpers = Helpers {}
+  helpers.read(edit words)
   subject = try read_doers(edit words, book)
   partner = if words.accept("and") { some(try read_party(edit words, book)) } else { none }
-  was_after = read_helpers(edit words)
+  helpers.read(edit words)
   if words.is_next("live|lived|living|alive") { return none }
-  var clause = try clauses.read_verb(edit words, book, was_before or was_after)
+  var clause = try clauses.read_verb(edit words, book, helpers)
   clause.narrow_to(subject)
   if partner is some(other) {
     if not clause.kind.is_mutual { fail Puzzle.lost_at("and") }
@@ -72,7 +73,8 @@ fn read_years_lived(edit words: Words, book: Notebook) -> Question? {
     fail Puzzle.needs_sums
   }
 
-  _ = read_helpers(edit words)
+  var helpers = Helpers {}
+  helpers.read(edit words)
   subject = try read_doers(edit words, book)
   if not words.accept("live|lived|alive|spend|live for") { return none }
   var clause = Clause(:living)
