@@ -269,3 +269,10 @@ test "how things stood in a year isn't taken for what happened in it" {
   expect past.ask("households were gone when the water came") fails :lost_at("gone")
   expect past.ask("people were still married in 1900") fails :lost_at("still")
 }
+
+test "emigrating and going home aren't just leaving" {
+  past = tale.invent(1)
+  expect past.says("people emigrated") == "Eight people left for Canada."
+  expect past.ask(each("people went home", "times did Tom go home")) fails :lost_at("home")
+  expect past.ask(each("people left home", "people left the valley")) == 67
+}
