@@ -63,6 +63,7 @@
   somebody who left and came back". A further deed needs its own "had somebody who", or "and that".
 - "Had left when the water came" means before it came, but "had left in 1900" and "were married in
   1900" mean in that year. The bell refuses "were gone" and "were still married".
+- To emigrate is to leave for Canada, and to drown is to die in the river.
 - Staying means staying until the water came, in 1956. The bell refuses it with any other year.
 - The bell also refuses a question that nothing could fit ("boys aged 40"), one that's wholly about
   years outside 1850 to 1956, and one that asks for an age or a span. None of these is a zero.

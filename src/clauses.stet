@@ -59,6 +59,13 @@ fn verbs(kind: Kind) -> Text {
   }
 }
 
+// Those of the verbs that say the cause as well.
+table verbs_of_cause(cause: Cause) -> Str {
+  :in_river  => "drown|drowned"
+  :to_canada => "emigrate|emigrated"
+  else       => ""
+}
+
 // The words that lead from a verb to its cause.
 table cause_links(kind: Kind) -> Str {
   :quarrel   => "over|about|because of"
@@ -150,7 +157,8 @@ pub fn read_verb(edit words: Words, book: Notebook, helpers: Helpers) -> Clause?
   // Those who "were left" didn't leave, those who "were gone" may have left long before, and those
   // who "killed" didn't die.
   if words.is_next(if helpers.has_be { "left|gone" } else { "killed" }) { return none }
-  is_drowning = words.is_next("drown|drowned")
+  implied = Cause.all.first_where(cause => words.is_next(verbs_of_cause(cause)))
+  is_leaving = words.is_next("leave|left|depart|departed")
   kind = try words.accept_among(Kind.all, each => verbs(each)).first()
 
   // "Were still married in 1900" isn't about that year's weddings.
@@ -161,8 +169,8 @@ pub fn read_verb(edit words: Words, book: Notebook, helpers: Helpers) -> Clause?
     is_already_done: helpers.has_had and kind is not :living,
   }
 
-  if is_drowning { clause.filter = clause.filter.with_causes([:in_river]) }
-  if kind is :departure { words.accept("village|valley|home") }
+  if implied is some(cause) { clause.filter = clause.filter.with_causes([cause]) }
+  if is_leaving { words.accept("village|valley|home") }
   if kind is :homecoming { words.accept("home|to village") }
   if kind is :wedding | :promise | :rescue and not clause.is_passive {
     if read_party(edit words, book, follows_doer: true) is some(object) {
