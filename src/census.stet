@@ -85,7 +85,7 @@ fn read_as_object(edit words: Words, book: Notebook, census: Census, actor: Filt
   clause.read_details(edit words, book)
   clause.narrow(actor)
   clause.narrow((census.subject.in_event() else fail Puzzle.tangled).mirrored())
-  clause.refuse_lone_kin(:who, words)
+  clause.refuse_unclear_kin(:who, words)
   if clause.kind.is_mutual {
     return Question { unit: census.unit, filter: clause.filter.mirrored() }
   }
@@ -137,7 +137,7 @@ fn Census.read_clause(edit self, edit words: Words, book: Notebook) -> Bool {
   var clause = verb else Clause(:living)
   has_details = clause.read_details(edit words, book)
   if not has_verb and not (helpers.has_be and has_details) { return false }
-  if clause.is_passive { clause.refuse_lone_kin(:other, words) }
+  if clause.is_passive { clause.refuse_unclear_kin(:other, words) }
 
   // A household as a whole leaves only once, when it's moved out.
   is_whole_household = @unit is :households and not is_about_a_member

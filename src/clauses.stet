@@ -31,7 +31,7 @@ pub fn Clause.narrow_to(edit self, take doers: People) {
 // An event knows only what its two people are to each other, so "times did mothers quarrel" would
 // count just their quarrels with their own children, and "a mother quarrel with her husband" none
 // at all. A word that wasn't read is blamed first.
-pub fn Clause.refuse_lone_kin(self, side: Side, words: Words) {
+pub fn Clause.refuse_unclear_kin(self, side: Side, words: Words) {
   if not words.is_done() { return }
   if people.has_lone_kin(@filter, side) or people.has_unmatched_kin(@filter) { fail Puzzle.whose }
 }

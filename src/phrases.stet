@@ -165,9 +165,9 @@ pub fn group(filter: Filter, number: Number, book: Notebook, in_figures: Bool = 
   is_opposite_parents = filter.ages() == Stage.child.ages()
     and filter.sex() is none
     and filter.mirrored().ties() == [:parent]
-  stage = Stage.all.first_where(
-    each => not in_figures and not is_opposite_parents and each.ages() == filter.ages()
-  ) else Stage.any_age
+  needs_figures = in_figures or is_opposite_parents
+  stage = Stage.all.first_where(each => not needs_figures and each.ages() == filter.ages())
+    else Stage.any_age
   noun = Noun.all.first_where(each => each.sex == filter.sex() and each.stage == stage)
     else panic("there's a noun for each sex and stage")
   surnames = filter.households().map(household => book.surnames[household])

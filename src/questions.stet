@@ -61,8 +61,8 @@ fn read_times(edit words: Words, book: Notebook) -> Question? {
 // With a partner, the people on both sides are said to have done it.
 fn occasions(clause: Clause, has_partner: Bool, words: Words) -> Question {
   if clause.born_to is not none { fail Puzzle.tangled }
-  clause.refuse_lone_kin(:who, words)
-  if has_partner or clause.is_passive { clause.refuse_lone_kin(:other, words) }
+  clause.refuse_unclear_kin(:who, words)
+  if has_partner or clause.is_passive { clause.refuse_unclear_kin(:other, words) }
   filter = if clause.is_passive { clause.filter.mirrored() } else { clause.filter }
   Question { unit: :occasions, filter }
 }
@@ -80,7 +80,7 @@ fn read_years_lived(edit words: Words, book: Notebook) -> Question? {
   var clause = Clause(:living)
   clause.narrow_to(subject)
   clause.read_details(edit words, book)
-  clause.refuse_lone_kin(:who, words)
+  clause.refuse_unclear_kin(:who, words)
   Question { unit: :years, filter: clause.filter }
 }
 
