@@ -38,6 +38,19 @@ pub fn Boatman.hear(edit self, question: Question, count: Size) -> List<Text> {
   proved require is_answer(@knowledge.events, question, count)
   claim @knowledge.events == old @knowledge.events
 
+  // He learns from every answer, and forgets nothing that was settled.
+  claim if count > 0 or question.conditions.is_empty() {
+    @knowledge.has_settled(question.filter, count > 0)
+  }
+
+  claim every filter: Filter {
+    every did_happen: Bool {
+      if (old @knowledge).has_settled(filter, did_happen) {
+        @knowledge.has_settled(filter, did_happen)
+      }
+    }
+  }
+
   // He begins by stating this question's count, unless that's one and a piece of the story says it.
   claim result is [first, ..]
     and (begins_with(first, sentences.statement(question, count, @book))

@@ -74,6 +74,7 @@ fn Game.ask(edit self, line: Str) -> List<Text> {
     and sound.size <= scenery.page_width
 
   // The boatman hears that same question and count, and nothing after a clank.
+  claim if reading(old @past, line) is not none { Boatman.hear called }
   claim before Boatman.hear(_, question, count) {
     reading(old @past, line) is some(asked)
       and identical(question, asked)
