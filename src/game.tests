@@ -177,9 +177,11 @@ test "the boatman never flatly denies what somebody's relatives did" {
   (narrow, wide) = each(sound_alikes)
   for kin in Kin.all.filter(each => each is not :children) {
     answer = reply(edit game, "how many {narrow.replace("KIN", kin.many)}")
-    if answer.contains("The count is 0.") and not answer.contains("only their own kin") {
-      expect (answer, is_zero(game.past, wide.replace("KIN", kin.many))) == (answer, true)
-    }
+    is_flat_denial =
+      answer.contains("The count is 0.") and not answer.contains("only their own kin")
+    somebody_did = not is_zero(game.past, wide.replace("KIN", kin.many))
+    expect answer.contains("The count is")
+    expect (answer, is_flat_denial and somebody_did) == (answer, false)
   }
 }
 
