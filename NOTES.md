@@ -1,6 +1,9 @@
 # Notes
 
 ## Open questions about the spec
+- Should the boatman say whose in "Tom Calvert never quarrelled with brothers"? He means Tom's own,
+  and four of other people's did quarrel with Tom. We keep it, since that answer was to stay as it
+  is.
 - Should the boatman give an age in figures after a birth? "25 children who were born before 1900
   died" means that they died under 16, but those words, asked as a question, count deaths at any
   age. We keep "children" and "adults" there, except in a zero.
@@ -12,6 +15,15 @@
 - Who "did the thing" in "times was a mother rescued" and "quarrels between men and their wives"? We
   take it to be the family word in both, so the bell clanks. "Times did men quarrel with their
   wives" gets a count.
+- Is "child" a family word in "did a child quarrel with a parent"? We take it to mean under 16,
+  which gives 0, though grown sons and daughters did. In "children of the Calvert household" we take
+  it for offspring of any age.
+- Should the bell clank at words that it reads loosely? "Ran away" and "moved out" count everyone
+  who left, "were killed" any death, "fought" quarrels, "alive" only those in the village, and
+  "married into the Garths" men as well. We keep them, since the boatman says what was counted.
+- Whose age is it in "did Tom and Ann quarrel before the age of 30"? We take it to be the first's.
+- Should the story move on from "people named Albert were born to Ann"? It waits for "sons of Ann
+  were named Albert", since the boatman learns only from a question's last deed.
 
 ## Rules that must always hold
 1. Every count is exactly right for the question that was asked.
@@ -30,8 +42,8 @@
 - A child is under 16, and men and women are 16 or over. But "Ann's children" are hers at any age.
 - Everyone turns a year older at New Year, and is described as they were at the time of the event.
 - An age or a household that follows a later deed ("married and died over 60") is judged there.
-- "At", "before" or "after the age of" gives the subject's age, wherever it stands. "Over", "under"
-  and "aged" go with the people before them, so "married Garths under 21" is about the Garths.
+- "At", "before" or "after the age of" gives the subject's age, even after the object. "Over",
+  "under" and "aged" go with the people before them, as in "married Garths under 21".
 - In "people did Tom quarrel with over 40" or "... from the Garth household", the last words
   describe the people who are counted. In "rescues of Garths", the Garths were rescued.
 - The bell refuses a parent's age at a birth ("children did Ann have after the age of 25"), and
@@ -68,6 +80,6 @@
 - The bell also refuses a question that nothing could fit ("boys aged 40"), one that's wholly about
   years outside 1850 to 1956, and one that asks for an age or a span. None of these is a zero.
 - Each question stands alone: the bell doesn't know who "them" are, or whose "his sons" are.
-- The boatman may miss a deduction that a player could make. Asking it outright always settles it.
+- The boatman may miss a deduction that a player could make. His hints always get there.
 - His hints come from the answers so far, so the question that he suggests may get a zero.
 - Some pieces of the story wait for earlier ones, and are told as soon as those are.

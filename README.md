@@ -56,7 +56,8 @@ with her husband", get the clank too.
 
 ## What's proved
 
-The proofs start from the question as the bell read it. They don't rule out a crash or a hang.
+The proofs start from the question as the bell read it. They don't rule out a misreading, a crash or
+a hang. They also take the code's word for when an event fits a question, which is only tested.
 
 - The first line of the reply to a question ends "The count is N.", where N is the count of what was
   read from that very line, in the village that the visit began with. If the bell couldn't read the
@@ -66,7 +67,7 @@ The proofs start from the question as the bell read it. They don't rule out a cr
 - No question or command changes the history.
 - In every village, nobody is born, arrives, dies, is reburied or stays twice. So where the bell
   counts such people by their events, the number is the same.
-- The boatman hears just the question and the count that were tolled, and nothing after a clank. He
+- The boatman hears each question that's tolled for, with its count, and nothing after a clank. He
   begins with his sentence for those two, unless the count is 1 and a piece of the story is about
   just the same events.
 - The lists that he words a deed from (causes, years, names, households, sex, a range of ages and
@@ -91,10 +92,12 @@ The proofs start from the question as the bell read it. They don't rule out a cr
 - Reading English: that a question is understood, that it's read as it was meant, and that no word
   is passed over. That includes the three rules above, and that "and left" and "and never left" are
   read so that they add up. A slow model checks the first two rules, every cause, the other side of
-  a deed, and counts of people, times, households and years. Other turns of phrase have examples.
+  a deed, and counts of people, times, households and years. Other turns of phrase have examples,
+  and one that has none may be misread. The boatman's sentence shows what was counted.
 - That the boatman's sentence says just what was counted. Sentences for each kind of count, with 0,
   1, 2 and 77, are turned back into questions, which have to be the ones that were asked. That uses
-  the bell's own reader, and leaves out the two wordings that NOTES.md asks about first.
+  the bell's own reader, accepts any one reading of a sentence, and leaves out "children" after a
+  birth, which NOTES.md asks about.
 - That each line gets a reply, that the rest of a reply is printed, and that the story's words say
   what its facts do. Only reading them checks that his asides tell nothing about the village.
 - That an invented history makes sense in other ways, such as who is whose relative.
