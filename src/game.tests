@@ -374,3 +374,50 @@ test "the story can be told to its end, whatever was asked along the way" {
   expect story.contains("~ Why they stayed ~") and story.ends_with(scenery.the_end)
   expect story.contains("in {promise.year}. That's {1956 - promise.year} years before")
 }
+
+// Returns a visit in which these have been asked already.
+fn after_asking(village: Int, lines: [Str]) -> Game {
+  var game = Game(tale.invent(village))
+  _ = game.opening()
+  for line in lines {
+    expect reply(edit game, "How many {line}?").contains("The count is")
+  }
+
+  game
+}
+
+test "the boatman takes in a stay that isn't the last deed, for the household that it had" {
+  var game = after_asking(4, [])
+  expect reply(edit game, "How many Pickards married and stayed?")
+    .ends_with("\n\"Three Pickards who married stayed until the water came.\"")
+  expect reply(edit game, "How many Thornes stayed and married?").contains("""
+    "Ten Thornes who stayed until the water came married."
+      ~ The family ~
+    "So there were Thornes still down there
+    """)
+}
+
+test "the boatman takes in a departure that isn't the last deed, wherever the name stands" {
+  var game = after_asking(4, ["Thornes stayed", "people stayed for Albert"])
+  line = each(
+    "How many people named Albert left for the sea in 1928 and came back?",
+    "How many people who came back, named Albert, left for the sea in 1928?",
+    "How many people named Albert lived here and left for the sea in 1928 and came back?",
+  )
+
+  answer = reply(edit game, line)
+  expect answer.contains("~ The loss ~\n\"Albert Thorne left for the sea.")
+  expect answer.contains("~ The year ~\n\"Albert Thorne left in 1928.")
+}
+
+test "the boatman takes in whose son Albert was, however it's put" {
+  var game = after_asking(4, ["people stayed for Albert", "times did Ann make a promise to Albert"])
+  line = each(
+    "How many people named Albert were born to Ann?",
+    "How many sons of Ann named Albert left?",
+    "How many sons named Albert did Ann quarrel with?",
+    "How many people named Ann promised her son named Albert and stayed?",
+  )
+
+  expect reply(edit game, line).contains("~ The two of them ~\n\"Albert was Ann's son.")
+}
