@@ -128,3 +128,37 @@ spec fn is_repeat(one: Event, two: Event) -> Bool {
     and one.cause.kind == two.cause.kind
     and one.who.person == two.who.person
 }
+
+// All that the boatman takes for granted of a history: a person has the same name throughout, and
+// two who are relatives in any event have a kinship that says so.
+pub spec fn is_coherent(events: [Event]) -> Bool {
+  (every one in events {
+    every two in events { agree_on_names(one, two) }
+  }) and every event in events { has_its_kinship(event, events) }
+}
+
+spec fn agree_on_names(one: Event, two: Event) -> Bool {
+  is_named_alike(one.who, two.who)
+    and is_named_alike(one.who, two.other)
+    and is_named_alike(one.other, two.other)
+}
+
+spec fn is_named_alike(one: Party, two: Party) -> Bool {
+  one.person != two.person or one.name == two.name
+}
+
+pub fn has_its_kinship(event: Event, events: [Event]) -> Bool {
+  event.cause is :related
+    or (event.who.tie is :unrelated and event.other.tie is :unrelated)
+    or events.any(each => is_kinship_of(each, event) or is_kinship_of(each.mirrored(), event))
+}
+
+fn is_kinship_of(kinship: Event, event: Event) -> Bool {
+  kinship.cause is :related
+    and is_same_relative(kinship.who, event.who)
+    and is_same_relative(kinship.other, event.other)
+}
+
+fn is_same_relative(one: Party, two: Party) -> Bool {
+  one.person == two.person and one.tie == two.tie
+}

@@ -28,6 +28,7 @@ data Cast { keeper: Int, lost: Int }
 
 pub type Past { pub readonly events: List<Event>, pub notebook: Notebook }
   claim has_no_repeats(@events)
+  claim history.is_coherent(@events)
 
 // The same seed always gives the same past.
 pub fn invent(seed: Int) -> Past {
@@ -269,6 +270,10 @@ fn copy_the_stones(take village: Village, cast: Cast) -> Past? {
   named.sort_by(((_, name)) => (name.household, name.given[..]))
   ids = named.map(((id, _)) => id)
   events = with_names(village.events, ids)
+  kinships = events.filter(event => event.cause is :related)
+  if not events.all(event => history.has_its_kinship(event, kinships)) {
+    panic("each wedding and birth records the kinships that it makes")
+  }
 
   place = village.pick(notebook.village_names)
   names = named.map(((_, name)) => name)
