@@ -22,8 +22,6 @@
   who left, "were killed" any death, "fought" quarrels, "alive" only those in the village, and
   "married into the Garths" men as well. We keep them, since the boatman says what was counted.
 - Whose age is it in "did Tom and Ann quarrel before the age of 30"? We take it to be the first's.
-- Should the story move on from "people named Albert were born to Ann"? It waits for "sons of Ann
-  were named Albert", since the boatman learns only from a question's last deed.
 
 ## Rules that must always hold
 1. Every count is exactly right for the question that was asked.
@@ -36,6 +34,8 @@
    count with neither, and likewise for any other deed. The only exception is an age that passes
    over a birth.
 7. The boatman never says that nobody did a thing that somebody did.
+8. Whatever the boatman learns from any part of a question is true of every history that would have
+   given the same answers.
 
 ## Other rules that a player would notice
 - The bell refuses a question that it has no words for, rather than guess.
@@ -80,6 +80,11 @@
 - The bell also refuses a question that nothing could fit ("boys aged 40"), one that's wholly about
   years outside 1850 to 1956, and one that asks for an age or a span. None of these is a zero.
 - Each question stands alone: the bell doesn't know who "them" are, or whose "his sons" are.
+- A count above zero teaches the boatman each thing that those people did, and whose relatives they
+  were said to be ("born to Ann", "Ann promised her son named Albert"). A name holds for every deed,
+  and a household or an age only where it was judged. He doesn't call any of that a deduction.
+- In a count of households, the household holds for every deed, and a person's name for just one.
+- He learns nothing from what people never did, or from a zero about several deeds.
 - The boatman may miss a deduction that a player could make. His hints always get there.
 - His hints come from the answers so far, so the question that he suggests may get a zero.
 - Some pieces of the story wait for earlier ones, and are told as soon as those are.

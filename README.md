@@ -74,7 +74,13 @@ a hang. They also take the code's word for when an event fits a question, which 
   kinds of relative) describe just the events that the bell looked for. This rests on the first
   check below, and turning the lists into English is only tested.
 - Each fact behind a piece of the story, or behind one of his deductions, is true of every history
-  that would have given the same answers. He's never given the history.
+  that would have given the same answers, whichever part of a question he learned it from. He's
+  never given the history. He takes two things for granted of one: that a person keeps one name,
+  which is proved of every village, and that two who are relatives in any event are on record as
+  kin, which is checked below.
+- After a count above zero, he knows that each deed and kinship that the bell looked for happened,
+  apart from any "never". That he never misses a name from another deed, or the kinship in "promised
+  her son", is only tested, and so is that he doesn't repeat the question as a deduction.
 - Once the bell has counted just the events that a fact is about, he knows whether it's so, and no
   later answer makes him unsure.
 
@@ -85,6 +91,8 @@ a hang. They also take the code's word for when an event fits a question, which 
 - Each village is checked before the visit: just one household stayed, and each chapter up to the
   ending has a true answer that can be asked for with the names on the stones. One that failed would
   be invented again. It's proved that neither check is skipped.
+- Each village is checked to have a kinship on record for any two who are relatives in an event. The
+  game would stop at one that didn't.
 - Ages and years are checked to be in range.
 
 ## What's only tested

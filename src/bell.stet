@@ -31,7 +31,7 @@ pub fn Condition.wanted(self) -> Filter {
 pub data Question { unit: Unit, filter: Filter, conditions: List<Condition> = [] }
   where unit != :occasions or conditions.is_empty()
 
-fn member_of(event: Event, unit: Unit) -> Member {
+pub fn member_of(event: Event, unit: Unit) -> Member {
   match unit {
     :occasions | :people => :person(event.who.person)
     :others => :person(event.other.person)
@@ -74,11 +74,38 @@ spec fn has_done(member: Member, events: [Event], condition: Condition, unit: Un
   }
 }
 
-spec fn is_asked_for(member: Member, events: [Event], question: Question) -> Bool {
+pub spec fn is_asked_for(member: Member, events: [Event], question: Question) -> Bool {
   appears(member, events, question.filter, question.unit)
     and every condition in question.conditions {
       has_done(member, events, condition, question.unit) != condition.is_negated
     }
+}
+
+// Whether one and the same member fits the whole question.
+pub spec fn has_somebody(events: [Event], question: Question) -> Bool {
+  any member: Member { is_asked_for(member, events, question) }
+}
+
+// Returns all that those who are counted have to have done or been, leaving out any "never".
+pub fn Question.parts(self) -> List<Filter> {
+  claim result.has(@filter)
+  claim every condition in @conditions { condition.is_negated or result.has(condition.wanted()) }
+  claim every events: [Event] {
+    every member: Member {
+      if is_asked_for(member, events, self) { is_in_each(member, events, result, @unit) }
+    }
+  }
+
+  var parts: List<Filter> = [@filter]
+  for condition in @conditions {
+    if not condition.is_negated { parts.push(condition.wanted()) }
+  }
+
+  parts
+}
+
+pub spec fn is_in_each(member: Member, events: [Event], parts: [Filter], unit: Unit) -> Bool {
+  every part in parts { appears(member, events, part, unit) }
 }
 
 fn members(events: [Event], filter: Filter, unit: Unit) -> Set<Member> {
@@ -202,6 +229,19 @@ pub fn count(events: [Event], question: Question) -> Size {
 
   if question.unit is :occasions { return events.count(event => question.filter.matches(event)) }
   asked_for(events, question).size
+}
+
+pub proof fn a_count_has_somebody(events: [Event], question: Question) {
+  claim if count(events, question) > 0 { has_somebody(events, question) }
+
+  prove if question.unit is :occasions {
+    every event in events {
+      if question.filter.matches(event) {
+        is_asked_for(:person(event.who.person), events, question)
+          or is_asked_for(:person(event.other.person), events, question)
+      }
+    }
+  }
 }
 
 // Those who also did a thing, and those who never did, add up to them all.

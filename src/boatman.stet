@@ -6,6 +6,7 @@ import ./filter { Filter }
 import ./history { Event }
 import ./knowledge { Knowledge, happened, is_answer }
 import ./leads
+import ./lessons
 import ./musings
 import ./notebook { Notebook }
 import ./scenery { spoken }
@@ -43,6 +44,10 @@ pub fn Boatman.hear(edit self, question: Question, count: Size) -> List<Text> {
     @knowledge.has_settled(question.filter, count > 0)
   }
 
+  claim if count > 0 {
+    every part in question.parts() { @knowledge.has_settled(part, true) }
+  }
+
   claim every filter: Filter {
     every did_happen: Bool {
       if (old @knowledge).has_settled(filter, did_happen) {
@@ -58,7 +63,10 @@ pub fn Boatman.hear(edit self, question: Question, count: Size) -> List<Text> {
 
   sightings = @knowledge.learn(question, count)
   pieces = @story.advance(@knowledge, @book)
-  if count > 0 { @mention(question.filter) }
+  if count > 0 {
+    for lesson in lessons.of(question, @knowledge.events) { @mention(lesson) }
+  }
+
   statement = sentences.statement(question, count, @book)
   @chronicle.add(question, count, statement)
   for piece in pieces.filter(each => each.is_true) { @mention(piece.fact.filter()) }

@@ -234,7 +234,7 @@ fn Census.question(take self) -> Question {
     @done[0].filter = @done[0].filter.widened(:age(:who))
   }
 
-  // The last deed is the one that the boatman ends his sentence with, and learns about.
+  // The last deed is the one that the boatman ends his sentence with.
   var deeds = @deeds(), main = @done.remove(@done.size - 1)
   as_of = if is_dated { some(deeds[@kin_at].wanted()) } else { none }
   is_timeless = main == Clause(:living) and @subject.is_timeless() and not is_dated

@@ -143,8 +143,34 @@ pub fn Filter.with_causes(self, causes: [Cause]) -> Filter {
 
 pub fn Filter.intersection(self, other: Filter) -> Filter {
   claim every event: Event { result.fits(event) == (@fits(event) and other.fits(event)) }
+  claim result.is_within(self)
 
   Filter { allowed: @allowed.intersection(other.allowed) }
+}
+
+// Returns the filter that restricts just one facet, to the traits that all of these allow.
+pub fn Filter.common(filters: [Filter], facet: Facet) -> Filter {
+  claim every event: Event {
+    result.fits(event) == filters.all(filter => filter.allowed.has(trait_of(event, facet)))
+  }
+
+  common = Filter {
+    allowed: Filter.everything().allowed
+      .filter(each => each.facet() != facet or filters.all(filter => filter.allowed.has(each))),
+  }
+
+  prove every each: Trait {
+    common.allowed.has(each)
+      == (each.facet() != facet or filters.all(filter => filter.allowed.has(each)))
+  }
+
+  prove every event: Event {
+    common.fits(event) == filters.all(filter => filter.allowed.has(trait_of(event, facet)))
+  } by {
+    fits_each_facet(common, event)
+  }
+
+  common
 }
 
 // Swaps the two sides.
@@ -183,7 +209,7 @@ pub fn Filter.fits(self, event: Event) -> Bool {
     and @allows_party(:other, event.other)
 }
 
-spec fn trait_of(event: Event, facet: Facet) -> Trait {
+pub spec fn trait_of(event: Event, facet: Facet) -> Trait {
   match facet {
     :cause => :cause(event.cause)
     :year => :year(event.year)

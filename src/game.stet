@@ -83,7 +83,10 @@ fn Game.ask(edit self, line: Str) -> List<Text> {
 
   match ring(@past, line) {
     :clank(puzzle) => scenery.clank(puzzle)
-    :tolls(question, count) => [scenery.tolls(count)] + @boatman.hear(question, count)
+    :tolls(question, count) => {
+      proof bell.a_count_has_somebody(@past.events, question)
+      [scenery.tolls(count)] + @boatman.hear(question, count)
+    }
   }
 }
 

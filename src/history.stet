@@ -132,9 +132,12 @@ spec fn is_repeat(one: Event, two: Event) -> Bool {
 // All that the boatman takes for granted of a history: a person has the same name throughout, and
 // two who are relatives in any event have a kinship that says so.
 pub spec fn is_coherent(events: [Event]) -> Bool {
-  (every one in events {
-    every two in events { agree_on_names(one, two) }
-  }) and every event in events { has_its_kinship(event, events) }
+  every one in events {
+    (every two in events { agree_on_names(one, two) })
+      and (if one.needs_kinship() {
+        any two in events { two.is_kinship_of(one) }
+      })
+  }
 }
 
 spec fn agree_on_names(one: Event, two: Event) -> Bool {
@@ -147,18 +150,15 @@ spec fn is_named_alike(one: Party, two: Party) -> Bool {
   one.person != two.person or one.name == two.name
 }
 
-pub fn has_its_kinship(event: Event, events: [Event]) -> Bool {
-  event.cause is :related
-    or (event.who.tie is :unrelated and event.other.tie is :unrelated)
-    or events.any(each => is_kinship_of(each, event) or is_kinship_of(each.mirrored(), event))
+pub fn Event.needs_kinship(self) -> Bool {
+  @cause is not :related and (@who.tie is not :unrelated or @other.tie is not :unrelated)
 }
 
-fn is_kinship_of(kinship: Event, event: Event) -> Bool {
-  kinship.cause is :related
-    and is_same_relative(kinship.who, event.who)
-    and is_same_relative(kinship.other, event.other)
+pub fn Event.is_kinship_of(self, event: Event) -> Bool {
+  @cause is :related and (has_same_pair(self, event) or has_same_pair(@mirrored(), event))
 }
 
-fn is_same_relative(one: Party, two: Party) -> Bool {
-  one.person == two.person and one.tie == two.tie
+fn has_same_pair(one: Event, two: Event) -> Bool {
+  (one.who.person, one.who.tie) == (two.who.person, two.who.tie)
+    and (one.other.person, one.other.tie) == (two.other.person, two.other.tie)
 }

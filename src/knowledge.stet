@@ -2,9 +2,10 @@
 //
 // This module never sees the history. Its claims speak of one, `events`, but the code can't read
 // it, so they hold for every history that would have given the same answers.
-import ./bell { Question }
+import ./bell { Question, has_somebody }
 import ./filter { Filter, facets }
-import ./history { Event }
+import ./history { Event, is_coherent }
+import ./lessons
 
 // At least `count` events match. A remainder was found by taking one count from another.
 data Floor { filter: Filter, count: Size, is_remainder: Bool = false }
@@ -39,10 +40,14 @@ pub fn Knowledge.new(events: ProofOnly<List<Event>>) -> Knowledge {
   Knowledge { events }
 }
 
-// Whether `count` is what the bell would say, as far as the reasoning here relies on it.
+// Whether `count` is what the bell would say of a history, as far as the reasoning here relies on
+// it.
 pub spec fn is_answer(events: [Event], question: Question, count: Int) -> Bool {
-  (if question.unit is :occasions { count == tally(events, question.filter) })
-    and (if count > 0 { happened(events, question.filter) })
+  is_coherent(events)
+    and (if question.unit is :occasions { count == tally(events, question.filter) })
+    and (if count > 0 {
+      happened(events, question.filter) and has_somebody(events, question)
+    })
     and (if count == 0 and question.conditions.is_empty() { not happened(events, question.filter) })
 }
 
@@ -79,11 +84,17 @@ pub fn Knowledge.learn(edit self, question: Question, count: Size) -> ignorable 
   claim if count > 0 or question.conditions.is_empty() { @has_settled(question.filter, count > 0) }
   claim keeps_settled(old @bounds, @bounds)
 
+  // A count above zero settles every part of its question, and not just the last.
+  claim if count > 0 {
+    every part in question.parts() { @has_settled(part, true) }
+  }
+
   // A count of people or households says only whether there was any such event.
   filter = question.filter
   is_exact = question.unit is :occasions
   var heard = List<Bound>()
   if count > 0 {
+    heard = lessons.of(question, @events).map(each => Bound.floor(Floor { filter: each, count: 1 }))
     heard.push(:floor(Floor { filter, count: if is_exact { count } else { 1 } }))
   }
 

@@ -271,7 +271,7 @@ fn copy_the_stones(take village: Village, cast: Cast) -> Past? {
   ids = named.map(((id, _)) => id)
   events = with_names(village.events, ids)
   kinships = events.filter(event => event.cause is :related)
-  if not events.all(event => history.has_its_kinship(event, kinships)) {
+  if events.any(e => e.needs_kinship() and not kinships.any(each => each.is_kinship_of(e))) {
     panic("each wedding and birth records the kinships that it makes")
   }
 
