@@ -276,3 +276,18 @@ test "emigrating and going home aren't just leaving" {
   expect past.ask(each("people went home", "times did Tom go home")) fails :lost_at("home")
   expect past.ask(each("people left home", "people left the valley")) == 67
 }
+
+test "loose words don't count the wrong thing" {
+  past = tale.invent(1)
+  expect past.ask("men fought between 1914 and 1918") fails :lost_at("fought")
+  expect past.ask("people were killed") fails :lost_at("killed")
+  expect past.ask("people ran away") fails :lost_at("ran")
+  expect past.says("people were moved out") == "51 people left because of the dam."
+  expect past.says("people were moved out before 1950")
+    == "Nobody left because of the dam before 1950."
+  expect past.says("people moved out to the city") == "Five people left for the city."
+  expect past.says("people ran away to sea") == "One person left for the sea."
+  expect past.says("people were killed in a fire") == "Seven people died in a fire."
+  expect past.says("men fought over land") == "22 men quarrelled over land."
+  expect past.says("people fought with Tom") == "Seven people quarrelled with Tom Calvert."
+}
