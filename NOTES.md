@@ -18,9 +18,6 @@
 - Is "child" a family word in "did a child quarrel with a parent"? We take it to mean under 16,
   which gives 0, though grown sons and daughters did. In "children of the Calvert household" we take
   it for offspring of any age.
-- Should the bell clank at words that it reads loosely? "Ran away" and "moved out" count everyone
-  who left, "were killed" any death, "fought" quarrels, "alive" only those in the village, and
-  "married into the Garths" men as well. We keep them, since the boatman says what was counted.
 - Whose age is it in "did Tom and Ann quarrel before the age of 30"? We take it to be the first's.
 
 ## Rules that must always hold
@@ -76,6 +73,13 @@
 - "Had left when the water came" means before it came, but "had left in 1900" and "were married in
   1900" mean in that year. The bell refuses "were gone" and "were still married".
 - To emigrate is to leave for Canada, and to drown is to die in the river.
+- "Moved out" means because of the dam, unless it says where to. "Ran away" needs where to, "were
+  killed" needs how, and "fought" needs the other side or what it was over, in any of their forms.
+  Without that, the bell is lost at the verb's first word. If that detail is there but can't be
+  read ("ran away to London"), it's lost at the word that it couldn't read.
+- The war is somewhere to go, even in "because of the war", and the dam isn't. "In the flood" says
+  how someone was killed. The noun "fights" means quarrels.
+- "Alive" means living in the village, and "married into the Garths" counts men as well.
 - Staying means staying until the water came, in 1956. The bell refuses it with any other year.
 - The bell also refuses a question that nothing could fit ("boys aged 40"), one that's wholly about
   years outside 1850 to 1956, and one that asks for an age or a span. None of these is a zero.

@@ -137,6 +137,7 @@ fn Census.read_clause(edit self, edit words: Words, book: Notebook) -> Bool {
   var clause = verb else Clause(:living)
   has_details = clause.read_details(edit words, book)
   if not has_verb and not (helpers.has_be and has_details) { return false }
+  clause.finish(words, book)
   if clause.is_passive { clause.refuse_unclear_kin(:other, words) }
 
   // A household as a whole leaves only once, when it's moved out.

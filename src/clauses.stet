@@ -15,6 +15,7 @@ pub data Clause {
   born_to: Filter? = none,        // the kinship that "born to Ann" asks for
   has_doer: Bool = true,          // false for "promises to Ann"
   counts_object: Bool = false,    // "people did Ann rescue"
+  loose_verb: LooseVerb? = none,  // none again once it has its detail
 }
 
 pub fn Clause.new(kind: Kind) -> Clause { Clause { kind, filter: Filter.of_kind(kind) } }
@@ -64,6 +65,18 @@ table verbs_of_cause(cause: Cause) -> Str {
   :in_river  => "drown|drowned"
   :to_canada => "emigrate|emigrated"
   else       => ""
+}
+
+// Those of the verbs that need a cause or an other side, since men who "fought" may not have
+// quarrelled. Without one, a verb has its `usual_cause`, or else is refused.
+pub table LooseVerb | phrase: Text | usual_cause: Cause? {
+  fight             | "fight"      | none
+  fought            | "fought"     | none
+  killed            | "killed"     | none
+  run_away          | "run away"   | none
+  ran_away          | "ran away"   | none
+  move_out          | "move out"   | :moved_out
+  moved_out         | "moved out"  | :moved_out
 }
 
 // The words that lead from a verb to its cause.
@@ -135,13 +148,15 @@ pub fn Clause.object_links(self) -> Str {
 
 fn is_verb_next(words: Words) -> Bool { Kind.all.any(kind => words.is_next(verbs(kind))) }
 
+const forms_of_be = "was|were|is|are|been|be|got|get"
+
 // Which of the helping verbs that matter came before a verb.
 pub data Helpers { has_be: Bool = false, has_had: Bool = false, has_still: Bool = false }
 
 // A "have" that's the start of "have a quarrel" is left alone.
 pub fn Helpers.read(edit self, edit words: Words) {
   while not is_verb_next(words) {
-    if words.accept("was|were|is|are|been|be|got|get") {
+    if words.accept(forms_of_be) {
       @has_be = true
     } else if words.accept("had") {
       @has_had = true
@@ -158,6 +173,7 @@ pub fn read_verb(edit words: Words, book: Notebook, helpers: Helpers) -> Clause?
   // who "killed" didn't die.
   if words.is_next(if helpers.has_be { "left|gone" } else { "killed" }) { return none }
   implied = Cause.all.first_where(cause => words.is_next(verbs_of_cause(cause)))
+  loose_verb = LooseVerb.all.first_where(verb => words.is_next(verb.phrase))
   is_leaving = words.is_next("leave|left|depart|departed")
   kind = try words.accept_among(Kind.all, each => verbs(each)).first()
 
@@ -167,6 +183,7 @@ pub fn read_verb(edit words: Words, book: Notebook, helpers: Helpers) -> Clause?
     ..Clause(kind),
     is_passive: helpers.has_be and kind is :rescue | :promise,
     is_already_done: helpers.has_had and kind is not :living,
+    loose_verb,
   }
 
   if implied is some(cause) { clause.filter = clause.filter.with_causes([cause]) }
@@ -211,14 +228,37 @@ fn Clause.read_detail(edit self, edit words: Words, book: Notebook) -> Bool {
     if @born_to is not none { return true }
   }
 
-  filter = @read_causes(edit words)
+  cause_or_object = @read_causes(edit words)
     else words.attempt((edit rest) => @read_grave(edit rest, book))
     else words.attempt((edit rest) => @read_object(edit rest, book))
-    else @read_qualifier(edit words, book)
-    else return false
+  @narrow(cause_or_object else @read_qualifier(edit words, book) else return false)
 
-  @narrow(filter)
+  // The dam is a reason to leave, but nowhere to run to.
+  needs_a_place = @loose_verb is some(:run_away | :ran_away) and @filter.causes().has(:moved_out)
+  if cause_or_object is not none and not needs_a_place { @loose_verb = none }
   true
+}
+
+// Settles what had to wait until all of the details were read.
+pub fn Clause.finish(edit self, words: Words, book: Notebook) {
+  verb = @loose_verb else return
+  if verb.usual_cause is some(cause) {
+    @filter = @filter.with_causes([cause])
+  } else if @has_unread_detail(words, book) {
+    fail words.puzzle()
+  } else {
+    fail Puzzle.lost_at(verb.phrase.cut(' ').0)
+  }
+}
+
+// In "ran away to London" and "fought Tom", it isn't the verb that the bell can't read.
+fn Clause.has_unread_detail(self, take words: Words, book: Notebook) -> Bool {
+  next_clause = "and|but|{forms_of_be}|{Kind.all.map(kind => verbs(kind)).join("|")}"
+  words.is_next(cause_links(@kind))
+    or words.is_ahead(next_clause, (edit rest) => {
+      rest.is_next(@object_links()) or @read_causes(edit rest) is not none
+    })
+    or (@kind.has_other and read_party(edit words, book) is not none)
 }
 
 fn Clause.read_time(edit self, edit words: Words) -> Bool {
@@ -234,6 +274,7 @@ fn Clause.read_time(edit self, edit words: Words) -> Bool {
 
   if @kind is :death and words.accept("in flood") {
     @filter = @filter.only(:year(flood_year))
+    @loose_verb = none
     return true
   }
 

@@ -51,10 +51,12 @@ fn read_times(edit words: Words, book: Notebook) -> Question? {
   if partner is some(other) {
     if not clause.kind.is_mutual { fail Puzzle.lost_at("and") }
     clause.narrow(other.mirrored())
+    clause.loose_verb = none
     words.accept("each other|one another|with each other|with one another")
   }
 
   clause.read_details(edit words, book)
+  clause.finish(words, book)
   occasions(clause, partner is not none, words)
 }
 

@@ -67,6 +67,18 @@ pub fn Words.match_size(self, phrases: Str) -> Size {
 
 pub fn Words.is_next(self, phrases: Str) -> Bool { @match_size(phrases) > 0 }
 
+// Whether `reader` finds something anywhere in the words to come, before any of `stops`.
+pub fn Words.is_ahead(self, stops: Str, reader: fn(edit Words) -> Bool) -> Bool {
+  var rest = copy self
+  for at in @at..@words.size {
+    rest.at = at
+    if rest.is_next(stops) { break }
+    if reader(edit rest) { return true }
+  }
+
+  false
+}
+
 pub fn Words.accept(edit self, phrases: Str) -> ignorable Bool {
   size = @match_size(phrases)
   @at += size
