@@ -291,3 +291,15 @@ test "loose words don't count the wrong thing" {
   expect past.says("men fought over land") == "22 men quarrelled over land."
   expect past.says("people fought with Tom") == "Seven people quarrelled with Tom Calvert."
 }
+
+test "children who quarrelled with their parents may have been grown" {
+  past = tale.invent(1)
+  expect past.says("children quarrelled with their parents")
+    == "Ten children of somebody quarrelled with parents."
+  expect past.says("times did a child quarrel with a parent")
+    == "Sons or daughters quarrelled with parents eleven times."
+  expect past.says("children under 16 quarrelled with their parents")
+    == "No people under 16 quarrelled with parents, counting only their own kin."
+  expect past.says("boys quarrelled with their fathers")
+    == "No boys quarrelled with fathers, counting only their own kin."
+}
