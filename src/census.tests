@@ -303,3 +303,16 @@ test "children who quarrelled with their parents may have been grown" {
   expect past.says("boys quarrelled with their fathers")
     == "No boys quarrelled with fathers, counting only their own kin."
 }
+
+test "a deed to a parent that's added to a question doesn't change whom it's about" {
+  past = tale.invent(1)
+  (first, second) = each(
+    ("lived here in 1900", "quarrelled with their parents"),
+    ("left", "quarrelled with their mothers"),
+    ("were born before 1900", "quarrelled with their parents"),
+    ("quarrelled with their parents", "left"),
+  )
+
+  expect past.ask("children {first} and {second}") + past.ask("children {first} and never {second}")
+    == past.ask("children {first}")
+}

@@ -306,3 +306,16 @@ test "whatever ages and households its deeds have, a question is refused or stat
 
   expect understood >= 40
 }
+
+test "the young and the grown aren't taken for each other, wherever their parents come in" {
+  subject = each("children", "Garth children", "people under 16", "Garths under 16", "girls")
+  done = each(
+    "quarrelled with their parents",
+    "rescued their mothers and left",
+    "left and rescued their mothers",
+    "left and rescued their fathers and died",
+    "left and never rescued their fathers",
+  )
+
+  check_reads_back("{subject} {done}")
+}
