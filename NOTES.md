@@ -15,9 +15,9 @@
 - Who "did the thing" in "times was a mother rescued" and "quarrels between men and their wives"? We
   take it to be the family word in both, so the bell clanks. "Times did men quarrel with their
   wives" gets a count.
-- Is "child" a family word in "did a child quarrel with a parent"? We take it to mean under 16,
-  which gives 0, though grown sons and daughters did. In "children of the Calvert household" we take
-  it for offspring of any age.
+- Are "children" of any age in "children lived here in 1900 and quarrelled with their parents"? That
+  would break rule 6, since they're the young in "children lived here in 1900". So where the first
+  deed is another one, and isn't a birth, they stay the young.
 - Whose age is it in "did Tom and Ann quarrel before the age of 30"? We take it to be the first's.
 
 ## Rules that must always hold
@@ -36,7 +36,11 @@
 
 ## Other rules that a player would notice
 - The bell refuses a question that it has no words for, rather than guess.
-- A child is under 16, and men and women are 16 or over. But "Ann's children" are hers at any age.
+- A child is under 16, and men and women are 16 or over. But "Ann's children" are hers at any age, and
+  so are "children of the Calvert household".
+- Where a thing is done to the doer's own parent, mother or father, "child" and "children" are sons
+  or daughters of any age, counted and worded as "children of somebody". That goes for "quarrels
+  between parents and children" too. "Boys", "girls", "kids" and "children under 16" are the young.
 - Everyone turns a year older at New Year, and is described as they were at the time of the event.
 - An age or a household that follows a later deed ("married and died over 60") is judged there.
 - "At", "before" or "after the age of" gives the subject's age, even after the object. "Over",

@@ -47,6 +47,10 @@ a widow is still a wife. That includes "wives of Calverts". But a named person's
 parents") are so in any year, and "mothers were born before 1900" counts those who went on to be
 mothers.
 
+**Children who do a thing to their own parents are of any age.** "Children quarrelled with their
+parents" counts grown sons and daughters too. For the young, say "boys", "girls" or "children under
+16". In "children left and quarrelled with their parents" they're still those who left as children.
+
 **The bell clanks where it can't tell whose.** That's where a family word says who did the thing,
 but those people aren't what's counted, as in "times did mothers quarrel" or "deaths of mothers".
 Ask "how many mothers quarrelled" instead. The exception is where the other side is a family word or
@@ -98,7 +102,7 @@ a hang. They also take the code's word for when an event fits a question, which 
 ## What's only tested
 
 - Reading English: that a question is understood, that it's read as it was meant, and that no word
-  is passed over. That includes the three rules above, and that "and left" and "and never left" are
+  is passed over. That includes the four rules above, and that "and left" and "and never left" are
   read so that they add up. A slow model checks the first two rules, every cause, the other side of
   a deed, and counts of people, times, households and years. Other turns of phrase have examples,
   and one that has none may be misread. The boatman's sentence shows what was counted.

@@ -33,10 +33,10 @@ pub fn read_census(edit words: Words, book: Notebook) -> Question? {
   }
 
   actor = words.attempt((edit rest) => {
-    if rest.accept("did|does|do|has|have") { clauses.read_party(edit rest, book) } else { none }
+    if rest.accept("did|does|do|has|have") { clauses.read_doers(edit rest, book) } else { none }
   })
 
-  if actor is some(filter) { return read_as_object(edit words, book, census, filter) }
+  if actor is some(doers) { return read_as_object(edit words, book, census, doers) }
   if words.is_done() or census.read_clauses(edit words, book) { census.question() } else { none }
 }
 
@@ -71,7 +71,7 @@ fn read_when_born(edit words: Words, book: Notebook, relatives: People) -> Quest
 }
 
 // Reads the end of "how many people did Ann quarrel with?"
-fn read_as_object(edit words: Words, book: Notebook, census: Census, actor: Filter) -> Question? {
+fn read_as_object(edit words: Words, book: Notebook, census: Census, actor: People) -> Question? {
   var helpers = Helpers {}
   helpers.read(edit words)
   var clause = try clauses.read_verb(edit words, book, helpers)
@@ -83,8 +83,10 @@ fn read_as_object(edit words: Words, book: Notebook, census: Census, actor: Filt
   if words.accept(clause.object_links()) { clause.counts_object = true }
   if not clause.counts_object { return none }
   clause.read_details(edit words, book)
-  clause.narrow(actor)
+  clause.narrow_to(actor)
   clause.narrow((census.subject.in_event() else fail Puzzle.tangled).mirrored())
+  clause.loose_verb = none
+  clause.finish(words, book)
   clause.refuse_unclear_kin(:who, words)
   if clause.kind.is_mutual {
     return Question { unit: census.unit, filter: clause.filter.mirrored() }
@@ -104,6 +106,7 @@ fn Census.read_clauses(edit self, edit words: Words, book: Notebook) -> Bool {
   loop {
     is_about_a_member = words.is_next("{had_somebody}|{had_nobody}")
     if not @read_clause(edit words, book) { return false }
+    if words.is_done() or not @done.is_empty() { @settle_children() }
     if words.is_done() { return true }
     if @unit is :households and words.accept("and that|but that") { continue }
     if words.accept("and|but") {
@@ -118,6 +121,21 @@ fn Census.read_clauses(edit self, edit words: Words, book: Notebook) -> Bool {
     }
   }
 }
+
+// "Children" who did a thing to their parents are of any age. But if the first deed is one that
+// they did as children, a later one can't change whom the question is about.
+fn Census.settle_children(edit self) {
+  if not @subject.may_be_offspring() { return }
+  has_parent = if @done.first() is some(first) and first.kind is not :birth {
+    is_to_parent(first)
+  } else {
+    @done.any(is_to_parent) or @not_done.any(is_to_parent)
+  }
+
+  if has_parent { @subject.make_offspring() }
+}
+
+fn is_to_parent(clause: Clause) -> Bool { people.is_opposite_parent(clause.filter, :who) }
 
 fn Census.read_clause(edit self, edit words: Words, book: Notebook) -> Bool {
   has_nobody = @unit is :households and words.accept(had_nobody)

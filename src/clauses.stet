@@ -3,7 +3,7 @@ import ./dates
 import ./filter { Filter, Side, Trait }
 import ./history { Cause, Kind, flood_year }
 import ./notebook { Notebook }
-import ./people { People }
+import ./people { People, Stage }
 import ./words { Puzzle, Words }
 
 // The subject is on the filter's `who` side and the object on the other, even in the passive.
@@ -16,6 +16,7 @@ pub data Clause {
   has_doer: Bool = true,          // false for "promises to Ann"
   counts_object: Bool = false,    // "people did Ann rescue"
   loose_verb: LooseVerb? = none,  // none again once it has its detail
+  children: List<Side> = [],      // doers who may be young or grown, until `finish` decides
 }
 
 pub fn Clause.new(kind: Kind) -> Clause { Clause { kind, filter: Filter.of_kind(kind) } }
@@ -23,9 +24,15 @@ pub fn Clause.new(kind: Kind) -> Clause { Clause { kind, filter: Filter.of_kind(
 pub fn Clause.narrow(edit self, filter: Filter) { @filter = @filter.intersection(filter) }
 
 // At a birth, "men" and "women" don't have to be grown up yet.
-pub fn Clause.narrow_to(edit self, take doers: People) {
+pub fn Clause.narrow_to(edit self, take doers: People, side: Side = :who) {
   if @kind is :birth and doers.stage is :adult { doers.stage = :any_age }
-  @narrow(doers.in_event() else panic("one event can identify the doers"))
+  if doers.may_be_offspring() and not @is_passive {
+    @children.push_unique(side)
+    doers.stage = :any_age
+  }
+
+  filter = doers.in_event() else panic("one event can identify the doers")
+  @narrow(if side is :who { filter } else { filter.mirrored() })
   @has_doer = true
 }
 
@@ -241,6 +248,14 @@ fn Clause.read_detail(edit self, edit words: Words, book: Notebook) -> Bool {
 
 // Settles what had to wait until all of the details were read.
 pub fn Clause.finish(edit self, words: Words, book: Notebook) {
+  for side in @children {
+    @filter = if people.is_opposite_parent(@filter, side) {
+      @filter.only(:tie(side, :child))
+    } else {
+      @filter.restricted(:age(side), Stage.child.ages().map(age => Trait.age(side, age)))
+    }
+  }
+
   verb = @loose_verb else return
   if verb.usual_cause is some(cause) {
     @filter = @filter.with_causes([cause])

@@ -95,7 +95,7 @@ test "the boatman's zero doesn't deny what the bell counts in other words" {
     .contains("No brothers quarrelled with Tom Calvert, counting only their own kin.")
   expect reply(edit game, "How many mothers did people quarrel with?")
     .contains("Eight mothers quarrelled, counting only their own kin.")
-  expect reply(edit game, "How many times did a child quarrel with a parent?")
+  expect reply(edit game, "How many times did a child under 16 quarrel with a parent?")
     .contains("No person under 16 quarrelled with a parent")
   expect reply(edit game, "How many people died and left for Canada?")
     .contains("No people who died left for Canada, that the bell knows of.")

@@ -58,8 +58,9 @@ pub data People {
   filter: Filter = Filter.everything(),
   stage: Stage = :any_age,  // kept apart, because "women who were born" weren't adults then
   kin: Kin? = none,
-  kin_of: Filter? = none,     // whose relatives they are, if the phrase says
-  has_pronoun: Bool = false,  // "his sons", who need somebody on the other side of an event
+  kin_of: Filter? = none,             // whose relatives they are, if the phrase says
+  has_pronoun: Bool = false,          // "his sons", who need somebody on the other side of an event
+  are_called_children: Bool = false,  // and not "kids" or "boys"
 }
 
 // Returns the filter for people who take part in an event, where "a son" is the other one's son.
@@ -67,6 +68,18 @@ pub data People {
 pub fn People.in_event(self) -> Filter? {
   if @kin_of is not none { return none }
   if @kin is some(kin) { tied(@at_the_time(), kin) } else { @at_the_time() }
+}
+
+// Whether they're "children", and no age in figures says that they're young.
+pub fn People.may_be_offspring(self) -> Bool {
+  @are_called_children and @stage is :child and @filter.ages().any(age => age >= adult_age)
+}
+
+// Takes "children" for sons and daughters of any age.
+pub fn People.make_offspring(edit self) {
+  if @kin is not none { fail Puzzle.tangled }
+  @stage = :any_age
+  @kin = :children
 }
 
 // Returns all of the description but its family word.
@@ -90,7 +103,11 @@ pub fn People.narrow(edit self, other: People) {
   has_two_stages = @stage is not :any_age and other.stage is not :any_age
   if has_two_stages or (@kin is not none and other.kin is not none) { fail Puzzle.tangled }
   @filter = @filter.intersection(other.filter)
-  if @stage is :any_age { @stage = other.stage }
+  if other.stage is not :any_age {
+    @stage = other.stage
+    @are_called_children = other.are_called_children
+  }
+
   if @kin is none {
     @kin = other.kin
     @kin_of = other.kin_of
@@ -100,6 +117,11 @@ pub fn People.narrow(edit self, other: People) {
 
 // Leaves out what changes in the course of a life.
 pub fn lifelong(filter: Filter) -> Filter { filter.widened(:household(:who)).widened(:age(:who)) }
+
+// Whether those on this side face their own parent, mother or father.
+pub fn is_opposite_parent(filter: Filter, side: Side) -> Bool {
+  Tie.all.all(tie => filter.allowed.has(:tie(side.opposite(), tie)) == (tie is :parent))
+}
 
 // Whether one side has a family word, and the other has neither a family word nor a name.
 pub fn has_lone_kin(filter: Filter, side: Side) -> Bool {
@@ -198,8 +220,9 @@ fn read_relatives(edit words: Words, named: Filter) -> People {
 }
 
 fn read_noun(edit words: Words) -> People? {
+  are_called_children = words.is_next("child|children")
   noun = try words.accept_among(Noun.all, each => "{each.one}|{each.many}|{each.also}").first()
-  People { filter: sexed(Filter.everything(), noun.sex), stage: noun.stage }
+  People { filter: sexed(Filter.everything(), noun.sex), stage: noun.stage, are_called_children }
 }
 
 pub fn read_kin(edit words: Words) -> People? {

@@ -161,11 +161,7 @@ pub fn group(filter: Filter, number: Number, book: Notebook, in_figures: Bool = 
     return spaced([kin, qualifiers(filter, book)])
   }
 
-  // Opposite their parents, "children" would be taken for sons and daughters of any age.
-  is_opposite_parents = filter.ages() == Stage.child.ages()
-    and filter.sex() is none
-    and filter.mirrored().ties() == [:parent]
-  needs_figures = in_figures or is_opposite_parents
+  needs_figures = in_figures or would_sound_grown(filter, filter)
   stage = Stage.all.first_where(each => not needs_figures and each.ages() == filter.ages())
     else Stage.any_age
   noun = Noun.all.first_where(each => each.sex == filter.sex() and each.stage == stage)
@@ -178,6 +174,13 @@ pub fn group(filter: Filter, number: Number, book: Notebook, in_figures: Bool = 
   }
 
   spaced([head, named(filter, book), if stage is :any_age { ages(filter) } else { "" }])
+}
+
+// "Children" who did this deed to their parents would be taken for sons and daughters of any age.
+pub fn would_sound_grown(filter: Filter, deed: Filter) -> Bool {
+  filter.ages() == Stage.child.ages()
+    and filter.sex() is none
+    and people.is_opposite_parent(deed, :who)
 }
 
 // Returns "sons of Ann Thorne", for the people in `filter` who have a kinship in `kinship`.

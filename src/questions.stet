@@ -2,7 +2,7 @@
 // that's skipped would make the bell count something other than what was asked.
 import ./bell { Question }
 import ./census
-import ./clauses { Clause, Helpers, read_doers, read_party }
+import ./clauses { Clause, Helpers, read_doers }
 import ./gist
 import ./history { Kind }
 import ./notebook { Notebook }
@@ -43,14 +43,14 @@ fn read_times(edit words: Words, book: Notebook) -> Question? {
   var helpers = Helpers {}
   helpers.read(edit words)
   subject = try read_doers(edit words, book)
-  partner = if words.accept("and") { some(try read_party(edit words, book)) } else { none }
+  partner = if words.accept("and") { some(try read_doers(edit words, book)) } else { none }
   helpers.read(edit words)
   if words.is_next("live|lived|living|alive") { return none }
   var clause = try clauses.read_verb(edit words, book, helpers)
   clause.narrow_to(subject)
   if partner is some(other) {
     if not clause.kind.is_mutual { fail Puzzle.lost_at("and") }
-    clause.narrow(other.mirrored())
+    clause.narrow_to(other, :other)
     clause.loose_verb = none
     words.accept("each other|one another|with each other|with one another")
   }
@@ -82,6 +82,7 @@ fn read_years_lived(edit words: Words, book: Notebook) -> Question? {
   var clause = Clause(:living)
   clause.narrow_to(subject)
   clause.read_details(edit words, book)
+  clause.finish(words, book)
   clause.refuse_unclear_kin(:who, words)
   Question { unit: :years, filter: clause.filter }
 }
@@ -124,7 +125,7 @@ fn read_events(edit words: Words, book: Notebook, take clause: Clause) -> Questi
     } else if clause.kind.is_mutual and words.accept("between") {
       clause.narrow_to(try read_doers(edit words, book))
       if not words.accept("and") { return none }
-      clause.narrow((try read_party(edit words, book)).mirrored())
+      clause.narrow_to(try read_doers(edit words, book), :other)
       has_partner = true
     } else if words.accept("among|within") {
       group = try read_doers(edit words, book)
@@ -133,6 +134,7 @@ fn read_events(edit words: Words, book: Notebook, take clause: Clause) -> Questi
     } else if clause.kind is not :promise | :rescue and words.accept("of|involving|involved") {
       clause.narrow_to(try read_doers(edit words, book))
     } else {
+      clause.finish(words, book)
       return occasions(clause, has_partner, words)
     }
   }

@@ -135,8 +135,10 @@ fn questions_behind(sentence: Str, spelling: Spelling) -> List<Text> {
   }
 
   if text.cut_text(" {spelling.number} ") is (before, some(after)) {
-    // If no people did a thing, it was done no times.
-    in_times: List<Text> = if spelling.count == 0 and before == "" { ["times {after}"] } else { [] }
+    // If no people did a thing, it was done no times. And nobody's child stays twice.
+    is_as_often =
+      spelling.count == 0 or (after.starts_with("their child") and after.contains(" stayed "))
+    in_times: List<Text> = if is_as_often and before == "" { ["times {after}"] } else { [] }
     return questions_around_a_number(before, after) + in_times
   }
 
