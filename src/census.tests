@@ -316,3 +316,15 @@ test "a deed to a parent that's added to a question doesn't change whom it's abo
   expect past.ask("children {first} and {second}") + past.ask("children {first} and never {second}")
     == past.ask("children {first}")
 }
+
+test "the boatman gives an age in figures after a birth" {
+  past = tale.invent(1)
+  expect past.says("people born before 1900 died under 16")
+    == "25 people under 16 who were born before 1900 died."
+  expect past.says("people born before 1900 died over 15")
+    == "53 people over 15 who were born before 1900 died."
+  expect past.says("girls born before 1900 died under 16")
+    == "Nine females under 16 who were born before 1900 died."
+  expect past.says("children who were born before 1900 died")
+    == "78 people who were born before 1900 died."
+}
