@@ -321,3 +321,14 @@ test "the young and the grown aren't taken for each other, wherever their parent
 
   check_reads_back("{subject} {done}")
 }
+
+test "an age that he has a noun for reads back, whichever deeds it's among" {
+  set_time_limit(120s)
+  (subject, age) = (each("people", "females", "Garth males"), each("under 16", "over 15"))
+  for verb in verbs {
+    check_reads_back("{subject} {age} were born before 1900 and {verb.past}")
+    check_reads_back("{subject} were born before 1900 and {verb.past} {age}")
+    check_reads_back("{subject} {age} were born and never left and {verb.past} and married")
+    check_reads_back("{subject} {age} {verb.past} and were born before 1900")
+  }
+}
