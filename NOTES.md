@@ -4,9 +4,6 @@
 - Should the boatman say whose in "Tom Calvert never quarrelled with brothers"? He means Tom's own,
   and four of other people's did quarrel with Tom. We keep it, since that answer was to stay as it
   is.
-- Should the boatman give an age in figures after a birth? "25 children who were born before 1900
-  died" means that they died under 16, but those words, asked as a question, count deaths at any
-  age. We keep "children" and "adults" there, except in a zero.
 - Should the boatman keep his word order even for "people lived here in 1900 and left under 16"? It
   would make him say "No children who lived in the village in 1900 left", which breaks rules 4 and
   7. So he says a later deed's own age or household after it: "... left, under 16".
@@ -59,6 +56,7 @@
   "counting only their own kin". He leaves it out after a name: "Tom never quarrelled with ...".
 - The boatman calls the doer's own children "sons or daughters", so that they aren't taken for the
   young. Opposite their parents, he calls the young "people under 16".
+- After a birth, he gives an age in figures: "25 people under 16 who were born before 1900 died".
 - A wife joins her husband's household. Her wedding is counted under the one that she came from.
 - A stone lists a person under the last household that they lived in. Nobody else has a name.
 - The bell doesn't know of the deaths of those who left, unless they died in a war. The boatman adds

@@ -108,8 +108,7 @@ a hang. They also take the code's word for when an event fits a question, which 
   and one that has none may be misread. The boatman's sentence shows what was counted.
 - That the boatman's sentence says just what was counted. Sentences for each kind of count, with 0,
   1, 2 and 77, are turned back into questions, which have to be the ones that were asked. That uses
-  the bell's own reader, accepts any one reading of a sentence, and leaves out "children" after a
-  birth, which NOTES.md asks about.
+  the bell's own reader, and accepts any one reading of a sentence.
 - That each line gets a reply, that the rest of a reply is printed, and that the story's words say
   what its facts do. Only reading them checks that his asides tell nothing about the village.
 - That an invented history makes sense in other ways, such as who is whose relative.

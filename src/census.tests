@@ -48,7 +48,7 @@ test "an age in figures passes over a birth, wherever it stands" {
   ) == 31
   expect past.ask("children born before 1900 died") == past.ask("people born before 1900 died")
   expect past.says("children under 16 born before 1900 died of fever")
-    == "20 children who were born before 1900 died of fever."
+    == "20 people under 16 who were born before 1900 died of fever."
   expect past.says("girls under 16 born before 1900 married")
     == "No females under 16 who were born before 1900 married."
 }

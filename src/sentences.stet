@@ -153,14 +153,13 @@ fn about_people(question: Question, count: Size, book: Notebook) -> Text {
   subject = if starts_with_kinship {
     kin_group(before, conditions[0].filter, number, book)
   } else {
-    // At a birth, "no girls" or "no adults" would deny it of people at any age.
+    // At a birth, "girls" and "adults" would be taken for people of any age.
     is_born_old = kind_of(filter) is :birth and not filter.ages().has(0)
     is_from_birth = is_born_old or earlier_deeds(conditions) is [:birth, ..]
     would_sound_grown = conditions is [earliest, ..]
       and not earliest.is_negated
       and phrases.would_sound_grown(before, earliest.filter)
-    in_figures = (count == 0 and is_from_birth) or would_sound_grown
-    phrases.group(before, number, book, in_figures)
+    phrases.group(before, number, book, in_figures: is_from_birth or would_sound_grown)
   }
 
   clauses = conditions[Int(starts_with_kinship)..].map(each => condition_clause(each, number, book))
