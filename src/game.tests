@@ -421,3 +421,10 @@ test "the boatman takes in whose son Albert was, however it's put" {
 
   expect reply(edit game, line).contains("~ The two of them ~\n\"Albert was Ann's son.")
 }
+
+test "the boatman doesn't deny that Tom quarrelled with other people's fathers" {
+  var game = Game(tale.invent(1))
+  expect reply(edit game, "How many fathers quarrelled with Tom?").contains("count is 4.")
+  expect reply(edit game, "How many times did Tom quarrel with fathers?")
+    .contains("Tom Calvert never quarrelled with fathers, counting only their own kin.")
+}
