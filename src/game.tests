@@ -152,7 +152,18 @@ test "however a thing is asked, it gets a zero only if nobody did it" {
 
 test "a zero about only people's own relatives says so" {
   var game = Game(tale.invent(1))
-  form = each("men married their WHO", "promises to their WHO", "people rescued their WHO and left")
+  form = each(
+    "men married their WHO",
+    "promises to their WHO",
+    "people rescued their WHO and left",
+    "times did Tom quarrel with his WHO",
+    "promises did Ann or Tom make to their WHO",
+    "people named Tom stayed for his WHO",
+    "people rescued their WHO, named Tom, and left",
+    "people named Tom did his WHO rescue",
+    "households had somebody who quarrelled with their WHO, named Tom",
+  )
+
   for kin in Kin.all {
     answer = reply(edit game, "how many {form.replace("WHO", kin.many)}")
     expect answer.contains("The count is")
