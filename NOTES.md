@@ -1,9 +1,6 @@
 # Notes
 
 ## Open questions about the spec
-- Should the boatman say whose in "Tom Calvert never quarrelled with brothers"? He means Tom's own,
-  and four of other people's did quarrel with Tom. We keep it, since that answer was to stay as it
-  is.
 - Should the boatman keep his word order even for "people lived here in 1900 and left under 16"? It
   would make him say "No children who lived in the village in 1900 left", which breaks rules 4 and
   7. So he says a later deed's own age or household after it: "... left, under 16".
@@ -53,7 +50,7 @@
   became so only after they'd died or left, while "grandmothers were there" counts them all.
 - A family word for the one that a thing was done to ("people rescued mothers") means the doer's
   own. Where a zero, or a count of such relatives, could be taken for anyone's, the boatman adds
-  "counting only their own kin". He leaves it out after a name: "Tom never quarrelled with ...".
+  "counting only their own kin". A zero gets that after a name too: "Tom never quarrelled with ...".
 - The boatman calls the doer's own children "sons or daughters", so that they aren't taken for the
   young. Opposite their parents, he calls the young "people under 16".
 - After a birth, he gives an age in figures: "25 people under 16 who were born before 1900 died".

@@ -46,7 +46,7 @@ test "the bell clanks where it can't tell whose relatives did a thing" {
   expect reply(edit game, "How many times did a son quarrel with his father?")
     .contains("Sons quarrelled with fathers twice.")
   expect reply(edit game, "How many times did Tom quarrel with a brother?")
-    .contains("Tom Calvert never quarrelled with brothers.")
+    .contains("Tom Calvert never quarrelled with brothers, counting only their own kin.")
   expect reply(edit game, "How many times did a mother quarrel with Bob?").contains("at 'bob'")
 }
 

@@ -74,15 +74,11 @@ fn counts_lone_kin(question: Question) -> Bool {
 
 // "Nobody rescued a mother" would deny too much, when the bell looked only for people's own.
 fn is_about_own_kin(question: Question) -> Bool {
-  if question.unit is :others { return has_own_kin(question.filter.mirrored()) }
   has_own_kin(question.filter) or question.conditions.any(each => has_own_kin(each.filter))
 }
 
-// A name that comes first says whose, as in "Tom never quarrelled with brothers".
 fn has_own_kin(filter: Filter) -> Bool {
-  kind_of(filter) is not :kinship
-    and (filter.restricts(:tie(:who))
-      or (filter.restricts(:tie(:other)) and not filter.restricts(:name(:who))))
+  kind_of(filter) is not :kinship and Side.all.any(side => filter.restricts(:tie(side)))
 }
 
 // States that there was such an event, without saying how many.
