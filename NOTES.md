@@ -27,6 +27,7 @@
 7. The boatman never says that nobody did a thing that somebody did.
 8. Whatever the boatman learns from any part of a question is true of every history that would have
    given the same answers.
+9. Each piece of the story names just the people and the family that its fact is about.
 
 ## Other rules that a player would notice
 - The bell refuses a question that it has no words for, rather than guess.

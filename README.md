@@ -111,6 +111,8 @@ a hang. They also take the code's word for when an event fits a question, which 
   the bell's own reader, and accepts any one reading of a sentence.
 - That each line gets a reply, that the rest of a reply is printed, and that the story's words say
   what its facts do. Only reading them checks that his asides tell nothing about the village.
+- That each piece of the story names just the people and the family that its fact is about. Every
+  chapter's answers are told for every name and household, and the names are checked in order.
 - That an invented history makes sense in other ways, such as who is whose relative.
 - That the hints lead to the end. Each shape of hint is read back as its fact, and every name is
   tried. The tests follow the hints through 40 villages, and 24 more after other questions.

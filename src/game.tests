@@ -321,6 +321,12 @@ test "the story that's told is the one that happened" {
   expect story.contains("grave was moved")
     == (stay.cause is :for_grave and befell(past, :reburied, promise.other))
   expect story.contains("A life for a life") == befell(past, :from_reservoir, promise.who)
+
+  ending = story.cut_text("~ The water ~").1 else panic("there's no ending")
+  rescuers = past.notebook.family(promise.other.household else panic("they have no household"))
+  expect ending.contains(
+    if stay.cause is :for_bell { "the {rescuers} pulled {keeper} " } else { "\"{lost}" }
+  )
 }
 
 // These bear on the tale, but mostly say less or more than a chapter needs.
@@ -438,4 +444,35 @@ test "the boatman doesn't deny that Tom quarrelled with other people's fathers" 
   expect reply(edit game, "How many fathers quarrelled with Tom?").contains("count is 4.")
   expect reply(edit game, "How many times did Tom quarrel with fathers?")
     .contains("Tom Calvert never quarrelled with fathers, counting only their own kin.")
+}
+
+test "in village 4, it's Albert who was waited for and came back" {
+  var game = after_asking(4, [
+    "Thornes stayed",
+    "people stayed for Albert",
+    "times did Albert leave for the sea in 1928",
+    "times did Ann make a promise to Albert to keep a lamp lit",
+    "children of Ann were named Albert",
+    "times did Ann quarrel with Albert over chapel in 1928",
+    "Thornes stayed to keep a lamp lit for Albert",
+  ])
+
+  expect reply(edit game, "How many times did Albert come back?").contains("\"Albert came back.")
+  expect reply(edit game, "story").contains("and still somebody stayed for Albert.")
+}
+
+test "in village 7, it's a Lodge who pulls Clara out" {
+  var game = after_asking(7, [
+    "Tennants stayed",
+    "people stayed for Hannah",
+    "people named Hannah died in the snow in 1924",
+    "times did Clara make a promise to Hannah to ring the bell",
+    "close relatives of Clara were named Hannah",
+    "times did Clara quarrel with Hannah over chapel in 1924",
+    "times did Hannah rescue Clara in 1924",
+    "Tennants stayed to ring the bell for Hannah",
+  ])
+
+  expect reply(edit game, "How many times did the Lodges rescue Clara from the rising water?")
+    .contains("One of the Lodges pulled Clara out of the rising water.")
 }
