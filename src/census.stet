@@ -14,6 +14,7 @@ data Census {
   done: List<Clause> = [],
   not_done: List<Clause> = [],
   kin_at: Size = 0,  // the deed at which the subject's family word is judged
+  has_deed_to_parent: Bool = false,
 }
 
 pub fn read_census(edit words: Words, book: Notebook) -> Question? {
@@ -85,7 +86,7 @@ fn read_as_object(edit words: Words, book: Notebook, census: Census, actor: Peop
   clause.read_details(edit words, book)
   clause.narrow_to(actor)
   clause.narrow((census.subject.in_event() else fail Puzzle.tangled).mirrored())
-  clause.loose_verb = none
+  clause.loose_verb = none  // Those who are counted are the other side of a fight.
   clause.finish(words, book)
   clause.refuse_unclear_kin(:who, words)
   if clause.kind.is_mutual {
@@ -127,15 +128,13 @@ fn Census.read_clauses(edit self, edit words: Words, book: Notebook) -> Bool {
 fn Census.settle_children(edit self) {
   if not @subject.may_be_offspring() { return }
   has_parent = if @done.first() is some(first) and first.kind is not :birth {
-    is_to_parent(first)
+    people.is_opposite_parent(first.filter, :who)
   } else {
-    @done.any(is_to_parent) or @not_done.any(is_to_parent)
+    @has_deed_to_parent
   }
 
   if has_parent { @subject.make_offspring() }
 }
-
-fn is_to_parent(clause: Clause) -> Bool { people.is_opposite_parent(clause.filter, :who) }
 
 fn Census.read_clause(edit self, edit words: Words, book: Notebook) -> Bool {
   has_nobody = @unit is :households and words.accept(had_nobody)
@@ -164,6 +163,7 @@ fn Census.read_clause(edit self, edit words: Words, book: Notebook) -> Bool {
     clause.filter = clause.filter.with_causes([:moved_out])
   }
 
+  if people.is_opposite_parent(clause.filter, :who) { @has_deed_to_parent = true }
   if is_negated { @not_done.push(clause) } else { @done.push(clause) }
   true
 }
