@@ -1,18 +1,11 @@
 # Notes
 
 ## Open questions about the spec
-- Should the boatman keep his word order even for "people lived here in 1900 and left under 16"? It
-  would make him say "No children who lived in the village in 1900 left", which breaks rules 4 and
-  7. So he says a later deed's own age or household after it: "... left, under 16".
-- Is a description with a year of its own, as in "people who left were children in 1900", also
-  judged at the first thing that they did? We judge it in its own year, since that's what was asked.
-- Who "did the thing" in "times was a mother rescued" and "quarrels between men and their wives"? We
-  take it to be the family word in both, so the bell clanks. "Times did men quarrel with their
-  wives" gets a count.
 - Are "children" of any age in "children lived here in 1900 and quarrelled with their parents"? That
   would break rule 6, since they're the young in "children lived here in 1900". So where the first
   deed is another one, and isn't a birth, they stay the young.
-- Whose age is it in "did Tom and Ann quarrel before the age of 30"? We take it to be the first's.
+- Should the boatman say whose after a "never" whose count isn't zero, as in "One person named Tom
+  Calvert who never quarrelled with a father lived in the village"? We add it only to a zero.
 
 ## Rules that must always hold
 1. Every count is exactly right for the question that was asked.
@@ -31,13 +24,18 @@
 
 ## Other rules that a player would notice
 - The bell refuses a question that it has no words for, rather than guess.
-- A child is under 16, and men and women are 16 or over. But "Ann's children" are hers at any age, and
-  so are "children of the Calvert household".
+- A child is under 16, and men and women are 16 or over. But "Ann's children" are hers at any age,
+  and so are "children of the Calvert household".
 - Where a thing is done to the doer's own parent, mother or father, "child" and "children" are sons
   or daughters of any age, counted and worded as "children of somebody". That goes for "quarrels
   between parents and children" too. "Boys", "girls", "kids" and "children under 16" are the young.
 - Everyone turns a year older at New Year, and is described as they were at the time of the event.
-- An age or a household that follows a later deed ("married and died over 60") is judged there.
+- An age or a household that follows a later deed ("married and died over 60") is judged there, and
+  the boatman says it there: "... died, over 60".
+- A description with a year of its own ("people who left were children in 1900") is judged in it.
+- In "did Tom and Ann quarrel before the age of 30", the age is Tom's.
+- The bell can't tell whose in "times was a mother rescued" or "quarrels between men and their
+  wives", and refuses them.
 - "At", "before" or "after the age of" gives the subject's age, even after the object. "Over",
   "under" and "aged" go with the people before them, as in "married Garths under 21".
 - In "people did Tom quarrel with over 40" or "... from the Garth household", the last words
