@@ -1,11 +1,13 @@
 # Notes
 
 ## Open questions about the spec
-- Are "children" of any age in "children lived here in 1900 and quarrelled with their parents"? That
-  would break rule 6, since they're the young in "children lived here in 1900". So where the first
-  deed is another one, and isn't a birth, they stay the young.
-- Should the boatman say whose after a "never" whose count isn't zero, as in "One person named Tom
-  Calvert who never quarrelled with a father lived in the village"? We add it only to a zero.
+- Is "nothing else was asked" true of "women left", or of "people left before 1900"? We say no, so
+  "of them left for Canada" is joined to those by "and". As one deed, it would miss somebody who left
+  twice, and break rule 12.
+- Should "of them left" toll after "grandmothers were there" or "brothers did Tom quarrel with"? No
+  full question follows just those people, so it can't follow on.
+- Should "of them were Garths" toll after a count of households? A question that began with "Garths"
+  would count people, so it can't follow on.
 
 ## Rules that must always hold
 1. Every count is exactly right for the question that was asked.
@@ -21,6 +23,10 @@
 8. Whatever the boatman learns from any part of a question is true of every history that would have
    given the same answers.
 9. Each piece of the story names just the people and the family that its fact is about.
+10. A follow-up gets just the reply of the full question that it stands for.
+11. "Of them" never counts anyone or anything that the last question didn't.
+12. After a count of people, "of them left" and "of them never left" add up to it, and likewise for
+    any deed that the bell tolls for.
 
 ## Other rules that a player would notice
 - The bell refuses a question that it has no words for, rather than guess.
@@ -29,6 +35,7 @@
 - Where a thing is done to the doer's own parent, mother or father, "child" and "children" are sons
   or daughters of any age, counted and worded as "children of somebody". That goes for "quarrels
   between parents and children" too. "Boys", "girls", "kids" and "children under 16" are the young.
+  So are those in "children lived here in 1900 and quarrelled with their parents".
 - Everyone turns a year older at New Year, and is described as they were at the time of the event.
 - An age or a household that follows a later deed ("married and died over 60") is judged there, and
   the boatman says it there: "... died, over 60".
@@ -50,6 +57,7 @@
 - A family word for the one that a thing was done to ("people rescued mothers") means the doer's
   own. Where a zero, or a count of such relatives, could be taken for anyone's, the boatman adds
   "counting only their own kin". A zero gets that after a name too: "Tom never quarrelled with ...".
+  So does any count with a "never" about relatives.
 - The boatman calls the doer's own children "sons or daughters", so that they aren't taken for the
   young. Opposite their parents, he calls the young "people under 16".
 - After a birth, he gives an age in figures: "25 people under 16 who were born before 1900 died".
@@ -81,7 +89,22 @@
 - Staying means staying until the water came, in 1956. The bell refuses it with any other year.
 - The bell also refuses a question that nothing could fit ("boys aged 40"), one that's wholly about
   years outside 1850 to 1956, and one that asks for an age or a span. None of these is a zero.
-- Each question stands alone: the bell doesn't know who "them" are, or whose "his sons" are.
+- The bell doesn't know whose "his sons" are, even in a follow-up, unless they're the other side.
+- A follow-up that's written out in full gets that question's clank: "of them left" after "people
+  were rescued" is too many things at once. One whose words are all known, but which can't be
+  written out, can't follow on. That includes a "what about" that changes two things.
+- Those who weren't said to have done anything "lived here", and a follow-up's years go with that.
+  It's left unsaid before a deed after "sons of Ann" or "people never married", who need no date.
+- The years of a follow-up to "sons did Ann have" are those of the births.
+- For a household, only staying and being moved out happen once.
+- "Of them" keeps young children young: after "children quarrelled", "of them with their parents" is
+  "children under 16 quarrelled with their parents".
+- After "relatives of Tom", "of them were sisters" means Tom's.
+- "Those who did the thing" are the whole description: "Garth women over 60", "Tom" in "people did
+  Tom quarrel with", and the rescued in "people were rescued". An age that follows the deed stays,
+  unless "what about" gives another.
+- "Thornes and Garths" at the start of a question are one thing to "what about".
+- After a count of promises or rescues, "by Seth" does for the other side.
 - A count above zero teaches the boatman each thing that those people did, and whose relatives they
   were said to be ("born to Ann", "Ann promised her son named Albert"). A name holds for every deed,
   and a household or an age only where it was judged. He doesn't call any of that a deduction.
