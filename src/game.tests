@@ -171,6 +171,33 @@ test "a zero about only people's own relatives says so" {
   }
 }
 
+test "a never about people's own relatives says so, whatever the count" {
+  (count, kin) = (each(0, 1, 77), each(Kin.all))
+  for form in [
+    "people named Tom never quarrelled with their WHO",
+    "women left and did not rescue their WHO",
+    "households had nobody who stayed for their WHO",
+  ] {
+    question = questions.parse("how many {form.replace("WHO", kin.many)}", samples.book)
+    expect sentences.statement(question, count, samples.book)
+      .ends_with(", counting only their own kin.")
+  }
+}
+
+test "the boatman doesn't say whose where the never isn't about relatives" {
+  var game = Game(tale.invent(1))
+  for line in ["mothers never left", "people quarrelled with their parents and never left"] {
+    answer = reply(edit game, "How many {line}?")
+    expect answer.contains("Dong.") and not answer.contains("own kin")
+  }
+}
+
+test "the bell asks for a name in place of his" {
+  var game = Game(tale.invent(1))
+  expect reply(edit game, "How many of his sons died?")
+    .ends_with("\"It can't tell who that is. Give it the name.\"")
+}
+
 // Each pair is a question about people's own relatives, and the wider one that its answer sounds
 // like.
 const sound_alikes: List<(Text, Text)> = [

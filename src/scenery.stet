@@ -122,7 +122,7 @@ pub fn clank(puzzle: Puzzle) -> List<Text> {
     :dated_stay => "To the bell, staying means staying until the water came. For other years, ask "
       + "how many lived here."
     :whose => "It can't tell whose. Ask how many of those people did it instead."
-    :pronoun => "It takes each question by itself. Give it the name."
+    :pronoun => "It can't tell who that is. Give it the name."
     :tangled => "That's too many things at once for it. Ask them one at a time."
   }
 

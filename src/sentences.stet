@@ -60,7 +60,9 @@ pub fn statement(question: Question, count: Size, book: Notebook) -> Text {
   // Those who left died somewhere, but the bell didn't hear of it.
   is_about_the_dead = kind is :death or earlier_deeds(question.conditions).has(:death)
   caveat = if is_about_the_dead and count == 0 { ", that the bell knows of" } else { "" }
-  needs_scope = counts_lone_kin(question) or (count == 0 and is_about_own_kin(question))
+  needs_scope = counts_lone_kin(question)
+    or (count == 0 and is_about_own_kin(question))
+    or question.conditions.any(each => each.is_negated and has_own_kin(each.filter))
   scope = if needs_scope { ", counting only their own kin" } else { "" }
   "{phrases.capitalized(sentence)}{caveat}{scope}."
 }
