@@ -4,6 +4,7 @@ import ./bell { Condition, Question, Unit }
 import ./clauses { Clause, Helpers }
 import ./filter { Filter }
 import ./history { Household }
+import ./marks { Mark }
 import ./notebook { Notebook }
 import ./people { People }
 import ./words { Puzzle, Words }
@@ -23,6 +24,7 @@ pub fn read_census(edit words: Words, book: Notebook) -> Question? {
     return read_when_born(edit words, book, relatives)
   }
 
+  start = words.at
   var census = if words.accept("households|families|houses") {
     every_household = List.filled_by(history.household_count, each => Household(each))
     Census {
@@ -33,17 +35,20 @@ pub fn read_census(edit words: Words, book: Notebook) -> Question? {
     Census { unit: :people, subject: try read_subject(edit words, book) }
   }
 
+  words.mark(:subject, start)
   actor = words.attempt((edit rest) => {
-    if rest.accept("did|does|do|has|have") { clauses.read_doers(edit rest, book) } else { none }
+    if not rest.accept("did|does|do|has|have") { return none }
+    clauses.read_as(:doers, edit rest, book)
   })
 
+  words.mark(:form(if actor is none { :census } else { :others }), start)
   if actor is some(doers) { return read_as_object(edit words, book, census, doers) }
   if words.is_done() or census.read_clauses(edit words, book) { census.question() } else { none }
 }
 
 // "Thornes and Garths" are all counted, so here "and" means what "or" does elsewhere.
 fn read_subject(edit words: Words, book: Notebook) -> People? {
-  both = words.attempt((edit rest) => {
+  both = words.attempt_as(:family, (edit rest) => {
     first = try people.read_households(edit rest, book)
     if not rest.accept("and|, and") { return none }
     second = try people.read_households(edit rest, book)
@@ -57,14 +62,20 @@ fn read_subject(edit words: Words, book: Notebook) -> People? {
 fn read_had(edit words: Words, book: Notebook) -> People? {
   relatives = try people.read_kin(edit words)
   if not words.accept("did|does|do") { return none }
-  kin_of = try people.read_proper_name(edit words, book)
+  kin_of = try words.attempt_as(:doers, (edit rest) => people.read_proper_name(edit rest, book))
   if words.accept("have|ever have|bear") { People { ..relatives, kin_of } } else { none }
 }
 
 // To have children in some year is for them to be born in it. That doesn't go for brothers.
 fn read_when_born(edit words: Words, book: Notebook, relatives: People) -> Question {
   var census = Census { unit: :people, subject: relatives }, birth = Clause(:birth)
-  if relatives.kin?.tie is some(:child) { birth.read_details(edit words, book) }
+  start = words.at
+  words.mark(:form(:relatives), start)
+  if relatives.kin?.tie is some(:child) {
+    birth.read_details(edit words, book)
+    birth.mark(edit words, start, start)
+  }
+
   if birth.filter.restricts(:age(:who)) { fail Puzzle.parents_age }
   if birth != Clause(:birth) { census.done.push(birth) }
   words.accept(clauses.idle_words)
@@ -75,7 +86,9 @@ fn read_when_born(edit words: Words, book: Notebook, relatives: People) -> Quest
 fn read_as_object(edit words: Words, book: Notebook, census: Census, actor: People) -> Question? {
   var helpers = Helpers {}
   helpers.read(edit words)
+  start = words.at
   var clause = try clauses.read_verb(edit words, book, helpers)
+  details_at = words.at
   if clause.is_passive { fail Puzzle.tangled }
 
   // What's counted would have stood after the link, or straight after a verb that needs none.
@@ -88,6 +101,7 @@ fn read_as_object(edit words: Words, book: Notebook, census: Census, actor: Peop
   clause.narrow((census.subject.in_event() else fail Puzzle.tangled).mirrored())
   clause.loose_verb = none  // Those who are counted are the other side of a fight.
   clause.finish(words, book)
+  clause.mark(edit words, start, details_at)
   clause.refuse_unclear_kin(:who, words)
   if clause.kind.is_mutual {
     return Question { unit: census.unit, filter: clause.filter.mirrored() }
@@ -137,6 +151,7 @@ fn Census.settle_children(edit self) {
 }
 
 fn Census.read_clause(edit self, edit words: Words, book: Notebook) -> Bool {
+  start = words.at
   has_nobody = @unit is :households and words.accept(had_nobody)
   has_somebody = @unit is :households and words.accept(had_somebody)
   is_about_a_member = has_nobody or has_somebody
@@ -147,11 +162,12 @@ fn Census.read_clause(edit self, edit words: Words, book: Notebook) -> Bool {
   verb = clauses.read_verb(edit words, book, helpers)
   has_verb = verb is not none
   if not has_verb and not is_about_a_member {
-    return not is_negated and @read_state(edit words, book, helpers.has_be)
+    return not is_negated and @read_state(edit words, book, helpers.has_be, start)
   }
 
   // "Had somebody who was over 90" is "had somebody who lived here, over 90".
   var clause = verb else Clause(:living)
+  details_at = words.at
   has_details = clause.read_details(edit words, book)
   if not has_verb and not (helpers.has_be and has_details) { return false }
   clause.finish(words, book)
@@ -163,15 +179,23 @@ fn Census.read_clause(edit self, edit words: Words, book: Notebook) -> Bool {
     clause.filter = clause.filter.with_causes([:moved_out])
   }
 
+  clause.mark(edit words, start, details_at, is_negated)
   if people.is_opposite_parent(clause.filter, :who) { @has_deed_to_parent = true }
   if is_negated { @not_done.push(clause) } else { @done.push(clause) }
   true
 }
 
 // Reads a clause that has no verb of its own: "were women", "were named Ann", "were there in 1900".
-fn Census.read_state(edit self, edit words: Words, book: Notebook, after_was: Bool) -> Bool {
+fn Census.read_state(
+  edit self,
+  edit words: Words,
+  book: Notebook,
+  after_was: Bool,
+  start: Size,
+) -> Bool {
   if words.is_done() or (not after_was and not @done.is_empty()) { return false }
   var more = People {}
+  described_at = words.at
   if after_was and @unit is :people and people.read_people(edit words, book) is some(found) {
     more = found
   }
@@ -180,19 +204,23 @@ fn Census.read_state(edit self, edit words: Words, book: Notebook, after_was: Bo
     more.filter = more.filter.intersection(filter)
   }
 
-  var living = Clause(:living)
+  described = Mark { role: :subject, start: described_at, end: words.at }
+  var living = Clause(:living), has_own_year = false
   while words.accept(clauses.idle_words) {}
   if living.read_details(edit words, book) {
     // "Who left were children in 1900" says for itself when they were children.
-    if not @done.is_empty() {
+    has_own_year = not @done.is_empty()
+    if has_own_year {
       living.narrow(more.at_the_time())
       if more.kin is not none { @kin_at = @done.size }
       more = People { ..more, filter: people.lifelong(more.filter), stage: :any_age }
     }
 
+    living.mark(edit words, start, described.end)
     @done.push(living)
   }
 
+  if described.end > described.start and not has_own_year { words.add_mark(described) }
   @subject.narrow(more)
   true
 }

@@ -2,6 +2,7 @@
 import ./dates
 import ./filter { Filter, Side, Trait }
 import ./history { Cause, Kind, flood_year }
+import ./marks { Deed, Role }
 import ./notebook { Notebook }
 import ./people { People, Stage }
 import ./words { Puzzle, Words }
@@ -42,6 +43,19 @@ pub fn Clause.narrow_to(edit self, take doers: People, side: Side = :who) {
 pub fn Clause.refuse_unclear_kin(self, side: Side, words: Words) {
   if not words.is_done() { return }
   if people.has_lone_kin(@filter, side) or people.has_unmatched_kin(@filter) { fail Puzzle.whose }
+}
+
+// Marks the words since `start` as this deed.
+pub fn Clause.mark(
+  self,
+  edit words: Words,
+  start: Size,
+  details_at: Size,
+  is_negated: Bool = false,
+) {
+  is_for_the_dam = @kind is :departure and @filter.causes() == [:moved_out]
+  deed = Deed { kind: @kind, is_passive: @is_passive, is_negated, is_for_the_dam, details_at }
+  words.mark(:deed(deed), start)
 }
 
 // Articles are left out of all of these phrases, as they are from a question's words.
@@ -182,6 +196,7 @@ pub fn read_verb(edit words: Words, book: Notebook, helpers: Helpers) -> Clause?
   implied = Cause.all.first_where(cause => words.is_next(verbs_of_cause(cause)))
   loose_verb = LooseVerb.all.first_where(verb => words.is_next(verb.phrase))
   is_leaving = words.is_next("leave|left|depart|departed")
+  start = words.at
   kind = try words.accept_among(Kind.all, each => verbs(each)).first()
 
   // "Were still married in 1900" isn't about that year's weddings.
@@ -193,13 +208,20 @@ pub fn read_verb(edit words: Words, book: Notebook, helpers: Helpers) -> Clause?
     loose_verb,
   }
 
-  if implied is some(cause) { clause.filter = clause.filter.with_causes([cause]) }
+  if implied is some(cause) {
+    clause.filter = clause.filter.with_causes([cause])
+    plain = if cause is :in_river { "died in river" } else { "departed for canada" }
+    words.mark(:short_for(plain), start)
+  }
+
   if is_leaving { words.accept("village|valley|home") }
   if kind is :homecoming { words.accept("home|to village") }
   if kind is :wedding | :promise | :rescue and not clause.is_passive {
+    object_at = words.at
     if read_party(edit words, book, follows_doer: true) is some(object) {
       clause.narrow(object.mirrored())
       if kind is :rescue { words.accept("'s life") }
+      words.mark(:other, object_at)
     }
   }
 
@@ -218,6 +240,11 @@ pub fn read_doers(edit words: Words, book: Notebook, follows_doer: Bool = false)
   })
 }
 
+// Reads such people, and marks them.
+pub fn read_as(take role: Role, edit words: Words, book: Notebook) -> People? {
+  words.attempt_as(role, (edit rest) => read_doers(edit rest, book))
+}
+
 // Reads details for as long as there are any. Each one narrows the clause further.
 // Returns whether there were any.
 pub fn Clause.read_details(edit self, edit words: Words, book: Notebook) -> ignorable Bool {
@@ -229,15 +256,21 @@ pub fn Clause.read_details(edit self, edit words: Words, book: Notebook) -> igno
 pub const idle_words = ",|ever|here|there|in village|in valley|in all|in total|altogether|at all"
 
 fn Clause.read_detail(edit self, edit words: Words, book: Notebook) -> Bool {
-  if words.accept(idle_words) or @read_time(edit words) { return true }
+  if words.accept(idle_words) { return true }
+  start = words.at
+  if @read_time(edit words) {
+    words.mark(:years, start)
+    return true
+  }
+
   if @kind is :birth and @born_to is none {
-    @born_to = words.attempt((edit rest) => read_parents(edit rest, book))
+    @born_to = words.attempt_as(:other, (edit rest) => read_parents(edit rest, book))
     if @born_to is not none { return true }
   }
 
-  cause_or_object = @read_causes(edit words)
-    else words.attempt((edit rest) => @read_grave(edit rest, book))
-    else words.attempt((edit rest) => @read_object(edit rest, book))
+  cause_or_object = words.attempt_as(:cause, (edit rest) => @read_causes(edit rest))
+    else words.attempt_as(:cause, (edit rest) => @read_grave(edit rest, book))
+    else words.attempt_as(:other, (edit rest) => @read_object(edit rest, book))
   @narrow(cause_or_object else @read_qualifier(edit words, book) else return false)
 
   // The dam is a reason to leave, but nowhere to run to.
@@ -277,6 +310,7 @@ fn Clause.has_unread_detail(self, take words: Words, book: Notebook) -> Bool {
 }
 
 fn Clause.read_time(edit self, edit words: Words) -> Bool {
+  start = words.at
   is_to_the_end = words.accept("until water came|till water came|until end|to end|until 1956")
   if is_to_the_end
       or words.accept("before water came|before flood")
@@ -284,6 +318,7 @@ fn Clause.read_time(edit self, edit words: Words) -> Bool {
     // All that the bell remembers came before the water, apart from a rescue out of it.
     @filter = @filter.with_causes(Cause.all.filter(cause => cause != :from_reservoir))
     if is_to_the_end and @kind is :living { @filter = @filter.only(:year(flood_year)) }
+    if not is_to_the_end { words.mark(:short_for("before water came"), start) }
     return true
   }
 
@@ -317,9 +352,13 @@ fn Clause.read_causes(self, edit words: Words) -> Filter? {
 // Reads "to tend Edwin's grave", which has both a cause and an object.
 fn Clause.read_grave(self, edit words: Words, book: Notebook) -> Filter? {
   if @kind is not :promise | :stay or @is_passive { return none }
+  start = words.at
   if not words.accept("to tend|to keep|to look after|for|because of") { return none }
+  names_at = words.at
   buried = try people.read_names(edit words, book)
+  plain = "to tend grave for {words.since(names_at)}"
   if not words.accept("'s grave") { return none }
+  words.mark(:short_for(plain), start)
   buried.mirrored().with_causes([:vow_grave, :for_grave])
 }
 
@@ -334,9 +373,17 @@ fn Clause.read_object(self, edit words: Words, book: Notebook) -> Filter? {
 fn Clause.read_qualifier(self, edit words: Words, book: Notebook) -> Filter? {
   is_doers_age = words.is_next(people.doers_age)
   is_of_rescued = @kind is :rescue and not @is_passive and words.is_next("of|from")
+  start = words.at
   filter = try people.read_qualifier(edit words, book)
   if is_doers_age and @kind is :birth { fail Puzzle.parents_age }
-  if is_of_rescued or (@counts_object and not is_doers_age) { filter.mirrored() } else { filter }
+  if @counts_object and (is_of_rescued or not is_doers_age) { return filter.mirrored() }
+  if is_of_rescued {
+    words.mark(:other, start)
+    return filter.mirrored()
+  }
+
+  words.mark(if filter.restricts(:age(:who)) { :age } else { :qualifier }, start)
+  filter
 }
 
 fn read_parents(edit words: Words, book: Notebook) -> Filter? {

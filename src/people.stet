@@ -193,7 +193,9 @@ fn read_head(edit words: Words, book: Notebook) -> People? {
     return People { ..try read_kin(edit words), has_pronoun: true }
   }
 
+  start = words.at
   if words.accept("related to") {
+    words.mark(:short_for("relatives of"), start)
     return People { kin: :relatives, kin_of: try read_proper_name(edit words, book) }
   }
 
@@ -205,7 +207,10 @@ fn read_head(edit words: Words, book: Notebook) -> People? {
     People { ..people, kin_of: try read_proper_name(edit rest, book) }
   })
 
-  relatives else read_noun(edit words) else read_kin(edit words)
+  if (relatives else read_noun(edit words)) is some(people) { return people }
+  anybodys = try read_kin(edit words)
+  words.mark(:short_for("{words.since(start)} of somebody"), start)
+  anybodys
 }
 
 // Reads "'s sons" after a name, if it's there.
@@ -226,12 +231,14 @@ fn read_noun(edit words: Words) -> People? {
 }
 
 pub fn read_kin(edit words: Words) -> People? {
+  start = words.at
   kin = if words.accept("relative|relatives|kin") {
     Kin.relatives
   } else {
     try words.accept_among(Kin.all, each => "{each.one}|{each.many}").first()
   }
 
+  words.mark(:kin, start)
   People { filter: sexed(Filter.everything(), kin.sex), kin }
 }
 
@@ -241,6 +248,7 @@ pub fn read_proper_name(edit words: Words, book: Notebook) -> Filter? {
 
 pub fn read_names(edit words: Words, book: Notebook) -> Filter? {
   all = List.filled_by(history.stone_count, stone => Stone(stone))
+  start = words.at
   stones = words.accept_list((edit item) => {
     item.accept_among(
       all,
@@ -249,11 +257,13 @@ pub fn read_names(edit words: Words, book: Notebook) -> Filter? {
   })
 
   if stones.is_empty() { return none }
+  words.mark(:name, start)
   Filter.everything().restricted(:name(:who), stones.map(stone => Trait.name(:who, stone)))
 }
 
 pub fn read_households(edit words: Words, book: Notebook) -> Filter? {
   all = List.filled_by(history.household_count, household => Household(household))
+  start = words.at
   households = words.accept_list((edit item) => {
     found =
       item.accept_among(all, each => "{book.surnames[each]}|{book.family(each)}".lower_ascii())
@@ -261,7 +271,9 @@ pub fn read_households(edit words: Words, book: Notebook) -> Filter? {
     found
   })
 
-  if households.is_empty() { none } else { housed(Filter.everything(), households) }
+  if households.is_empty() { return none }
+  words.mark(:family, start)
+  housed(Filter.everything(), households)
 }
 
 // Reads one phrase that narrows down people: "named Ann", "in the Thorne household" or "under 5".

@@ -2,7 +2,7 @@
 // that's skipped would make the bell count something other than what was asked.
 import ./bell { Question }
 import ./census
-import ./clauses { Clause, Helpers, read_doers }
+import ./clauses { Clause, Helpers, read_as }
 import ./gist
 import ./history { Kind }
 import ./notebook { Notebook }
@@ -14,7 +14,17 @@ pub fn parse(line: Str, book: Notebook) -> Question {
   // The bell takes no question that holds more than the boatman has words for.
   claim if succeeds { gist.loses_nothing(result) }
 
-  var words = Words.new(line.lower_ascii().replace(book.village.lower_ascii(), "village"))
+  var words = split(line, book)
+  read_whole(edit words, book)
+}
+
+pub fn split(line: Str, book: Notebook) -> Words {
+  Words.new(line.lower_ascii().replace(book.village.lower_ascii(), "village"))
+}
+
+pub fn read_whole(edit words: Words, book: Notebook) -> Question {
+  claim if succeeds { gist.loses_nothing(result) }
+
   if not words.accept("how many") { fail Puzzle.not_how_many }
   question = read_question(edit words, book) else fail words.puzzle()
   if not words.is_done() { fail words.puzzle() }
@@ -40,10 +50,12 @@ fn read_question(edit words: Words, book: Notebook) -> Question? {
 
 // "How many times did Ann quarrel with Tom?", or "... did Ann and Tom quarrel?"
 fn read_times(edit words: Words, book: Notebook) -> Question? {
+  start = words.at
+  words.mark(:form(:times), start)
   var helpers = Helpers {}
   helpers.read(edit words)
-  subject = try read_doers(edit words, book)
-  partner = if words.accept("and") { some(try read_doers(edit words, book)) } else { none }
+  subject = try read_as(:doers, edit words, book)
+  partner = if words.accept("and") { some(try read_as(:partner, edit words, book)) } else { none }
   helpers.read(edit words)
   if words.is_next("live|lived|living|alive") { return none }
   var clause = try clauses.read_verb(edit words, book, helpers)
@@ -55,8 +67,10 @@ fn read_times(edit words: Words, book: Notebook) -> Question? {
     words.accept("each other|one another|with each other|with one another")
   }
 
+  details_at = words.at
   clause.read_details(edit words, book)
   clause.finish(words, book)
+  clause.mark(edit words, start, details_at)
   occasions(clause, partner is not none, words)
 }
 
@@ -77,12 +91,15 @@ fn read_years_lived(edit words: Words, book: Notebook) -> Question? {
 
   var helpers = Helpers {}
   helpers.read(edit words)
-  subject = try read_doers(edit words, book)
+  subject = try read_as(:doers, edit words, book)
   if not words.accept("live|lived|alive|spend|live for") { return none }
+  start = words.at
+  words.mark(:form(:times), start)
   var clause = Clause(:living)
   clause.narrow_to(subject)
   clause.read_details(edit words, book)
   clause.finish(words, book)
+  clause.mark(edit words, start, start)
   clause.refuse_unclear_kin(:who, words)
   Question { unit: :years, filter: clause.filter }
 }
@@ -103,38 +120,49 @@ table event_nouns(kind: Kind) -> Str {
 
 // Reads "deaths" or "Thorne deaths".
 fn read_event_noun(edit words: Words, book: Notebook) -> Clause? {
-  family = people.read_households(edit words, book)
+  family = words.attempt_as(:qualifier, (edit rest) => people.read_households(edit rest, book))
+  start = words.at
   is_drowning = words.is_next("drownings")
   var clause = Clause(try words.accept_among(Kind.all, kind => "{event_nouns(kind)}").first())
-  if is_drowning { clause.filter = clause.filter.with_causes([:in_river]) }
+  if is_drowning {
+    clause.filter = clause.filter.with_causes([:in_river])
+    words.mark(:short_for("deaths in river"), start)
+  }
+
   if family is some(filter) { clause.narrow(filter) } else { clause.has_doer = false }
   clause
 }
 
 // "How many quarrels were there between Ann and Tom?", or "... did Ann have?"
 fn read_events(edit words: Words, book: Notebook, take clause: Clause) -> Question? {
+  start = words.at
+  words.mark(:form(:events), start)
   var has_partner = false
   loop {
     clause.read_details(edit words, book)
     if words.accept("were|was|happened|occurred|took place|made|have there been") { continue }
+    link_at = words.at
     if words.accept("did|has|have") {
       clause.narrow_to(try read_makers(edit words, book, clause.kind))
       if not words.accept("have|had|make|made") { return none }
     } else if words.accept("by") {
       clause.narrow_to(try read_makers(edit words, book, clause.kind))
     } else if clause.kind.is_mutual and words.accept("between") {
-      clause.narrow_to(try read_doers(edit words, book))
+      clause.narrow_to(try read_as(:doers, edit words, book))
       if not words.accept("and") { return none }
-      clause.narrow_to(try read_doers(edit words, book), :other)
+      clause.narrow_to(try read_as(:partner, edit words, book), :other)
       has_partner = true
     } else if words.accept("among|within") {
-      group = try read_doers(edit words, book)
+      if clause.kind.has_other { words.mark(:partner, link_at) }
+      group = try read_as(:doers, edit words, book)
       clause.narrow_to(group)
       if clause.kind.has_other { clause.narrow((try group.in_event()).mirrored()) }
     } else if clause.kind is not :promise | :rescue and words.accept("of|involving|involved") {
-      clause.narrow_to(try read_doers(edit words, book))
+      words.mark(:short_for("involving"), link_at)
+      clause.narrow_to(try read_as(:doers, edit words, book))
     } else {
       clause.finish(words, book)
+      clause.mark(edit words, start, start)
       return occasions(clause, has_partner, words)
     }
   }
@@ -143,7 +171,7 @@ fn read_events(edit words: Words, book: Notebook, take clause: Clause) -> Questi
 // Reads who had the events, or whom they were by. A birth knows only the baby, so it can tell which
 // household had it, but not which parent.
 fn read_makers(edit words: Words, book: Notebook, kind: Kind) -> People? {
-  makers = try read_doers(edit words, book)
+  makers = try read_as(:doers, edit words, book)
   are_households = is_anyone(makers.at_the_time().widened(:household(:who)))
 
   // A family word gets a clank of its own, at the end.

@@ -1,4 +1,5 @@
 // Splits a question into words, and reads them a phrase at a time.
+import ./marks { Mark, Role }
 
 // Why the bell can't understand a question.
 pub type Puzzle =
@@ -14,7 +15,12 @@ pub type Puzzle =
   | pronoun        // "His", "her" or "their" looks back to an earlier question.
   | tangled        // Each part makes sense, but the bell can't count them together.
 
-pub type Words { words: List<Text>, at: Size = 0, furthest: Size = 0 }
+pub type Words {
+  pub readonly words: List<Text>,
+  pub readonly at: Size = 0,
+  furthest: Size = 0,
+  pub readonly marks: List<Mark> = [],
+}
 
 // Case, articles and the closing punctuation mean nothing to the bell. Everything else is kept, so
 // that a word it doesn't know can't be passed over.
@@ -39,6 +45,15 @@ const spacings: List<(Text, Text)> = [
 pub fn Words.is_done(self) -> Bool { @at == @words.size }
 
 pub fn Words.has(self, word: Str) -> Bool { @words.any(each => each == word) }
+
+pub fn Words.add_mark(edit self, take mark: Mark) { @marks.push(mark) }
+
+// Notes what the words that were read since `start` are.
+pub fn Words.mark(edit self, take role: Role, start: Size) {
+  @add_mark(Mark { role, start, end: @at })
+}
+
+pub fn Words.since(self, start: Size) -> Text { @words[start..@at].join(" ") }
 
 fn Words.go_back(edit self, position: Size) {
   @furthest = max(@furthest, @at)
@@ -109,9 +124,21 @@ pub fn Words.accept_number(edit self, suffix: Str = "", fewest_digits: Size = 1)
 
 // Returns what `reader` finds. If it finds nothing, the words that it read are put back.
 pub fn Words.attempt<T>(edit self, reader: fn(edit Words) -> T?) -> T? {
-  start = @at
+  (start, marked) = (@at, @marks.size)
   found = reader(edit self)
-  if found is none { @go_back(start) }
+  if found is none {
+    @go_back(start)
+    @marks.truncate(marked)
+  }
+
+  found
+}
+
+// Makes an attempt, and marks what it reads.
+pub fn Words.attempt_as<T>(edit self, take role: Role, reader: fn(edit Words) -> T?) -> T? {
+  start = @at
+  found = @attempt(reader)
+  if found is not none { @mark(role, start) }
   found
 }
 

@@ -1,0 +1,73 @@
+// A question's words, with its parts marked. A follow-up is written out by changing some of them.
+import ./bell { Question }
+import ./marks { Deed, Form, Mark, Role }
+import ./notebook { Notebook }
+import ./questions
+import ./words { Words }
+
+// New words for those from `start` up to `end`.
+pub data Edit { start: Size, end: Size, text: Text }
+
+pub fn replacing(mark: Mark, take text: Text) -> Edit {
+  Edit { start: mark.start, end: mark.end, text }
+}
+
+// The bell passes over this word, which keeps the phrases on each side of it from running together.
+pub const gap = "there"
+
+// Returns the marks with this role, from left to right. Of two that start together, the longer
+// comes first.
+pub fn marked(words: Words, role: Role) -> List<Mark> {
+  words.marks.filter(mark => mark.role == role).sorted_by(mark => (mark.start, -mark.end))
+}
+
+pub fn text_of(words: Words, mark: Mark) -> Text { words.words[mark.start..mark.end].join(" ") }
+
+// The edits mustn't overlap.
+pub fn edited(words: Words, edits: [Edit]) -> Text {
+  var parts = List<Text>(), at: Size = 0
+  for each in edits.sorted_by(one => (one.start, one.end)) {
+    parts.extend(words.words[at..each.start])
+    parts.push(each.text)
+    at = each.end
+  }
+
+  parts.extend(words.words[at..])
+  parts.join(" ")
+}
+
+// Returns the words, with none that's short for others.
+pub fn spelled_out(words: Words) -> Text {
+  edited(words, words.marks.filter_map(mark => {
+    if mark.role is :short_for(plain) { replacing(mark, plain) } else { none }
+  }))
+}
+
+pub fn deeds_in(words: Words) -> List<(Mark, Deed)> {
+  words.marks.filter_map(mark => if mark.role is :deed(deed) { (mark, deed) } else { none })
+}
+
+pub data Outline { words: Words, question: Question }
+
+// Fails as the question does.
+pub fn Outline.new(line: Str, book: Notebook) -> Outline {
+  outline = as_written(line, book)
+  has_short_words = outline.words.marks.any(mark => mark.role is :short_for(_))
+  if has_short_words { as_written(spelled_out(outline.words), book) } else { outline }
+}
+
+fn as_written(line: Str, book: Notebook) -> Outline {
+  var words = questions.split(line, book)
+  question = questions.read_whole(edit words, book)
+  Outline { words, question }
+}
+
+pub fn Outline.form(self) -> Form {
+  forms = @words.marks.filter_map(mark => if mark.role is :form(form) { form } else { none })
+  forms.first() else panic("every question has a form")
+}
+
+// Returns the things that they did, passing over any "never".
+pub fn Outline.done(self) -> List<(Mark, Deed)> {
+  deeds_in(@words).filter(((_, deed)) => not deed.is_negated)
+}
