@@ -101,7 +101,7 @@ pub table LooseVerb | phrase: Text | usual_cause: Cause? {
 }
 
 // The words that lead from a verb to its cause.
-table cause_links(kind: Kind) -> Str {
+pub table cause_links(kind: Kind) -> Str {
   :quarrel   => "over|about|because of"
   :promise   => "to|about"
   :rescue    => "from|in|out of"
@@ -309,9 +309,11 @@ fn Clause.has_unread_detail(self, take words: Words, book: Notebook) -> Bool {
     or (@kind.has_other and read_party(edit words, book) is not none)
 }
 
+const to_the_end = "until water came|till water came|until end|to end|until 1956"
+
 fn Clause.read_time(edit self, edit words: Words) -> Bool {
   start = words.at
-  is_to_the_end = words.accept("until water came|till water came|until end|to end|until 1956")
+  is_to_the_end = words.accept(to_the_end)
   if is_to_the_end
       or words.accept("before water came|before flood")
       or (@is_already_done and words.accept(dates.the_flood)) {
@@ -389,4 +391,34 @@ fn Clause.read_qualifier(self, edit words: Words, book: Notebook) -> Filter? {
 fn read_parents(edit words: Words, book: Notebook) -> Filter? {
   if not words.accept("to") { return none }
   People { kin: :children, kin_of: try people.read_proper_name(edit words, book) }.kinship()
+}
+
+// Returns all of the words that can lead to years, a cause or the other side, whatever the verb.
+fn links() -> Text {
+  Kind.all.map(kind => "{cause_links(kind)}|{Clause(kind).object_links()}").join("|")
+}
+
+// Whether years, a cause or the other side are begun. "Of" leads to people too, and "in" and "over"
+// to a description.
+pub fn is_detail_next(take words: Words, book: Notebook) -> Bool {
+  if words.is_next(idle_words) or people.read_qualifier(edit words, book) is not none {
+    return false
+  }
+
+  if words.is_next("of") { return Clause(:death).read_causes(edit words) is not none }
+  words.is_next("{links()}|{dates.prepositions}|{dates.the_flood}|{to_the_end}")
+}
+
+pub fn skip_link(edit words: Words) -> Bool { words.accept(links()) }
+
+// Passes over a verb or a detail, whichever deed it could belong to.
+pub fn skip_phrase(edit words: Words, book: Notebook) -> Bool {
+  people.read_qualifier(edit words, book) is not none
+    or Kind.all.any(kind => {
+      var clause = Clause(kind)
+      clause.read_detail(edit words, book)
+    })
+    or words.attempt((edit rest) => dates.read_period(edit rest)) is not none
+    or not words.accept_among(Kind.all, kind => verbs(kind)).is_empty()
+    or not words.accept_among(Cause.all, cause => cause_phrases(cause)).is_empty()
 }

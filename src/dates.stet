@@ -3,7 +3,7 @@ import ./history { Year, first_year, flood_year }
 import ./words { Puzzle, Words }
 
 // Both ends are included. They may lie outside the bell's memory.
-data Span { first: Int, last: Int }
+pub data Span { first: Int, last: Int }
 
 // Returns those that the bell remembers, or if there are none, the nearest to them.
 fn Span.years(self) -> List<Int> {
@@ -12,6 +12,9 @@ fn Span.years(self) -> List<Int> {
 }
 
 pub const the_flood = "when water came|when water rose|when village drowned|at end"
+
+pub const prepositions =
+  "in|during|before|after|earlier than|later than|by|up to|since|between|from"
 
 // Returns none if no such phrase comes next.
 pub fn read_years(edit words: Words) -> List<Year>? {
@@ -73,7 +76,7 @@ fn read_range(edit words: Words, joiner: Str) -> Span? {
 
 // Reads a year or a decade. "The 1900s" are ten years, and "the 1800s" a hundred. It has to be
 // written in full, since "after 30" may be an age.
-fn read_period(edit words: Words) -> Span? {
+pub fn read_period(edit words: Words) -> Span? {
   words.accept("year")
   if words.accept_number(fewest_digits: 4) is some(year) { return Span { first: year, last: year } }
   first = try words.accept_number("s", fewest_digits: 4)

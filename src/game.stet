@@ -1,12 +1,17 @@
 // One visit to the reservoir. It takes the visitor's lines, and returns paragraphs to print.
 import ./bell { Question }
 import ./boatman { Boatman }
+import ./follow_ups
 import ./questions
 import ./scenery
 import ./tale { Past }
 import ./words { Puzzle }
 
-pub type Game { pub readonly past: Past, boatman: Boatman }
+pub type Game {
+  pub readonly past: Past,
+  boatman: Boatman,
+  pub readonly last: Text = scenery.first_question,  // the latest that was tolled for, in full
+}
   // What the boatman's claims call true is true of this past.
   claim @boatman.knowledge.events == @past.events
 
@@ -29,15 +34,29 @@ pub fn Game.opening(edit self) -> List<Text> {
   scenery.opening(@past.notebook) + [calling] + answer + [@boatman.wonder(), scenery.commands]
 }
 
-// The question that the bell takes a line for, if it understands it.
-spec fn reading(past: Past, line: Str) -> Question? {
+// The question that the bell takes a line for, if it understands it with no help.
+spec fn full_reading(past: Past, line: Str) -> Question? {
   if questions.parse(line, past.notebook) returns question { question } else { none }
+}
+
+// The full question that a line stands for. One that can be read by itself is never a follow-up.
+spec fn in_full(past: Past, last: Str, line: Str) -> Text {
+  if full_reading(past, line) is none
+      and follow_ups.write_out(line, last, past.notebook) returns some(follow_up) {
+    follow_up.line
+  } else {
+    line
+  }
+}
+
+spec fn reading(past: Past, last: Str, line: Str) -> Question? {
+  full_reading(past, in_full(past, last, line))
 }
 
 // Whether this is the right sound for a line: the count of the question that was read from it, or
 // else a clank.
-pub spec fn is_sound_for(sound: Text, past: Past, line: Str) -> Bool {
-  if reading(past, line) is some(question) {
+pub spec fn is_sound_for(sound: Text, past: Past, last: Str, line: Str) -> Bool {
+  if reading(past, last, line) is some(question) {
     scenery.shows_count(sound, bell.count(past.events, question))
   } else {
     sound == scenery.clanking
@@ -52,8 +71,15 @@ pub fn is_command(line: Str) -> Bool {
 pub fn Game.respond(edit self, line: Str) -> List<Text>? {
   claim if not is_command(line) {
     result is some([sound, ..])
-      and is_sound_for(sound, @past, line)
+      and is_sound_for(sound, @past, old @last, line)
       and sound.size <= scenery.page_width
+  }
+
+  // Only a toll changes the last question.
+  claim if not is_command(line) and reading(@past, old @last, line) is not none {
+    @last == in_full(@past, old @last, line)
+  } else {
+    @last == old @last
   }
 
   book = @past.notebook
@@ -70,32 +96,60 @@ pub fn Game.respond(edit self, line: Str) -> List<Text>? {
 
 fn Game.ask(edit self, line: Str) -> List<Text> {
   claim result is [sound, ..]
-    and is_sound_for(sound, @past, line)
+    and is_sound_for(sound, @past, old @last, line)
     and sound.size <= scenery.page_width
 
+  claim if reading(@past, old @last, line) is not none {
+    @last == in_full(@past, old @last, line)
+  } else {
+    @last == old @last
+  }
+
   // The boatman hears that same question and count, and nothing after a clank.
-  claim if reading(old @past, line) is not none { Boatman.hear called }
+  claim if reading(old @past, old @last, line) is not none { Boatman.hear called }
   claim before Boatman.hear(_, question, count) {
-    reading(old @past, line) is some(asked)
+    reading(old @past, old @last, line) is some(asked)
       and identical(question, asked)
       and count == bell.count(old @past.events, asked)
   }
 
-  match ring(@past, line) {
+  (response, full) = ring_after(@past, @last, line)
+  match response {
     :clank(puzzle) => scenery.clank(puzzle)
     :tolls(question, count) => {
+      @last = full
       proof bell.a_count_has_somebody(@past.events, question)
       [scenery.tolls(count)] + @boatman.hear(question, count)
     }
   }
 }
 
+// Returns the response, and the full question that it's for.
+fn ring_after(past: Past, last: Str, line: Str) -> (Response, Text) {
+  claim match result.0 {
+    :tolls(question, count) => reading(past, last, line) is some(asked)
+      and identical(question, asked)
+      and count == bell.count(past.events, question)
+      and result.1 == in_full(past, last, line)
+    :clank(_) => reading(past, last, line) is none
+  }
+
+  response = ring(past, line)
+  if response is :tolls(_, _) { return (response, line) }
+  written = follow_ups.write_out(line, last, past.notebook) catch puzzle {
+    return (:clank(puzzle), line)
+  }
+
+  follow_up = written else return (response, line)
+  (ring(past, follow_up.line), follow_up.line)
+}
+
 fn ring(past: Past, line: Str) -> Response {
   // The bell tolls for just the lines that it understands, and what it tolls is their count.
   claim (result is :tolls(_, _)) == (questions.parse returned _)
   claim match result {
-    :tolls(question, _) => reading(past, line) is some(asked) and identical(question, asked)
-    :clank(_) => reading(past, line) is none
+    :tolls(question, _) => full_reading(past, line) is some(asked) and identical(question, asked)
+    :clank(_) => full_reading(past, line) is none
   }
 
   claim if result is :tolls(question, count) { count == bell.count(past.events, question) }

@@ -503,3 +503,28 @@ test "in village 7, it's a Lodge who pulls Clara out" {
   expect reply(edit game, "How many times did the Lodges rescue Clara from the rising water?")
     .contains("One of the Lodges pulled Clara out of the rising water.")
 }
+
+test "a follow-up gets the reply of its full question, and then is the last question" {
+  var short = after_asking(1, []), long = after_asking(1, [])
+  for (follow_up, full) in [
+    ("How many for Mabel?", "households stayed for Mabel"),
+    ("How many people named Mabel died?", "people named Mabel died"),
+    ("What about fever?", "people named Mabel died of fever"),
+    ("What about the river?", "people named Mabel died in the river"),
+    ("How many before 1931?", "people named Mabel died in the river before 1931"),
+    ("What about 1932?", "people named Mabel died in the river in 1932"),
+  ] {
+    expect reply(edit short, follow_up) == reply(edit long, "How many {full}?")
+  }
+
+  expect reply(edit short, "story") == reply(edit long, "story")
+}
+
+test "clanks and commands leave the last question alone" {
+  var game = after_asking(1, ["quarrels over land"])
+  _ = reply(
+    edit game,
+    each("how many regrets", "what about fever", "names", "hint", "help", "story", ""),
+  )
+  expect reply(edit game, "How many before 1900?").contains("17 quarrels over land before 1900.")
+}

@@ -71,3 +71,19 @@ pub fn Outline.form(self) -> Form {
 pub fn Outline.done(self) -> List<(Mark, Deed)> {
   deeds_in(@words).filter(((_, deed)) => not deed.is_negated)
 }
+
+pub fn Outline.subject(self) -> Mark {
+  marked(@words, :subject).first() else panic("a count of people or households has a subject")
+}
+
+// Returns the words that join one more clause to a census.
+pub fn Outline.joiner(self) -> Str {
+  if @subject().end == @words.at { return "" }
+  if @question.unit is :households { "and that" } else { "and" }
+}
+
+// Those who weren't said to have done anything lived here.
+pub fn Outline.with_a_deed(self, book: Notebook) -> Outline {
+  if @form() is not :census or not @done().is_empty() { return self }
+  Outline("{edited(@words, [])} {@joiner()} lived here", book)
+}

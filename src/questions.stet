@@ -118,6 +118,11 @@ table event_nouns(kind: Kind) -> Str {
   :stay or :living or :kinship => ""
 }
 
+// Returns the words for all that can be counted, apart from people.
+pub fn units() -> Text {
+  "times|years|households|families|houses|{Kind.all.map(kind => event_nouns(kind)).join("|")}"
+}
+
 // Reads "deaths" or "Thorne deaths".
 fn read_event_noun(edit words: Words, book: Notebook) -> Clause? {
   family = words.attempt_as(:qualifier, (edit rest) => people.read_households(edit rest, book))

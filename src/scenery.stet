@@ -124,6 +124,7 @@ pub fn clank(puzzle: Puzzle) -> List<Text> {
     :whose => "It can't tell whose. Ask how many of those people did it instead."
     :pronoun => "It can't tell who that is. Give it the name."
     :tangled => "That's too many things at once for it. Ask them one at a time."
+    :misfit => "It can't follow on from that. Ask it in full."
   }
 
   [clanking, spoken(advice)]

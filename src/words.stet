@@ -14,6 +14,7 @@ pub type Puzzle =
   | whose          // A family word says who did it, but nothing says whose family.
   | pronoun        // "His", "her" or "their" looks back to an earlier question.
   | tangled        // Each part makes sense, but the bell can't count them together.
+  | misfit         // It's a follow-up that doesn't fit the last question.
 
 pub type Words {
   pub readonly words: List<Text>,
@@ -54,6 +55,8 @@ pub fn Words.mark(edit self, take role: Role, start: Size) {
 }
 
 pub fn Words.since(self, start: Size) -> Text { @words[start..@at].join(" ") }
+
+pub fn Words.rest(self) -> Text { @words[@at..].join(" ") }
 
 fn Words.go_back(edit self, position: Size) {
   @furthest = max(@furthest, @at)

@@ -1,0 +1,78 @@
+// Fits years, a cause or the other side to the last thing that they did.
+import ./clauses { Clause }
+import ./marks { Deed, Mark, Role }
+import ./notebook { Notebook }
+import ./outline { Edit, Outline, edited, gap, marked, replacing, spelled_out, text_of }
+import ./words { Words }
+
+const roles: List<Role> = [:years, :cause, :other]
+
+// Some details, and the deed in `last` that they fit.
+pub data Details { last: Outline, mark: Mark, deed: Deed, words: Words }
+
+// Returns none unless the whole phrase is details that the last deed can have.
+pub fn fit(last: Outline, phrase: Str, book: Notebook) -> Details? {
+  (mark, deed) = try last.done().last()
+  words = try read(phrase, deed, book)
+  Details { last, mark, deed, words }
+}
+
+fn read(phrase: Str, deed: Deed, book: Notebook) -> Words? {
+  var words = Words.new(phrase)
+  var clause = Clause { ..Clause(deed.kind), is_passive: deed.is_passive }
+  clause.read_details(edit words, book)
+  has_description = words.marks.any(mark => mark.role is :age | :qualifier)
+  if words.is_done() and not has_description and not roles_in(words).is_empty() {
+    words
+  } else {
+    none
+  }
+}
+
+fn roles_in(words: Words) -> List<Role> { roles.filter(role => not marked(words, role).is_empty()) }
+
+// Fits "1932" as "in 1932", and "fever" as "of fever".
+pub fn fit_bare(last: Outline, phrase: Str, book: Notebook) -> Details? {
+  (_, deed) = try last.done().last()
+  for link in "in|{clauses.cause_links(deed.kind)}".split('|') {
+    if fit(last, "{link} {phrase}", book) is some(details) { return details }
+  }
+
+  none
+}
+
+// Returns the last question with these details in place of its own. They have to be of one sort.
+pub fn Details.swapped(self, book: Notebook) -> Text? {
+  if roles_in(@words).size > 1 { return none }
+
+  // "To tend Edwin's grave" is one thing to say, but changes two.
+  words = read(spelled_out(@words), @deed, book) else panic("spelling out keeps the meaning")
+  edited(@last.words, roles_in(words).flat_map(role => {
+    @swaps(role, marked(words, role).map(mark => text_of(words, mark)).join(" {gap} "))
+  }))
+}
+
+fn Details.swaps(self, role: Role, text: Str) -> List<Edit> {
+  var edits =
+    marked(@last.words, role).filter(each => @mark.has(each)).map(each => replacing(each, gap))
+  if role is :other and marked(@last.words, :partner).first() is some(partner) {
+    is_among = text_of(@last.words, partner) is "among" | "within"
+    edits.push(replacing(partner, if is_among { "{text} involving" } else { @without_link(text) }))
+  } else if edit edits.first() is some(first) {
+    first.text = text
+  } else {
+    edits.push(adding(@mark, text))
+  }
+
+  edits
+}
+
+fn Details.without_link(self, text: Str) -> Text {
+  var words = Words.new(text)
+  words.accept(Clause { ..Clause(@deed.kind), is_passive: @deed.is_passive }.object_links())
+  words.rest()
+}
+
+fn adding(deed: Mark, details: Str) -> Edit {
+  Edit { start: deed.end, end: deed.end, text: "{gap} {details}" }
+}

@@ -1,0 +1,50 @@
+// Writes a follow-up out in full, from the words of the last question. The bell then reads it like
+// any other.
+import ./clauses
+import ./details
+import ./notebook { Notebook }
+import ./outline { Outline }
+import ./people
+import ./questions
+import ./words { Puzzle, Words }
+
+pub data FollowUp { line: Text }
+
+// Returns none if the line isn't a follow-up. `last` is a question that the bell can read.
+pub fn write_out(line: Str, last: Str, book: Notebook) -> FollowUp? {
+  var words = questions.split(line, book)
+  full = if words.accept("what about|how about") {
+    what_about(Outline(last, book), words.rest(), book)
+  } else if words.accept("how many|how many were|how many was")
+      and clauses.is_detail_next(words, book) {
+    details.fit(Outline(last, book).with_a_deed(book), words.rest(), book)?.swapped(book)
+  } else {
+    return none
+  }
+
+  FollowUp { line: full else fail misfit(words, book) }
+}
+
+fn what_about(last: Outline, phrase: Str, book: Notebook) -> Text? {
+  outline = last.with_a_deed(book)
+  fitted = try (details.fit(outline, phrase, book) else details.fit_bare(outline, phrase, book))
+  fitted.swapped(book)
+}
+
+// These can't end a question.
+const joining_words = "and|but|or|who|that|which|not|never|still|between|among|within|involving"
+  + "|had somebody who|had someone who|had nobody who|had no one who|'s|was|were|is|are|got|did"
+
+// Says why a follow-up couldn't be written out: it has a word that the bell can't read anywhere, or
+// else it doesn't fit the last question.
+fn misfit(take words: Words, book: Notebook) -> Puzzle {
+  loop {
+    is_whole = clauses.skip_phrase(edit words, book)
+      or people.read_people(edit words, book) is not none
+      or words.accept(questions.units())
+    if is_whole and words.is_done() { return :misfit }
+    if not is_whole and not clauses.skip_link(edit words) and not words.accept(joining_words) {
+      return words.puzzle()
+    }
+  }
+}
