@@ -47,7 +47,7 @@ pub fn read_census(edit words: Words, book: Notebook) -> Question? {
 }
 
 // "Thornes and Garths" are all counted, so here "and" means what "or" does elsewhere.
-fn read_subject(edit words: Words, book: Notebook) -> People? {
+pub fn read_subject(edit words: Words, book: Notebook) -> People? {
   both = words.attempt_as(:family, (edit rest) => {
     first = try people.read_households(edit rest, book)
     if not rest.accept("and|, and") { return none }
@@ -111,8 +111,8 @@ fn read_as_object(edit words: Words, book: Notebook, census: Census, actor: Peop
   Question { unit: :others, filter: clause.filter }
 }
 
-const had_somebody = "had somebody who|had someone who"
-const had_nobody = "had nobody who|had no one who"
+pub const had_somebody = "had somebody who|had someone who"
+pub const had_nobody = "had nobody who|had no one who"
 
 // Clauses are joined by "and". The only exception is the main verb after "who ...", so that in
 // "married Thornes who died", the dying can't be taken for the wrong people's.

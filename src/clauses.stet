@@ -169,7 +169,8 @@ pub fn Clause.object_links(self) -> Str {
 
 fn is_verb_next(words: Words) -> Bool { Kind.all.any(kind => words.is_next(verbs(kind))) }
 
-const forms_of_be = "was|were|is|are|been|be|got|get"
+pub const forms_of_be = "was|were|is|are|been|be|got|get"
+pub const forms_of_do = "did|do|does|has|have"
 
 // Which of the helping verbs that matter came before a verb.
 pub data Helpers { has_be: Bool = false, has_had: Bool = false, has_still: Bool = false }
@@ -183,7 +184,7 @@ pub fn Helpers.read(edit self, edit words: Words) {
       @has_had = true
     } else if words.accept("still") {
       @has_still = true
-    } else if not words.accept("did|do|does|has|have|ever") {
+    } else if not words.accept("{forms_of_do}|ever") {
       return
     }
   }

@@ -1,5 +1,6 @@
 // Fits years, a cause or the other side to the last thing that they did.
 import ./clauses { Clause }
+import ./descriptions
 import ./marks { Deed, Mark, Role }
 import ./notebook { Notebook }
 import ./outline { Edit, Outline, edited, gap, marked, replacing, spelled_out, text_of }
@@ -13,6 +14,9 @@ pub data Details { last: Outline, mark: Mark, deed: Deed, words: Words }
 // Returns none unless the whole phrase is details that the last deed can have.
 pub fn fit(last: Outline, phrase: Str, book: Notebook) -> Details? {
   (mark, deed) = try last.done().last()
+
+  // Only "rescues" are "of the Garths". Elsewhere that describes those who did the thing.
+  if last.form() is not :events and descriptions.read(phrase, book) is not none { return none }
   words = try read(phrase, deed, book)
   Details { last, mark, deed, words }
 }

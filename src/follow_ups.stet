@@ -1,11 +1,14 @@
 // Writes a follow-up out in full, from the words of the last question. The bell then reads it like
 // any other.
+import ./census
 import ./clauses
+import ./descriptions { with_a_deed }
 import ./details
 import ./notebook { Notebook }
 import ./outline { Outline }
 import ./people
 import ./questions
+import ./swaps
 import ./words { Puzzle, Words }
 
 pub data FollowUp { line: Text }
@@ -17,7 +20,7 @@ pub fn write_out(line: Str, last: Str, book: Notebook) -> FollowUp? {
     what_about(Outline(last, book), words.rest(), book)
   } else if words.accept("how many|how many were|how many was")
       and clauses.is_detail_next(words, book) {
-    details.fit(Outline(last, book).with_a_deed(book), words.rest(), book)?.swapped(book)
+    details.fit(with_a_deed(Outline(last, book), book), words.rest(), book)?.swapped(book)
   } else {
     return none
   }
@@ -26,14 +29,18 @@ pub fn write_out(line: Str, last: Str, book: Notebook) -> FollowUp? {
 }
 
 fn what_about(last: Outline, phrase: Str, book: Notebook) -> Text? {
-  outline = last.with_a_deed(book)
-  fitted = try (details.fit(outline, phrase, book) else details.fit_bare(outline, phrase, book))
-  fitted.swapped(book)
+  outline = with_a_deed(last, book)
+  if details.fit(outline, phrase, book) is some(fitted) { return fitted.swapped(book) }
+  if descriptions.read(phrase, book) is some(described) {
+    return swaps.swap(last, phrase, described, book)
+  }
+
+  details.fit_bare(outline, phrase, book)?.swapped(book)
 }
 
 // These can't end a question.
-const joining_words = "and|but|or|who|that|which|not|never|still|between|among|within|involving"
-  + "|had somebody who|had someone who|had nobody who|had no one who|'s|was|were|is|are|got|did"
+const joining_words = "and|but|or|who|that|which|not|never|still|between|among|within|involving|'s"
+  + "|{census.had_somebody}|{census.had_nobody}|{clauses.forms_of_be}|{clauses.forms_of_do}|had"
 
 // Says why a follow-up couldn't be written out: it has a word that the bell can't read anywhere, or
 // else it doesn't fit the last question.

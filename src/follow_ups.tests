@@ -91,6 +91,68 @@ test "those who did nothing lived here" {
     """)
 }
 
+test "a name, a family or a family word replaces the first of its sort" {
+  check("""
+    times did Seth promise Ann / what about Tom = times did Tom promise Ann
+    promises were made to Ann by Seth / what about Tom or Ida = promises by Seth to Tom or Ida
+    people stayed for Seth or Tom / what about Ann Thorne = people stayed for Ann
+    people stayed to tend Edwin's grave / what about Tom = people stayed to tend Tom's grave
+    of Ann's sons never married Tom / what about Ruth = of Ruth's sons never married Tom
+    Garth women married Raines / how about the Lodge family = Lodge women married Raines
+    people who married Garths were Raines / what about Lodges = Raines married Lodges
+    Thornes and Garths stayed / what about the Raines = Raines stayed
+    Thorne deaths / what about in the Garth household = Garth deaths
+    parents of Seth were named Edwin / what about children = children of Seth were named Edwin
+    sons did Ann have / what about daughters = daughters did Ann have
+    mothers left / what about children = children of somebody left
+    people were related to Tom / what about sisters = sisters of Tom
+    times did Tom quarrel with a brother / what about children = times did Tom quarrel with his children
+    times did Tom quarrel with his brother / what about his wife = times did Tom quarrel with his wife
+    children quarrelled with their parents / what about sons = sons quarrelled with their parents
+    children left and rescued their parents / what about sons = children left and rescued their sons
+    """)
+}
+
+test "with none of its sort it replaces those who did the thing, as any description does" {
+  check("""
+    households stayed / what about the Garths = Garths stayed
+    households had somebody who drowned and that had nobody who left / what about men = men drowned and never left
+    Garth women over 60 died / what about children = children died
+    Garths married Raines / what about Lodge men = Lodge men married Raines
+    Garths died / what about Tom = people named Tom died
+    women left / what about Tom's sons = sons of Tom left
+    people who died were children / what about women = women died
+    people were children in 1900 / what about women = women lived here in 1900
+    parents of Seth were named Edwin / what about the Garths = Garths were named Edwin
+    people died over 60 / what about women = women died over 60
+    people died over 60 / what about under 5 = people under 5 died
+    people were rescued by Tom / what about women = women were rescued by Tom
+    people did Tom quarrel with / what about the Garths = people did Garths quarrel with
+    times did Tom and Ann quarrel / what about men = times did men and Ann quarrel
+    years did Ann live / what about the Garths = years did Garths live
+    sons did Ann have / what about the Garths = sons did the Garths have
+    quarrels over land / what about Tom = quarrels did Tom have over land
+    promises were made to Tom / what about women = promises were made to Tom by women
+    rescues of Garths / what about Tom = times did Tom rescue Garths
+    births / what about girls = births of girls
+    Thorne deaths over 60 / what about women = deaths of women
+    deaths of children / what about Garth women = Garth women died
+    """)
+}
+
+test "children are young or grown as they would be in the full question" {
+  check("""
+    children quarrelled with their parents / what about 1900 / what about with Tom = kids quarrelled with Tom in 1900
+    children quarrelled / what about with their parents = children quarrelled with their parents
+    children never quarrelled with their parents / what about 1900 = children of somebody lived here in 1900 and never quarrelled with their parents
+    """)
+}
+
+test "the bell can't tell whose his sons are in a follow-up either" {
+  last = each("mothers left", "sons of Ann died", "times did Seth promise Ann", "deaths")
+  expect in_full("{last} / what about his sons") fails :pronoun
+}
+
 test "a change that doesn't fit can't follow on" {
   check_clanks(:misfit, """
     quarrels / what about fever
@@ -104,6 +166,7 @@ test "a change that doesn't fit can't follow on" {
     people left / what about married
     people never left / what about Canada
     brothers did Ann have / what about 1900
+    brothers did Ann have / what about women
     """)
 }
 

@@ -81,9 +81,3 @@ pub fn Outline.joiner(self) -> Str {
   if @subject().end == @words.at { return "" }
   if @question.unit is :households { "and that" } else { "and" }
 }
-
-// Those who weren't said to have done anything lived here.
-pub fn Outline.with_a_deed(self, book: Notebook) -> Outline {
-  if @form() is not :census or not @done().is_empty() { return self }
-  Outline("{edited(@words, [])} {@joiner()} lived here", book)
-}

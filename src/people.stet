@@ -179,6 +179,8 @@ pub fn read_people(edit words: Words, book: Notebook, follows_doer: Bool = false
   })
 }
 
+pub const pronouns = "his|her|their|his own|her own|their own"
+
 fn read_head(edit words: Words, book: Notebook) -> People? {
   if read_names(edit words, book) is some(named) { return read_relatives(edit words, named) }
   if read_households(edit words, book) is some(family) {
@@ -189,7 +191,7 @@ fn read_head(edit words: Words, book: Notebook) -> People? {
     return read_relatives(edit words, family)
   }
 
-  if words.accept("his|her|their|his own|her own|their own") {
+  if words.accept(pronouns) {
     return People { ..try read_kin(edit words), has_pronoun: true }
   }
 

@@ -1,0 +1,64 @@
+// Reads the descriptions of people in a question, and writes them in other words.
+import ./census
+import ./marks { Mark }
+import ./notebook { Notebook }
+import ./outline { Outline, edited, marked, replacing, text_of }
+import ./people { Noun, People }
+import ./phrases
+import ./words { Words }
+
+// Puts "people" before a phrase such as "over 60".
+pub fn with_a_noun(phrase: Str, book: Notebook) -> Text {
+  var words = Words.new(phrase)
+  if people.read_qualifier(edit words, book) is none { phrase } else { "people {phrase}" }
+}
+
+// Returns none unless the whole phrase describes people.
+pub fn read(phrase: Str, book: Notebook) -> People? {
+  var words = Words.new(with_a_noun(phrase, book))
+  described = census.read_subject(edit words, book)
+  if words.is_done() { described } else { none }
+}
+
+// Somebody has to fit the description.
+pub fn describe(people: People, book: Notebook) -> Text {
+  if people.kinship() is some(kinship) {
+    kin = phrases.relatives(people.filter, kinship, :plural, book)
+    return "{kin} {phrases.qualifiers(people.at_the_time(), book)}"
+  }
+
+  noun = Noun.all.first_where(
+    each => each.sex == people.filter.sex() and each.stage == people.stage
+  ) else panic("there's a noun for each sex and stage")
+  word = if noun is :children and not people.are_called_children { "kids" } else { noun.many }
+  "{word} {phrases.qualifiers(people.filter, book)}"
+}
+
+// "Children" may be young or grown, by what else the question says. This returns the same
+// question, with "children of somebody" for the grown.
+pub fn with_grown_children(last: Outline, book: Notebook) -> Outline {
+  (mark, children) = first_children(last, book) else return last
+  if_same(last, mark, People { ..children, stage: :any_age, kin: :children }, book)
+}
+
+fn first_children(last: Outline, book: Notebook) -> (Mark, People)? {
+  for mark in marked(last.words, :subject) + marked(last.words, :doers) {
+    if read(text_of(last.words, mark), book) is some(people) and people.may_be_offspring() {
+      return (mark, people)
+    }
+  }
+
+  none
+}
+
+fn if_same(last: Outline, mark: Mark, people: People, book: Notebook) -> Outline {
+  line = edited(last.words, [replacing(mark, describe(people, book))])
+  reworded = Outline(line, book) catch _ { return last }
+  if reworded.question == last.question { reworded } else { last }
+}
+
+// Those who weren't said to have done anything lived here.
+pub fn with_a_deed(last: Outline, book: Notebook) -> Outline {
+  if last.form() is not :census or not last.done().is_empty() { return last }
+  Outline("{edited(with_grown_children(last, book).words, [])} {last.joiner()} lived here", book)
+}
