@@ -1,15 +1,18 @@
 // Fits years, a cause or the other side to the last thing that they did.
 import ./clauses { Clause }
 import ./descriptions
+import ./history { Kind }
 import ./marks { Deed, Mark, Role }
 import ./notebook { Notebook }
 import ./outline { Edit, Outline, edited, gap, marked, replacing, spelled_out, text_of }
+import ./rewording
+import ./swaps
 import ./words { Words }
 
 const roles: List<Role> = [:years, :cause, :other]
 
 // Some details, and the deed in `last` that they fit.
-pub data Details { last: Outline, mark: Mark, deed: Deed, words: Words }
+pub data Details { last: Outline, mark: Mark, deed: Deed, words: Words, clause: Clause }
 
 // Returns none unless the whole phrase is details that the last deed can have.
 pub fn fit(last: Outline, phrase: Str, book: Notebook) -> Details? {
@@ -17,21 +20,36 @@ pub fn fit(last: Outline, phrase: Str, book: Notebook) -> Details? {
 
   // Only "rescues" are "of the Garths". Elsewhere that describes those who did the thing.
   if last.form() is not :events and descriptions.read(phrase, book) is not none { return none }
-  words = try read(phrase, deed, book)
-  Details { last, mark, deed, words }
-}
 
-fn read(phrase: Str, deed: Deed, book: Notebook) -> Words? {
-  var words = Words.new(phrase)
-  var clause = Clause { ..Clause(deed.kind), is_passive: deed.is_passive }
-  clause.read_details(edit words, book)
-  has_description = words.marks.any(mark => mark.role is :age | :qualifier)
-  if words.is_done() and not has_description and not roles_in(words).is_empty() {
-    words
-  } else {
+  // In "people did Tom quarrel with", the other side is Tom.
+  if last.form() is :others
+      and rewording.as_census(last, book) is some(census)
+      and fit(census, phrase, book) is some(details)
+      and details.has(:other) {
+    return details
+  }
+
+  // "Promises" are both "to Ann" and "by Seth".
+  can_be_turned = last.form() is :events and deed.kind is :promise | :rescue
+  (words, clause) = try (read(phrase, deed.kind, deed.is_passive, book)
+    else if can_be_turned { read(phrase, deed.kind, true, book) } else { none })
+  details = Details { last, mark, deed, words, clause }
+  if last.form() is :others and deed.kind.is_mutual and details.has(:other) {
     none
+  } else {
+    details
   }
 }
+
+fn read(phrase: Str, kind: Kind, is_passive: Bool, book: Notebook) -> (Words, Clause)? {
+  var words = Words.new(phrase), clause = Clause { ..Clause(kind), is_passive }
+  clause.read_details(edit words, book)
+  has_description = words.marks.any(mark => mark.role is :age | :qualifier)
+  if not words.is_done() or has_description or roles_in(words).is_empty() { return none }
+  (words, clause)
+}
+
+fn Details.has(self, role: Role) -> Bool { roles_in(@words).has(role) }
 
 fn roles_in(words: Words) -> List<Role> { roles.filter(role => not marked(words, role).is_empty()) }
 
@@ -48,9 +66,14 @@ pub fn fit_bare(last: Outline, phrase: Str, book: Notebook) -> Details? {
 // Returns the last question with these details in place of its own. They have to be of one sort.
 pub fn Details.swapped(self, book: Notebook) -> Text? {
   if roles_in(@words).size > 1 { return none }
+  if @clause.is_passive and not @deed.is_passive {
+    doers = @without_link(text_of(@words, marked(@words, :other)[0]))
+    return swaps.swap_doers(@last, doers, try descriptions.read(doers, book), book)
+  }
 
   // "To tend Edwin's grave" is one thing to say, but changes two.
-  words = read(spelled_out(@words), @deed, book) else panic("spelling out keeps the meaning")
+  (words, _) = read(spelled_out(@words), @clause.kind, @clause.is_passive, book)
+    else panic("spelling out keeps the meaning")
   edited(@last.words, roles_in(words).flat_map(role => {
     @swaps(role, marked(words, role).map(mark => text_of(words, mark)).join(" {gap} "))
   }))
@@ -73,7 +96,7 @@ fn Details.swaps(self, role: Role, text: Str) -> List<Edit> {
 
 fn Details.without_link(self, text: Str) -> Text {
   var words = Words.new(text)
-  words.accept(Clause { ..Clause(@deed.kind), is_passive: @deed.is_passive }.object_links())
+  words.accept(@clause.object_links())
   words.rest()
 }
 

@@ -69,6 +69,16 @@ test "years, a cause or the other side replace those of the last deed, or are ad
     """)
 }
 
+test "the other side is found where it comes before the verb, or after by" {
+  check("""
+    people did Tom quarrel with in 1900 / what about with Ann = people did Ann quarrel with in 1900
+    households did Tom marry / what about to Ann = households did Ann marry
+    people did Tom rescue / what about by Ann = people did Ann rescue
+    promises were made to Ann / how many by Seth / what about by Tom = times did Tom promise Ann
+    """)
+  check_clanks(:misfit, "brothers did Tom quarrel with / what about with Ann")
+}
+
 test "a cause that's part of another phrase is replaced too" {
   check("""
     people drowned in 1900 / what about fever = people died of fever in 1900

@@ -90,7 +90,7 @@ pub fn occurrence(filter: Filter, book: Notebook) -> Text {
 }
 
 // Returns "quarrelled with Tom Garth over land in 1900".
-fn predicate(filter: Filter, number: Number, is_negated: Bool, book: Notebook) -> Text {
+pub fn predicate(filter: Filter, number: Number, is_negated: Bool, book: Notebook) -> Text {
   spaced([deed(filter, number, is_negated, book), when(filter)])
 }
 
@@ -253,7 +253,7 @@ fn about_households(question: Question, count: Size, book: Notebook) -> Text {
 }
 
 // A household stays or moves out as a whole, but it's only ever somebody in it who marries or dies.
-fn household_clause(filter: Filter, is_negated: Bool, book: Notebook) -> Text {
+pub fn household_clause(filter: Filter, is_negated: Bool, book: Notebook) -> Text {
   is_whole = (kind_of(filter) is :stay | :living or filter.causes() == [:moved_out])
     and is_anyone(filter.widened(:household(:who)))
   did = predicate(filter, :singular, is_whole and is_negated, book)

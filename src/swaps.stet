@@ -11,7 +11,7 @@ import ./words { Puzzle, Words }
 pub fn swap(last: Outline, phrase: Str, described: People, book: Notebook) -> Text? {
   if first_of_its_sort(last, phrase, described, book) is some(line) { return line }
   if described.has_pronoun { fail Puzzle.pronoun }
-  with_doers(last, descriptions.with_a_noun(phrase, book), described, book)
+  swap_doers(last, descriptions.with_a_noun(phrase, book), described, book)
 }
 
 fn first_of_its_sort(last: Outline, phrase: Str, described: People, book: Notebook) -> Text? {
@@ -44,7 +44,7 @@ fn sort_of(phrase: Str, book: Notebook) -> (Role, Text)? {
 }
 
 // Replaces those who did the thing.
-pub fn with_doers(last: Outline, doers: Str, described: People, book: Notebook) -> Text? {
+pub fn swap_doers(last: Outline, doers: Str, described: People, book: Notebook) -> Text? {
   var edits = match last.form() {
     :census => new_subject(last, doers)
     :events => new_doers_of_events(last, doers)
