@@ -244,6 +244,29 @@ pub proof fn a_count_has_somebody(events: [Event], question: Question) {
   }
 }
 
+// Whether `narrow` counts nobody and nothing that `wide` doesn't.
+pub spec fn counts_among(events: [Event], narrow: Question, wide: Question) -> Bool {
+  if narrow.unit is :occasions and wide.unit is :occasions {
+    every event in events {
+      if narrow.filter.matches(event) { wide.filter.matches(event) }
+    }
+  } else {
+    every member: Member {
+      if is_asked_for(member, events, narrow) { is_asked_for(member, events, wide) }
+    }
+  }
+}
+
+pub fn keeps_to(events: [Event], narrow: Question, wide: Question) -> Bool {
+  claim result == counts_among(events, narrow, wide)
+
+  if narrow.unit is :occasions and wide.unit is :occasions {
+    return events.all(event => not narrow.filter.matches(event) or wide.filter.matches(event))
+  }
+
+  asked_for(events, wide).has_all(asked_for(events, narrow))
+}
+
 // Those who also did a thing, and those who never did, add up to them all.
 pub proof fn did_and_never_did_add_up(
   events: [Event],

@@ -34,11 +34,20 @@ pub fn describe(people: People, book: Notebook) -> Text {
   "{word} {phrases.qualifiers(people.filter, book)}"
 }
 
-// "Children" may be young or grown, by what else the question says. This returns the same
-// question, with "children of somebody" for the grown.
+// "Children" may be young or grown, by what else the question says. These two return the same
+// question, with a word that can't shift if the children are of that sort.
+
 pub fn with_grown_children(last: Outline, book: Notebook) -> Outline {
   (mark, children) = first_children(last, book) else return last
   if_same(last, mark, People { ..children, stage: :any_age, kin: :children }, book)
+}
+
+pub fn with_young_children(last: Outline, book: Notebook) -> Outline {
+  (mark, children) = first_children(last, book) else return last
+
+  // At a birth, "children" says nothing of age.
+  if last.done().first() is some((_, deed)) and deed.kind is :birth { return last }
+  if_same(last, mark, People { ..children, are_called_children: false }, book)
 }
 
 fn first_children(last: Outline, book: Notebook) -> (Mark, People)? {

@@ -63,6 +63,15 @@ pub fn fit_bare(last: Outline, phrase: Str, book: Notebook) -> Details? {
   none
 }
 
+// Returns the last question with these details as well as its own.
+pub fn Details.added(self) -> Text? {
+  // Those who "moved out" left because of the dam only while no other cause is given.
+  is_cause_implied =
+    @deed.is_for_the_dam and not marked(@last.words, :cause).any(each => @mark.has(each))
+  if is_cause_implied and @has(:cause) and @clause.filter.causes() != [:moved_out] { return none }
+  edited(@last.words, [adding(@mark, edited(@words, []))])
+}
+
 // Returns the last question with these details in place of its own. They have to be of one sort.
 pub fn Details.swapped(self, book: Notebook) -> Text? {
   if roles_in(@words).size > 1 { return none }
@@ -100,6 +109,6 @@ fn Details.without_link(self, text: Str) -> Text {
   words.rest()
 }
 
-fn adding(deed: Mark, details: Str) -> Edit {
+pub fn adding(deed: Mark, details: Str) -> Edit {
   Edit { start: deed.end, end: deed.end, text: "{gap} {details}" }
 }

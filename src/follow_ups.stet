@@ -8,15 +8,20 @@ import ./notebook { Notebook }
 import ./outline { Outline }
 import ./people
 import ./questions
+import ./subsets
 import ./swaps
 import ./words { Puzzle, Words }
 
-pub data FollowUp { line: Text }
+// `is_among_last` is true of "how many of them", which mustn't count anyone new.
+pub data FollowUp { line: Text, is_among_last: Bool }
 
 // Returns none if the line isn't a follow-up. `last` is a question that the bell can read.
 pub fn write_out(line: Str, last: Str, book: Notebook) -> FollowUp? {
   var words = questions.split(line, book)
-  full = if words.accept("what about|how about") {
+  is_among_last = words.accept("how many of them|how many of those")
+  full = if is_among_last {
+    subsets.narrow(Outline(last, book), words.rest(), book)
+  } else if words.accept("what about|how about") {
     what_about(Outline(last, book), words.rest(), book)
   } else if words.accept("how many|how many were|how many was")
       and clauses.is_detail_next(words, book) {
@@ -25,7 +30,7 @@ pub fn write_out(line: Str, last: Str, book: Notebook) -> FollowUp? {
     return none
   }
 
-  FollowUp { line: full else fail misfit(words, book) }
+  FollowUp { line: full else fail misfit(words, book), is_among_last }
 }
 
 fn what_about(last: Outline, phrase: Str, book: Notebook) -> Text? {

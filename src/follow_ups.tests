@@ -206,3 +206,44 @@ test "other lines that begin with how many aren't follow-ups" {
   )
   expect write_out("how many {line}", "how many deaths", book) is none
 }
+
+test "years, a cause or the other side narrow the last thing that they did" {
+  check("""
+    quarrels / how many of them were over land / how many of those before 1900 = quarrels over land before 1900
+    quarrels after 1880 / how many of them before 1920 = quarrels between 1881 and 1919
+    quarrels in 1900 or 1910, / how many of them took place in 1910 or 1920 = quarrels in 1910
+    quarrels with Garths / how many of them with women over land = quarrels with Garth women over land
+    promises / how many of them were made to Ann / how many of those were by Seth = times did Seth promise Ann
+    rescues / how many of them were of Garths = rescues of Garths
+    births / how many of them to Ann = people were born to Ann
+    times did Tom leave / how many of them were for Canada = times did Tom leave for Canada
+    years did Ann live / how many of them were before 1900 = years did Ann live before 1900
+    people married and left and never died / how many of them in 1900 = people married and left in 1900 and never died
+    children were there / how many of them in 1900 = children lived here in 1900
+    people did Garths marry / how many of them to men = people married Garth men
+    sons did Ann have / how many of them before 1900 = sons did Ann have before 1900
+    households left / how many of them because of the dam in 1955 = households left in 1955
+    """)
+}
+
+test "of them keeps young children young" {
+  check("""
+    children quarrelled / how many of them with their parents = kids quarrelled with their parents
+    times did a child quarrel / how many of them with a parent = times did kids quarrel with a parent
+    children quarrelled with their parents / how many of them with their mothers = children quarrelled with their mothers
+    """)
+}
+
+test "details that don't fit, or would count others, can't follow on" {
+  check_clanks(:misfit, """
+    quarrels / how many of them were of fever
+    people left / how many of them with Tom
+    people never left / how many of them for Canada
+    people moved out / how many of them for Canada
+    households left / how many of them for Canada or because of the dam
+    people married / how many of them were in 1900 and left
+    """)
+  expect in_full("deaths in 1900 / how many of them in 1910") fails :contradiction
+  expect in_full("deaths / how many of them were of boredom") fails :lost_at("boredom")
+  expect in_full("deaths / how many of them") fails :unfinished
+}

@@ -49,8 +49,19 @@ spec fn in_full(past: Past, last: Str, line: Str) -> Text {
   }
 }
 
+// Whether it's an "of them" whose full question would count anyone or anything that the last
+// didn't.
+spec fn strays(past: Past, last: Str, line: Str) -> Bool {
+  full_reading(past, line) is none
+    and follow_ups.write_out(line, last, past.notebook) returns some(follow_up)
+    and follow_up.is_among_last
+    and full_reading(past, follow_up.line) is some(narrow)
+    and not (full_reading(past, last) is some(wide)
+      and bell.counts_among(past.events, narrow, wide))
+}
+
 spec fn reading(past: Past, last: Str, line: Str) -> Question? {
-  full_reading(past, in_full(past, last, line))
+  if strays(past, last, line) { none } else { full_reading(past, in_full(past, last, line)) }
 }
 
 // Whether this is the right sound for a line: the count of the question that was read from it, or
@@ -141,7 +152,23 @@ fn ring_after(past: Past, last: Str, line: Str) -> (Response, Text) {
   }
 
   follow_up = written else return (response, line)
-  (ring(past, follow_up.line), follow_up.line)
+  answer = ring(past, follow_up.line)
+  if follow_up.is_among_last
+      and answer is :tolls(question, _)
+      and not keeps_to_last(past, last, question) {
+    return (:clank(:misfit), line)
+  }
+
+  (answer, follow_up.line)
+}
+
+// An "of them" is written out so that this holds in any village. This is in case a wording slips.
+fn keeps_to_last(past: Past, last: Str, narrow: Question) -> Bool {
+  claim result
+    == (full_reading(past, last) is some(wide) and bell.counts_among(past.events, narrow, wide))
+
+  wide = questions.parse(last, past.notebook) catch _ { return false }
+  bell.keeps_to(past.events, narrow, wide)
 }
 
 fn ring(past: Past, line: Str) -> Response {

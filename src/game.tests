@@ -528,3 +528,17 @@ test "clanks and commands leave the last question alone" {
   )
   expect reply(edit game, "How many before 1900?").contains("17 quarrels over land before 1900.")
 }
+
+test "the check on of them notices anyone or anything that the last question didn't count" {
+  past = tale.invent(1)
+  (last, full, is_kept) = each(
+    ("deaths", "children died and never married", true),
+    ("quarrels", "quarrels over land", true),
+    ("quarrels over land", "quarrels before 1900", false),
+    ("people moved out", "people moved out for Canada", false),
+    ("households stayed", "Sugdens stayed", false),
+  )
+
+  narrow = questions.parse("how many {full}", past.notebook)
+  expect keeps_to_last(past, "how many {last}", narrow) == is_kept
+}
