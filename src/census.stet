@@ -137,6 +137,18 @@ fn Census.read_clauses(edit self, edit words: Words, book: Notebook) -> Bool {
   }
 }
 
+// Reads what a follow-up says of those who were counted. They've done something already, so a
+// description with a year of its own is judged in it.
+pub fn read_further_clauses(edit words: Words, book: Notebook, unit: Unit) -> Bool {
+  var census = Census {
+    unit: if unit is :households { :households } else { :people },
+    subject: People {},
+    done: [Clause(:living)],
+  }
+
+  not words.is_next("who|that|which") and census.read_clauses(edit words, book)
+}
+
 // "Children" who did a thing to their parents are of any age. But if the first deed is one that
 // they did as children, a later one can't change whom the question is about.
 fn Census.settle_children(edit self) {

@@ -5,7 +5,7 @@ import ./notebook { Notebook }
 import ./outline { Outline, edited, marked, replacing, text_of }
 import ./people { Noun, People }
 import ./phrases
-import ./words { Words }
+import ./words { Puzzle, Words }
 
 // Puts "people" before a phrase such as "over 60".
 pub fn with_a_noun(phrase: Str, book: Notebook) -> Text {
@@ -18,6 +18,38 @@ pub fn read(phrase: Str, book: Notebook) -> People? {
   var words = Words.new(with_a_noun(phrase, book))
   described = census.read_subject(edit words, book)
   if words.is_done() { described } else { none }
+}
+
+// Returns those who fit both. At a birth, "girls" and "women" are the same people.
+pub fn both(one: People, two: People, is_birth: Bool) -> People {
+  var joined = People { ..one, filter: one.filter.intersection(two.filter) }
+  if two.stage is not :any_age {
+    is_first_stage = one.stage is :any_age or is_birth
+    if not is_first_stage and one.stage != two.stage { fail Puzzle.contradiction }
+    joined.stage = two.stage
+    joined.are_called_children =
+      two.are_called_children and (is_first_stage or one.are_called_children)
+  }
+
+  // Parents may turn out to be mothers, but the bell can't follow two kinships.
+  if two.kin is some(kin) {
+    if one.kin is some(wider) {
+      is_the_same_kinship = kin.ties().all(tie => wider.ties().has(tie))
+        and (two.kin_of is none or two.kin_of == one.kin_of)
+      if not is_the_same_kinship { fail Puzzle.tangled }
+    } else {
+      joined.kin_of = two.kin_of
+    }
+
+    joined.kin = kin
+  }
+
+  if is_birth and joined.kin is not none { joined.stage = :any_age }
+  if (if joined.kin is none { joined.filter } else { joined.at_the_time() }).is_impossible() {
+    fail Puzzle.contradiction
+  }
+
+  joined
 }
 
 // Somebody has to fit the description.

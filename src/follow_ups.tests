@@ -247,3 +247,50 @@ test "details that don't fit, or would count others, can't follow on" {
   expect in_full("deaths / how many of them were of boredom") fails :lost_at("boredom")
   expect in_full("deaths / how many of them") fails :unfinished
 }
+
+test "a description is judged as if the question had begun with it" {
+  check("""
+    people lived here in 1900 and left / how many of them were children / how many of those were girls = girls lived here in 1900 and left
+    women married and died / how many of them were over 60 / how many of them Garths = Garth women over 60 married and died
+    people who died were children / how many of them were in the Garth household = Garth children died
+    people born before 1900 died / how many of them over 60 = people over 60 born before 1900 died
+    children were born / how many of them were women = females were born
+    deaths of fever / how many of them were children = children died of fever
+    births of girls / how many of them were mothers = mothers were born
+    Garths / how many of them were named Tom or Ann = Garths named Tom or Ann
+    women left / how many of them were mothers = women who left were mothers
+    parents left / how many of them were mothers = mothers left
+    children did Ann have before 1900 / how many of them were sons = sons did Ann have before 1900
+    children did Ann have / how many of them were girls = daughters of Ann under 16
+    relatives did Ann have / how many of them were women = women were relatives of Ann
+    relatives of Tom / how many of them were sisters = sisters of Tom
+    people did Tom rescue / how many of them were women = women did Tom rescue
+    people were rescued / how many of them were Garths = Garths were rescued
+    people quarrelled with their parents / how many of them were children = children quarrelled with their parents
+    kids quarrelled with their parents / how many of them were children = kids quarrelled with their parents
+    children quarrelled with their parents / how many of them were women = daughters over 15 quarrelled with their parents
+    people married Garths / how many of them were Raines / what about Lodges = Lodges married Garths
+    people died / how many of them were named Tom / what about women = women died
+    """)
+}
+
+test "a description has to be of people, and to leave somebody" {
+  check_clanks(:misfit, """
+    quarrels / how many of them were women
+    arrivals / how many of them were women
+    households stayed / how many of them were Garths
+    households stayed / how many of them were in the Garth household
+    people left / how many of them were not Garths
+    """)
+  check_clanks(:contradiction, """
+    women left / how many of them were men
+    women left / how many of them were girls
+    people over 60 left / how many of them were children
+    sons over 60 left / how many of them were children
+    Garths left / how many of them were Raines
+    """)
+  expect in_full(
+    "mothers left / how many of them were {each("sisters", "parents of Tom")}"
+  ) fails :tangled
+  expect in_full("people left / how many of them were his sons") fails :pronoun
+}
