@@ -21,7 +21,7 @@ pub fn read(phrase: Str, book: Notebook) -> People? {
 }
 
 // Returns those who fit both. At a birth, "girls" and "women" are the same people.
-pub fn both(one: People, two: People, is_birth: Bool) -> People {
+pub fn both(take one: People, two: People, is_birth: Bool) -> People {
   var joined = People { ..one, filter: one.filter.intersection(two.filter) }
   if two.stage is not :any_age {
     is_first_stage = one.stage is :any_age or is_birth

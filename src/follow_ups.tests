@@ -294,3 +294,84 @@ test "a description has to be of people, and to leave somebody" {
   ) fails :tangled
   expect in_full("people left / how many of them were his sons") fails :pronoun
 }
+
+test "a deed follows the same people or households, however they were asked for" {
+  check("""
+    children lived here in 1900 / how many of them left = children lived here in 1900 and left
+    people who married left / how many of them never came back = people married and left and never came back
+    people married / how many of those left but didn't return and were women = women married and left and never returned
+    people left / how many of them were here in 1900 = people left and lived here in 1900
+    women left / how many of them were children in 1900 = women left and were children in 1900
+    children were there / how many of them died = children lived here and died
+    children were there / how many of them never rescued their parents = kids never rescued their parents
+    Garths / how many of them died = Garths lived here and died
+    children never married / how many of them left = children lived here and never married and left
+    people never married / how many of them left = people never married and left
+    mothers were there / how many of them left = mothers lived here and left
+    grandmothers were there / how many of them never left = grandmothers never left
+    sons did Ann have / how many of them died = sons of Ann died
+    sons did Ann have before 1900 / how many of them died = sons of Ann born before 1900 died
+    people did Tom quarrel with / how many of them never left = people quarrelled with Tom and never left
+    deaths in 1918 / how many of them had married = people died in 1918 and married
+    births of girls / how many of them died = females were born and died
+    people arrived / how many of them left = people arrived and left
+    people under 16 were born / how many of them never died = people under 16 were born and never died
+    households / how many of them left = households lived here and left
+    households had somebody who drowned / how many of them left = households had somebody who drowned and that left
+    households did Tom quarrel with / how many of them stayed = households quarrelled with Tom and stayed
+    """)
+}
+
+test "a repeated deed is the same deed if it happens once, or nothing else was asked" {
+  check("""
+    people left / how many of them left for Canada = people left for Canada
+    people married / how many of them married Garths and left = people married Garths and left
+    people were rescued / how many of them were rescued by Tom = people were rescued by Tom
+    people / how many of them lived here in 1900 = people lived here in 1900
+    children died in 1918 and married / how many of them drowned = children drowned in 1918 and married
+    people died in 1900 / how many of them had died when the water came = people died in 1900
+    Garths stayed for Garths / how many of them stayed over 60 = Garths over 60 stayed for Garths
+    children stayed / how many of them stayed for their parents = kids stayed for their parents
+    households stayed for money / how many of them stayed for Ann = households stayed for Ann for money
+    households left / how many of them left before 1955 = households left before 1955
+    households married / how many of them had somebody who married Tom = households married Tom
+    """)
+}
+
+test "any other repeated deed may be another time" {
+  check("""
+    people left before 1900 / how many of them left for Canada = people left before 1900 and left for Canada
+    Garths quarrelled / how many of them quarrelled over land = Garths quarrelled and quarrelled over land
+    people died / how many of them never died of fever = people died and never died of fever
+    households left / how many of them left for Canada = households left and left for Canada
+    households died in 1900 / how many of them drowned = households died in 1900 and drowned
+    """)
+}
+
+test "a deed can't follow on where the bell couldn't keep to those just counted" {
+  check_clanks(:misfit, """
+    quarrels / how many of them left
+    times did Tom leave / how many of them came back
+    reburials / how many of them married
+    people under 16 were born before 1900 / how many of them died
+    people born over 60 and never left / how many of them died
+    grandmothers were there / how many of them left
+    brothers did Tom quarrel with / how many of them left
+    people did Garths stay for / how many of them died
+    people left / how many of them died over land
+    people left / how many of those who married died
+    """)
+}
+
+test "a deed gets the clank of its full question" {
+  check_clanks(:tangled, """
+    people were rescued / how many of them left
+    people did Tom rescue / how many of them left
+    households / how many of them had somebody who left and came back
+    """)
+  expect in_full("people drowned / how many of them died of fever") fails :contradiction
+  expect in_full("people left / how many of them fought") fails :lost_at("fought")
+  expect in_full("{each("people", "quarrels")} / how many of them left for London") fails :lost_at(
+    "london"
+  )
+}

@@ -1,10 +1,13 @@
 // "How many of them ...?" Adds to the last question, and keeps to those whom it counted.
+import ./bell { Question }
 import ./census
 import ./clauses
 import ./descriptions { with_a_deed }
 import ./details
+import ./filter { Filter }
+import ./marks { Deed, Mark }
 import ./notebook { Notebook }
-import ./outline { Outline, edited, gap, marked, replacing, text_of }
+import ./outline { Edit, Outline, deeds_in, edited, gap, marked, replacing, text_of }
 import ./people { People }
 import ./rewording
 import ./words { Puzzle, Words }
@@ -27,8 +30,10 @@ pub fn narrow(take last: Outline, phrase: Str, book: Notebook) -> Text? {
   }
 
   more = try read_clauses(phrase, last, book)
-  if not outline.deeds_in(more).is_empty() { return none }
-  with_descriptions(last, more, book)
+  line = try with_descriptions(last, more, book)
+  if deeds_in(more).is_empty() { return line }
+  described = if marked(more, :subject).is_empty() { last } else { Outline(line, book) }
+  with_deeds(try rewording.as_census(described, book), more, book)
 }
 
 // Reads "were girls", or "left and never came back".
@@ -76,4 +81,81 @@ fn subjects_in(words: Words, book: Notebook) -> List<People> {
   marked(words, :subject).map(mark => {
     descriptions.read(text_of(words, mark), book) else panic("it was read as a description before")
   })
+}
+
+// Joins the deeds to a census as "and" does, apart from those that it has already.
+fn with_deeds(asked: Outline, more: Words, book: Notebook) -> Text? {
+  added = deeds_in(more)
+  done = added.filter(((_, deed)) => not deed.is_negated)
+  last = try anchored(asked, not done.is_empty(), book)
+  if has_age_at_birth(last) and done.any(((_, deed)) => deed.kind is not :birth) { return none }
+
+  var edits = List<Edit>(), others = List<Text>()
+  earlier = last.done()
+  for at, (mark, deed) in added {
+    same = earlier.first_where(((_, each)) => {
+      not deed.is_negated and (each.kind, each.is_passive) == (deed.kind, deed.is_passive)
+    })
+
+    if same is some(first) and happens_once(last, first, more, (mark, deed)) {
+      edits.push(details.adding(first.0, text_of(more, Mark { ..mark, start: deed.details_at })))
+    } else if same is some((first, _)) and at == 0 and is_only_a_deed(last.question, deed) {
+      edits.push(replacing(first, text_of(more, mark)))
+    } else {
+      others.push(text_of(more, mark))
+    }
+  }
+
+  line = edited(last.words, edits)
+  if others.is_empty() { return line }
+  joiner = if last.question.unit is :households { " and that " } else { " and " }
+  "{line} {last.joiner()} {others.join(joiner)}"
+}
+
+// People are described at the first thing that they did, and that mustn't come to be a new deed.
+fn anchored(last: Outline, has_new_deed: Bool, book: Notebook) -> Outline? {
+  if not last.done().is_empty() or needs_no_date(last.question) { return last }
+  lived_here = with_a_deed(last, book)
+  if lived_here.question == last.question { return lived_here }
+
+  // "Grandmothers were there" has some who never lived here as grandmothers.
+  if has_new_deed { none } else { last }
+}
+
+// "Sons of Ann" and "people never married" are the same people at any deed.
+fn needs_no_date(question: Question) -> Bool {
+  filter = question.filter
+  if filter.is_of_kind(:kinship) { return not filter.mirrored().stones().is_empty() }
+  not question.conditions.is_empty()
+    and question.conditions.all(each => each.is_negated)
+    and filter == people.lifelong(filter)
+}
+
+// Such an age would pass over the birth to a new deed, and so describe other people.
+fn has_age_at_birth(last: Outline) -> Bool {
+  last.question.unit is not :households
+    and last.done().all(((_, deed)) => deed.kind is :birth)
+    and last.question.parts().any(part => part.is_of_kind(:birth) and part.restricts(:age(:who)))
+}
+
+// Whether two deeds of the same kind have to be one event.
+fn happens_once(last: Outline, one: (Mark, Deed), more: Words, two: (Mark, Deed)) -> Bool {
+  kind = one.1.kind
+  if last.question.unit is not :households {
+    // An age at the first birth would be taken for that of the next deed.
+    has_age = kind is :birth and marked(more, :age).any(age => two.0.has(age))
+    return kind.is_once_in_a_life and not has_age
+  }
+
+  is_about_a_member = [text_of(last.words, one.0), text_of(more, two.0)].any(
+    text => Words.new(text).is_next(census.had_somebody)
+  )
+  not is_about_a_member and (kind is :stay or (one.1.is_for_the_dam and two.1.is_for_the_dam))
+}
+
+// Any more than the verb, and those who did it twice might fit each question by a different time.
+fn is_only_a_deed(question: Question, deed: Deed) -> Bool {
+  filter = question.filter
+  asked = if question.unit is :households { filter.widened(:household(:who)) } else { filter }
+  question.conditions.is_empty() and asked == Filter.of_kind(deed.kind)
 }
