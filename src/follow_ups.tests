@@ -229,6 +229,7 @@ test "years, a cause or the other side narrow the last thing that they did" {
 test "of them keeps young children young" {
   check("""
     children quarrelled / how many of them with their parents = kids quarrelled with their parents
+    Garth children did people over 40 quarrel with / how many of them with their parents = Garth kids quarrelled with their parents over 40
     times did a child quarrel / how many of them with a parent = times did kids quarrel with a parent
     children quarrelled with their parents / how many of them with their mothers = children quarrelled with their mothers
     """)

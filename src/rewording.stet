@@ -48,7 +48,7 @@ fn from_others(last: Outline, deed: Deed, book: Notebook) -> Text? {
     return "households {sentences.household_clause(filter, false, book)}"
   }
 
-  if deed.kind.is_mutual { return doers_and_deed(filter, false, book) }
+  if deed.kind.is_mutual { return doers_and_deed(filter, book) }
   if deed.kind is :stay { return none }
   verb = if deed.kind is :rescue { "rescued" } else { "promised" }
   (counted, doers) =
@@ -59,15 +59,12 @@ fn from_others(last: Outline, deed: Deed, book: Notebook) -> Text? {
 
 // Everybody is born at the same age, so the "children" of "births of children" are everybody.
 fn from_births_or_deaths(filter: Filter, book: Notebook) -> Text {
-  is_birth = filter.is_of_kind(:birth)
-  if is_birth and filter.ages().has(0) {
-    return doers_and_deed(filter.widened(:age(:who)), false, book)
-  }
-
-  doers_and_deed(filter, is_birth, book)
+  is_any_baby = filter.is_of_kind(:birth) and filter.ages().has(0)
+  doers_and_deed(if is_any_baby { filter.widened(:age(:who)) } else { filter }, book)
 }
 
-fn doers_and_deed(filter: Filter, in_figures: Bool, book: Notebook) -> Text {
-  doers = phrases.group(filter, :plural, book, in_figures)
+// An age in figures means the same at a birth, and opposite a parent.
+fn doers_and_deed(filter: Filter, book: Notebook) -> Text {
+  doers = phrases.group(filter, :plural, book, in_figures: true)
   "{doers} {sentences.predicate(filter, :plural, false, book)}"
 }
