@@ -356,6 +356,7 @@ test "a deed can't follow on where the bell couldn't keep to those just counted"
     reburials / how many of them married
     people under 16 were born before 1900 / how many of them died
     people born over 60 and never left / how many of them died
+    households had somebody who was born under 5 and that left / how many of them died
     grandmothers were there / how many of them left
     brothers did Tom quarrel with / how many of them left
     people did Garths stay for / how many of them died

@@ -88,7 +88,7 @@ fn with_deeds(asked: Outline, more: Words, book: Notebook) -> Text? {
   added = deeds_in(more)
   done = added.filter(((_, deed)) => not deed.is_negated)
   last = try anchored(asked, not done.is_empty(), book)
-  if has_age_at_birth(last) and done.any(((_, deed)) => deed.kind is not :birth) { return none }
+  if done.any(((_, deed)) => would_move_an_age(last, deed)) { return none }
 
   var edits = List<Edit>(), others = List<Text>()
   earlier = last.done()
@@ -131,10 +131,18 @@ fn needs_no_date(question: Question) -> Bool {
     and filter == people.lifelong(filter)
 }
 
-// Such an age would pass over the birth to a new deed, and so describe other people.
-fn has_age_at_birth(last: Outline) -> Bool {
-  last.question.unit is not :households
-    and last.done().all(((_, deed)) => deed.kind is :birth)
+// Whether an age would pass over a birth to this new deed, and so describe other people. In a count
+// of households, it passes to whichever deed is last.
+fn would_move_an_age(last: Outline, added: Deed) -> Bool {
+  done = last.done()
+  if last.question.unit is :households {
+    return done.first() is some((mark, deed))
+      and deed.kind is :birth
+      and marked(last.words, :age).any(age => mark.has(age))
+  }
+
+  added.kind is not :birth
+    and done.all(((_, deed)) => deed.kind is :birth)
     and last.question.parts().any(part => part.is_of_kind(:birth) and part.restricts(:age(:who)))
 }
 
