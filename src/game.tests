@@ -10,8 +10,10 @@ fn reply(edit game: Game, line: Str) -> Text { (game.respond(line) else panic("g
 test "every example in the help is understood" {
   var game = Game(tale.invent(each(0..4)))
   examples =
-    reply(edit game, "help").lines().filter(line => line.contains("How many")).map(line => "{line}")
-  expect examples.size == 6
+    reply(edit game, "help").lines().filter(line => line.ends_with("?")).map(line => "{line}")
+  expect examples.size == 9
+  expect examples.any(line => line.contains("How many of them"))
+  expect examples.any(line => line.contains("What about"))
   for line in examples { expect reply(edit game, line).contains("The count is") }
 }
 

@@ -47,6 +47,11 @@ pub fn help(book: Notebook) -> List<Text> {
       How many sons did {one} have?
       How many women left and never came back?
     """
+  follow_ups = """
+      How many of them were over 20?
+      What about the {family}?
+      How many before 1900?
+    """
   vocabulary = """
       Count       people, households, times, births, weddings, quarrels, ...
       Who         a name, a family, men, women, children, {one}'s sisters,
@@ -70,6 +75,8 @@ pub fn help(book: Notebook) -> List<Text> {
   [
     "Questions like these will do:",
     examples,
+    "To follow on from the last one, count among them, or change one thing:",
+    follow_ups,
     "Mix these as you like:",
     vocabulary,
     limits,
