@@ -377,3 +377,12 @@ test "a deed gets the clank of its full question" {
     "london"
   )
 }
+
+test "still needs a year of its own, and not one in the next deed" {
+  check("""
+    Garths were still there in 1956 / how many of them married = Garths lived here in 1956 and married
+    Garths married / how many of them were still alive in 1900 = Garths married and lived here in 1900
+    """)
+  phrase = each("were still there", "were still alive", "were still children")
+  expect in_full("Garths married in 1900 / how many of them {phrase}") fails :lost_at("still")
+}

@@ -42,6 +42,7 @@ fn read_clauses(phrase: Str, last: Outline, book: Notebook) -> Words? {
     Words.new(if descriptions.read(phrase, book) is none { phrase } else { "were {phrase}" })
   if not census.read_further_clauses(edit words, book, last.question.unit) { return none }
 
+  if words.has("still") and marked(words, :years).is_empty() { fail Puzzle.lost_at("still") }
   var plain = Words.new(outline.spelled_out(words))
   if census.read_further_clauses(edit plain, book, last.question.unit) { plain } else { none }
 }
