@@ -394,10 +394,9 @@ fn read_parents(edit words: Words, book: Notebook) -> Filter? {
   People { kin: :children, kin_of: try people.read_proper_name(edit words, book) }.kinship()
 }
 
-// Returns all of the words that can lead to years, a cause or the other side, whatever the verb.
-fn links() -> Text {
+// All of the words that can lead to years, a cause or the other side, whatever the verb.
+const links: Text =
   Kind.all.map(kind => "{cause_links(kind)}|{Clause(kind).object_links()}").join("|")
-}
 
 // Whether years, a cause or the other side are begun. "Of" leads to people too, and "in" and "over"
 // to a description.
@@ -407,10 +406,10 @@ pub fn is_detail_next(take words: Words, book: Notebook) -> Bool {
   }
 
   if words.is_next("of") { return Clause(:death).read_causes(edit words) is not none }
-  words.is_next("{links()}|{dates.prepositions}|{dates.the_flood}|{to_the_end}")
+  words.is_next("{links}|{dates.prepositions}|{dates.the_flood}|{to_the_end}")
 }
 
-pub fn skip_link(edit words: Words) -> Bool { words.accept(links()) }
+pub fn skip_link(edit words: Words) -> Bool { words.accept(links) }
 
 // Passes over a verb or a detail, whichever deed it could belong to.
 pub fn skip_phrase(edit words: Words, book: Notebook) -> Bool {

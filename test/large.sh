@@ -23,3 +23,12 @@ years='BEGIN { printf "how many deaths in 1900"; for (i = 0; i < 100000; i++) pr
 
 deeds='BEGIN { printf "how many mothers lived here in 1900"; for (i = 0; i < 2000; i++) printf " and wed" }'
 [ "$(awk "$deeds" | answers 'The count is 19\.')" = 1 ]
+
+# Long follow-ups, and a long string of them.
+follow() { echo "how many $1"; awk "BEGIN { printf \"$2\"; for (i = 0; i < $3; i++) printf \"$4\" }"; }
+[ "$(follow deaths 'what about 1900' 100000 ' or 1901' | answers 'The count is 3\.')" = 1 ]
+[ "$(follow 'mothers lived here in 1900' 'how many of them wed' 2000 ' and wed' \
+  | answers 'The count is 19\.')" = 2 ]
+[ "$(follow deaths 'what about Tom' 1000 ' and Tom' | answers "can't follow on")" = 1 ]
+[ "$(follow deaths '' 300 'what about Garths\nwhat about 1900\n' | answers 'The count is')" = 601 ]
+[ "$(follow 'people left' '' 200 'how many of them before 1950\n' | answers 'count is 17\.')" = 200 ]
