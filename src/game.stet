@@ -39,29 +39,18 @@ spec fn full_reading(past: Past, line: Str) -> Question? {
   if questions.parse(line, past.notebook) returns question { question } else { none }
 }
 
-// The full question that a line stands for. One that can be read by itself is never a follow-up.
-spec fn in_full(past: Past, last: Str, line: Str) -> Text {
-  if full_reading(past, line) is none
-      and follow_ups.write_out(line, last, past.notebook) returns some(follow_up) {
-    follow_up.line
-  } else {
-    line
-  }
-}
-
-// Whether it's an "of them" whose full question would count anyone or anything that the last
-// didn't.
-spec fn strays(past: Past, last: Str, line: Str) -> Bool {
-  full_reading(past, line) is none
-    and follow_ups.write_out(line, last, past.notebook) returns some(follow_up)
-    and follow_up.is_among_last
-    and full_reading(past, follow_up.line) is some(narrow)
-    and not (full_reading(past, last) is some(wide)
-      and bell.counts_among(past.events, narrow, wide))
-}
-
+// The same for a line that may follow on from the last question.
 spec fn reading(past: Past, last: Str, line: Str) -> Question? {
-  if strays(past, last, line) { none } else { full_reading(past, in_full(past, last, line)) }
+  if in_full(past, last, line) returns full { full_reading(past, full) } else { none }
+}
+
+// Whether a toll made the line, in full, the last question, or else the last was left alone.
+spec fn is_next_last(next: Text, past: Past, last: Str, line: Str) -> Bool {
+  if reading(past, last, line) is none {
+    next == last
+  } else {
+    in_full(past, last, line) returns full and next == full
+  }
 }
 
 // Whether this is the right sound for a line: the count of the question that was read from it, or
@@ -87,10 +76,10 @@ pub fn Game.respond(edit self, line: Str) -> List<Text>? {
   }
 
   // Only a toll changes the last question.
-  claim if not is_command(line) and reading(@past, old @last, line) is not none {
-    @last == in_full(@past, old @last, line)
-  } else {
+  claim if is_command(line) {
     @last == old @last
+  } else {
+    is_next_last(@last, @past, old @last, line)
   }
 
   book = @past.notebook
@@ -110,11 +99,7 @@ fn Game.ask(edit self, line: Str) -> List<Text> {
     and is_sound_for(sound, @past, old @last, line)
     and sound.size <= scenery.page_width
 
-  claim if reading(@past, old @last, line) is not none {
-    @last == in_full(@past, old @last, line)
-  } else {
-    @last == old @last
-  }
+  claim is_next_last(@last, @past, old @last, line)
 
   // The boatman hears that same question and count, and nothing after a clank.
   claim if reading(old @past, old @last, line) is not none { Boatman.hear called }
@@ -124,8 +109,8 @@ fn Game.ask(edit self, line: Str) -> List<Text> {
       and count == bell.count(old @past.events, asked)
   }
 
-  (response, full) = ring_after(@past, @last, line)
-  match response {
+  full = in_full(@past, @last, line) catch puzzle { return scenery.clank(puzzle) }
+  match ring(@past, full) {
     :clank(puzzle) => scenery.clank(puzzle)
     :tolls(question, count) => {
       @last = full
@@ -135,40 +120,33 @@ fn Game.ask(edit self, line: Str) -> List<Text> {
   }
 }
 
-// Returns the response, and the full question that it's for.
-fn ring_after(past: Past, last: Str, line: Str) -> (Response, Text) {
-  claim match result.0 {
-    :tolls(question, count) => reading(past, last, line) is some(asked)
-      and identical(question, asked)
-      and count == bell.count(past.events, question)
-      and result.1 == in_full(past, last, line)
-    :clank(_) => reading(past, last, line) is none
+// Returns the full question that a line stands for, which is itself unless it's a follow-up.
+fn in_full(past: Past, last: Str, line: Str) -> Text {
+  // "Of them" never counts anyone or anything that the last question didn't.
+  claim if succeeds and follow_ups.write_out(line, last, past.notebook) returns some(follow_up) {
+    result == follow_up.line and (if follow_up.is_among_last { is_among(past, last, result) })
   }
 
-  response = ring(past, line)
-  if response is :tolls(_, _) { return (response, line) }
-  written = follow_ups.write_out(line, last, past.notebook) catch puzzle {
-    return (:clank(puzzle), line)
+  follow_up = follow_ups.write_out(line, last, past.notebook) else return line
+  if follow_up.is_among_last and not keeps_to_last(past, last, follow_up.line) {
+    fail Puzzle.misfit
   }
 
-  follow_up = written else return (response, line)
-  answer = ring(past, follow_up.line)
-  if follow_up.is_among_last
-      and answer is :tolls(question, _)
-      and not keeps_to_last(past, last, question) {
-    return (:clank(:misfit), line)
-  }
+  follow_up.line
+}
 
-  (answer, follow_up.line)
+spec fn is_among(past: Past, last: Str, full: Str) -> Bool {
+  questions.parse(full, past.notebook) returns narrow
+    and questions.parse(last, past.notebook) returns wide
+    and bell.counts_among(past.events, narrow, wide)
 }
 
 // An "of them" is written out so that this holds in any village. This is in case a wording slips.
-fn keeps_to_last(past: Past, last: Str, narrow: Question) -> Bool {
-  claim result
-    == (full_reading(past, last) is some(wide) and bell.counts_among(past.events, narrow, wide))
+fn keeps_to_last(past: Past, last: Str, full: Str) -> Bool {
+  claim if succeeds { result == is_among(past, last, full) }
 
-  wide = questions.parse(last, past.notebook) catch _ { return false }
-  bell.keeps_to(past.events, narrow, wide)
+  narrow = questions.parse(full, past.notebook)
+  bell.keeps_to(past.events, narrow, questions.parse(last, past.notebook))
 }
 
 fn ring(past: Past, line: Str) -> Response {

@@ -541,6 +541,5 @@ test "the check on of them notices anyone or anything that the last question did
     ("households stayed", "Sugdens stayed", false),
   )
 
-  narrow = questions.parse("how many {full}", past.notebook)
-  expect keeps_to_last(past, "how many {last}", narrow) == is_kept
+  expect keeps_to_last(past, "how many {last}", "how many {full}") == is_kept
 }
