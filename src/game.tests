@@ -543,3 +543,118 @@ test "the check on of them notices anyone or anything that the last question did
 
   expect keeps_to_last(past, "how many {last}", "how many {full}") == is_kept
 }
+
+// Each row is a line to type, and then the words that its reply begins with, after the bell's
+// sound.
+fn check_visit(village: Int, rows: Str) {
+  var game = after_asking(village, [])
+  for row in rows.lines() {
+    (line, some(wanted)) = row.cut_text(" > ") else panic("a row needs its reply")
+    answer = reply(edit game, line).lines()[1..].join(" ").replace("\"", "")
+    expect (line, answer.trim().first_bytes(wanted.size)) == (line, wanted)
+  }
+}
+
+test "people can be narrowed down by of them" {
+  check_visit(1, """
+    How many people lived here in 1900? > 75 people lived in the village in 1900.
+    How many of them were children? > 16 children lived in the village in 1900.
+    How many of them left? > Eleven children who lived in the village in 1900 left.
+    How many of those were girls? > Six girls who lived in the village in 1900 left.
+    How many of them never came back? > Six girls who lived in the village in 1900 and never came back left.
+    How many of them before 1954? > Three girls who lived in the village in 1900 and never came back left before 1954.
+    """)
+}
+
+test "quarrels can be narrowed down and changed, across clanks and commands" {
+  check_visit(1, """
+    How many quarrels were there? > There were 179 quarrels.
+    How many of them were over land? > There were 36 quarrels over land.
+    How many of those were before 1900? > There were 17 quarrels over land before 1900.
+    How many of them left? > It can't follow on from that. Ask it in full.
+    What about fever? > It can't follow on from that. Ask it in full.
+    What about regrets? > It lost you at 'regrets'.
+    How many after 1880? > There were 24 quarrels over land after 1880.
+    How many of them before 1920? > There were 13 quarrels over land between 1881 and 1919.
+    How about money or drink? > There were 16 quarrels over money or over drink between 1881 and 1919.
+    """)
+}
+
+test "the story can be followed by follow-ups" {
+  check_visit(1, """
+    What about the Calverts? > No Calverts stayed until the water came.
+    How about the Sugdens? > Eight Sugdens stayed until the water came.
+    How many of them stayed for Seth or Tom? > No Sugdens stayed until the water came, for Seth Calvert or Tom Calvert.
+    What about Mabel? > Eight Sugdens stayed until the water came, for Mabel Calvert.
+    How many people named Mabel died? > Mabel Calvert died.
+    What about fever? > Mabel Calvert did not die of fever, that the bell knows of.
+    What about the river? > ~ The loss ~ Mabel Calvert died in the river.
+    How many before 1931? > Mabel Calvert did not die in the river before 1931, that the bell knows of.
+    How many between 1931 and 1932? > Mabel Calvert died in the river between 1931 and 1932.
+    What about 1931? > Mabel Calvert did not die in the river in 1931, that the bell knows of.
+    """)
+}
+
+test "deaths count as people, and so do those that Tom quarrelled with" {
+  check_visit(1, """
+    How many people left? > 67 people left.
+    How many of them left for Canada? > Eight people left for Canada.
+    How many deaths were there? > 128 people died.
+    How many of them were children? > 36 children died.
+    How many of them died of fever? > 29 children died of fever.
+    What about women? > 18 women died of fever.
+    How many people did Tom quarrel with? > Seven people quarrelled with Tom Calvert.
+    How many of them never left? > Three people who never left quarrelled with Tom Calvert.
+    """)
+}
+
+test "the boatman's own question is the first to follow on from" {
+  check_visit(1, """
+    How many of them had somebody who drowned? > No households that stayed until the water came had somebody who died in the river, that the bell knows of.
+    How many people under 16 were born before 1900? > 101 children were born before 1900.
+    How many of them died? > It can't follow on from that. Ask it in full.
+    How many Garths? > 47 Garths lived in the village.
+    How many of his sons died? > It can't tell who that is. Give it the name.
+    How many people named Tom never quarrelled with a father? > One person named Tom Calvert who never quarrelled with a father lived in the village, counting only their own kin.
+    """)
+}
+
+test "in village 12, names and family words can be changed" {
+  check_visit(12, """
+    How many people stayed for Edwin? > Eleven people stayed until the water came, for Edwin Garth.
+    What about the Garths? > Eleven Garths stayed until the water came, for Edwin Garth.
+    How many times did Isaac make a promise to Edwin? > Isaac Garth never made a promise to Edwin Garth.
+    What about Seth? > ~ A promise ~ Seth Garth made a promise to Edwin Garth.
+    How many to keep a lamp lit? > ~ What was promised ~ Seth promised to keep a lamp lit.
+    What about to Isaac? > Seth Garth never made a promise to Isaac Garth to keep a lamp lit.
+    How many parents of Seth were named Edwin? > Edwin Garth was not a parent of Seth Garth.
+    What about children? > ~ The two of them ~ Edwin was Seth's son.
+    """)
+}
+
+test "any jumble of known words follows on, or clanks" {
+  set_time_limit(120s)
+  past = samples.sample_past(2)
+  var rng = random.new(2), last = "{scenery.first_question}", followed = 0
+  pieces =
+    "{jumble.replace("\n", "|")}|Tom|Ann|Garths|fever|1932|girls|their parents".split('|').list()
+  starts: List<Text> = ["how many", "how many of them", "how many of them were", "what about"]
+  for _ in 0..6000 {
+    words = List.filled_by(rng.between(1, 3), _ => pieces[rng.below(pieces.size)])
+    line = "{starts[rng.below(starts.size)]} {words.join(" ")}"
+    is_full = ring(past, line) is :tolls(_, _)
+    full = in_full(past, last, line) catch _ {
+      expect not is_full
+      continue
+    }
+
+    // A line that's a question by itself is never taken for a follow-up.
+    expect not is_full or full == line
+    if ring(past, full) is :tolls(_, _) {
+      last = full
+      if not is_full { followed += 1 }
+    }
+  }
+
+  expect followed > 200
+}
