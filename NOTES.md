@@ -95,6 +95,7 @@
   written out, can't follow on. That includes a "what about" that changes two things.
 - Those who weren't said to have done anything "lived here", and a follow-up's years go with that.
   It's left unsaid before a deed after "sons of Ann" or "people never married", who need no date.
+- "Were still there in 1956" can be followed on from, as "lived here in 1956".
 - The years of a follow-up to "sons did Ann have" are those of the births.
 - For a household, only staying and being moved out happen once.
 - "Of them" keeps young children young: after "children quarrelled", "of them with their parents" is

@@ -26,6 +26,15 @@ Type a question that begins "how many". In village 1:
     "It lost you at 'regrets'. Put it another way, or type help for the words it
     knows."
 
+A question can follow on from the last one that the bell tolled for. "How many of them..." counts
+among those just counted, and "What about..." changes one thing and keeps the rest:
+
+    How many people lived here in 1900?
+    How many of them were children?
+    How many of them left?
+    What about the Garths?
+    How many before 1954?
+
 `help` shows the words that the bell knows, and `names` the gravestones. `hint` suggests a question,
 `story` goes over all that's established, and `quit` rows you ashore. Nothing is saved.
 
@@ -58,6 +67,18 @@ a named person: "did a son quarrel with his father" means each other's, and "did
 brother" means his own. Two family words that can't be each other's, as in "did a mother quarrel
 with her husband", get the clank too.
 
+**A follow-up is written out in full,** and gets that question's reply. After "how many of them" or
+"of those", a deed is joined on as by "and", and a description is judged as if the question had
+begun with it. Years, a cause or the other side narrow the last thing that they did, passing over
+any "never", and only these can follow a count of times or events, other than births and deaths. A
+repeated deed is the same deed if it happens only once, or if nothing else was asked.
+
+After "what about" or "how about", years, a cause or the other side replace those of the last thing
+that they did, as they do straight after "how many". A name, a family or a family word replaces the
+first of its sort. With none of its sort it replaces those who did the thing, as any other
+description does. The bell clanks at a follow-up that doesn't fit, and at an "of them" where it
+can't keep to those just counted.
+
 ## What's proved
 
 The proofs start from the question as the bell read it. They don't rule out a misreading, a crash or
@@ -66,6 +87,9 @@ a hang. They also take the code's word for when an event fits a question, which 
 - The first line of the reply to a question ends "The count is N.", where N is the count of what was
   read from that very line, in the village that the visit began with. If the bell couldn't read the
   line, it's the clank, which has no count.
+- A follow-up is read and counted as the full question that it was written out as, and the boatman
+  hears that question. If it tolls, it's then the last question. Clanks and commands leave the last
+  question alone. That it's written out as it was meant is only tested.
 - That count is exact. No event, person, household or year that fits is missed or counted twice.
   Those who also did a thing and those who never did add up to them all.
 - No question or command changes the history.
@@ -97,6 +121,9 @@ a hang. They also take the code's word for when an event fits a question, which 
   be invented again. It's proved that neither check is skipped.
 - Each village is checked to have a kinship on record for any two who are relatives in an event. The
   game would stop at one that didn't.
+- Each "of them" is checked to count nobody and nothing that the last question didn't. The bell would
+  clank at one that did. It's proved that the check is exact, and is made of every follow-up that
+  was taken for an "of them".
 - Ages and years are checked to be in range.
 
 ## What's only tested
@@ -106,6 +133,10 @@ a hang. They also take the code's word for when an event fits a question, which 
   read so that they add up. A slow model checks the first two rules, every cause, the other side of
   a deed, and counts of people, times, households and years. Other turns of phrase have examples,
   and one that has none may be misread. The boatman's sentence shows what was counted.
+- That a follow-up is written out as the question that it stands for, or gets the right clank, and
+  that a full question is never taken for one. Each rule has examples. Drawn follow-ups check that
+  "of them" keeps to them without the check above, that "of them left" and "of them never left" add
+  up, that strings of deeds agree with the slow model, and that "what about" changes just one thing.
 - That the boatman's sentence says just what was counted. Sentences for each kind of count, with 0,
   1, 2 and 77, are turned back into questions, which have to be the ones that were asked. That uses
   the bell's own reader, and accepts any one reading of a sentence.
