@@ -93,7 +93,7 @@ fn Details.swaps(self, role: Role, text: Str) -> List<Edit> {
     marked(@last.words, role).filter(each => @mark.has(each)).map(each => replacing(each, gap))
   if role is :other and marked(@last.words, :partner).first() is some(partner) {
     is_among = text_of(@last.words, partner) is "among" | "within"
-    edits.push(replacing(partner, if is_among { "{text} involving" } else { @without_link(text) }))
+    edits.push(replacing(partner, if is_among { "{text} by" } else { @without_link(text) }))
   } else if edit edits.first() is some(first) {
     first.text = text
   } else {

@@ -60,6 +60,7 @@ test "years, a cause or the other side replace those of the last deed, or are ad
     times did Tom and Ann quarrel / what about with Seth = times did Tom and Seth quarrel
     weddings between Garths and Raines / what about to Lodges = weddings between Garths and Lodges
     quarrels among Garths / what about with Tom = quarrels did Garths have with Tom
+    promises among Garths / what about to Ann = promises by Garths to Ann
     rescues of Garths / what about the snow = rescues of Garths from the snow
     years did Ann live before 1900 / what about after 1900 = years did Ann live after 1900
     sons did Ann have / what about before 1900 = sons did Ann have before 1900
