@@ -1,13 +1,9 @@
 # Notes
 
 ## Open questions about the spec
-- Is "nothing else was asked" true of "women left", or of "people left before 1900"? We say no, so
-  "of them left for Canada" is joined to those by "and". As one deed, it would miss somebody who left
-  twice, and break rule 12.
-- Should "of them left" toll after "grandmothers were there" or "brothers did Tom quarrel with"? No
-  full question follows just those people, so it can't follow on.
-- Should "of them were Garths" toll after a count of households? A question that began with "Garths"
-  would count people, so it can't follow on.
+- Should "after Mabel died" toll before the answers have established when she died? We say no, and
+  it can't put a year to that. The boatman's "after 1932" would give the year away, and break rule 4.
+  For the same reason, "after Albert left" needs it established that he hadn't left before.
 
 ## Rules that must always hold
 1. Every count is exactly right for the question that was asked.
@@ -27,6 +23,8 @@
 11. "Of them" never counts anyone or anything that the last question didn't.
 12. After a count of people, "of them left" and "of them never left" add up to it, and likewise for
     any deed that the bell tolls for.
+13. A question that's dated by somebody's life never gets a different count from the same question
+    with the year in figures.
 
 ## Other rules that a player would notice
 - The bell refuses a question that it has no words for, rather than guess.
@@ -72,6 +70,12 @@
 - A year or a decade is written in full. The bell refuses "after 30" and "the 1920s or 30s".
 - With only a comma between two periods or two causes, the second narrows the first if they overlap
   ("after 1900, before 1910"). If they don't, the comma means "or".
+- A year that isn't established gets the same clank as one that never was, so the clank tells nothing.
+- "When Mabel died" is just "in 1932", so "had left when Mabel died" means in that year.
+- Any deed's cause gets the clank straight after "died" or "left", as in "left after Mabel died for
+  Canada". After a comma or "was born", it belongs to the question. So does any other detail, such
+  as an age or the other side.
+- Somebody's life can't follow "since", "by", "between" or "before the year".
 - The years that someone lived are the calendar years in which they were in the village.
 - A household "left" when it was moved out for the dam.
 - Each of a household's deeds may be a different member's. So the bell refuses "households had
@@ -97,6 +101,10 @@
   It's left unsaid before a deed after "sons of Ann" or "people never married", who need no date.
 - "Were still there in 1956" can be followed on from, as "lived here in 1956".
 - The years of a follow-up to "sons did Ann have" are those of the births.
+- After "women left" or "people left before 1900", something else was asked, so "of them left for
+  Canada" is joined by "and".
+- "Of them left" can't follow on after "grandmothers were there" or "brothers did Tom quarrel with",
+  and nor can "of them were Garths" after a count of households.
 - For a household, only staying and being moved out happen once.
 - "Of them" keeps young children young: after "children quarrelled", "of them with their parents" is
   "children under 16 quarrelled with their parents".
