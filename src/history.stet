@@ -129,8 +129,19 @@ spec fn is_repeat(one: Event, two: Event) -> Bool {
     and one.who.person == two.who.person
 }
 
-// All that the boatman takes for granted of a history: a person has the same name throughout, and
-// two who are relatives in any event have a kinship that says so.
+// A name on the stones is just one person's.
+pub spec fn has_no_namesakes(events: [Event]) -> Bool {
+  every one in events {
+    every two in events {
+      if one.who.name is not none and one.who.name == two.who.name {
+        one.who.person == two.who.person
+      }
+    }
+  }
+}
+
+// All that the boatman's story takes for granted of a history: a person has the same name
+// throughout, and two who are relatives in any event have a kinship that says so.
 pub spec fn is_coherent(events: [Event]) -> Bool {
   every one in events {
     (every two in events { agree_on_names(one, two) })

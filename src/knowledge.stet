@@ -252,6 +252,15 @@ pub fn Knowledge.confirms(self, filter: Filter) -> Bool {
   @bounds.any(bound => bound is :floor(floor) and floor.filter.is_within(filter))
 }
 
+// Returns a description of each such event that's known to have happened. Several may be of one.
+pub fn Knowledge.sightings_of(self, filter: Filter) -> List<Filter> {
+  claim every sighting in result { happened(@events, sighting) and sighting.is_within(filter) }
+
+  @bounds.filter_map(bound => {
+    if bound is :floor(floor) and floor.filter.is_within(filter) { floor.filter } else { none }
+  })
+}
+
 // Whether it's established that no such event happened.
 pub fn Knowledge.rules_out(self, filter: Filter) -> Bool {
   claim if result { not happened(@events, filter) }

@@ -29,6 +29,7 @@ data Cast { keeper: Int, lost: Int }
 pub type Past { pub readonly events: List<Event>, pub notebook: Notebook }
   claim has_no_repeats(@events)
   claim history.is_coherent(@events)
+  claim history.has_no_namesakes(@events)
 
 // The same seed always gives the same past.
 pub fn invent(seed: Int) -> Past {
