@@ -261,6 +261,15 @@ pub fn Knowledge.sightings_of(self, filter: Filter) -> List<Filter> {
   })
 }
 
+// Whether it's established that there were no more such events than this.
+pub fn Knowledge.limits(self, filter: Filter, most: Size) -> Bool {
+  claim if result { tally(@events, filter) <= most }
+
+  @bounds.any(bound => {
+    bound is :ceiling(ceiling) and ceiling.count <= most and filter.is_within(ceiling.filter)
+  })
+}
+
 // Whether it's established that no such event happened.
 pub fn Knowledge.rules_out(self, filter: Filter) -> Bool {
   claim if result { not happened(@events, filter) }

@@ -5,7 +5,7 @@ import ./filter { Filter }
 import ./history {
   Event, Kind, Stone, Year, first_year, flood_year, has_no_namesakes, has_no_repeats,
 }
-import ./knowledge { Knowledge }
+import ./knowledge { Knowledge, happened, tally }
 
 pub table Turn | kind: Kind {
   born         | :birth
@@ -80,11 +80,38 @@ fn Milestone.first_time(self, knowledge: Knowledge) -> Year? {
   claim if result is some(year) { @is_in_year(year, knowledge.events) }
 
   year = try @sightings(knowledge).filter_map(sighting => only_year(sighting)).min()
-  if year == first_year or knowledge.rules_out(@between(first_year, year - 1)) {
-    year
-  } else {
-    none
+  if year == first_year or @is_ruled_out_before(year, knowledge) { year } else { none }
+}
+
+fn Milestone.is_ruled_out_before(self, year: Year, knowledge: Knowledge) -> Bool {
+  require year > first_year
+  claim if result {
+    every event in knowledge.events { not (@is_event(event) and event.year < year) }
   }
+
+  earlier = @between(first_year, year - 1)
+  if knowledge.rules_out(earlier) { return true }
+  if year == flood_year { return false }
+
+  // Somebody who left just twice, then and later, hadn't left before.
+  ever = @between(first_year, flood_year)
+  (then, later) = (@between(year, year), @between(year + 1, flood_year))
+  proof three_times(knowledge.events, ever, earlier, then, later)
+  knowledge.limits(ever, 2) and knowledge.confirms(then) and knowledge.confirms(later)
+}
+
+proof fn three_times(events: [Event], whole: Filter, a: Filter, b: Filter, c: Filter) {
+  require every event: Event {
+    (if a.matches(event) or b.matches(event) or c.matches(event) { whole.matches(event) })
+      and not (a.matches(event) and b.matches(event))
+      and not (c.matches(event) and (a.matches(event) or b.matches(event)))
+  }
+
+  claim if happened(events, a) and happened(events, b) and happened(events, c) {
+    tally(events, whole) >= 3
+  }
+
+  prove tally(events, a) + tally(events, b) + tally(events, c) <= tally(events, whole)
 }
 
 fn only_year(filter: Filter) -> Year? {

@@ -63,3 +63,11 @@ test "for somebody who left twice, it's the first time" {
   expect year_after(:left, answers[..2]) is none
   expect year_after(:left, answers) == 1941 and year_after(:left, answers.reversed()) == 1941
 }
+
+test "two departures leave no room for an earlier one, if there were just two" {
+  first = ("times did Edwin leave in 1941", Size(1))
+  second = (each("times did Edwin leave in 1953", "people named Edwin left after 1945"), Size(1))
+  expect year_after(:left, [("times did Edwin leave", 2), first, second]) == 1941
+  expect year_after(:left, [("times did Edwin leave", 3), first, second]) is none
+  expect year_after(:left, [("times did Edwin leave after 1900", 2), first, second]) is none
+}
