@@ -16,15 +16,23 @@ pub const the_flood = "when water came|when water rose|when village drowned|at e
 pub const prepositions =
   "in|during|before|after|earlier than|later than|by|up to|since|between|from"
 
+// Stands where no year could be put to a phrase such as "after Mabel died".
+pub const blank = "<year>"
+
 // Returns none if no such phrase comes next.
 pub fn read_years(edit words: Words) -> List<Year>? {
-  var is_first = true
+  var is_first = true, is_at_a_blank = false
   named = words.accept_list((edit item) => {
-    span = read_span(edit item, is_first) else return List<Int>()
+    span = read_span(edit item, is_first) else {
+      is_at_a_blank = item.is_next(blank)
+      return List<Int>()
+    }
+
     is_first = false
     span.years()
   })
 
+  if is_at_a_blank { fail Puzzle.no_year }
   if named.is_empty() { return none }
   var years = List<Year>()
   for year in first_year..=flood_year {

@@ -1,6 +1,7 @@
 // One visit to the reservoir. It takes the visitor's lines, and returns paragraphs to print.
 import ./bell { Question }
 import ./boatman { Boatman }
+import ./dating
 import ./follow_ups
 import ./questions
 import ./scenery
@@ -63,6 +64,11 @@ pub spec fn is_sound_for(sound: Text, past: Past, last: Str, line: Str) -> Bool 
   }
 }
 
+// Returns the line with "after 1932" for "after Mabel died", as far as the boatman knows the years.
+pub fn Game.in_figures(self, line: Str) -> Text {
+  dating.in_figures(line, @past.notebook, @boatman.knowledge)
+}
+
 pub fn is_command(line: Str) -> Bool {
   line.trim().lower_ascii()[..] is "" | "quit" | "exit" | "help" | "?" | "hint" | "story" | "names"
 }
@@ -71,7 +77,7 @@ pub fn is_command(line: Str) -> Bool {
 pub fn Game.respond(edit self, line: Str) -> List<Text>? {
   claim if not is_command(line) {
     result is some([sound, ..])
-      and is_sound_for(sound, @past, old @last, line)
+      and is_sound_for(sound, @past, old @last, old @in_figures(line))
       and sound.size <= scenery.page_width
   }
 
@@ -79,7 +85,7 @@ pub fn Game.respond(edit self, line: Str) -> List<Text>? {
   claim if is_command(line) {
     @last == old @last
   } else {
-    is_next_last(@last, @past, old @last, line)
+    is_next_last(@last, @past, old @last, old @in_figures(line))
   }
 
   book = @past.notebook
@@ -96,20 +102,20 @@ pub fn Game.respond(edit self, line: Str) -> List<Text>? {
 
 fn Game.ask(edit self, line: Str) -> List<Text> {
   claim result is [sound, ..]
-    and is_sound_for(sound, @past, old @last, line)
+    and is_sound_for(sound, @past, old @last, old @in_figures(line))
     and sound.size <= scenery.page_width
 
-  claim is_next_last(@last, @past, old @last, line)
+  claim is_next_last(@last, @past, old @last, old @in_figures(line))
 
   // The boatman hears that same question and count, and nothing after a clank.
-  claim if reading(old @past, old @last, line) is not none { Boatman.hear called }
+  claim if reading(old @past, old @last, old @in_figures(line)) is not none { Boatman.hear called }
   claim before Boatman.hear(_, question, count) {
-    reading(old @past, old @last, line) is some(asked)
+    reading(old @past, old @last, old @in_figures(line)) is some(asked)
       and identical(question, asked)
       and count == bell.count(old @past.events, asked)
   }
 
-  full = in_full(@past, @last, line) catch puzzle { return scenery.clank(puzzle) }
+  full = in_full(@past, @last, @in_figures(line)) catch puzzle { return scenery.clank(puzzle) }
   match ring(@past, full) {
     :clank(puzzle) => scenery.clank(puzzle)
     :tolls(question, count) => {

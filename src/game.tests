@@ -658,3 +658,74 @@ test "any jumble of known words follows on, or clanks" {
 
   expect followed > 200
 }
+
+test "a question can be dated by a death, and the story keeps the year" {
+  check_visit(1, """
+    How many people named Mabel died in 1932? > Mabel Calvert died in 1932.
+    How many people left after Mabel died? > 57 people left after 1932.
+    How many children lived here when Mabel died? > 20 children lived in the village in 1932.
+    How many times did Mabel rescue Jacob in the year Mabel died? > Mabel Calvert rescued Jacob Sugden once in 1932.
+    How many times did Jacob quarrel with Mabel the year that Mabel died? > Jacob Sugden quarrelled with Mabel Calvert once in 1932.
+    How many people died in the river before Mabel died? > Six people died in the river before 1932.
+    story > The 1930s. Mabel Calvert died in 1932. 20 children lived in the village in 1932.
+    """)
+}
+
+test "a follow-up can be dated by a death, and to the next it's just a year" {
+  check_visit(1, """
+    How many people named Mabel died in 1932? > Mabel Calvert died in 1932.
+    How many quarrels were there? > There were 179 quarrels.
+    How many of them were before Mabel died? > There were 110 quarrels before 1932.
+    What about when Mabel died? > There were three quarrels in 1932.
+    How many after Mabel died? > There were 66 quarrels after 1932.
+    How many people left after Mabel died? > 57 people left after 1932.
+    What about Tom? > Tom Calvert left after 1932.
+    """)
+}
+
+test "a question can be dated by two lives" {
+  check_visit(1, """
+    How many people named Tom were born in 1904? > Tom Calvert was born in 1904.
+    How many people named Mabel died in 1932? > Mabel Calvert died in 1932.
+    How many weddings were there after Tom was born and before Mabel died? > There were 16 weddings between 1905 and 1931.
+    How many people lived here when Tom was born and never left? > 58 people who never left lived in the village in 1904.
+    How many people born before Tom was born died after Mabel died? > 17 people who were born before 1904 died after 1932.
+    """)
+}
+
+test "a question is dated by the first departure, and not by one that never was" {
+  check_visit(1, """
+    How many times did Albert leave before 1941? > Albert Garth did not leave before 1941.
+    How many times did Albert leave in 1941? > Albert Garth left once in 1941.
+    How many times did Albert leave in 1953? > Albert Garth left once in 1953.
+    How many people died after Albert left? > Ten people died after 1941.
+    How many times did Jacob leave? > Jacob Sugden never left.
+    How many people died after Jacob left? > It can't put a year to that. Give it the year.
+    What about Seth? > Seth Calvert left once.
+    """)
+}
+
+const cannot_put_a_year = """
+  A dull clank comes up from below. The bell has not understood.
+  "It can't put a year to that. Give it the year."
+  """
+
+test "the boatman gives no year away, nor whether there is one" {
+  var game = after_asking(each(0..4), [])
+  for name in copy game.past.notebook.names {
+    for verb in ["was born", "died", "left"] {
+      for start in [
+        "How many people died after",
+        "How many of them left when",
+        "What about before",
+      ] {
+        expect reply(edit game, "{start} {name.given} {verb}?") == cannot_put_a_year
+      }
+    }
+  }
+}
+
+test "the boatman doesn't give away whether a departure was the first" {
+  var game = after_asking(1, ["times did Albert leave in {each(1941, 1953)}"])
+  expect reply(edit game, "How many people died after Albert left?") == cannot_put_a_year
+}

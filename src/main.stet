@@ -43,7 +43,7 @@ fn print_reply(edit game: Game, line: Str) -> Bool {
   claim if not is_command(line) {
     result
       and Console.print.calls.first() is some(call)
-      and is_sound_for(call.args.t, game.past, old game.last, line)
+      and is_sound_for(call.args.t, game.past, old game.last, old game.in_figures(line))
   }
 
   claim identical(game.past, old game.past)

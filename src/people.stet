@@ -248,16 +248,18 @@ pub fn read_proper_name(edit words: Words, book: Notebook) -> Filter? {
   read_names(edit words, book) else read_households(edit words, book)
 }
 
-pub fn read_names(edit words: Words, book: Notebook) -> Filter? {
+// Reads one name, and returns the stones that have it.
+pub fn read_name(edit words: Words, book: Notebook) -> List<Stone> {
   all = List.filled_by(history.stone_count, stone => Stone(stone))
-  start = words.at
-  stones = words.accept_list((edit item) => {
-    item.accept_among(
-      all,
-      stone => "{book.names[stone].given}|{book.full_name(stone)}".lower_ascii(),
-    )
-  })
+  words.accept_among(
+    all,
+    stone => "{book.names[stone].given}|{book.full_name(stone)}".lower_ascii(),
+  )
+}
 
+pub fn read_names(edit words: Words, book: Notebook) -> Filter? {
+  start = words.at
+  stones = words.accept_list((edit item) => read_name(edit item, book))
   if stones.is_empty() { return none }
   words.mark(:name, start)
   Filter.everything().restricted(:name(:who), stones.map(stone => Trait.name(:who, stone)))

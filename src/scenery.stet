@@ -128,6 +128,7 @@ pub fn clank(puzzle: Puzzle) -> List<Text> {
     :parents_age => "It won't go by a parent's age at a birth. Ask by the year instead."
     :dated_stay => "To the bell, staying means staying until the water came. For other years, ask "
       + "how many lived here."
+    :no_year => "It can't put a year to that. Give it the year."
     :whose => "It can't tell whose. Ask how many of those people did it instead."
     :pronoun => "It can't tell who that is. Give it the name."
     :tangled => "That's too many things at once for it. Ask them one at a time."

@@ -11,6 +11,7 @@ pub type Puzzle =
   | needs_sums     // It asks for an age or a span of time.
   | parents_age    // It asks how old a parent was at a birth.
   | dated_stay     // It asks who stayed in some year before the last.
+  | no_year        // It's dated by somebody's life, and no year can be put to that.
   | whose          // A family word says who did it, but nothing says whose family.
   | pronoun        // "His", "her" or "their" looks back to an earlier question.
   | tangled        // Each part makes sense, but the bell can't count them together.
@@ -57,6 +58,8 @@ pub fn Words.mark(edit self, take role: Role, start: Size) {
 pub fn Words.since(self, start: Size) -> Text { @words[start..@at].join(" ") }
 
 pub fn Words.rest(self) -> Text { @words[@at..].join(" ") }
+
+pub fn Words.skip(edit self) { @at += 1 }
 
 fn Words.go_back(edit self, position: Size) {
   @furthest = max(@furthest, @at)

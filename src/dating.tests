@@ -1,0 +1,67 @@
+import ./samples { book }
+
+// Ann died in 1932, Tom was born in 1904, and Seth first left in 1941.
+fn knowing() -> Knowledge {
+  var knowledge = Knowledge(proof_only([]))
+  for line in ["Ann die in 1932", "Tom get born in 1904", "Seth leave in 1941", "Seth leave"] {
+    knowledge.learn(questions.parse("how many times did {line}", book), 1)
+  }
+
+  knowledge
+}
+
+fn dated(line: Str) -> Text { in_figures(line, book, knowing()) }
+
+test "each form is its year" {
+  (life, year) = each(("Ann died", 1932), ("Tom Garth was born", 1904), ("SETH left", 1941))
+  (link, plain) = each(
+    ("before", "before"),
+    ("after", "after"),
+    ("when", "in"),
+    ("in the year", "in"),
+    ("in the year that", "in"),
+    ("the year", "in"),
+    ("the year that", "in"),
+  )
+
+  expect questions.parse(dated("How many people had left {link} {life}?"), book)
+    == questions.parse("How many people had left {plain} {year}?", book)
+}
+
+test "other deeds, families, lists of names and other links are left alone, and clank" {
+  phrase = each(
+    "after Ann married",
+    "after Ann drowned",
+    "after Seth came back",
+    "after Tom born",
+    "after the Garths left",
+    "after Ann or Tom died",
+    "after Ann and Tom died",
+    "after Ann, Tom died",
+    "after Ann's son died",
+    "after Ann Garth died",
+    "since Ann died",
+  )
+
+  line = "How many people left {phrase}?"
+  expect dated(line) == line
+  expect questions.parse(line, book) fails :lost_at(_)
+}
+
+test "a phrase with no year gets its clank wherever the reader comes to it" {
+  line = each(
+    "people left after Tom died",
+    "people left in 1900 or when Tom died",
+    "people left after Ann died and before Tom died",
+    "people fought the year Tom died over land",
+    "people married and never left before Tom died",
+  )
+
+  expect questions.parse(dated("how many {line}"), book) fails :no_year
+}
+
+test "what's wrong earlier in a line is blamed before a missing year" {
+  expect questions.parse(dated("who left after Tom died"), book) fails :not_how_many
+  expect questions.parse(dated("how many years after Tom died"), book) fails :needs_sums
+  expect questions.parse(dated("how many cows left after Tom died"), book) fails :lost_at("cows")
+}
