@@ -411,6 +411,16 @@ pub fn is_detail_next(take words: Words, book: Notebook) -> Bool {
 
 pub fn skip_link(edit words: Words) -> Bool { words.accept(links) }
 
+// Passes over a cause, whichever deed it could belong to. "At the age of 30" isn't one.
+pub fn skip_cause(edit words: Words, book: Notebook) -> Bool {
+  people.read_qualifier(edit words, book) is none
+    and Kind.all.filter(kind => words.is_next(cause_links(kind))).any(kind => {
+      clause = Clause(kind)
+      words.attempt((edit rest) => clause.read_causes(edit rest)) is not none
+        or words.attempt((edit rest) => clause.read_grave(edit rest, book)) is not none
+    })
+}
+
 // Passes over a verb or a detail, whichever deed it could belong to.
 pub fn skip_phrase(edit words: Words, book: Notebook) -> Bool {
   people.read_qualifier(edit words, book) is not none

@@ -1,4 +1,5 @@
 // Writes "after Mabel died" as "after 1932". The bell then reads the line like any other.
+import ./clauses
 import ./dates
 import ./history { Year, has_no_namesakes, has_no_repeats }
 import ./knowledge { Knowledge }
@@ -36,7 +37,9 @@ pub fn in_figures(line: Str, book: Notebook, knowledge: Knowledge) -> Text {
   var words = questions.split(line, book), edits = List<Edit>()
   while not words.is_done() {
     if words.attempt((edit rest) => read_phrase(edit rest, book)) is some(phrase) {
-      edits.push(phrase.with_year(phrase.milestone.year(knowledge)))
+      // In "left after Albert left for the sea", the cause could be his or theirs.
+      is_unclear = phrase.milestone.turn is not :born and clauses.skip_cause(edit words, book)
+      edits.push(phrase.with_year(if is_unclear { none } else { phrase.milestone.year(knowledge) }))
     } else {
       words.skip()
     }

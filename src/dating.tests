@@ -1,4 +1,5 @@
 import ./samples { book }
+import ./vocabulary
 
 // Ann died in 1932, Tom was born in 1904, and Seth first left in 1941.
 fn knowing() -> Knowledge {
@@ -65,3 +66,31 @@ test "what's wrong earlier in a line is blamed before a missing year" {
   expect questions.parse(dated("how many years after Tom died"), book) fails :needs_sums
   expect questions.parse(dated("how many cows left after Tom died"), book) fails :lost_at("cows")
 }
+
+test "any cause straight after died or left gets the clank, whatever they did" {
+  (deed, life) = (each("left", "died", "married", "ran away"), each("Ann died", "Seth left"))
+  for cause in vocabulary.reasons.map(reason => reason.words)
+      + ["in the flood", "for Ann's grave"] {
+    line = dated("how many people {deed} after {life} {cause}")
+    expect questions.parse(line, book) fails :no_year
+  }
+}
+
+test "whatever else comes after the phrase belongs to the question" {
+  form = each(
+    "people left for the sea WHEN",
+    "people left WHEN, for the sea",
+    "people left WHEN at the age of 30",
+    "people left WHEN over 30",
+    "people died WHEN in the Garth household",
+    "people lived here WHEN in the village",
+    "people who left WHEN drowned",
+    "promises were made WHEN to Tom",
+  )
+
+  expect questions.parse(dated("how many {form.replace("WHEN", "after Ann died")}"), book)
+    == questions.parse("how many {form.replace("WHEN", "after 1932")}", book)
+}
+
+expect questions.parse(dated("how many people left after Tom was born for the sea"), book)
+  == questions.parse("how many people left after 1904 for the sea", book)

@@ -729,3 +729,13 @@ test "the boatman doesn't give away whether a departure was the first" {
   var game = after_asking(1, ["times did Albert leave in {each(1941, 1953)}"])
   expect reply(edit game, "How many people died after Albert left?") == cannot_put_a_year
 }
+
+test "in village 4, the sea could be Albert's or theirs" {
+  check_visit(4, """
+    How many times did Albert leave before 1928? > Albert Thorne did not leave before 1928.
+    How many times did Albert leave for the sea in 1928? > Albert Thorne left for the sea once in 1928.
+    How many people left after Albert left for the sea? > It can't put a year to that. Give it the year.
+    How many people left for the sea before Albert left? > Three people left for the sea before 1928.
+    How many times did Ann make a promise to Albert the year Albert left? > Ann Thorne made a promise to Albert Thorne once in 1928.
+    """)
+}
