@@ -8,8 +8,9 @@ import ./notebook { Notebook }
 import ./outline { Edit, edited }
 import ./people
 import ./questions
-import ./words { Words }
+import ./words { Puzzle, Words }
 
+// "During" means what "in" does, but leads to nothing else, such as a cause or a household.
 table Link | phrases: Text                              | in_figures: Text {
   before   | "before"                                   | "before"
   after    | "after"                                    | "after"
@@ -23,7 +24,13 @@ table verb(turn: Turn) -> Str {
 }
 
 // It covers the words from `start` up to `end`.
-data Phrase { link: Link, milestone: Milestone, start: Size, end: Size }
+data Phrase {
+  link: Link,
+  milestone: Milestone,
+  start: Size,
+  end: Size,
+  has_cause: Bool,  // In "left after Albert left for the sea", that could be his or theirs.
+}
 
 // A phrase that has no year gets a blank, which the reader refuses when it comes to it.
 pub fn in_figures(line: Str, book: Notebook, knowledge: Knowledge) -> Text {
@@ -34,18 +41,36 @@ pub fn in_figures(line: Str, book: Notebook, knowledge: Knowledge) -> Text {
     if year is some(known) { phrase.milestone.is_in_year(known, knowledge.events) }
   }
 
-  var words = questions.split(line, book), edits = List<Edit>()
+  words = questions.split(line, book)
+  var edits = List<Edit>()
+  for phrase in phrases_in(words, book) {
+    edits.push(
+      phrase.with_year(if phrase.has_cause { none } else { phrase.milestone.year(knowledge) })
+    )
+  }
+
+  if edits.is_empty() { line } else { edited(words, edits) }
+}
+
+// Where a phrase is out of place, this blames the word that was typed, and not the one put for it.
+pub fn as_typed(take puzzle: Puzzle, line: Str, book: Notebook) -> Puzzle {
+  if puzzle != :lost_at(Link.when.in_figures) { return puzzle }
+  words = questions.split(line, book)
+  phrase = phrases_in(words, book).first_where(each => each.link is :when) else return puzzle
+  if words.has(Link.when.in_figures) { puzzle } else { :lost_at(words.words[phrase.start]) }
+}
+
+fn phrases_in(take words: Words, book: Notebook) -> List<Phrase> {
+  var phrases = List<Phrase>()
   while not words.is_done() {
     if words.attempt((edit rest) => read_phrase(edit rest, book)) is some(phrase) {
-      // In "left after Albert left for the sea", the cause could be his or theirs.
-      is_unclear = phrase.milestone.turn is not :born and clauses.skip_cause(edit words, book)
-      edits.push(phrase.with_year(if is_unclear { none } else { phrase.milestone.year(knowledge) }))
+      phrases.push(phrase)
     } else {
       words.skip()
     }
   }
 
-  if edits.is_empty() { line } else { edited(words, edits) }
+  phrases
 }
 
 fn read_phrase(edit words: Words, book: Notebook) -> Phrase? {
@@ -53,7 +78,9 @@ fn read_phrase(edit words: Words, book: Notebook) -> Phrase? {
   link = try words.accept_among(Link.all, each => each.phrases).first()
   who = try people.read_name(edit words, book).first()
   turn = try words.accept_among(Turn.all, each => "{verb(each)}").first()
-  Phrase { link, milestone: Milestone { who, turn }, start, end: words.at }
+  end = words.at
+  has_cause = turn is not :born and clauses.skip_cause(edit words, book)
+  Phrase { link, milestone: Milestone { who, turn }, start, end, has_cause }
 }
 
 fn Phrase.with_year(self, year: Year?) -> Edit {

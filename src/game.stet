@@ -115,15 +115,19 @@ fn Game.ask(edit self, line: Str) -> List<Text> {
       and count == bell.count(old @past.events, asked)
   }
 
-  full = in_full(@past, @last, @in_figures(line)) catch puzzle { return scenery.clank(puzzle) }
+  full = in_full(@past, @last, @in_figures(line)) catch puzzle { return @clank(puzzle, line) }
   match ring(@past, full) {
-    :clank(puzzle) => scenery.clank(puzzle)
+    :clank(puzzle) => @clank(puzzle, line)
     :tolls(question, count) => {
       @last = full
       proof bell.a_count_has_somebody(@past.events, question)
       [scenery.tolls(count)] + @boatman.hear(question, count)
     }
   }
+}
+
+fn Game.clank(self, puzzle: Puzzle, line: Str) -> List<Text> {
+  scenery.clank(dating.as_typed(puzzle, line, @past.notebook))
 }
 
 // Returns the full question that a line stands for, which is itself unless it's a follow-up.

@@ -739,3 +739,15 @@ test "in village 4, the sea could be Albert's or theirs" {
     How many times did Ann make a promise to Albert the year Albert left? > Ann Thorne made a promise to Albert Thorne once in 1928.
     """)
 }
+
+test "a date that's out of place is blamed by a word that was typed" {
+  check_visit(1, """
+    How many people named Mabel died in 1932? > Mabel Calvert died in 1932.
+    How many times when Mabel died did Tom leave? > It lost you at 'when'.
+    How many times when Jacob left did Tom leave? > It lost you at 'when'.
+    How many times after Mabel died did Tom leave? > It lost you at 'after'.
+    How many people died in the river since the year Mabel died? > It lost you at 'year'.
+    How many people left when Mabel died during supper? > It lost you at 'supper'.
+    How many times during 1900 did Tom leave when Mabel died? > It lost you at 'during'.
+    """)
+}
