@@ -94,3 +94,17 @@ test "whatever else comes after the phrase belongs to the question" {
 
 expect questions.parse(dated("how many people left after Tom was born for the sea"), book)
   == questions.parse("how many people left after 1904 for the sea", book)
+
+test "the in of moved in belongs to the verb, unless it's a grave that's moved" {
+  (line, figures) = each(
+    ("people moved in the year Ann died", "people moved in in 1932"),
+    ("people moved in in the year Ann died", "people moved in in 1932"),
+    ("times did men move in the year Ann died", "times did men move in in 1932"),
+    ("graves were moved in the year Ann died", "graves were moved in 1932"),
+    ("graves moved in the year Ann died", "graves moved in 1932"),
+    ("times was Tom's grave moved in the year Ann died", "times was Tom's grave moved in 1932"),
+  )
+
+  expect questions.parse(dated("how many {line}"), book)
+    == questions.parse("how many {figures}", book)
+}

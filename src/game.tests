@@ -1,5 +1,5 @@
 import random
-import ./history { Cause, Event, Party }
+import ./history { Cause, Event, Kind, Party }
 import ./samples
 import ./people { Kin, Noun }
 import ./phrases
@@ -750,4 +750,105 @@ test "a date that's out of place is blamed by a word that was typed" {
     How many people left when Mabel died during supper? > It lost you at 'supper'.
     How many times during 1900 did Tom leave when Mabel died? > It lost you at 'during'.
     """)
+}
+
+// Works straight from the events.
+fn first_year_of(past: Past, stone: Int, kind: Kind) -> Int? {
+  past.events.filter(e => e.who.name == stone and e.cause.kind == kind).map(e => Int(e.year)).min()
+}
+
+// Halves the years until one is left, as a player would.
+fn close_in(edit game: Game, name: Str, deed: Str) {
+  var low = 1850, high = 1956
+  while low < high {
+    middle = (low + high) / 2
+    answer = reply(edit game, "How many times did {name} {deed} by {middle}?")
+    if answer.contains("The count is 0.") { low = middle + 1 } else { high = middle }
+  }
+
+  if low == 1956 {
+    _ = reply(edit game, "How many times did {name} {deed} in 1956?")
+  }
+}
+
+const datable = """
+  How many people left WHEN?
+  How many children lived here WHEN and never married?
+  How many women born WHEN died?
+  How many people had left WHEN?
+  How many quarrels WHEN were there?
+  How many deaths in 1900 or WHEN?
+  How many graves were moved WHEN?
+  How many people moved in WHEN?
+  How many households stayed WHEN?
+  How many years did Garths live here WHEN?
+  How many people did Tom quarrel with WHEN?
+  How many sons did Ann have WHEN?
+  How many WHEN?
+  How many of them WHEN?
+  How many of them were WHEN?
+  How many of them died WHEN?
+  What about WHEN?
+  """
+
+test "once a year is found, a dated line gets the reply of the same line in figures" {
+  set_time_limit(120s)
+  village = each(1..5)
+  (kind, deed, verb) = each(
+    (Kind.birth, "get born", "was born"),
+    (Kind.death, "die", "died"),
+    (Kind.departure, "leave", "left"),
+  )
+
+  var game = Game(samples.sample_past(village)), rng = random.new(village)
+  links = [("before", "before"), ("after", "after"), ("when", "in"), ("the year", "in")]
+  for stone, name in samples.book.names {
+    close_in(edit game, name.given, deed)
+    year = first_year_of(game.past, stone, kind) else {
+      expect reply(edit game, "How many deaths after {name.given} {verb}?") == cannot_put_a_year
+      continue
+    }
+
+    var twin = copy game
+    for _ in 0..8 {
+      form = datable.lines()[rng.below(datable.lines().size)]
+      (link, plain) = links[rng.below(links.size)]
+      for (dated, figures) in [
+        (
+          form.replace("WHEN", "{link} {name.given} {verb}"),
+          form.replace("WHEN", "{plain} {year}"),
+        ),
+        ("What about Ruth?", "What about Ruth?"),
+      ] {
+        expect (dated, reply(edit game, dated)) == (dated, reply(edit twin, figures))
+      }
+    }
+  }
+}
+
+test "a line that tolls as it's typed is never taken for a dated one" {
+  set_time_limit(120s)
+  game = Game(samples.sample_past(2))
+  start = each("how many people who", "how many", "how many of them", "what about")
+  var rng = random.new(3)
+  pieces = jumble.replace("\n", "|").split('|').list()
+  for _ in 0..60 {
+    var line = "{start}"
+    for _ in 0..20 {
+      longer = "{line} {pieces[rng.below(pieces.size)]}"
+      if is_read(game, longer) { line = longer }
+    }
+
+    for link in [
+      "before", "after", "when", "the year", "in the last year", "to look after", "with",
+    ] {
+      longer = "{line} {link} Tom died"
+      expect not is_read(game, longer) or game.in_figures(longer) == longer
+    }
+  }
+}
+
+fn is_read(game: Game, line: Str) -> Bool {
+  full = in_full(game.past, "how many people", line) catch _ { return false }
+  ring(game.past, full) is :tolls(_, _)
 }
