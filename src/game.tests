@@ -17,6 +17,14 @@ test "every example in the help is understood" {
   for line in examples { expect reply(edit game, line).contains("The count is") }
 }
 
+test "the help shows how to date a question by somebody's life" {
+  var game = Game(tale.invent(1))
+  help = reply(edit game, "help")
+  for form in ["before Ann was born", "after Mabel died", "when Mabel left", "the year Ann died"] {
+    expect help.contains(form)
+  }
+}
+
 test "a word that the bell doesn't know is never passed over" {
   var game = Game(tale.invent(1))
   words =

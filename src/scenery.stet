@@ -57,6 +57,8 @@ pub fn help(book: Notebook) -> List<Text> {
       Who         a name, a family, men, women, children, {one}'s sisters,
                   people over 70, {one} or {two}
       When        in 1900, in the 1890s, before, after, between ... and ...
+                  or, once you've found out the year: before {two} was born,
+                  after {one} died, when {one} left, the year {two} died
       What        were born, came to the village, lived here, married
       quarrelled  with someone, over money, land, love, drink, chapel, the dam
       promised    someone, to keep a lamp lit, tend a grave, ring the bell,

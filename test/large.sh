@@ -32,3 +32,8 @@ follow() { echo "how many $1"; awk "BEGIN { printf \"$2\"; for (i = 0; i < $3; i
 [ "$(follow deaths 'what about Tom' 1000 ' and Tom' | answers "can't follow on")" = 1 ]
 [ "$(follow deaths '' 300 'what about Garths\nwhat about 1900\n' | answers 'The count is')" = 601 ]
 [ "$(follow 'people left' '' 200 'how many of them before 1950\n' | answers 'count is 17\.')" = 200 ]
+
+# A line that's dated many times over, with the year and without it.
+dated() { follow "$1" 'how many people left after Mabel died' 20000 ' or after Mabel died'; }
+[ "$(dated 'people named Mabel died in 1932' | answers 'The count is 57\.')" = 1 ]
+[ "$(dated 'people named Mabel died' | answers "can't put a year")" = 1 ]
