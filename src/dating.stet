@@ -60,16 +60,16 @@ pub fn as_typed(take puzzle: Puzzle, line: Str, book: Notebook) -> Puzzle {
   if words.has(Link.when.in_figures) { puzzle } else { :lost_at(words.words[phrase.start]) }
 }
 
-// These are passed over whole, since "people moved in the year..." has no "in" to spare, while
-// "graves were moved in the year..." has.
-const movings = "move in|moved in|graves moved|graves were moved|'s grave moved"
+// These are passed over whole. "Look after" has no "after" to spare, nor "people moved in" an "in",
+// though "graves were moved in" has.
+const whole_verbs = "look after|move in|moved in|graves moved|graves were moved|'s grave moved"
 
 fn phrases_in(take words: Words, book: Notebook) -> List<Phrase> {
   var phrases = List<Phrase>()
   while not words.is_done() {
     if words.attempt((edit rest) => read_phrase(edit rest, book)) is some(phrase) {
       phrases.push(phrase)
-    } else if not words.accept(movings) {
+    } else if not words.accept(whole_verbs) {
       words.skip()
     }
   }

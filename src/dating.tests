@@ -42,6 +42,7 @@ test "other deeds, families, lists of names and other links are left alone, and 
     "after Ann's son died",
     "after Ann Garth died",
     "since Ann died",
+    "to look after Ann died",
   )
 
   line = "How many people left {phrase}?"
