@@ -76,6 +76,8 @@
   Canada". After a comma or "was born", it belongs to the question. So does any other detail, such
   as an age or the other side.
 - Somebody's life can't follow "since", "by", "between" or "before the year".
+- Only answers about births, deaths and departures establish their years. An age in some year doesn't.
+- "People moved in the year Mabel died" counts those who moved in.
 - The years that someone lived are the calendar years in which they were in the village.
 - A household "left" when it was moved out for the dam.
 - Each of a household's deeds may be a different member's. So the bell refuses "households had

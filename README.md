@@ -35,6 +35,13 @@ among those just counted, and "What about..." changes one thing and keeps the re
     What about the Garths?
     How many before 1954?
 
+Once you've found out when somebody on the stones was born, died or left, that can stand for the
+year:
+
+    How many people named Mabel died in 1932?
+    How many people left after Mabel died?
+    What about the year Mabel died?
+
 `help` shows the words that the bell knows, and `names` the gravestones. `hint` suggests a question,
 `story` goes over all that's established, and `quit` rows you ashore. Nothing is saved.
 
@@ -79,6 +86,12 @@ first of its sort. With none of its sort it replaces those who did the thing, as
 description does. The bell clanks at a follow-up that doesn't fit, and at an "of them" where it
 can't keep to those just counted.
 
+**Somebody's life is written as its year,** before anything else is read. "Before", "after", "when"
+and "(in) the year (that)" take one name, with "was born", "died" or "left". The boatman says the
+year aloud, so the answers must have established it. For "left" they must also show that it was the
+first time, as a zero for "times did Albert leave before 1941" does. Until then the bell can't put a
+year to it. Nor can it when a cause comes straight after "died" or "left".
+
 ## What's proved
 
 The proofs start from the question as the bell read it. They don't rule out a misreading, a crash or
@@ -87,6 +100,11 @@ a hang. They also take the code's word for when an event fits a question, which 
 - The first line of the reply to a question ends "The count is N.", where N is the count of what was
   read from that very line, in the village that the visit began with. If the bell couldn't read the
   line, it's the clank, which has no count.
+- A line that's dated by somebody's life is counted, heard and followed on from as the line that it
+  was written as, in figures. Each year that's put in is when that person was born, died or first
+  left, in every history that would have given the same answers. That takes for granted that a name
+  is one person's and that nobody is born or dies twice, which are proved of every village. Finding
+  the phrase and putting the year in its place are only tested.
 - A follow-up is read and counted as the full question that it was written out as, and the boatman
   hears that question. If it tolls, it's then the last question. Clanks and commands leave the last
   question alone. That it's written out as it was meant is only tested.
@@ -137,6 +155,10 @@ a hang. They also take the code's word for when an event fits a question, which 
   that a full question is never taken for one. Each rule has examples. Drawn follow-ups check that
   "of them" keeps to them without the check above, that "of them left" and "of them never left" add
   up, that strings of deeds agree with the slow model, and that "what about" changes just one thing.
+- That a dated line gets the reply of the same line in figures, that a year is found once a player
+  has closed in on it, and that the bell clanks where there's no year or a cause follows. Drawn
+  questions and follow-ups try every name and deed in four villages, against years that are taken
+  straight from the events. Drawn lines check that one which tolls as it's typed isn't rewritten.
 - That the boatman's sentence says just what was counted. Sentences for each kind of count, with 0,
   1, 2 and 77, are turned back into questions, which have to be the ones that were asked. That uses
   the bell's own reader, and accepts any one reading of a sentence.
