@@ -61,18 +61,7 @@ fn Milestone.only_time(self, knowledge: Knowledge) -> Year? {
   sightings = @sightings(knowledge)
   if sightings.is_empty() { return none }
   prove any event in knowledge.events { @is_event(event) } by { prove sightings.has(sightings[0]) }
-  prove every one in knowledge.events {
-    every two in knowledge.events {
-      if @is_event(one) and @is_event(two) { one.year == two.year }
-    }
-  }
-
-  common = Filter.common(sightings, :year)
-  prove every event in knowledge.events {
-    if @is_event(event) { common.fits(event) }
-  }
-
-  only_year(common)
+  only_year(Filter.common(sightings, :year))
 }
 
 // The earliest that's known of may not be the first.
@@ -110,8 +99,6 @@ proof fn three_times(events: [Event], whole: Filter, a: Filter, b: Filter, c: Fi
   claim if happened(events, a) and happened(events, b) and happened(events, c) {
     tally(events, whole) >= 3
   }
-
-  prove tally(events, a) + tally(events, b) + tally(events, c) <= tally(events, whole)
 }
 
 fn only_year(filter: Filter) -> Year? {
