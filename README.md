@@ -94,48 +94,53 @@ year to it. Nor can it when a cause comes straight after "died" or "left".
 
 ## What's proved
 
-The proofs start from the question as the bell read it. They don't rule out a misreading, a crash or
-a hang. They also take the code's word for when an event fits a question, which is only tested.
+The proofs start from the question as the bell read it, so they don't rule out a misreading, a crash
+or a hang. Whether an event fits a question is only tested, and so is the boatman's English.
 
-- The first line of the reply to a question ends "The count is N.", where N is the count of what was
-  read from that very line, in the village that the visit began with. If the bell couldn't read the
-  line, it's the clank, which has no count.
-- A line that's dated by somebody's life is counted, heard and followed on from as the line that it
-  was written as, in figures. Each year that's put in is when that person was born, died or first
-  left, in every history that would have given the same answers. That takes for granted that a name
-  is one person's and that nobody is born or dies twice, which are proved of every village. Finding
-  the phrase and putting the year in its place are only tested.
-- A follow-up is read and counted as the full question that it was written out as, and the boatman
-  hears that question. If it tolls, it's then the last question. Clanks and commands leave the last
-  question alone. That it's written out as it was meant is only tested.
-- That count is exact. No event, person, household or year that fits is missed or counted twice.
-  Those who also did a thing and those who never did add up to them all.
-- No question or command changes the history.
-- In every village, nobody is born, arrives, dies, is reburied or stays twice. So where the bell
-  counts such people by their events, the number is the same.
-- The boatman hears each question that's tolled for, with its count, and nothing after a clank. He
-  begins with his sentence for those two, unless the count is 1 and a piece of the story is about
-  just the same events.
-- The lists that he words a deed from (causes, years, names, households, sex, a range of ages and
-  kinds of relative) describe just the events that the bell looked for. This rests on the first
-  check below, and turning the lists into English is only tested.
+The history holds only the village and its war dead. Somebody who came from outside has no birth or
+parents in it, so a zero shows only that the bell has no record, even where the boatman says "was not
+born". REVIEWS.md lists the known misreadings.
+
+**The bell**
+
+- The first line of each answer gives the count for the question that was read from your line. If
+  the bell couldn't read it, that line is the clank, which has no count.
+- The count is exact. No event, person, household or year that fits is missed or counted twice.
+- Of those who were counted, the ones who did another thing and the ones who never did add up to them
+  all. That typing "and left" and "and never left" asks for those two groups is only tested.
+- No question or command changes the history that the visit began with.
+- In every village, nobody is born, arrives, dies, is reburied or stays twice, so counting deaths is
+  counting those who died. A name is just one person's, and they keep it.
+- A follow-up is written out as a full question, and gets that question's count. If it tolls, the
+  next follow-up starts from it. Clanks and commands leave the last question alone. That it's written
+  out as you meant it is only tested.
+- A year that's found for "Mabel died" is the year that she died, in every history that would have
+  given the same answers. The same goes for a birth or a first departure. The line is rewritten with
+  its years in figures, and the count and any follow-up come from that. Spotting the phrase, putting
+  the year in its place, and that a year is found at all are only tested.
+
+**The boatman**
+
+- He hears each question that's tolled for, in full and with its count, and nothing after a clank.
+  He's never given the history.
+- He begins with his sentence for that question and count. He may skip it if the count is 1 and a
+  piece of the story is about just the same events.
+- He words a deed from its causes, years, names, households, sex, range of ages and kinds of relative.
+  Those details describe just the events that the bell looked for, given the first check below.
 - Each fact behind a piece of the story, or behind one of his deductions, is true of every history
-  that would have given the same answers, whichever part of a question he learned it from. He's
-  never given the history. He takes two things for granted of one: that a person keeps one name,
-  which is proved of every village, and that two who are relatives in any event are on record as
-  kin, which is checked below.
+  that would have given the same answers. This relies on the check of kinships below.
 - After a count above zero, he knows that each deed and kinship that the bell looked for happened,
-  apart from any "never". That he never misses a name from another deed, or the kinship in "promised
-  her son", is only tested, and so is that he doesn't repeat the question as a deduction.
+  apart from any "never". It's only tested that he always carries a name from one deed to another,
+  learns the kinship in "promised her son", and doesn't repeat the question as a deduction.
 - Once the bell has counted just the events that a fact is about, he knows whether it's so, and no
-  later answer makes him unsure.
+  later answer makes him unsure. That he goes on to tell it in the story is only tested.
 
 ## What's checked as the program runs
 
-- Each question is checked to hold nothing that those lists would lose, such as ages with a gap.
+- Each question is checked to hold no detail that the boatman couldn't word, such as ages with a gap.
   The bell would clank at one that did.
 - Each village is checked before the visit: just one household stayed, and each chapter up to the
-  ending has a true answer that can be asked for with the names on the stones. One that failed would
+  ending has a true answer that needs no names but those on the stones. One that failed would
   be invented again. It's proved that neither check is skipped.
 - Each village is checked to have a kinship on record for any two who are relatives in an event. The
   game would stop at one that didn't.
@@ -147,10 +152,10 @@ a hang. They also take the code's word for when an event fits a question, which 
 ## What's only tested
 
 - Reading English: that a question is understood, that it's read as it was meant, and that no word
-  is passed over. That includes the four rules above, and that "and left" and "and never left" are
-  read so that they add up. A slow model checks the first two rules, every cause, the other side of
-  a deed, and counts of people, times, households and years. Other turns of phrase have examples,
-  and one that has none may be misread. The boatman's sentence shows what was counted.
+  is passed over. That includes the rules under "How questions are read". A slow model checks the
+  first two of them, every cause, the other side of a deed, and counts of people, times, households
+  and years. Other turns of phrase have examples, and one that has none may be misread. The boatman's
+  sentence shows what was counted.
 - That a follow-up is written out as the question that it stands for, or gets the right clank, and
   that a full question is never taken for one. Each rule has examples. Drawn follow-ups check that
   "of them" keeps to them without the check above, that "of them left" and "of them never left" add
