@@ -74,3 +74,84 @@ otherwise, and "how many" is left off.
 - **A bride from outside arrives in no household.** He says both "Nora Garth came to the village in
   1902" and "No Garths came to the village in 1902". He also says "No households had somebody who came
   to the village after 1850", though 16 people came.
+
+## 2027-01-08, at 45f5700, where the last review didn't look
+
+### What was tried
+- About 200 questions by hand, beside a dump of the events: the order of deeds, spans of years,
+  words that stand apart from their people, nouns such as "Garth quarrels", and what `story` keeps.
+- 27 timed visits of up to 244 lines, which go through years, ages, names, causes and families in
+  turn. Only those that mix ages with years were slow (bug 2). The rest took under 6 s each.
+- The hints in 60 villages, after 40 random questions and with another after each hint. All reached
+  the end, and no hint came twice.
+- The histories of 200 villages. Ages agree, nobody has two spouses at once, and the dead and gone
+  take no part in village life.
+
+### Bugs, worst first
+All are in `--village 1`. The last review's six still stand, since the code hasn't changed.
+
+**1. A return from before somebody left counts as coming back.**
+- Input: `How many people left because of the dam?` (51), then `How many of them came back?`
+- Right: 0, or else a clank (rules 1 and 4). They left after 1950, and the bell agrees that "Nobody
+  came back after 1950."
+- Did: tolls 3, "Three people who left because of the dam came back." They had come home from the
+  wars, years before. `How many households left and came back?` tolls 3 too. The form that `help`
+  shows is also wrong: `How many people named Albert left and never came back?` tolls 0, though he
+  left for good in 1953.
+- Each of villages 0 to 199 has such people, and in none did anybody come back after being moved out.
+
+**2. Going through the deaths by year and then by age takes up to a minute a reply.**
+- Input, 207 lines:
+
+      { seq -f 'How many people died in %g?' 1850 1956
+        seq -f 'How many people died aged %g?' 0 99; } | tmp/main --village 1
+
+- Right: a few seconds in all. Either half takes half a second when it comes first.
+- Did: age 9 took over a second, age 36 took 11 s and age 82 took 65 s. It was stopped after eight
+  minutes, with 17 lines to go. The other order is as bad, and so is village 4. With just the years
+  from 1900 and the ages to 70, it takes 85 s. (Four visits were timed at once, on four cores.)
+
+**3. "Had lived here since 1900" counts people who were born long after.**
+- Input: `How many people lived here when the water came?` (8), then
+  `How many of them had lived here since 1900?`
+- Right: 1, or else a clank (rule 1). Seven of the eight were born after 1900, as the bell will confirm.
+- Did: tolls 8, and 8 again for "since 1850". So does the full question,
+  `How many people had lived here since 1900 when the water came?`
+
+**4. "In the village", "here" or "at all" moves a name or a household to the wrong person.**
+- Input: `How many men married someone in the village named Mabel?`
+- Right: 1, or else a clank (rule 1). Seth married her in 1930.
+- Did: tolls 0, "No men named Mabel Calvert married." Likewise,
+  `How many times did Tom quarrel with anyone at all from the Garth household?` tolls 0, "No Garth
+  named Tom Calvert quarrelled", and rightly tolls 1 without "at all".
+
+**5. "Garth quarrels involved Tom" looks only for a Garth who is Tom.**
+- Input: `How many Garth quarrels involved Tom?`
+- Right: 1, as "quarrels with Garths involved Tom" gives, or else a clank (rule 1).
+- Did: tolls 0. So does `How many Whitlow weddings involved Seth?`, though he married a Whitlow. It's
+  like the last review's bug 6, but in a full question.
+
+**6. `story` forgets somebody else's death once the loss is told.**
+- Input: `How many siblings of Tom died?`, `How many people stayed for Mabel?`,
+  `How many people named Mabel drowned?`, then `story`.
+- Right: it includes "One sibling of Tom Calvert died", as it does before the last two questions.
+  README.md says that it "goes over all that's established". That was a girl of four in 1918, and not
+  Mabel.
+- Did: the sentence is gone.
+
+### Gaps for the owner to decide
+None breaks README.md or NOTES.md, but each could mislead or put off a player. They're in village 1
+unless it says otherwise, and "how many" is left off.
+- **Aunts marry nephews, or uncles nieces,** in 83 of villages 0 to 199. In village 2 both are on the
+  stones: Seth marries his aunt Agnes.
+- **Few married women seem to have been mothers.** After "women married" (68), "of them were mothers"
+  is 8, since it's judged at the wedding. There were 57 mothers.
+- **An age that stays at a birth gives a false-looking zero.** "People born before 1880 were over 60"
+  is 0, though 34 of them lived here at that age.
+- **"Had not" counts the unborn.** "People had not left by 1860" is 201, though only 62 had lived here.
+- **One year after two deeds goes to the last alone.** "People were born and died in 1918" is 3,
+  though nobody did both in that year.
+- **"Lived here from 1900 until 1956" means at any time between.** It's 142, though only one person
+  was here in both years.
+- **"What about" passes over the only years that were typed, if they follow a "not".** After "people
+  did not marry before 1900", "What about before 1920?" keeps 1900, and asks who lived here by then.
