@@ -13,3 +13,11 @@ both_ways() {
 }
 
 both_ways 'people died in' 'people died aged'
+
+# Any two sets of counts that cut across each other leave the boatman a remainder for each pair.
+for events in weddings quarrels departures reburials; do
+  both_ways "$events in" "$events aged"
+done
+
+both_ways 'deaths by' 'deaths aged'
+both_ways 'deaths in' 'deaths aged 0 to'
