@@ -60,9 +60,7 @@ fn Fact.allows(self, each: Trait) -> Bool {
 pub fn Fact.filter(self) -> Filter {
   claim every event: Event { result.fits(event) == @describes(event) }
 
-  allowed = Filter.everything().allowed.filter(each => @allows(each))
-  prove every each: Trait { allowed.has(each) == @allows(each) }
-  Filter { allowed }
+  Filter.allowing(each => @allows(each))
 }
 
 // Returns whether the fact is true, or none if the answers leave that open.

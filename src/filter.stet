@@ -1,6 +1,7 @@
 // Describes a set of events by the traits that they may have. A question is a filter, and so is
 // each thing that the boatman knows.
 import ./history { Age, Cause, Event, Household, Kind, Party, Sex, Stone, Tie, Year }
+import ./trait_sets { TraitSet }
 
 pub type Side = who | other
 
@@ -11,7 +12,6 @@ pub fn Side.opposite(self) -> Side {
 // An event has exactly one trait for each facet.
 pub type Facet = cause | year | name(Side) | household(Side) | sex(Side) | age(Side) | tie(Side)
 
-// Causes come first because filters most often differ there, and a comparison can then stop.
 pub const facets: List<Facet> = [
   :cause,
   :name(:who),
@@ -59,82 +59,33 @@ fn Trait.mirrored(self) -> Trait {
   }
 }
 
-pub data Filter { allowed: Set<Trait> }
+pub data Filter { allowed: TraitSet }
 
 // Returns the filter that every event matches.
 pub fn Filter.everything() -> Filter {
   claim every each: Trait { result.allowed.has(each) }
 
-  var allowed = Set<Trait>()
-  for at, facet in facets {
-    invariant every each: Trait {
-      if facets[..at].has(each.facet()) { allowed.has(each) }
-    }
-
-    allowed.add_all(traits_of(facet))
-  }
-
-  Filter { allowed }
+  Filter.allowing(_ => true)
 }
 
-fn traits_of(facet: Facet) -> Set<Trait> {
-  claim every each: Trait {
-    if each.facet() == facet { result.has(each) }
-  }
+pub fn Filter.allowing(is_allowed: fn(Trait) -> Bool) -> Filter {
+  claim every each: Trait { result.allowed.has(each) == is_allowed(each) }
 
-  var traits = Set<Trait>()
-  match facet {
-    :cause => for at, cause in Cause.all {
-      invariant every each: Trait {
-        if each is :cause(done) and Int(done) < at { traits.has(each) }
-      }
-
-      traits.add(:cause(cause))
-    }
-    :year => for year in history.first_year..history.flood_year + 1 {
-      invariant every each: Trait {
-        if each is :year(done) and done < year { traits.has(each) }
-      }
-
-      traits.add(:year(year))
-    }
-    :name(side) => {
-      traits.add(:name(side, none))
-      for stone in 0..history.stone_count { traits.add(:name(side, stone)) }
-    }
-    :household(side) => {
-      traits.add(:household(side, none))
-      for household in 0..history.household_count { traits.add(:household(side, household)) }
-    }
-    :sex(side) => for sex in Sex.all { traits.add(:sex(side, sex)) }
-    :tie(side) => for tie in Tie.all { traits.add(:tie(side, tie)) }
-    :age(side) => for age in 0..history.oldest_age + 1 {
-      invariant every each: Trait {
-        if each is :age(its_side, done) and its_side == side and done < age { traits.has(each) }
-      }
-
-      traits.add(:age(side, age))
-    }
-  }
-
-  traits
+  Filter { allowed: TraitSet.of_those(is_allowed) }
 }
 
 pub fn Filter.of_kind(kind: Kind) -> Filter { Filter.everything().with_causes(kind.causes()) }
 
 // Narrows one facet to the given traits.
 pub fn Filter.restricted(self, facet: Facet, traits: [Trait]) -> Filter {
-  Filter { allowed: @allowed.filter(each => each.facet() != facet or traits.has(each)) }
+  Filter.allowing(each => @allowed.has(each) and (each.facet() != facet or traits.has(each)))
 }
 
 pub fn Filter.only(self, wanted: Trait) -> Filter { @restricted(wanted.facet(), [wanted]) }
 
 // Lifts any restriction on one facet.
 pub fn Filter.widened(self, facet: Facet) -> Filter {
-  Filter {
-    allowed: Filter.everything().allowed
-      .filter(each => each.facet() == facet or @allowed.has(each)),
-  }
+  Filter.allowing(each => each.facet() == facet or @allowed.has(each))
 }
 
 pub fn Filter.with_causes(self, causes: [Cause]) -> Filter {
@@ -154,10 +105,9 @@ pub fn Filter.common(filters: [Filter], facet: Facet) -> Filter {
     result.fits(event) == filters.all(filter => filter.allowed.has(trait_of(event, facet)))
   }
 
-  common = Filter {
-    allowed: Filter.everything().allowed
-      .filter(each => each.facet() != facet or filters.all(filter => filter.allowed.has(each))),
-  }
+  common = Filter.allowing(
+    each => each.facet() != facet or filters.all(filter => filter.allowed.has(each))
+  )
 
   prove every each: Trait {
     common.allowed.has(each)
@@ -180,17 +130,7 @@ pub fn Filter.mirrored(self) -> Filter {
     result.allows_party(:who, party) == @allows_party(:other, party)
   }
 
-  var allowed = Set<Trait>()
-  traits = @allowed.keys()
-  for at, each in traits {
-    invariant every some_trait: Trait {
-      allowed.has(some_trait) == traits[..at].has(some_trait.mirrored())
-    }
-
-    allowed.add(each.mirrored())
-  }
-
-  Filter { allowed }
+  Filter.allowing(each => @allowed.has(each.mirrored()))
 }
 
 pub fn Filter.allows_party(self, side: Side, party: Party) -> Bool {
@@ -257,7 +197,7 @@ pub fn Filter.causes(self) -> List<Cause> {
 pub fn Filter.years(self) -> List<Year> {
   claim every year: Year { result.has(year) == @allowed.has(:year(year)) }
 
-  @allowed.filter_map(each => if each is :year(year) { year } else { none }).sorted()
+  @allowed.list(:year).filter_map(each => if each is :year(year) { year } else { none }).sorted()
 }
 
 // The next five are about the `who` side.
@@ -269,7 +209,9 @@ pub fn Filter.stones(self) -> List<Stone> {
   }
 
   if @allowed.has(:name(:who, none)) { return [] }
-  @allowed.filter_map(each => if each is :name(:who, stone) { stone } else { none }).sorted()
+  @allowed.list(:name(:who))
+    .filter_map(each => if each is :name(:who, stone) { stone } else { none })
+    .sorted()
 }
 
 // Returns nothing if newcomers are allowed too.
@@ -280,7 +222,9 @@ pub fn Filter.households(self) -> List<Household> {
   }
 
   if @allowed.has(:household(:who, none)) { return [] }
-  @allowed.filter_map(each => if each is :household(:who, home) { home } else { none }).sorted()
+  @allowed.list(:household(:who))
+    .filter_map(each => if each is :household(:who, home) { home } else { none })
+    .sorted()
 }
 
 // Returns none unless just one is allowed.
@@ -296,7 +240,9 @@ pub fn Filter.ages(self) -> List<Age> {
   claim every age: Age { result.has(age) == @allowed.has(:age(:who, age)) }
   claim result.is_sorted()
 
-  @allowed.filter_map(each => if each is :age(:who, age) { age } else { none }).sorted()
+  @allowed.list(:age(:who))
+    .filter_map(each => if each is :age(:who, age) { age } else { none })
+    .sorted()
 }
 
 pub fn Filter.ties(self) -> List<Tie> {
@@ -312,7 +258,7 @@ pub fn Filter.restricts(self, facet: Facet) -> Bool {
     }
   }
 
-  not @allowed.has_all(traits_of(facet))
+  not @allowed.has_all_of(facet)
 }
 
 // Whether some facet has no trait left, so that no event could match.
@@ -321,7 +267,7 @@ pub fn Filter.is_impossible(self) -> Bool {
     every event: Event { not @fits(event) }
   }
 
-  facets.any(facet => not @allowed.any(each => each.facet() == facet))
+  facets.any(facet => not @allowed.has_any_of(facet))
 }
 
 pub fn Filter.is_within(self, other: Filter) -> Bool {
@@ -377,9 +323,7 @@ pub fn Filter.outside(self, other: Filter, facet: Facet) -> Filter {
     if result.fits(event) { @fits(event) and not other.fits(event) }
   }
 
-  part = Filter {
-    allowed: @allowed.filter(each => each.facet() != facet or not other.allowed.has(each)),
-  }
+  part = Filter { allowed: @allowed.difference(other.allowed.part(facet)) }
 
   prove every event: Event {
     part.fits(event) == (@fits(event) and not other.allowed.has(trait_of(event, facet)))
@@ -398,8 +342,5 @@ pub fn Filter.without(self, other: Filter) -> Filter? {
     every event: Event { rest.fits(event) == (@fits(event) and not other.fits(event)) }
   }
 
-  sticking_out = try @allowed.keys().first_where(each => not other.allowed.has(each))
-  facet = sticking_out.facet()
-  if not @allowed.all(each => each.facet() == facet or other.allowed.has(each)) { return none }
-  @outside(other, facet)
+  @outside(other, try @allowed.difference(other.allowed).sole_facet())
 }

@@ -118,7 +118,8 @@ fn Knowledge.add(edit self, take pending: List<Bound>) -> List<Filter> {
     invariant every bound in @bounds { holds(bound, @events) }
     invariant keeps_settled(old @bounds + old pending, @bounds + pending)
 
-    if @bounds.any(known => implies(known, fresh)) { continue }
+    // What implies it is most often among the latest.
+    if @bounds.find_last_where(known => implies(known, fresh)) is not none { continue }
     @bounds.retain(known => not implies(fresh, known))
     pending.append(consequences(fresh, @bounds, @events))
     if fresh is :floor(floor) { sightings.push(floor.filter) }
@@ -209,7 +210,9 @@ fn subtract(floor: Floor, ceiling: Ceiling, events: ProofOnly<List<Event>>) -> B
 
 // Whether it comes down to one year or one person.
 fn is_sharp(filter: Filter) -> Bool {
-  filter.years().size == 1 or filter.stones().size == 1 or filter.mirrored().stones().size == 1
+  filter.years().size == 1
+    or filter.stones().size == 1
+    or (filter.restricts(:name(:other)) and filter.mirrored().stones().size == 1)
 }
 
 // If Edwin left once, and once for the sea, then he never left for anywhere else.

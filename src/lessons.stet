@@ -72,9 +72,7 @@ fn kinship_in(deed: Filter, events: ProofOnly<List<Event>>) -> Filter? {
     return none
   }
 
-  kinship = Filter {
-    allowed: Filter.everything().allowed.filter(each => suits_kinship(each, deed)),
-  }
+  kinship = Filter.allowing(each => suits_kinship(each, deed))
 
   prove every each: Trait { kinship.allowed.has(each) == suits_kinship(each, deed) }
   prove every one in events {
