@@ -860,3 +860,33 @@ fn is_read(game: Game, line: Str) -> Bool {
   full = in_full(game.past, "how many people", line) catch _ { return false }
   ring(game.past, full) is :tolls(_, _)
 }
+
+test "those who came home from the wars didn't come back from the dam" {
+  check_visit(1, """
+    How many people left because of the dam? > 51 people left because of the dam.
+    How many of them came back? > No people who left because of the dam came back.
+    How many people left because of the dam and never came back? > 51 people who left because of the dam never came back.
+    How many people named Albert left in 1953 and never came back? > One person named Albert Garth who left in 1953 never came back.
+    How many people named Albert left and never came back? > No people named Albert Garth who left never came back.
+    How many people left for the war and came back? > Four people who left for the war came back.
+    How many people who came back left because of the dam? > Three people who came back left because of the dam.
+    How many households left and came back? > No households that left because of the dam had somebody who came back.
+    How many households left and never came back? > Four households that left because of the dam had nobody who came back.
+    """)
+}
+
+test "in village 32, a return in the year of a departure isn't a return from it" {
+  check_visit(32, """
+    How many people came back in 1946 and left for Canada in 1946? > One person who came back in 1946 left for Canada in 1946.
+    How many people left for Canada in 1946 and came back? > No people who left for Canada in 1946 came back.
+    """)
+}
+
+test "of them can't take in somebody who never came back from a later departure" {
+  check_visit(1, """
+    How many women left and never came back? > 28 women who left never came back. I left somewhere once.
+    How many of them in 1953? > Four women who left in 1953 never came back.
+    How many people left and never came back? > 63 people who left never came back.
+    How many of them in 1953? > It can't follow on from that. Ask it in full.
+    """)
+}
