@@ -5,7 +5,7 @@ import ./questions
 import ./samples { one_of_each_plot, sample_past }
 import ./sentences
 import ./tale { Past }
-import ./vocabulary { any_deed, any_time, parties, periods, pick, verbs }
+import ./vocabulary { any_deed, any_time, comings_and_goings, parties, periods, pick, verbs }
 
 fn Past.ask(self, line: Str) -> Size {
   bell.count(@events, questions.parse("How many {line}?", @notebook))
@@ -168,7 +168,7 @@ test "any string of deeds agrees with the model, however they're joined" {
       if at == 0 and has_who { line += " who" }
       if at > 0 and not is_main_verb { line += [" and", " but"][rng.below(2)] }
       line += if at == negated { " never {deed.words}" } else { " {deed.words}" }
-      if at == negated { not_done.push(deed) } else { done.push(deed) }
+      if at == negated { not_done.push(Deed { ..deed, place: done.size }) } else { done.push(deed) }
     }
 
     expect (line, past.ask(line)) == (line, model.count(subject, done, not_done))
@@ -327,4 +327,51 @@ test "the boatman gives an age in figures after a birth" {
     == "Nine females under 16 who were born before 1900 died."
   expect past.says("children who were born before 1900 died")
     == "78 people who were born before 1900 died."
+}
+
+// Each of these may fit somebody's second departure, and not their first.
+const travellers: List<Subject> = [
+  anyone,
+  Subject { words: "men over 36", sex: :male, stage: (16, 99), figures: (37, 99) },
+  Subject { words: "fathers", sex: :male, tie: :parent },
+  Subject { words: "grandfathers", sex: :male, tie: :grandparent },
+]
+
+test "nobody comes back from a departure before making it, and the rest never came back" {
+  set_time_limit(120s)
+  (village, are_households) = (each(1, 4, 32), each(false, true))
+  past = sample_past(village)
+  model = Model(past.events)
+  (did, did_not) = if are_households {
+    ("had somebody who", "had nobody who")
+  } else {
+    ("", "never")
+  }
+
+  var rng = random.new(village), tolled = 0
+  for _ in 0..400 {
+    subject = pick(edit rng, travellers)
+    var said = List<Text>(), done = List<Deed>(), not_done = List<Deed>()
+    while done.is_empty() or said.size < rng.between(2, 4) {
+      (deed, is_negated) = (pick(edit rng, comings_and_goings), rng.below(3) == 0)
+      said.push("{if is_negated { did_not } else { did }} {deed.words}")
+      if is_negated { not_done.push(Deed { ..deed, place: done.size }) } else { done.push(deed) }
+    }
+
+    line = "{if are_households { "households" } else { subject.words }} {said.join(" and ")}"
+    count = if are_households {
+      model.households(done, not_done)
+    } else {
+      model.count(subject, done, not_done)
+    }
+
+    expect (line, past.ask(line)) == (line, count)
+    if count > 0 { tolled += 1 }
+    if done.any(deed => deed.kind is :departure) {
+      both = past.ask("{line} and {did} came back") + past.ask("{line} and {did_not} came back")
+      expect (line, both) == (line, count)
+    }
+  }
+
+  expect tolled >= 100
 }

@@ -25,6 +25,7 @@ pub data Deed {
   ages: (Int, Int) = (0, 99),
   causes: List<Cause> = [],
   other: Subject = anyone,
+  place: Int? = none,  // how many of the things done come before a "never", if not all of them
 }
 
 // `lives` has each person's events, with that person on the `who` side.
@@ -78,26 +79,40 @@ pub fn Model.other_households(self, doers: Subject, deed: Deed) -> Int {
 pub fn Model.households(self, done: [Deed], not_done: [Deed]) -> Int {
   [0, 1, 2, 3, 4].count(household => {
     members = Subject { ..anyone, household }
-    done.all(deed => @times(members, deed) > 0) and not_done.all(deed => @times(members, deed) == 0)
+    fits_deeds(done, not_done, (deed, _) => @doings(members, deed))
   })
 }
 
 // Counts people.
 pub fn Model.count(self, subject: Subject, done: [Deed], not_done: [Deed]) -> Int {
   age_at = done.find_where(deed => deed.kind is not :birth) else 0
-  @lives.count((_, life) => {
-    for at, deed in done {
-      did_it = life.any(event => {
-        deed.describes(event)
-          and (at != 0 or (subject.fits(event.who, event.cause) and subject.is_kin_at(event, life)))
-          and (at != age_at or is_in(event.who.age, subject.figures))
-      })
+  @lives.count((_, life) => fits_deeds(done, not_done, (deed, at) => life.filter(event => {
+    deed.describes(event)
+      and (at != 0 or (subject.fits(event.who, event.cause) and subject.is_kin_at(event, life)))
+      and (at != age_at or is_in(event.who.age, subject.figures))
+  })))
+}
 
-      if not did_it { return false }
+// `events_of` returns the events that fit a deed, given its position if it's one of those done.
+fn fits_deeds(done: [Deed], not_done: [Deed], events_of: fn(Deed, Int?) -> List<Event>) -> Bool {
+  var departures: List<Event>? = none
+  for at in 0..=done.size {
+    for deed in not_done.filter(each => (each.place else done.size) == at) {
+      if events_of(deed, none).any(event => is_in_order(event, departures)) { return false }
     }
 
-    not not_done.any(deed => life.any(event => deed.describes(event)))
-  })
+    deed = done.get(at) else break
+    events = events_of(deed, at)
+    if not events.any(event => is_in_order(event, departures)) { return false }
+    if deed.kind is :departure { departures = events }
+  }
+
+  true
+}
+
+fn is_in_order(event: Event, departures: List<Event>?) -> Bool {
+  asked = departures else return true
+  event.cause is not :came_back or asked.any(departure => departure.year < event.year)
 }
 
 fn is_in(number: Int, range: (Int, Int)) -> Bool { range.0 <= number <= range.1 }

@@ -152,3 +152,16 @@ expect Cause.all.all(
 )
 
 expect verbs.map(verb => verb.kind) == Kind.all.filter(kind => kind is not :kinship)
+
+// These are drawn together, to try every order of leavings and returns.
+pub const comings_and_goings: List<Deed> = [
+  Deed { words: "left", kind: :departure },
+  Deed { words: "left after 1945", kind: :departure, years: (1946, 1956) },
+  Deed { words: "left for the war", kind: :departure, causes: [:to_war] },
+  Deed { words: "left because of the dam", kind: :departure, causes: [:moved_out] },
+  Deed { words: "came back", kind: :homecoming },
+  Deed { words: "returned", kind: :homecoming },
+  Deed { words: "came home in 1946", kind: :homecoming, years: (1946, 1946) },
+  Deed { words: "married", kind: :wedding },
+  Deed { words: "were born", kind: :birth },
+]
