@@ -1,9 +1,8 @@
 # Notes
 
 ## Open questions about the spec
-- Should "after Mabel died" toll before the answers have established when she died? We say no, and
-  it can't put a year to that. The boatman's "after 1932" would give the year away, and break rule 4.
-  For the same reason, "after Albert left" needs it established that he hadn't left before.
+- After two leavings ("left for the war and left because of the dam and came back"), which is the
+  return from? We say the nearest before it, since taking either would break rule 14.
 
 ## Rules that must always hold
 1. Every count is exactly right for the question that was asked.
@@ -25,6 +24,8 @@
     any deed that the bell tolls for.
 13. A question that's dated by somebody's life never gets a different count from the same question
     with the year in figures.
+14. Nobody comes back from a departure before making it, and "came back" and "never came back" add
+    up to those who left.
 
 ## Other rules that a player would notice
 - The bell refuses a question that it has no words for, rather than guess.
@@ -79,7 +80,10 @@
 - Only answers about births, deaths and departures establish their years. An age in some year doesn't.
 - "People moved in the year Mabel died" counts those who moved in.
 - The years that someone lived are the calendar years in which they were in the village.
-- A household "left" when it was moved out for the dam.
+- A household "left" when it was moved out for the dam. Its return may be any member's, in a later
+  year.
+- The boatman says a "never came back" after the leaving that it followed, and before one that it
+  didn't: "28 women who left never came back", but "28 women who never came back left".
 - Each of a household's deeds may be a different member's. So the bell refuses "households had
   somebody who left and came back". A further deed needs its own "had somebody who", or "and that".
 - "Had left when the water came" means before it came, but "had left in 1900" and "were married in

@@ -57,6 +57,12 @@ left" counts the children of 1900, however old they were when they left. At a bi
 "girls" and "men" say nothing of age, and an age in figures goes with the next thing: "children born
 before 1900 died of fever" counts deaths at any age, so add "under 16" for the young.
 
+**A return comes after its leaving.** Where "came back" follows a leaving, it counts only returns in
+a later year than some departure that fits the question, and "never came back" counts the rest. One
+such return is enough, so plain "left and never came back" leaves out somebody who came back once and
+then left for good, as Albert does in village 1. To count him, say which leaving: "left in 1953 and
+never came back". Other deeds may be in any order, and so may a return that's asked about first.
+
 **A family word fits from the year that made it true.** Mother, wife, sister, grandparent and the
 rest fit a person from the year of the birth or wedding that first made them so, and ever after, so
 a widow is still a wife. That includes "wives of Calverts". But a named person's relatives ("Tom's
@@ -106,6 +112,8 @@ born". REVIEWS.md lists the known misreadings.
 - The first line of each answer gives the count for the question that was read from your line. If
   the bell couldn't read it, that line is the clank, which has no count.
 - The count is exact. No event, person, household or year that fits is missed or counted twice.
+- Where a return is read as from a leaving, it counts only in a later year than such a departure.
+  Which leaving it's from is only tested.
 - Of those who were counted, the ones who did another thing and the ones who never did add up to them
   all. That typing "and left" and "and never left" asks for those two groups is only tested.
 - No question or command changes the history that the visit began with.
@@ -144,16 +152,16 @@ born". REVIEWS.md lists the known misreadings.
   be invented again. It's proved that neither check is skipped.
 - Each village is checked to have a kinship on record for any two who are relatives in an event. The
   game would stop at one that didn't.
-- Each "of them" is checked to count nobody and nothing that the last question didn't. The bell would
-  clank at one that did. It's proved that the check is exact, and is made of every follow-up that
-  was taken for an "of them".
+- Each "of them" is checked to count nobody and nothing that the last question didn't. The bell clanks
+  at one that does, as "of them in 1953" does after "people left and never came back" in village 1.
+  It's proved that the check is exact, and is made of every follow-up that was taken for an "of them".
 - Ages and years are checked to be in range.
 
 ## What's only tested
 
 - Reading English: that a question is understood, that it's read as it was meant, and that no word
   is passed over. That includes the rules under "How questions are read". A slow model checks the
-  first two of them, every cause, the other side of a deed, and counts of people, times, households
+  first three of them, every cause, the other side of a deed, and counts of people, times, households
   and years. Other turns of phrase have examples, and one that has none may be misread. The boatman's
   sentence shows what was counted.
 - That a follow-up is written out as the question that it stands for, or gets the right clank, and
@@ -175,3 +183,4 @@ born". REVIEWS.md lists the known misreadings.
 - That the hints lead to the end. Each shape of hint is read back as its fact, and every name is
   tried. The tests follow the hints through 40 villages, and 24 more after other questions.
   `slow/villages.sh`, which is run by hand, opens all 100,000 random villages and finishes 2,000.
+- That a long visit stays quick. `test/long_visits.sh` goes through every year and age for five deeds.

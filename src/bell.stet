@@ -8,16 +8,25 @@ pub type Unit = occasions | people | others | households | years
 // One thing that's counted, however many events it appears in.
 pub type Member = person(Int) | household(Household?) | year(Year)
 
+// The departures that a return is from. It has to be in a later year than one of them.
+pub data Leaving {
+  filter: Filter,
+  kinship: Filter?,  // what they had to be by then: the "fathers" of "fathers left and came back"
+  is_last_deed: Bool,
+}
+
 // Something else that a member has to have done, or never done, as in "who married and never left".
 // - `subject` is what they were at the time: the "children" of "children who married and left".
 // - `as_of` is a deed that it can't be later than. In "mothers left", the condition is having a
 //   child, by a year in which they left.
+// - `after` is the leaving that it's a return from.
 pub data Condition {
   filter: Filter,
   is_negated: Bool = false,
   subject: Filter? = none,
   as_of: Filter? = none,
-}
+  after: Leaving? = none,
+} where as_of is none or after is none
 
 pub fn Condition.wanted(self) -> Filter {
   claim every event: Event {
@@ -28,8 +37,18 @@ pub fn Condition.wanted(self) -> Filter {
   if @subject is some(subject) { @filter.intersection(subject) } else { @filter }
 }
 
-pub data Question { unit: Unit, filter: Filter, conditions: List<Condition> = [] }
-  where unit != :occasions or conditions.is_empty()
+pub fn Condition.follows_last_deed(self) -> Bool {
+  @after is some(leaving) and leaving.is_last_deed
+}
+
+// `filter` is the last thing that they did. If that's a return, `after` is the leaving that it's
+// from, which is among the conditions too.
+pub data Question {
+  unit: Unit,
+  filter: Filter,
+  conditions: List<Condition> = [],
+  after: Leaving? = none,
+} where if conditions.is_empty() { after is none } else { unit != :occasions }
 
 pub fn member_of(event: Event, unit: Unit) -> Member {
   match unit {
@@ -62,6 +81,30 @@ spec fn appears_by(
   any event in events { event.year <= year and is_in(member, event, filter, unit) }
 }
 
+spec fn Leaving.has(self, member: Member, event: Event, events: [Event], unit: Unit) -> Bool {
+  @filter.fits(event)
+    and member_of(event, unit) == member
+    and (if @kinship is some(kinship) { appears_by(member, event.year, events, kinship, unit) })
+}
+
+spec fn appears_after(
+  member: Member,
+  after: Leaving?,
+  events: [Event],
+  filter: Filter,
+  unit: Unit,
+) -> Bool {
+  if after is some(leaving) {
+    any event in events {
+      is_in(member, event, filter, unit) and any departure in events {
+        departure.year < event.year and leaving.has(member, departure, events, unit)
+      }
+    }
+  } else {
+    appears(member, events, filter, unit)
+  }
+}
+
 // Whether the member did what the condition speaks of, leaving aside any "never".
 spec fn has_done(member: Member, events: [Event], condition: Condition, unit: Unit) -> Bool {
   if condition.as_of is some(deed) {
@@ -70,12 +113,12 @@ spec fn has_done(member: Member, events: [Event], condition: Condition, unit: Un
         and appears_by(member, event.year, events, condition.wanted(), unit)
     }
   } else {
-    appears(member, events, condition.wanted(), unit)
+    appears_after(member, condition.after, events, condition.wanted(), unit)
   }
 }
 
 pub spec fn is_asked_for(member: Member, events: [Event], question: Question) -> Bool {
-  appears(member, events, question.filter, question.unit)
+  appears_after(member, question.after, events, question.filter, question.unit)
     and every condition in question.conditions {
       has_done(member, events, condition, question.unit) != condition.is_negated
     }
@@ -162,26 +205,73 @@ fn keep_earliest(edit years: Map<Member, Year>, member: Member, year: Year) {
   if not is_by(years, member, year) { years[member] = year }
 }
 
-fn doers(events: [Event], condition: Condition, unit: Unit) -> Set<Member> {
+// Returns the year in which each member first made such a departure.
+fn Leaving.first_years(self, events: [Event], unit: Unit) -> Map<Member, Year> {
   claim every member: Member {
-    result.has(member) == has_done(member, events, condition, unit)
+    every year: Year {
+      is_before(result, member, year)
+        == any event in events { event.year < year and @has(member, event, events, unit) }
+    }
   }
 
-  deed = condition.as_of else return members(events, condition.wanted(), unit)
-  years = first_years(events, condition.wanted(), unit)
+  related = @kinship.map(kinship => first_years(events, kinship, unit))
+  var years = Map<Member, Year>()
+  for at, event in events {
+    invariant every member: Member {
+      every year: Year {
+        is_before(years, member, year)
+          == any done in events[..at] { done.year < year and @has(member, done, events, unit) }
+      }
+    }
+
+    member = member_of(event, unit)
+    if related is some(since) and not is_by(since, member, event.year) { continue }
+    if @filter.fits(event) { keep_earliest(edit years, member, event.year) }
+  }
+
+  years
+}
+
+fn is_before(years: Map<Member, Year>, member: Member, year: Year) -> Bool {
+  years.get(member) is some(first) and first < year
+}
+
+fn members_after(after: Leaving?, events: [Event], filter: Filter, unit: Unit) -> Set<Member> {
+  // Nobody comes back from a departure before making it.
+  claim every member: Member {
+    result.has(member) == appears_after(member, after, events, filter, unit)
+  }
+
+  leaving = after else return members(events, filter, unit)
+  left = leaving.first_years(events, unit)
+  members_when(events, filter, unit, (member, year) => is_before(left, member, year))
+}
+
+fn members_when(
+  events: [Event],
+  filter: Filter,
+  unit: Unit,
+  is_in_time: fn(Member, Year) -> Bool,
+) -> Set<Member> {
+  claim every member: Member {
+    result.has(member) == any event in events {
+      is_in(member, event, filter, unit) and is_in_time(member, event.year)
+    }
+  }
+
   var found = Set<Member>()
   for at, event in events {
     invariant every member: Member {
       found.has(member) == any done in events[..at] {
-        is_in(member, done, deed, unit) and is_by(years, member, done.year)
+        is_in(member, done, filter, unit) and is_in_time(member, done.year)
       }
     }
 
     (one, other) = (member_of(event, unit), member_of(event.mirrored(), unit))
-    if deed.fits(event) and is_by(years, one, event.year) { found.add(one) }
+    if filter.fits(event) and is_in_time(one, event.year) { found.add(one) }
     if event.cause.kind.is_mutual
-        and deed.fits(event.mirrored())
-        and is_by(years, other, event.year) {
+        and filter.fits(event.mirrored())
+        and is_in_time(other, event.year) {
       found.add(other)
     }
   }
@@ -189,15 +279,26 @@ fn doers(events: [Event], condition: Condition, unit: Unit) -> Set<Member> {
   found
 }
 
+fn doers(events: [Event], condition: Condition, unit: Unit) -> Set<Member> {
+  claim every member: Member {
+    result.has(member) == has_done(member, events, condition, unit)
+  }
+
+  deed =
+    condition.as_of else return members_after(condition.after, events, condition.wanted(), unit)
+  years = first_years(events, condition.wanted(), unit)
+  members_when(events, deed, unit, (member, year) => is_by(years, member, year))
+}
+
 fn asked_for(events: [Event], question: Question) -> Set<Member> {
   // Nobody is missed, and nobody is counted who wasn't asked for. A set holds each of them once.
   claim every member: Member { result.has(member) == is_asked_for(member, events, question) }
 
-  var found = members(events, question.filter, question.unit)
+  var found = members_after(question.after, events, question.filter, question.unit)
   for at, condition in question.conditions {
     invariant every member: Member {
       found.has(member)
-        == (appears(member, events, question.filter, question.unit)
+        == (appears_after(member, question.after, events, question.filter, question.unit)
           and every done in question.conditions[..at] {
             has_done(member, events, done, question.unit) != done.is_negated
           })
@@ -274,19 +375,21 @@ pub proof fn did_and_never_did_add_up(
   did: Question,
   did_not: Question,
   deed: Filter,
+  after: Leaving?,
 ) {
   require all.unit is not :occasions
-  require is_narrowed(all, did, Condition { filter: deed })
-  require is_narrowed(all, did_not, Condition { filter: deed, is_negated: true })
+  require is_narrowed(all, did, Condition { filter: deed, after })
+  require is_narrowed(all, did_not, Condition { filter: deed, is_negated: true, after })
   claim count(events, did) + count(events, did_not) == count(events, all)
 
   (one, two, both) = (asked_for(events, did), asked_for(events, did_not), asked_for(events, all))
   prove every member: Member {
-    one.has(member) == (both.has(member) and appears(member, events, deed, all.unit))
+    one.has(member) == (both.has(member) and appears_after(member, after, events, deed, all.unit))
   }
 
   prove every member: Member {
-    two.has(member) == (both.has(member) and not appears(member, events, deed, all.unit))
+    two.has(member)
+      == (both.has(member) and not appears_after(member, after, events, deed, all.unit))
   }
 
   pigeonhole(one.keys() + two.keys(), member => member, both.keys())
@@ -296,6 +399,7 @@ pub proof fn did_and_never_did_add_up(
 spec fn is_narrowed(wide: Question, narrow: Question, condition: Condition) -> Bool {
   narrow.unit == wide.unit
     and identical(narrow.filter, wide.filter)
+    and identical(narrow.after, wide.after)
     and identical(narrow.conditions, wide.conditions + [condition])
 }
 

@@ -1,6 +1,6 @@
 // Reads the questions that count people or households, such as "how many Thornes born before 1900
 // never married?"
-import ./bell { Condition, Question, Unit }
+import ./bell { Condition, Leaving, Question, Unit }
 import ./clauses { Clause, Helpers }
 import ./filter { Filter }
 import ./history { Household }
@@ -9,11 +9,14 @@ import ./notebook { Notebook }
 import ./people { People }
 import ./words { Puzzle, Words }
 
+// A thing that they never did. `place` is how many of the things that they did came before it.
+data Never { clause: Clause, place: Size }
+
 data Census {
   unit: Unit,
   subject: People,
   done: List<Clause> = [],
-  not_done: List<Clause> = [],
+  not_done: List<Never> = [],
   kin_at: Size = 0,  // the deed at which the subject's family word is judged
   has_deed_to_parent: Bool = false,
 }
@@ -193,7 +196,7 @@ fn Census.read_clause(edit self, edit words: Words, book: Notebook) -> Bool {
 
   clause.mark(edit words, start, details_at, is_negated)
   if people.is_opposite_parent(clause.filter, :who) { @has_deed_to_parent = true }
-  if is_negated { @not_done.push(clause) } else { @done.push(clause) }
+  if is_negated { @not_done.push(Never { clause, place: @done.size }) } else { @done.push(clause) }
   true
 }
 
@@ -272,7 +275,7 @@ fn Census.question(take self) -> Question {
   if @subject.has_pronoun { fail Puzzle.pronoun }
   is_compound = @done.size + @not_done.size > 1
   if is_compound and @done.any(clause => clause.is_passive) { fail Puzzle.tangled }
-  if @not_done.any(clause => clause.is_passive or clause.born_to is not none) {
+  if @not_done.any(each => each.clause.is_passive or each.clause.born_to is not none) {
     fail Puzzle.tangled
   }
 
@@ -304,17 +307,56 @@ fn Census.question(take self) -> Question {
   if deeds.remove(deeds.size - 1).subject is some(subject) { main.narrow(subject) }
   main.narrow(if @unit is :people { people.lifelong(@subject.filter) } else { @subject.filter })
 
+  done = deeds.map(deed => deed.wanted()) + [main.filter]
+  kinship = if is_dated and @kin_at == 0 { kinships.first() } else { none }
+  for at, clause in @done { deeds[at].after = leaving_before(clause, at, done, kinship) }
+  nevers = @place_nevers(edit deeds, done, kinship)
+
   // The boatman calls people by a kinship that comes first.
   related = kinships.map(filter => Condition { filter, as_of })
-  var conditions = if is_dated and @kin_at > 0 { deeds + related } else { related + deeds }
-  for clause in @not_done {
-    conditions.push(Condition { filter: clause.filter, is_negated: true })
-  }
-
+  conditions = (if is_dated and @kin_at > 0 { deeds + related } else { related + deeds }) + nevers
   if main.is_passive {
     if @unit is :households or not conditions.is_empty() { fail Puzzle.tangled }
     return Question { unit: :others, filter: main.filter.mirrored() }
   }
 
-  Question { unit: @unit, filter: main.filter, conditions }.by_occasions_if_same()
+  after = leaving_before(main, done.size - 1, done, kinship)
+  Question { unit: @unit, filter: main.filter, conditions, after }.by_occasions_if_same()
+}
+
+// A return is from the nearest leaving before its place among the things `done`. The `kinship` is
+// judged at the first of them.
+fn leaving_before(clause: Clause, place: Size, done: [Filter], kinship: Filter?) -> Leaving? {
+  if clause.kind is not :homecoming { return none }
+  at = try done[..place].find_last_where(deed => deed.is_of_kind(:departure))
+  Leaving {
+    filter: done[at],
+    kinship: if at == 0 { kinship } else { none },
+    is_last_deed: at == done.size - 1,
+  }
+}
+
+// Returns what they never did, in the order that the boatman says it after their `deeds`. But a
+// "never came back" mustn't be said after a leaving that it came before, so that goes among them.
+fn Census.place_nevers(
+  self,
+  edit deeds: List<Condition>,
+  done: [Filter],
+  kinship: Filter?,
+) -> List<Condition> {
+  var nevers = List<Condition>(), placed = 0
+  for each in @not_done {
+    after = leaving_before(each.clause, each.place, done, kinship)
+    condition = Condition { filter: each.clause.filter, is_negated: true, after }
+    if each.clause.kind is :homecoming
+        and done[each.place..].find_where(deed => deed.is_of_kind(:departure)) is some(offset)
+        and each.place + offset < done.size - 1 {
+      deeds.insert(placed + each.place + offset, condition)
+      placed += 1
+    } else {
+      nevers.push(condition)
+    }
+  }
+
+  nevers.sorted_by(each => each.follows_last_deed())
 }

@@ -38,7 +38,7 @@ test "adding to a question doesn't change whom it's about" {
 
   expect past.says("people over 60 born before 1900 died")
     == "31 people over 60 who were born before 1900 died."
-  expect past.says("women left and never came back") == "28 women who never came back left."
+  expect past.says("women left and never came back") == "28 women who left never came back."
 }
 
 test "an age in figures passes over a birth, wherever it stands" {

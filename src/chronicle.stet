@@ -31,6 +31,9 @@ fn are_as_sharp(conditions: [Condition], others: [Condition]) -> Bool {
     if condition.filter != other.filter or condition.is_negated != other.is_negated { return false }
     if not is_within(condition.subject, other.subject) { return false }
     if not is_within(condition.as_of, other.as_of) { return false }
+
+    // Fewer departures may leave more who never came back.
+    if condition.is_negated and condition.after != other.after { return false }
   }
 
   true

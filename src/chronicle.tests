@@ -39,3 +39,8 @@ expect kept(["people married and left", "Thornes married and left", "Thornes lef
   == ["Thornes married and left", "Thornes left and died"]
 
 expect kept(["mothers died", "mothers died of fever", "mothers died"]) == ["mothers died of fever"]
+
+test "those who never came back from another leaving may be other people" {
+  first = each("people left and never came back", "people never came back and left")
+  expect kept([first, "people left after 1945 and never came back"]).size == 2
+}

@@ -151,7 +151,8 @@ spec fn is_among(past: Past, last: Str, full: Str) -> Bool {
     and bell.counts_among(past.events, narrow, wide)
 }
 
-// An "of them" is written out so that this holds in any village. This is in case a wording slips.
+// An "of them" is written out so that this holds in any village, unless it narrows a leaving that
+// they never came back from. This is for that, and in case a wording slips.
 fn keeps_to_last(past: Past, last: Str, full: Str) -> Bool {
   claim if succeeds { result == is_among(past, last, full) }
 

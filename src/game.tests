@@ -569,8 +569,8 @@ test "people can be narrowed down by of them" {
     How many of them were children? > 16 children lived in the village in 1900.
     How many of them left? > Eleven children who lived in the village in 1900 left.
     How many of those were girls? > Six girls who lived in the village in 1900 left.
-    How many of them never came back? > Six girls who lived in the village in 1900 and never came back left.
-    How many of them before 1954? > Three girls who lived in the village in 1900 and never came back left before 1954.
+    How many of them never came back? > Six girls who lived in the village in 1900 and left never came back.
+    How many of them before 1954? > Three girls who lived in the village in 1900 and left before 1954 never came back.
     """)
 }
 

@@ -126,8 +126,11 @@ fn condition_clause(condition: Condition, number: Number, book: Notebook) -> Tex
     return spaced([number.choose("was a", "were"), kin, when(time)])
   }
 
-  text = predicate(condition.filter, number, condition.is_negated, book)
-  qualifiers = phrases.qualifiers(condition.filter, book)
+  qualified(predicate(condition.filter, number, condition.is_negated, book), condition.filter, book)
+}
+
+fn qualified(take text: Text, filter: Filter, book: Notebook) -> Text {
+  qualifiers = phrases.qualifiers(filter, book)
   if qualifiers.is_empty() { text } else { "{text}, {qualifiers}," }
 }
 
@@ -160,15 +163,31 @@ fn about_people(question: Question, count: Size, book: Notebook) -> Text {
     phrases.group(before, number, book, in_figures: is_from_birth or would_sound_grown)
   }
 
-  clauses = conditions[Int(starts_with_kinship)..].map(each => condition_clause(each, number, book))
+  main = qualified(predicate(filter, number, false, book), after, book)
+  (clauses, last) = in_order(
+    conditions[Int(starts_with_kinship)..],
+    main,
+    each => condition_clause(each, number, book),
+  )
   who = if clauses.is_empty() { "" } else { "who {clauses.join(" and ")}" }
   if count == 0 and subject == "people" and who.is_empty() {
     return "nobody {predicate(filter, :singular, false, book)}"
   }
 
-  sentence = spaced([in_words(count), subject, who, predicate(filter, number, false, book)])
-  qualifiers = phrases.qualifiers(after, book)
-  if qualifiers.is_empty() { sentence } else { "{sentence}, {qualifiers}" }
+  spaced([in_words(count), subject, who, last.trim_suffix(",")])
+}
+
+// Returns the clauses that describe them, and the one to end with. That's the main one, unless they
+// "left and never came back".
+fn in_order(
+  conditions: [Condition],
+  take main: Text,
+  word: fn(Condition) -> Text,
+) -> (List<Text>, Text) {
+  var clauses = conditions.map(each => word(each))
+  clauses.insert(conditions.count(each => not each.follows_last_deed()), main)
+  last = clauses.remove(clauses.size - 1)
+  (clauses, last)
 }
 
 fn earlier_deeds(conditions: [Condition]) -> List<Kind> {
@@ -246,10 +265,15 @@ fn about_others(filter: Filter, count: Size, book: Notebook) -> Text {
 }
 
 fn about_households(question: Question, count: Size, book: Notebook) -> Text {
-  clauses = question.conditions.map(each => household_clause(each.filter, each.is_negated, book))
+  main = household_clause(question.filter, false, book)
+  (clauses, last) = in_order(
+    question.conditions,
+    main,
+    each => household_clause(each.filter, each.is_negated, book),
+  )
   that = if clauses.is_empty() { "" } else { "that {clauses.join(" and that ")}" }
   noun = Number.of_count(count).choose("household", "households")
-  spaced([in_words(count), noun, that, household_clause(question.filter, false, book)])
+  spaced([in_words(count), noun, that, last])
 }
 
 // A household stays or moves out as a whole, but it's only ever somebody in it who marries or dies.

@@ -30,7 +30,7 @@ expect stated("people did Ann save", 1) == "One person was rescued by Ann Thorne
 expect stated("families left", 4) == "Four households left because of the dam."
 expect stated("families married", 5) == "Five households had somebody who married."
 expect stated("years did Ann live", 60) == "Ann Thorne lived in the village in 60 calendar years."
-expect stated("men left and never returned", 2) == "Two men who never came back left."
+expect stated("men left and never returned", 2) == "Two men who left never came back."
 
 expect stated("people stayed for Edwin to ring the bell", 4)
   == "Four people stayed until the water came, to ring the bell for Edwin Thorne."
@@ -332,3 +332,20 @@ test "an age that he has a noun for reads back, whichever deeds it's among" {
     check_reads_back("{subject} {age} {verb.past} and were born before 1900")
   }
 }
+
+test "leavings and returns are said in the order that they were counted in" {
+  set_time_limit(120s)
+  subject = each("people", "men over 36", "fathers", "Ann's sons", "households")
+  joiner = if subject == "households" { " and that " } else { " and " }
+  var rng = random.new(subject.size)
+  for _ in 0..150 {
+    clauses = List.filled_by(rng.between(2, 5), _ => {
+      "{["", "", "never"][rng.below(3)]} {pick(edit rng, vocabulary.comings_and_goings).words}"
+    })
+
+    check_reads_back("{subject} {clauses.join(joiner)}")
+  }
+}
+
+expect stated("men married and left over 40 and never came back under 50", 2)
+  == "Two men who married and left, over 40, never came back, under 50."

@@ -197,7 +197,12 @@ test "a string of follow-ups agrees with the model" {
 
       phrase = if is_negated { "never {deed.words}" } else { deed.words }
       (line, question) = of_them(last, phrase) else panic("{last}: {phrase}")
-      if is_negated { not_done.push(model.Deed { ..deed, place: done.size }) } else { done.push(deed) }
+      if is_negated {
+        not_done.push(model.Deed { ..deed, place: done.size })
+      } else {
+        done.push(deed)
+      }
+
       count = bell.count(events, question)
       if count != slow.count(meant, done, not_done) { wrong.push(line) }
       if count > 0 { tolled += 1 }
