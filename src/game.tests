@@ -890,3 +890,16 @@ test "of them can't take in somebody who never came back from a later departure"
     How many of them in 1953? > It can't follow on from that. Ask it in full.
     """)
 }
+
+test "the boatman doesn't deny that Nora, who came from outside, was born or had parents" {
+  check_visit(1, """
+    How many people named Nora were born before 1900? > Nora Garth was not born in the village before 1900.
+    How many people named Tom were born before 1900? > Tom Calvert was not born in the village before 1900.
+    How many parents did Nora have? > Nora Garth had no parents, that the bell knows of.
+    How many people named Nora were daughters? > Nora Garth was not a daughter of somebody, that the bell knows of.
+    How many parents of Nora were named Tom? > Tom Calvert was not a parent of Nora Garth.
+    How many people lived here in 1899? > 74 people lived in the village in 1899.
+    How many of them were not born before 1900? > 13 people who were not born in the village before 1900 lived in the village in 1899.
+    How many people were born before 1900? > 101 people were born before 1900.
+    """)
+}
