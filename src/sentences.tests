@@ -349,3 +349,54 @@ test "leavings and returns are said in the order that they were counted in" {
 
 expect stated("men married and left over 40 and never came back under 50", 2)
   == "Two men who married and left, over 40, never came back, under 50."
+
+const birth_questions = """
+  WHO BORN
+  WHO BORN before 1900
+  WHO BORN and married
+  WHO left and BORN in 1900
+  WHO BORN and left and never came back
+  WHO BORN and never married
+  """
+
+test "wherever he denies a birth, it's one in the village" {
+  (who, born) = (each(subjects + ["Ann"]), each("were born", "were not born"))
+  var lines = birth_questions.lines().map(form => form.replace("WHO", who).replace("BORN", born))
+  if born == "were born" {
+    lines += [
+      "births",
+      "times was Ann born",
+      "sons did Ann have in 1900",
+      "people born to Ann left",
+    ]
+  }
+
+  for line in lines {
+    for count in [0, 1, 77] {
+      sentence = stated(line, count)
+      is_denied = count == 0 or born == "were not born"
+      expect (sentence, sentence.contains("born in the village")) == (sentence, is_denied)
+    }
+  }
+}
+
+test "he denies a relative only as far as the bell knows, unless both have names" {
+  kin = each(people.Kin.all).many
+  for line in [
+    "{kin} did Ann have",
+    "{kin} did Ann or Tom have",
+    "{kin} did the Garths have",
+    "{kin} of somebody were there",
+    "{kin} of somebody were named Ann",
+    "{kin} of Garths were named Ann or Tom",
+    "{kin} of Ann lived here",
+    "{kin} of Ann never left",
+  ] {
+    expect stated(line, 0).ends_with(", that the bell knows of.")
+    expect not stated(line, 1).contains("bell")
+  }
+
+  for line in ["{kin} of Ann were named Tom", "{kin} of Ann or Ida were named Tom or Ruth"] {
+    expect not stated(line, 0).contains("bell")
+  }
+}
