@@ -26,6 +26,7 @@
     with the year in figures.
 14. Nobody comes back from a departure before making it, and "came back" and "never came back" add
     up to those who left.
+15. The boatman never denies a birth or a relative that the bell couldn't know of.
 
 ## Other rules that a player would notice
 - The bell refuses a question that it has no words for, rather than guess.
@@ -64,6 +65,9 @@
 - A stone lists a person under the last household that they lived in. Nobody else has a name.
 - The bell doesn't know of the deaths of those who left, unless they died in a war. The boatman adds
   "that the bell knows of" to any zero about those who died.
+- He adds it to a zero for relatives too, unless both sides have names. A zero for what relatives did
+  ("No sons of Ann left") doesn't get it.
+- He says "born in the village" for every birth in a zero, and for a "not born" at any count.
 - "Close relatives" are parents, children, siblings, spouses, grandparents and grandchildren.
 - "How many people" counts each person once, and "how many times" counts each occasion. A quarrel
   or a wedding is one occasion, whichever side it's asked from.

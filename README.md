@@ -104,8 +104,9 @@ The proofs start from the question as the bell read it, so they don't rule out a
 or a hang. Whether an event fits a question is only tested, and so is the boatman's English.
 
 The history holds only the village and its war dead. Somebody who came from outside has no birth or
-parents in it, so a zero shows only that the bell has no record, even where the boatman says "was not
-born". REVIEWS.md lists the known misreadings.
+parents in it, so a zero shows only that the bell has no record. That's why the boatman says "was not
+born in the village" and "had no parents, that the bell knows of". REVIEWS.md lists the known
+misreadings.
 
 **The bell**
 

@@ -50,7 +50,7 @@ test "an age in figures passes over a birth, wherever it stands" {
   expect past.says("children under 16 born before 1900 died of fever")
     == "20 people under 16 who were born before 1900 died of fever."
   expect past.says("girls under 16 born before 1900 married")
-    == "No females under 16 who were born before 1900 married."
+    == "No females under 16 who were born in the village before 1900 married."
 }
 
 test "a description that comes later is judged at the first deed, unless it has its own year" {
@@ -213,7 +213,7 @@ test "a cause and an other side stay with their own deed, among several" {
 
 test "two ages at two births don't end the visit" {
   expect tale.invent(1).says("people over 60 born before 1900 were born under 5")
-    == "No people over 60 who were born before 1900 were born, under 5."
+    == "No people over 60 who were born in the village before 1900 were born in the village, under 5."
 }
 
 test "a comma that narrows a question doesn't widen it" {

@@ -45,7 +45,7 @@ fn from_relatives(last: Outline) -> Text {
 fn from_others(last: Outline, deed: Deed, book: Notebook) -> Text? {
   filter = last.question.filter
   if last.question.unit is :households {
-    return "households {sentences.household_clause(filter, false, book)}"
+    return "households {sentences.household_clause(filter, :affirmed, book)}"
   }
 
   if deed.kind.is_mutual { return doers_and_deed(filter, book) }
@@ -66,5 +66,5 @@ fn from_births_or_deaths(filter: Filter, book: Notebook) -> Text {
 // An age in figures means the same at a birth, and opposite a parent.
 fn doers_and_deed(filter: Filter, book: Notebook) -> Text {
   doers = phrases.group(filter, :plural, book, in_figures: true)
-  "{doers} {sentences.predicate(filter, :plural, false, book)}"
+  "{doers} {sentences.predicate(filter, :plural, :affirmed, book)}"
 }

@@ -45,6 +45,17 @@ pub table object_link(kind: Kind) -> Str {
   else     => ""
 }
 
+// Whether a deed is said as it is, with "not" or "never", or after "no" or "nobody".
+pub type Polarity = affirmed | negated | denied
+
+fn Polarity.of_count(count: Size) -> Polarity {
+  if count == 0 { :denied } else { :affirmed }
+}
+
+fn Polarity.for_condition(self, condition: Condition) -> Polarity {
+  if condition.is_negated { :negated } else { self }
+}
+
 pub fn statement(question: Question, count: Size, book: Notebook) -> Text {
   filter = question.filter
   kind = kind_of(filter)
@@ -59,12 +70,18 @@ pub fn statement(question: Question, count: Size, book: Notebook) -> Text {
 
   // Those who left died somewhere, but the bell didn't hear of it.
   is_about_the_dead = kind is :death or earlier_deeds(question.conditions).has(:death)
-  caveat = if is_about_the_dead and count == 0 { ", that the bell knows of" } else { "" }
+  is_uncertain = count == 0 and (is_about_the_dead or may_be_kin_elsewhere(filter))
+  caveat = if is_uncertain { ", that the bell knows of" } else { "" }
   needs_scope = counts_lone_kin(question)
     or (count == 0 and is_about_own_kin(question))
     or question.conditions.any(each => each.is_negated and has_own_kin(each.filter))
   scope = if needs_scope { ", counting only their own kin" } else { "" }
   "{phrases.capitalized(sentence)}{caveat}{scope}."
+}
+
+// The bell knows nothing of the family that an incomer left behind.
+fn may_be_kin_elsewhere(filter: Filter) -> Bool {
+  kind_of(filter) is :kinship and not Side.all.all(side => filter.restricts(:name(side)))
 }
 
 // "Eight mothers quarrelled" would be too few, when the bell counted those whose own children they
@@ -86,23 +103,26 @@ fn has_own_kin(filter: Filter) -> Bool {
 // States that there was such an event, without saying how many.
 pub fn occurrence(filter: Filter, book: Notebook) -> Text {
   subject = party(filter, :singular, book)
-  "{phrases.capitalized(subject)} {predicate(filter, :singular, false, book)}."
+  "{phrases.capitalized(subject)} {predicate(filter, :singular, :affirmed, book)}."
 }
 
 // Returns "quarrelled with Tom Garth over land in 1900".
-pub fn predicate(filter: Filter, number: Number, is_negated: Bool, book: Notebook) -> Text {
-  spaced([deed(filter, number, is_negated, book), when(filter)])
+pub fn predicate(filter: Filter, number: Number, polarity: Polarity, book: Notebook) -> Text {
+  spaced([deed(filter, number, polarity, book), when(filter)])
 }
 
 // Returns all of a predicate but its years.
-fn deed(filter: Filter, number: Number, is_negated: Bool, book: Notebook) -> Text {
-  kind = kind_of(filter)
+fn deed(filter: Filter, number: Number, polarity: Polarity, book: Notebook) -> Text {
+  (kind, is_negated) = (kind_of(filter), polarity is :negated)
   be = spaced([number.choose("was", "were"), if is_negated { "not" } else { "" }])
   if kind is :kinship {
     return spaced([be, number.choose("a", ""), phrases.relatives(filter, filter, number, book)])
   }
 
-  action = if kind is :birth | :reburial {
+  // The bell didn't hear of births elsewhere.
+  action = if kind is :birth and polarity is not :affirmed {
+    "{be} born in the village"
+  } else if kind is :birth | :reburial {
     "{be} {verb(kind)}"
   } else if not is_negated {
     "{verb(kind)}"
@@ -120,13 +140,22 @@ fn deed(filter: Filter, number: Number, is_negated: Bool, book: Notebook) -> Tex
   if reason.is_empty() { action } else { "{action}, {reason}" }
 }
 
-fn condition_clause(condition: Condition, number: Number, book: Notebook) -> Text {
+fn condition_clause(
+  condition: Condition,
+  number: Number,
+  polarity: Polarity,
+  book: Notebook,
+) -> Text {
   if condition.as_of is some(time) {
     kin = phrases.relatives(time, condition.filter, number, book)
     return spaced([number.choose("was a", "were"), kin, when(time)])
   }
 
-  qualified(predicate(condition.filter, number, condition.is_negated, book), condition.filter, book)
+  qualified(
+    predicate(condition.filter, number, polarity.for_condition(condition), book),
+    condition.filter,
+    book,
+  )
 }
 
 fn qualified(take text: Text, filter: Filter, book: Notebook) -> Text {
@@ -136,14 +165,15 @@ fn qualified(take text: Text, filter: Filter, book: Notebook) -> Text {
 
 fn about_people(question: Question, count: Size, book: Notebook) -> Text {
   Question { filter, conditions, .. } = question
-  number = Number.of_count(count)
+  (number, polarity) = (Number.of_count(count), Polarity.of_count(count))
   is_kinship = kind_of(filter) is :kinship
 
   // A kinship's tie and sex are said by its predicate: "was a son of".
   bare = if is_kinship { filter.widened(:tie(:who)).widened(:sex(:who)) } else { filter }
   is_one_person = phrases.is_only_named(bare) and filter.stones().size == 1
   if is_one_person and conditions.is_empty() and count <= 1 {
-    return "{phrases.names(filter, book)} {predicate(filter, :singular, count == 0, book)}"
+    did = predicate(filter, :singular, if count == 0 { :negated } else { :affirmed }, book)
+    return "{phrases.names(filter, book)} {did}"
   }
 
   if is_kinship and conditions.is_empty() { return about_kin(filter, count, book) }
@@ -163,15 +193,15 @@ fn about_people(question: Question, count: Size, book: Notebook) -> Text {
     phrases.group(before, number, book, in_figures: is_from_birth or would_sound_grown)
   }
 
-  main = qualified(predicate(filter, number, false, book), after, book)
+  main = qualified(predicate(filter, number, polarity, book), after, book)
   (clauses, last) = in_order(
     conditions[Int(starts_with_kinship)..],
     main,
-    each => condition_clause(each, number, book),
+    each => condition_clause(each, number, polarity, book),
   )
   who = if clauses.is_empty() { "" } else { "who {clauses.join(" and ")}" }
   if count == 0 and subject == "people" and who.is_empty() {
-    return "nobody {predicate(filter, :singular, false, book)}"
+    return "nobody {predicate(filter, :singular, :denied, book)}"
   }
 
   spaced([in_words(count), subject, who, last.trim_suffix(",")])
@@ -243,12 +273,23 @@ fn about_occasions(filter: Filter, count: Size, book: Notebook) -> Text {
 
   subject = party(filter, number, book)
   if count > 0 {
-    return spaced([subject, deed(filter, number, false, book), phrases.times(count), when(filter)])
+    return spaced([
+      subject,
+      deed(filter, number, :affirmed, book),
+      phrases.times(count),
+      when(filter),
+    ])
   }
 
-  if is_anyone(filter) { return "nobody {predicate(filter, :singular, false, book)}" }
-  if phrases.is_only_named(filter) { return "{subject} {predicate(filter, number, true, book)}" }
-  "no {phrases.group(filter, :singular, book)} {predicate(filter, :singular, false, book)}"
+  if is_anyone(filter) {
+    return "nobody {predicate(filter, :singular, :denied, book)}"
+  }
+
+  if phrases.is_only_named(filter) {
+    return "{subject} {predicate(filter, number, :negated, book)}"
+  }
+
+  "no {phrases.group(filter, :singular, book)} {predicate(filter, :singular, :denied, book)}"
 }
 
 fn about_others(filter: Filter, count: Size, book: Notebook) -> Text {
@@ -265,11 +306,12 @@ fn about_others(filter: Filter, count: Size, book: Notebook) -> Text {
 }
 
 fn about_households(question: Question, count: Size, book: Notebook) -> Text {
-  main = household_clause(question.filter, false, book)
+  polarity = Polarity.of_count(count)
+  main = household_clause(question.filter, polarity, book)
   (clauses, last) = in_order(
     question.conditions,
     main,
-    each => household_clause(each.filter, each.is_negated, book),
+    each => household_clause(each.filter, polarity.for_condition(each), book),
   )
   that = if clauses.is_empty() { "" } else { "that {clauses.join(" and that ")}" }
   noun = Number.of_count(count).choose("household", "households")
@@ -277,14 +319,15 @@ fn about_households(question: Question, count: Size, book: Notebook) -> Text {
 }
 
 // A household stays or moves out as a whole, but it's only ever somebody in it who marries or dies.
-pub fn household_clause(filter: Filter, is_negated: Bool, book: Notebook) -> Text {
+pub fn household_clause(filter: Filter, polarity: Polarity, book: Notebook) -> Text {
   is_whole = (kind_of(filter) is :stay | :living or filter.causes() == [:moved_out])
     and is_anyone(filter.widened(:household(:who)))
-  did = predicate(filter, :singular, is_whole and is_negated, book)
   clause = if is_whole {
-    did
+    predicate(filter, :singular, polarity, book)
+  } else if polarity is :negated {
+    "had nobody who {predicate(filter, :singular, :denied, book)}"
   } else {
-    "had {if is_negated { "nobody" } else { "somebody" }} who {did}"
+    "had somebody who {predicate(filter, :singular, polarity, book)}"
   }
 
   // Every household is allowed unless the question names some.

@@ -17,7 +17,7 @@ expect stated("times did Edwin leave in 1930", 0) == "Edwin Thorne did not leave
 expect stated("times did Tom quarrel after 1930", 3)
   == "Tom Garth quarrelled three times after 1930."
 
-expect stated("times was Ann born in 1900", 0) == "Ann Thorne was not born in 1900."
+expect stated("times was Ann born in 1900", 0) == "Ann Thorne was not born in the village in 1900."
 expect stated("promises were made to Ann", 0) == "Nobody made a promise to Ann Thorne."
 expect stated("times did the Garths save Ann", 0) == "No Garth rescued Ann Thorne."
 expect stated("weddings before 1900", 24) == "There were 24 weddings before 1900."
