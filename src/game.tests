@@ -903,3 +903,14 @@ test "the boatman doesn't deny that Nora, who came from outside, was born or had
     How many people were born before 1900? > 101 people were born before 1900.
     """)
 }
+
+test "those who still lived here by a year lived here in it" {
+  check_visit(1, """
+    How many people still lived here by 1955? > 15 people lived in the village in 1955.
+    What about by 1950? > 63 people lived in the village in 1950.
+    How many households were still there by 1955? > Two households lived in the village in 1955.
+    How many people were still alive by 1950? > 63 people lived in the village in 1950.
+    How many people lived here by 1955? > 201 people lived in the village before 1956.
+    How many people still lived here before 1955? > It lost you at 'still'.
+    """)
+}
