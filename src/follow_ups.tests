@@ -387,3 +387,17 @@ test "still needs a year of its own, and not one in the next deed" {
   phrase = each("were still there", "were still alive", "were still children")
   expect in_full("Garths married in 1900 / how many of them {phrase}") fails :lost_at("still")
 }
+
+test "a follow-up keeps what still does to its years" {
+  check("""
+    people still lived here by 1955 / what about Garths = Garths lived here in 1955
+    people were still there by 1955 / how many of them were women = women lived here in 1955
+    people still lived here by 1950 or by 1955 / how many of them left by 1955 = people lived here in 1950 or 1955 and left by 1955
+    people still lived here in 1900 / how many of them never left / how many by 1955 = people lived here in 1955 and never left
+    people died and still lived here by 1900 / how many of them drowned / how many by 1910 = people drowned and lived here in 1910
+    people married by 1900 / how many of them were still alive by 1930 = people married by 1900 and lived here in 1930
+    people / how many of them were still here by 1930 = people lived here in 1930
+    people / how many of them still lived here by 1930 and left = people lived here in 1930 and left
+    """)
+  expect in_full("people still lived here in 1900 / what about before 1955") fails :lost_at("still")
+}

@@ -600,3 +600,34 @@ test "the other words for the young keep their meaning opposite a parent" {
   question = how_many("{each("", "times")} {young} quarrelled with their parents")
   expect question.filter.ages() == people.Stage.child.ages() and question.conditions.is_empty()
 }
+
+// Every place where "still" can stand.
+const still_places = """
+  people still lived here WHEN
+  women were still alive WHEN
+  households were still there WHEN
+  people were still children WHEN
+  households had somebody who was still here WHEN
+  people born by 1900 still lived here WHEN
+  people who still lived here WHEN died before 1950
+  people married by 1900 and were not still alive WHEN
+  people did Tom still quarrel with WHEN
+  times did Tom still quarrel WHEN
+  """
+
+test "still never reaches back to the years before its own" {
+  place = each(still_places.lines())
+  for period in ["1930", "the 1930s", "1930 or 1940"] {
+    expect how_many(place.replace("WHEN", "by {period}"))
+      == how_many(place.replace("still", "").replace("WHEN", "in {period}"))
+  }
+
+  for years in [
+    "before 1930", "earlier than 1930", "up to 1930", "in or before 1930", "in 1930 or earlier",
+  ] {
+    expect how_many(place.replace("WHEN", years)) fails :lost_at("still")
+  }
+}
+
+expect how_many("people lived here in 1900 and still had not married by 1920")
+  == how_many("people lived here in 1900 and never married before 1921")
