@@ -109,6 +109,9 @@
   written out, can't follow on. That includes a "what about" that changes two things.
 - Those who weren't said to have done anything "lived here", and a follow-up's years go with that.
   It's left unsaid before a deed after "sons of Ann" or "people never married", who need no date.
+- In a deed that has "still", "by" a year or a decade means "in" it. With "before", "up to" or any
+  other years that have no start, the bell is lost at "still". But "still had not married by 1920" is
+  about all the years up to then.
 - "Were still there in 1956" can be followed on from, as "lived here in 1956".
 - The years of a follow-up to "sons did Ann have" are those of the births.
 - After "women left" or "people left before 1900", something else was asked, so "of them left for

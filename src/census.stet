@@ -173,15 +173,19 @@ fn Census.read_clause(edit self, edit words: Words, book: Notebook) -> Bool {
   var helpers = Helpers {}
   helpers.read(edit words)
   is_negated = has_nobody or (not has_somebody and words.accept("not|never"))
+  is_not_yet = is_negated and not has_nobody and helpers.has_still
   helpers.read(edit words)
   verb = clauses.read_verb(edit words, book, helpers)
   has_verb = verb is not none
   if not has_verb and not is_about_a_member {
-    return not is_negated and @read_state(edit words, book, helpers.has_be, start)
+    return not is_negated and @read_state(edit words, book, helpers, start)
   }
 
   // "Had somebody who was over 90" is "had somebody who lived here, over 90".
   var clause = verb else Clause(:living)
+
+  // Those who "still had not married by 1920" hadn't in any year up to then.
+  clause.is_still = helpers.has_still and not is_not_yet
   details_at = words.at
   has_details = clause.read_details(edit words, book)
   if not has_verb and not (helpers.has_be and has_details) { return false }
@@ -205,13 +209,13 @@ fn Census.read_state(
   edit self,
   edit words: Words,
   book: Notebook,
-  after_was: Bool,
+  helpers: Helpers,
   start: Size,
 ) -> Bool {
-  if words.is_done() or (not after_was and not @done.is_empty()) { return false }
+  if words.is_done() or (not helpers.has_be and not @done.is_empty()) { return false }
   var more = People {}
   described_at = words.at
-  if after_was and @unit is :people and people.read_people(edit words, book) is some(found) {
+  if helpers.has_be and @unit is :people and people.read_people(edit words, book) is some(found) {
     more = found
   }
 
@@ -220,7 +224,7 @@ fn Census.read_state(
   }
 
   described = Mark { role: :subject, start: described_at, end: words.at }
-  var living = Clause(:living), has_own_year = false
+  var living = Clause { ..Clause(:living), is_still: helpers.has_still }, has_own_year = false
   while words.accept(clauses.idle_words) {}
   if living.read_details(edit words, book) {
     // "Who left were children in 1900" says for itself when they were children.

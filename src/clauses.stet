@@ -13,6 +13,7 @@ pub data Clause {
   filter: Filter,
   is_passive: Bool = false,       // "was rescued", but not "was born"
   is_already_done: Bool = false,  // "had left"
+  is_still: Bool = false,         // "still lived here"
   born_to: Filter? = none,        // the kinship that "born to Ann" asks for
   has_doer: Bool = true,          // false for "promises to Ann"
   counts_object: Bool = false,    // "people did Ann rescue"
@@ -206,6 +207,7 @@ pub fn read_verb(edit words: Words, book: Notebook, helpers: Helpers) -> Clause?
     ..Clause(kind),
     is_passive: helpers.has_be and kind is :rescue | :promise,
     is_already_done: helpers.has_had and kind is not :living,
+    is_still: helpers.has_still,
     loose_verb,
   }
 
@@ -332,7 +334,11 @@ fn Clause.read_time(edit self, edit words: Words) -> Bool {
   }
 
   if words.is_next("and before|and after|but before|but after") { words.accept("and|but") }
-  years = dates.read_years(edit words) else return false
+  years = dates.read_years(edit words, @is_still) else return false
+  if @is_still {
+    words.mark(:short_for(words.since(start).replace("by", "in")), start)
+  }
+
   if @kind is :stay {
     if years != [flood_year] { fail Puzzle.dated_stay }
     return true

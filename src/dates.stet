@@ -19,21 +19,24 @@ pub const prepositions =
 // Stands where no year could be put to a phrase such as "after Mabel died".
 pub const blank = "<year>"
 
-// Returns none if no such phrase comes next.
-pub fn read_years(edit words: Words) -> List<Year>? {
-  var is_first = true, is_at_a_blank = false
+// Returns none if no such phrase comes next. What was "still" so by a year was so in that year, and
+// the years before it would take in the dead and gone.
+pub fn read_years(edit words: Words, is_still: Bool = false) -> List<Year>? {
+  var is_first = true, is_at_a_blank = false, reaches_back = false
   named = words.accept_list((edit item) => {
-    span = read_span(edit item, is_first) else {
+    span = read_span(edit item, is_first, is_still) else {
       is_at_a_blank = item.is_next(blank)
       return List<Int>()
     }
 
     is_first = false
+    if span == until(span.last) { reaches_back = true }
     span.years()
   })
 
   if is_at_a_blank { fail Puzzle.no_year }
   if named.is_empty() { return none }
+  if is_still and reaches_back { fail Puzzle.lost_at("still") }
   var years = List<Year>()
   for year in first_year..=flood_year {
     if named.has(year) { years.push(year) }
@@ -44,11 +47,12 @@ pub fn read_years(edit words: Words) -> List<Year>? {
 }
 
 // Only the first item in "in 1900, 1905 or 1910" needs its preposition.
-fn read_span(edit words: Words, needs_preposition: Bool) -> Span? {
+fn read_span(edit words: Words, needs_preposition: Bool, is_still: Bool) -> Span? {
   if words.accept("{the_flood}|in last year") {
     return Span { first: flood_year, last: flood_year }
   }
 
+  if is_still and words.accept("by") { return read_period(edit words) }
   if words.accept("before|earlier than") { return until((try read_period(edit words)).first - 1) }
   if words.accept("after|later than") { return since((try read_period(edit words)).last + 1) }
   if words.accept("by|up to|in or before") { return until((try read_period(edit words)).last) }

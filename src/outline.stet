@@ -50,8 +50,7 @@ pub fn deeds_in(words: Words) -> List<(Mark, Deed)> {
 pub data Outline { words: Words, question: Question }
 
 pub fn Outline.new(line: Str, book: Notebook) -> Outline {
-  // "Still" adds nothing to a question that was tolled for, but needs years in the last deed.
-  outline = as_written(line.lower_ascii().words().filter(word => word != "still").join(" "), book)
+  outline = as_written(line, book)
   has_short_words = outline.words.marks.any(mark => mark.role is :short_for(_))
   if has_short_words { as_written(spelled_out(outline.words), book) } else { outline }
 }

@@ -91,7 +91,7 @@ fn with_deeds(asked: Outline, more: Words, book: Notebook) -> Text? {
   last = try anchored(asked, not done.is_empty(), book)
   if done.any(((_, deed)) => would_move_an_age(last, deed)) { return none }
 
-  var edits = List<Edit>(), others = List<Text>()
+  var edits = List<Edit>(), others = List<Text>(), has_new_last = false
   earlier = last.done()
   for at, (mark, deed) in added {
     same = earlier.first_where(((_, each)) => {
@@ -104,10 +104,13 @@ fn with_deeds(asked: Outline, more: Words, book: Notebook) -> Text? {
       edits.push(replacing(first, text_of(more, mark)))
     } else {
       others.push(text_of(more, mark))
+      if not deed.is_negated { has_new_last = true }
     }
   }
 
-  line = edited(last.words, edits)
+  // "Still" adds nothing once its years are spelled out, but needs years in the last deed.
+  line =
+    edited(last.words, edits).words().filter(word => not has_new_last or word != "still").join(" ")
   if others.is_empty() { return line }
   joiner = if last.question.unit is :households { " and that " } else { " and " }
   "{line} {last.joiner()} {others.join(joiner)}"
