@@ -914,3 +914,13 @@ test "those who still lived here by a year lived here in it" {
     How many people still lived here before 1955? > It lost you at 'still'.
     """)
 }
+
+test "the years that somebody lived until the water came are all of them" {
+  check_visit(1, """
+    How many years did Jacob live here until the water came? > Jacob Sugden lived in the village in 49 calendar years.
+    What about Tom? > Tom Calvert lived in the village in 51 calendar years.
+    How many years did the Sugdens live here until 1956? > Sugdens lived in the village in 107 calendar years.
+    What about until the end? > Sugdens lived in the village in 107 calendar years.
+    How many people lived here until the water came? > Eight people lived in the village in 1956.
+    """)
+}
