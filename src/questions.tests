@@ -631,3 +631,24 @@ test "still never reaches back to the years before its own" {
 
 expect how_many("people lived here in 1900 and still had not married by 1920")
   == how_many("people lived here in 1900 and never married before 1921")
+
+test "a count of years up to the end has every year that the model has" {
+  past = Sample(each(one_of_each_plot))
+  model = Model(past.events)
+  for end in [
+    "until the water came",
+    "till the water came",
+    "until the end",
+    "to the end",
+    "until 1956",
+    "before the water came",
+  ] {
+    for doers in parties {
+      for period in [vocabulary.any_time] + vocabulary.periods {
+        line = "years did {doers.words} live here {period.words} {end}"
+        deed = Deed { words: "lived here", kind: :living, years: period.years }
+        expect (line, past.ask(line)) == (line, model.years(doers, deed))
+      }
+    }
+  }
+}
