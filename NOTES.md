@@ -83,7 +83,9 @@
 - Somebody's life can't follow "since", "by", "between" or "before the year".
 - Only answers about births, deaths and departures establish their years. An age in some year doesn't.
 - "People moved in the year Mabel died" counts those who moved in.
-- The years that someone lived are the calendar years in which they were in the village.
+- The years that someone lived are the calendar years in which they were in the village. In a count of
+  them, "until the water came" or "until 1956" leaves none out. Elsewhere, living here until then is
+  living here in 1956.
 - A household "left" when it was moved out for the dam. Its return may be any member's, in a later
   year.
 - The boatman says a "never came back" after the leaving that it followed, and before one that it

@@ -17,6 +17,7 @@ pub data Clause {
   born_to: Filter? = none,        // the kinship that "born to Ann" asks for
   has_doer: Bool = true,          // false for "promises to Ann"
   counts_object: Bool = false,    // "people did Ann rescue"
+  counts_years: Bool = false,     // "years did Ann live"
   loose_verb: LooseVerb? = none,  // none again once it has its detail
   children: List<Side> = [],      // doers who may be young or grown, until `finish` decides
 }
@@ -322,7 +323,12 @@ fn Clause.read_time(edit self, edit words: Words) -> Bool {
       or (@is_already_done and words.accept(dates.the_flood)) {
     // All that the bell remembers came before the water, apart from a rescue out of it.
     @filter = @filter.with_causes(Cause.all.filter(cause => cause != :from_reservoir))
-    if is_to_the_end and @kind is :living { @filter = @filter.only(:year(flood_year)) }
+
+    // Those who lived here to the end were here in the last year, but their years are all counted.
+    if is_to_the_end and @kind is :living and not @counts_years {
+      @filter = @filter.only(:year(flood_year))
+    }
+
     if not is_to_the_end { words.mark(:short_for("before water came"), start) }
     return true
   }

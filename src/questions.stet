@@ -95,7 +95,7 @@ fn read_years_lived(edit words: Words, book: Notebook) -> Question? {
   if not words.accept("live|lived|alive|spend|live for") { return none }
   start = words.at
   words.mark(:form(:times), start)
-  var clause = Clause(:living)
+  var clause = Clause { ..Clause(:living), counts_years: true }
   clause.narrow_to(subject)
   clause.read_details(edit words, book)
   clause.finish(words, book)
