@@ -924,3 +924,14 @@ test "the years that somebody lived until the water came are all of them" {
     How many people lived here until the water came? > Eight people lived in the village in 1956.
     """)
 }
+
+test "the age at which people died isn't what they died of" {
+  check_visit(1, """
+    How many people died at the age of 22? > Three people aged 22 died.
+    How many people drowned at the age of 22? > One person aged 22 died in the river.
+    How many people died at an age over 60? > 49 people over 60 died.
+    How many people died at an age under 16? > 36 children died.
+    How many people died of old age? > 44 people died of old age.
+    How many people died at an old age? > 44 people died of old age.
+    """)
+}
