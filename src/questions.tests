@@ -652,3 +652,21 @@ test "a count of years up to the end has every year that the model has" {
     }
   }
 }
+
+test "at an age says just how old they were, after any verb and beside any cause" {
+  verb = each(verbs.filter(each => each.kind is not :birth))
+  (age, plain) = each(
+    ("at the age of 22", "aged 22"),
+    ("at age 20 to 30", "aged 20 to 30"),
+    ("at an age over 60", "over 60"),
+    ("at an age of under 16", "under 16"),
+  )
+
+  for reason in verb.reasons() {
+    for details in ["AGE {reason.words}", "{reason.words} AGE", "{reason.words}, AGE"] {
+      line = "people {verb.past} {details}"
+      expect (line, how_many(line.replace("AGE", age)) == how_many(line.replace("AGE", plain)))
+        == (line, true)
+    }
+  }
+}
