@@ -43,8 +43,9 @@
 - In "did Tom and Ann quarrel before the age of 30", the age is Tom's.
 - The bell can't tell whose in "times was a mother rescued" or "quarrels between men and their
   wives", and refuses them.
-- "At", "before" or "after the age of" gives the subject's age, even after the object. "Over",
-  "under" and "aged" go with the people before them, as in "married Garths under 21".
+- "At", "before" or "after the age of" gives the subject's age, even after the object, and so does
+  "at an age over 60". "Over", "under" and "aged" go with the people before them, as in "married
+  Garths under 21".
 - In "people did Tom quarrel with over 40" or "... from the Garth household", the last words
   describe the people who are counted. In "rescues of Garths", the Garths were rescued.
 - The bell refuses a parent's age at a birth ("children did Ann have after the age of 25"), and

@@ -357,6 +357,8 @@ fn Clause.read_time(edit self, edit words: Words) -> Bool {
 fn Clause.read_causes(self, edit words: Words) -> Filter? {
   if not words.is_next(cause_links(@kind)) { return none }
   causes = words.accept_list((edit item) => {
+    // "At the age of 22" isn't old age.
+    if item.is_next(people.doers_age) { return List<Cause>() }
     item.accept(cause_links(@kind))
     item.accept_among(@kind.causes(), cause => cause_phrases(cause))
   })
@@ -423,14 +425,13 @@ pub fn is_detail_next(take words: Words, book: Notebook) -> Bool {
 
 pub fn skip_link(edit words: Words) -> Bool { words.accept(links) }
 
-// Passes over a cause, whichever deed it could belong to. "At the age of 30" isn't one.
+// Passes over a cause, whichever deed it could belong to.
 pub fn skip_cause(edit words: Words, book: Notebook) -> Bool {
-  people.read_qualifier(edit words, book) is none
-    and Kind.all.filter(kind => words.is_next(cause_links(kind))).any(kind => {
-      clause = Clause(kind)
-      words.attempt((edit rest) => clause.read_causes(edit rest)) is not none
-        or words.attempt((edit rest) => clause.read_grave(edit rest, book)) is not none
-    })
+  Kind.all.filter(kind => words.is_next(cause_links(kind))).any(kind => {
+    clause = Clause(kind)
+    words.attempt((edit rest) => clause.read_causes(edit rest)) is not none
+      or words.attempt((edit rest) => clause.read_grave(edit rest, book)) is not none
+  })
 }
 
 // Passes over a verb or a detail, whichever deed it could belong to.

@@ -292,6 +292,7 @@ pub fn read_qualifier(edit words: Words, book: Notebook) -> Filter? {
 }
 
 fn read_ages(edit words: Words) -> List<Age>? {
+  is_at_an_age = words.accept("at age|at age of")
   if words.accept("under|under age of|younger than|before age of") {
     return ages_from(0, (try words.accept_number()) - 1)
   }
@@ -300,7 +301,7 @@ fn read_ages(edit words: Words) -> List<Age>? {
     return ages_from((try words.accept_number()) + 1, oldest_age)
   }
 
-  if not words.accept("aged|at age|at age of") { return none }
+  if not is_at_an_age and not words.accept("aged") { return none }
   youngest = try words.accept_number()
   oldest =
     words.attempt((edit rest) => if rest.accept("to|-") { rest.accept_number() } else { none })
