@@ -935,3 +935,18 @@ test "the age at which people died isn't what they died of" {
     How many people died at an old age? > 44 people died of old age.
     """)
 }
+
+test "an age or a year after somebody's death or departure could be theirs, or the question's" {
+  check_visit(1, """
+    How many people left after Mabel died aged 60? > It can't tell whose that is. Ask with just the year.
+    How many times did Albert leave before 1941? > Albert Garth did not leave before 1941.
+    How many times did Albert leave in 1941? > Albert Garth left once in 1941.
+    How many people left after Albert left in 1953? > It can't tell whose that is. Ask with just the year.
+    How many people died before Albert left in the 1940s? > It can't tell whose that is. Ask with just the year.
+    How many people left after Albert left at the age of 36? > It can't tell whose that is. Ask with just the year.
+    How many people left after Albert left, in 1953? > Nine people left in 1953.
+    How many people left after Albert left? > 57 people left after 1941.
+    What about after Albert left in 1953? > It can't tell whose that is. Ask with just the year.
+    How many of them died when Mabel died aged 60? > It can't tell whose that is. Ask with just the year.
+    """)
+}
