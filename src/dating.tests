@@ -1,4 +1,5 @@
 import ./samples { book }
+import ./scenery
 import ./vocabulary
 
 // Ann died in 1932, Tom was born in 1904, and Seth first left in 1941.
@@ -77,12 +78,37 @@ test "any cause straight after died or left gets the clank, whatever they did" {
   }
 }
 
+const ages_and_years = """
+  aged 30|aged 20 to 30|at the age of 30|at an age over 30|before the age of 30|after the age of 30
+  over 30|under 30|older than 30|younger than 30 years old
+  in 1953|in the year 1953|in the 1950s|in 1953 or 1954|during 1953|in the year Seth left
+  """
+
+test "an age or a year straight after died or left is the question's only after a comma" {
+  detail = each(ages_and_years.replace("\n", "|").split('|').map(words => "{words}"))
+  for link in ["before", "after", "when", "the year"] {
+    for life in ["Ann died", "Seth left", "Tom died", "Tom left"] {
+      _ = questions.parse(dated("how many people left {link} {life} {detail}"), book) catch puzzle {
+        expect scenery.clank(puzzle)[1]
+          == "\"It can't tell whose that is. Ask with just the year.\""
+        continue
+      }
+
+      panic("the bell tolled for {link} {life} {detail}")
+    }
+  }
+
+  for (life, year) in [("Ann died,", 1932), ("Tom was born", 1904)] {
+    expect questions.parse(dated("how many people left after {life} {detail}"), book)
+      == questions.parse("how many people left after {year} {dated(detail)}", book)
+  }
+}
+
 test "whatever else comes after the phrase belongs to the question" {
   form = each(
     "people left for the sea WHEN",
     "people left WHEN, for the sea",
-    "people left WHEN at the age of 30",
-    "people left WHEN over 30",
+    "people left WHEN before 1950",
     "people died WHEN in the Garth household",
     "people lived here WHEN in the village",
     "people who left WHEN drowned",
