@@ -79,8 +79,9 @@
 - A year that isn't established gets the same clank as one that never was, so the clank tells nothing.
 - "When Mabel died" is just "in 1932", so "had left when Mabel died" means in that year.
 - Any deed's cause gets the clank straight after "died" or "left", as in "left after Mabel died for
-  Canada". After a comma or "was born", it belongs to the question. So does any other detail, such
-  as an age or the other side.
+  Canada". The bell can't tell whose an age is there, or "in" a year or a decade, even if no year is
+  established. "During" and "when Tom died" count as "in". After a comma or "was born", these all
+  belong to the question. So does any other detail, such as "before 1950" or the other side.
 - Somebody's life can't follow "since", "by", "between" or "before the year".
 - Only answers about births, deaths and departures establish their years. An age in some year doesn't.
 - "People moved in the year Mabel died" counts those who moved in.

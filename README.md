@@ -96,7 +96,8 @@ can't keep to those just counted.
 and "(in) the year (that)" take one name, with "was born", "died" or "left". The boatman says the
 year aloud, so the answers must have established it. For "left" they must also show that it was the
 first time, as a zero for "times did Albert leave before 1941" does. Until then the bell can't put a
-year to it. Nor can it when a cause comes straight after "died" or "left".
+year to it. Nor can it when a cause comes straight after "died" or "left". If an age, or "in" with a
+year or a decade, comes there, it can't tell whose that is. After a comma, they're the question's.
 
 ## What's proved
 
@@ -170,9 +171,10 @@ misreadings.
   "of them" keeps to them without the check above, that "of them left" and "of them never left" add
   up, that strings of deeds agree with the slow model, and that "what about" changes just one thing.
 - That a dated line gets the reply of the same line in figures, that a year is found once a player
-  has closed in on it, and that the bell clanks where there's no year or a cause follows. Drawn
-  questions and follow-ups try every name and deed in four villages, against years that are taken
-  straight from the events. Drawn lines check that one which tolls as it's typed isn't rewritten.
+  has closed in on it, and that the bell clanks where there's no year, or a cause, an age or a year
+  follows. Drawn questions and follow-ups try every name and deed in four villages, against years
+  that are taken straight from the events. Drawn lines check that one which tolls as it's typed
+  isn't rewritten.
 - That the boatman's sentence says just what was counted. Sentences for each kind of count, with 0,
   1, 2 and 77, are turned back into questions, which have to be the ones that were asked. That uses
   the bell's own reader, and accepts any one reading of a sentence.

@@ -17,15 +17,18 @@ pub const prepositions =
   "in|during|before|after|earlier than|later than|by|up to|since|between|from"
 
 // Stands where no year could be put to a phrase such as "after Mabel died".
-pub const blank = "<year>"
+pub table Blank | word: Text | puzzle: Puzzle {
+  unknown       | "<year>"   | :no_year
+  ambiguous     | "<whose>"  | :whose_detail
+}
 
 // Returns none if no such phrase comes next. What was "still" so by a year was so in that year, and
 // the years before it would take in the dead and gone.
 pub fn read_years(edit words: Words, is_still: Bool = false) -> List<Year>? {
-  var is_first = true, is_at_a_blank = false, reaches_back = false
+  var is_first = true, blank: Blank? = none, reaches_back = false
   named = words.accept_list((edit item) => {
     span = read_span(edit item, is_first, is_still) else {
-      is_at_a_blank = item.is_next(blank)
+      blank = Blank.all.first_where(each => item.is_next(each.word))
       return List<Int>()
     }
 
@@ -34,7 +37,7 @@ pub fn read_years(edit words: Words, is_still: Bool = false) -> List<Year>? {
     span.years()
   })
 
-  if is_at_a_blank { fail Puzzle.no_year }
+  if blank is some(found) { fail found.puzzle }
   if named.is_empty() { return none }
   if is_still and reaches_back { fail Puzzle.lost_at("still") }
   var years = List<Year>()

@@ -1,6 +1,6 @@
 // Writes "after Mabel died" as "after 1932". The bell then reads the line like any other.
 import ./clauses
-import ./dates
+import ./dates { Blank }
 import ./history { Year, has_no_namesakes, has_no_repeats }
 import ./knowledge { Knowledge }
 import ./milestones { Milestone, Turn }
@@ -29,7 +29,7 @@ data Phrase {
   milestone: Milestone,
   start: Size,
   end: Size,
-  has_cause: Bool,  // In "left after Albert left for the sea", that could be his or theirs.
+  refusal: Blank?,  // what it gets even if its year is known
 }
 
 // A phrase that has no year gets a blank, which the reader refuses when it comes to it.
@@ -45,7 +45,7 @@ pub fn in_figures(line: Str, book: Notebook, knowledge: Knowledge) -> Text {
   var edits = List<Edit>()
   for phrase in phrases_in(words, book) {
     edits.push(
-      phrase.with_year(if phrase.has_cause { none } else { phrase.milestone.year(knowledge) })
+      phrase.with_year(if phrase.refusal is none { phrase.milestone.year(knowledge) } else { none })
     )
   }
 
@@ -79,15 +79,31 @@ fn phrases_in(take words: Words, book: Notebook) -> List<Phrase> {
 
 fn read_phrase(edit words: Words, book: Notebook) -> Phrase? {
   start = words.at
+  (link, milestone) = try read_life(edit words, book)
+  end = words.at
+  refusal = if milestone.turn is :born { none } else { refusal_after(edit words, book) }
+  Phrase { link, milestone, start, end, refusal }
+}
+
+fn read_life(edit words: Words, book: Notebook) -> (Link, Milestone)? {
   link = try words.accept_among(Link.all, each => each.phrases).first()
   who = try people.read_name(edit words, book).first()
   turn = try words.accept_among(Turn.all, each => "{verb(each)}").first()
-  end = words.at
-  has_cause = turn is not :born and clauses.skip_cause(edit words, book)
-  Phrase { link, milestone: Milestone { who, turn }, start, end, has_cause }
+  (link, Milestone { who, turn })
+}
+
+// In "left after Albert left for the sea", that could be his or theirs. So could an age or a year.
+fn refusal_after(edit words: Words, book: Notebook) -> Blank? {
+  has_age_or_year = words.peek((edit rest) => people.read_ages(edit rest) is not none)
+    or words.peek(
+      (edit rest) => rest.accept("in|during") and dates.read_period(edit rest) is not none
+    )
+    or words.peek((edit rest) => read_life(edit rest, book) is some((:when, _)))
+  if has_age_or_year { return :ambiguous }
+  if clauses.skip_cause(edit words, book) { :unknown } else { none }
 }
 
 fn Phrase.with_year(self, year: Year?) -> Edit {
-  figures = if year is some(known) { "{known}" } else { dates.blank }
+  figures = if year is some(known) { "{known}" } else { (@refusal else Blank.unknown).word }
   Edit { start: @start, end: @end, text: "{@link.in_figures} {figures}" }
 }

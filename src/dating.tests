@@ -98,7 +98,7 @@ test "an age or a year straight after died or left is the question's only after 
     }
   }
 
-  for (life, year) in [("Ann died,", 1932), ("Tom was born", 1904)] {
+  for (life, year) in [("Ann died,", "1932,"), ("Tom was born", "1904")] {
     expect questions.parse(dated("how many people left after {life} {detail}"), book)
       == questions.parse("how many people left after {year} {dated(detail)}", book)
   }

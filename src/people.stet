@@ -291,7 +291,7 @@ pub fn read_qualifier(edit words: Words, book: Notebook) -> Filter? {
   })
 }
 
-fn read_ages(edit words: Words) -> List<Age>? {
+pub fn read_ages(edit words: Words) -> List<Age>? {
   is_at_an_age = words.accept("at age|at age of")
   if words.accept("under|under age of|younger than|before age of") {
     return ages_from(0, (try words.accept_number()) - 1)

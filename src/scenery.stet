@@ -131,6 +131,7 @@ pub fn clank(puzzle: Puzzle) -> List<Text> {
     :dated_stay => "To the bell, staying means staying until the water came. For other years, ask "
       + "how many lived here."
     :no_year => "It can't put a year to that. Give it the year."
+    :whose_detail => "It can't tell whose that is. Ask with just the year."
     :whose => "It can't tell whose. Ask how many of those people did it instead."
     :pronoun => "It can't tell who that is. Give it the name."
     :tangled => "That's too many things at once for it. Ask them one at a time."

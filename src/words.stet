@@ -12,6 +12,7 @@ pub type Puzzle =
   | parents_age    // It asks how old a parent was at a birth.
   | dated_stay     // It asks who stayed in some year before the last.
   | no_year        // It's dated by somebody's life, and no year can be put to that.
+  | whose_detail   // An age or a year could be part of that life, or of the question.
   | whose          // A family word says who did it, but nothing says whose family.
   | pronoun        // "His", "her" or "their" looks back to an earlier question.
   | tangled        // Each part makes sense, but the bell can't count them together.
@@ -138,6 +139,15 @@ pub fn Words.attempt<T>(edit self, reader: fn(edit Words) -> T?) -> T? {
   }
 
   found
+}
+
+// Whether `reader` finds something next. The words that it read are put back.
+pub fn Words.peek(edit self, reader: fn(edit Words) -> Bool) -> Bool {
+  (start, marked) = (@at, @marks.size)
+  is_found = reader(edit self)
+  @go_back(start)
+  @marks.truncate(marked)
+  is_found
 }
 
 // Makes an attempt, and marks what it reads.
