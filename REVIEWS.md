@@ -1,5 +1,8 @@
 # Reviews
 
+These have been mended since: the first review's bugs 1 to 4, its gap about an age or a year after a
+dating phrase, and the second review's bugs 1 and 2. The other findings stand.
+
 ## 2027-01-08, at 299ee8b
 
 ### What was tried

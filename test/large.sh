@@ -37,3 +37,7 @@ follow() { echo "how many $1"; awk "BEGIN { printf \"$2\"; for (i = 0; i < $3; i
 dated() { follow "$1" 'how many people left after Mabel died' 20000 ' or after Mabel died'; }
 [ "$(dated 'people named Mabel died in 1932' | answers 'The count is 57\.')" = 1 ]
 [ "$(dated 'people named Mabel died' | answers "can't put a year")" = 1 ]
+
+# Many leavings, each with its return.
+trips=' and came back and never came back after 1950 and left'
+[ "$(follow deaths 'how many people left' 2000 "$trips" | answers 'The count is 4\.')" = 1 ]
