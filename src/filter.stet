@@ -105,22 +105,7 @@ pub fn Filter.common(filters: [Filter], facet: Facet) -> Filter {
     result.fits(event) == filters.all(filter => filter.allowed.has(trait_of(event, facet)))
   }
 
-  common = Filter.allowing(
-    each => each.facet() != facet or filters.all(filter => filter.allowed.has(each))
-  )
-
-  prove every each: Trait {
-    common.allowed.has(each)
-      == (each.facet() != facet or filters.all(filter => filter.allowed.has(each)))
-  }
-
-  prove every event: Event {
-    common.fits(event) == filters.all(filter => filter.allowed.has(trait_of(event, facet)))
-  } by {
-    fits_each_facet(common, event)
-  }
-
-  common
+  Filter.allowing(each => each.facet() != facet or filters.all(filter => filter.allowed.has(each)))
 }
 
 // Swaps the two sides.

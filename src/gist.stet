@@ -100,6 +100,7 @@ fn can_say(filter: Filter) -> Bool {
   if not can_say_who(filter) or not can_say_who(others) { return false }
   if not kind.has_other and not is_anyone(others) { return false }
   prove every event: Event { filter.fits(event) == is_said(event, filter) } by {
+    // Each side is said in the same way.
     who_is_said_exactly(filter, event.who)
     who_is_said_exactly(others, event.other)
     prove if filter.causes().has(event.cause) { event.cause.kind == kind }
