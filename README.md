@@ -170,6 +170,7 @@ misreadings.
   that a full question is never taken for one. Each rule has examples. Drawn follow-ups check that
   "of them" keeps to them without the check above, that "of them left" and "of them never left" add
   up, that strings of deeds agree with the slow model, and that "what about" changes just one thing.
+  Narrowing a leaving that they never came back from does rely on that check.
 - That a dated line gets the reply of the same line in figures, that a year is found once a player
   has closed in on it, and that the bell clanks where there's no year, or a cause, an age or a year
   follows. Drawn questions and follow-ups try every name and deed in four villages, against years
