@@ -950,3 +950,90 @@ test "an age or a year after somebody's death or departure could be theirs, or t
     How many of them died when Mabel died aged 60? > It can't tell whose that is. Ask with just the year.
     """)
 }
+
+test "of them can't narrow a leaving that they never came back from to the dam" {
+  check_visit(1, """
+    How many people left and never came back? > 63 people who left never came back.
+    How many of them because of the dam? > It can't follow on from that. Ask it in full.
+    How many people never came back and left? > 63 people who never came back left.
+    """)
+}
+
+test "after two leavings, a return is from the nearest one before it" {
+  check_visit(1, """
+    How many people left for the war and left because of the dam and came back? > No people who left for the war and left because of the dam came back.
+    How many people left because of the dam and left for the war and came back? > Three people who left because of the dam and left for the war came back.
+    How many people left for the war and came back and left because of the dam and never came back? > Three people who left for the war and came back and left because of the dam never came back.
+    How many people left because of the dam and never came back and left for the war and married? > Three people who left because of the dam and never came back and left for the war married.
+    """)
+}
+
+test "the story keeps two answers that differ only in which leaving they never came back from" {
+  var game = after_asking(1, [
+    "people left and left and never came back",
+    "people left and never came back and left",
+  ])
+
+  story = reply(edit game, "story")
+  expect story.contains("63 people who left and left never came back.")
+  expect story.contains("63 people who left and never came back left.")
+}
+
+test "still needs years that have a start, unless they still hadn't done a thing" {
+  check_visit(1, """
+    How many Garths were still there? > It lost you at 'still'.
+    How many people were still married in 1900? > It lost you at 'still'.
+    How many people lived here in 1900 and still had not married by 1920? > Seven people who did not marry before 1921 lived in the village in 1900.
+    How many people still lived here by 1955? > 15 people lived in the village in 1955.
+    What about by 1950? > 63 people lived in the village in 1950.
+    What about before 1950? > It lost you at 'still'.
+    How many of them were still here? > It lost you at 'still'.
+    How many of them left by 1953? > Twelve people who lived in the village in 1950 left before 1954.
+    """)
+}
+
+test "what follows Mabel's death is the question's after a comma, and moved in is one verb" {
+  check_visit(1, """
+    How many people named Mabel died in 1932? > Mabel Calvert died in 1932.
+    How many people left after Mabel died during 1953? > It can't tell whose that is. Ask with just the year.
+    How many people left after Mabel died for Canada? > It can't put a year to that. Give it the year.
+    How many people left after Mabel died, for Canada? > Five people left for Canada after 1932.
+    How many people moved in the year Mabel died? > Nobody came to the village in 1932.
+    """)
+}
+
+test "the boatman says why the bell clanked" {
+  check_visit(1, """
+    Why did they stay? > It only counts. Begin with 'how many'.
+    How many people died and? > It's waiting for the rest of that.
+    How many deaths in 1700? > It was hung in 1850 and drowned in 1956. It knows no other years.
+    How many boys aged 40 died? > It can't see how anyone could fit all of that.
+    How many years old was Ann? > It won't do ages or spans. Close in on them: before this year, after that one, over 40, under 50.
+    How many children did Ann have after the age of 25? > It won't go by a parent's age at a birth. Ask by the year instead.
+    How many people stayed in 1900? > To the bell, staying means staying until the water came. For other years, ask how many lived here.
+    How many households had somebody who left and came back? > That's too many things at once for it. Ask them one at a time.
+    """)
+}
+
+test "the first hint asks about the first family on the stones" {
+  var game = after_asking(1, [])
+  expect reply(edit game, "hint") == """
+    "Which family was it that stayed, I wonder? I'd try this:"
+      How many Calverts stayed?
+    """
+  expect game.respond("QUIT") is none
+}
+
+test "in village 0, the Whitlows stay for Harold's grave, which is never moved" {
+  check_visit(0, """
+    How many Whitlows stayed? > Seven Whitlows stayed until the water came.   ~ The family ~ So there were Whitlows still down there
+    How many of them stayed for Harold? > Seven Whitlows stayed until the water came, for Harold Whitlow.   ~ For whose sake ~
+    How many people named Harold died in the quarry in 1930? > Harold Whitlow died in the quarry in 1930.   ~ The loss ~
+    How many times did Ann promise to tend Harold's grave? > ~ A promise ~ Ann Whitlow made a promise to Harold Whitlow. So now there are two people in this story.   ~ What was promised ~ Ann promised to tend a grave.
+    How many children of Ann were named Harold? > ~ The two of them ~ Harold was Ann's son.
+    How many times did Ann quarrel with Harold about land when Harold died? > ~ Hard words ~ Ann Whitlow quarrelled with Harold Whitlow over land in 1930.
+    How many Whitlows stayed to tend Harold's grave? > Seven Whitlows stayed until the water came, to tend a grave for Harold Whitlow.   ~ Why they stayed ~
+    How many people named Harold were reburied? > Harold Whitlow was not reburied.   ~ The water ~ Harold's grave was never moved. It's only a name that you found up the hill. I'll row softly, going back. The boatman takes up his oars
+    story > Over the years. Seven Whitlows stayed until the water came, to tend a grave for Harold Whitlow.   ~ The family ~
+    """)
+}
