@@ -12,7 +12,6 @@ pub type Member = person(Int) | household(Household?) | year(Year)
 pub data Leaving {
   filter: Filter,
   kinship: Filter?,  // what they had to be by then: the "fathers" of "fathers left and came back"
-  is_last_deed: Bool,
 }
 
 // Something else that a member has to have done, or never done, as in "who married and never left".
@@ -37,17 +36,20 @@ pub fn Condition.wanted(self) -> Filter {
   if @subject is some(subject) { @filter.intersection(subject) } else { @filter }
 }
 
-pub fn Condition.follows_last_deed(self) -> Bool {
-  @after is some(leaving) and leaving.is_last_deed
-}
+pub fn Condition.is_leaving(self) -> Bool { not @is_negated and @filter.is_of_kind(:departure) }
+
+// Whether it's "came back" or "never came back".
+pub fn Condition.is_return(self) -> Bool { @filter.is_of_kind(:homecoming) }
 
 // `filter` is the last thing that they did. If that's a return, `after` is the leaving that it's
-// from, which is among the conditions too.
+// from, which is among the conditions too. The conditions are in spoken_order.stet's order, which
+// no count depends on.
 pub data Question {
   unit: Unit,
   filter: Filter,
   conditions: List<Condition> = [],
   after: Leaving? = none,
+  closing_count: Size = 0,  // how many of the conditions are said after `filter`
 } where if conditions.is_empty() { after is none } else { unit != :occasions }
 
 pub fn member_of(event: Event, unit: Unit) -> Member {

@@ -7,19 +7,21 @@ import ./history { Household }
 import ./marks { Mark }
 import ./notebook { Notebook }
 import ./people { People }
+import ./spoken_order
 import ./words { Puzzle, Words }
-
-// A thing that they never did. `place` is how many of the things that they did came before it.
-data Never { clause: Clause, place: Size }
 
 data Census {
   unit: Unit,
   subject: People,
-  done: List<Clause> = [],
-  not_done: List<Never> = [],
-  kin_at: Size = 0,  // the deed at which the subject's family word is judged
+  deeds: List<Clause> = [],  // what they did and never did, in the order that it was asked
+  kin_at: Size? = none,      // the deed that gives the subject's family word a year of its own
   has_deed_to_parent: Bool = false,
 }
+
+// Returns the position of the first thing that they did, passing over any "never".
+fn Census.first_done(self) -> Size? { @deeds.find_where(deed => not deed.is_negated) }
+
+fn Census.has_done_anything(self) -> Bool { @first_done() is not none }
 
 pub fn read_census(edit words: Words, book: Notebook) -> Question? {
   words.accept("of|different")
@@ -80,7 +82,7 @@ fn read_when_born(edit words: Words, book: Notebook, relatives: People) -> Quest
   }
 
   if birth.filter.restricts(:age(:who)) { fail Puzzle.parents_age }
-  if birth != Clause(:birth) { census.done.push(birth) }
+  if birth != Clause(:birth) { census.deeds.push(birth) }
   words.accept(clauses.idle_words)
   census.question()
 }
@@ -124,7 +126,7 @@ fn Census.read_clauses(edit self, edit words: Words, book: Notebook) -> Bool {
   loop {
     is_about_a_member = words.is_next("{had_somebody}|{had_nobody}")
     if not @read_clause(edit words, book) { return false }
-    if words.is_done() or not @done.is_empty() { @settle_children() }
+    if words.is_done() or @has_done_anything() { @settle_children() }
     if words.is_done() { return true }
     if @unit is :households and words.accept("and that|but that") { continue }
     if words.accept("and|but") {
@@ -146,7 +148,7 @@ pub fn read_further_clauses(edit words: Words, book: Notebook, unit: Unit) -> Bo
   var census = Census {
     unit: if unit is :households { :households } else { :people },
     subject: People {},
-    done: [Clause(:living)],
+    deeds: [Clause(:living)],
   }
 
   not words.is_next("who|that|which") and census.read_clauses(edit words, book)
@@ -156,8 +158,8 @@ pub fn read_further_clauses(edit words: Words, book: Notebook, unit: Unit) -> Bo
 // they did as children, a later one can't change whom the question is about.
 fn Census.settle_children(edit self) {
   if not @subject.may_be_offspring() { return }
-  has_parent = if @done.first() is some(first) and first.kind is not :birth {
-    people.is_opposite_parent(first.filter, :who)
+  has_parent = if @first_done() is some(first) and @deeds[first].kind is not :birth {
+    people.is_opposite_parent(@deeds[first].filter, :who)
   } else {
     @has_deed_to_parent
   }
@@ -183,6 +185,7 @@ fn Census.read_clause(edit self, edit words: Words, book: Notebook) -> Bool {
 
   // "Had somebody who was over 90" is "had somebody who lived here, over 90".
   var clause = verb else Clause(:living)
+  clause.is_negated = is_negated
 
   // Those who "still had not married by 1920" hadn't in any year up to then.
   clause.is_still = helpers.has_still and not is_not_yet
@@ -198,9 +201,9 @@ fn Census.read_clause(edit self, edit words: Words, book: Notebook) -> Bool {
     clause.filter = clause.filter.with_causes([:moved_out])
   }
 
-  clause.mark(edit words, start, details_at, is_negated)
+  clause.mark(edit words, start, details_at)
   if people.is_opposite_parent(clause.filter, :who) { @has_deed_to_parent = true }
-  if is_negated { @not_done.push(Never { clause, place: @done.size }) } else { @done.push(clause) }
+  @deeds.push(clause)
   true
 }
 
@@ -212,7 +215,7 @@ fn Census.read_state(
   helpers: Helpers,
   start: Size,
 ) -> Bool {
-  if words.is_done() or (not helpers.has_be and not @done.is_empty()) { return false }
+  if words.is_done() or (not helpers.has_be and @has_done_anything()) { return false }
   var more = People {}
   described_at = words.at
   if helpers.has_be and @unit is :people and people.read_people(edit words, book) is some(found) {
@@ -228,15 +231,15 @@ fn Census.read_state(
   while words.accept(clauses.idle_words) {}
   if living.read_details(edit words, book) {
     // "Who left were children in 1900" says for itself when they were children.
-    has_own_year = not @done.is_empty()
+    has_own_year = @has_done_anything()
     if has_own_year {
       living.narrow(more.at_the_time())
-      if more.kin is not none { @kin_at = @done.size }
+      if more.kin is not none { @kin_at = @deeds.size }
       more = People { ..more, filter: people.lifelong(more.filter), stage: :any_age }
     }
 
     living.mark(edit words, start, described.end)
-    @done.push(living)
+    @deeds.push(living)
   }
 
   if described.end > described.start and not has_own_year { words.add_mark(described) }
@@ -244,123 +247,148 @@ fn Census.read_state(
   true
 }
 
-// Returns a condition for each thing that they did. The subject describes people as they were in
-// the first, except that an age passes over a birth. The others follow the same people, at any age
-// and in any household.
-fn Census.deeds(self) -> List<Condition> {
-  var deeds = @done.map(clause => Condition { filter: clause.filter })
+// The rest of this module turns a census that has been read into the bell's question.
+
+// Whose relatives they are. It has to be so by the deed at `judged_at`, or else in any year.
+data Kinship { filter: Filter, judged_at: Size? }
+
+fn Census.question(take self) -> Question {
+  @refuse_tangles()
+  if @deeds is [deed] and deed.is_passive {
+    filter = deed.filter.intersection(@subject.at_the_time())
+    return Question { unit: :others, filter: filter.mirrored() }
+  }
+
+  var kinship = @kinship()
+  if not @has_done_anything() { @deeds.push(Clause(:living)) }
+  @move_ages_off_birth()
+  @put_kinship_for_living(edit kinship)
+  @arranged(kinship).by_occasions_if_same()
+}
+
+fn Census.refuse_tangles(self) {
+  if @subject.has_pronoun { fail Puzzle.pronoun }
+
+  // Those who "were rescued" are on the far side of the event, where the bell can't follow them to
+  // another deed, a kinship or a household's count.
+  can_be_passive = @deeds.size == 1 and @unit is :people and @subject.kin is none
+  for deed in @deeds {
+    if deed.is_passive and (deed.is_negated or not can_be_passive) { fail Puzzle.tangled }
+    if deed.born_to is not none and (deed.is_negated or @unit is :households) {
+      fail Puzzle.tangled
+    }
+  }
+}
+
+// Returns the kinship that "born to Ann" or the subject's family word asks for. The bell can't
+// follow two.
+fn Census.kinship(self) -> Kinship? {
+  parents = @deeds.filter_map(deed => deed.born_to)
+  if parents.is_empty() {
+    return Kinship { filter: try @subject.kinship(), judged_at: @deed_that_dates_kinship() }
+  }
+
+  // "Sons born to Ann" are only said to be somebody's children once.
+  are_children = @subject.kin?.tie is some(:child) and @subject.kin_of is none
+  if parents.size > 1 or (@subject.kin is not none and not are_children) { fail Puzzle.tangled }
+  Kinship { filter: parents[0], judged_at: none }
+}
+
+// Returns none unless it matters in what year the subject's family word became true of them.
+fn Census.deed_that_dates_kinship(self) -> Size? {
+  kin = try @subject.kin
+  if @subject.kin_of is some(others) and not others.stones().is_empty() { return none }
+
+  // Those who did nothing are about to be given "lived here" as their last deed.
+  at = @kin_at else @first_done() else {
+    return if @subject.is_timeless() { none } else { @deeds.size }
+  }
+
+  // Every mother lived here as one, but a sister or a grandchild can be born after one has gone.
+  is_dated = if @is_just_living(at) {
+    kin.ties().any(tie => tie is :sibling | :grandparent)
+  } else {
+    @deeds[at].kind is not :birth
+  }
+
+  if is_dated { at } else { none }
+}
+
+// Whether this deed is "lived here", with no year, age or household to narrow it.
+fn Census.is_just_living(self, at: Size) -> Bool {
+  @deeds[at] == Clause(:living) and @subject.is_timeless()
+}
+
+// Returns the position of the last thing that they did, which the question is built around.
+fn Census.main_deed(self) -> Size {
+  @deeds.find_last_where(deed => not deed.is_negated) else panic("they did something")
+}
+
+// At a birth, only figures say anything of age, and they may stand on either side of "born".
+fn Census.move_ages_off_birth(edit self) {
+  first = @first_done() else panic("they did something")
+  if @deeds[first].kind is not :birth { return }
+  @subject.stage = :any_age
+  @subject.filter = people.aged(@subject.filter, @deeds[first].filter.ages())
+  @deeds[first].filter = @deeds[first].filter.widened(:age(:who))
+}
+
+// "Sons of Ann lived here" asks only who her sons were, so the kinship becomes the main deed.
+fn Census.put_kinship_for_living(edit self, edit kinship: Kinship?) {
+  some(Kinship { filter, judged_at: none }) = kinship else return
+  main = @main_deed()
+  if not @is_just_living(main) { return }
+  @deeds[main] = Clause { kind: :kinship, filter }
+  kinship = none
+}
+
+fn Census.arranged(self, kinship: Kinship?) -> Question {
+  var deeds = @described_deeds()
+  related = kinship.map(each => Condition {
+    filter: each.filter,
+    as_of: each.judged_at.map(at => deeds[at].wanted()),
+  })
+
+  // The main deed also has whatever is always true of them, such as a name.
+  main = @main_deed()
+  lasting = if @unit is :people { people.lifelong(@subject.filter) } else { @subject.filter }
+  deeds[main].filter = deeds[main].filter.intersection(lasting)
+
+  tie_returns_to_leavings(edit deeds, kinship)
+  has_own_year = @kin_at is not none and kinship?.judged_at is not none
+  spoken_order.arrange(@unit, deeds, related, has_own_year)
+}
+
+// Returns a condition for each deed. The subject describes people as they were in the first thing
+// that they did, except that an age passes over a birth. The others follow the same people, at any
+// age and in any household.
+fn Census.described_deeds(self) -> List<Condition> {
+  var deeds = @deeds.map(deed => Condition { filter: deed.filter, is_negated: deed.is_negated })
   if @unit is :households { return deeds }
   subject = @subject.at_the_time()
-  if @done.find_where(clause => clause.kind is not :birth) is some(next) and next > 0 {
-    deeds[0].subject = subject.widened(:age(:who))
+  first = @first_done() else panic("they did something")
+  after_birth = @deeds.find_where(deed => not deed.is_negated and deed.kind is not :birth)
+  if after_birth is some(next) and next > first {
+    deeds[first].subject = subject.widened(:age(:who))
     deeds[next].subject = people.aged(Filter.everything(), subject.ages())
   } else {
-    deeds[0].subject = subject
+    deeds[first].subject = subject
   }
 
   deeds
 }
 
-// Whether it matters in what year the subject's family word became true of them.
-fn Census.is_kinship_dated(self) -> Bool {
-  kin = @subject.kin else return false
-  if @subject.kin_of is some(others) and not others.stones().is_empty() { return false }
-  deed = @done.get(@kin_at) else return not @subject.is_timeless()
-
-  // Every mother lived here as one, but a sister or a grandchild can be born after one has gone.
-  if deed == Clause(:living) and @subject.is_timeless() {
-    return kin.ties().any(tie => tie is :sibling | :grandparent)
-  }
-
-  deed.kind is not :birth
-}
-
-fn Census.question(take self) -> Question {
-  if @subject.has_pronoun { fail Puzzle.pronoun }
-  is_compound = @done.size + @not_done.size > 1
-  if is_compound and @done.any(clause => clause.is_passive) { fail Puzzle.tangled }
-  if @not_done.any(each => each.clause.is_passive or each.clause.born_to is not none) {
-    fail Puzzle.tangled
-  }
-
-  var kinships = @done.filter_map(clause => clause.born_to)
-
-  // "Sons born to Ann" are only said to be somebody's children once.
-  is_implied =
-    not kinships.is_empty() and @subject.kin?.tie is some(:child) and @subject.kin_of is none
-  if not is_implied and @subject.kinship() is some(kinship) { kinships.push(kinship) }
-  if kinships.size > (if @unit is :households { 0 } else { 1 }) { fail Puzzle.tangled }
-  is_dated = not is_implied and @is_kinship_dated()
-  if @done.is_empty() { @done.push(Clause(:living)) }
-
-  // At a birth, only figures say anything of age, and they may stand on either side of "born".
-  if @done[0].kind is :birth {
-    @subject.stage = :any_age
-    @subject.filter = people.aged(@subject.filter, @done[0].filter.ages())
-    @done[0].filter = @done[0].filter.widened(:age(:who))
-  }
-
-  // The last deed is the one that the boatman ends his sentence with.
-  var deeds = @deeds(), main = @done.remove(@done.size - 1)
-  as_of = if is_dated { some(deeds[@kin_at].wanted()) } else { none }
-  is_timeless = main == Clause(:living) and @subject.is_timeless() and not is_dated
-  if is_timeless and kinships.pop() is some(kinship) {
-    main = Clause { kind: :kinship, filter: kinship }
-  }
-
-  if deeds.remove(deeds.size - 1).subject is some(subject) { main.narrow(subject) }
-  main.narrow(if @unit is :people { people.lifelong(@subject.filter) } else { @subject.filter })
-
-  done = deeds.map(deed => deed.wanted()) + [main.filter]
-  kinship = if is_dated and @kin_at == 0 { kinships.first() } else { none }
-  for at, clause in @done { deeds[at].after = leaving_before(clause, at, done, kinship) }
-  nevers = @place_nevers(edit deeds, done, kinship)
-
-  // The boatman calls people by a kinship that comes first.
-  related = kinships.map(filter => Condition { filter, as_of })
-  conditions = (if is_dated and @kin_at > 0 { deeds + related } else { related + deeds }) + nevers
-  if main.is_passive {
-    if @unit is :households or not conditions.is_empty() { fail Puzzle.tangled }
-    return Question { unit: :others, filter: main.filter.mirrored() }
-  }
-
-  after = leaving_before(main, done.size - 1, done, kinship)
-  Question { unit: @unit, filter: main.filter, conditions, after }.by_occasions_if_same()
-}
-
-// A return is from the nearest leaving before its place among the things `done`. The `kinship` is
-// judged at the first of them.
-fn leaving_before(clause: Clause, place: Size, done: [Filter], kinship: Filter?) -> Leaving? {
-  if clause.kind is not :homecoming { return none }
-  at = try done[..place].find_last_where(deed => deed.is_of_kind(:departure))
-  Leaving {
-    filter: done[at],
-    kinship: if at == 0 { kinship } else { none },
-    is_last_deed: at == done.size - 1,
-  }
-}
-
-// Returns what they never did, in the order that the boatman says it after their `deeds`. But a
-// "never came back" mustn't be said after a leaving that it came before, so that goes among them.
-fn Census.place_nevers(
-  self,
-  edit deeds: List<Condition>,
-  done: [Filter],
-  kinship: Filter?,
-) -> List<Condition> {
-  var nevers = List<Condition>(), placed = 0
-  for each in @not_done {
-    after = leaving_before(each.clause, each.place, done, kinship)
-    condition = Condition { filter: each.clause.filter, is_negated: true, after }
-    if each.clause.kind is :homecoming
-        and done[each.place..].find_where(deed => deed.is_of_kind(:departure)) is some(offset)
-        and each.place + offset < done.size - 1 {
-      deeds.insert(placed + each.place + offset, condition)
-      placed += 1
-    } else {
-      nevers.push(condition)
+// A return is from the nearest leaving before it.
+fn tie_returns_to_leavings(edit deeds: List<Condition>, kinship: Kinship?) {
+  var nearest: Leaving? = none
+  for at, edit deed in deeds {
+    if deed.is_return() { deed.after = nearest }
+    if deed.is_leaving() {
+      is_judged_here = kinship?.judged_at == at
+      nearest = Leaving {
+        filter: deed.wanted(),
+        kinship: if is_judged_here { kinship?.filter } else { none },
+      }
     }
   }
-
-  nevers.sorted_by(each => each.follows_last_deed())
 }

@@ -19,6 +19,7 @@ pub fn Chronicle.add(edit self, take question: Question, count: Size, take sente
 fn Entry.sharpens(self, other: Entry) -> Bool {
   @count == other.count
     and @question.unit == other.question.unit
+    and @question.closing_count == other.question.closing_count
     and are_as_sharp(@question.conditions, other.question.conditions)
     and @question.filter.is_within(other.question.filter)
 }

@@ -11,6 +11,7 @@ import ./words { Puzzle, Words }
 pub data Clause {
   kind: Kind,
   filter: Filter,
+  is_negated: Bool = false,       // "never left"
   is_passive: Bool = false,       // "was rescued", but not "was born"
   is_already_done: Bool = false,  // "had left"
   is_still: Bool = false,         // "still lived here"
@@ -48,15 +49,16 @@ pub fn Clause.refuse_unclear_kin(self, side: Side, words: Words) {
 }
 
 // Marks the words since `start` as this deed.
-pub fn Clause.mark(
-  self,
-  edit words: Words,
-  start: Size,
-  details_at: Size,
-  is_negated: Bool = false,
-) {
+pub fn Clause.mark(self, edit words: Words, start: Size, details_at: Size) {
   is_for_the_dam = @kind is :departure and @filter.causes() == [:moved_out]
-  deed = Deed { kind: @kind, is_passive: @is_passive, is_negated, is_for_the_dam, details_at }
+  deed = Deed {
+    kind: @kind,
+    is_passive: @is_passive,
+    is_negated: @is_negated,
+    is_for_the_dam,
+    details_at,
+  }
+
   words.mark(:deed(deed), start)
 }
 

@@ -6,6 +6,7 @@ import ./history { Kind }
 import ./notebook { Notebook }
 import ./people
 import ./phrases { Number, circumstances, in_words, is_anyone, kind_of, party, spaced, when, why }
+import ./spoken_order
 
 table verb(kind: Kind) -> Str {
   :birth      => "born"
@@ -178,11 +179,9 @@ fn about_people(question: Question, count: Size, book: Notebook) -> Text {
 
   if is_kinship and conditions.is_empty() { return about_kin(filter, count, book) }
 
-  // "Sons of Ann died" reads better than "males who were children of Ann died".
   (before, after) = descriptions(bare, conditions)
-  starts_with_kinship = conditions.first() is some(first) and kind_of(first.filter) is :kinship
-  subject = if starts_with_kinship {
-    kin_group(before, conditions[0].filter, number, book)
+  subject = if spoken_order.title(question) is some(kinship) {
+    kin_group(before, kinship.filter, number, book)
   } else {
     // At a birth, "girls" and "adults" would be taken for people of any age.
     is_born_old = kind_of(filter) is :birth and not filter.ages().has(0)
@@ -194,30 +193,14 @@ fn about_people(question: Question, count: Size, book: Notebook) -> Text {
   }
 
   main = qualified(predicate(filter, number, polarity, book), after, book)
-  (clauses, last) = in_order(
-    conditions[Int(starts_with_kinship)..],
-    main,
-    each => condition_clause(each, number, polarity, book),
-  )
+  (clauses, last) =
+    spoken_order.clauses(question, main, each => condition_clause(each, number, polarity, book))
   who = if clauses.is_empty() { "" } else { "who {clauses.join(" and ")}" }
   if count == 0 and subject == "people" and who.is_empty() {
     return "nobody {predicate(filter, :singular, :denied, book)}"
   }
 
   spaced([in_words(count), subject, who, last.trim_suffix(",")])
-}
-
-// Returns the clauses that describe them, and the one to end with. That's the main one, unless they
-// "left and never came back".
-fn in_order(
-  conditions: [Condition],
-  take main: Text,
-  word: fn(Condition) -> Text,
-) -> (List<Text>, Text) {
-  var clauses = conditions.map(each => word(each))
-  clauses.insert(conditions.count(each => not each.follows_last_deed()), main)
-  last = clauses.remove(clauses.size - 1)
-  (clauses, last)
 }
 
 fn earlier_deeds(conditions: [Condition]) -> List<Kind> {
@@ -308,8 +291,8 @@ fn about_others(filter: Filter, count: Size, book: Notebook) -> Text {
 fn about_households(question: Question, count: Size, book: Notebook) -> Text {
   polarity = Polarity.of_count(count)
   main = household_clause(question.filter, polarity, book)
-  (clauses, last) = in_order(
-    question.conditions,
+  (clauses, last) = spoken_order.clauses(
+    question,
     main,
     each => household_clause(each.filter, polarity.for_condition(each), book),
   )
