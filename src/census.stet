@@ -174,8 +174,7 @@ fn Census.read_clause(edit self, edit words: Words, book: Notebook) -> Bool {
   is_about_a_member = has_nobody or has_somebody
   var helpers = Helpers {}
   helpers.read(edit words)
-  is_negated = has_nobody or (not has_somebody and words.accept("not|never"))
-  is_not_yet = is_negated and not has_nobody and helpers.has_still
+  is_negated = has_nobody or (not has_somebody and helpers.read_negation(edit words))
   helpers.read(edit words)
   verb = clauses.read_verb(edit words, book, helpers)
   has_verb = verb is not none
@@ -184,11 +183,8 @@ fn Census.read_clause(edit self, edit words: Words, book: Notebook) -> Bool {
   }
 
   // "Had somebody who was over 90" is "had somebody who lived here, over 90".
-  var clause = verb else Clause(:living)
+  var clause = verb else helpers.living()
   clause.is_negated = is_negated
-
-  // Those who "still had not married by 1920" hadn't in any year up to then.
-  clause.is_still = helpers.has_still and not is_not_yet
   details_at = words.at
   has_details = clause.read_details(edit words, book)
   if not has_verb and not (helpers.has_be and has_details) { return false }
@@ -227,7 +223,7 @@ fn Census.read_state(
   }
 
   described = Mark { role: :subject, start: described_at, end: words.at }
-  var living = Clause { ..Clause(:living), is_still: helpers.has_still }, has_own_year = false
+  var living = helpers.living(), has_own_year = false
   while words.accept(clauses.idle_words) {}
   if living.read_details(edit words, book) {
     // "Who left were children in 1900" says for itself when they were children.

@@ -1,10 +1,11 @@
 // Reads a verb and the details that follow it, as in "quarrelled with Tom over land in 1900".
 import ./dates
 import ./filter { Filter, Side, Trait }
-import ./history { Cause, Kind, flood_year }
+import ./history { Cause, Kind, Year, flood_year }
 import ./marks { Deed, Role }
 import ./notebook { Notebook }
 import ./people { People, Stage }
+import ./still { Still }
 import ./words { Puzzle, Words }
 
 // The subject is on the filter's `who` side and the object on the other, even in the passive.
@@ -14,7 +15,7 @@ pub data Clause {
   is_negated: Bool = false,       // "never left"
   is_passive: Bool = false,       // "was rescued", but not "was born"
   is_already_done: Bool = false,  // "had left"
-  is_still: Bool = false,         // "still lived here"
+  still: Still = :unsaid,         // "still lived here"
   born_to: Filter? = none,        // the kinship that "born to Ann" asks for
   has_doer: Bool = true,          // false for "promises to Ann"
   counts_object: Bool = false,    // "people did Ann rescue"
@@ -177,7 +178,7 @@ pub const forms_of_be = "was|were|is|are|been|be|got|get"
 pub const forms_of_do = "did|do|does|has|have"
 
 // Which of the helping verbs that matter came before a verb.
-pub data Helpers { has_be: Bool = false, has_had: Bool = false, has_still: Bool = false }
+pub data Helpers { has_be: Bool = false, has_had: Bool = false, still: Still = :unsaid }
 
 // A "have" that's the start of "have a quarrel" is left alone.
 pub fn Helpers.read(edit self, edit words: Words) {
@@ -186,13 +187,21 @@ pub fn Helpers.read(edit self, edit words: Words) {
       @has_be = true
     } else if words.accept("had") {
       @has_had = true
-    } else if words.accept("still") {
-      @has_still = true
-    } else if not words.accept("{forms_of_do}|ever") {
+    } else if not @still.read(edit words) and not words.accept("{forms_of_do}|ever") {
       return
     }
   }
 }
+
+// Reads the "not" or "never" that may stand among them.
+pub fn Helpers.read_negation(edit self, edit words: Words) -> Bool {
+  if not words.accept("not|never") { return false }
+  @still.negate()
+  true
+}
+
+// Returns the deed of a clause that has these and no other verb, as in "were there in 1900".
+pub fn Helpers.living(self) -> Clause { Clause { ..Clause(:living), still: @still } }
 
 pub fn read_verb(edit words: Words, book: Notebook, helpers: Helpers) -> Clause? {
   // Those who "were left" didn't leave, those who "were gone" may have left long before, and those
@@ -203,14 +212,12 @@ pub fn read_verb(edit words: Words, book: Notebook, helpers: Helpers) -> Clause?
   is_leaving = words.is_next("leave|left|depart|departed")
   start = words.at
   kind = try words.accept_among(Kind.all, each => verbs(each)).first()
-
-  // "Were still married in 1900" isn't about that year's weddings.
-  if helpers.has_be and helpers.has_still and kind is not :living { fail Puzzle.lost_at("still") }
+  if helpers.has_be { helpers.still.check_after_be(kind) }
   var clause = Clause {
     ..Clause(kind),
     is_passive: helpers.has_be and kind is :rescue | :promise,
     is_already_done: helpers.has_had and kind is not :living,
-    is_still: helpers.has_still,
+    still: helpers.still,
     loose_verb,
   }
 
@@ -315,45 +322,46 @@ fn Clause.has_unread_detail(self, take words: Words, book: Notebook) -> Bool {
     or (@kind.has_other and read_party(edit words, book) is not none)
 }
 
-const to_the_end = "until water came|till water came|until end|to end|until 1956"
-
 fn Clause.read_time(edit self, edit words: Words) -> Bool {
-  start = words.at
-  is_to_the_end = words.accept(to_the_end)
-  if is_to_the_end
-      or words.accept("before water came|before flood")
-      or (@is_already_done and words.accept(dates.the_flood)) {
-    // All that the bell remembers came before the water, apart from a rescue out of it.
-    @filter = @filter.with_causes(Cause.all.filter(cause => cause != :from_reservoir))
-
-    // Those who lived here to the end were here in the last year, but their years are all counted.
-    if is_to_the_end and @kind is :living and not @counts_years {
-      @filter = @filter.only(:year(flood_year))
-    }
-
-    if not is_to_the_end { words.mark(:short_for("before water came"), start) }
-    return true
-  }
-
-  if @kind is :death and words.accept("in flood") {
-    @filter = @filter.only(:year(flood_year))
-    @loose_verb = none
-    return true
-  }
-
+  if @read_until_flood(edit words) or @read_death_in_flood(edit words) { return true }
   if words.is_next("and before|and after|but before|but after") { words.accept("and|but") }
-  years = dates.read_years(edit words, @is_still) else return false
-  if @is_still {
-    words.mark(:short_for(words.since(start).replace("by", "in")), start)
-  }
-
-  if @kind is :stay {
-    if years != [flood_year] { fail Puzzle.dated_stay }
-    return true
-  }
-
-  @filter = @filter.restricted(:year, years.map(year => Trait.year(year)))
+  @narrow_to_years(@still.read_years(edit words) else return false)
   true
+}
+
+// Reads "until the water came", "before the water came" or "(had left) when the water came".
+fn Clause.read_until_flood(edit self, edit words: Words) -> Bool {
+  start = words.at
+  if words.accept(dates.to_the_end) {
+    // Those who lived here to the end were here in the last year, but their years are all counted.
+    if @kind is :living and not @counts_years { @filter = @filter.only(:year(flood_year)) }
+  } else if words.accept(dates.before_the_flood)
+      or (@is_already_done and words.accept(dates.the_flood)) {
+    words.mark(:short_for("before water came"), start)
+  } else {
+    return false
+  }
+
+  // All that the bell remembers came before the water, apart from a rescue out of it.
+  @filter = @filter.with_causes(Cause.all.filter(cause => cause != :from_reservoir))
+  true
+}
+
+// "In the flood" gives the year of a death, and says how they were "killed".
+fn Clause.read_death_in_flood(edit self, edit words: Words) -> Bool {
+  if @kind is not :death or not words.accept("in flood") { return false }
+  @filter = @filter.only(:year(flood_year))
+  @loose_verb = none
+  true
+}
+
+// Staying means staying until the water came, so a stay can have no other year.
+fn Clause.narrow_to_years(edit self, years: [Year]) {
+  if @kind is not :stay {
+    @filter = @filter.restricted(:year, years.map(year => Trait.year(year)))
+  } else if years != [flood_year] {
+    fail Puzzle.dated_stay
+  }
 }
 
 fn Clause.read_causes(self, edit words: Words) -> Filter? {
@@ -422,7 +430,7 @@ pub fn is_detail_next(take words: Words, book: Notebook) -> Bool {
   }
 
   if words.is_next("of") { return Clause(:death).read_causes(edit words) is not none }
-  words.is_next("{links}|{dates.prepositions}|{dates.the_flood}|{to_the_end}")
+  words.is_next("{links}|{dates.prepositions}|{dates.the_flood}|{dates.to_the_end}")
 }
 
 pub fn skip_link(edit words: Words) -> Bool { words.accept(links) }

@@ -11,7 +11,11 @@ fn Span.years(self) -> List<Int> {
   List.filled_by(last - first + 1, offset => first + offset)
 }
 
+pub fn Span.has_start(self) -> Bool { self != until(@last) }
+
 pub const the_flood = "when water came|when water rose|when village drowned|at end"
+pub const before_the_flood = "before water came|before flood"
+pub const to_the_end = "until water came|till water came|until end|to end|until 1956"
 
 pub const prepositions =
   "in|during|before|after|earlier than|later than|by|up to|since|between|from"
@@ -22,24 +26,31 @@ pub table Blank | word: Text | puzzle: Puzzle {
   ambiguous     | "<whose>"  | :whose_detail
 }
 
-// Returns none if no such phrase comes next. What was "still" so by a year was so in that year, and
-// the years before it would take in the dead and gone.
-pub fn read_years(edit words: Words, is_still: Bool = false) -> List<Year>? {
-  var is_first = true, blank: Blank? = none, reaches_back = false
+// Returns none if no such phrase comes next.
+pub fn read_years(edit words: Words) -> List<Year>? {
+  remembered(read_spans(edit words, (edit item, is_first) => read_span(edit item, is_first)))
+}
+
+// Reads a list of spans, and returns the years that they name. `reader` is told which is the first.
+pub fn read_spans(edit words: Words, reader: fn(edit Words, Bool) -> Span?) -> List<Int> {
+  var is_first = true, blank: Blank? = none
   named = words.accept_list((edit item) => {
-    span = read_span(edit item, is_first, is_still) else {
+    span = reader(edit item, is_first) else {
       blank = Blank.all.first_where(each => item.is_next(each.word))
       return List<Int>()
     }
 
     is_first = false
-    if span == until(span.last) { reaches_back = true }
     span.years()
   })
 
   if blank is some(found) { fail found.puzzle }
+  named
+}
+
+// Returns those of the years that the bell remembers, in order, or none if no year was named.
+pub fn remembered(named: [Int]) -> List<Year>? {
   if named.is_empty() { return none }
-  if is_still and reaches_back { fail Puzzle.lost_at("still") }
   var years = List<Year>()
   for year in first_year..=flood_year {
     if named.has(year) { years.push(year) }
@@ -50,12 +61,11 @@ pub fn read_years(edit words: Words, is_still: Bool = false) -> List<Year>? {
 }
 
 // Only the first item in "in 1900, 1905 or 1910" needs its preposition.
-fn read_span(edit words: Words, needs_preposition: Bool, is_still: Bool) -> Span? {
+pub fn read_span(edit words: Words, needs_preposition: Bool) -> Span? {
   if words.accept("{the_flood}|in last year") {
     return Span { first: flood_year, last: flood_year }
   }
 
-  if is_still and words.accept("by") { return read_period(edit words) }
   if words.accept("before|earlier than") { return until((try read_period(edit words)).first - 1) }
   if words.accept("after|later than") { return since((try read_period(edit words)).last + 1) }
   if words.accept("by|up to|in or before") { return until((try read_period(edit words)).last) }

@@ -8,6 +8,7 @@ import ./notebook { Notebook }
 import ./outline { Outline }
 import ./people
 import ./questions
+import ./still
 import ./subsets
 import ./swaps
 import ./words { Puzzle, Words }
@@ -44,7 +45,8 @@ fn what_about(last: Outline, phrase: Str, book: Notebook) -> Text? {
 }
 
 // These can't end a question.
-const joining_words = "and|but|or|who|that|which|not|never|still|between|among|within|involving|'s"
+const joining_words = "and|but|or|who|that|which|not|never|between|among|within|involving|'s"
+  + "|{still.word}"
   + "|{census.had_somebody}|{census.had_nobody}|{clauses.forms_of_be}|{clauses.forms_of_do}|had"
 
 // Says why a follow-up couldn't be written out: it has a word that the bell can't read anywhere, or

@@ -8,6 +8,7 @@ import ./history { Kind }
 import ./notebook { Notebook }
 import ./people { People }
 import ./phrases { is_anyone }
+import ./still
 import ./words { Puzzle, Words }
 
 pub fn parse(line: Str, book: Notebook) -> Question {
@@ -34,9 +35,7 @@ pub fn read_whole(edit words: Words, book: Notebook) -> Question {
   }
 
   if not gist.can_state(question) { fail Puzzle.tangled }
-
-  // "Still there" has no one meaning without a year.
-  if words.has("still") and not question.filter.restricts(:year) { fail Puzzle.lost_at("still") }
+  still.check_question(question, words)
   question
 }
 

@@ -10,6 +10,7 @@ import ./notebook { Notebook }
 import ./outline { Edit, Outline, deeds_in, edited, gap, marked, replacing, text_of }
 import ./people { People }
 import ./rewording
+import ./still
 import ./words { Puzzle, Words }
 
 // Returns none if the phrase doesn't fit, or the bell couldn't keep to them.
@@ -41,8 +42,7 @@ fn read_clauses(phrase: Str, last: Outline, book: Notebook) -> Words? {
   var words =
     Words.new(if descriptions.read(phrase, book) is none { phrase } else { "were {phrase}" })
   if not census.read_further_clauses(edit words, book, last.question.unit) { return none }
-
-  if words.has("still") and marked(words, :years).is_empty() { fail Puzzle.lost_at("still") }
+  still.check_follow_up(words)
   var plain = Words.new(outline.spelled_out(words))
   if census.read_further_clauses(edit plain, book, last.question.unit) { plain } else { none }
 }
@@ -108,9 +108,8 @@ fn with_deeds(asked: Outline, more: Words, book: Notebook) -> Text? {
     }
   }
 
-  // "Still" adds nothing once its years are spelled out, but needs years in the last deed.
-  line =
-    edited(last.words, edits).words().filter(word => not has_new_last or word != "still").join(" ")
+  var line = edited(last.words, edits)
+  if has_new_last { line = still.before_new_deed(line) }
   if others.is_empty() { return line }
   joiner = if last.question.unit is :households { " and that " } else { " and " }
   "{line} {last.joiner()} {others.join(joiner)}"
