@@ -10,17 +10,17 @@ const events: List<Event> = [
   between(:from_snow, 1904, tom, ann),
 ]
 
-fn how_many(unit: Unit, kind: Kind) -> Int {
+fn count_of(unit: Unit, kind: Kind) -> Int {
   count(events, Question { unit, filter: Filter.of_kind(kind) })
 }
 
-expect how_many(:occasions, :quarrel) == 3
-expect how_many(:people, :quarrel) == 3
-expect how_many(:households, :quarrel) == 2
-expect how_many(:years, :quarrel) == 2
-expect how_many(:occasions, :rescue) == 2
-expect how_many(:others, :rescue) == 1
-expect how_many(each(Unit.all), :wedding) == 0
+expect count_of(:occasions, :quarrel) == 3
+expect count_of(:people, :quarrel) == 3
+expect count_of(:households, :quarrel) == 2
+expect count_of(:years, :quarrel) == 2
+expect count_of(:occasions, :rescue) == 2
+expect count_of(:others, :rescue) == 1
+expect count_of(each(Unit.all), :wedding) == 0
 
 test "a quarrel inside a household counts once, though both of its people count" {
   filter = Filter.of_kind(:quarrel).only(:household(:who, 0))

@@ -1,13 +1,13 @@
 import random
+import ./asking { how_many }
 import ./people { Kin }
-import ./questions
 import ./samples { book }
 import ./vocabulary { any_deed, pick, verbs }
 
 fn new_boatman() -> Boatman { Boatman(book, proof_only([])) }
 
 fn Boatman.says(edit self, line: Str, count: Size) -> Text {
-  @hear(questions.parse("how many {line}", @book), count).join("\n").replace("\"", "")
+  @hear(how_many(line), count).join("\n").replace("\"", "")
 }
 
 test "he closes in on a year as the answers do, and no faster" {
@@ -63,9 +63,7 @@ test "he doesn't say a thing twice when it's a piece of the story" {
   expect boatman.says("times did Tom drown", 1).count("Tom Garth died in the river.") == 1
 }
 
-fn Boatman.knows(self, line: Str) -> Bool {
-  @knowledge.confirms(questions.parse("how many {line}", @book).filter)
-}
+fn Boatman.knows(self, line: Str) -> Bool { @knowledge.confirms(how_many(line).filter) }
 
 test "he learns each of several deeds under the name, and passes none off as a deduction" {
   set_time_limit(120s)

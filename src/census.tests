@@ -1,55 +1,46 @@
 import random
-import ./bell
+import ./asking { ask, how_many, says }
 import ./model { Deed, Model, Subject, anyone }
-import ./questions
 import ./samples { one_of_each_plot, sample_past }
-import ./sentences
 import ./tale { Past }
 import ./vocabulary { any_deed, any_time, comings_and_goings, parties, periods, pick, verbs }
 
-fn Past.ask(self, line: Str) -> Size {
-  bell.count(@events, questions.parse("How many {line}?", @notebook))
-}
-
-fn Past.says(self, line: Str) -> Text {
-  sentences.statement(questions.parse("How many {line}?", @notebook), @ask(line), @notebook)
-}
-
 test "adding to a question doesn't change whom it's about" {
   past = tale.invent(1)
-  expect past.ask("children lived here in 1900") == 16
-  expect past.says("children lived here in 1900 and never left")
+  expect ask(past, "children lived here in 1900") == 16
+  expect says(past, "children lived here in 1900 and never left")
     == "Five children who never left lived in the village in 1900."
   for line in ["children lived here in 1900 and left", "children who lived here in 1900 left"] {
-    expect past.says(line) == "Eleven children who lived in the village in 1900 left."
+    expect says(past, line) == "Eleven children who lived in the village in 1900 left."
   }
 
-  expect past.ask("girls were born before 1900") == 42
-  expect past.says("girls were born before 1900 and never married")
+  expect ask(past, "girls were born before 1900") == 42
+  expect says(past, "girls were born before 1900 and never married")
     == "13 females who never married were born before 1900."
-  expect past.says("girls born before 1900 married")
+  expect says(past, "girls born before 1900 married")
     == "29 females who were born before 1900 married."
 
-  expect past.ask("Pickards lived here in 1900") == 17
-  expect past.says("Pickards lived here in 1900 and never died")
+  expect ask(past, "Pickards lived here in 1900") == 17
+  expect says(past, "Pickards lived here in 1900 and never died")
     == "Six Pickards who did not die lived in the village in 1900."
-  expect past.says("Pickards lived here in 1900 and died")
+  expect says(past, "Pickards lived here in 1900 and died")
     == "Eleven Pickards who lived in the village in 1900 died."
 
-  expect past.says("people over 60 born before 1900 died")
+  expect says(past, "people over 60 born before 1900 died")
     == "31 people over 60 who were born before 1900 died."
-  expect past.says("women left and never came back") == "28 women who left never came back."
+  expect says(past, "women left and never came back") == "28 women who left never came back."
 }
 
 test "an age in figures passes over a birth, wherever it stands" {
   past = tale.invent(1)
-  expect past.ask(
-    each("people born before 1900 over 60 died", "people born before 1900 died over 60")
+  expect ask(
+    past,
+    each("people born before 1900 over 60 died", "people born before 1900 died over 60"),
   ) == 31
-  expect past.ask("children born before 1900 died") == past.ask("people born before 1900 died")
-  expect past.says("children under 16 born before 1900 died of fever")
+  expect ask(past, "children born before 1900 died") == ask(past, "people born before 1900 died")
+  expect says(past, "children under 16 born before 1900 died of fever")
     == "20 people under 16 who were born before 1900 died of fever."
-  expect past.says("girls under 16 born before 1900 married")
+  expect says(past, "girls under 16 born before 1900 married")
     == "No females under 16 who were born in the village before 1900 married."
 }
 
@@ -60,51 +51,51 @@ test "a description that comes later is judged at the first deed, unless it has 
     "people who left were children in 1900",
   )
 
-  expect tale.invent(1).ask(line) == 11
+  expect ask(tale.invent(1), line) == 11
 }
 
 test "being here is the first deed even when its years are all that there were" {
   past = tale.invent(1)
   start = "children were here {each("since 1850", "since 1851", "before the water came")}"
-  expect past.ask("{start} and left") + past.ask("{start} and never left") == past.ask(start)
+  expect ask(past, "{start} and left") + ask(past, "{start} and never left") == ask(past, start)
 }
 
 test "nobody is a mother or a wife before she became one" {
   past = tale.invent(1)
-  expect past.ask("women lived here in 1900") == 30
-  expect past.says("mothers lived here in 1900")
+  expect ask(past, "women lived here in 1900") == 30
+  expect says(past, "mothers lived here in 1900")
     == "19 mothers of somebody lived in the village in 1900."
-  expect past.says("mothers lived here in 1850")
+  expect says(past, "mothers lived here in 1850")
     == "No mothers of somebody lived in the village in 1850."
-  expect past.says("wives lived here in 1900")
+  expect says(past, "wives lived here in 1900")
     == "26 wives of somebody lived in the village in 1900."
-  expect past.says("wives under 10 lived here in 1900")
+  expect says(past, "wives under 10 lived here in 1900")
     == "No wives of somebody under 10 lived in the village in 1900."
-  expect past.says("mothers were born before 1900")
+  expect says(past, "mothers were born before 1900")
     == "26 mothers of somebody were born before 1900."
-  expect past.says("of Tom's parents lived here in 1900")
+  expect says(past, "of Tom's parents lived here in 1900")
     == "Two parents of Tom Calvert lived in the village in 1900."
 }
 
 test "a family word is judged at the first deed, unless it has its own year" {
   past = tale.invent(1)
-  expect past.ask("people who lived here in 1900 were mothers") == 19
-  expect past.ask("people born before 1880 were mothers in 1900")
-    == past.ask("mothers lived here in 1900 and were born before 1880")
-  expect past.says("people who left were mothers in 1850")
+  expect ask(past, "people who lived here in 1900 were mothers") == 19
+  expect ask(past, "people born before 1880 were mothers in 1900")
+    == ask(past, "mothers lived here in 1900 and were born before 1880")
+  expect says(past, "people who left were mothers in 1850")
     == "No females who left and were mothers of somebody in 1850 lived in the village in 1850."
 }
 
 test "with no deed, a family word fits all that it ever did, at the age that's given" {
   past = tale.invent(1)
-  expect past.says(each("mothers were there", "mothers lived here"))
+  expect says(past, each("mothers were there", "mothers lived here"))
     == "There were 57 mothers of somebody."
-  expect past.ask("grandmothers were there") == 41
-  expect past.ask("wives under 10 were there") == 0
+  expect ask(past, "grandmothers were there") == 41
+  expect ask(past, "wives under 10 were there") == 0
 }
 
 // In each of these villages, somebody stayed to tend their husband's or wife's grave.
-expect tale.invent(each(23, 32)).ask("people stayed for their spouse") == 1
+expect ask(tale.invent(each(23, 32)), "people stayed for their spouse") == 1
 
 // The Thornes are household 0 in the sample notebook, the Raines are 2, and Tom is stone 2.
 const subjects: List<Subject> = [
@@ -138,11 +129,11 @@ test "those who did a second thing, and those who never did, add up and agree wi
   model = Model(past.events)
   for first in deeds {
     start = "{subject.words} {first.words}"
-    all = past.ask(start)
+    all = ask(past, start)
     expect all == model.count(subject, [first], [])
     for second in deeds {
-      did = past.ask("{start} and {second.words}")
-      did_not = past.ask("{start} and never {second.words}")
+      did = ask(past, "{start} and {second.words}")
+      did_not = ask(past, "{start} and never {second.words}")
       age_passes_over_birth = first.kind is :birth and subject.figures != (0, 99)
       if not age_passes_over_birth { expect did + did_not == all }
       expect did == model.count(subject, [first, second], [])
@@ -171,7 +162,7 @@ test "any string of deeds agrees with the model, however they're joined" {
       if at == negated { not_done.push(Deed { ..deed, place: done.size }) } else { done.push(deed) }
     }
 
-    expect (line, past.ask(line)) == (line, model.count(subject, done, not_done))
+    expect (line, ask(past, line)) == (line, model.count(subject, done, not_done))
   }
 }
 
@@ -184,7 +175,7 @@ test "every cause, with everyone on the other side, agrees with the model" {
       for other in verb.others() {
         deed = verb.deed(other, reason, any_time)
         line = "people {deed.words}"
-        expect (line, past.ask(line)) == (line, model.count(anyone, [deed], []))
+        expect (line, ask(past, line)) == (line, model.count(anyone, [deed], []))
       }
     }
   }
@@ -202,7 +193,7 @@ test "a cause and an other side stay with their own deed, among several" {
     not_done = List.filled_by(rng.below(2), _ => any_deed(edit rng))
     clauses = done.map(deed => deed.words) + not_done.map(deed => "never {deed.words}")
     line = "{subject.words} {clauses.join(" and ")}"
-    count = past.ask(line)
+    count = ask(past, line)
     expect (line, count) == (line, model.count(subject, done, not_done))
     if count > 0 { tolled += 1 }
   }
@@ -212,14 +203,14 @@ test "a cause and an other side stay with their own deed, among several" {
 }
 
 test "two ages at two births don't end the visit" {
-  expect tale.invent(1).says("people over 60 born before 1900 were born under 5")
+  expect says(tale.invent(1), "people over 60 born before 1900 were born under 5")
     == "No people over 60 who were born in the village before 1900 were born in the village, under 5."
 }
 
 test "a comma that narrows a question doesn't widen it" {
   past = tale.invent(1)
-  expect past.ask("people died after 1900, before 1910") == 13
-  expect past.ask("people stayed because of a promise, to keep a lamp lit") == 0
+  expect ask(past, "people died after 1900, before 1910") == 13
+  expect ask(past, "people stayed because of a promise, to keep a lamp lit") == 0
 }
 
 test "of two periods with a comma between, the second narrows the first if they overlap" {
@@ -228,7 +219,7 @@ test "of two periods with a comma between, the second narrows the first if they 
   (one, two) = (each(periods), each(periods))
   both = (max(one.years.0, two.years.0), min(one.years.1, two.years.1))
   spans: List<(Int, Int)> = if both.0 <= both.1 { [both] } else { [one.years, two.years] }
-  expect past.ask("deaths {one.words}, {two.words}")
+  expect ask(past, "deaths {one.words}, {two.words}")
     == spans.sum(years => model.times(anyone, Deed { words: "died", kind: :death, years }))
 }
 
@@ -238,69 +229,68 @@ test "of two causes with a comma between, the second narrows the first if they o
     .filter(reason => not reason.causes.is_empty() and not reason.words.contains(" or "))
   for one in reasons {
     for two in reasons {
-      line = "how many people {verb.past} {one.words}, {two.words}"
+      line = "people {verb.past} {one.words}, {two.words}"
       both = one.causes.filter(cause => two.causes.has(cause))
       wanted = if both.is_empty() { one.causes + two.causes } else { both }
-      expect (line, Set.of(questions.parse(line, samples.book).filter.causes()))
-        == (line, Set.of(wanted))
+      expect (line, Set.of(how_many(line).filter.causes())) == (line, Set.of(wanted))
     }
   }
 }
 
 test "a household's somebody is one person" {
   past = tale.invent(1)
-  expect past.ask("households had somebody who left and never came back") fails :tangled
-  expect past.ask("households had somebody who was over 90") == 2
-  expect past.ask("households had somebody who was over 90 and had somebody who married") == 2
+  expect ask(past, "households had somebody who left and never came back") fails :tangled
+  expect ask(past, "households had somebody who was over 90") == 2
+  expect ask(past, "households had somebody who was over 90 and had somebody who married") == 2
 }
 
 test "an age or a household isn't given to the wrong person" {
   past = tale.invent(1)
-  expect past.says("rescues of Calverts") == "Nobody rescued a Calvert."
-  expect past.ask("women married Garths before the age of 21") == 7
-  expect past.ask("people did Tom quarrel with from the Garth household") == 1
-  expect past.ask("children did Ann have after the age of 25") fails :parents_age
-  expect past.ask("births did Ann have") fails :tangled
+  expect says(past, "rescues of Calverts") == "Nobody rescued a Calvert."
+  expect ask(past, "women married Garths before the age of 21") == 7
+  expect ask(past, "people did Tom quarrel with from the Garth household") == 1
+  expect ask(past, "children did Ann have after the age of 25") fails :parents_age
+  expect ask(past, "births did Ann have") fails :tangled
 }
 
 test "how things stood in a year isn't taken for what happened in it" {
   past = tale.invent(1)
-  expect past.ask("households had left when the water came") == 4
-  expect past.ask("households were gone when the water came") fails :lost_at("gone")
-  expect past.ask("people were still married in 1900") fails :lost_at("still")
+  expect ask(past, "households had left when the water came") == 4
+  expect ask(past, "households were gone when the water came") fails :lost_at("gone")
+  expect ask(past, "people were still married in 1900") fails :lost_at("still")
 }
 
 test "emigrating and going home aren't just leaving" {
   past = tale.invent(1)
-  expect past.says("people emigrated") == "Eight people left for Canada."
-  expect past.ask(each("people went home", "times did Tom go home")) fails :lost_at("home")
-  expect past.ask(each("people left home", "people left the valley")) == 67
+  expect says(past, "people emigrated") == "Eight people left for Canada."
+  expect ask(past, each("people went home", "times did Tom go home")) fails :lost_at("home")
+  expect ask(past, each("people left home", "people left the valley")) == 67
 }
 
 test "loose words don't count the wrong thing" {
   past = tale.invent(1)
-  expect past.ask("men fought between 1914 and 1918") fails :lost_at("fought")
-  expect past.ask("people were killed") fails :lost_at("killed")
-  expect past.ask("people ran away") fails :lost_at("ran")
-  expect past.says("people were moved out") == "51 people left because of the dam."
-  expect past.says("people were moved out before 1950")
+  expect ask(past, "men fought between 1914 and 1918") fails :lost_at("fought")
+  expect ask(past, "people were killed") fails :lost_at("killed")
+  expect ask(past, "people ran away") fails :lost_at("ran")
+  expect says(past, "people were moved out") == "51 people left because of the dam."
+  expect says(past, "people were moved out before 1950")
     == "Nobody left because of the dam before 1950."
-  expect past.says("people moved out to the city") == "Five people left for the city."
-  expect past.says("people ran away to sea") == "One person left for the sea."
-  expect past.says("people were killed in a fire") == "Seven people died in a fire."
-  expect past.says("men fought over land") == "22 men quarrelled over land."
-  expect past.says("people fought with Tom") == "Seven people quarrelled with Tom Calvert."
+  expect says(past, "people moved out to the city") == "Five people left for the city."
+  expect says(past, "people ran away to sea") == "One person left for the sea."
+  expect says(past, "people were killed in a fire") == "Seven people died in a fire."
+  expect says(past, "men fought over land") == "22 men quarrelled over land."
+  expect says(past, "people fought with Tom") == "Seven people quarrelled with Tom Calvert."
 }
 
 test "children who quarrelled with their parents may have been grown" {
   past = tale.invent(1)
-  expect past.says("children quarrelled with their parents")
+  expect says(past, "children quarrelled with their parents")
     == "Ten children of somebody quarrelled with parents."
-  expect past.says("times did a child quarrel with a parent")
+  expect says(past, "times did a child quarrel with a parent")
     == "Sons or daughters quarrelled with parents eleven times."
-  expect past.says("children under 16 quarrelled with their parents")
+  expect says(past, "children under 16 quarrelled with their parents")
     == "No people under 16 quarrelled with parents, counting only their own kin."
-  expect past.says("boys quarrelled with their fathers")
+  expect says(past, "boys quarrelled with their fathers")
     == "No boys quarrelled with fathers, counting only their own kin."
 }
 
@@ -313,19 +303,20 @@ test "a deed to a parent that's added to a question doesn't change whom it's abo
     ("quarrelled with their parents", "left"),
   )
 
-  expect past.ask("children {first} and {second}") + past.ask("children {first} and never {second}")
-    == past.ask("children {first}")
+  expect ask(past, "children {first} and {second}")
+      + ask(past, "children {first} and never {second}")
+    == ask(past, "children {first}")
 }
 
 test "the boatman gives an age in figures after a birth" {
   past = tale.invent(1)
-  expect past.says("people born before 1900 died under 16")
+  expect says(past, "people born before 1900 died under 16")
     == "25 people under 16 who were born before 1900 died."
-  expect past.says("people born before 1900 died over 15")
+  expect says(past, "people born before 1900 died over 15")
     == "53 people over 15 who were born before 1900 died."
-  expect past.says("girls born before 1900 died under 16")
+  expect says(past, "girls born before 1900 died under 16")
     == "Nine females under 16 who were born before 1900 died."
-  expect past.says("children who were born before 1900 died")
+  expect says(past, "children who were born before 1900 died")
     == "78 people who were born before 1900 died."
 }
 
@@ -365,10 +356,10 @@ test "nobody comes back from a departure before making it, and the rest never ca
       model.count(subject, done, not_done)
     }
 
-    expect (line, past.ask(line)) == (line, count)
+    expect (line, ask(past, line)) == (line, count)
     if count > 0 { tolled += 1 }
     if done.any(deed => deed.kind is :departure) {
-      both = past.ask("{line} and {did} came back") + past.ask("{line} and {did_not} came back")
+      both = ask(past, "{line} and {did} came back") + ask(past, "{line} and {did_not} came back")
       expect (line, both) == (line, count)
     }
   }

@@ -1,6 +1,4 @@
-import ./questions
-import ./samples { book }
-import ./sentences
+import ./asking { how_many, stated }
 
 test "it runs in order of time, without zeros, repeats or answers that have been sharpened" {
   answers: List<(Str, Size)> = [
@@ -14,10 +12,7 @@ test "it runs in order of time, without zeros, repeats or answers that have been
   ]
 
   var chronicle = Chronicle()
-  for (line, count) in answers {
-    question = questions.parse("how many {line}", book)
-    chronicle.add(question, count, sentences.statement(question, count, book))
-  }
+  for (line, count) in answers { chronicle.add(how_many(line), count, stated(line, count)) }
 
   expect chronicle.paragraphs([]).join("\n") == """
     The 1880s. There were nine quarrels between 1880 and 1889.
@@ -28,9 +23,7 @@ test "it runs in order of time, without zeros, repeats or answers that have been
 
 fn kept(lines: [Str]) -> List<Text> {
   var chronicle = Chronicle()
-  for line in lines {
-    chronicle.add(questions.parse("how many {line}", book), 3, line)
-  }
+  for line in lines { chronicle.add(how_many(line), 3, line) }
 
   chronicle.entries.map(entry => entry.sentence)
 }

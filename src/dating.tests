@@ -1,3 +1,5 @@
+import ./asking { how_many }
+import ./bell { Question }
 import ./samples { book }
 import ./scenery
 import ./vocabulary
@@ -6,13 +8,15 @@ import ./vocabulary
 fn knowing() -> Knowledge {
   var knowledge = Knowledge(proof_only([]))
   for line in ["Ann die in 1932", "Tom get born in 1904", "Seth leave in 1941", "Seth leave"] {
-    knowledge.learn(questions.parse("how many times did {line}", book), 1)
+    knowledge.learn(how_many("times did {line}"), 1)
   }
 
   knowledge
 }
 
 fn dated(line: Str) -> Text { in_figures(line, book, knowing()) }
+
+fn how_many_dated(line: Str) -> Question { questions.parse(dated("How many {line}?"), book) }
 
 test "each form is its year" {
   (life, year) = each(("Ann died", 1932), ("Tom Garth was born", 1904), ("SETH left", 1941))
@@ -26,8 +30,8 @@ test "each form is its year" {
     ("the year that", "in"),
   )
 
-  expect questions.parse(dated("How many people had left {link} {life}?"), book)
-    == questions.parse("How many people had left {plain} {year}?", book)
+  expect how_many_dated("people had left {link} {life}")
+    == how_many("people had left {plain} {year}")
 }
 
 test "other deeds, families, lists of names and other links are left alone, and clank" {
@@ -60,21 +64,20 @@ test "a phrase with no year gets its clank wherever the reader comes to it" {
     "people married and never left before Tom died",
   )
 
-  expect questions.parse(dated("how many {line}"), book) fails :no_year
+  expect how_many_dated(line) fails :no_year
 }
 
 test "what's wrong earlier in a line is blamed before a missing year" {
   expect questions.parse(dated("who left after Tom died"), book) fails :not_how_many
-  expect questions.parse(dated("how many years after Tom died"), book) fails :needs_sums
-  expect questions.parse(dated("how many cows left after Tom died"), book) fails :lost_at("cows")
+  expect how_many_dated("years after Tom died") fails :needs_sums
+  expect how_many_dated("cows left after Tom died") fails :lost_at("cows")
 }
 
 test "any cause straight after died or left gets the clank, whatever they did" {
   (deed, life) = (each("left", "died", "married", "ran away"), each("Ann died", "Seth left"))
   for cause in vocabulary.reasons.map(reason => reason.words)
       + ["in the flood", "for Ann's grave"] {
-    line = dated("how many people {deed} after {life} {cause}")
-    expect questions.parse(line, book) fails :no_year
+    expect how_many_dated("people {deed} after {life} {cause}") fails :no_year
   }
 }
 
@@ -88,7 +91,7 @@ test "an age or a year straight after died or left is the question's only after 
   detail = each(ages_and_years.replace("\n", "|").split('|').map(words => "{words}"))
   for link in ["before", "after", "when", "the year"] {
     for life in ["Ann died", "Seth left", "Tom died", "Tom left"] {
-      _ = questions.parse(dated("how many people left {link} {life} {detail}"), book) catch puzzle {
+      _ = how_many_dated("people left {link} {life} {detail}") catch puzzle {
         expect scenery.clank(puzzle)[1]
           == "\"It can't tell whose that is. Ask with just the year.\""
         continue
@@ -99,8 +102,8 @@ test "an age or a year straight after died or left is the question's only after 
   }
 
   for (life, year) in [("Ann died,", "1932,"), ("Tom was born", "1904")] {
-    expect questions.parse(dated("how many people left after {life} {detail}"), book)
-      == questions.parse("how many people left after {year} {dated(detail)}", book)
+    expect how_many_dated("people left after {life} {detail}")
+      == how_many("people left after {year} {dated(detail)}")
   }
 }
 
@@ -115,12 +118,12 @@ test "whatever else comes after the phrase belongs to the question" {
     "promises were made WHEN to Tom",
   )
 
-  expect questions.parse(dated("how many {form.replace("WHEN", "after Ann died")}"), book)
-    == questions.parse("how many {form.replace("WHEN", "after 1932")}", book)
+  expect how_many_dated(form.replace("WHEN", "after Ann died"))
+    == how_many(form.replace("WHEN", "after 1932"))
 }
 
-expect questions.parse(dated("how many people left after Tom was born for the sea"), book)
-  == questions.parse("how many people left after 1904 for the sea", book)
+expect how_many_dated("people left after Tom was born for the sea")
+  == how_many("people left after 1904 for the sea")
 
 test "the in of moved in belongs to the verb, unless it's a grave that's moved" {
   (line, figures) = each(
@@ -132,6 +135,5 @@ test "the in of moved in belongs to the verb, unless it's a grave that's moved" 
     ("times was Tom's grave moved in the year Ann died", "times was Tom's grave moved in 1932"),
   )
 
-  expect questions.parse(dated("how many {line}"), book)
-    == questions.parse("how many {figures}", book)
+  expect how_many_dated(line) == how_many(figures)
 }

@@ -1,4 +1,4 @@
-import ./bell { Question }
+import ./asking { Outcome, how_many, outcome }
 import ./samples { book }
 
 // Returns the last of these in full. The first is what follows "how many", and the rest follow on.
@@ -17,17 +17,14 @@ fn in_full(lines: Str) -> Text {
   last
 }
 
-fn outcome(lines: Str) -> (Question?, Puzzle?) {
-  (questions.parse(in_full(lines) catch puzzle { return (none, puzzle) }, book), none)
-}
+fn followed(lines: Str) -> Outcome { outcome(() => questions.parse(in_full(lines), book)) }
 
 // Each row has a question and its follow-ups, and then the full question that they come to.
 fn check(rows: Str) {
   var wrong = List<Text>()
   for row in rows.lines() {
     (lines, some(full)) = row.cut_text(" = ") else panic("a row needs its answer")
-    wanted = questions.parse("how many {full}", book)
-    if outcome(lines).0 != wanted {
+    if followed(lines) != :asks(how_many(full)) {
       wrong.push("{row}, not {in_full(lines) catch _ { "a clank" }}")
     }
   }
@@ -36,7 +33,7 @@ fn check(rows: Str) {
 }
 
 fn check_clanks(puzzle: Puzzle, rows: Str) {
-  for row in rows.lines() { expect (row, outcome(row).1) == (row, some(puzzle)) }
+  for row in rows.lines() { expect (row, followed(row)) == (row, Outcome.clanks(puzzle)) }
 }
 
 test "years, a cause or the other side replace those of the last deed, or are added" {

@@ -1,4 +1,5 @@
 import random
+import ./asking { ask, how_many, stated }
 import ./history { Cause, Event, Kind, Party }
 import ./samples
 import ./people { Kin, Noun }
@@ -138,10 +139,7 @@ const rewordings: List<(Text, Text)> = [
   ("stayed", "times did WHO stay|people did WHO stay for"),
 ]
 
-fn is_zero(past: Past, line: Str) -> Bool {
-  :tolls(_, count) = ring(past, "how many {line}") else panic("the bell didn't understand")
-  count == 0
-}
+fn is_zero(past: Past, line: Str) -> Bool { ask(past, line) == 0 }
 
 test "however a thing is asked, it gets a zero only if nobody did it" {
   set_time_limit(120s)
@@ -188,9 +186,7 @@ test "a never about people's own relatives says so, whatever the count" {
     "women left and did not rescue their WHO",
     "households had nobody who stayed for their WHO",
   ] {
-    question = questions.parse("how many {form.replace("WHO", kin.many)}", samples.book)
-    expect sentences.statement(question, count, samples.book)
-      .ends_with(", counting only their own kin.")
+    expect stated(form.replace("WHO", kin.many), count).ends_with(", counting only their own kin.")
   }
 }
 
@@ -235,9 +231,8 @@ test "the boatman never flatly denies what somebody's relatives did" {
 
 test "a zero about the dead allows for deaths elsewhere, whichever deed comes last" {
   other = each("left", "married", "never came back", "were born in 1900", "were mothers")
-  line = each("how many people died and {other}", "how many people {other} and died")
-  expect sentences.statement(questions.parse(line, samples.book), 0, samples.book)
-    .contains("that the bell knows of")
+  line = each("people died and {other}", "people {other} and died")
+  expect stated(line, 0).contains("that the bell knows of")
 }
 
 test "control characters aren't echoed" {
@@ -285,7 +280,7 @@ test "any jumble of known words gets a count or a clank" {
 }
 
 test "any text gets a reply" (line: Text) {
-  _ = questions.parse("how many {line}", samples.book) catch puzzle {
+  _ = how_many(line) catch puzzle {
     expect scenery.clank(puzzle).size == 2
     return
   }

@@ -1,15 +1,12 @@
-import ./questions
-import ./samples { book }
-
-fn asking(line: Str) -> Question { questions.parse("how many {line}", book) }
+import ./asking { how_many }
 
 fn after(answers: [(Str, Size)]) -> Knowledge {
   var knowledge = Knowledge(proof_only([]))
-  for (line, count) in answers { knowledge.learn(asking(line), count) }
+  for (line, count) in answers { knowledge.learn(how_many(line), count) }
   knowledge
 }
 
-fn Knowledge.knows(self, line: Str) -> Bool { @confirms(asking(line).filter) }
+fn Knowledge.knows(self, line: Str) -> Bool { @confirms(how_many(line).filter) }
 
 test "the last possibility is known, but not before it's the last" {
   answers: List<(Str, Size)> = [
@@ -43,7 +40,7 @@ test "one count is taken from another, unless they count people who may be in bo
   expect after([("deaths before 1915", 3), ("deaths before 1914", 2)]).knows("deaths in 1914")
   expect not after([("deaths before 1915", 2), ("deaths before 1914", 2)]).knows("deaths in 1914")
   expect not after([("people left", 1), ("people left before 1914", 1)])
-    .rules_out(asking("departures in 1920").filter)
+    .rules_out(how_many("departures in 1920").filter)
 }
 
 test "one person's counts are taken from each other over any years" {
@@ -55,7 +52,10 @@ test "one person's counts are taken from each other over any years" {
 // Each of the 1,225 pairs of these answers has a remainder.
 test "going through the years one by one doesn't pile up remainders" {
   var knowledge = after([])
-  for past in 1..=50 { knowledge.learn(asking("deaths before {1850 + past}"), past) }
+  for past in 1..=50 {
+    knowledge.learn(how_many("deaths before {1850 + past}"), past)
+  }
+
   expect knowledge.knows("deaths in 1875")
   expect knowledge.bounds.size <= 3 * 50
 }
@@ -68,12 +68,12 @@ test "a quarrel is known from both sides, but a promise isn't" {
 
 test "a quarrel with a Thorne in it may have a Garth in it too" {
   knowledge = after([("quarrels in 1900", 1), ("Thorne quarrels in 1900", 1)])
-  expect not knowledge.rules_out(asking("Garth quarrels in 1900").filter)
+  expect not knowledge.rules_out(how_many("Garth quarrels in 1900").filter)
   expect not knowledge.knows("quarrels among Thornes")
 }
 
 test "a zero with a condition rules nothing out, but two zeros add up" {
-  expect not after([("people married and left", 0)]).rules_out(asking("people left").filter)
+  expect not after([("people married and left", 0)]).rules_out(how_many("people left").filter)
   knowledge = after([("weddings before 1900", 0), ("weddings since 1900", 0)])
-  expect knowledge.rules_out(asking("weddings").filter)
+  expect knowledge.rules_out(how_many("weddings").filter)
 }

@@ -1,4 +1,5 @@
 // A hint gets the story further only if the bell reads it as the very fact that it was made from.
+import ./asking { how_many }
 import ./history { Cause, Tie, first_year, flood_year }
 import ./questions
 import ./samples
@@ -75,7 +76,7 @@ test "no name that a village can be given gets in the way of a hint" {
 test "a fact that the boatman states reads back as that fact" {
   for fact in facts_about(0, 2, samples.book).filter(each => each.kind is not :kinship) {
     sentence = sentences.occurrence(fact.filter(), samples.book)
-    heard = questions.parse("how many times {sentence}", samples.book)
+    heard = how_many("times {sentence}")
     misstated = if heard.filter == fact.filter() { "" } else { sentence }
     expect misstated == ""
   }

@@ -1,12 +1,9 @@
-import ./questions
-import ./samples { book }
+import ./asking { how_many }
 
 // Returns Edwin's year, after these answers.
 fn year_after(turn: Turn, answers: [(Str, Size)]) -> Year? {
   var knowledge = Knowledge(proof_only([]))
-  for (line, count) in answers {
-    knowledge.learn(questions.parse("how many {line}", book), count)
-  }
+  for (line, count) in answers { knowledge.learn(how_many(line), count) }
 
   Milestone { who: 1, turn }.year(knowledge)
 }

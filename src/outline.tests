@@ -1,3 +1,4 @@
+import ./asking { how_many }
 import ./samples { book }
 
 fn parts(line: Str, role: Role) -> Text {
@@ -59,5 +60,5 @@ test "words that are short for others are spelled out, and ask the same" {
 
   outline = Outline("how many {short}", book)
   expect edited(outline.words, []) == "how many {long}"
-  expect outline.question == questions.parse("how many {short}", book)
+  expect outline.question == how_many(short)
 }

@@ -1,92 +1,85 @@
 // Each test asks questions in English about an invented past, and works out the answers by itself,
 // straight from the events.
 import random
-import ./bell
+import ./asking { Outcome, ask, how_many, outcome }
 import ./history { Event, Party }
 import ./model { Deed, Model, Subject, anyone }
-import ./samples { book, one_of_each_plot }
-import ./tale
+import ./samples { book, one_of_each_plot, sample_past }
+import ./tale { Past }
 import ./vocabulary { any_deed, parties, pick, verbs }
 
-// Any past will do with the sample notebook, in which Ann is stone 0, Edwin is stone 1, the Thornes
-// are household 0, and the Garths are household 1.
-type Sample { events: List<Event> }
-
-fn Sample.new(village: Int = 3) -> Sample { Sample { events: tale.invent(village).events } }
-
-fn Sample.ask(self, line: Str) -> Int { bell.count(@events, parse("How many {line}?", book)) }
-
-fn Sample.times(self, kind: Kind, is_wanted: fn(Event) -> Bool) -> Int {
+fn Past.times(self, kind: Kind, is_wanted: fn(Event) -> Bool) -> Int {
   @events.count(event => event.cause.kind == kind and is_wanted(event))
 }
 
-fn Sample.either_way(self, kind: Kind, is_wanted: fn(Party, Party) -> Bool) -> Int {
+fn Past.either_way(self, kind: Kind, is_wanted: fn(Party, Party) -> Bool) -> Int {
   @times(kind, event => is_wanted(event.who, event.other) or is_wanted(event.other, event.who))
 }
 
 test "events are counted by their nouns" {
-  past = Sample()
-  expect past.ask(each("deaths", "deaths were there in all")) == past.times(:death, _ => true)
-  expect past.ask(each("drownings", "deaths in the river"))
+  past = sample_past(3)
+  expect ask(past, each("deaths", "deaths were there in all")) == past.times(:death, _ => true)
+  expect ask(past, each("drownings", "deaths in the river"))
     == past.times(:death, e => e.cause is :in_river)
-  expect past.ask("weddings took place in the 1890s")
+  expect ask(past, "weddings took place in the 1890s")
     == past.times(:wedding, e => 1890 <= e.year <= 1899)
-  expect past.ask("graves were moved") == past.times(:reburial, _ => true)
+  expect ask(past, "graves were moved") == past.times(:reburial, _ => true)
 }
 
 test "events are narrowed by household, year and circumstance" {
-  past = Sample()
-  expect past.ask(
-    each("Thorne births before 1900", "births were there in the Thorne household by 1899")
+  past = sample_past(3)
+  expect ask(
+    past,
+    each("Thorne births before 1900", "births were there in the Thorne household by 1899"),
   ) == past.times(:birth, e => e.who.household == 0 and e.year < 1900)
-  expect past.ask("quarrels were there between Thornes and Garths")
+  expect ask(past, "quarrels were there between Thornes and Garths")
     == past.either_way(:quarrel, (a, b) => a.household == 0 and b.household == 1)
-  expect past.ask("quarrels among the Thornes")
+  expect ask(past, "quarrels among the Thornes")
     == past.either_way(:quarrel, (a, b) => a.household == 0 and b.household == 0)
-  expect past.ask("quarrels were over land or money between 1900 and 1920")
+  expect ask(past, "quarrels were over land or money between 1900 and 1920")
     == past.times(:quarrel, e => e.cause is :over_land | :over_money and 1900 <= e.year <= 1920)
 }
 
 test "what a named person did is counted in times" {
-  past = Sample()
+  past = sample_past(3)
   stone = each(0..8)
   name = book.names[stone].given
   quarrels = past.either_way(:quarrel, (a, _) => a.name == stone)
-  expect past.ask("times did {name} quarrel") == quarrels
-  expect past.ask("quarrels did {name} have") == quarrels
-  expect past.ask("times did the Garths quarrel with {name}")
-    == past.ask("times did {name} and a Garth argue")
-  expect past.ask("times did {name} quarrel with her brother")
+  expect ask(past, "times did {name} quarrel") == quarrels
+  expect ask(past, "quarrels did {name} have") == quarrels
+  expect ask(past, "times did the Garths quarrel with {name}")
+    == ask(past, "times did {name} and a Garth argue")
+  expect ask(past, "times did {name} quarrel with her brother")
     == past.either_way(:quarrel, (a, b) => a.name == stone and b.tie is :sibling and b.sex is :male)
-  expect past.ask("promises did {name} make") == past.times(:promise, e => e.who.name == stone)
-  expect past.ask("promises were made to {name}")
+  expect ask(past, "promises did {name} make") == past.times(:promise, e => e.who.name == stone)
+  expect ask(past, "promises were made to {name}")
     == past.times(:promise, e => e.other.name == stone)
-  expect past.ask("years did {name} live")
+  expect ask(past, "years did {name} live")
     == Set.of(
       past.events.filter(e => e.cause is :lived and e.who.name == stone).map(e => e.year)
     ).size
 }
 
 test "two family words mean each other's, and one opposite a name means that person's" {
-  past = Sample()
-  expect past.ask(each("quarrels between husbands and wives", "quarrels among spouses"))
+  past = sample_past(3)
+  expect ask(past, each("quarrels between husbands and wives", "quarrels among spouses"))
     == past.either_way(:quarrel, (a, _) => a.tie is :spouse)
   for stone, name in book.names {
     quarrels = past.either_way(:quarrel, (a, b) => a.tie is not :unrelated and b.name == stone)
-    expect past.ask("times did a relative quarrel with {name.given}") == quarrels
-    expect past.ask("times did {name.given} and a relative quarrel") == quarrels
+    expect ask(past, "times did a relative quarrel with {name.given}") == quarrels
+    expect ask(past, "times did {name.given} and a relative quarrel") == quarrels
   }
 }
 
 test "the passive turns a rescue round" {
-  past = Sample()
-  expect past.ask("times did a Thorne rescue a woman")
+  past = sample_past(3)
+  expect ask(past, "times did a Thorne rescue a woman")
     == past.times(:rescue, e => e.who.household == 0 and e.other.sex is :female)
-  expect past.ask("times was a Thorne rescued by a woman")
+  expect ask(past, "times was a Thorne rescued by a woman")
     == past.times(:rescue, e => e.other.household == 0 and e.who.sex is :female)
 }
 
-fn Sample.people(self, kind: Kind, is_wanted: fn(Event) -> Bool) -> Set<Int> {
+fn Past.people(self, kind: Kind, is_wanted: fn(Event) -> Bool) -> Set<Int> {
   var found = Set<Int>()
   for event in @events.filter(each => each.cause.kind == kind) {
     turned = Event { ..event, who: event.other, other: event.who }
@@ -100,20 +93,22 @@ fn Sample.people(self, kind: Kind, is_wanted: fn(Event) -> Bool) -> Set<Int> {
 }
 
 test "each person is counted once" {
-  past = Sample()
-  expect past.ask(each("people", "people were there", "people ever lived in the village"))
+  past = sample_past(3)
+  expect ask(past, each("people", "people were there", "people ever lived in the village"))
     == past.times(:birth, _ => true) + past.times(:arrival, _ => true)
-  expect past.ask(each("Thornes were alive in 1900", "people were in the Thorne household in 1900"))
-    == past.people(:living, e => e.who.household == 0 and e.year == 1900).size
-  expect past.ask("women quarrelled over the dam")
+  expect ask(
+    past,
+    each("Thornes were alive in 1900", "people were in the Thorne household in 1900"),
+  ) == past.people(:living, e => e.who.household == 0 and e.year == 1900).size
+  expect ask(past, "women quarrelled over the dam")
     == past.people(:quarrel, e => e.who.sex is :female and e.cause is :over_dam).size
-  expect past.ask(each("children died of fever", "of the people who died of fever were under 16"))
+  expect ask(past, each("children died of fever", "of the people who died of fever were under 16"))
     == past.people(:death, e => e.who.age < 16 and e.cause is :of_fever).size
-  expect past.ask(each("women were born", "girls were born"))
+  expect ask(past, each("women were born", "girls were born"))
     == past.people(:birth, e => e.who.sex is :female).size
-  expect past.ask(each("Garths married Thornes", "Garths did the Thornes marry"))
+  expect ask(past, each("Garths married Thornes", "Garths did the Thornes marry"))
     == past.people(:wedding, e => e.who.household == 1 and e.other.household == 0).size
-  expect past.ask(each("people were rescued by men", "people did men rescue"))
+  expect ask(past, each("people were rescued by men", "people did men rescue"))
     == Set.of(
       past.events
         .filter(e => e.cause.kind is :rescue and e.who.sex is :male)
@@ -122,32 +117,32 @@ test "each person is counted once" {
 }
 
 test "several clauses are all about the same person" {
-  past = Sample()
+  past = sample_past(3)
   (left, returned) = (past.people(:departure, _ => true), past.people(:homecoming, _ => true))
-  expect past.ask(each("people left and never came back", "people who didn't return had left"))
+  expect ask(past, each("people left and never came back", "people who didn't return had left"))
     == left.difference(returned).size
-  expect past.ask("Thornes never married")
+  expect ask(past, "Thornes never married")
     == past
       .people(:living, e => e.who.household == 0)
       .difference(past.people(:wedding, _ => true)).size
-  expect past.ask("people born before 1880 died of old age")
+  expect ask(past, "people born before 1880 died of old age")
     == past
       .people(:birth, e => e.year < 1880)
       .intersection(past.people(:death, e => e.cause is :of_age)).size
 }
 
 test "relatives are counted through their kinships" {
-  past = Sample()
+  past = sample_past(3)
   stone = each(0..8)
   name = book.names[stone].given
   children = past.people(:kinship, e => e.other.name == stone and e.who.tie is :child)
-  expect past.ask("children did {name} have") == children.size
-  expect past.ask("children were born to {name}") == children.size
-  expect past.ask("children did {name} have before 1925")
+  expect ask(past, "children did {name} have") == children.size
+  expect ask(past, "children were born to {name}") == children.size
+  expect ask(past, "children did {name} have before 1925")
     == children.intersection(past.people(:birth, e => e.year < 1925)).size
-  expect past.ask(each("of {name}'s children died", "children born to {name} died"))
+  expect ask(past, each("of {name}'s children died", "children born to {name} died"))
     == children.intersection(past.people(:death, _ => true)).size
-  expect past.ask("brothers did {name} have")
+  expect ask(past, "brothers did {name} have")
     == past.people(
       :kinship,
       e => e.other.name == stone and e.who.tie is :sibling and e.who.sex is :male,
@@ -155,22 +150,22 @@ test "relatives are counted through their kinships" {
 }
 
 test "households are counted, and newcomers belong to none" {
-  past = Sample()
-  expect past.ask(each("households were there", "families had somebody who married")) == 5
-  expect past.ask(each("households stayed until the water came", "families did not leave")) == 1
-  expect past.ask("households left") == 4
+  past = sample_past(3)
+  expect ask(past, each("households were there", "families had somebody who married")) == 5
+  expect ask(past, each("households stayed until the water came", "families did not leave")) == 1
+  expect ask(past, "households left") == 4
 }
 
 // Ways to ask one thing, and the model's answer to it.
 data Trial { lines: List<Text>, count: Int }
 
 fn check_against_the_model(village: Int, draw: fn(Model, edit random.Rng) -> Trial) {
-  past = Sample(village)
+  past = sample_past(village)
   model = Model(past.events)
   var rng = random.new(village), tolled = 0
   for _ in 0..200 {
     Trial { lines, count } = draw(model, edit rng)
-    for line in lines { expect (line, past.ask(line)) == (line, count) }
+    for line in lines { expect (line, ask(past, line)) == (line, count) }
     if count > 0 { tolled += 1 }
   }
 
@@ -379,8 +374,6 @@ test "counts of years agree with the model" {
   })
 }
 
-fn how_many(line: Str) -> Question { parse("How many {line}?", book) }
-
 test "everyday turns of phrase ask what the plain ones do" {
   pairs: List<(Str, Str)> = [
     ("people left Askwater", "people left"),
@@ -499,13 +492,8 @@ test "a verb that needs a detail is refused without it, wherever it stands" {
 
   for place in verb_places.lines() {
     line = place.replace("DID", deed)
-    expect (line, puzzle_of(line)) == (line, some(Puzzle.lost_at(first_word)))
+    expect (line, outcome(() => how_many(line))) == (line, Outcome.clanks(:lost_at(first_word)))
   }
-}
-
-fn puzzle_of(line: Str) -> Puzzle? {
-  _ = how_many(line) catch puzzle { return puzzle }
-  none
 }
 
 test "a loose verb that has its detail asks what the plain one does, wherever it stands" {
@@ -576,21 +564,17 @@ const deeds_to_kin = """
   promises were made to KIN by CHILD
   """
 
-fn reading_of(line: Str) -> Question? {
-  some(how_many(line) catch _ { return none })
-}
-
 test "children are of any age opposite their own parents, and young opposite anyone else" {
   set_time_limit(120s)
   form = each(deeds_to_kin.lines())
   parents: List<Text> = ["their parents", "a parent", "their own mothers", "his father"]
   for other in parents + ["their grandparents", "their relatives", "women", "Ann"] {
     meant = if parents.has(other) { "children of somebody" } else { "kids" }
-    wanted = reading_of(form.replace("CHILD", meant).replace("KIN", other))
-    expect wanted is not none or not parents.has(other)
+    wanted = outcome(() => how_many(form.replace("CHILD", meant).replace("KIN", other)))
+    expect wanted is :asks(_) or not parents.has(other)
     for child in ["children", "a child"] {
       line = form.replace("CHILD", child).replace("KIN", other)
-      expect (line, reading_of(line) == wanted) == (line, true)
+      expect (line, outcome(() => how_many(line)) == wanted) == (line, true)
     }
   }
 }
@@ -633,7 +617,7 @@ expect how_many("people lived here in 1900 and still had not married by 1920")
   == how_many("people lived here in 1900 and never married before 1921")
 
 test "a count of years up to the end has every year that the model has" {
-  past = Sample(each(one_of_each_plot))
+  past = sample_past(each(one_of_each_plot))
   model = Model(past.events)
   for end in [
     "until the water came",
@@ -647,7 +631,7 @@ test "a count of years up to the end has every year that the model has" {
       for period in [vocabulary.any_time] + vocabulary.periods {
         line = "years did {doers.words} live here {period.words} {end}"
         deed = Deed { words: "lived here", kind: :living, years: period.years }
-        expect (line, past.ask(line)) == (line, model.years(doers, deed))
+        expect (line, ask(past, line)) == (line, model.years(doers, deed))
       }
     }
   }

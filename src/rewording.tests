@@ -1,4 +1,4 @@
-import ./questions
+import ./asking { how_many }
 import ./samples { book }
 
 fn reworded(line: Str) -> Outline? { as_census(Outline("how many {line}", book), book) }
@@ -19,8 +19,7 @@ test "a count of people or households can be made to begin with them" {
   )
 
   outline = reworded(line) else panic("it wasn't reworded")
-  expect outline.form() is :census
-    and outline.question == questions.parse("how many {census}", book)
+  expect outline.form() is :census and outline.question == how_many(census)
 }
 
 expect reworded(each("quarrels", "arrivals", "times did Tom leave", "years did Tom live")) is none

@@ -1,12 +1,8 @@
 import random
+import ./asking { how_many, stated }
 import ./model
-import ./questions
 import ./samples { book }
 import ./vocabulary { any_deed, any_reason, any_time, parties, pick, verbs }
-
-fn stated(line: Str, count: Size) -> Text {
-  statement(questions.parse("how many {line}", book), count, book)
-}
 
 expect stated("Thornes died of fever in 1918", 3) == "Three Thornes died of fever in 1918."
 expect stated("drownings", 0) == "Nobody died in the river, that the bell knows of."
@@ -82,7 +78,7 @@ test "a sentence about people reads back as the question that it answers" {
   (subject, when) = (each(subjects), each("", "before 1900 or in 1956"))
   var understood = 0
   for deed in deeds {
-    question = questions.parse("how many {subject} {deed} {when}", book) catch _ { continue }
+    question = how_many("{subject} {deed} {when}") catch _ { continue }
     understood += 1
     sentence = statement(question, 77, book).trim_prefix("There were ")
     again = if sentence.strip_prefix("Ann Thorne had 77") is some(kin) {
@@ -91,7 +87,7 @@ test "a sentence about people reads back as the question that it answers" {
       "{sentence.trim_prefix("77")}"
     }
 
-    expect questions.parse("how many {again}", book) == question
+    expect how_many(again) == question
   }
 
   // A few pairs make no sense, such as boys who were women.
@@ -106,10 +102,10 @@ test "a sentence about occasions reads back as the question that it answers" {
     "get rescued by Ann",
     "go to war",
   )
-  question = questions.parse("how many times did {subject} {deed} {each("", "in the 1890s")}", book)
+  question = how_many("times did {subject} {deed} {each("", "in the 1890s")}")
   sentence = statement(question, 77, book)
   again = sentence.strip_prefix("There were 77") else "times {sentence.replace(" 77 times", "")}"
-  expect questions.parse("how many {again}", book) == question
+  expect how_many(again) == question
 }
 
 // The boatman's words for a count, as in "two people" and "twice".
@@ -192,12 +188,12 @@ fn means_the_same(heard: Question, asked: Question) -> Bool {
 }
 
 fn check_reads_back(line: Str) {
-  question = questions.parse("how many {line}", book)
+  question = how_many(line)
   var misstated = List<Text>()
   for spelling in spellings {
     sentence = statement(question, spelling.count, book)
     reads_back = questions_behind(sentence, spelling).any(again => {
-      heard = questions.parse("how many {again}", book) catch _ { return false }
+      heard = how_many(again) catch _ { return false }
       means_the_same(heard, question)
     })
 
@@ -213,9 +209,9 @@ test "the reading back notices a wrong count, a wrong unit and a detail that's l
     "Tom Garth left twice.",
     "Two people named Tom Garth left in 1900.",
   )
-  asked = questions.parse("how many times did Tom leave in 1900", book)
+  asked = how_many("times did Tom leave in 1900")
   expect not questions_behind(sentence, spellings[2]).any(again => {
-    (questions.parse("how many {again}", book) catch _ { return false }) == asked
+    (how_many(again) catch _ { return false }) == asked
   })
 }
 
@@ -299,7 +295,7 @@ test "whatever ages and households its deeds have, a question is refused or stat
     for between in qualifiers {
       for after in qualifiers {
         line = "people {before} {first} {between} and {second} {after}"
-        _ = questions.parse("how many {line}", book) catch :contradiction { continue }
+        _ = how_many(line) catch :contradiction { continue }
         check_reads_back(line)
         understood += 1
       }

@@ -1,4 +1,4 @@
-import ./questions
+import ./asking { how_many }
 import ./samples { book }
 
 type Visit { knowledge: Knowledge, story: Story }
@@ -9,7 +9,7 @@ fn Visit.new() -> Visit {
 
 // Returns the names of the chapters that this answer settles.
 fn Visit.hear(edit self, line: Str, count: Size) -> Text {
-  @knowledge.learn(questions.parse("how many {line}", book), count)
+  @knowledge.learn(how_many(line), count)
   @story.advance(@knowledge, book).map(piece => "{piece.chapter.name}").join(" ")
 }
 

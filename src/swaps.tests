@@ -1,7 +1,7 @@
 // Builds a question from its parts, changes one by "what about", and compares that with the
 // question that has the new part in it.
 import random
-import ./bell { Question }
+import ./asking { how_many, outcome }
 import ./follow_ups
 import ./model { anyone }
 import ./questions
@@ -12,15 +12,11 @@ data Parts { doers: Text, verb: Verb, other: model.Subject, reason: Reason, peri
 
 fn Parts.in_form(self, form: Str) -> Text {
   details = @verb.details(@verb.deed(@other, @reason, @period))
-  "how many {form}"
+  form
     .replace("WHO", @doers)
     .replace("DID", @verb.past)
     .replace("DO", @verb.bare)
     .replace("HOW", details)
-}
-
-fn reading(line: Str) -> (Question?, Puzzle?) {
-  (questions.parse(line, book) catch puzzle { return (none, puzzle) }, none)
 }
 
 // None of these has a name, a family or a family word, which would replace the first of its sort.
@@ -63,13 +59,13 @@ test "what about changes one thing and keeps the rest, however many times it's a
     for _ in 0..4 {
       doers = pick(edit rng, parties).words
       var parts = Parts { doers, verb, other: anyone, reason: any_reason, period: any_time }
-      var last = parts.in_form(form)
+      var last = "how many {parts.in_form(form)}"
       for _ in 0..8 {
         phrase = change(edit parts, edit rng) else continue
         written = follow_ups.write_out("what about {phrase}", last, book) else panic("no follow-up")
-        is_same = reading(written.line) == reading(parts.in_form(form))
-        if not is_same { wrong.push("{last} / {phrase}") }
-        if reading(written.line).0 is none { break }
+        heard = outcome(() => questions.parse(written.line, book))
+        if heard != outcome(() => how_many(parts.in_form(form))) { wrong.push("{last} / {phrase}") }
+        if heard is :clanks(_) { break }
         last = written.line
         compared += 1
       }
