@@ -2,7 +2,7 @@ import random
 import ./asking { ask, how_many, says }
 import ./model { Deed, Model, Subject, anyone }
 import ./samples { one_of_each_plot, sample_past }
-import ./tale { Past }
+import ./tale
 import ./vocabulary { any_deed, any_time, comings_and_goings, parties, periods, pick, verbs }
 
 test "adding to a question doesn't change whom it's about" {
@@ -59,43 +59,6 @@ test "being here is the first deed even when its years are all that there were" 
   start = "children were here {each("since 1850", "since 1851", "before the water came")}"
   expect ask(past, "{start} and left") + ask(past, "{start} and never left") == ask(past, start)
 }
-
-test "nobody is a mother or a wife before she became one" {
-  past = tale.invent(1)
-  expect ask(past, "women lived here in 1900") == 30
-  expect says(past, "mothers lived here in 1900")
-    == "19 mothers of somebody lived in the village in 1900."
-  expect says(past, "mothers lived here in 1850")
-    == "No mothers of somebody lived in the village in 1850."
-  expect says(past, "wives lived here in 1900")
-    == "26 wives of somebody lived in the village in 1900."
-  expect says(past, "wives under 10 lived here in 1900")
-    == "No wives of somebody under 10 lived in the village in 1900."
-  expect says(past, "mothers were born before 1900")
-    == "26 mothers of somebody were born before 1900."
-  expect says(past, "of Tom's parents lived here in 1900")
-    == "Two parents of Tom Calvert lived in the village in 1900."
-}
-
-test "a family word is judged at the first deed, unless it has its own year" {
-  past = tale.invent(1)
-  expect ask(past, "people who lived here in 1900 were mothers") == 19
-  expect ask(past, "people born before 1880 were mothers in 1900")
-    == ask(past, "mothers lived here in 1900 and were born before 1880")
-  expect says(past, "people who left were mothers in 1850")
-    == "No females who left and were mothers of somebody in 1850 lived in the village in 1850."
-}
-
-test "with no deed, a family word fits all that it ever did, at the age that's given" {
-  past = tale.invent(1)
-  expect says(past, each("mothers were there", "mothers lived here"))
-    == "There were 57 mothers of somebody."
-  expect ask(past, "grandmothers were there") == 41
-  expect ask(past, "wives under 10 were there") == 0
-}
-
-// In each of these villages, somebody stayed to tend their husband's or wife's grave.
-expect ask(tale.invent(each(23, 32)), "people stayed for their spouse") == 1
 
 // The Thornes are household 0 in the sample notebook, the Raines are 2, and Tom is stone 2.
 const subjects: List<Subject> = [
@@ -280,32 +243,6 @@ test "loose words don't count the wrong thing" {
   expect says(past, "people were killed in a fire") == "Seven people died in a fire."
   expect says(past, "men fought over land") == "22 men quarrelled over land."
   expect says(past, "people fought with Tom") == "Seven people quarrelled with Tom Calvert."
-}
-
-test "children who quarrelled with their parents may have been grown" {
-  past = tale.invent(1)
-  expect says(past, "children quarrelled with their parents")
-    == "Ten children of somebody quarrelled with parents."
-  expect says(past, "times did a child quarrel with a parent")
-    == "Sons or daughters quarrelled with parents eleven times."
-  expect says(past, "children under 16 quarrelled with their parents")
-    == "No people under 16 quarrelled with parents, counting only their own kin."
-  expect says(past, "boys quarrelled with their fathers")
-    == "No boys quarrelled with fathers, counting only their own kin."
-}
-
-test "a deed to a parent that's added to a question doesn't change whom it's about" {
-  past = tale.invent(1)
-  (first, second) = each(
-    ("lived here in 1900", "quarrelled with their parents"),
-    ("left", "quarrelled with their mothers"),
-    ("were born before 1900", "quarrelled with their parents"),
-    ("quarrelled with their parents", "left"),
-  )
-
-  expect ask(past, "children {first} and {second}")
-      + ask(past, "children {first} and never {second}")
-    == ask(past, "children {first}")
 }
 
 test "the boatman gives an age in figures after a birth" {

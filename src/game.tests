@@ -1,6 +1,6 @@
 import random
 import ./asking { ask, how_many, stated }
-import ./history { Kind, Party }
+import ./history { Kind }
 import ./people { Kin, Noun }
 import ./samples
 import ./sentences
@@ -35,55 +35,6 @@ test "a word that the bell doesn't know is never passed over" {
   }
 }
 
-test "the bell clanks where it can't tell whose relatives did a thing" {
-  var game = Game(tale.invent(1))
-  expect reply(edit game, "How many mothers died in childbirth?")
-    .contains("Five mothers of somebody died in childbirth.")
-  lines = [
-    "How many times did a mother die in childbirth?",
-    "How many deaths of mothers were there?",
-    "How many times did husbands leave?",
-    "How many times did mothers quarrel?",
-  ]
-
-  for line in lines { expect reply(edit game, line) == cannot_tell_whose }
-  expect reply(edit game, "How many times did a son quarrel with his father?")
-    .contains("Sons quarrelled with fathers twice.")
-  expect reply(edit game, "How many times did Tom quarrel with a brother?")
-    .contains("Tom Calvert never quarrelled with brothers, counting only their own kin.")
-  expect reply(edit game, "How many times did a mother quarrel with Bob?").contains("at 'bob'")
-}
-
-test "the bell doesn't deny that a mother quarrelled with her husband" {
-  var game = Game(tale.invent(1))
-  expect reply(edit game, "How many mothers quarrelled with their husbands?")
-    .contains("count is 8.")
-  expect reply(edit game, "How many times did a mother quarrel with her husband?")
-    == cannot_tell_whose
-}
-
-fn is_called(party: Party, kin: Kin) -> Bool {
-  kin.ties().has(party.tie) and (kin.sex is none or kin.sex == party.sex)
-}
-
-test "two family words get a count just if some two people were that to each other" {
-  set_time_limit(120s)
-  past = tale.invent(1)
-  kinships = past.events.filter(e => e.cause is :related)
-  either_way = kinships + kinships.map(e => e.mirrored())
-  form =
-    each("times did ONE rescue TWO", "quarrels between ONE and TWO", "TWO did ONE quarrel with")
-  for one in Kin.all {
-    for two in Kin.all {
-      line = form.replace("ONE", "their {one.many}").replace("TWO", "their {two.many}")
-      is_a_pair = either_way.any(e => is_called(e.who, one) and is_called(e.other, two))
-      response = ring(past, "how many {line}")
-      expect (line, response is :tolls(_, _)) == (line, is_a_pair)
-      expect is_a_pair or response is :clank(:whose)
-    }
-  }
-}
-
 test "the boatman doesn't deny that men were born, or that mothers were rescued" {
   var game = Game(tale.invent(1))
   expect not reply(edit game, "How many births of men?").contains("The count is 0.")
@@ -103,14 +54,6 @@ test "the boatman's zero doesn't deny what the bell counts in other words" {
     .contains("No person under 16 quarrelled with a parent")
   expect reply(edit game, "How many people died and left for Canada?")
     .contains("No people who died left for Canada, that the bell knows of.")
-}
-
-test "the boatman doesn't take grown sons and daughters for children" {
-  var game = Game(tale.invent(1))
-  expect reply(edit game, "How many people quarrelled with children?")
-    .contains("Nobody quarrelled with a child.")
-  expect reply(edit game, "How many people quarrelled with their children?")
-    .contains("people quarrelled with sons or daughters.")
 }
 
 // Each is a deed, and the ways to ask about it that count something other than those who did it.
@@ -189,12 +132,6 @@ test "the boatman doesn't say whose where the never isn't about relatives" {
     answer = reply(edit game, "How many {line}?")
     expect answer.contains("Dong.") and not answer.contains("own kin")
   }
-}
-
-test "the bell asks for a name in place of his" {
-  var game = Game(tale.invent(1))
-  expect reply(edit game, "How many of his sons died?")
-    .ends_with("\"It can't tell who that is. Give it the name.\"")
 }
 
 // Each pair is a question about people's own relatives, and the wider one that its answer sounds

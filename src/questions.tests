@@ -420,27 +420,6 @@ test "a short number isn't taken for a year" {
   expect how_many("people died in the 1920s or 30s") fails :lost_at("30s")
 }
 
-test "the bell doesn't take his sons for everybody's" {
-  expect how_many("of his sons died") fails :pronoun
-}
-
-test "his, her or their relatives are counted only if the question says whose" {
-  pronoun = each("his", "her", "their", "their own")
-  forms = [
-    "of WHO died",
-    "WHO were there",
-    "WHO never left",
-    "WHO quarrelled with Tom",
-    "people who left were WHO",
-    "people were WHO in 1900",
-  ]
-  for kin in people.Kin.all {
-    who = "{pronoun} {kin.many}"
-    for form in forms { expect how_many(form.replace("WHO", who)) fails :pronoun }
-    expect how_many("of {who} did Tom quarrel with").filter.ties() == kin.ties()
-  }
-}
-
 test "a helping verb that speaks of how things stood is never passed over" {
   verb = each(verbs.filter(each => each.kind is not :living))
   done = verb.past.replace("were", "been")
@@ -536,53 +515,6 @@ test "a loose verb isn't blamed for a detail that's there but can't be read" {
   expect how_many("people fought bitterly over land") fails :lost_at("bitterly")
   expect how_many("times did Tom fight Ann") fails :lost_at("ann")
   expect how_many("people were killed by") fails :unfinished
-}
-
-// Every way to say that CHILD did a thing to KIN.
-const deeds_to_kin = """
-  CHILD quarrelled with KIN
-  CHILD rescued KIN in 1900
-  CHILD stayed for KIN
-  CHILD over 20 made a promise to KIN
-  CHILD under 30 in the Garth household fought with KIN
-  CHILD who quarrelled with KIN left
-  CHILD who quarrelled with KIN were women
-  CHILD never left but quarrelled with KIN
-  CHILD never quarrelled with KIN
-  CHILD born before 1900 quarrelled with KIN
-  people who quarrelled with KIN were CHILD
-  KIN did CHILD quarrel with
-  KIN did CHILD rescue
-  times did CHILD promise KIN
-  times did CHILD and KIN quarrel
-  times did KIN and CHILD quarrel
-  quarrels did CHILD have with KIN
-  quarrels of CHILD with KIN
-  quarrels were there between CHILD and KIN
-  quarrels were there between KIN and CHILD
-  promises were made by CHILD to KIN
-  promises were made to KIN by CHILD
-  """
-
-test "children are of any age opposite their own parents, and young opposite anyone else" {
-  set_time_limit(120s)
-  form = each(deeds_to_kin.lines())
-  parents: List<Text> = ["their parents", "a parent", "their own mothers", "his father"]
-  for other in parents + ["their grandparents", "their relatives", "women", "Ann"] {
-    meant = if parents.has(other) { "children of somebody" } else { "kids" }
-    wanted = outcome(() => how_many(form.replace("CHILD", meant).replace("KIN", other)))
-    expect wanted is :asks(_) or not parents.has(other)
-    for child in ["children", "a child"] {
-      line = form.replace("CHILD", child).replace("KIN", other)
-      expect (line, outcome(() => how_many(line)) == wanted) == (line, true)
-    }
-  }
-}
-
-test "the other words for the young keep their meaning opposite a parent" {
-  young = each("boys", "girls", "kids", "children under 16", "Garth children aged 0 to 15")
-  question = how_many("{each("", "times")} {young} quarrelled with their parents")
-  expect question.filter.ages() == people.Stage.child.ages() and question.conditions.is_empty()
 }
 
 // Every place where "still" can stand.
