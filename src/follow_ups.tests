@@ -1,5 +1,6 @@
 import ./asking { Outcome, how_many, outcome }
 import ./samples { book }
+import ./visits { after_asking, check_visit, reply }
 
 // Returns the last of these in full. The first is what follows "how many", and the rest follow on.
 fn in_full(lines: Str) -> Text {
@@ -397,4 +398,99 @@ test "a follow-up keeps what still does to its years" {
     people / how many of them still lived here by 1930 and left = people lived here in 1930 and left
     """)
   expect in_full("people still lived here in 1900 / what about before 1955") fails :lost_at("still")
+}
+
+// The rest are whole visits, with the boatman's replies.
+
+test "a follow-up gets the reply of its full question, and then is the last question" {
+  var short = after_asking(1, []), long = after_asking(1, [])
+  for (follow_up, full) in [
+    ("How many for Mabel?", "households stayed for Mabel"),
+    ("How many people named Mabel died?", "people named Mabel died"),
+    ("What about fever?", "people named Mabel died of fever"),
+    ("What about the river?", "people named Mabel died in the river"),
+    ("How many before 1931?", "people named Mabel died in the river before 1931"),
+    ("What about 1932?", "people named Mabel died in the river in 1932"),
+  ] {
+    expect reply(edit short, follow_up) == reply(edit long, "How many {full}?")
+  }
+
+  expect reply(edit short, "story") == reply(edit long, "story")
+}
+
+test "people can be narrowed down by of them" {
+  check_visit(1, """
+    How many people lived here in 1900? > 75 people lived in the village in 1900.
+    How many of them were children? > 16 children lived in the village in 1900.
+    How many of them left? > Eleven children who lived in the village in 1900 left.
+    How many of those were girls? > Six girls who lived in the village in 1900 left.
+    How many of them never came back? > Six girls who lived in the village in 1900 and left never came back.
+    How many of them before 1954? > Three girls who lived in the village in 1900 and left before 1954 never came back.
+    """)
+}
+
+test "quarrels can be narrowed down and changed, across clanks and commands" {
+  check_visit(1, """
+    How many quarrels were there? > There were 179 quarrels.
+    How many of them were over land? > There were 36 quarrels over land.
+    How many of those were before 1900? > There were 17 quarrels over land before 1900.
+    How many of them left? > It can't follow on from that. Ask it in full.
+    What about fever? > It can't follow on from that. Ask it in full.
+    What about regrets? > It lost you at 'regrets'.
+    How many after 1880? > There were 24 quarrels over land after 1880.
+    How many of them before 1920? > There were 13 quarrels over land between 1881 and 1919.
+    How about money or drink? > There were 16 quarrels over money or over drink between 1881 and 1919.
+    """)
+}
+
+test "the story can be followed by follow-ups" {
+  check_visit(1, """
+    What about the Calverts? > No Calverts stayed until the water came.
+    How about the Sugdens? > Eight Sugdens stayed until the water came.
+    How many of them stayed for Seth or Tom? > No Sugdens stayed until the water came, for Seth Calvert or Tom Calvert.
+    What about Mabel? > Eight Sugdens stayed until the water came, for Mabel Calvert.
+    How many people named Mabel died? > Mabel Calvert died.
+    What about fever? > Mabel Calvert did not die of fever, that the bell knows of.
+    What about the river? > ~ The loss ~ Mabel Calvert died in the river.
+    How many before 1931? > Mabel Calvert did not die in the river before 1931, that the bell knows of.
+    How many between 1931 and 1932? > Mabel Calvert died in the river between 1931 and 1932.
+    What about 1931? > Mabel Calvert did not die in the river in 1931, that the bell knows of.
+    """)
+}
+
+test "deaths count as people, and so do those that Tom quarrelled with" {
+  check_visit(1, """
+    How many people left? > 67 people left.
+    How many of them left for Canada? > Eight people left for Canada.
+    How many deaths were there? > 128 people died.
+    How many of them were children? > 36 children died.
+    How many of them died of fever? > 29 children died of fever.
+    What about women? > 18 women died of fever.
+    How many people did Tom quarrel with? > Seven people quarrelled with Tom Calvert.
+    How many of them never left? > Three people who never left quarrelled with Tom Calvert.
+    """)
+}
+
+test "the boatman's own question is the first to follow on from" {
+  check_visit(1, """
+    How many of them had somebody who drowned? > No households that stayed until the water came had somebody who died in the river, that the bell knows of.
+    How many people under 16 were born before 1900? > 101 children were born before 1900.
+    How many of them died? > It can't follow on from that. Ask it in full.
+    How many Garths? > 47 Garths lived in the village.
+    How many of his sons died? > It can't tell who that is. Give it the name.
+    How many people named Tom never quarrelled with a father? > One person named Tom Calvert who never quarrelled with a father lived in the village, counting only their own kin.
+    """)
+}
+
+test "in village 12, names and family words can be changed" {
+  check_visit(12, """
+    How many people stayed for Edwin? > Eleven people stayed until the water came, for Edwin Garth.
+    What about the Garths? > Eleven Garths stayed until the water came, for Edwin Garth.
+    How many times did Isaac make a promise to Edwin? > Isaac Garth never made a promise to Edwin Garth.
+    What about Seth? > ~ A promise ~ Seth Garth made a promise to Edwin Garth.
+    How many to keep a lamp lit? > ~ What was promised ~ Seth promised to keep a lamp lit.
+    What about to Isaac? > Seth Garth never made a promise to Isaac Garth to keep a lamp lit.
+    How many parents of Seth were named Edwin? > Edwin Garth was not a parent of Seth Garth.
+    What about children? > ~ The two of them ~ Edwin was Seth's son.
+    """)
 }
