@@ -12,7 +12,7 @@ pub type Member = person(Int) | household(Household?) | year(Year)
 pub data Leaving {
   filter: Filter,
   kinship: Filter?,  // what they had to be by then: the "fathers" of "fathers left and came back"
-}
+} where filter.is_one_sided()
 
 // Something else that a member has to have done, or never done, as in "who married and never left".
 // - `subject` is what they were at the time: the "children" of "children who married and left".
@@ -153,150 +153,117 @@ pub spec fn is_in_each(member: Member, events: [Event], parts: [Filter], unit: U
   every part in parts { appears(member, events, part, unit) }
 }
 
-fn members(events: [Event], filter: Filter, unit: Unit) -> Set<Member> {
-  claim every member: Member { result.has(member) == appears(member, events, filter, unit) }
+// The members that were found, each with the first year in which it was.
+type Found = Map<Member, Year>
 
-  var found = Set<Member>()
+fn is_by(found: Found, member: Member, year: Int) -> Bool {
+  found.get(member) is some(first) and first <= year
+}
+
+// Something that has to come before a member's deed, by at least `gap` years. There are two sorts:
+// they were related by then, or they had left before then.
+data Earlier { found: Found, gap: Size }
+
+fn is_in_time(earlier: Earlier?, member: Member, year: Year) -> Bool {
+  needed = earlier else return true
+  is_by(needed.found, member, year - needed.gap)
+}
+
+// Finds the members that the filter matches, in the events that come late enough.
+fn find(events: [Event], filter: Filter, unit: Unit, earlier: Earlier? = none) -> Found {
+  claim every member: Member {
+    every year: Int {
+      is_by(result, member, year) == any event in events {
+        event.year <= year
+          and is_in(member, event, filter, unit)
+          and is_in_time(earlier, member, event.year)
+      }
+    }
+  }
+
+  claim every member: Member {
+    result.has(member) == any event in events {
+      is_in(member, event, filter, unit) and is_in_time(earlier, member, event.year)
+    }
+  }
+
+  var found = Found()
   for at, event in events {
     invariant every member: Member {
-      found.has(member) == appears(member, events[..at], filter, unit)
+      every year: Int {
+        is_by(found, member, year) == any done in events[..at] {
+          done.year <= year
+            and is_in(member, done, filter, unit)
+            and is_in_time(earlier, member, done.year)
+        }
+      }
     }
 
-    if filter.fits(event) { found.add(member_of(event, unit)) }
+    if filter.fits(event) {
+      note(edit found, member_of(event, unit), event.year, earlier)
+    }
+
     if event.cause.kind.is_mutual and filter.fits(event.mirrored()) {
-      found.add(member_of(event.mirrored(), unit))
+      note(edit found, member_of(event.mirrored(), unit), event.year, earlier)
     }
   }
 
   found
 }
 
-fn is_by(years: Map<Member, Year>, member: Member, year: Year) -> Bool {
-  years.get(member) is some(first) and first <= year
+fn note(edit found: Found, member: Member, year: Year, earlier: Earlier?) {
+  if is_in_time(earlier, member, year) and not is_by(found, member, year) { found[member] = year }
 }
 
-// Returns the year in which each member first appears.
-fn first_years(events: [Event], filter: Filter, unit: Unit) -> Map<Member, Year> {
+// A kinship counts from its own year.
+fn related_by_then(events: [Event], kinship: Filter, unit: Unit) -> Earlier {
   claim every member: Member {
     every year: Year {
-      is_by(result, member, year) == appears_by(member, year, events, filter, unit)
+      is_in_time(result, member, year) == appears_by(member, year, events, kinship, unit)
     }
   }
 
-  var years = Map<Member, Year>()
-  for at, event in events {
-    invariant every member: Member {
-      every year: Year {
-        is_by(years, member, year) == appears_by(member, year, events[..at], filter, unit)
-      }
-    }
-
-    if filter.fits(event) {
-      keep_earliest(edit years, member_of(event, unit), event.year)
-    }
-
-    if event.cause.kind.is_mutual and filter.fits(event.mirrored()) {
-      keep_earliest(edit years, member_of(event.mirrored(), unit), event.year)
-    }
-  }
-
-  years
+  Earlier { found: find(events, kinship, unit), gap: 0 }
 }
 
-fn keep_earliest(edit years: Map<Member, Year>, member: Member, year: Year) {
-  if not is_by(years, member, year) { years[member] = year }
-}
-
-// Returns the year in which each member first made such a departure.
-fn Leaving.first_years(self, events: [Event], unit: Unit) -> Map<Member, Year> {
+// A departure counts from the year after.
+fn left_before_then(events: [Event], leaving: Leaving, unit: Unit) -> Earlier {
   claim every member: Member {
     every year: Year {
-      is_before(result, member, year)
-        == any event in events { event.year < year and @has(member, event, events, unit) }
-    }
-  }
-
-  related = @kinship.map(kinship => first_years(events, kinship, unit))
-  var years = Map<Member, Year>()
-  for at, event in events {
-    invariant every member: Member {
-      every year: Year {
-        is_before(years, member, year)
-          == any done in events[..at] { done.year < year and @has(member, done, events, unit) }
+      is_in_time(result, member, year) == any event in events {
+        event.year < year and leaving.has(member, event, events, unit)
       }
     }
-
-    member = member_of(event, unit)
-    if related is some(since) and not is_by(since, member, event.year) { continue }
-    if @filter.fits(event) { keep_earliest(edit years, member, event.year) }
   }
 
-  years
+  related = leaving.kinship.map(kinship => related_by_then(events, kinship, unit))
+  Earlier { found: find(events, leaving.filter, unit, related), gap: 1 }
 }
 
-fn is_before(years: Map<Member, Year>, member: Member, year: Year) -> Bool {
-  years.get(member) is some(first) and first < year
-}
-
-fn members_after(after: Leaving?, events: [Event], filter: Filter, unit: Unit) -> Set<Member> {
+fn members_after(after: Leaving?, events: [Event], filter: Filter, unit: Unit) -> Found {
   // Nobody comes back from a departure before making it.
   claim every member: Member {
     result.has(member) == appears_after(member, after, events, filter, unit)
   }
 
-  leaving = after else return members(events, filter, unit)
-  left = leaving.first_years(events, unit)
-  members_when(events, filter, unit, (member, year) => is_before(left, member, year))
+  find(events, filter, unit, after.map(leaving => left_before_then(events, leaving, unit)))
 }
 
-fn members_when(
-  events: [Event],
-  filter: Filter,
-  unit: Unit,
-  is_in_time: fn(Member, Year) -> Bool,
-) -> Set<Member> {
-  claim every member: Member {
-    result.has(member) == any event in events {
-      is_in(member, event, filter, unit) and is_in_time(member, event.year)
-    }
-  }
-
-  var found = Set<Member>()
-  for at, event in events {
-    invariant every member: Member {
-      found.has(member) == any done in events[..at] {
-        is_in(member, done, filter, unit) and is_in_time(member, done.year)
-      }
-    }
-
-    (one, other) = (member_of(event, unit), member_of(event.mirrored(), unit))
-    if filter.fits(event) and is_in_time(one, event.year) { found.add(one) }
-    if event.cause.kind.is_mutual
-        and filter.fits(event.mirrored())
-        and is_in_time(other, event.year) {
-      found.add(other)
-    }
-  }
-
-  found
-}
-
-fn doers(events: [Event], condition: Condition, unit: Unit) -> Set<Member> {
+fn doers(events: [Event], condition: Condition, unit: Unit) -> Found {
   claim every member: Member {
     result.has(member) == has_done(member, events, condition, unit)
   }
 
-  deed =
-    condition.as_of else return members_after(condition.after, events, condition.wanted(), unit)
-  years = first_years(events, condition.wanted(), unit)
-  members_when(events, deed, unit, (member, year) => is_by(years, member, year))
+  wanted = condition.wanted()
+  deed = condition.as_of else return members_after(condition.after, events, wanted, unit)
+  find(events, deed, unit, related_by_then(events, wanted, unit))
 }
 
 fn asked_for(events: [Event], question: Question) -> Set<Member> {
   // Nobody is missed, and nobody is counted who wasn't asked for. A set holds each of them once.
   claim every member: Member { result.has(member) == is_asked_for(member, events, question) }
 
-  var found = members_after(question.after, events, question.filter, question.unit)
+  var found = Set.of(members_after(question.after, events, question.filter, question.unit).keys())
   for at, condition in question.conditions {
     invariant every member: Member {
       found.has(member)
@@ -331,7 +298,15 @@ pub fn count(events: [Event], question: Question) -> Size {
   }
 
   if question.unit is :occasions { return events.count(event => question.filter.matches(event)) }
-  asked_for(events, question).size
+  members = asked_for(events, question)
+  prove every event in events {
+    if question.conditions.is_empty() and question.filter.matches(event) {
+      members.has(member_of(event, question.unit))
+        or members.has(member_of(event.mirrored(), question.unit))
+    }
+  }
+
+  members.size
 }
 
 pub proof fn a_count_has_somebody(events: [Event], question: Question) {
