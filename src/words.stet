@@ -129,24 +129,30 @@ pub fn Words.accept_number(edit self, suffix: Str = "", fewest_digits: Size = 1)
   number
 }
 
+// How much had been read and marked at some point.
+data Bookmark { at: Size, marks: Size }
+
+fn Words.bookmark(self) -> Bookmark { Bookmark { at: @at, marks: @marks.size } }
+
+// Puts back the words that were read since the bookmark, and forgets their marks.
+fn Words.put_back(edit self, bookmark: Bookmark) {
+  @go_back(bookmark.at)
+  @marks.truncate(bookmark.marks)
+}
+
 // Returns what `reader` finds. If it finds nothing, the words that it read are put back.
 pub fn Words.attempt<T>(edit self, reader: fn(edit Words) -> T?) -> T? {
-  (start, marked) = (@at, @marks.size)
+  start = @bookmark()
   found = reader(edit self)
-  if found is none {
-    @go_back(start)
-    @marks.truncate(marked)
-  }
-
+  if found is none { @put_back(start) }
   found
 }
 
 // Whether `reader` finds something next. The words that it read are put back.
 pub fn Words.peek(edit self, reader: fn(edit Words) -> Bool) -> Bool {
-  (start, marked) = (@at, @marks.size)
+  start = @bookmark()
   is_found = reader(edit self)
-  @go_back(start)
-  @marks.truncate(marked)
+  @put_back(start)
   is_found
 }
 
