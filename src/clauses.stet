@@ -2,7 +2,7 @@
 import ./dates
 import ./filter { Filter, Side, Trait }
 import ./history { Cause, Kind, Year, flood_year }
-import ./marks { Deed, Role }
+import ./marks { Deed, Mark, Role }
 import ./notebook { Notebook }
 import ./people { People, Stage }
 import ./still { Still }
@@ -51,16 +51,14 @@ pub fn Clause.refuse_unclear_kin(self, side: Side, words: Words) {
 
 // Marks the words since `start` as this deed.
 pub fn Clause.mark(self, edit words: Words, start: Size, details_at: Size) {
-  is_for_the_dam = @kind is :departure and @filter.causes() == [:moved_out]
-  deed = Deed {
+  words.add_deed(Deed {
+    mark: Mark { role: :deed, start, end: words.at },
     kind: @kind,
     is_passive: @is_passive,
     is_negated: @is_negated,
-    is_for_the_dam,
+    is_for_the_dam: @kind is :departure and @filter.causes() == [:moved_out],
     details_at,
-  }
-
-  words.mark(:deed(deed), start)
+  })
 }
 
 // Articles are left out of all of these phrases, as they are from a question's words.

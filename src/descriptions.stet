@@ -78,7 +78,7 @@ pub fn with_young_children(last: Outline, book: Notebook) -> Outline {
   (mark, children) = first_children(last, book) else return last
 
   // At a birth, "children" says nothing of age.
-  if last.done().first() is some((_, deed)) and deed.kind is :birth { return last }
+  if last.done().first() is some(deed) and deed.kind is :birth { return last }
   if_same(last, mark, People { ..children, are_called_children: false }, book)
 }
 
@@ -101,5 +101,5 @@ fn if_same(last: Outline, mark: Mark, people: People, book: Notebook) -> Outline
 // Those who weren't said to have done anything lived here.
 pub fn with_a_deed(last: Outline, book: Notebook) -> Outline {
   if last.form() is not :census or not last.done().is_empty() { return last }
-  Outline("{edited(with_grown_children(last, book).words, [])} {last.joiner()} lived here", book)
+  Outline("{with_grown_children(last, book).words.text()} {last.joiner()} lived here", book)
 }

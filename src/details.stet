@@ -2,9 +2,9 @@
 import ./clauses { Clause }
 import ./descriptions
 import ./history { Kind }
-import ./marks { Deed, Mark, Role }
+import ./marks { Deed, Role }
 import ./notebook { Notebook }
-import ./outline { Edit, Outline, edited, gap, marked, replacing, spelled_out, text_of }
+import ./outline { Edit, Outline, edited, gap, marked, marked_in, replacing, spelled_out, text_of }
 import ./rewording
 import ./swaps
 import ./words { Words }
@@ -12,11 +12,11 @@ import ./words { Words }
 const roles: List<Role> = [:years, :cause, :other]
 
 // Some details, and the deed in `last` that they fit.
-pub data Details { last: Outline, mark: Mark, deed: Deed, words: Words, clause: Clause }
+pub data Details { last: Outline, deed: Deed, words: Words, clause: Clause }
 
 // Returns none unless the whole phrase is details that the last deed can have.
 pub fn fit(last: Outline, phrase: Str, book: Notebook) -> Details? {
-  (mark, deed) = try last.done().last()
+  deed = try last.done().last()
 
   // Only "rescues" are "of the Garths". Elsewhere that describes those who did the thing.
   if last.form() is not :events and descriptions.read(phrase, book) is not none { return none }
@@ -33,7 +33,7 @@ pub fn fit(last: Outline, phrase: Str, book: Notebook) -> Details? {
   can_be_turned = last.form() is :events and deed.kind is :promise | :rescue
   (words, clause) = try (read(phrase, deed.kind, deed.is_passive, book)
     else if can_be_turned { read(phrase, deed.kind, true, book) } else { none })
-  details = Details { last, mark, deed, words, clause }
+  details = Details { last, deed, words, clause }
   if last.form() is :others and deed.kind.is_mutual and details.has(:other) {
     none
   } else {
@@ -55,7 +55,7 @@ fn roles_in(words: Words) -> List<Role> { roles.filter(role => not marked(words,
 
 // Fits "1932" as "in 1932", and "fever" as "of fever".
 pub fn fit_bare(last: Outline, phrase: Str, book: Notebook) -> Details? {
-  (_, deed) = try last.done().last()
+  deed = try last.done().last()
   for link in "in|{clauses.cause_links(deed.kind)}".split('|') {
     if fit(last, "{link} {phrase}", book) is some(details) { return details }
   }
@@ -66,10 +66,9 @@ pub fn fit_bare(last: Outline, phrase: Str, book: Notebook) -> Details? {
 // Returns the last question with these details as well as its own.
 pub fn Details.added(self) -> Text? {
   // Those who "moved out" left because of the dam only while no other cause is given.
-  is_cause_implied =
-    @deed.is_for_the_dam and not marked(@last.words, :cause).any(each => @mark.has(each))
+  is_cause_implied = @deed.is_for_the_dam and marked_in(@last.words, @deed, :cause).is_empty()
   if is_cause_implied and @has(:cause) and @clause.filter.causes() != [:moved_out] { return none }
-  edited(@last.words, [adding(@mark, edited(@words, []))])
+  edited(@last.words, [adding(@deed, @words.text())])
 }
 
 // Returns the last question with these details in place of its own. They have to be of one sort.
@@ -89,15 +88,14 @@ pub fn Details.swapped(self, book: Notebook) -> Text? {
 }
 
 fn Details.swaps(self, role: Role, text: Str) -> List<Edit> {
-  var edits =
-    marked(@last.words, role).filter(each => @mark.has(each)).map(each => replacing(each, gap))
+  var edits = marked_in(@last.words, @deed, role).map(each => replacing(each, gap))
   if role is :other and marked(@last.words, :partner).first() is some(partner) {
     is_among = text_of(@last.words, partner) is "among" | "within"
     edits.push(replacing(partner, if is_among { "{text} by" } else { @without_link(text) }))
   } else if edit edits.first() is some(first) {
     first.text = text
   } else {
-    edits.push(adding(@mark, text))
+    edits.push(adding(@deed, text))
   }
 
   edits
@@ -109,6 +107,6 @@ fn Details.without_link(self, text: Str) -> Text {
   words.rest()
 }
 
-pub fn adding(deed: Mark, details: Str) -> Edit {
-  Edit { start: deed.end, end: deed.end, text: "{gap} {details}" }
+pub fn adding(deed: Deed, details: Str) -> Edit {
+  Edit { start: deed.mark.end, end: deed.mark.end, text: "{gap} {details}" }
 }

@@ -8,7 +8,9 @@ pub type Form =
   | times      // "times did Tom leave", "years did Tom live"
   | events     // "quarrels were there"
 
+// A thing that they did or never did, and where its words are.
 pub data Deed {
+  mark: Mark,
   kind: Kind,
   is_passive: Bool,
   is_negated: Bool,
@@ -16,9 +18,11 @@ pub data Deed {
   details_at: Size,      // the first word after the verb
 }
 
+pub fn Deed.details(self) -> Mark { Mark { ..@mark, start: @details_at } }
+
 pub type Role =
   | form(Form)
-  | deed(Deed)
+  | deed  // the role of a Deed's own mark
   | years
   | cause
   | other      // "with Tom", which has its link if there is one

@@ -21,6 +21,11 @@ pub fn marked(words: Words, role: Role) -> List<Mark> {
   words.marks.filter(mark => mark.role == role).sorted_by(mark => (mark.start, -mark.end))
 }
 
+// Returns those of them that are part of this deed.
+pub fn marked_in(words: Words, deed: Deed, role: Role) -> List<Mark> {
+  marked(words, role).filter(mark => deed.mark.has(mark))
+}
+
 pub fn text_of(words: Words, mark: Mark) -> Text { words.words[mark.start..mark.end].join(" ") }
 
 // The edits mustn't overlap.
@@ -43,10 +48,6 @@ pub fn spelled_out(words: Words) -> Text {
   }))
 }
 
-pub fn deeds_in(words: Words) -> List<(Mark, Deed)> {
-  words.marks.filter_map(mark => if mark.role is :deed(deed) { (mark, deed) } else { none })
-}
-
 pub data Outline { words: Words, question: Question }
 
 pub fn Outline.new(line: Str, book: Notebook) -> Outline {
@@ -67,9 +68,7 @@ pub fn Outline.form(self) -> Form {
 }
 
 // Returns the things that they did, passing over any "never".
-pub fn Outline.done(self) -> List<(Mark, Deed)> {
-  deeds_in(@words).filter(((_, deed)) => not deed.is_negated)
-}
+pub fn Outline.done(self) -> List<Deed> { @words.deeds.filter(deed => not deed.is_negated) }
 
 pub fn Outline.subject(self) -> Mark {
   marked(@words, :subject).first() else panic("a count of people or households has a subject")

@@ -43,7 +43,7 @@ test "the form is noted, and so are the things that they did" {
 
   outline = Outline("how many {line}", book)
   expect outline.form() == form
-  expect outline.done().map(((_, deed)) => deed.kind.name).join(" ") == kinds
+  expect outline.done().map(deed => deed.kind.name).join(" ") == kinds
 }
 
 test "words that are short for others are spelled out, and ask the same" {
@@ -59,6 +59,6 @@ test "words that are short for others are spelled out, and ask the same" {
   )
 
   outline = Outline("how many {short}", book)
-  expect edited(outline.words, []) == "how many {long}"
+  expect outline.words.text() == "how many {long}"
   expect outline.question == how_many(short)
 }

@@ -9,7 +9,7 @@ import ./sentences
 
 // Births and deaths count as people.
 pub fn counts_births_or_deaths(last: Outline) -> Bool {
-  last.form() is :times | :events and last.done()[0].1.kind is :birth | :death
+  last.form() is :times | :events and last.done()[0].kind is :birth | :death
 }
 
 // Returns none for a count of anything else, and where no such question has the same people.
@@ -18,7 +18,7 @@ pub fn as_census(last: Outline, book: Notebook) -> Outline? {
     :census => last
     :relatives => Outline("how many {from_relatives(last)}", book)
     :others => {
-      line = "how many {try from_others(last, last.done()[0].1, book)}"
+      line = "how many {try from_others(last, last.done()[0], book)}"
 
       // "Brothers did Tom quarrel with" are his own, but "brothers quarrelled with Tom" aren't.
       reworded = Outline(line, book) catch _ { return none }
@@ -35,9 +35,8 @@ pub fn as_census(last: Outline, book: Notebook) -> Outline? {
 fn from_relatives(last: Outline) -> Text {
   words = last.words
   kin = "{text_of(words, marked(words, :kin)[0])} of {text_of(words, marked(words, :doers)[0])}"
-  (birth, _) = last.done().first() else return kin
-  has_details =
-    words.marks.any(mark => mark != birth and mark.end > birth.start and birth.has(mark))
+  birth = last.done().first()?.mark else return kin
+  has_details = words.marks.any(mark => mark.end > birth.start and birth.has(mark))
   if has_details { "{kin} born {text_of(words, birth)}" } else { kin }
 }
 

@@ -5,9 +5,9 @@ import ./clauses
 import ./descriptions { with_a_deed }
 import ./details
 import ./filter { Filter }
-import ./marks { Deed, Mark }
+import ./marks { Deed }
 import ./notebook { Notebook }
-import ./outline { Edit, Outline, deeds_in, edited, gap, marked, replacing, text_of }
+import ./outline { Edit, Outline, edited, gap, marked, marked_in, replacing, text_of }
 import ./people { People }
 import ./rewording
 import ./still
@@ -32,7 +32,7 @@ pub fn narrow(take last: Outline, phrase: Str, book: Notebook) -> Text? {
 
   more = try read_clauses(phrase, last, book)
   line = try with_descriptions(last, more, book)
-  if deeds_in(more).is_empty() { return line }
+  if more.deeds.is_empty() { return line }
   described = if marked(more, :subject).is_empty() { last } else { Outline(line, book) }
   with_deeds(try rewording.as_census(described, book), more, book)
 }
@@ -49,12 +49,12 @@ fn read_clauses(phrase: Str, last: Outline, book: Notebook) -> Words? {
 
 // Begins the question with all that's been said of its people.
 fn with_descriptions(take last: Outline, more: Words, book: Notebook) -> Text? {
-  if marked(more, :subject).is_empty() { return edited(last.words, []) }
+  if marked(more, :subject).is_empty() { return last.words.text() }
   if last.question.unit is :households { return none }
   if last.form() is :relatives { last = try rewording.as_census(last, book) }
   last = descriptions.with_grown_children(last, book)
 
-  is_birth = last.done().first() is some((_, deed)) and deed.kind is :birth
+  is_birth = last.done().first() is some(deed) and deed.kind is :birth
   var subject = People {}
   for described in subjects_in(last.words, book) {
     subject = descriptions.both(subject, described, is_birth)
@@ -86,24 +86,23 @@ fn subjects_in(words: Words, book: Notebook) -> List<People> {
 
 // Joins the deeds to a census as "and" does, apart from those that it has already.
 fn with_deeds(asked: Outline, more: Words, book: Notebook) -> Text? {
-  added = deeds_in(more)
-  done = added.filter(((_, deed)) => not deed.is_negated)
+  done = more.deeds.filter(deed => not deed.is_negated)
   last = try anchored(asked, not done.is_empty(), book)
-  if done.any(((_, deed)) => would_move_an_age(last, deed)) { return none }
+  if done.any(deed => would_move_an_age(last, deed)) { return none }
 
   var edits = List<Edit>(), others = List<Text>(), has_new_last = false
   earlier = last.done()
-  for at, (mark, deed) in added {
-    same = earlier.first_where(((_, each)) => {
+  for at, deed in more.deeds {
+    same = earlier.first_where(each => {
       not deed.is_negated and (each.kind, each.is_passive) == (deed.kind, deed.is_passive)
     })
 
-    if same is some(first) and happens_once(last, first, more, (mark, deed)) {
-      edits.push(details.adding(first.0, text_of(more, Mark { ..mark, start: deed.details_at })))
-    } else if same is some((first, _)) and at == 0 and is_only_a_deed(last.question, deed) {
-      edits.push(replacing(first, text_of(more, mark)))
+    if same is some(first) and happens_once(last, first, more, deed) {
+      edits.push(details.adding(first, text_of(more, deed.details())))
+    } else if same is some(first) and at == 0 and is_only_a_deed(last.question, deed) {
+      edits.push(replacing(first.mark, text_of(more, deed.mark)))
     } else {
-      others.push(text_of(more, mark))
+      others.push(text_of(more, deed.mark))
       if not deed.is_negated { has_new_last = true }
     }
   }
@@ -139,29 +138,29 @@ fn needs_no_date(question: Question) -> Bool {
 fn would_move_an_age(last: Outline, added: Deed) -> Bool {
   done = last.done()
   if last.question.unit is :households {
-    return done.first() is some((mark, deed))
+    return done.first() is some(deed)
       and deed.kind is :birth
-      and marked(last.words, :age).any(age => mark.has(age))
+      and not marked_in(last.words, deed, :age).is_empty()
   }
 
   added.kind is not :birth
-    and done.all(((_, deed)) => deed.kind is :birth)
+    and done.all(deed => deed.kind is :birth)
     and last.question.parts().any(part => part.is_of_kind(:birth) and part.restricts(:age(:who)))
 }
 
 // Whether two deeds of the same kind have to be one event.
-fn happens_once(last: Outline, one: (Mark, Deed), more: Words, two: (Mark, Deed)) -> Bool {
-  kind = one.1.kind
+fn happens_once(last: Outline, earlier: Deed, more: Words, added: Deed) -> Bool {
+  kind = earlier.kind
   if last.question.unit is not :households {
     // An age at the first birth would be taken for that of the next deed.
-    has_age = kind is :birth and marked(more, :age).any(age => two.0.has(age))
+    has_age = kind is :birth and not marked_in(more, added, :age).is_empty()
     return kind.is_once_in_a_life and not has_age
   }
 
-  is_about_a_member = [text_of(last.words, one.0), text_of(more, two.0)].any(
+  is_about_a_member = [text_of(last.words, earlier.mark), text_of(more, added.mark)].any(
     text => Words.new(text).is_next(census.had_somebody)
   )
-  not is_about_a_member and (kind is :stay or (one.1.is_for_the_dam and two.1.is_for_the_dam))
+  not is_about_a_member and (kind is :stay or (earlier.is_for_the_dam and added.is_for_the_dam))
 }
 
 // Any more than the verb, and those who did it twice might fit each question by a different time.

@@ -3,7 +3,7 @@ import ./census
 import ./descriptions
 import ./marks { Mark, Role }
 import ./notebook { Notebook }
-import ./outline { Edit, Outline, edited, gap, marked, replacing }
+import ./outline { Edit, Outline, edited, gap, marked, marked_in, replacing }
 import ./people { People }
 import ./words { Puzzle, Words }
 
@@ -87,9 +87,9 @@ fn new_doers_of_events(last: Outline, doers: Str) -> List<Edit> {
   }
 
   if old_doers.is_empty() {
-    (mark, deed) = last.done()[0]
+    deed = last.done()[0]
     link = if deed.kind is :promise | :rescue { "by" } else { "involving" }
-    edits.push(Edit { start: mark.end, end: mark.end, text: "{link} {doers}" })
+    edits.push(Edit { start: deed.mark.end, end: deed.mark.end, text: "{link} {doers}" })
   }
 
   edits
@@ -98,9 +98,8 @@ fn new_doers_of_events(last: Outline, doers: Str) -> List<Edit> {
 // An age passes over a birth.
 fn ages_at_first_deed(last: Outline) -> List<Mark> {
   done = last.done()
-  (mark, _) =
-    done.first_where(((_, deed)) => deed.kind is not :birth) else done.first() else return []
-  marked(last.words, :age).filter(age => mark.has(age))
+  first = done.first_where(deed => deed.kind is not :birth) else done.first() else return []
+  marked_in(last.words, first, :age)
 }
 
 // Rewords what was said of households.

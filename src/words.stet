@@ -1,5 +1,5 @@
 // Splits a question into words, and reads them a phrase at a time.
-import ./marks { Mark, Role }
+import ./marks { Deed, Mark, Role }
 
 // Why the bell can't understand a question.
 pub type Puzzle =
@@ -23,6 +23,7 @@ pub type Words {
   pub readonly at: Size = 0,
   furthest: Size = 0,
   pub readonly marks: List<Mark> = [],
+  pub readonly deeds: List<Deed> = [],
 }
 
 // Case, articles and the closing punctuation mean nothing to the bell. Everything else is kept, so
@@ -51,10 +52,14 @@ pub fn Words.has(self, word: Str) -> Bool { @words.any(each => each == word) }
 
 pub fn Words.add_mark(edit self, take mark: Mark) { @marks.push(mark) }
 
+pub fn Words.add_deed(edit self, take deed: Deed) { @deeds.push(deed) }
+
 // Notes what the words that were read since `start` are.
 pub fn Words.mark(edit self, take role: Role, start: Size) {
   @add_mark(Mark { role, start, end: @at })
 }
+
+pub fn Words.text(self) -> Text { @words.join(" ") }
 
 pub fn Words.since(self, start: Size) -> Text { @words[start..@at].join(" ") }
 
@@ -130,14 +135,15 @@ pub fn Words.accept_number(edit self, suffix: Str = "", fewest_digits: Size = 1)
 }
 
 // How much had been read and marked at some point.
-data Bookmark { at: Size, marks: Size }
+data Bookmark { at: Size, marks: Size, deeds: Size }
 
-fn Words.bookmark(self) -> Bookmark { Bookmark { at: @at, marks: @marks.size } }
+fn Words.bookmark(self) -> Bookmark { Bookmark { at: @at, marks: @marks.size, deeds: @deeds.size } }
 
 // Puts back the words that were read since the bookmark, and forgets their marks.
 fn Words.put_back(edit self, bookmark: Bookmark) {
   @go_back(bookmark.at)
   @marks.truncate(bookmark.marks)
+  @deeds.truncate(bookmark.deeds)
 }
 
 // Returns what `reader` finds. If it finds nothing, the words that it read are put back.
