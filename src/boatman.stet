@@ -144,15 +144,15 @@ fn Boatman.afterthought(edit self, asked: Filter, count: Size, sightings: [Filte
 fn Boatman.mention(edit self, filter: Filter) {
   claim @knowledge.events == old @knowledge.events
 
-  @mentioned.push_unique(Fact.outline(filter))
-  if filter.is_mutual() { @mentioned.push_unique(Fact.outline(filter.mirrored())) }
+  @mentioned.push_unique(Fact.from_filter(filter))
+  if filter.is_mutual() { @mentioned.push_unique(Fact.from_filter(filter.mirrored())) }
 }
 
 // Picks out the sharpest new thing that follows from several answers together.
 fn Boatman.deduce(self, sightings: [Filter]) -> Fact? {
   claim if result is some(fact) { fact.is_true(@knowledge.events) }
 
-  fresh = sightings.map(filter => Fact.outline(filter)).filter(fact => {
+  fresh = sightings.map(filter => Fact.from_filter(filter)).filter(fact => {
     is_worth_telling(fact) and not @mentioned.any(known => known.covers(fact))
   })
 

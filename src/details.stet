@@ -23,8 +23,8 @@ pub fn fit(last: Outline, phrase: Str, book: Notebook) -> Details? {
 
   // In "people did Tom quarrel with", the other side is Tom.
   if last.form() is :others
-      and rewording.as_census(last, book) is some(census)
-      and fit(census, phrase, book) is some(details)
+      and rewording.as_census(last, book) is some(reworded)
+      and fit(reworded, phrase, book) is some(details)
       and details.has(:other) {
     return details
   }
@@ -83,11 +83,11 @@ pub fn Details.swapped(self, book: Notebook) -> Text? {
   (words, _) = read(spelled_out(@words), @clause.kind, @clause.is_passive, book)
     else panic("spelling out keeps the meaning")
   edited(@last.words, roles_in(words).flat_map(role => {
-    @swaps(role, marked(words, role).map(mark => text_of(words, mark)).join(" {gap} "))
+    @edits_for(role, marked(words, role).map(mark => text_of(words, mark)).join(" {gap} "))
   }))
 }
 
-fn Details.swaps(self, role: Role, text: Str) -> List<Edit> {
+fn Details.edits_for(self, role: Role, text: Str) -> List<Edit> {
   var edits = marked_in(@last.words, @deed, role).map(each => replacing(each, gap))
   if role is :other and marked(@last.words, :partner).first() is some(partner) {
     is_among = text_of(@last.words, partner) is "among" | "within"

@@ -75,7 +75,7 @@ pub fn Fact.verdict(self, knowledge: Knowledge) -> Bool? {
 }
 
 // Returns as much of a filter as a fact can say.
-pub fn Fact.outline(filter: Filter) -> Fact {
+pub fn Fact.from_filter(filter: Filter) -> Fact {
   (causes, years) = (filter.causes(), filter.years())
   Fact {
     kind: causes[0].kind,

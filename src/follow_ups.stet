@@ -1,5 +1,19 @@
 // Writes a follow-up out in full, from the words of the last question. The bell then reads it like
 // any other.
+//
+// As the reader goes through a question, it notes which words are the years, the cause, the subject
+// and so on (marks.stet). An Outline is the last question with those marks, and a follow-up is
+// written out by replacing some of its words or adding to them (outline.stet). This module tells
+// which sort of follow-up a line is, and hands it on:
+//
+//   "How many of them left?"    subsets.stet adds a deed or a description, or has details added.
+//   "What about the Garths?"    swaps.stet puts in other people.
+//   "How many before 1900?"     details.stet fits years, a cause or the other side to a deed. It
+//   "What about fever?"         replaces those that were there, except after "of them".
+//
+// Those three share two helpers. descriptions.stet reads, joins and words descriptions of people.
+// rewording.stet turns "people did Tom quarrel with" into "people quarrelled with Tom", which can
+// take another deed.
 import ./census
 import ./clauses
 import ./descriptions { with_a_deed }
@@ -35,13 +49,13 @@ pub fn write_out(line: Str, last: Str, book: Notebook) -> FollowUp? {
 }
 
 fn what_about(last: Outline, phrase: Str, book: Notebook) -> Text? {
-  outline = with_a_deed(last, book)
-  if details.fit(outline, phrase, book) is some(fitted) { return fitted.swapped(book) }
+  with_deed = with_a_deed(last, book)
+  if details.fit(with_deed, phrase, book) is some(fitted) { return fitted.swapped(book) }
   if descriptions.read(phrase, book) is some(described) {
     return swaps.swap(last, phrase, described, book)
   }
 
-  details.fit_bare(outline, phrase, book)?.swapped(book)
+  details.fit_bare(with_deed, phrase, book)?.swapped(book)
 }
 
 // These can't end a question.

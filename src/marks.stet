@@ -18,7 +18,7 @@ pub data Deed {
   details_at: Size,      // the first word after the verb
 }
 
-pub fn Deed.details(self) -> Mark { Mark { ..@mark, start: @details_at } }
+pub fn Deed.after_verb(self) -> Mark { Mark { ..@mark, start: @details_at } }
 
 pub type Role =
   | form(Form)

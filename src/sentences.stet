@@ -179,7 +179,7 @@ fn about_people(question: Question, count: Size, book: Notebook) -> Text {
 
   if is_kinship and conditions.is_empty() { return about_kin(filter, count, book) }
 
-  (before, after) = descriptions(bare, conditions)
+  (before, after) = split_description(bare, conditions)
   subject = if spoken_order.title(question) is some(kinship) {
     kin_group(before, kinship.filter, number, book)
   } else {
@@ -194,7 +194,7 @@ fn about_people(question: Question, count: Size, book: Notebook) -> Text {
 
   main = qualified(predicate(filter, number, polarity, book), after, book)
   (clauses, last) =
-    spoken_order.clauses(question, main, each => condition_clause(each, number, polarity, book))
+    spoken_order.recite(question, main, each => condition_clause(each, number, polarity, book))
   who = if clauses.is_empty() { "" } else { "who {clauses.join(" and ")}" }
   if count == 0 and subject == "people" and who.is_empty() {
     return "nobody {predicate(filter, :singular, :denied, book)}"
@@ -211,7 +211,7 @@ fn earlier_deeds(conditions: [Condition]) -> List<Kind> {
 
 // Returns what's said of the people before all of their deeds, and what's said after the last one.
 // "Children who lived here in 1900 left" isn't "people who lived here in 1900 left, under 16".
-fn descriptions(last: Filter, conditions: [Condition]) -> (Filter, Filter) {
+fn split_description(last: Filter, conditions: [Condition]) -> (Filter, Filter) {
   earlier = earlier_deeds(conditions)
   if earlier.is_empty() { return (last, Filter.everything()) }
   var before = people.lifelong(last), after = last.widened(:name(:who))
@@ -291,7 +291,7 @@ fn about_others(filter: Filter, count: Size, book: Notebook) -> Text {
 fn about_households(question: Question, count: Size, book: Notebook) -> Text {
   polarity = Polarity.of_count(count)
   main = household_clause(question.filter, polarity, book)
-  (clauses, last) = spoken_order.clauses(
+  (clauses, last) = spoken_order.recite(
     question,
     main,
     each => household_clause(each.filter, polarity.for_condition(each), book),

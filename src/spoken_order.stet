@@ -11,7 +11,7 @@
 // a leaving. That's the reason for 6, and why one that was asked before a leaving in 2 stays there.
 //
 // `arrange` puts a question's conditions in this order as it's read, so two wordings that get the
-// same sentence are one question. `title` and `clauses` take them out again.
+// same sentence are one question. `title` and `recite` take them out again.
 import ./bell { Condition, Question, Unit }
 
 // `deeds` are what they did and never did, in the order that it was asked.
@@ -65,7 +65,7 @@ pub fn title(question: Question) -> read Condition? {
 }
 
 // Words all but the title. Returns the clauses that describe them, and the one to end with.
-pub fn clauses(
+pub fn recite(
   question: Question,
   take main: Text,
   word: fn(Condition) -> Text,

@@ -98,7 +98,7 @@ fn with_deeds(asked: Outline, more: Words, book: Notebook) -> Text? {
     })
 
     if same is some(first) and happens_once(last, first, more, deed) {
-      edits.push(details.adding(first, text_of(more, deed.details())))
+      edits.push(details.adding(first, text_of(more, deed.after_verb())))
     } else if same is some(first) and at == 0 and is_only_a_deed(last.question, deed) {
       edits.push(replacing(first.mark, text_of(more, deed.mark)))
     } else {

@@ -15,18 +15,21 @@ pub fn swap(last: Outline, phrase: Str, described: People, book: Notebook) -> Te
 }
 
 fn first_of_its_sort(last: Outline, phrase: Str, described: People, book: Notebook) -> Text? {
-  (role, word) = try sort_of(phrase, book)
-  outline = if role is :kin { descriptions.with_grown_children(last, book) } else { last }
-  first = try marked(outline.words, role).first()
+  Keyword { role, word } = try keyword_in(phrase, book)
+  asked = if role is :kin { descriptions.with_grown_children(last, book) } else { last }
+  first = try marked(asked.words, role).first()
 
   // Only the other side can be "his".
-  others = marked(outline.words, :other) + marked(outline.words, :partner)
+  others = marked(asked.words, :other) + marked(asked.words, :partner)
   if described.has_pronoun and not others.any(other => other.has(first)) { return none }
-  edited(outline.words, [replacing(first, word)])
+  edited(asked.words, [replacing(first, word)])
 }
 
-// Returns the name, family or family word, if the phrase is no more than that.
-fn sort_of(phrase: Str, book: Notebook) -> (Role, Text)? {
+// A name, a family or a family word.
+data Keyword { role: Role, word: Text }
+
+// Returns none if the phrase is any more than that.
+fn keyword_in(phrase: Str, book: Notebook) -> Keyword? {
   var words = Words.new(phrase)
   words.accept("named|called|of|from|in|{people.pronouns}")
   word = words.rest()
@@ -40,7 +43,7 @@ fn sort_of(phrase: Str, book: Notebook) -> (Role, Text)? {
     return none
   }
 
-  if words.is_done() { (role, word) } else { none }
+  if words.is_done() { Keyword { role, word } } else { none }
 }
 
 // Replaces those who did the thing.
@@ -52,7 +55,7 @@ pub fn swap_doers(last: Outline, doers: Str, described: People, book: Notebook) 
   }
 
   // Only somebody with a name, or a family, can have had relatives.
-  if last.form() is :relatives and sort_of(doers, book)?.0 is not some(:name | :family) {
+  if last.form() is :relatives and keyword_in(doers, book)?.role is not some(:name | :family) {
     return none
   }
 
