@@ -3,7 +3,7 @@
 import ./bell { Condition, Leaving, Question, Unit }
 import ./clauses { Clause, Helpers }
 import ./filter { Filter }
-import ./history { Household }
+import ./history { all_households }
 import ./marks { Mark }
 import ./notebook { Notebook }
 import ./people { People }
@@ -31,10 +31,9 @@ pub fn read_census(edit words: Words, book: Notebook) -> Question? {
 
   start = words.at
   var census = if words.accept("households|families|houses") {
-    every_household = List.filled_by(history.household_count, each => Household(each))
     Census {
       unit: :households,
-      subject: People { filter: people.housed(Filter.everything(), every_household) },
+      subject: People { filter: people.housed(Filter.everything(), all_households) },
     }
   } else {
     Census { unit: :people, subject: try read_subject(edit words, book) }

@@ -14,10 +14,15 @@ pub type Household = Int where 0 <= it < household_count
 // One of the names that the visitor copied from the gravestones.
 pub type Stone = Int where 0 <= it < stone_count
 
+pub const all_households: List<Household> = List.filled_by(household_count, each => Household(each))
+pub const all_stones: List<Stone> = List.filled_by(stone_count, each => Stone(each))
+
 pub type Sex = female | male
 
 // What one person is to another.
 pub type Tie = parent | child | sibling | spouse | grandparent | grandchild | unrelated
+
+pub const close_ties: List<Tie> = Tie.all.filter(tie => tie != :unrelated)
 
 // What the other person is in return.
 pub fn Tie.opposite(self) -> Tie {

@@ -15,7 +15,7 @@ fn check_asks_outright(fact: Fact, book: Notebook) {
 // Returns a fact of each shape that a chapter can ask about, for these two people.
 fn facts_about(who: Stone, other: Stone, book: Notebook) -> List<Fact> {
   household = book.names[who].household
-  outlines: List<Fact> = [
+  shapes: List<Fact> = [
     Fact { kind: :stay, household },
     Fact { kind: :stay, other },
     Fact { kind: :stay, household, other },
@@ -30,9 +30,9 @@ fn facts_about(who: Stone, other: Stone, book: Notebook) -> List<Fact> {
     Fact { kind: :kinship, who, other },
   ]
 
-  with_causes = outlines.flat_map(fact => fact.kind.causes().map(cause => Fact { ..fact, cause }))
+  with_causes = shapes.flat_map(fact => fact.kind.causes().map(cause => Fact { ..fact, cause }))
   ties = Tie.all.filter(tie => tie != :unrelated)
-  outlines + with_causes + ties.map(tie => Fact { kind: :kinship, who, other, tie })
+  shapes + with_causes + ties.map(tie => Fact { kind: :kinship, who, other, tie })
 }
 
 test "a hint asks for just its fact, whichever two people it's about" {

@@ -7,6 +7,11 @@ pub data Name { given: Text, household: Household, sex: Sex }
 pub data Notebook { village: Text, surnames: List<Text>, names: List<Name> }
   where surnames.size == history.household_count and names.size == history.stone_count
 
+// The story's people are none until they come into it, and nothing may name them before that.
+pub fn Notebook.given_name(self, stone: Stone?) -> Text {
+  @names[stone else panic("only somebody who's in the story is named")].given
+}
+
 pub fn Notebook.full_name(self, stone: Stone) -> Text {
   "{@names[stone].given} {@surnames[@names[stone].household]}"
 }

@@ -1,6 +1,8 @@
 // Reads the phrases that describe people, such as "Thorne women over 60" and "Ann's sons".
 import ./filter { Filter, Side, Trait }
-import ./history { Age, Household, Sex, Stone, Tie, adult_age, oldest_age }
+import ./history {
+  Age, Household, Sex, Stone, Tie, adult_age, all_households, all_stones, close_ties, oldest_age,
+}
 import ./notebook { Notebook }
 import ./words { Puzzle, Words }
 
@@ -50,7 +52,7 @@ pub table Kin    | one: Text        | many: Text        | tie: Tie?    | sex: Se
 }
 
 pub fn Kin.ties(self) -> List<Tie> {
-  if @tie is some(tie) { [tie] } else { Tie.all.filter(tie => tie != :unrelated) }
+  if @tie is some(tie) { [tie] } else { close_ties }
 }
 
 // Every filter here describes its people on the `who` side.
@@ -250,9 +252,8 @@ pub fn read_proper_name(edit words: Words, book: Notebook) -> Filter? {
 
 // Reads one name, and returns the stones that have it.
 pub fn read_name(edit words: Words, book: Notebook) -> List<Stone> {
-  all = List.filled_by(history.stone_count, stone => Stone(stone))
   words.accept_among(
-    all,
+    all_stones,
     stone => "{book.names[stone].given}|{book.full_name(stone)}".lower_ascii(),
   )
 }
@@ -266,11 +267,12 @@ pub fn read_names(edit words: Words, book: Notebook) -> Filter? {
 }
 
 pub fn read_households(edit words: Words, book: Notebook) -> Filter? {
-  all = List.filled_by(history.household_count, household => Household(household))
   start = words.at
   households = words.accept_list((edit item) => {
-    found =
-      item.accept_among(all, each => "{book.surnames[each]}|{book.family(each)}".lower_ascii())
+    found = item.accept_among(
+      all_households,
+      each => "{book.surnames[each]}|{book.family(each)}".lower_ascii(),
+    )
     if not found.is_empty() { item.accept("household|households|family|families|house") }
     found
   })

@@ -3,7 +3,9 @@
 // Each chapter is a question with a short list of possible answers. It's settled when the knowledge
 // picks one out, and what that names decides the options for the later chapters.
 import ./facts { Fact }
-import ./history { Cause, Event, Kind, Stone, Tie, first_year, flood_year }
+import ./history {
+  Cause, Event, Kind, Stone, all_households, all_stones, close_ties, first_year, flood_year,
+}
 import ./knowledge { Knowledge }
 import ./notebook { Notebook }
 
@@ -90,10 +92,9 @@ pub fn Story.keeper(self) -> Stone? { (try @fact(:keeper)).who }
 
 // Returns none if the chapter depends on one that isn't settled, or has no place in this story.
 pub fn Story.options(self, chapter: Chapter, book: Notebook) -> Options? {
-  stones = List.filled_by(history.stone_count, stone => Stone(stone))
   answers = match chapter {
-    :family => List.filled_by(history.household_count, household => Fact { kind: :stay, household })
-    :for_whom => stones.map(stone => Fact { kind: :stay, other: stone })
+    :family => all_households.map(household => Fact { kind: :stay, household })
+    :for_whom => all_stones.map(stone => Fact { kind: :stay, other: stone })
     :fate => {
       who = try @lost()
       each_cause(Fact { kind: :departure, who }) + each_cause(Fact { kind: :death, who })
@@ -104,7 +105,7 @@ pub fn Story.options(self, chapter: Chapter, book: Notebook) -> Options? {
     }
     :keeper => {
       other = try @lost()
-      stones.filter(who => who != other).map(who => Fact { kind: :promise, who, other })
+      all_stones.filter(who => who != other).map(who => Fact { kind: :promise, who, other })
     }
     :vow => each_cause(try @fact(:keeper))
     :bond => return bond_options(try @lost(), try @keeper())
@@ -136,8 +137,7 @@ fn bond_options(lost: Stone, keeper: Stone) -> Options {
     Fact { kind: :kinship, who: keeper, other: lost },
   ]
 
-  ties = Tie.all.filter(tie => tie != :unrelated)
-  answers = kinships.flat_map(kinship => ties.map(tie => Fact { ..kinship, tie }))
+  answers = kinships.flat_map(kinship => close_ties.map(tie => Fact { ..kinship, tie }))
   Options { answers, denials: kinships }
 }
 

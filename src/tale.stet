@@ -240,9 +240,7 @@ fn choose_stones(edit village: Village, cast: Cast) -> List<Int>? {
   var stones: List<Int> = [cast.keeper, cast.lost]
   while stones.size < history.stone_count {
     households = stones.map(id => village.people[id].household)
-    wanted = List
-      .filled_by(history.household_count, household => household)
-      .first_where(household => not households.has(household))
+    wanted = history.all_households.first_where(household => not households.has(household))
     choices = grown_ups.map(e => e.who.person).filter(id => {
       not stones.has(id) and (wanted is none or village.people[id].household == wanted)
     })

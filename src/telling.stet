@@ -1,7 +1,7 @@
 // How the boatman tells each piece of the story. A telling is given only its own piece. Where it
 // looks back, as with "the same year", the chapter's options were built from that earlier piece.
 import ./facts { Fact }
-import ./history { Stone, flood_year }
+import ./history { flood_year }
 import ./notebook { Notebook }
 import ./people { Kin }
 import ./phrases
@@ -24,10 +24,6 @@ pub fn heading(chapter: Chapter) -> Str {
   }
 }
 
-fn given(stone: Stone?, book: Notebook) -> Text {
-  book.names[stone else panic("the chapter names someone")].given
-}
-
 fn family(fact: Fact, book: Notebook) -> Text {
   book.family(fact.household else panic("the chapter names a household"))
 }
@@ -38,22 +34,22 @@ pub fn tell(piece: Piece, book: Notebook) -> Text {
   match piece.chapter {
     :family => "So there were {family(fact, book)} still down there when the water came. All "
       + "these years I've rowed over them, and never had the name."
-    :for_whom => "Somebody sat out the end of the valley for {given(fact.other, book)}'s sake. "
+    :for_whom => "Somebody sat out the end of the valley for {book.given_name(fact.other)}'s sake. "
       + "That's a great deal to do for one person."
     :fate if fact.kind is :death =>
       "{plainly} There's no waiting for the dead, but I've known people try."
     :fate => "{plainly} Anyone who leaves might come back, and that's the cruelty of it."
     :year => "{plainly} That's {(flood_year - fact.earliest).with_noun("year", "years")} before "
-      + "the water, and still somebody stayed for {given(fact.who, book)}."
+      + "the water, and still somebody stayed for {book.given_name(fact.who)}."
     :keeper => "{plainly} So now there are two people in this story."
     :vow =>
-      "{given(fact.who, book)} promised {phrases.circumstances(fact.filter())}. {on_vow(fact)}"
+      "{book.given_name(fact.who)} promised {phrases.circumstances(fact.filter())}. {on_vow(fact)}"
     :bond => tell_bond(piece, book)
     :quarrel => "{plainly} The same year, mind. The bell doesn't say that one thing led to the "
       + "other, but I know what I'd have lain awake thinking."
     :rescue => "{plainly} That very year. I don't know how you'd begin to pay for such a thing."
     :reason => "There it is. There were {family(fact, book)} who stayed until the water came, "
-      + "{phrases.circumstances(fact.filter())} for {given(fact.other, book)}, the very thing "
+      + "{phrases.circumstances(fact.filter())} for {book.given_name(fact.other)}, the very thing "
       + "that had been promised."
     :ending => tell_ending(piece, book)
   }
@@ -69,7 +65,7 @@ fn on_vow(fact: Fact) -> Str {
 }
 
 fn tell_bond(piece: Piece, book: Notebook) -> Text {
-  (who, other) = (given(piece.fact.who, book), given(piece.fact.other, book))
+  (who, other) = (book.given_name(piece.fact.who), book.given_name(piece.fact.other))
   if not piece.is_true {
     return "{who} and {other} were no close kin at all. You'd expect it for your own. This is "
       + "something else."
@@ -84,7 +80,7 @@ fn tell_bond(piece: Piece, book: Notebook) -> Text {
 fn tell_ending(piece: Piece, book: Notebook) -> Text {
   fact = piece.fact
   if fact.kind is :rescue {
-    (rescuers, keeper) = (family(fact, book), given(fact.other, book))
+    (rescuers, keeper) = (family(fact, book), book.given_name(fact.other))
     return if piece.is_true {
       "One of the {rescuers} pulled {keeper} out of the rising water. A life for a life. I'd call "
         + "that paid, on both sides."
@@ -94,7 +90,7 @@ fn tell_ending(piece: Piece, book: Notebook) -> Text {
     }
   }
 
-  lost = given(fact.who, book)
+  lost = book.given_name(fact.who)
   match (fact.kind is :homecoming, piece.is_true) {
     (true, true) => "{lost} came back. While there was still a village to come back to, {lost} "
       + "came back. Don't mind me. It's the wind."

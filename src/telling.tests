@@ -1,4 +1,4 @@
-import ./history { Cause, Household, Tie }
+import ./history { Cause, Household, Stone, Tie }
 import ./samples { book }
 import ./story { Story }
 
