@@ -50,7 +50,8 @@ These are the rules that neither SPEC.md nor README.md gives.
 - "Close relatives" are parents, children, siblings, spouses, grandparents and grandchildren.
 - A family word is judged at the first deed. So "grandmothers lived here" leaves out those who
   became so only after they'd died or left, while "grandmothers were there" counts them all.
-- A family word for the one that a thing was done to ("people rescued mothers") means the doer's own.
+- A family word for the one that a thing was done to ("people rescued mothers") means the doer's
+  own.
 - "Quarrels between parents and children" are with sons and daughters of any age. "Kids" are always
   the young.
 - The bell can't tell whose in "times was a mother rescued" or "quarrels between men and their
@@ -87,12 +88,14 @@ These are the rules that neither SPEC.md nor README.md gives.
 - "Had left when the water came" means before it came, but "had left in 1900" and "were married in
   1900" mean in that year. The bell refuses "were gone" and "were still married".
 - In a deed that has "still", "by" a year or a decade means "in" it. With "before", "up to" or any
-  other years that have no start, the bell is lost at "still". But "still had not married by 1920" is
-  about all the years up to then. The bell is lost at "still" too if the last deed has no years.
+  other years that have no start, the bell is lost at "still". But "still had not married by 1920"
+  is about all the years up to then. The bell is lost at "still" too if the last deed has no years.
 
 ### Dating by somebody's life
-- Only answers about births, deaths and departures establish their years. An age in some year doesn't.
-- A year that isn't established gets the same clank as one that never was, so the clank tells nothing.
+- Only answers about births, deaths and departures establish their years. An age in some year
+  doesn't.
+- A year that isn't established gets the same clank as one that never was, so the clank tells
+  nothing.
 - Somebody's life can't follow "since", "by", "between" or "before the year".
 - "People moved in the year Mabel died" counts those who moved in.
 - A cause straight after "died" or "left" gets its clank whichever deed it suits, as in "left after
