@@ -14,14 +14,17 @@ data Census {
   unit: Unit,
   subject: People,
   deeds: List<Clause> = [],  // what they did and never did, in the order that it was asked
+  first_done: Size? = none,  // the first of those that isn't a "never"
   kin_at: Size? = none,      // the deed that gives the subject's family word a year of its own
   has_deed_to_parent: Bool = false,
 }
 
-// Returns the position of the first thing that they did, passing over any "never".
-fn Census.first_done(self) -> Size? { @deeds.find_where(deed => not deed.is_negated) }
+fn Census.add(edit self, take deed: Clause) {
+  if @first_done is none and not deed.is_negated { @first_done = @deeds.size }
+  @deeds.push(deed)
+}
 
-fn Census.has_done_anything(self) -> Bool { @first_done() is not none }
+fn Census.has_done_anything(self) -> Bool { @first_done is not none }
 
 pub fn read_census(edit words: Words, book: Notebook) -> Question? {
   words.accept("of|different")
@@ -81,7 +84,7 @@ fn read_when_born(edit words: Words, book: Notebook, relatives: People) -> Quest
   }
 
   if birth.filter.restricts(:age(:who)) { fail Puzzle.parents_age }
-  if birth != Clause(:birth) { census.deeds.push(birth) }
+  if birth != Clause(:birth) { census.add(birth) }
   words.accept(clauses.idle_words)
   census.question()
 }
@@ -147,9 +150,9 @@ pub fn read_further_clauses(edit words: Words, book: Notebook, unit: Unit) -> Bo
   var census = Census {
     unit: if unit is :households { :households } else { :people },
     subject: People {},
-    deeds: [Clause(:living)],
   }
 
+  census.add(Clause(:living))
   not words.is_next("who|that|which") and census.read_clauses(edit words, book)
 }
 
@@ -157,7 +160,7 @@ pub fn read_further_clauses(edit words: Words, book: Notebook, unit: Unit) -> Bo
 // they did as children, a later one can't change whom the question is about.
 fn Census.settle_children(edit self) {
   if not @subject.may_be_offspring() { return }
-  has_parent = if @first_done() is some(first) and @deeds[first].kind is not :birth {
+  has_parent = if @first_done is some(first) and @deeds[first].kind is not :birth {
     people.is_opposite_parent(@deeds[first].filter, :who)
   } else {
     @has_deed_to_parent
@@ -198,7 +201,7 @@ fn Census.read_clause(edit self, edit words: Words, book: Notebook) -> Bool {
 
   clause.mark(edit words, start, details_at)
   if people.is_opposite_parent(clause.filter, :who) { @has_deed_to_parent = true }
-  @deeds.push(clause)
+  @add(clause)
   true
 }
 
@@ -234,7 +237,7 @@ fn Census.read_state(
     }
 
     living.mark(edit words, start, described.end)
-    @deeds.push(living)
+    @add(living)
   }
 
   if described.end > described.start and not has_own_year { words.add_mark(described) }
@@ -255,7 +258,7 @@ fn Census.question(take self) -> Question {
   }
 
   var kinship = @kinship()
-  if not @has_done_anything() { @deeds.push(Clause(:living)) }
+  if not @has_done_anything() { @add(Clause(:living)) }
   @move_ages_off_birth()
   @put_kinship_for_living(edit kinship)
   @arranged(kinship).by_occasions_if_same()
@@ -295,7 +298,7 @@ fn Census.deed_that_dates_kinship(self) -> Size? {
   if @subject.kin_of is some(others) and not others.stones().is_empty() { return none }
 
   // Those who did nothing are about to be given "lived here" as their last deed.
-  at = @kin_at else @first_done() else {
+  at = @kin_at else @first_done else {
     return if @subject.is_timeless() { none } else { @deeds.size }
   }
 
@@ -321,7 +324,7 @@ fn Census.main_deed(self) -> Size {
 
 // At a birth, only figures say anything of age, and they may stand on either side of "born".
 fn Census.move_ages_off_birth(edit self) {
-  first = @first_done() else panic("they did something")
+  first = @first_done else panic("they did something")
   if @deeds[first].kind is not :birth { return }
   @subject.stage = :any_age
   @subject.filter = people.aged(@subject.filter, @deeds[first].filter.ages())
@@ -361,7 +364,7 @@ fn Census.described_deeds(self) -> List<Condition> {
   var deeds = @deeds.map(deed => Condition { filter: deed.filter, is_negated: deed.is_negated })
   if @unit is :households { return deeds }
   subject = @subject.at_the_time()
-  first = @first_done() else panic("they did something")
+  first = @first_done else panic("they did something")
   after_birth = @deeds.find_where(deed => not deed.is_negated and deed.kind is not :birth)
   if after_birth is some(next) and next > first {
     deeds[first].subject = subject.widened(:age(:who))
