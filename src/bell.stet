@@ -187,6 +187,8 @@ fn find(events: [Event], filter: Filter, unit: Unit, earlier: Earlier? = none) -
     }
   }
 
+  // Most filters can't match from the far side, and it's quicker to ask that once.
+  is_one_sided = filter.is_one_sided()
   var found = Found()
   for at, event in events {
     invariant every member: Member {
@@ -203,7 +205,7 @@ fn find(events: [Event], filter: Filter, unit: Unit, earlier: Earlier? = none) -
       note(edit found, member_of(event, unit), event.year, earlier)
     }
 
-    if event.cause.kind.is_mutual and filter.fits(event.mirrored()) {
+    if not is_one_sided and event.cause.kind.is_mutual and filter.fits(event.mirrored()) {
       note(edit found, member_of(event.mirrored(), unit), event.year, earlier)
     }
   }
